@@ -1,0 +1,30 @@
+# Notes
+
+## Open questions
+- **What does a monthly limit count?** We count the times a friend has said yes for days in one calendar month, and the requests for that month that are waiting on their answer. A pass costs nothing, so someone with a limit of two may be asked a third time after passing. Each family that they help has its own limit.
+- **Can a family guess who passed?** The brief has them see when nobody is left. In a circle of one or two friends, that says a lot. We hide offers, limits and days away too, so that "didn't say yes" always has other explanations, but we don't delay the news to disguise it.
+- **What if a friend never answers?** The brief only moves on at a pass. We also move on when a turn runs out.
+- **Does a promise count as having helped?** We count it from the moment of the yes, and again from when it's due. So a promise for next summer doesn't keep someone at the back of the line until then.
+
+## Rules that always hold
+A *circle* is one family and its friends. Anyone with an account may start one.
+
+| Who | May see | May do |
+|-|-|-|
+| The family | Their requests, and for each only that the search continues, who said yes or that nobody is left. Who is in the circle | Ask, cancel and thank. Let people in and remove them. Edit their home's details, and close the circle |
+| A friend | Their own offer, the requests that are waiting on them, and those that they said yes to | Change their offer. Say yes or pass on their turn. Back out, or leave |
+| Someone with the invitation link | The family's name | Ask to join |
+| The site's staff | Accounts, and nothing in any circle | Invite and disable accounts |
+
+1. The family is never shown who passed, who is being asked, or what any friend has offered.
+2. No friend is asked for a kind of help that they didn't offer, or for a day that they ruled out.
+3. No friend is asked beyond their monthly limit.
+4. A request is with one friend at a time, and only that friend can say yes to it.
+5. A request goes to the eligible friend who helped longest ago.
+6. A friend who has passed on a request is never asked it again.
+7. Only the family can ask for help or cancel, and what was asked never changes afterward.
+8. Only a friend can set their own offer.
+9. Nobody gets into a circle unless its family lets them in.
+10. A home's address and instructions are shown only to its family, and to a friend who has said yes, until that day ends.
+
+## Other rules
