@@ -1,0 +1,43 @@
+// Starting a circle, and listing the ones that someone is in.
+import calls
+import codec
+import tzdata
+import server/backend { After, Tx, User }
+import ./rows { Circle, CircleName, Membership, Standing }
+import ./state { State }
+
+pub data OwnCircle { key id: Text, name: Text, standing: Standing }
+
+export query mine(user: User, db: State) -> List<OwnCircle> {
+  var circles = List<OwnCircle>()
+  for (id, standing) in db.own_standings(user) {
+    circle = db.circles.get(id) else panic("a circle's members go with it")
+    circles.push(OwnCircle { id, name: circle.name, standing })
+  }
+
+  circles.sorted_by(circle => circle.name)
+}
+
+export mutation start(_user: User, name: CircleName, zone: Text) -> After<NewCircle, Text> {
+  if tzdata.load(zone) is none {
+    fail calls.invalid("Choose a time zone from the list.", field: "zone")
+  }
+
+  After(NewCircle { id: random_id(), circle: Circle { name, zone } })
+}
+
+data NewCircle { id: Text, circle: Circle }
+
+NewCircle is backend.Change {
+  fn save(self, user: User, edit db: State, edit tx: Tx) -> Text {
+    email = tx.members.get(user.id)?.name else fail calls.refusal(:signed_out)
+    db.circles.insert(@id, @circle)
+    db.memberships.insert((@id, user.id), Membership { standing: :family, email, since: tx.now })
+    @id
+  }
+}
+
+// The store's own ids begin with a counter, whose gaps would let a family count hidden changes.
+pub fn random_id() -> Text { codec.hex(Random.bytes(12)) }
+
+export query time_zones(_user: User) -> List<Text> { tzdata.names() }
