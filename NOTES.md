@@ -28,3 +28,5 @@ A *circle* is one family and its friends. Anyone with an account may start one.
 10. A home's address and instructions are shown only to its family, and to a friend who has said yes, until that day ends.
 
 ## Other rules
+- The invitation link only lets someone ask to join. The family sees their name and email address, and lets them in as a friend or as family. Replacing the link ends the old one.
+- Everyone in the family has the same rights, even to remove each other. The last of them can't leave.

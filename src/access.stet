@@ -6,9 +6,46 @@ fn State.standing(self, circle_id: Str, user_id: Str) -> Standing? {
   @memberships.get((circle_id, user_id))?.standing
 }
 
+pub fn State.own_standing(self, user: User, circle_id: Str) -> Standing? {
+  @standing(circle_id, user.id)
+}
+
 // The user's own standing in each of their circles, by the circle's id.
 pub fn State.own_standings(self, user: User) -> List<(Text, Standing)> {
   @memberships
     .all_with_key(it => it.person, user.id)
     .map(row => (row.key().0, row.value().standing))
+}
+
+// The id of the circle that an invitation is for.
+pub fn State.invited_to(self, code: Str) -> Text {
+  (circle_id, _) = @circles.find(it => it.invitation, code)
+    else fail calls.not_found("That invitation link no longer works. Ask the family for a new one.")
+  circle_id
+}
+
+// ## The family
+
+// A caller who is in a circle's family. Only this module can make one, so no query can skip the
+// test.
+pub check Family { pub readonly circle_id: Text }
+
+pub fn State.as_family(self, user: User, circle_id: Str) -> Family {
+  claim succeeds == (@memberships.row((circle_id, user.id))?.standing == :family)
+
+  if @standing(circle_id, user.id) != :family {
+    fail calls.not_found("That's only for the circle's family.")
+  }
+
+  Family { circle_id }
+}
+
+// Everyone who is in the circle or has asked to be, by their id.
+pub fn State.roster(self, family: Family) -> List<(Text, Membership)> {
+  @memberships.all().under(family.circle_id).map(row => (row.key().1, row.value()))
+}
+
+pub fn State.membership(self, family: Family, person_id: Str) -> Membership {
+  @memberships.get((family.circle_id, person_id))
+    else fail calls.not_found("They've left the circle.")
 }

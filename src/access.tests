@@ -1,9 +1,12 @@
+import calls { Seen }
 import server/access_test { Customer }
 import server/scenarios { anonymous }
 import server/two_worlds
 import ./account { joined, signed_in }
+import ./helpers { Household, household }
 import ./main { play }
 import ./people { invited }
+import ./roster
 
 // This fails if a user can see or change what's another's, or use what's only for staff. It finds
 // each export by itself. If the app is meant to share
@@ -13,6 +16,9 @@ test "each route keeps users apart" with scenarios {
   access_test.run(play, set_up_users, [
     :shared("/_calls/account/join"),
     :shared("/_calls/reset/*"),
+    :shared("/_calls/circles/time_zones"),
+    :shared_input("POST /_calls/invitations/open", "code"),
+    :shared_input("POST /_calls/invitations/ask_to_join", "code"),
   ])
 }
 
@@ -41,15 +47,26 @@ const only_for_admins = """
 // This is called for each of two users, on one server. If the test can't make an export work, it
 // prints a line to add here, and a release waits for that.
 fn set_up_users(name: Str) -> Customer {
-  (user, signed_out, admin) = (joined(name), joined("old-{name}"), signed_in("admin"))
+  home = busy_household(name)
+  (signed_out, admin) = (joined("old-{name}"), signed_in("admin"))
   expect signed_out.post("/_calls/sign_out", "").status() == 204
   ((clerk, _), (leaver, leaver_id)) =
     (invited("clerk-{name}", :staff), invited("left-{name}", :staff))
   Customer {
-    people: [user],
-    staff: [copy admin, copy clerk],  // They may see every user's data.
+    people: [home.parent],
+    staff: [copy admin, copy clerk],
     staff_only: ["/_calls/people/*"],
     refused: [(signed_out, "/_calls/account/my_name"), (clerk, only_for_admins)],
     leavers: [(leaver, admin.new_call(Server.people.set_disabled(leaver_id, true)))],
   }
+}
+
+// A circle that has something for each export to work on.
+fn busy_household(name: Str) -> Household {
+  home = household(parent_name: name, name: "{name}'s family")
+  home.let_in("spouse-{name}", is_family: true).send(Server.roster.leave(home.id))
+  _ = home.let_in("gone-{name}")
+  home.parent.send(Server.roster.remove(home.id, Seen.of(home.member("gone-{name}"))))
+  _ = home.newcomer("new-{name}")
+  home
 }

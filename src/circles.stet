@@ -11,8 +11,7 @@ pub data OwnCircle { key id: Text, name: Text, standing: Standing }
 export query mine(user: User, db: State) -> List<OwnCircle> {
   var circles = List<OwnCircle>()
   for (id, standing) in db.own_standings(user) {
-    circle = db.circles.get(id) else panic("a circle's members go with it")
-    circles.push(OwnCircle { id, name: circle.name, standing })
+    circles.push(OwnCircle { id, name: db.circle(id).name, standing })
   }
 
   circles.sorted_by(circle => circle.name)
@@ -23,18 +22,22 @@ export mutation start(_user: User, name: CircleName, zone: Text) -> After<NewCir
     fail calls.invalid("Choose a time zone from the list.", field: "zone")
   }
 
-  After(NewCircle { id: random_id(), circle: Circle { name, zone } })
+  After(NewCircle { id: random_id(), circle: Circle { name, zone, invitation: random_id() } })
 }
 
 data NewCircle { id: Text, circle: Circle }
 
 NewCircle is backend.Change {
   fn save(self, user: User, edit db: State, edit tx: Tx) -> Text {
-    email = tx.members.get(user.id)?.name else fail calls.refusal(:signed_out)
     db.circles.insert(@id, @circle)
-    db.memberships.insert((@id, user.id), Membership { standing: :family, email, since: tx.now })
+    db.memberships.insert((@id, user.id), new_membership(tx, :family))
     @id
   }
+}
+
+pub fn new_membership(tx: Tx, standing: Standing) -> Membership {
+  email = tx.members.get(tx.user_id)?.name else fail calls.refusal(:signed_out)
+  Membership { standing, email, since: tx.now }
 }
 
 // The store's own ids begin with a counter, whose gaps would let a family count hidden changes.

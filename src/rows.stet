@@ -10,7 +10,13 @@ pub type CircleName = Text
   where not it.is_blank() and it.char_count() <= 60, "Enter a name of up to 60 characters."
 
 // One family and its friends. Its dates and times are in `zone`, which is where the family lives.
-pub data Circle { name: CircleName, zone: Text }
+pub data Circle { name: CircleName, zone: Text, invitation: Text }
+
+pub data CircleIndexes { invitation: store.Index<Text> }
+
+pub CircleIndexes is store.Indexes<Text, Circle> {
+  fn add_keys(edit self, _id: Text, circle: Circle) { @invitation.add_unique(circle.invitation) }
+}
 
 pub type Standing = waiting | friend | family
 

@@ -3,16 +3,17 @@
 part access
 part rules
 
+import calls
 import server/backend { User }
 import server/members
 import server/saved_state { Tx }
 import server/store
 import ./roles { Role }
-import ./rows { Circle, Membership, MembershipIndexes, Standing, UserName }
+import ./rows { Circle, CircleIndexes, Membership, MembershipIndexes, Standing, UserName }
 
 pub type State {
   pub names: store.Table<Text, UserName> = store.Table(),  // by user
-  pub circles: store.Table<Text, Circle> = store.Table(),
+  pub circles: store.Table<Text, Circle, store.InMemory, CircleIndexes> = store.Table(),
 
   // By circle and user.
   pub memberships: store.Table<(Text, Text), Membership, store.InMemory, MembershipIndexes> =
@@ -60,4 +61,13 @@ pub State is saved_state.Stored {
     )
     proved require kept_members
   }
+}
+
+pub fn State.circle(self, id: Str) -> Circle {
+  @circles.get(id) else panic("a circle's rows go when it does")
+}
+
+pub fn State.family_ids(self, circle_id: Str) -> List<Text> {
+  everyone = @memberships.all().under(circle_id).map(row => row.key().1)
+  everyone.filter(id => @standing(circle_id, id) == :family)
 }

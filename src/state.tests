@@ -4,7 +4,7 @@
 // Maya's family has one friend, Bo, and Cy is waiting to be let in.
 fn sample_state() -> State {
   var sample = State {}
-  sample.circles.insert("c", Circle { name: "The Riveras", zone: "UTC" })
+  sample.circles.insert("c", Circle { name: "The Riveras", zone: "UTC", invitation: "code" })
   set_standing(edit sample, "maya", :family)
   set_standing(edit sample, "bo", :friend)
   set_standing(edit sample, "cy", :waiting)
@@ -36,7 +36,7 @@ test "only staff can set someone else's name" {
 }
 
 test "only its family changes a circle" {
-  renamed = Circle { name: "Mine", zone: "UTC" }
+  renamed = Circle { name: "Mine", zone: "UTC", invitation: "code" }
   expect broken_by("maya", db => db.circles.put("c", renamed)) == ""
   expect broken_by(each("bo", "cy", ""), db => db.circles.put("c", renamed))
     == "only its family changes a circle"

@@ -5,8 +5,10 @@ import site
 import ./layout { Brand, Layout }
 import ./account_screen
 import ./circles_screen
+import ./join_screen
 import ./people_screen
 import ./reset_screens
+import ./roster_screen
 import ./welcome { Welcome }
 
 const config = site.Config {}

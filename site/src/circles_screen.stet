@@ -5,6 +5,7 @@ import router
 import text_search
 import widgets/combobox
 import ../../src/circles { OwnCircle }
+import ../../src/roster
 import ./layout { Field, UserLayout }
 
 view Start() at "/" in UserLayout {
@@ -39,7 +40,35 @@ view CircleList(mine: [OwnCircle]) {
 }
 
 view CircleCard(circle: OwnCircle) {
-  <div class="card circle"><h2>{circle.name}</h2></div>
+  <div class="card row circle">
+    <span class="tile">
+      <Icon name={if circle.standing == :family { icons.house_heart } else { icons.hand_heart }}/>
+    </span>
+    <div>
+      <h2>{circle.name}</h2>
+      <p class="muted">
+        match circle.standing {
+          :waiting => "Waiting for the family to let you in"
+          :friend => "You're one of their friends"
+          :family => "Your family"
+        }
+      </p>
+    </div>
+    if address_of(circle) is some(address) {
+      <a class="button end" href={address} aria-label="Open {circle.name}">"Open"</a>
+    } else {
+      <button class="ghost end" on.click={await Server.roster.leave(circle.id)}>
+        "Never mind"
+      </button>
+    }
+  </div>
+}
+
+fn address_of(circle: OwnCircle) -> Href? {
+  match circle.standing {
+    :family => "/family/{circle.id}/people"
+    :friend | :waiting => none
+  }
 }
 
 view NewCircleScreen() at "/circles/new" in UserLayout {
@@ -53,8 +82,8 @@ view NewCircleScreen() at "/circles/new" in UserLayout {
   <form
     class="card"
     on.submit={
-      _ = await Server.circles.start(form)
-      router.push("/circles")
+      id = await Server.circles.start(form)
+      router.push("/family/{id}/people")
     }
   >
     <Field label="Family name" name="name" placeholder="The Riveras" required autofocus/>

@@ -1,6 +1,7 @@
 // What the screens share.
 import avatar { Avatar }
 import icons { Icon }
+import router
 import widgets/dialog
 import widgets/menus
 import widgets/toasts
@@ -38,6 +39,14 @@ pub view UserLayout(children: view()) in Layout {
 
 pub view Brand() {
   <a class="brand" href="/"><span class="ribbon"><Icon name={icons.ribbon}/></span>"Ask Once"</a>
+}
+
+pub view NavLink(to: Href, icon: icons.Drawing, label: Str) {
+  live is_current = "/{router.segments().join("/")}" == "{to}"
+
+  <a href={to} aria-current={if @is_current { "page" }}>
+    <Icon name={icon}/>{label}
+  </a>
 }
 
 pub view AccountMenu(name: Str) {

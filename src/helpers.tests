@@ -1,0 +1,37 @@
+// What the scenes share. Each starts on Monday 2027-03-01, just after 09:00 UTC.
+import server/scenarios { TestClient }
+import ./account { joined }
+import ./circles
+import ./invitations
+import ./roster { Member }
+
+pub data Household { id: Text, parent: TestClient }
+
+// Has a parent join the site and start a circle.
+pub fn household(
+  parent_name: Str = "Maya",
+  name: Str = "The Riveras",
+  zone: Str = "UTC",
+) -> Household {
+  parent = joined(parent_name)
+  Household { id: parent.send(Server.circles.start(name, zone)), parent }
+}
+
+pub fn Household.code(self) -> Text { @parent.send(Server.invitations.current_code(@id)) }
+
+pub fn Household.member(self, name: Str) -> Member {
+  @parent.send(Server.roster.list(@id)).first_where(it => it.name == name) else panic("not listed")
+}
+
+// Someone who has asked to join, and is waiting.
+pub fn Household.newcomer(self, name: Str) -> TestClient {
+  person = joined(name)
+  person.send(Server.invitations.ask_to_join(@code()))
+  person
+}
+
+pub fn Household.let_in(self, name: Str, is_family: Bool = false) -> TestClient {
+  person = @newcomer(name)
+  @parent.send(Server.roster.let_in(@id, @member(name).id, is_family))
+  person
+}

@@ -1,0 +1,89 @@
+import test_tabs { css, open_tab }
+import server/scenarios { becomes_true, wait }
+import ./account { join_by_form, joined }
+import ./circles
+import ./helpers { household }
+import ./invitations
+import ./main { play }
+
+with scenarios
+
+test "a friend follows the link, joins the site, and is let in" with test_tabs {
+  play(() => {
+    home = household()
+    maya = home.parent.open_tab("/family/{home.id}/people")
+    maya.click("Copy link")
+    expect (maya.copied() else "").ends_with("/join/{home.code()}")
+
+    bo = open_tab("/join/{home.code()}")
+    expect bo.is_visible("You're invited to help The Riveras.")
+    join_by_form(bo, "Bo")
+    bo.click("Ask to join")
+    expect bo.is_visible("Waiting for the family to let you in")
+
+    wait(2s)
+    maya.click("Let Bo in")
+    expect maya.texts(css("#friends li strong")) == ["Bo"]
+    expect maya.texts(css("#family li strong")) == ["Maya (you)"]
+    expect becomes_true(5s, () => not bo.is_visible("Waiting for the family to let you in"))
+  })
+}
+
+test "the family removes a friend, and replaces the link" with test_tabs {
+  play(() => {
+    home = household()
+    (bo, old_code) = (home.let_in("Bo"), home.code())
+    maya = home.parent.open_tab("/family/{home.id}/people")
+    maya.click("Remove Bo")
+    maya.click("Remove them")
+    expect bo.send(Server.circles.mine()).is_empty()
+
+    maya.click("Replace link")
+    maya.click("Replace it")
+    expect bo.send(Server.invitations.ask_to_join(old_code)) fails e
+      and e.message.contains("Ask the family for a new one")
+    bo.send(Server.invitations.ask_to_join(home.code()))
+  })
+}
+
+test "only the family sees who is in the circle, lets people in or removes them" {
+  play(() => {
+    home = household()
+    outsiders = [home.let_in("Bo"), home.newcomer("Cy"), joined("Mal")]
+    cy = home.member("Cy")
+    for outsider in outsiders {
+      expect outsider.send(Server.roster.list(home.id)) fails e and e.kind is :not_found
+      expect outsider.send(Server.roster.let_in(home.id, cy.id, true)) fails e
+        and e.kind is :not_found
+      expect outsider.send(Server.roster.remove(home.id, Seen.of(cy))) fails e
+        and e.kind is :not_found
+      expect outsider.send(Server.invitations.current_code(home.id)) fails e
+        and e.kind is :not_found
+      expect outsider.send(Server.invitations.replace_code(home.id)) fails e
+        and e.kind is :not_found
+    }
+  })
+}
+
+test "a parent whose screen is behind can't turn away someone whom the other has let in" {
+  play(() => {
+    home = household()
+    (luis, _) = (home.let_in("Luis", is_family: true), home.newcomer("Bo"))
+    bo = home.member("Bo")
+    home.parent.send(Server.roster.let_in(home.id, bo.id, false))
+    expect luis.send(Server.roster.remove(home.id, Seen.of(bo))) fails e
+      and e.code == "changed_elsewhere"
+    expect luis.send(Server.roster.let_in(home.id, bo.id, true)) fails e
+      and e.message == "They've been let in already."
+  })
+}
+
+test "a circle always keeps someone from the family" {
+  play(() => {
+    home = household()
+    home.let_in("Luis", is_family: true).send(Server.roster.leave(home.id))
+    home.parent.send(Server.invitations.ask_to_join(home.code()))
+    expect home.parent.send(Server.roster.leave(home.id)) fails e and e.kind is :invalid
+    expect home.member("Maya").standing == :family
+  })
+}
