@@ -24,6 +24,17 @@ main { overflow-wrap: anywhere }
 .tile { display: grid; flex: none; place-items: center; width: 2.9rem; height: 2.9rem; border-radius: var(--radius); background: var(--ribbon-wash); color: var(--primary-text) }
 .tile svg { width: 1.4rem; height: 1.4rem }
 
+.page { max-width: 56rem }
+.roomy { gap: 1.75rem }
+.short { max-width: 6rem }
+.highlight { border-color: var(--ribbon); background: var(--ribbon-wash) }
+
+/* A checkbox or a radio button that's drawn as a card. */
+.choices { display: grid; grid-template-columns: repeat(auto-fill, minmax(14rem, 1fr)); gap: .6rem; width: 100% }
+.choice { display: flex; gap: .7rem; align-items: center; padding: .5rem .8rem .5rem .6rem; border: 1px solid var(--border); border-radius: var(--radius); background: var(--card); cursor: pointer }
+.choice input { margin-inline-start: auto }
+.choice:has(:checked) { border-color: var(--primary); box-shadow: 0 0 0 1px var(--primary) }
+
 .way-in { --gap: .6rem; align-items: start; justify-items: start }
 .way-in h3 { display: flex; gap: .5rem; align-items: center }
 

@@ -49,3 +49,20 @@ pub fn State.membership(self, family: Family, person_id: Str) -> Membership {
   @memberships.get((family.circle_id, person_id))
     else fail calls.not_found("They've left the circle.")
 }
+
+// ## Friends
+
+// A caller whom a circle's family has let in as a friend.
+pub check Friend { pub readonly circle_id: Text, pub readonly id: Text }
+
+pub fn State.as_friend(self, user: User, circle_id: Str) -> Friend {
+  claim succeeds == (@memberships.row((circle_id, user.id))?.standing == :friend)
+
+  if @standing(circle_id, user.id) != :friend {
+    fail calls.not_found("That's only for the circle's friends.")
+  }
+
+  Friend { circle_id, id: user.id }
+}
+
+pub fn State.own_offer(self, friend: Friend) -> Offer { @offer(friend.circle_id, friend.id) }

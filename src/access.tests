@@ -1,6 +1,6 @@
 import calls { Seen }
 import server/access_test { Customer }
-import server/scenarios { anonymous }
+import server/scenarios { TestClient, anonymous }
 import server/two_worlds
 import ./account { joined, signed_in }
 import ./helpers { Household, household }
@@ -47,13 +47,12 @@ const only_for_admins = """
 // This is called for each of two users, on one server. If the test can't make an export work, it
 // prints a line to add here, and a release waits for that.
 fn set_up_users(name: Str) -> Customer {
-  home = busy_household(name)
   (signed_out, admin) = (joined("old-{name}"), signed_in("admin"))
   expect signed_out.post("/_calls/sign_out", "").status() == 204
   ((clerk, _), (leaver, leaver_id)) =
     (invited("clerk-{name}", :staff), invited("left-{name}", :staff))
   Customer {
-    people: [home.parent],
+    people: busy_circle(name),
     staff: [copy admin, copy clerk],
     staff_only: ["/_calls/people/*"],
     refused: [(signed_out, "/_calls/account/my_name"), (clerk, only_for_admins)],
@@ -61,12 +60,14 @@ fn set_up_users(name: Str) -> Customer {
   }
 }
 
-// A circle that has something for each export to work on.
-fn busy_household(name: Str) -> Household {
+// Makes a circle that has something for each export to work on, and returns its people.
+fn busy_circle(name: Str) -> List<TestClient> {
   home = household(parent_name: name, name: "{name}'s family")
-  home.let_in("spouse-{name}", is_family: true).send(Server.roster.leave(home.id))
+  spouse = home.let_in("spouse-{name}", is_family: true)
+  spouse.send(Server.roster.leave(home.id))
   _ = home.let_in("gone-{name}")
   home.parent.send(Server.roster.remove(home.id, Seen.of(home.member("gone-{name}"))))
   _ = home.newcomer("new-{name}")
-  home
+  friend = home.friend("friend-{name}")
+  [home.parent, friend, spouse]
 }

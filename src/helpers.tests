@@ -1,8 +1,10 @@
 // What the scenes share. Each starts on Monday 2027-03-01, just after 09:00 UTC.
+import calls { Edit }
 import server/scenarios { TestClient }
 import ./account { joined }
 import ./circles
 import ./invitations
+import ./offers { Offer }
 import ./roster { Member }
 
 pub data Household { id: Text, parent: TestClient }
@@ -34,4 +36,19 @@ pub fn Household.let_in(self, name: Str, is_family: Bool = false) -> TestClient 
   person = @newcomer(name)
   @parent.send(Server.roster.let_in(@id, @member(name).id, is_family))
   person
+}
+
+// A friend who has been let in and has made an offer.
+pub fn Household.friend(
+  self,
+  name: Str,
+  offer: Offer = Offer { kinds: [:yard], monthly_limit: 9 },
+) -> TestClient {
+  friend = @let_in(name)
+  @change_offer(friend, offer)
+  friend
+}
+
+pub fn Household.change_offer(self, friend: TestClient, offer: Offer) {
+  _ = friend.send(Server.offers.change(@id, Edit.of(friend.send(Server.offers.mine(@id)), offer)))
 }

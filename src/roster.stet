@@ -49,5 +49,5 @@ fn end_membership(edit db: State, circle_id: Str, person_id: Str) {
     fail calls.invalid("A circle needs someone from the family, so you can't leave this one.")
   }
 
-  db.memberships.remove((circle_id, person_id))
+  db.remove_member(circle_id, person_id)
 }

@@ -5,6 +5,7 @@ import ./account
 import ./account_mail
 import ./circles
 import ./invitations
+import ./offers
 import ./people
 import ./reset
 import ./roster
@@ -22,6 +23,7 @@ pub fn add(edit router: backend.Router) {
   account.add_routes(edit router)
   circles.add_routes(edit router)
   invitations.add_routes(edit router)
+  offers.add_routes(edit router)
   people.add_routes(edit router)
   reset.add_routes(edit router)
   roster.add_routes(edit router)

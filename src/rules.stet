@@ -21,3 +21,12 @@ fn only_family_lets_people_in(before: State, after: State, actor: Str) -> Bool {
     before.standing(circle_id, actor) == :family or (user_id == actor and needs_no_permission)
   })
 }
+
+// An offer also goes when its friend leaves the circle.
+fn only_friend_sets_offer(before: State, after: State, actor: Str) -> Bool {
+  after.offers.all_changes(before.offers, (key, _, offer) => {
+    (circle_id, friend_id) = key
+    standing = after.standing(circle_id, friend_id)
+    if offer is none { standing is none } else { friend_id == actor and standing == :friend }
+  })
+}

@@ -9,7 +9,7 @@ import server/members
 import server/saved_state { Tx }
 import server/store
 import ./roles { Role }
-import ./rows { Circle, CircleIndexes, Membership, MembershipIndexes, Standing, UserName }
+import ./rows { Circle, CircleIndexes, Membership, MembershipIndexes, Offer, Standing, UserName }
 
 pub type State {
   pub names: store.Table<Text, UserName> = store.Table(),  // by user
@@ -18,6 +18,9 @@ pub type State {
   // By circle and user.
   pub memberships: store.Table<(Text, Text), Membership, store.InMemory, MembershipIndexes> =
     store.Table(),
+
+  // The tables below are private to this module, so a query has to ask access.stet for their rows.
+  offers: store.Table<(Text, Text), Offer> = store.Table(),  // by circle and friend
 }
 
 pub State is store.Tables
@@ -60,6 +63,12 @@ pub State is saved_state.Stored {
       only_family_lets_people_in(before, after, tx.user_id),
     )
     proved require kept_members
+
+    kept_offers = tx.keeps_rule(
+      "only a friend sets their offer",
+      only_friend_sets_offer(before, after, tx.user_id),
+    )
+    proved require kept_offers
   }
 }
 
@@ -70,4 +79,17 @@ pub fn State.circle(self, id: Str) -> Circle {
 pub fn State.family_ids(self, circle_id: Str) -> List<Text> {
   everyone = @memberships.all().under(circle_id).map(row => row.key().1)
   everyone.filter(id => @standing(circle_id, id) == :family)
+}
+
+fn State.offer(self, circle_id: Str, friend_id: Str) -> Offer {
+  @offers.get((circle_id, friend_id)) else Offer {}
+}
+
+pub fn State.set_offer(edit self, friend: Friend, take offer: Offer) {
+  @offers.put((friend.circle_id, friend.id), offer)
+}
+
+pub fn State.remove_member(edit self, circle_id: Str, person_id: Str) {
+  @memberships.remove((circle_id, person_id))
+  @offers.remove((circle_id, person_id))
 }

@@ -50,3 +50,11 @@ test "only the family lets people in" {
   expect broken_by("bo", db => set_standing(edit db, "bo", :family)) == rule
   expect broken_by("bo", db => db.memberships.remove(("c", "maya"))) == rule
 }
+
+test "only a friend sets their offer" {
+  rule = "only a friend sets their offer"
+  generous = Offer { kinds: [:meal], monthly_limit: 31 }
+  expect broken_by("bo", db => db.offers.put(("c", "bo"), generous)) == ""
+  expect broken_by("maya", db => db.offers.put(("c", "bo"), generous)) == rule
+  expect broken_by("cy", db => db.offers.put(("c", "cy"), generous)) == rule
+}

@@ -6,6 +6,7 @@ import ./layout { Brand, Layout }
 import ./account_screen
 import ./circles_screen
 import ./join_screen
+import ./offer_screen
 import ./people_screen
 import ./reset_screens
 import ./roster_screen

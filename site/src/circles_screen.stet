@@ -67,7 +67,8 @@ view CircleCard(circle: OwnCircle) {
 fn address_of(circle: OwnCircle) -> Href? {
   match circle.standing {
     :family => "/family/{circle.id}/people"
-    :friend | :waiting => none
+    :friend => "/helping/{circle.id}/offer"
+    :waiting => none
   }
 }
 
