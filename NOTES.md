@@ -32,3 +32,4 @@ A *circle* is one family and its friends. Anyone with an account may start one.
 - Everyone in the family has the same rights, even to remove each other. The last of them can't leave.
 - An offer has kinds of help, a limit from 1 to 31, weekdays, and at most one stretch of days away. It's erased when its friend leaves.
 - Someone who hasn't helped yet is asked first. A tie goes to whoever has fewer requests waiting on them, and then to whoever was let in first.
+- A request is for a day within the next year, in the family's time zone. With no time, it's due at the end of that day.

@@ -50,6 +50,15 @@ pub fn State.membership(self, family: Family, person_id: Str) -> Membership {
     else fail calls.not_found("They've left the circle.")
 }
 
+// The circle's needs, by number.
+pub fn State.family_needs(self, family: Family) -> List<(Int, Need)> {
+  @needs.all().under(family.circle_id).map(row => (row.key().1, row.value()))
+}
+
+pub fn State.family_need(self, family: Family, number: Int) -> Need {
+  @needs.get((family.circle_id, number)) else fail calls.not_found("There's no such request.")
+}
+
 // ## Friends
 
 // A caller whom a circle's family has let in as a friend.

@@ -3,7 +3,7 @@ import server/access_test { Customer }
 import server/scenarios { TestClient, anonymous }
 import server/two_worlds
 import ./account { joined, signed_in }
-import ./helpers { Household, household }
+import ./helpers { mowing, Household, household }
 import ./main { play }
 import ./people { invited }
 import ./roster
@@ -69,5 +69,6 @@ fn busy_circle(name: Str) -> List<TestClient> {
   home.parent.send(Server.roster.remove(home.id, Seen.of(home.member("gone-{name}"))))
   _ = home.newcomer("new-{name}")
   friend = home.friend("friend-{name}")
+  _ = home.post(Request { ..mowing(), title: "Mow {name}'s lawn" })
   [home.parent, friend, spouse]
 }

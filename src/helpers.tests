@@ -1,7 +1,9 @@
 // What the scenes share. Each starts on Monday 2027-03-01, just after 09:00 UTC.
 import calls { Edit }
+import time
 import server/scenarios { TestClient }
 import ./account { joined }
+import ./board { Posting, Request }
 import ./circles
 import ./invitations
 import ./offers { Offer }
@@ -51,4 +53,18 @@ pub fn Household.friend(
 
 pub fn Household.change_offer(self, friend: TestClient, offer: Offer) {
   _ = friend.send(Server.offers.change(@id, Edit.of(friend.send(Server.offers.mine(@id)), offer)))
+}
+
+pub fn march(day: Int) -> time.Date { time.Date.of(2027, 3, day) else panic("not in March") }
+
+pub fn mowing(day: time.Date = march(20)) -> Request {
+  Request { kind: :yard, title: "Mow the lawn", details: "", day, time: none }
+}
+
+pub fn Household.post(self, request: Request) -> Int {
+  @parent.send(Server.board.post(@id, request))
+}
+
+pub fn Household.postings(self) -> List<Posting> {
+  @parent.send(Server.board.upcoming(@id)).postings
 }

@@ -58,3 +58,27 @@ pub fn Offer.covers(self, kind: Kind, day: time.Date) -> Bool {
   is_away = @away is some(away) and away.first_day <= day and day <= away.last_day
   @kinds.has(kind) and @weekdays.has(weekday_of(day)) and not is_away
 }
+
+// ## Needs
+
+pub type Title = Text
+  where not it.is_blank() and it.char_count() <= 80, "Say what you need, in up to 80 characters."
+
+pub type Note = Text where it.char_count() <= 1_000, "Keep this to 1,000 characters."
+
+pub data Request { kind: Kind, title: Title, details: Note, day: time.Date, time: time.TimeOfDay? }
+
+pub data Promise { friend_id: Text, made_at: Moment, note: Note }
+
+// A canceled need keeps any promise that it had, so that the friend can be shown that it's off.
+pub type Status = searching | covered(Promise) | nobody_left | canceled(Promise?)
+
+// A request, and what has become of it. The family may know all of this.
+pub data Need { request: Request, due_at: Moment, status: Status }
+
+// A need's circle, and its number there.
+pub type NeedKey = (Text, Int)
+
+pub fn Need.promise(self) -> Promise? {
+  if @status is :covered(promise) { promise } else { none }
+}

@@ -1,4 +1,4 @@
-fn march(day: Int) -> time.Date { time.Date.of(2027, 3, day) else panic("not in March") }
+import ./helpers { march }
 
 test "an offer covers only its kinds, on its weekdays, and not while the friend is away" {
   offer = Offer {

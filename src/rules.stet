@@ -30,3 +30,20 @@ fn only_friend_sets_offer(before: State, after: State, actor: Str) -> Bool {
     if offer is none { standing is none } else { friend_id == actor and standing == :friend }
   })
 }
+
+fn only_family_asks_or_cancels(before: State, after: State, actor: Str) -> Bool {
+  after.needs.all_changes(before.needs, (key, old_need, need) => {
+    is_just_progress = old_need is some(was)
+      and need is some(now)
+      and was.status is not :canceled(_)
+      and now.status is not :canceled(_)
+    is_just_progress or before.standing(key.0, actor) == :family
+  })
+}
+
+fn requests_stay_as_asked(before: State, after: State) -> Bool {
+  after.needs.all_changes(before.needs, (_, old_need, need) => {
+    (some(was), some(now)) = (old_need, need) else return true
+    now.request == was.request and now.due_at == was.due_at
+  })
+}

@@ -1,6 +1,7 @@
 // What the server saves. Rows are held in memory, and each change is synced to a log on disk before
 // the reply is sent.
 part access
+part needs
 part rules
 
 import calls
@@ -9,7 +10,11 @@ import server/members
 import server/saved_state { Tx }
 import server/store
 import ./roles { Role }
-import ./rows { Circle, CircleIndexes, Membership, MembershipIndexes, Offer, Standing, UserName }
+import ./rows {
+  Circle, CircleIndexes, Membership, MembershipIndexes, Need, NeedKey, Offer, Request, Standing,
+  UserName,
+}
+import ./schedule
 
 pub type State {
   pub names: store.Table<Text, UserName> = store.Table(),  // by user
@@ -21,6 +26,7 @@ pub type State {
 
   // The tables below are private to this module, so a query has to ask access.stet for their rows.
   offers: store.Table<(Text, Text), Offer> = store.Table(),  // by circle and friend
+  needs: store.Table<NeedKey, Need> = store.Table(),
 }
 
 pub State is store.Tables
@@ -69,6 +75,16 @@ pub State is saved_state.Stored {
       only_friend_sets_offer(before, after, tx.user_id),
     )
     proved require kept_offers
+
+    kept_needs = tx.keeps_rule(
+      "only the family asks or cancels",
+      only_family_asks_or_cancels(before, after, tx.user_id),
+    )
+    proved require kept_needs
+
+    kept_requests =
+      tx.keeps_rule("what was asked never changes", requests_stay_as_asked(before, after))
+    proved require kept_requests
   }
 }
 

@@ -1,14 +1,21 @@
 // These tests break each rule on purpose. The mutations never do, so nothing else would notice if a
 // rule were weakened or removed.
 
-// Maya's family has one friend, Bo, and Cy is waiting to be let in.
+import ./helpers { march, mowing }
+
+// Maya's family needs the lawn mowed. They have one friend, Bo, and Cy is waiting to be let in.
 fn sample_state() -> State {
   var sample = State {}
   sample.circles.insert("c", Circle { name: "The Riveras", zone: "UTC", invitation: "code" })
   set_standing(edit sample, "maya", :family)
   set_standing(edit sample, "bo", :friend)
   set_standing(edit sample, "cy", :waiting)
+  sample.needs.insert(("c", 1), lawn(:searching))
   sample
+}
+
+fn lawn(status: rows.Status) -> Need {
+  Need { request: mowing(), due_at: Moment.epoch() + 9h, status }
 }
 
 fn set_standing(edit db: State, user_id: Str, standing: Standing) {
@@ -57,4 +64,17 @@ test "only a friend sets their offer" {
   expect broken_by("bo", db => db.offers.put(("c", "bo"), generous)) == ""
   expect broken_by("maya", db => db.offers.put(("c", "bo"), generous)) == rule
   expect broken_by("cy", db => db.offers.put(("c", "cy"), generous)) == rule
+}
+
+test "only the family asks or cancels" {
+  rule = "only the family asks or cancels"
+  (number, need) = each((1, lawn(:canceled(none))), (2, lawn(:searching)))
+  expect broken_by("maya", db => db.needs.put(("c", number), need)) == ""
+  expect broken_by("bo", db => db.needs.put(("c", number), need)) == rule
+  expect broken_by("bo", db => db.needs.remove(("c", 1))) == rule
+}
+
+test "what was asked never changes" {
+  moved = Need { ..lawn(:searching), request: mowing(march(21)) }
+  expect broken_by("maya", db => db.needs.put(("c", 1), moved)) == "what was asked never changes"
 }

@@ -1,0 +1,59 @@
+// The family's requests, and how each one stands.
+import calls { Seen }
+import time
+import server/backend { Now, Tx, User }
+import ./account
+import ./rows { Need }
+import ./schedule
+import ./state { State }
+
+pub type Request = rows.Request
+
+pub data Helper { name: Text, note: Text }
+
+// This is all that the family learns of a search.
+pub type Progress = searching | covered(Helper) | nobody_left | canceled
+
+pub data Posting { key number: Int, request: Request, progress: Progress }
+pub data Board { family_name: Text, today: time.Date, postings: List<Posting> }
+
+fn describe(db: State, number: Int, need: Need) -> Posting {
+  progress: Progress = match need.status {
+    :searching => :searching
+    :covered(promise) =>
+      :covered(Helper { name: account.name_of(db, promise.friend_id), note: promise.note })
+    :nobody_left => :nobody_left
+    :canceled(_) => :canceled
+  }
+
+  Posting { number, request: need.request, progress }
+}
+
+// Gives the requests from today on, soonest first.
+export query upcoming(user: User, db: State, now: Now, circle_id: Text) -> Board {
+  needs = db.family_needs(db.as_family(user, circle_id))
+  circle = db.circle(circle_id)
+  today = schedule.today(circle, now)
+  postings = needs
+    .filter(((_, need)) => need.request.day >= today and need.status is not :canceled(_))
+    .sorted_by(((_, need)) => need.due_at)
+    .map(((number, need)) => describe(db, number, need))
+  Board { family_name: circle.name, today, postings }
+}
+
+export mutation post(
+  user: User,
+  edit db: State,
+  edit tx: Tx,
+  circle_id: Text,
+  request: Request,
+) -> Int {
+  db.post(tx, db.as_family(user, circle_id), request)
+}
+
+// This takes what was shown, so that nobody cancels without knowing that a friend has said yes.
+export mutation cancel(user: User, edit db: State, circle_id: Text, seen: Seen<Posting>) {
+  (family, number) = (db.as_family(user, circle_id), seen.value.number)
+  seen.check_unchanged(describe(db, number, db.family_need(family, number)))
+  db.cancel(family, number)
+}
