@@ -75,3 +75,22 @@ pub fn State.as_friend(self, user: User, circle_id: Str) -> Friend {
 }
 
 pub fn State.own_offer(self, friend: Friend) -> Offer { @offer(friend.circle_id, friend.id) }
+
+pub data OwnTurn { number: Int, need: Need }
+
+pub fn State.own_turns(self, friend: Friend) -> List<OwnTurn> {
+  keys = @turns.all_by(it => it.friend).under((friend.circle_id, friend.id)).keys()
+  keys.filter_map(key => @find_own_turn(friend, key.1))
+}
+
+fn State.find_own_turn(self, friend: Friend, number: Int) -> OwnTurn? {
+  turn = try @turns.get((friend.circle_id, number))
+  if turn.friend_id != friend.id { return none }
+  OwnTurn { number, need: try @needs.get((friend.circle_id, number)) }
+}
+
+// The refusal is the same whatever has happened, so that it says nothing about anyone else.
+fn State.own_turn(self, friend: Friend, number: Int) -> OwnTurn {
+  @find_own_turn(friend, number)
+    else fail calls.not_found("That request isn't waiting on you now, so there's nothing to do.")
+}

@@ -1,4 +1,5 @@
 import calls { Seen }
+import time
 import server/access_test { Customer }
 import server/scenarios { TestClient, anonymous }
 import server/two_worlds
@@ -69,6 +70,10 @@ fn busy_circle(name: Str) -> List<TestClient> {
   home.parent.send(Server.roster.remove(home.id, Seen.of(home.member("gone-{name}"))))
   _ = home.newcomer("new-{name}")
   friend = home.friend("friend-{name}")
-  _ = home.post(Request { ..mowing(), title: "Mow {name}'s lawn" })
+  lawn = Request { ..mowing(), title: "Mow {name}'s lawn", time: time.TimeOfDay.of(9, 0, 0) }
+  home.accept(friend, home.post(lawn))
+  home.pass(friend, home.post(lawn))
+  home.cancel(home.post(lawn))
+  _ = home.post(lawn)
   [home.parent, friend, spouse]
 }

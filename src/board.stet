@@ -48,12 +48,18 @@ export mutation post(
   circle_id: Text,
   request: Request,
 ) -> Int {
-  db.post(tx, db.as_family(user, circle_id), request)
+  db.post(edit tx, db.as_family(user, circle_id), request)
 }
 
 // This takes what was shown, so that nobody cancels without knowing that a friend has said yes.
-export mutation cancel(user: User, edit db: State, circle_id: Text, seen: Seen<Posting>) {
+export mutation cancel(
+  user: User,
+  edit db: State,
+  edit tx: Tx,
+  circle_id: Text,
+  seen: Seen<Posting>,
+) {
   (family, number) = (db.as_family(user, circle_id), seen.value.number)
   seen.check_unchanged(describe(db, number, db.family_need(family, number)))
-  db.cancel(family, number)
+  db.cancel(edit tx, family, number)
 }

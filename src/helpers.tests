@@ -1,10 +1,11 @@
 // What the scenes share. Each starts on Monday 2027-03-01, just after 09:00 UTC.
-import calls { Edit }
+import calls { Edit, Seen }
 import time
 import server/scenarios { TestClient }
 import ./account { joined }
 import ./board { Posting, Request }
 import ./circles
+import ./helping
 import ./invitations
 import ./offers { Offer }
 import ./roster { Member }
@@ -67,4 +68,32 @@ pub fn Household.post(self, request: Request) -> Int {
 
 pub fn Household.postings(self) -> List<Posting> {
   @parent.send(Server.board.upcoming(@id)).postings
+}
+
+// How each upcoming request stands, where a name is that of the friend who said yes.
+pub fn Household.progress(self) -> List<Text> {
+  @postings().map(posting => match posting.progress {
+    :searching => "searching"
+    :covered(helper) => helper.name
+    :nobody_left => "nobody left"
+    :canceled => "canceled"
+  })
+}
+
+pub fn Household.cancel(self, number: Int) {
+  posting = @postings().first_where(it => it.number == number) else panic("not on the board")
+  @parent.send(Server.board.cancel(@id, Seen.of(posting)))
+}
+
+// The numbers of the requests that are waiting on this friend.
+pub fn Household.asked(self, friend: TestClient) -> List<Int> {
+  friend.send(Server.helping.asks(@id)).map(ask => ask.number)
+}
+
+pub fn Household.accept(self, friend: TestClient, number: Int, note: Str = "") {
+  friend.send(Server.helping.accept(@id, number, note))
+}
+
+pub fn Household.pass(self, friend: TestClient, number: Int) {
+  friend.send(Server.helping.pass(@id, number))
 }

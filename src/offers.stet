@@ -1,6 +1,6 @@
 // A friend's standing offer, which only they can see or change.
 import calls { Edit }
-import server/backend { User }
+import server/backend { Tx, User }
 import ./rows
 import ./state { State }
 
@@ -11,9 +11,15 @@ export query mine(user: User, db: State, circle_id: Text) -> Offer {
 }
 
 // allow(mass-assignment): every part of an offer is its friend's to set.
-export mutation change(user: User, edit db: State, circle_id: Text, change: Edit<Offer>) -> Offer {
+export mutation change(
+  user: User,
+  edit db: State,
+  edit tx: Tx,
+  circle_id: Text,
+  change: Edit<Offer>,
+) -> Offer {
   friend = db.as_friend(user, circle_id)
   offer = change.over(db.own_offer(friend))
-  db.set_offer(friend, offer)
+  db.set_offer(edit tx, friend, offer)
   offer
 }

@@ -32,22 +32,28 @@ export mutation let_in(
   db.memberships.put((circle_id, person_id), Membership { ..membership, standing, since: tx.now })
 }
 
-export mutation remove(user: User, edit db: State, circle_id: Text, seen: Seen<Member>) {
+export mutation remove(
+  user: User,
+  edit db: State,
+  edit tx: Tx,
+  circle_id: Text,
+  seen: Seen<Member>,
+) {
   id = seen.value.id
   membership = db.membership(db.as_family(user, circle_id), id)
   seen.check_unchanged(describe(db, user, id, membership))
-  end_membership(edit db, circle_id, id)
+  end_membership(edit db, edit tx, circle_id, id)
 }
 
-export mutation leave(user: User, edit db: State, circle_id: Text) {
+export mutation leave(user: User, edit db: State, edit tx: Tx, circle_id: Text) {
   if db.own_standing(user, circle_id) is none { fail calls.not_found("You aren't in that circle.") }
-  end_membership(edit db, circle_id, user.id)
+  end_membership(edit db, edit tx, circle_id, user.id)
 }
 
-fn end_membership(edit db: State, circle_id: Str, person_id: Str) {
+fn end_membership(edit db: State, edit tx: Tx, circle_id: Str, person_id: Str) {
   if db.family_ids(circle_id).all(id => id == person_id) {
     fail calls.invalid("A circle needs someone from the family, so you can't leave this one.")
   }
 
-  db.remove_member(circle_id, person_id)
+  db.remove_member(edit tx, circle_id, person_id)
 }

@@ -5,6 +5,7 @@ import ./account
 import ./account_mail
 import ./board
 import ./circles
+import ./helping
 import ./invitations
 import ./offers
 import ./people
@@ -24,6 +25,7 @@ pub fn add(edit router: backend.Router) {
   account.add_routes(edit router)
   board.add_routes(edit router)
   circles.add_routes(edit router)
+  helping.add_routes(edit router)
   invitations.add_routes(edit router)
   offers.add_routes(edit router)
   people.add_routes(edit router)

@@ -68,6 +68,13 @@ pub type Note = Text where it.char_count() <= 1_000, "Keep this to 1,000 charact
 
 pub data Request { kind: Kind, title: Title, details: Note, day: time.Date, time: time.TimeOfDay? }
 
+// The first day of the month whose limit this counts toward.
+pub fn Request.month(self) -> time.Date {
+  claim result.year == @day.year and result.month == @day.month and result.day == 1
+
+  time.Date { ..@day, day: 1 }
+}
+
 pub data Promise { friend_id: Text, made_at: Moment, note: Note }
 
 // A canceled need keeps any promise that it had, so that the friend can be shown that it's off.
@@ -81,4 +88,32 @@ pub type NeedKey = (Text, Int)
 
 pub fn Need.promise(self) -> Promise? {
   if @status is :covered(promise) { promise } else { none }
+}
+
+// A circle, a friend in it, and a month.
+pub type FriendsMonth = (Text, Text, time.Date)
+
+pub data NeedIndexes { searching: store.Index<(Text, Moment)>, helper: store.Index<FriendsMonth> }
+
+pub NeedIndexes is store.Indexes<NeedKey, Need> {
+  fn add_keys(edit self, key: NeedKey, need: Need) {
+    match need.status {
+      :searching => @searching.add((key.0, need.due_at))
+      :covered(promise) => @helper.add((key.0, promise.friend_id, need.request.month()))
+      :nobody_left | :canceled(_) => {}
+    }
+  }
+}
+
+// ## Turns
+
+// The friend whom a need is waiting on.
+pub data Turn { friend_id: Text, month: time.Date }
+
+pub data TurnIndexes { friend: store.Index<FriendsMonth> }
+
+pub TurnIndexes is store.Indexes<NeedKey, Turn> {
+  fn add_keys(edit self, key: NeedKey, turn: Turn) {
+    @friend.add((key.0, turn.friend_id, turn.month))
+  }
 }

@@ -47,3 +47,46 @@ fn requests_stay_as_asked(before: State, after: State) -> Bool {
     now.request == was.request and now.due_at == was.due_at
   })
 }
+
+fn new_turns_are_welcome(before: State, after: State) -> Bool {
+  after.turns.all_changes(
+    before.turns,
+    (key, _, turn) => after.is_welcome(key, turn else return true),
+  )
+}
+
+// The need is still open, and the friend is in the circle, has offered this and hasn't passed on
+// it.
+fn State.is_welcome(self, key: NeedKey, turn: Turn) -> Bool {
+  (circle_id, number) = key
+  need = @needs.get(key) else return false
+  offer = @offers.get((circle_id, turn.friend_id)) else return false
+  need.status is :searching
+    and turn.month == need.request.month()
+    and @standing(circle_id, turn.friend_id) == :friend
+    and offer.covers(need.request.kind, need.request.day)
+    and not @passes.has((circle_id, number, turn.friend_id))
+}
+
+fn new_turns_are_within_limits(before: State, after: State) -> Bool {
+  after.turns.all_changes(
+    before.turns,
+    (key, _, turn) => after.is_within_limit(key.0, turn else return true),
+  )
+}
+
+// The friend could say yes to this and to all their other turns that month, and not be over.
+fn State.is_within_limit(self, circle_id: Str, turn: Turn) -> Bool {
+  offer = @offers.get((circle_id, turn.friend_id)) else return false
+  promised = @needs.count_by(it => it.helper, (circle_id, turn.friend_id, turn.month))
+  asked = @turns.count_by(it => it.friend, (circle_id, turn.friend_id, turn.month))
+  promised + asked <= offer.monthly_limit
+}
+
+fn yeses_are_in_turn(before: State, after: State, actor: Str) -> Bool {
+  after.needs.all_changes(before.needs, (key, old_need, need) => {
+    helper = need?.promise()?.friend_id else return true
+    old_need?.promise()?.friend_id == helper
+      or (helper == actor and before.turns.get(key)?.friend_id == actor)
+  })
+}

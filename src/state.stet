@@ -3,16 +3,19 @@
 part access
 part needs
 part rules
+part search
 
 import calls
+import time
 import server/backend { User }
 import server/members
 import server/saved_state { Tx }
 import server/store
+import ./line { Candidate }
 import ./roles { Role }
 import ./rows {
-  Circle, CircleIndexes, Membership, MembershipIndexes, Need, NeedKey, Offer, Request, Standing,
-  UserName,
+  Circle, CircleIndexes, Membership, MembershipIndexes, Need, NeedIndexes, NeedKey, Note, Offer,
+  Promise, Turn, Request, Standing, TurnIndexes, UserName,
 }
 import ./schedule
 
@@ -26,7 +29,13 @@ pub type State {
 
   // The tables below are private to this module, so a query has to ask access.stet for their rows.
   offers: store.Table<(Text, Text), Offer> = store.Table(),  // by circle and friend
-  needs: store.Table<NeedKey, Need> = store.Table(),
+  needs: store.Table<NeedKey, Need, store.InMemory, NeedIndexes> = store.Table(),
+
+  // A need has room for just one row here, so it can't be with two friends at once.
+  turns: store.Table<NeedKey, Turn, store.InMemory, TurnIndexes> = store.Table(),
+
+  // When each friend passed, by circle, need and friend.
+  passes: store.Table<(Text, Int, Text), Moment> = store.Table(),
 }
 
 pub State is store.Tables
@@ -85,6 +94,24 @@ pub State is saved_state.Stored {
     kept_requests =
       tx.keeps_rule("what was asked never changes", requests_stay_as_asked(before, after))
     proved require kept_requests
+
+    kept_welcome = tx.keeps_rule(
+      "a friend is only asked what they offered, and never twice",
+      new_turns_are_welcome(before, after),
+    )
+    proved require kept_welcome
+
+    kept_limits = tx.keeps_rule(
+      "no friend is asked beyond their limit",
+      new_turns_are_within_limits(before, after),
+    )
+    proved require kept_limits
+
+    kept_turns = tx.keeps_rule(
+      "only the friend whose turn it is says yes",
+      yeses_are_in_turn(before, after, tx.user_id),
+    )
+    proved require kept_turns
   }
 }
 
@@ -101,11 +128,13 @@ fn State.offer(self, circle_id: Str, friend_id: Str) -> Offer {
   @offers.get((circle_id, friend_id)) else Offer {}
 }
 
-pub fn State.set_offer(edit self, friend: Friend, take offer: Offer) {
+pub fn State.set_offer(edit self, edit tx: Tx, friend: Friend, take offer: Offer) {
   @offers.put((friend.circle_id, friend.id), offer)
+  @advance_searches(edit tx, friend.circle_id)
 }
 
-pub fn State.remove_member(edit self, circle_id: Str, person_id: Str) {
+pub fn State.remove_member(edit self, edit tx: Tx, circle_id: Str, person_id: Str) {
   @memberships.remove((circle_id, person_id))
   @offers.remove((circle_id, person_id))
+  @advance_searches(edit tx, circle_id)
 }

@@ -3,13 +3,15 @@
 
 import ./helpers { march, mowing }
 
-// Maya's family needs the lawn mowed. They have one friend, Bo, and Cy is waiting to be let in.
+// Maya's family needs the lawn mowed. Their friend Bo mows once a month, and Cy is waiting to be
+// let in.
 fn sample_state() -> State {
   var sample = State {}
   sample.circles.insert("c", Circle { name: "The Riveras", zone: "UTC", invitation: "code" })
   set_standing(edit sample, "maya", :family)
   set_standing(edit sample, "bo", :friend)
   set_standing(edit sample, "cy", :waiting)
+  sample.offers.insert(("c", "bo"), Offer { kinds: [:yard], monthly_limit: 1 })
   sample.needs.insert(("c", 1), lawn(:searching))
   sample
 }
@@ -77,4 +79,51 @@ test "only the family asks or cancels" {
 test "what was asked never changes" {
   moved = Need { ..lawn(:searching), request: mowing(march(21)) }
   expect broken_by("maya", db => db.needs.put(("c", 1), moved)) == "what was asked never changes"
+}
+
+fn turn_for(friend_id: Str) -> Turn { Turn { friend_id, month: march(1) } }
+
+fn covered_by(friend_id: Str) -> Need {
+  lawn(:covered(Promise { friend_id, made_at: Moment.epoch(), note: "" }))
+}
+
+test "a friend is only asked what they offered, and never twice" {
+  var before = sample_state()
+  expect broken_by("", db => db.turns.put(("c", 1), turn_for("bo"))) == ""
+  match each(0..4) {
+    0 => before.offers.put(("c", "bo"), Offer { kinds: [:meal] })
+    1 => before.passes.put(("c", 1, "bo"), Moment.epoch())
+    2 => set_standing(edit before, "bo", :waiting)
+    else => before.needs.put(("c", 1), covered_by("di"))
+  }
+
+  expect broken_by("", before: before, db => db.turns.put(("c", 1), turn_for("bo")))
+    == "a friend is only asked what they offered, and never twice"
+}
+
+test "no friend is asked beyond their limit" {
+  var before = sample_state()
+  if each(true, false) {
+    before.needs.put(("c", 2), covered_by("bo"))
+  } else {
+    before.turns.put(("c", 2), turn_for("bo"))
+  }
+
+  expect broken_by("", before: before, db => db.turns.put(("c", 1), turn_for("bo")))
+    == "no friend is asked beyond their limit"
+}
+
+fn say_yes(edit db: State, friend_id: Str) {
+  db.needs.put(("c", 1), covered_by(friend_id))
+  db.turns.remove(("c", 1))
+}
+
+test "only the friend whose turn it is says yes" {
+  rule = "only the friend whose turn it is says yes"
+  var before = sample_state()
+  before.turns.put(("c", 1), turn_for("bo"))
+  expect broken_by("bo", before: before, db => say_yes(edit db, "bo")) == ""
+  expect broken_by("maya", before: before, db => say_yes(edit db, "bo")) == rule
+  expect broken_by("cy", before: before, db => say_yes(edit db, "cy")) == rule
+  expect broken_by("bo", db => say_yes(edit db, "bo")) == rule
 }

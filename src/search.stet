@@ -1,0 +1,87 @@
+// Takes each need to one friend at a time.
+part of state
+
+// Brings all of a circle's searches up to date. Every change that could affect one ends with this,
+// since an answer to one request can free a friend for another.
+pub fn State.advance_searches(edit self, edit tx: Tx, circle_id: Str) {
+  soonest_first = @needs.all_by(it => it.searching).under(circle_id).keys()
+
+  // Going backward lets a friend who has lowered their limit keep the most urgent of their turns.
+  for key in reverse soonest_first { @review_turn(key) }
+  for key in soonest_first { @ask_next_friend(edit tx, key) }
+}
+
+// Takes a turn away from a friend who has left, or whose offer no longer covers it.
+fn State.review_turn(edit self, key: NeedKey) {
+  turn = @turns.get(key) else return
+  if not (@is_welcome(key, turn) and @is_within_limit(key.0, turn)) { @turns.remove(key) }
+}
+
+fn State.ask_next_friend(edit self, edit tx: Tx, key: NeedKey) {
+  need = @needs.get(key) else return
+  if need.status is not :searching or @turns.has(key) { return }
+
+  (circle_id, month) = (key.0, need.request.month())
+  willing = @willing_friends(key, need.request)
+  if @first_free_friend(circle_id, willing, month, tx.now) is some(friend_id) {
+    @turns.insert(key, Turn { friend_id, month })
+  } else if willing.all(id => @is_fully_booked(circle_id, id, month)) {
+    // Otherwise someone's last opening is held by another turn, so this waits for their answer.
+    @needs.put(key, Need { ..need, status: :nobody_left })
+  }
+}
+
+fn State.willing_friends(self, key: NeedKey, request: Request) -> List<Text> {
+  friend_ids = @offers.all().under(key.0).map(row => row.key().1)
+  friend_ids.filter(id => @is_willing(key, request, id))
+}
+
+fn State.is_willing(self, key: NeedKey, request: Request, friend_id: Str) -> Bool {
+  (circle_id, number) = key
+  @standing(circle_id, friend_id) == :friend
+    and @offer(circle_id, friend_id).covers(request.kind, request.day)
+    and not @passes.has((circle_id, number, friend_id))
+}
+
+fn State.first_free_friend(
+  self,
+  circle_id: Str,
+  willing: [Text],
+  month: time.Date,
+  now: Moment,
+) -> Text? {
+  free = willing.filter(
+    id => @openings_taken(circle_id, id, month) < @offer(circle_id, id).monthly_limit
+  )
+  line.first_in_line(free.map(id => @candidate(circle_id, id, now)))?.id
+}
+
+fn State.candidate(self, circle_id: Str, id: Str, now: Moment) -> Candidate {
+  Candidate {
+    id,
+    last_helped: @last_helped(circle_id, id, now),
+    open_turns: @turns.all_by(it => it.friend).under((circle_id, id)).count(),
+    joined_at: @memberships.get((circle_id, id))?.since else panic("only members are willing"),
+  }
+}
+
+fn State.last_helped(self, circle_id: Str, friend_id: Str, now: Moment) -> Moment? {
+  covered = @needs.all_by(it => it.helper).under((circle_id, friend_id)).values()
+  covered.filter_map(need => line.counts_from(try need.promise()?.made_at, need.due_at, now)).max()
+}
+
+// ## Monthly limits
+
+fn State.promise_count(self, circle_id: Str, friend_id: Str, month: time.Date) -> Int {
+  @needs.count_by(it => it.helper, (circle_id, friend_id, month))
+}
+
+// A turn holds an opening too, so that a friend can say yes to everything that they're shown.
+fn State.openings_taken(self, circle_id: Str, friend_id: Str, month: time.Date) -> Int {
+  @promise_count(circle_id, friend_id, month)
+    + @turns.count_by(it => it.friend, (circle_id, friend_id, month))
+}
+
+fn State.is_fully_booked(self, circle_id: Str, friend_id: Str, month: time.Date) -> Bool {
+  @promise_count(circle_id, friend_id, month) >= @offer(circle_id, friend_id).monthly_limit
+}
