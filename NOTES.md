@@ -36,3 +36,5 @@ A *circle* is one family and its friends. Anyone with an account may start one.
 - If the only friends left have their last opening held by another request, the search waits for those answers. The soonest request gets a freed opening.
 - When a friend narrows their offer or leaves, any turn that no longer fits moves on. That isn't a pass. A lower limit undoes no promise.
 - A canceled promise counts toward neither a limit nor a place in line.
+- A turn lasts a quarter of the time until the help is due, from 15 minutes to a day, and running out counts as a pass. One that would end between 9 pm and 9 am lasts until 9 am, if that leaves two hours.
+- A search that's still open when the help is due ends as "nobody is left".

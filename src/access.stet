@@ -76,21 +76,23 @@ pub fn State.as_friend(self, user: User, circle_id: Str) -> Friend {
 
 pub fn State.own_offer(self, friend: Friend) -> Offer { @offer(friend.circle_id, friend.id) }
 
-pub data OwnTurn { number: Int, need: Need }
+pub data OwnTurn { number: Int, need: Need, ends_at: Moment }
 
-pub fn State.own_turns(self, friend: Friend) -> List<OwnTurn> {
+pub fn State.own_turns(self, friend: Friend, now: Moment) -> List<OwnTurn> {
   keys = @turns.all_by(it => it.friend).under((friend.circle_id, friend.id)).keys()
-  keys.filter_map(key => @find_own_turn(friend, key.1))
+  keys.filter_map(key => @find_own_turn(friend, key.1, now))
 }
 
-fn State.find_own_turn(self, friend: Friend, number: Int) -> OwnTurn? {
+// This goes by the clock, since the job that ends a turn may run late.
+fn State.find_own_turn(self, friend: Friend, number: Int, now: Moment) -> OwnTurn? {
   turn = try @turns.get((friend.circle_id, number))
-  if turn.friend_id != friend.id { return none }
-  OwnTurn { number, need: try @needs.get((friend.circle_id, number)) }
+  need = try @needs.get((friend.circle_id, number))
+  is_open = turn.friend_id == friend.id and now < turn.ends_at and need.status is :searching
+  if is_open { OwnTurn { number, need, ends_at: turn.ends_at } } else { none }
 }
 
 // The refusal is the same whatever has happened, so that it says nothing about anyone else.
-fn State.own_turn(self, friend: Friend, number: Int) -> OwnTurn {
-  @find_own_turn(friend, number)
+fn State.own_turn(self, friend: Friend, number: Int, now: Moment) -> OwnTurn {
+  @find_own_turn(friend, number, now)
     else fail calls.not_found("That request isn't waiting on you now, so there's nothing to do.")
 }

@@ -1,7 +1,7 @@
 import calls { Seen }
 import tasks
 import time
-import server/scenarios
+import server/scenarios { kill, move_clock, start, wait }
 import ./account { joined }
 import ./board
 import ./helpers { household, march, mowing }
@@ -44,7 +44,7 @@ test "once help has been given, its day counts, and not the day of the yes" {
     (bo, cy) = (home.friend("Bo"), home.friend("Cy"))
     home.accept(bo, home.post(mowing(march(4))))
     home.accept(cy, home.post(mowing(march(2))))
-    scenarios.move_clock(24h * 5)
+    move_clock(24h * 5)
     lawn = home.post(mowing())
     expect home.asked(cy) == [lawn]
   })
@@ -124,6 +124,40 @@ test "only the friend whose turn it is can answer" {
     }
 
     expect home.asked(cy) == [lawn]
+  })
+}
+
+test "an unanswered turn moves on, even if the server was down when it ran out" {
+  play(() => {
+    home = household()
+    (bo, cy) = (home.friend("Bo"), home.friend("Cy"))
+    lawn = home.post(mowing())
+    move_clock(23h)
+    wait(5s)
+    expect home.asked(bo) == [lawn]
+
+    kill()
+    move_clock(50h)
+    start([])
+    expect home.accept(bo, lawn) fails e and e.message.contains("isn't waiting on you")
+    wait(5s)
+    expect home.asked(bo) == [] and home.asked(cy) == [lawn]
+    move_clock(24h)
+    wait(5s)
+    expect home.progress() == ["nobody left"]
+  })
+}
+
+test "a search that's waiting for an opening ends when the help is due" {
+  play(() => {
+    home = household()
+    _ = home.friend("Bo", mows(1))
+    _ = home.post(mowing())
+    _ = home.post(Request { ..mowing(march(1)), time: time.TimeOfDay.of(11, 0, 0) })
+    expect home.progress() == ["searching", "searching"]
+    move_clock(2h)
+    wait(5s)
+    expect home.progress() == ["nobody left", "searching"]
   })
 }
 

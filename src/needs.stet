@@ -27,7 +27,7 @@ pub fn State.cancel(edit self, edit tx: Tx, family: Family, number: Int) {
 }
 
 pub fn State.accept(edit self, edit tx: Tx, friend: Friend, number: Int, note: Note) {
-  need = @own_turn(friend, number).need
+  need = @own_turn(friend, number, tx.now).need
   promise = Promise { friend_id: friend.id, made_at: tx.now, note }
   @needs.put((friend.circle_id, number), Need { ..need, status: :covered(promise) })
   @turns.remove((friend.circle_id, number))
@@ -35,8 +35,7 @@ pub fn State.accept(edit self, edit tx: Tx, friend: Friend, number: Int, note: N
 }
 
 pub fn State.pass(edit self, edit tx: Tx, friend: Friend, number: Int) {
-  _ = @own_turn(friend, number)
-  @passes.put((friend.circle_id, number, friend.id), tx.now)
-  @turns.remove((friend.circle_id, number))
+  _ = @own_turn(friend, number, tx.now)
+  @record_pass((friend.circle_id, number), friend.id, tx.now)
   @advance_searches(edit tx, friend.circle_id)
 }

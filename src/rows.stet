@@ -93,12 +93,19 @@ pub fn Need.promise(self) -> Promise? {
 // A circle, a friend in it, and a month.
 pub type FriendsMonth = (Text, Text, time.Date)
 
-pub data NeedIndexes { searching: store.Index<(Text, Moment)>, helper: store.Index<FriendsMonth> }
+pub data NeedIndexes {
+  searching: store.Index<(Text, Moment)>,
+  search_ends: store.Due,
+  helper: store.Index<FriendsMonth>,
+}
 
 pub NeedIndexes is store.Indexes<NeedKey, Need> {
   fn add_keys(edit self, key: NeedKey, need: Need) {
     match need.status {
-      :searching => @searching.add((key.0, need.due_at))
+      :searching => {
+        @searching.add((key.0, need.due_at))
+        @search_ends.add(need.due_at)
+      }
       :covered(promise) => @helper.add((key.0, promise.friend_id, need.request.month()))
       :nobody_left | :canceled(_) => {}
     }
@@ -108,12 +115,13 @@ pub NeedIndexes is store.Indexes<NeedKey, Need> {
 // ## Turns
 
 // The friend whom a need is waiting on.
-pub data Turn { friend_id: Text, month: time.Date }
+pub data Turn { friend_id: Text, month: time.Date, ends_at: Moment }
 
-pub data TurnIndexes { friend: store.Index<FriendsMonth> }
+pub data TurnIndexes { friend: store.Index<FriendsMonth>, ends: store.Due }
 
 pub TurnIndexes is store.Indexes<NeedKey, Turn> {
   fn add_keys(edit self, key: NeedKey, turn: Turn) {
     @friend.add((key.0, turn.friend_id, turn.month))
+    @ends.add(turn.ends_at)
   }
 }

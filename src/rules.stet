@@ -83,10 +83,11 @@ fn State.is_within_limit(self, circle_id: Str, turn: Turn) -> Bool {
   promised + asked <= offer.monthly_limit
 }
 
-fn yeses_are_in_turn(before: State, after: State, actor: Str) -> Bool {
+fn yeses_are_in_turn(before: State, after: State, actor: Str, now: Moment) -> Bool {
   after.needs.all_changes(before.needs, (key, old_need, need) => {
     helper = need?.promise()?.friend_id else return true
-    old_need?.promise()?.friend_id == helper
-      or (helper == actor and before.turns.get(key)?.friend_id == actor)
+    if old_need?.promise()?.friend_id == helper { return true }
+    turn = before.turns.get(key) else return false
+    helper == actor and turn.friend_id == actor and now < turn.ends_at
   })
 }

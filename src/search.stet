@@ -7,28 +7,43 @@ pub fn State.advance_searches(edit self, edit tx: Tx, circle_id: Str) {
   soonest_first = @needs.all_by(it => it.searching).under(circle_id).keys()
 
   // Going backward lets a friend who has lowered their limit keep the most urgent of their turns.
-  for key in reverse soonest_first { @review_turn(key) }
+  for key in reverse soonest_first { @review_turn(key, tx.now) }
   for key in soonest_first { @ask_next_friend(edit tx, key) }
 }
 
-// Takes a turn away from a friend who has left, or whose offer no longer covers it.
-fn State.review_turn(edit self, key: NeedKey) {
+// Ends a turn that has run out, or whose friend has left or no longer offers it.
+fn State.review_turn(edit self, key: NeedKey, now: Moment) {
   turn = @turns.get(key) else return
-  if not (@is_welcome(key, turn) and @is_within_limit(key.0, turn)) { @turns.remove(key) }
+  if turn.ends_at <= now {
+    @record_pass(key, turn.friend_id, now)
+  } else if not (@is_welcome(key, turn) and @is_within_limit(key.0, turn)) {
+    @turns.remove(key)
+  }
+}
+
+fn State.record_pass(edit self, key: NeedKey, friend_id: Str, now: Moment) {
+  @passes.put((key.0, key.1, friend_id), now)
+  @turns.remove(key)
 }
 
 fn State.ask_next_friend(edit self, edit tx: Tx, key: NeedKey) {
   need = @needs.get(key) else return
   if need.status is not :searching or @turns.has(key) { return }
+  if need.due_at <= tx.now { return @give_up(key, need) }
 
   (circle_id, month) = (key.0, need.request.month())
   willing = @willing_friends(key, need.request)
   if @first_free_friend(circle_id, willing, month, tx.now) is some(friend_id) {
-    @turns.insert(key, Turn { friend_id, month })
+    ends_at = schedule.turn_end(@circle(circle_id), tx.now, need.due_at)
+    @turns.insert(key, Turn { friend_id, month, ends_at })
   } else if willing.all(id => @is_fully_booked(circle_id, id, month)) {
     // Otherwise someone's last opening is held by another turn, so this waits for their answer.
-    @needs.put(key, Need { ..need, status: :nobody_left })
+    @give_up(key, need)
   }
+}
+
+fn State.give_up(edit self, key: NeedKey, need: Need) {
+  @needs.put(key, Need { ..need, status: :nobody_left })
 }
 
 fn State.willing_friends(self, key: NeedKey, request: Request) -> List<Text> {
@@ -85,3 +100,15 @@ fn State.openings_taken(self, circle_id: Str, friend_id: Str, month: time.Date) 
 fn State.is_fully_booked(self, circle_id: Str, friend_id: Str, month: time.Date) -> Bool {
   @promise_count(circle_id, friend_id, month) >= @offer(circle_id, friend_id).monthly_limit
 }
+
+// ## The clock
+
+// Moves a search on when a turn runs out, and ends it when the help is due.
+pub fn add_search_timers(edit router: backend.Router) {
+  router.background(() => jobs.when_due(database, db => db.turns.times(it => it.ends), time_is_up))
+  router.background(
+    () => jobs.when_due(database, db => db.needs.times(it => it.search_ends), time_is_up)
+  )
+}
+
+fn time_is_up(edit db: State, edit tx: Tx, key: NeedKey) { db.advance_searches(edit tx, key.0) }

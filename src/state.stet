@@ -8,6 +8,7 @@ part search
 import calls
 import time
 import server/backend { User }
+import server/jobs
 import server/members
 import server/saved_state { Tx }
 import server/store
@@ -109,7 +110,7 @@ pub State is saved_state.Stored {
 
     kept_turns = tx.keeps_rule(
       "only the friend whose turn it is says yes",
-      yeses_are_in_turn(before, after, tx.user_id),
+      yeses_are_in_turn(before, after, tx.user_id, tx.now),
     )
     proved require kept_turns
   }

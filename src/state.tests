@@ -81,7 +81,9 @@ test "what was asked never changes" {
   expect broken_by("maya", db => db.needs.put(("c", 1), moved)) == "what was asked never changes"
 }
 
-fn turn_for(friend_id: Str) -> Turn { Turn { friend_id, month: march(1) } }
+fn turn_for(friend_id: Str) -> Turn {
+  Turn { friend_id, month: march(1), ends_at: Moment.epoch() + 1h }
+}
 
 fn covered_by(friend_id: Str) -> Need {
   lawn(:covered(Promise { friend_id, made_at: Moment.epoch(), note: "" }))
@@ -126,4 +128,7 @@ test "only the friend whose turn it is says yes" {
   expect broken_by("maya", before: before, db => say_yes(edit db, "bo")) == rule
   expect broken_by("cy", before: before, db => say_yes(edit db, "cy")) == rule
   expect broken_by("bo", db => say_yes(edit db, "bo")) == rule
+
+  before.turns.put(("c", 1), Turn { ..turn_for("bo"), ends_at: Moment.epoch() })
+  expect broken_by("bo", before: before, db => say_yes(edit db, "bo")) == rule
 }

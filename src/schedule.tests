@@ -1,0 +1,23 @@
+fn at(text: Str) -> Moment { time.parse("2027-03-{text}") else panic("not a time") }
+
+fn chicago() -> Circle {
+  Circle { name: "The Riveras", zone: "America/Chicago", invitation: "" }
+}
+
+fn ends(now: Str, due: Str) -> Moment { turn_end(chicago(), at(now), at(due)) }
+
+test "a turn lasts a quarter of the time that's left, from 15 minutes to a day" {
+  expect ends("01T10:00:00-06:00", "01T18:00:00-06:00") == at("01T12:00:00-06:00")
+  expect ends("01T10:00:00-06:00", "12T18:00:00-06:00") == at("02T10:00:00-06:00")
+  expect ends("01T10:00:00-06:00", "01T10:20:00-06:00") == at("01T10:15:00-06:00")
+  expect ends("01T10:00:00-06:00", "01T10:05:00-06:00") == at("01T10:05:00-06:00")
+}
+
+test "a turn doesn't run out overnight, unless the help is needed early" {
+  expect ends("01T19:00:00-06:00", "02T15:00:00-06:00") == at("02T09:00:00-06:00")
+  expect ends("01T22:00:00-06:00", "12T15:00:00-06:00") == at("03T09:00:00-06:00")
+  expect ends("01T22:00:00-06:00", "02T10:00:00-06:00") == at("02T01:00:00-06:00")
+
+  // The clocks go forward on this night.
+  expect ends("13T22:00:00-06:00", "14T18:00:00-05:00") == at("14T09:00:00-05:00")
+}
