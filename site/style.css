@@ -29,6 +29,12 @@ main { overflow-wrap: anywhere }
 .short { max-width: 6rem }
 .highlight { border-color: var(--ribbon); background: var(--ribbon-wash) }
 
+.large { min-height: 2.75rem; padding-inline: 1.25rem }
+.written { white-space: pre-line }
+
+.summary { display: flex; gap: .9rem; align-items: center }
+.request > footer { padding-top: 1rem; border-top: 1px solid var(--border) }
+
 /* A checkbox or a radio button that's drawn as a card. */
 .choices { display: grid; grid-template-columns: repeat(auto-fill, minmax(14rem, 1fr)); gap: .6rem; width: 100% }
 .choice { display: flex; gap: .7rem; align-items: center; padding: .5rem .8rem .5rem .6rem; border: 1px solid var(--border); border-radius: var(--radius); background: var(--card); cursor: pointer }

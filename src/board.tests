@@ -1,7 +1,9 @@
-import server/scenarios { kill, start }
+import test_tabs { css }
+import server/scenarios { becomes_true, kill, move_clock, start, wait }
 import ./account { joined, signed_in }
 import ./helpers { household, march, mowing }
 import ./main { play }
+import ./rows { Offer }
 
 with scenarios
 
@@ -44,5 +46,70 @@ test "only the family sees the board, asks or cancels" {
 
     home.parent.send(Server.board.cancel(home.id, seen))
     expect home.postings().is_empty()
+  })
+}
+
+// ## Through the page
+
+test "a parent asks for help, and sees who said yes" with test_tabs {
+  play(() => {
+    home = household()
+    bo = home.friend("Bo", Offer { kinds: [:pickup] })
+    tab = home.parent.open_tab("/")
+    expect tab.is_visible("Nothing is on the board.")
+    tab.click("Ask for help")
+    tab.click("School pickup")
+    tab.type("In a few words", "Pick up Sofia")
+    tab.type("Day", "2027-02-27")
+    tab.type("Time, if it matters", "15:10")
+    tab.click("Find a friend")
+    expect tab.is_visible("That time has already passed.")
+
+    tab.type("Day", "2027-03-02")
+    tab.click("Find a friend")
+    expect tab.texts(css(".when")) == ["Tomorrow, Mar 2 · 3:10 PM"]
+    expect tab.is_visible("Looking for a friend")
+    home.accept(bo, 1, note: "I have a booster seat.")
+    expect becomes_true(5s, () => tab.is_visible("Bo said yes"))
+    expect tab.is_visible("“I have a booster seat.”")
+  })
+}
+
+test "the board lists what's ahead, soonest first, and counts what's covered" with test_tabs {
+  play(() => {
+    home = household()
+    (bo, _) = (home.friend("Bo"), home.newcomer("Cy"))
+    _ = home.post(mowing(march(20)))
+    home.accept(bo, home.post(mowing(march(1))))
+    home.accept(bo, home.post(mowing(march(2))))
+    home.pass(bo, home.post(mowing(march(5))))
+    home.cancel(home.post(mowing(march(9))))
+    move_clock(16h)
+
+    tab = home.parent.open_tab("/")
+    expect tab.texts(css("#upcoming .when"))
+      == ["Today, Mar 2 · any time", "Friday, Mar 5 · any time", "Saturday, Mar 20 · any time"]
+    expect tab.texts(css(".outcome strong"))
+      == ["Bo said yes", "Nobody is left to ask", "Looking for a friend"]
+    expect tab.is_visible("1 of 3 requests covered")
+      and tab.is_visible("1 person is asking to join.")
+  })
+}
+
+test "a parent is stopped from canceling if a friend has said yes meanwhile" with test_tabs {
+  play(() => {
+    home = household()
+    (bo, lawn) = (home.friend("Bo"), home.post(mowing()))
+    tab = home.parent.open_tab("/")
+    tab.click("Cancel Mow the lawn")
+    home.accept(bo, lawn)
+    wait(3s)
+    tab.click("Cancel request")
+    expect home.progress() == ["Bo"] and tab.has_text(css("body"), "has changed since")
+
+    tab.click("Cancel Mow the lawn")
+    expect tab.is_visible("We'll tell Bo that it's no longer needed.")
+    tab.click("Cancel request")
+    expect tab.is_visible("Nothing is on the board.")
   })
 }

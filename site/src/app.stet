@@ -4,6 +4,8 @@ import calls { CallError }
 import site
 import ./layout { Brand, Layout }
 import ./account_screen
+import ./ask_screen
+import ./board_screen
 import ./circles_screen
 import ./join_screen
 import ./offer_screen

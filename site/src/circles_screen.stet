@@ -8,8 +8,16 @@ import ../../src/circles { OwnCircle }
 import ../../src/roster
 import ./layout { Field, UserLayout }
 
+// Most people are in just one circle, so this takes them straight there.
 view Start() at "/" in UserLayout {
   live mine = await Server.circles.mine()
+  live only_address = if @mine is [only] { address_of(only) } else { none }
+
+  task skip_list {
+    restart on @only_address
+
+    if @only_address is some(address) { router.replace(address) }
+  }
 
   <CircleList mine={@mine}/>
 }
@@ -66,7 +74,7 @@ view CircleCard(circle: OwnCircle) {
 
 fn address_of(circle: OwnCircle) -> Href? {
   match circle.standing {
-    :family => "/family/{circle.id}/people"
+    :family => "/family/{circle.id}"
     :friend => "/helping/{circle.id}/offer"
     :waiting => none
   }
@@ -80,6 +88,8 @@ view NewCircleScreen() at "/circles/new" in UserLayout {
     <h1>"Start a circle"</h1>
     <p>"It's private. Nobody gets in unless you let them."</p>
   </hgroup>
+
+  // allow(unchecked-edit): this adds a circle, and only suggests the device's time zone.
   <form
     class="card"
     on.submit={

@@ -12,6 +12,7 @@ pub view FamilyLayout(circle_id: Text, children: view()) at "/family/{circle_id}
     <header>
       <Brand/>
       <nav>
+        <NavLink to="/family/{circle_id}" icon={icons.clipboard_list} label="Board"/>
         <NavLink to="/family/{circle_id}/people" icon={icons.users} label="Circle"/>
       </nav>
       <AccountMenu name={@name}/>

@@ -49,7 +49,7 @@ view OfferScreen(circle_id: Text) at "/helping/{circle_id}/offer" in FriendLayou
       <small class="muted">"Passing on a request doesn't use one up."</small>
     </div>
     <Availability offer={edit @draft}/>
-    <footer><button class="primary">"Save my offer"</button></footer>
+    <footer><button class="primary large">"Save my offer"</button></footer>
   </form>
 }
 

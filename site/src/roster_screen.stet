@@ -43,8 +43,10 @@ view RosterScreen(circle_id: Text) at "/family/{circle_id}/people" in FamilyLayo
 }
 
 view InvitationCard(circle_id: Text, code: Text) {
-  var origin = "{browser.window.location.origin}"
+  var origin = ""
   live link = "{@origin}/join/{code}"
+
+  task read_origin { @origin = "{browser.window.location.origin}" }
 
   fn copy_link() {
     if await Clipboard.write(@link) {

@@ -1,0 +1,124 @@
+// The family's board: what they've asked for, and how each request stands.
+import avatar { Avatar }
+import calls
+import icons { Icon }
+import time
+import widgets/dialog
+import ../../src/board { Posting, Progress }
+import ../../src/roster { Member }
+import ./family_layout { FamilyLayout }
+import ./request_card { RequestCard }
+
+view BoardScreen(circle_id: Text) at "/family/{circle_id}" in FamilyLayout {
+  live upcoming = await Server.board.upcoming(circle_id)
+  live everyone = await Server.roster.list(circle_id)
+
+  <title>{@upcoming.family_name}</title>
+  <header>
+    <hgroup>
+      <h1>{@upcoming.family_name}</h1>
+      <p id="summary">{summary(@upcoming.postings)}</p>
+    </hgroup>
+    <a class="button primary large" href="/family/{circle_id}/ask">
+      <Icon name={icons.plus}/>"Ask for help"
+    </a>
+  </header>
+  <CircleNews circle_id={circle_id} everyone={@everyone}/>
+  if @upcoming.postings.is_empty() {
+    <p class="empty">
+      "Big or small, just say what would help. You won't have to choose whom to ask."
+    </p>
+  }
+  <div id="upcoming" class="stack">
+    for posting in @upcoming.postings {
+      <PostingCard circle_id={circle_id} posting={posting} today={@upcoming.today}/>
+    }
+  </div>
+}
+
+fn summary(postings: [Posting]) -> Text {
+  if postings.is_empty() { return "Nothing is on the board." }
+  covered = postings.count(it => it.progress is :covered(_))
+  "{covered} of {postings.size.with_noun("request", "requests")} covered"
+}
+
+view CircleNews(circle_id: Text, everyone: [Member]) {
+  live waiting = everyone.count(it => it.standing == :waiting)
+
+  if @waiting > 0 {
+    <div class="card row highlight">
+      <Icon name={icons.user_plus}/>
+      <p>"{@waiting.with_noun("person is", "people are")} asking to join."</p>
+      <a class="end" href="/family/{circle_id}/people">"See who"</a>
+    </div>
+  } else if not everyone.any(it => it.standing == :friend) {
+    <div class="card row highlight">
+      <Icon name={icons.user_plus}/>
+      <p>"There's nobody to ask yet."</p>
+      <a class="end" href="/family/{circle_id}/people">"Invite your friends"</a>
+    </div>
+  }
+}
+
+view PostingCard(circle_id: Text, posting: Posting, today: time.Date) {
+  live decision = calls.deciding_on(posting)
+  live title = posting.request.title
+
+  fn cancel() {
+    detail = if posting.progress is :covered(helper) {
+      "We'll tell {helper.name} that it's no longer needed."
+    } else {
+      "Nobody else will be asked."
+    }
+
+    if await dialog.confirm(
+      "Cancel “{@title}”?",
+      detail: detail,
+      accept: "Cancel request",
+      decline: "Keep it",
+      is_destructive: true,
+    ) {
+      await Server.board.cancel(circle_id, @decision.seen)
+    }
+  }
+
+  <RequestCard request={posting.request} today={today}>
+    <footer class="row">
+      <ProgressLine progress={posting.progress}/>
+      <div class="row end">
+        <button class="ghost" aria-label="Cancel {@title}" on.click={await cancel()}>
+          "Cancel"
+        </button>
+      </div>
+    </footer>
+  </RequestCard>
+}
+
+view ProgressLine(progress: Progress) {
+  <div class="summary outcome">
+    match progress {
+      :searching => {
+        <span class="mark searching"><Icon name={icons.search}/></span>
+        <div>
+          <strong>"Looking for a friend"</strong>
+          <p class="muted">"We'll email you when there's news."</p>
+        </div>
+      }
+      :covered(helper) => {
+        <Avatar name={helper.name}/>
+        <div>
+          <strong class="success">"{helper.name} said yes"</strong>
+          if not helper.note.is_blank() { <p class="written">"“{helper.note}”"</p> }
+        </div>
+      }
+      :nobody_left => {
+        <span class="mark"><Icon name={icons.calendar_x}/></span>
+        <div>
+          <strong class="warning">"Nobody is left to ask"</strong>
+          <p class="muted">"Another day might suit someone."</p>
+        </div>
+      }
+      :canceled => <strong>"Canceled"</strong>
+    }
+  </div>
+}
