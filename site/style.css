@@ -34,6 +34,9 @@ main { overflow-wrap: anywhere }
 
 .summary { display: flex; gap: .9rem; align-items: center }
 .request > footer { padding-top: 1rem; border-top: 1px solid var(--border) }
+.your-turn { border-color: var(--ribbon); box-shadow: 0 0 0 4px var(--ribbon-wash) }
+.canceled h3 { text-decoration: line-through }
+.month-meter { display: grid; gap: .3rem }
 
 /* A checkbox or a radio button that's drawn as a card. */
 .choices { display: grid; grid-template-columns: repeat(auto-fill, minmax(14rem, 1fr)); gap: .6rem; width: 100% }

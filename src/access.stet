@@ -51,9 +51,7 @@ pub fn State.membership(self, family: Family, person_id: Str) -> Membership {
 }
 
 // The circle's needs, by number.
-pub fn State.family_needs(self, family: Family) -> List<(Int, Need)> {
-  @needs.all().under(family.circle_id).map(row => (row.key().1, row.value()))
-}
+pub fn State.family_needs(self, family: Family) -> List<(Int, Need)> { @needs_of(family.circle_id) }
 
 pub fn State.family_need(self, family: Family, number: Int) -> Need {
   @needs.get((family.circle_id, number)) else fail calls.not_found("There's no such request.")
@@ -95,4 +93,16 @@ fn State.find_own_turn(self, friend: Friend, number: Int, now: Moment) -> OwnTur
 fn State.own_turn(self, friend: Friend, number: Int, now: Moment) -> OwnTurn {
   @find_own_turn(friend, number, now)
     else fail calls.not_found("That request isn't waiting on you now, so there's nothing to do.")
+}
+
+// The needs that the friend has said yes to, by number, including those that were then canceled.
+pub fn State.promised_needs(self, friend: Friend) -> List<(Int, Need)> {
+  @needs_of(friend.circle_id).filter(((_, need)) => match need.status {
+    :covered(promise) | :canceled(some(promise)) => promise.friend_id == friend.id
+    else => false
+  })
+}
+
+pub fn State.own_promise_count(self, friend: Friend, month: time.Date) -> Int {
+  @promise_count(friend.circle_id, friend.id, month)
 }

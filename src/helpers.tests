@@ -87,7 +87,7 @@ pub fn Household.cancel(self, number: Int) {
 
 // The numbers of the requests that are waiting on this friend.
 pub fn Household.asked(self, friend: TestClient) -> List<Int> {
-  friend.send(Server.helping.asks(@id)).map(ask => ask.number)
+  friend.send(Server.helping.overview(@id)).asks.map(ask => ask.number)
 }
 
 pub fn Household.accept(self, friend: TestClient, number: Int, note: Str = "") {

@@ -1,14 +1,58 @@
 // What a friend is being asked, and their answers.
+import time
 import server/backend { Now, Tx, User }
 import ./rows { Note, Request }
-import ./state { State }
+import ./schedule
+import ./state { Friend, State }
 
 // This doesn't say when it was posted, from which a friend could tell that others had passed.
 pub data Ask { key number: Int, request: Request, answer_by: Moment }
 
-export query asks(user: User, db: State, now: Now, circle_id: Text) -> List<Ask> {
-  turns = db.own_turns(db.as_friend(user, circle_id), now).sorted_by(it => it.need.due_at)
+pub data OwnPromise { key number: Int, request: Request, is_canceled: Bool }
+
+// How many times a friend has said yes for this month, and how many they offered.
+pub data Allowance { used: Int, limit: Int }
+
+// Both lists are soonest first. A friend who offers nothing has no allowance.
+pub data Overview {
+  family_name: Text,
+  today: time.Date,
+  allowance: Allowance?,
+  asks: List<Ask>,
+  promises: List<OwnPromise>,
+}
+
+export query overview(user: User, db: State, now: Now, circle_id: Text) -> Overview {
+  friend = db.as_friend(user, circle_id)
+  circle = db.circle(circle_id)
+  today = schedule.today(circle, now)
+  Overview {
+    family_name: circle.name,
+    today,
+    allowance: allowance(db, friend, today),
+    asks: asks(db, friend, now),
+    promises: promises(db, friend),
+  }
+}
+
+fn allowance(db: State, friend: Friend, today: time.Date) -> Allowance? {
+  offer = db.own_offer(friend)
+  if offer.kinds.is_empty() { return none }
+  Allowance { used: db.own_promise_count(friend, today.with_day(1)), limit: offer.monthly_limit }
+}
+
+fn asks(db: State, friend: Friend, now: Moment) -> List<Ask> {
+  turns = db.own_turns(friend, now).sorted_by(it => it.need.due_at)
   turns.map(it => Ask { number: it.number, request: it.need.request, answer_by: it.ends_at })
+}
+
+fn promises(db: State, friend: Friend) -> List<OwnPromise> {
+  promised = db.promised_needs(friend).sorted_by(((_, need)) => need.due_at)
+  promised.map(((number, need)) => OwnPromise {
+    number,
+    request: need.request,
+    is_canceled: need.status is :canceled(_),
+  })
 }
 
 // A request never changes, so its number says exactly what the friend is agreeing to.

@@ -1,7 +1,8 @@
 import calls { Seen }
 import tasks
+import test_tabs { css, role }
 import time
-import server/scenarios { kill, move_clock, start, wait }
+import server/scenarios { becomes_true, kill, move_clock, start, wait }
 import ./account { joined }
 import ./board
 import ./helpers { household, march, mowing }
@@ -185,5 +186,72 @@ test "requests that two parents post at once don't take a friend over their limi
     posting = Server.board.post(home.id, mowing())
     numbers = simulate(only: [], () => tasks.map_index(4, i => parents[i % 2].send(posting)))
     expect numbers.sorted() == [1, 2, 3, 4] and home.asked(bo) == [1, 2]
+  })
+}
+
+// ## Through the page
+
+test "one friend passes, and the next says yes" with test_tabs {
+  play(() => {
+    home = household()
+    (bo, cy) = (home.friend("Bo").open_tab("/"), home.friend("Cy").open_tab("/"))
+    _ = home.post(mowing())
+    wait(5s)
+    expect bo.title() == "(1) Helping The Riveras" and not cy.is_visible("Mow the lawn")
+    expect bo.is_visible("Moves on Tuesday at 9:00 AM if you don't answer")
+    bo.click("Pass on Mow the lawn")
+    bo.click(role(:button, "Pass"))
+    expect not bo.is_visible("Mow the lawn") and bo.is_visible("You've passed. That stays private.")
+
+    wait(5s)
+    cy.click("Yes, I can: Mow the lawn")
+    cy.type("A note for the family, if you like", "I'll bring my mower.")
+    cy.set_network(each(:ok, :lost_reply(1), :lost_request(1)))
+    cy.click("Count me in")
+    expect becomes_true(45s, () => cy.is_visible("Thank you. We'll tell the family."))
+    expect cy.texts(css("#promises h3")) == ["Mow the lawn"] and cy.count(css("#asks")) == 0
+    expect home.postings()[0].progress is :covered(helper) and helper.note == "I'll bring my mower."
+  })
+}
+
+test "a friend whose yes arrives too late is told so" with test_tabs {
+  play(() => {
+    home = household()
+    (bo, lawn) = (home.friend("Bo"), home.post(mowing()))
+    tab = bo.open_tab("/")
+    tab.click("Yes, I can: Mow the lawn")
+    tab.set_network(:late_request(2s))
+    tab.click("Count me in")
+    home.cancel(lawn)
+    expect becomes_true(
+      10s,
+      () => tab.has_text(css("body"), "That request isn't waiting on you now"),
+    )
+    expect tab.count(css("#promises")) == 0
+  })
+}
+
+test "a friend's meter counts just their own promises for this month" with test_tabs {
+  play(() => {
+    home = household()
+    bo = home.let_in("Bo")
+    expect bo.open_tab("/").is_visible("Make my offer")
+    home.change_offer(bo, mows(5))
+    for day in [time.Date { year: 2027, month: 4, day: 2 }, march(1), march(9), march(8)] {
+      home.accept(bo, home.post(mowing(day)))
+    }
+
+    home.cancel(4)
+    _ = home.post(mowing(march(20)))
+    cy = home.friend("Cy")
+    home.accept(cy, home.post(mowing(march(21))))
+    move_clock(16h)
+
+    tab = bo.open_tab("/")
+    expect tab.is_visible("2 of your 5 for March used")
+    expect tab.texts(css("#asks .when")) == ["Saturday, Mar 20 · any time"]
+    expect tab.texts(css("#promises .when"))
+      == ["Monday, Mar 8 · any time", "Tuesday, Mar 9 · any time", "Friday, Apr 2 · any time"]
+    expect tab.texts(css(".canceled .when")) == ["Monday, Mar 8 · any time"]
   })
 }

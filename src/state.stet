@@ -125,6 +125,10 @@ pub fn State.family_ids(self, circle_id: Str) -> List<Text> {
   everyone.filter(id => @standing(circle_id, id) == :family)
 }
 
+fn State.needs_of(self, circle_id: Str) -> List<(Int, Need)> {
+  @needs.all().under(circle_id).map(row => (row.key().1, row.value()))
+}
+
 fn State.offer(self, circle_id: Str, friend_id: Str) -> Offer {
   @offers.get((circle_id, friend_id)) else Offer {}
 }

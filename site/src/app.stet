@@ -7,6 +7,7 @@ import ./account_screen
 import ./ask_screen
 import ./board_screen
 import ./circles_screen
+import ./helping_screen
 import ./join_screen
 import ./offer_screen
 import ./people_screen

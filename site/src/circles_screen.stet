@@ -75,7 +75,7 @@ view CircleCard(circle: OwnCircle) {
 fn address_of(circle: OwnCircle) -> Href? {
   match circle.standing {
     :family => "/family/{circle.id}"
-    :friend => "/helping/{circle.id}/offer"
+    :friend => "/helping/{circle.id}"
     :waiting => none
   }
 }

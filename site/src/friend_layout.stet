@@ -12,6 +12,7 @@ pub view FriendLayout(circle_id: Text, children: view()) at "/helping/{circle_id
     <header>
       <Brand/>
       <nav>
+        <NavLink to="/helping/{circle_id}" icon={icons.inbox} label="Requests"/>
         <NavLink to="/helping/{circle_id}/offer" icon={icons.hand_heart} label="My offer"/>
       </nav>
       <AccountMenu name={@name}/>

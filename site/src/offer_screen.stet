@@ -1,5 +1,6 @@
 // Where a friend says what they can do, how often and when.
 import editing { Draft }
+import router
 import widgets/toasts
 import ../../share/kinds { Kind }
 import ../../share/weekdays { Weekday }
@@ -24,6 +25,7 @@ view OfferScreen(circle_id: Text) at "/helping/{circle_id}/offer" in FriendLayou
     on.submit={
       await Server.offers.change(circle_id, form)
       toasts.show("Your offer is saved. Thank you.", kind: :success)
+      router.push("/helping/{circle_id}")
     }
   >
     <fieldset>

@@ -1,0 +1,67 @@
+// A request that's waiting on this friend's answer.
+import icons { Icon }
+import locale
+import time
+import widgets/dialog
+import widgets/toasts
+import ../../src/helping { Ask }
+import ./request_card { RequestCard }
+
+pub view AskCard(circle_id: Text, ask: Ask, today: time.Date) {
+  live title = ask.request.title
+  var is_accepting = false
+
+  fn pass() {
+    detail = "The family won't be told, and you won't be asked this one again."
+    if await dialog.confirm(
+      "Pass on “{@title}”?",
+      detail: detail,
+      accept: "Pass",
+      decline: "Go back",
+    ) {
+      await Server.helping.pass(circle_id, ask.number)
+      toasts.show("You've passed. That stays private.")
+    }
+  }
+
+  <RequestCard class="your-turn" request={ask.request} today={today}>
+    <footer class="row">
+      <button
+        class="primary large"
+        aria-label="Yes, I can: {@title}"
+        on.click={@is_accepting = true}
+      >
+        <Icon name={icons.check}/>"Yes, I can"
+      </button>
+      <button class="large" aria-label="Pass on {@title}" on.click={await pass()}>"Pass"</button>
+      <small class="muted end deadline">
+        "Moves on {locale.moment_date(ask.answer_by, :weekday)} at {locale.moment_time(ask.answer_by)} if you don't answer"
+      </small>
+    </footer>
+  </RequestCard>
+  if @is_accepting {
+    <AcceptDialog circle_id={circle_id} ask={ask} on.close={@is_accepting = false}/>
+  }
+}
+
+view AcceptDialog(circle_id: Text, ask: Ask, on.close) {
+  <dialog.Dialog aria-label="Say yes" on.close={on.close()}>
+    <form
+      on.submit={
+        await Server.helping.accept(circle_id, ask.number, form)
+        toasts.show("Thank you. We'll tell the family.", kind: :success)
+      }
+    >
+      <h2>{ask.request.title}</h2>
+      <div>
+        <label>
+          "A note for the family, if you like" <textarea name="note" rows="2"></textarea>
+        </label>
+      </div>
+      <footer>
+        <button class="primary">"Count me in"</button>
+        <button type="button" class="ghost" on.click={on.close()}>"Go back"</button>
+      </footer>
+    </form>
+  </dialog.Dialog>
+}

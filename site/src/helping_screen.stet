@@ -1,0 +1,57 @@
+// A friend's first screen: what's waiting on them, and what they've said yes to.
+import icons { Icon }
+import locale
+import time
+import ../../src/helping { Allowance }
+import ./ask_card { AskCard }
+import ./friend_layout { FriendLayout }
+import ./promise_card { PromiseCard }
+
+view HelpingScreen(circle_id: Text) at "/helping/{circle_id}" in FriendLayout {
+  live overview = await Server.helping.overview(circle_id)
+  live today = @overview.today
+  live coming_up = @overview.promises.filter(it => it.request.day >= @today)
+  live unanswered = if @overview.asks.is_empty() { "" } else { "({@overview.asks.size}) " }
+
+  <title>"{@unanswered}Helping {@overview.family_name}"</title>
+  <header>
+    <h1>"Helping {@overview.family_name}"</h1>
+    if @overview.allowance is some(allowance) { <MonthMeter allowance={allowance} today={@today}/> }
+  </header>
+  if @overview.allowance is none {
+    <div class="card stack highlight">
+      <h2>"What can you offer?"</h2>
+      <p>"You won't be asked for anything until you say what suits you, and how often."</p>
+      <div class="row">
+        <a class="button primary large" href="/helping/{circle_id}/offer">"Make my offer"</a>
+      </div>
+    </div>
+  } else if @overview.asks.is_empty() {
+    <div class="empty">
+      <Icon name={icons.sun}/>
+      <p>"Nothing is waiting on you. We'll email you when it's your turn."</p>
+    </div>
+  } else {
+    <div id="asks" class="stack">
+      <h2>"Your turn"</h2>
+      for ask in @overview.asks {
+        <AskCard circle_id={circle_id} ask={ask} today={@today}/>
+      }
+    </div>
+  }
+  if not @coming_up.is_empty() {
+    <section id="promises">
+      <h2>"You said yes"</h2>
+      for promise in @coming_up { <PromiseCard promise={promise} today={@today}/> }
+    </section>
+  }
+}
+
+view MonthMeter(allowance: Allowance, today: time.Date) {
+  live label = "{allowance.used} of your {allowance.limit} for {locale.date(today, :month)} used"
+
+  <div class="month-meter">
+    <small class="muted">{@label}</small>
+    <progress aria-label="Your month" value={allowance.used} max={allowance.limit}></progress>
+  </div>
+}
