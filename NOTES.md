@@ -38,3 +38,5 @@ A *circle* is one family and its friends. Anyone with an account may start one.
 - A canceled promise counts toward neither a limit nor a place in line.
 - A turn lasts a quarter of the time until the help is due, from 15 minutes to a day, and running out counts as a pass. One that would end between 9 pm and 9 am lasts until 9 am, if that leaves two hours.
 - A search that's still open when the help is due ends as "nobody is left".
+- A search that has ended restarts only when the family presses "Look again". Asking for another day is a new request, which anyone may be asked.
+- A friend can back out until the help is due. The family learns that, since they knew who it was, and the search goes on without that friend. Leaving or being removed does the same to every promise that's still ahead.

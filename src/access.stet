@@ -103,6 +103,15 @@ pub fn State.promised_needs(self, friend: Friend) -> List<(Int, Need)> {
   })
 }
 
+fn State.promised_need(self, friend: Friend, number: Int) -> Need {
+  if @needs.get((friend.circle_id, number)) is some(need)
+      and need.promise()?.friend_id == friend.id {
+    return need
+  }
+
+  fail calls.not_found("You aren't down for that request now.")
+}
+
 pub fn State.own_promise_count(self, friend: Friend, month: time.Date) -> Int {
   @promise_count(friend.circle_id, friend.id, month)
 }

@@ -5,6 +5,7 @@ import server/scenarios { TestClient, anonymous }
 import server/two_worlds
 import ./account { joined, signed_in }
 import ./helpers { mowing, Household, household }
+import ./helping
 import ./main { play }
 import ./people { invited }
 import ./roster
@@ -72,6 +73,9 @@ fn busy_circle(name: Str) -> List<TestClient> {
   friend = home.friend("friend-{name}")
   lawn = Request { ..mowing(), title: "Mow {name}'s lawn", time: time.TimeOfDay.of(9, 0, 0) }
   home.accept(friend, home.post(lawn))
+  backed_out = home.post(lawn)
+  home.accept(friend, backed_out)
+  friend.send(Server.helping.back_out(home.id, backed_out))
   home.pass(friend, home.post(lawn))
   home.cancel(home.post(lawn))
   _ = home.post(lawn)

@@ -14,10 +14,10 @@ pub data Helper { name: Text, note: Text }
 // This is all that the family learns of a search.
 pub type Progress = searching | covered(Helper) | nobody_left | canceled
 
-pub data Posting { key number: Int, request: Request, progress: Progress }
+pub data Posting { key number: Int, request: Request, progress: Progress, is_ahead: Bool }
 pub data Board { family_name: Text, today: time.Date, postings: List<Posting> }
 
-fn describe(db: State, number: Int, need: Need) -> Posting {
+fn describe(db: State, number: Int, need: Need, now: Moment) -> Posting {
   progress: Progress = match need.status {
     :searching => :searching
     :covered(promise) =>
@@ -26,7 +26,7 @@ fn describe(db: State, number: Int, need: Need) -> Posting {
     :canceled(_) => :canceled
   }
 
-  Posting { number, request: need.request, progress }
+  Posting { number, request: need.request, progress, is_ahead: now < need.due_at }
 }
 
 // Gives the requests from today on, soonest first.
@@ -37,8 +37,13 @@ export query upcoming(user: User, db: State, now: Now, circle_id: Text) -> Board
   postings = needs
     .filter(((_, need)) => need.request.day >= today and need.status is not :canceled(_))
     .sorted_by(((_, need)) => need.due_at)
-    .map(((number, need)) => describe(db, number, need))
+    .map(((number, need)) => describe(db, number, need, now))
   Board { family_name: circle.name, today, postings }
+}
+
+// An earlier request for a new one to start from.
+export query template(user: User, db: State, circle_id: Text, number: Int?) -> Request? {
+  db.family_need(db.as_family(user, circle_id), try number).request
 }
 
 export mutation post(
@@ -60,6 +65,18 @@ export mutation cancel(
   seen: Seen<Posting>,
 ) {
   (family, number) = (db.as_family(user, circle_id), seen.value.number)
-  seen.check_unchanged(describe(db, number, db.family_need(family, number)))
+  seen.check_unchanged(describe(db, number, db.family_need(family, number), tx.now))
   db.cancel(edit tx, family, number)
+}
+
+export mutation look_again(
+  user: User,
+  edit db: State,
+  edit tx: Tx,
+  circle_id: Text,
+  number: Int,
+) -> Progress {
+  family = db.as_family(user, circle_id)
+  db.look_again(edit tx, family, number)
+  describe(db, number, db.family_need(family, number), tx.now).progress
 }

@@ -8,7 +8,7 @@ import ./state { Friend, State }
 // This doesn't say when it was posted, from which a friend could tell that others had passed.
 pub data Ask { key number: Int, request: Request, answer_by: Moment }
 
-pub data OwnPromise { key number: Int, request: Request, is_canceled: Bool }
+pub data OwnPromise { key number: Int, request: Request, is_canceled: Bool, may_back_out: Bool }
 
 // How many times a friend has said yes for this month, and how many they offered.
 pub data Allowance { used: Int, limit: Int }
@@ -31,7 +31,7 @@ export query overview(user: User, db: State, now: Now, circle_id: Text) -> Overv
     today,
     allowance: allowance(db, friend, today),
     asks: asks(db, friend, now),
-    promises: promises(db, friend),
+    promises: promises(db, friend, now),
   }
 }
 
@@ -46,12 +46,13 @@ fn asks(db: State, friend: Friend, now: Moment) -> List<Ask> {
   turns.map(it => Ask { number: it.number, request: it.need.request, answer_by: it.ends_at })
 }
 
-fn promises(db: State, friend: Friend) -> List<OwnPromise> {
+fn promises(db: State, friend: Friend, now: Moment) -> List<OwnPromise> {
   promised = db.promised_needs(friend).sorted_by(((_, need)) => need.due_at)
   promised.map(((number, need)) => OwnPromise {
     number,
     request: need.request,
     is_canceled: need.status is :canceled(_),
+    may_back_out: need.is_promised_ahead(now),
   })
 }
 
@@ -69,4 +70,8 @@ export mutation accept(
 
 export mutation pass(user: User, edit db: State, edit tx: Tx, circle_id: Text, number: Int) {
   db.pass(edit tx, db.as_friend(user, circle_id), number)
+}
+
+export mutation back_out(user: User, edit db: State, edit tx: Tx, circle_id: Text, number: Int) {
+  db.back_out(edit tx, db.as_friend(user, circle_id), number)
 }

@@ -1,11 +1,11 @@
 // What people do to a need, from posting it onward.
 part of state
 
+const too_late = "That time has already passed."
+
 pub fn State.post(edit self, edit tx: Tx, family: Family, request: Request) -> Int {
   due_at = schedule.due_at(@circle(family.circle_id), request)
-  if due_at <= tx.now {
-    fail calls.invalid("That time has already passed.", field: "day")
-  }
+  if due_at <= tx.now { fail calls.invalid(too_late, field: "day") }
 
   if due_at > tx.now + 24h * 366 {
     fail calls.invalid("Choose a day within the next year.", field: "day")
@@ -26,6 +26,15 @@ pub fn State.cancel(edit self, edit tx: Tx, family: Family, number: Int) {
   @advance_searches(edit tx, family.circle_id)
 }
 
+// A search that has ended never restarts by itself, since the family may have made other plans.
+pub fn State.look_again(edit self, edit tx: Tx, family: Family, number: Int) {
+  need = @family_need(family, number)
+  if need.status is not :nobody_left { return }
+  if need.due_at <= tx.now { fail calls.invalid(too_late) }
+  @needs.put((family.circle_id, number), Need { ..need, status: :searching })
+  @advance_searches(edit tx, family.circle_id)
+}
+
 pub fn State.accept(edit self, edit tx: Tx, friend: Friend, number: Int, note: Note) {
   need = @own_turn(friend, number, tx.now).need
   promise = Promise { friend_id: friend.id, made_at: tx.now, note }
@@ -38,4 +47,16 @@ pub fn State.pass(edit self, edit tx: Tx, friend: Friend, number: Int) {
   _ = @own_turn(friend, number, tx.now)
   @record_pass((friend.circle_id, number), friend.id, tx.now)
   @advance_searches(edit tx, friend.circle_id)
+}
+
+pub fn State.back_out(edit self, edit tx: Tx, friend: Friend, number: Int) {
+  need = @promised_need(friend, number)
+  if not need.is_promised_ahead(tx.now) { fail calls.invalid(too_late) }
+  @release_promise(tx, (friend.circle_id, number), need, friend.id)
+  @advance_searches(edit tx, friend.circle_id)
+}
+
+fn State.release_promise(edit self, tx: Tx, key: NeedKey, need: Need, friend_id: Str) {
+  @needs.put(key, Need { ..need, status: :searching })
+  @record_pass(key, friend_id, tx.now)
 }

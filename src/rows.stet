@@ -90,6 +90,10 @@ pub fn Need.promise(self) -> Promise? {
   if @status is :covered(promise) { promise } else { none }
 }
 
+pub fn Need.is_promised_ahead(self, now: Moment) -> Bool {
+  @status is :covered(_) and now < @due_at
+}
+
 // A circle, a friend in it, and a month.
 pub type FriendsMonth = (Text, Text, time.Date)
 

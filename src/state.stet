@@ -138,7 +138,13 @@ pub fn State.set_offer(edit self, edit tx: Tx, friend: Friend, take offer: Offer
   @advance_searches(edit tx, friend.circle_id)
 }
 
+// What a friend has already done stays on record, and what's still ahead goes to someone else.
 pub fn State.remove_member(edit self, edit tx: Tx, circle_id: Str, person_id: Str) {
+  for key in @needs.all_by(it => it.helper).under((circle_id, person_id)).keys() {
+    need = @needs.get(key) else continue
+    if need.is_promised_ahead(tx.now) { @release_promise(tx, key, need, person_id) }
+  }
+
   @memberships.remove((circle_id, person_id))
   @offers.remove((circle_id, person_id))
   @advance_searches(edit tx, circle_id)

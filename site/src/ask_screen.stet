@@ -7,8 +7,15 @@ import ./family_layout { FamilyLayout }
 import ./kind_icon { KindIcon }
 import ./layout { Field }
 
-view AskScreen(circle_id: Text) at "/family/{circle_id}/ask" in FamilyLayout {
-  var draft = Draft<Request>.blank()
+// `like` is the number of an earlier request to start from.
+view AskScreen(circle_id: Text, like: Int? = none) at "/family/{circle_id}/ask" in FamilyLayout {
+  live template = await Server.board.template(circle_id, like)
+  var draft = Draft<Request>.blank().preset((edit new) => if @template is some(earlier) {
+    new.kind.set(earlier.kind)
+    new.title.set(earlier.title)
+    new.details.set(earlier.details)
+    new.time.set(earlier.time)
+  })
 
   <title>"Ask for help"</title>
   <hgroup>

@@ -4,6 +4,7 @@ import calls
 import icons { Icon }
 import time
 import widgets/dialog
+import widgets/toasts
 import ../../src/board { Posting, Progress }
 import ../../src/roster { Member }
 import ./family_layout { FamilyLayout }
@@ -82,10 +83,29 @@ view PostingCard(circle_id: Text, posting: Posting, today: time.Date) {
     }
   }
 
+  fn look_again() {
+    progress = await Server.board.look_again(circle_id, posting.number)
+    if progress is :nobody_left { toasts.show("There's still nobody new to ask.") }
+  }
+
   <RequestCard request={posting.request} today={today}>
     <footer class="row">
       <ProgressLine progress={posting.progress}/>
       <div class="row end">
+        if posting.progress is :nobody_left {
+          <a
+            class="button"
+            aria-label="Try another day: {@title}"
+            href="/family/{circle_id}/ask?like={posting.number}"
+          >
+            "Try another day"
+          </a>
+          if posting.is_ahead {
+            <button aria-label="Look again: {@title}" on.click={await look_again()}>
+              "Look again"
+            </button>
+          }
+        }
         <button class="ghost" aria-label="Cancel {@title}" on.click={await cancel()}>
           "Cancel"
         </button>

@@ -42,7 +42,9 @@ view HelpingScreen(circle_id: Text) at "/helping/{circle_id}" in FriendLayout {
   if not @coming_up.is_empty() {
     <section id="promises">
       <h2>"You said yes"</h2>
-      for promise in @coming_up { <PromiseCard promise={promise} today={@today}/> }
+      for promise in @coming_up {
+        <PromiseCard circle_id={circle_id} promise={promise} today={@today}/>
+      }
     </section>
   }
 }

@@ -1,12 +1,40 @@
 // A request that this friend has said yes to.
 import time
+import widgets/dialog
 import ../../src/helping { OwnPromise }
 import ./request_card { RequestCard }
 
-pub view PromiseCard(promise: OwnPromise, today: time.Date) {
-  <RequestCard class.canceled={promise.is_canceled} request={promise.request} today={today}>
-    if promise.is_canceled {
-      <p class="status warning">"The family no longer needs this."</p>
+pub view PromiseCard(circle_id: Text, promise: OwnPromise, today: time.Date) {
+  live title = promise.request.title
+
+  fn back_out() {
+    detail = "The family is counting on you, so we'll tell them, and ask the next friend."
+    if await dialog.confirm(
+      "Back out of “{@title}”?",
+      detail: detail,
+      accept: "Back out",
+      decline: "Keep it",
+    ) {
+      await Server.helping.back_out(circle_id, promise.number)
     }
+  }
+
+  <RequestCard class.canceled={promise.is_canceled} request={promise.request} today={today}>
+    <footer class="row">
+      if promise.is_canceled {
+        <p class="status warning">"The family no longer needs this."</p>
+      } else {
+        <p class="status success">"The family knows it's you."</p>
+      }
+      if promise.may_back_out {
+        <button
+          class="ghost end"
+          aria-label="I can't make it: {@title}"
+          on.click={await back_out()}
+        >
+          "I can't make it"
+        </button>
+      }
+    </footer>
   </RequestCard>
 }

@@ -1,0 +1,103 @@
+// What happens to a need when plans change.
+import calls { Seen }
+import test_tabs { css }
+import server/scenarios { move_clock }
+import ./board
+import ./helpers { household, march, mowing }
+import ./helping
+import ./main { play }
+import ./roster
+
+with scenarios
+
+test "when a friend backs out, the search goes on without them" with test_tabs {
+  play(() => {
+    home = household()
+    (bo, cy, lawn) = (home.friend("Bo"), home.friend("Cy"), home.post(mowing()))
+    home.accept(bo, lawn)
+    expect cy.send(Server.helping.back_out(home.id, lawn)) fails e and e.kind is :not_found
+
+    tab = bo.open_tab("/")
+    tab.click("I can't make it: Mow the lawn")
+    tab.click("Back out")
+    expect tab.is_visible("0 of your 9 for March used") and home.asked(cy) == [lawn]
+    home.pass(cy, lawn)
+    expect home.progress() == ["nobody left"]
+  })
+}
+
+test "nobody backs out or looks again once the help was due" with test_tabs {
+  play(() => {
+    home = household()
+    (bo, at_ten) =
+      (home.friend("Bo"), Request { ..mowing(march(1)), time: time.TimeOfDay.of(10, 0, 0) })
+    home.accept(bo, home.post(at_ten))
+    home.pass(bo, home.post(at_ten))
+    move_clock(2h)
+    expect bo.send(Server.helping.back_out(home.id, 1)) fails e
+      and e.message == "That time has already passed."
+    expect home.parent.send(Server.board.look_again(home.id, 2)) fails e
+      and e.message == "That time has already passed."
+    expect not bo.open_tab("/").is_visible("I can't make it")
+    expect not home.parent.open_tab("/").is_visible("Look again")
+  })
+}
+
+test "a friend who leaves or is removed hands on what's still ahead" with test_tabs {
+  play(() => {
+    home = household()
+    bo = home.friend("Bo")
+    home.accept(bo, home.post(Request { ..mowing(march(1)), time: time.TimeOfDay.of(10, 0, 0) }))
+    home.accept(bo, home.post(mowing()))
+    cy = home.friend("Cy")
+    move_clock(2h)
+    if each(true, false) {
+      tab = bo.open_tab("/helping/{home.id}/offer")
+      tab.click("Leave this circle")
+      tab.click("Leave")
+      expect tab.address() == "/circles"
+    } else {
+      home.parent.send(Server.roster.remove(home.id, Seen.of(home.member("Bo"))))
+    }
+
+    expect home.progress() == ["Bo", "searching"] and home.asked(cy) == [2]
+    expect home.asked(bo) fails e and e.kind is :not_found
+  })
+}
+
+test "looking again asks only those who haven't passed" with test_tabs {
+  play(() => {
+    home = household()
+    (bo, lawn) = (home.friend("Bo"), home.post(mowing()))
+    home.pass(bo, lawn)
+    tab = home.parent.open_tab("/")
+    tab.click("Look again: Mow the lawn")
+    expect tab.is_visible("There's still nobody new to ask.")
+
+    cy = home.friend("Cy")
+    expect home.asked(cy) == []
+    expect cy.send(Server.board.look_again(home.id, lawn)) fails e and e.kind is :not_found
+    tab.click("Look again: Mow the lawn")
+    expect home.asked(bo) == [] and home.asked(cy) == [lawn]
+
+    // A screen that's behind can't undo a yes this way.
+    home.accept(cy, lawn)
+    _ = home.parent.send(Server.board.look_again(home.id, lawn))
+    expect home.progress() == ["Cy"]
+  })
+}
+
+test "trying another day starts from the earlier request" with test_tabs {
+  play(() => {
+    home = household()
+    _ = home.friend("Bo", Offer { kinds: [:yard], weekdays: [:sunday] })
+    _ = home.post(mowing(march(20)))
+    tab = home.parent.open_tab("/")
+    tab.click("Try another day: Mow the lawn")
+    expect tab.value("Day") == ""
+    tab.type("Day", "2027-03-21")
+    tab.click("Find a friend")
+    expect tab.texts(css(".outcome strong")) == ["Nobody is left to ask", "Looking for a friend"]
+    expect home.postings()[1].request == mowing(march(21))
+  })
+}
