@@ -36,6 +36,8 @@ main { overflow-wrap: anywhere }
 .request > footer { padding-top: 1rem; border-top: 1px solid var(--border) }
 .your-turn { border-color: var(--ribbon); box-shadow: 0 0 0 4px var(--ribbon-wash) }
 .canceled h3 { text-decoration: line-through }
+.directions { display: grid; grid-template-columns: max-content 1fr; gap: .3rem 1rem }
+.directions dd { margin: 0 }
 .month-meter { display: grid; gap: .3rem }
 
 /* A checkbox or a radio button that's drawn as a card. */

@@ -115,3 +115,24 @@ fn State.promised_need(self, friend: Friend, number: Int) -> Need {
 pub fn State.own_promise_count(self, friend: Friend, month: time.Date) -> Int {
   @promise_count(friend.circle_id, friend.id, month)
 }
+
+// ## Homes
+
+pub fn State.own_home(self, family: Family) -> Home {
+  stored = @homes.get(family.circle_id) else return Home {}
+  stored.read(private_rows.read_as(family.circle_id)) else panic("a circle owns its home")
+}
+
+pub fn State.directions(self, friend: Friend, number: Int, today: time.Date) -> Directions? {
+  claim if result is not none {
+    @needs.row((friend.circle_id, number)) is some(promised)
+      and promised.status is :covered(promise)
+      and promise.friend_id == friend.id
+      and today <= promised.request.day
+  }
+
+  need = try @needs.get((friend.circle_id, number))
+  if need.promise()?.friend_id != friend.id or need.request.day < today { return none }
+  stored = try @homes.get(friend.circle_id)
+  stored.read(private_rows.read_as(friend.circle_id))?.directions
+}

@@ -65,6 +65,7 @@ fn set_up_users(name: Str) -> Customer {
 // Makes a circle that has something for each export to work on, and returns its people.
 fn busy_circle(name: Str) -> List<TestClient> {
   home = household(parent_name: name, name: "{name}'s family")
+  _ = home.parent.send(home.moving_to("1 {name} Street"))
   spouse = home.let_in("spouse-{name}", is_family: true)
   spouse.send(Server.roster.leave(home.id))
   _ = home.let_in("gone-{name}")

@@ -1,11 +1,12 @@
 // What the scenes share. Each starts on Monday 2027-03-01, just after 09:00 UTC.
-import calls { Edit, Seen }
+import calls { Edit, ExportCall, Seen }
 import time
 import server/scenarios { TestClient }
 import ./account { joined }
 import ./board { Posting, Request }
 import ./circles
 import ./helping
+import ./homes { Directions, Home }
 import ./invitations
 import ./offers { Offer }
 import ./roster { Member }
@@ -54,6 +55,11 @@ pub fn Household.friend(
 
 pub fn Household.change_offer(self, friend: TestClient, offer: Offer) {
   _ = friend.send(Server.offers.change(@id, Edit.of(friend.send(Server.offers.mine(@id)), offer)))
+}
+
+// The call that gives the family its first address.
+pub fn Household.moving_to(self, address: Str) -> ExportCall<Home> {
+  Server.homes.change(@id, Edit.of(Home {}, Home { directions: Directions { address } }))
 }
 
 pub fn march(day: Int) -> time.Date { time.Date.of(2027, 3, day) else panic("not in March") }

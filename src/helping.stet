@@ -1,14 +1,20 @@
 // What a friend is being asked, and their answers.
 import time
 import server/backend { Now, Tx, User }
-import ./rows { Note, Request }
+import ./rows { Directions, Note, Request }
 import ./schedule
 import ./state { Friend, State }
 
 // This doesn't say when it was posted, from which a friend could tell that others had passed.
 pub data Ask { key number: Int, request: Request, answer_by: Moment }
 
-pub data OwnPromise { key number: Int, request: Request, is_canceled: Bool, may_back_out: Bool }
+pub data OwnPromise {
+  key number: Int,
+  request: Request,
+  is_canceled: Bool,
+  may_back_out: Bool,
+  directions: Directions?,
+}
 
 // How many times a friend has said yes for this month, and how many they offered.
 pub data Allowance { used: Int, limit: Int }
@@ -31,7 +37,7 @@ export query overview(user: User, db: State, now: Now, circle_id: Text) -> Overv
     today,
     allowance: allowance(db, friend, today),
     asks: asks(db, friend, now),
-    promises: promises(db, friend, now),
+    promises: promises(db, friend, now, today),
   }
 }
 
@@ -46,13 +52,14 @@ fn asks(db: State, friend: Friend, now: Moment) -> List<Ask> {
   turns.map(it => Ask { number: it.number, request: it.need.request, answer_by: it.ends_at })
 }
 
-fn promises(db: State, friend: Friend, now: Moment) -> List<OwnPromise> {
+fn promises(db: State, friend: Friend, now: Moment, today: time.Date) -> List<OwnPromise> {
   promised = db.promised_needs(friend).sorted_by(((_, need)) => need.due_at)
   promised.map(((number, need)) => OwnPromise {
     number,
     request: need.request,
     is_canceled: need.status is :canceled(_),
     may_back_out: need.is_promised_ahead(now),
+    directions: db.directions(friend, number, today),
   })
 }
 

@@ -32,6 +32,15 @@ pub MembershipIndexes is store.Indexes<(Text, Text), Membership> {
   fn add_keys(edit self, key: (Text, Text), _membership: Membership) { @person.add(key.1) }
 }
 
+// ## Homes
+
+pub type Line = Text where it.char_count() <= 200, "Keep this to 200 characters."
+
+pub data Directions { address: Line = "", phone: Line = "", tips: Note = "" }
+pub data Home { directions: Directions = Directions {}, homecoming: time.Date? = none }
+
+pub Home is Json
+
 // ## Offers
 
 pub type MonthlyLimit = Int where 1 <= it <= 31, "Choose a number from 1 to 31."

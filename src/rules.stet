@@ -3,9 +3,12 @@
 part of state
 
 fn only_family_changes_circles(before: State, after: State, actor: Str) -> Bool {
-  after.circles.all_changes(before.circles, (id, old_circle, _) => {
+  own_circles = after.circles.all_changes(before.circles, (id, old_circle, _) => {
     old_circle is none or before.standing(id, actor) == :family
   })
+
+  own_circles
+    and after.homes.all_changes(before.homes, (id, _, _) => before.standing(id, actor) == :family)
 }
 
 // Anyone may found a new circle, ask to join one, or leave.

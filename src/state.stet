@@ -10,13 +10,14 @@ import time
 import server/backend { User }
 import server/jobs
 import server/members
+import server/private_rows { Private }
 import server/saved_state { Tx }
 import server/store
 import ./line { Candidate }
 import ./roles { Role }
 import ./rows {
-  Circle, CircleIndexes, Membership, MembershipIndexes, Need, NeedIndexes, NeedKey, Note, Offer,
-  Promise, Turn, Request, Standing, TurnIndexes, UserName,
+  Circle, CircleIndexes, Directions, Home, Membership, MembershipIndexes, Need, NeedIndexes,
+  NeedKey, Note, Offer, Promise, Turn, Request, Standing, TurnIndexes, UserName,
 }
 import ./schedule
 
@@ -29,6 +30,7 @@ pub type State {
     store.Table(),
 
   // The tables below are private to this module, so a query has to ask access.stet for their rows.
+  homes: store.Table<Text, Private<Home>> = store.Table(),   // by circle, which owns the row
   offers: store.Table<(Text, Text), Offer> = store.Table(),  // by circle and friend
   needs: store.Table<NeedKey, Need, store.InMemory, NeedIndexes> = store.Table(),
 
@@ -131,6 +133,10 @@ fn State.needs_of(self, circle_id: Str) -> List<(Int, Need)> {
 
 fn State.offer(self, circle_id: Str, friend_id: Str) -> Offer {
   @offers.get((circle_id, friend_id)) else Offer {}
+}
+
+pub fn State.set_home(edit self, family: Family, take home: Home) {
+  @homes.put(family.circle_id, Private(family.circle_id, home))
 }
 
 pub fn State.set_offer(edit self, edit tx: Tx, friend: Friend, take offer: Offer) {

@@ -49,6 +49,8 @@ test "only its family changes a circle" {
   expect broken_by("maya", db => db.circles.put("c", renamed)) == ""
   expect broken_by(each("bo", "cy", ""), db => db.circles.put("c", renamed))
     == "only its family changes a circle"
+  expect broken_by("bo", db => db.homes.put("c", Private("c", Home {})))
+    == "only its family changes a circle"
 }
 
 test "only the family lets people in" {

@@ -1,3 +1,4 @@
+.countdown { background: var(--ribbon); color: var(--ribbon-ink) }
 .outcome { flex: 1 1 15rem }
 .outcome p { font-size: .92rem }
 .mark, .outcome :global(.avatar) { display: grid; flex: none; place-items: center; width: 2.2rem; height: 2.2rem; margin-inline: .35rem; border-radius: 50% }

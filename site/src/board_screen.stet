@@ -6,6 +6,7 @@ import time
 import widgets/dialog
 import widgets/toasts
 import ../../src/board { Posting, Progress }
+import ../../src/homes
 import ../../src/roster { Member }
 import ./family_layout { FamilyLayout }
 import ./request_card { RequestCard }
@@ -13,12 +14,18 @@ import ./request_card { RequestCard }
 view BoardScreen(circle_id: Text) at "/family/{circle_id}" in FamilyLayout {
   live upcoming = await Server.board.upcoming(circle_id)
   live everyone = await Server.roster.list(circle_id)
+  live home = await Server.homes.ours(circle_id)
 
   <title>{@upcoming.family_name}</title>
   <header>
     <hgroup>
       <h1>{@upcoming.family_name}</h1>
-      <p id="summary">{summary(@upcoming.postings)}</p>
+      <p class="row">
+        <span>{summary(@upcoming.postings)}</span>
+        if @home.homecoming is some(day) {
+          <Countdown days_left={time.days_between(@upcoming.today, day)}/>
+        }
+      </p>
     </hgroup>
     <a class="button primary large" href="/family/{circle_id}/ask">
       <Icon name={icons.plus}/>"Ask for help"
@@ -41,6 +48,20 @@ fn summary(postings: [Posting]) -> Text {
   if postings.is_empty() { return "Nothing is on the board." }
   covered = postings.count(it => it.progress is :covered(_))
   "{covered} of {postings.size.with_noun("request", "requests")} covered"
+}
+
+view Countdown(days_left: Int) {
+  // A homecoming often slips, so a day that has gone by isn't mentioned.
+  if days_left >= 0 {
+    <span class="badge countdown">
+      <Icon name={icons.ribbon}/>
+      if days_left == 0 {
+        "Homecoming is today"
+      } else {
+        "{days_left.with_noun("day", "days")} to homecoming"
+      }
+    </span>
+  }
 }
 
 view CircleNews(circle_id: Text, everyone: [Member]) {

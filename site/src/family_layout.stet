@@ -14,6 +14,7 @@ pub view FamilyLayout(circle_id: Text, children: view()) at "/family/{circle_id}
       <nav>
         <NavLink to="/family/{circle_id}" icon={icons.clipboard_list} label="Board"/>
         <NavLink to="/family/{circle_id}/people" icon={icons.users} label="Circle"/>
+        <NavLink to="/family/{circle_id}/home" icon={icons.house} label="Our home"/>
       </nav>
       <AccountMenu name={@name}/>
     </header>

@@ -2,6 +2,7 @@
 import time
 import widgets/dialog
 import ../../src/helping { OwnPromise }
+import ../../src/homes { Directions }
 import ./request_card { RequestCard }
 
 pub view PromiseCard(circle_id: Text, promise: OwnPromise, today: time.Date) {
@@ -20,6 +21,7 @@ pub view PromiseCard(circle_id: Text, promise: OwnPromise, today: time.Date) {
   }
 
   <RequestCard class.canceled={promise.is_canceled} request={promise.request} today={today}>
+    if promise.directions is some(directions) { <DirectionsPanel directions={directions}/> }
     <footer class="row">
       if promise.is_canceled {
         <p class="status warning">"The family no longer needs this."</p>
@@ -37,4 +39,21 @@ pub view PromiseCard(circle_id: Text, promise: OwnPromise, today: time.Date) {
       }
     </footer>
   </RequestCard>
+}
+
+view DirectionsPanel(directions: Directions) {
+  <details>
+    <summary>"Address and what to know"</summary>
+    <dl class="directions">
+      <Detail label="Address" text={directions.address}/>
+      <Detail label="Phone" text={directions.phone}/>
+      <Detail label="Good to know" text={directions.tips}/>
+    </dl>
+  </details>
+}
+
+view Detail(label: Str, text: Str) {
+  if not text.is_blank() {
+    <dt class="muted">{label}</dt><dd class="written">{text}</dd>
+  }
 }
