@@ -41,3 +41,4 @@ A *circle* is one family and its friends. Anyone with an account may start one.
 - A search that has ended restarts only when the family presses "Look again". Asking for another day is a new request, which anyone may be asked.
 - A friend can back out until the help is due. The family learns that, since they knew who it was, and the search goes on without that friend. Leaving or being removed does the same to every promise that's still ahead.
 - The homecoming date is only ever shown to the family.
+- A request moves from the board to the history when its day ends. A canceled one is in neither. Each yes can get one thank-you note.

@@ -38,6 +38,8 @@ main { overflow-wrap: anywhere }
 .canceled h3 { text-decoration: line-through }
 .directions { display: grid; grid-template-columns: max-content 1fr; gap: .3rem 1rem }
 .directions dd { margin: 0 }
+.thanks { margin-top: .3rem; font: italic 1.1rem var(--font-heading) }
+.row-buttons { flex-wrap: nowrap; justify-content: end; white-space: nowrap }
 .month-meter { display: grid; gap: .3rem }
 
 /* A checkbox or a radio button that's drawn as a card. */

@@ -14,6 +14,7 @@ pub data OwnPromise {
   is_canceled: Bool,
   may_back_out: Bool,
   directions: Directions?,
+  thanks: Text?,
 }
 
 // How many times a friend has said yes for this month, and how many they offered.
@@ -60,6 +61,7 @@ fn promises(db: State, friend: Friend, now: Moment, today: time.Date) -> List<Ow
     is_canceled: need.status is :canceled(_),
     may_back_out: need.is_promised_ahead(now),
     directions: db.directions(friend, number, today),
+    thanks: need.promise()?.thanks,
   })
 }
 

@@ -3,6 +3,8 @@ part of state
 
 const too_late = "That time has already passed."
 
+// ## What the family does
+
 pub fn State.post(edit self, edit tx: Tx, family: Family, request: Request) -> Int {
   due_at = schedule.due_at(@circle(family.circle_id), request)
   if due_at <= tx.now { fail calls.invalid(too_late, field: "day") }
@@ -34,6 +36,18 @@ pub fn State.look_again(edit self, edit tx: Tx, family: Family, number: Int) {
   @needs.put((family.circle_id, number), Need { ..need, status: :searching })
   @advance_searches(edit tx, family.circle_id)
 }
+
+pub fn State.thank(edit self, family: Family, number: Int, thanks: Thanks) {
+  need = @family_need(family, number)
+  promise = need.promise() else fail calls.invalid("Nobody is down for that request.")
+  if promise.thanks is not none { fail calls.invalid("Your family has thanked them already.") }
+  @needs.put((family.circle_id, number), Need {
+    ..need,
+    status: :covered(Promise { ..promise, thanks }),
+  })
+}
+
+// ## What a friend does
 
 pub fn State.accept(edit self, edit tx: Tx, friend: Friend, number: Int, note: Note) {
   need = @own_turn(friend, number, tx.now).need

@@ -6,6 +6,7 @@ import ./account_mail
 import ./board
 import ./circles
 import ./helping
+import ./history
 import ./homes
 import ./invitations
 import ./offers
@@ -27,6 +28,7 @@ pub fn add(edit router: backend.Router) {
   board.add_routes(edit router)
   circles.add_routes(edit router)
   helping.add_routes(edit router)
+  history.add_routes(edit router)
   homes.add_routes(edit router)
   invitations.add_routes(edit router)
   offers.add_routes(edit router)

@@ -75,6 +75,9 @@ pub type Title = Text
 
 pub type Note = Text where it.char_count() <= 1_000, "Keep this to 1,000 characters."
 
+pub type Thanks = Text
+  where not it.is_blank() and it.char_count() <= 1_000, "Write a note of up to 1,000 characters."
+
 pub data Request { kind: Kind, title: Title, details: Note, day: time.Date, time: time.TimeOfDay? }
 
 // The first day of the month whose limit this counts toward.
@@ -84,7 +87,7 @@ pub fn Request.month(self) -> time.Date {
   time.Date { ..@day, day: 1 }
 }
 
-pub data Promise { friend_id: Text, made_at: Moment, note: Note }
+pub data Promise { friend_id: Text, made_at: Moment, note: Note, thanks: Thanks? = none }
 
 // A canceled need keeps any promise that it had, so that the friend can be shown that it's off.
 pub type Status = searching | covered(Promise) | nobody_left | canceled(Promise?)

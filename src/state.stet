@@ -17,7 +17,7 @@ import ./line { Candidate }
 import ./roles { Role }
 import ./rows {
   Circle, CircleIndexes, Directions, Home, Membership, MembershipIndexes, Need, NeedIndexes,
-  NeedKey, Note, Offer, Promise, Turn, Request, Standing, TurnIndexes, UserName,
+  NeedKey, Note, Offer, Promise, Turn, Request, Standing, Thanks, TurnIndexes, UserName,
 }
 import ./schedule
 

@@ -8,6 +8,7 @@ import ./ask_screen
 import ./board_screen
 import ./circles_screen
 import ./helping_screen
+import ./history_screen
 import ./home_screen
 import ./join_screen
 import ./offer_screen

@@ -13,6 +13,7 @@ pub view FamilyLayout(circle_id: Text, children: view()) at "/family/{circle_id}
       <Brand/>
       <nav>
         <NavLink to="/family/{circle_id}" icon={icons.clipboard_list} label="Board"/>
+        <NavLink to="/family/{circle_id}/history" icon={icons.heart} label="History"/>
         <NavLink to="/family/{circle_id}/people" icon={icons.users} label="Circle"/>
         <NavLink to="/family/{circle_id}/home" icon={icons.house} label="Our home"/>
       </nav>

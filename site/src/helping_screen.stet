@@ -2,15 +2,17 @@
 import icons { Icon }
 import locale
 import time
-import ../../src/helping { Allowance }
+import ../../src/helping { Allowance, OwnPromise }
 import ./ask_card { AskCard }
 import ./friend_layout { FriendLayout }
+import ./kind_icon { KindIcon }
 import ./promise_card { PromiseCard }
 
 view HelpingScreen(circle_id: Text) at "/helping/{circle_id}" in FriendLayout {
   live overview = await Server.helping.overview(circle_id)
   live today = @overview.today
   live coming_up = @overview.promises.filter(it => it.request.day >= @today)
+  live done = @overview.promises.filter(it => it.request.day < @today and not it.is_canceled)
   live unanswered = if @overview.asks.is_empty() { "" } else { "({@overview.asks.size}) " }
 
   <title>"{@unanswered}Helping {@overview.family_name}"</title>
@@ -47,6 +49,25 @@ view HelpingScreen(circle_id: Text) at "/helping/{circle_id}" in FriendLayout {
       }
     </section>
   }
+  if not @done.is_empty() { <HelpGiven done={@done}/> }
+}
+
+view HelpGiven(done: [OwnPromise]) {
+  <section id="done">
+    <h2>"You've helped with"</h2>
+    <ul class="list">
+      for promise in done.reversed() {
+        <li>
+          <KindIcon kind={promise.request.kind}/>
+          <div>
+            <strong>{promise.request.title}</strong>
+            <small>{locale.date(promise.request.day, :long)}</small>
+            if promise.thanks is some(thanks) { <p class="written thanks">"“{thanks}”"</p> }
+          </div>
+        </li>
+      }
+    </ul>
+  </section>
 }
 
 view MonthMeter(allowance: Allowance, today: time.Date) {

@@ -1,0 +1,45 @@
+import test_tabs { css }
+import server/scenarios { move_clock }
+import ./helpers { household, march, mowing }
+import ./main { play }
+
+with scenarios
+
+test "the history has past requests, newest first, and thanks reach the friend" with test_tabs {
+  play(() => {
+    home = household()
+    bo = home.friend("Bo")
+    home.accept(bo, home.post(mowing(march(2))))
+    home.pass(bo, home.post(mowing(march(10))))
+    home.cancel(home.post(mowing(march(3))))
+    home.accept(bo, home.post(mowing(march(11))))
+    move_clock(24h * 10)
+
+    maya = home.parent.open_tab("/family/{home.id}/history")
+    expect maya.texts(css(".day")) == ["Mar 10, 2027", "Mar 2, 2027"]
+    expect maya.texts(css(".helper")) == ["Nobody was left", "Bo"]
+    expect maya.is_visible("Your friends have come through 1 time.")
+    maya.click("Thank Bo for Mow the lawn")
+    maya.type("Your note", "It looks wonderful.")
+    maya.click("Send thanks")
+    expect maya.is_visible("Thanked")
+
+    tab = bo.open_tab("/")
+    expect tab.texts(css("#done small")) == ["March 2, 2027"]
+    expect tab.texts(css("#done .written")) == ["“It looks wonderful.”"]
+  })
+}
+
+test "only the family thanks, only someone who helped, and only once" {
+  play(() => {
+    home = household()
+    (bo, lawn) = (home.friend("Bo"), home.post(mowing()))
+    thanking = Server.history.thank(home.id, lawn, "Thank you!")
+    expect home.parent.send(thanking) fails e and e.message == "Nobody is down for that request."
+    home.accept(bo, lawn)
+    expect bo.send(thanking) fails e and e.kind is :not_found
+    home.parent.send(thanking)
+    expect home.parent.send(thanking) fails e
+      and e.message == "Your family has thanked them already."
+  })
+}
