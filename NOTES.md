@@ -42,3 +42,5 @@ A *circle* is one family and its friends. Anyone with an account may start one.
 - A friend can back out until the help is due. The family learns that, since they knew who it was, and the search goes on without that friend. Leaving or being removed does the same to every promise that's still ahead.
 - The homecoming date is only ever shown to the family.
 - A request moves from the board to the history when its day ends. A canceled one is in neither. Each yes can get one thank-you note.
+- A friend is emailed when they're let in, on their turn, at 6 pm the day before they help, and at a cancellation or a thank-you. The family is emailed when someone asks to join, says yes or backs out, and when nobody is left.
+- A disabled account gets no email, and its turns run out unanswered.

@@ -30,14 +30,9 @@ data NewCircle { id: Text, circle: Circle }
 NewCircle is backend.Change {
   fn save(self, user: User, edit db: State, edit tx: Tx) -> Text {
     db.circles.insert(@id, @circle)
-    db.memberships.insert((@id, user.id), new_membership(tx, :family))
+    db.memberships.insert((@id, user.id), state.new_membership(tx, :family))
     @id
   }
-}
-
-pub fn new_membership(tx: Tx, standing: Standing) -> Membership {
-  email = tx.members.get(tx.user_id)?.name else fail calls.refusal(:signed_out)
-  Membership { standing, email, since: tx.now }
 }
 
 // The store's own ids begin with a counter, whose gaps would let a family count hidden changes.

@@ -29,6 +29,13 @@ fn describe(db: State, number: Int, need: Need) -> PastRequest {
   }
 }
 
-export mutation thank(user: User, edit db: State, circle_id: Text, number: Int, thanks: Thanks) {
-  db.thank(db.as_family(user, circle_id), number, thanks)
+export mutation thank(
+  user: User,
+  edit db: State,
+  edit tx: Tx,
+  circle_id: Text,
+  number: Int,
+  thanks: Thanks,
+) {
+  db.thank(edit tx, db.as_family(user, circle_id), number, thanks)
 }

@@ -18,8 +18,7 @@ export query open(user: User?, db: State, code: Text) -> Invitation by anyone {
 
 export mutation ask_to_join(user: User, edit db: State, edit tx: Tx, code: Text) {
   circle_id = db.invited_to(code)
-  if db.own_standing(user, circle_id) is not none { return }
-  db.memberships.insert((circle_id, user.id), circles.new_membership(tx, :waiting))
+  if db.own_standing(user, circle_id) is none { db.add_newcomer(edit tx, circle_id) }
 }
 
 export query current_code(user: User, db: State, circle_id: Text) -> Text {

@@ -25,6 +25,10 @@ pub fn State.cancel(edit self, edit tx: Tx, family: Family, number: Int) {
   if need.status is :canceled(_) { return }
   @needs.put((family.circle_id, number), Need { ..need, status: :canceled(need.promise()) })
   @turns.remove((family.circle_id, number))
+  if need.promise() is some(promise) {
+    tell(edit tx, promise.friend_id, family.circle_id, :need(number, :canceled))
+  }
+
   @advance_searches(edit tx, family.circle_id)
 }
 
@@ -37,7 +41,7 @@ pub fn State.look_again(edit self, edit tx: Tx, family: Family, number: Int) {
   @advance_searches(edit tx, family.circle_id)
 }
 
-pub fn State.thank(edit self, family: Family, number: Int, thanks: Thanks) {
+pub fn State.thank(edit self, edit tx: Tx, family: Family, number: Int, thanks: Thanks) {
   need = @family_need(family, number)
   promise = need.promise() else fail calls.invalid("Nobody is down for that request.")
   if promise.thanks is not none { fail calls.invalid("Your family has thanked them already.") }
@@ -45,15 +49,19 @@ pub fn State.thank(edit self, family: Family, number: Int, thanks: Thanks) {
     ..need,
     status: :covered(Promise { ..promise, thanks }),
   })
+
+  tell(edit tx, promise.friend_id, family.circle_id, :need(number, :thanked))
 }
 
 // ## What a friend does
 
 pub fn State.accept(edit self, edit tx: Tx, friend: Friend, number: Int, note: Note) {
   need = @own_turn(friend, number, tx.now).need
-  promise = Promise { friend_id: friend.id, made_at: tx.now, note }
+  remind_at = schedule.reminder_time(@circle(friend.circle_id), need.request, tx.now)
+  promise = Promise { friend_id: friend.id, made_at: tx.now, note, remind_at }
   @needs.put((friend.circle_id, number), Need { ..need, status: :covered(promise) })
   @turns.remove((friend.circle_id, number))
+  @tell_family(edit tx, friend.circle_id, :need(number, :said_yes))
   @advance_searches(edit tx, friend.circle_id)
 }
 
@@ -66,11 +74,12 @@ pub fn State.pass(edit self, edit tx: Tx, friend: Friend, number: Int) {
 pub fn State.back_out(edit self, edit tx: Tx, friend: Friend, number: Int) {
   need = @promised_need(friend, number)
   if not need.is_promised_ahead(tx.now) { fail calls.invalid(too_late) }
-  @release_promise(tx, (friend.circle_id, number), need, friend.id)
+  @release_promise(edit tx, (friend.circle_id, number), need, friend.id)
   @advance_searches(edit tx, friend.circle_id)
 }
 
-fn State.release_promise(edit self, tx: Tx, key: NeedKey, need: Need, friend_id: Str) {
+fn State.release_promise(edit self, edit tx: Tx, key: NeedKey, need: Need, friend_id: Str) {
   @needs.put(key, Need { ..need, status: :searching })
   @record_pass(key, friend_id, tx.now)
+  @tell_family(edit tx, key.0, :need(key.1, :backed_out))
 }

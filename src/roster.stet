@@ -26,10 +26,8 @@ export mutation let_in(
   person_id: Text,
   is_family: Bool,
 ) {
-  membership = db.membership(db.as_family(user, circle_id), person_id)
-  if membership.standing != :waiting { fail calls.invalid("They've been let in already.") }
   standing: Standing = if is_family { :family } else { :friend }
-  db.memberships.put((circle_id, person_id), Membership { ..membership, standing, since: tx.now })
+  db.let_in(edit tx, db.as_family(user, circle_id), person_id, standing)
 }
 
 export mutation remove(

@@ -37,6 +37,7 @@ pub fn add(edit router: backend.Router) {
   roster.add_routes(edit router)
   backend.add_sign_out(edit router, database)
   state.add_search_timers(edit router)
+  state.add_notice_sender(edit router)
   router.background(() => account_mail.send_codes(database))
   router.background(() => account_mail.send_links(database))
 }

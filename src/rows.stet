@@ -87,7 +87,13 @@ pub fn Request.month(self) -> time.Date {
   time.Date { ..@day, day: 1 }
 }
 
-pub data Promise { friend_id: Text, made_at: Moment, note: Note, thanks: Thanks? = none }
+pub data Promise {
+  friend_id: Text,
+  made_at: Moment,
+  note: Note,
+  remind_at: Moment? = none,
+  thanks: Thanks? = none,
+}
 
 // A canceled need keeps any promise that it had, so that the friend can be shown that it's off.
 pub type Status = searching | covered(Promise) | nobody_left | canceled(Promise?)
@@ -109,10 +115,13 @@ pub fn Need.is_promised_ahead(self, now: Moment) -> Bool {
 // A circle, a friend in it, and a month.
 pub type FriendsMonth = (Text, Text, time.Date)
 
+pub data Reminder {}
+
 pub data NeedIndexes {
   searching: store.Index<(Text, Moment)>,
   search_ends: store.Due,
   helper: store.Index<FriendsMonth>,
+  reminder: store.Due<Reminder>,
 }
 
 pub NeedIndexes is store.Indexes<NeedKey, Need> {
@@ -122,7 +131,10 @@ pub NeedIndexes is store.Indexes<NeedKey, Need> {
         @searching.add((key.0, need.due_at))
         @search_ends.add(need.due_at)
       }
-      :covered(promise) => @helper.add((key.0, promise.friend_id, need.request.month()))
+      :covered(promise) => {
+        @helper.add((key.0, promise.friend_id, need.request.month()))
+        @reminder.add(promise.remind_at)
+      }
       :nobody_left | :canceled(_) => {}
     }
   }

@@ -16,6 +16,12 @@ pub fn due_at(circle: Circle, request: Request) -> Moment {
   moment_at(zone_of(circle), request.day, request.time else end_of_day)
 }
 
+// The evening before, unless that has come already.
+pub fn reminder_time(circle: Circle, request: Request, now: Moment) -> Moment? {
+  evening = moment_at(zone_of(circle), try request.day.plus_days(-1), on_the_hour(18))
+  if now < evening { evening } else { none }
+}
+
 const shortest_turn = 15m
 const longest_turn = 24h
 const bedtime_hour = 21

@@ -29,21 +29,23 @@ fn State.record_pass(edit self, key: NeedKey, friend_id: Str, now: Moment) {
 fn State.ask_next_friend(edit self, edit tx: Tx, key: NeedKey) {
   need = @needs.get(key) else return
   if need.status is not :searching or @turns.has(key) { return }
-  if need.due_at <= tx.now { return @give_up(key, need) }
+  if need.due_at <= tx.now { return @give_up(edit tx, key, need) }
 
   (circle_id, month) = (key.0, need.request.month())
   willing = @willing_friends(key, need.request)
   if @first_free_friend(circle_id, willing, month, tx.now) is some(friend_id) {
     ends_at = schedule.turn_end(@circle(circle_id), tx.now, need.due_at)
     @turns.insert(key, Turn { friend_id, month, ends_at })
+    tell(edit tx, friend_id, circle_id, :need(key.1, :your_turn))
   } else if willing.all(id => @is_fully_booked(circle_id, id, month)) {
     // Otherwise someone's last opening is held by another turn, so this waits for their answer.
-    @give_up(key, need)
+    @give_up(edit tx, key, need)
   }
 }
 
-fn State.give_up(edit self, key: NeedKey, need: Need) {
+fn State.give_up(edit self, edit tx: Tx, key: NeedKey, need: Need) {
   @needs.put(key, Need { ..need, status: :nobody_left })
+  @tell_family(edit tx, key.0, :need(key.1, :nobody_left))
 }
 
 fn State.willing_friends(self, key: NeedKey, request: Request) -> List<Text> {

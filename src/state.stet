@@ -1,11 +1,14 @@
 // What the server saves. Rows are held in memory, and each change is synced to a log on disk before
 // the reply is sent.
 part access
+part memberships
 part needs
+part notices
 part rules
 part search
 
 import calls
+import json { Json }
 import time
 import server/backend { User }
 import server/jobs
@@ -13,6 +16,7 @@ import server/members
 import server/private_rows { Private }
 import server/saved_state { Tx }
 import server/store
+import ./letters { CircleNews, Letter, NeedNews }
 import ./line { Candidate }
 import ./roles { Role }
 import ./rows {
@@ -142,16 +146,4 @@ pub fn State.set_home(edit self, family: Family, take home: Home) {
 pub fn State.set_offer(edit self, edit tx: Tx, friend: Friend, take offer: Offer) {
   @offers.put((friend.circle_id, friend.id), offer)
   @advance_searches(edit tx, friend.circle_id)
-}
-
-// What a friend has already done stays on record, and what's still ahead goes to someone else.
-pub fn State.remove_member(edit self, edit tx: Tx, circle_id: Str, person_id: Str) {
-  for key in @needs.all_by(it => it.helper).under((circle_id, person_id)).keys() {
-    need = @needs.get(key) else continue
-    if need.is_promised_ahead(tx.now) { @release_promise(tx, key, need, person_id) }
-  }
-
-  @memberships.remove((circle_id, person_id))
-  @offers.remove((circle_id, person_id))
-  @advance_searches(edit tx, circle_id)
 }

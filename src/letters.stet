@@ -1,0 +1,92 @@
+// The words of each email. None has a home's address or a request's details, since mail is kept
+// long after someone has left a circle.
+import error
+import smtp
+import zone
+import server/jobs
+import server/mail
+import ./mail_settings
+import ./rows { Circle, Need, Request, Standing }
+
+pub type CircleNews = asked_to_join | let_in
+pub type NeedNews = your_turn | said_yes | nobody_left | backed_out | canceled | reminder | thanked
+
+// The screen that a letter links to.
+pub type Screen = board | roster | helping | offer
+
+pub data Letter { subject: Text, text: Text, screen: Screen }
+
+fn Letter.new(screen: Screen, subject: Str, text: Str) -> Letter {
+  Letter { subject, text, screen }
+}
+
+pub fn about_circle(news: CircleNews, circle: Circle, reader: Standing) -> Letter? {
+  welcome = "You've joined {circle.name}"
+  match (news, reader) {
+    (:asked_to_join, :family) =>
+      Letter(:roster, "Someone has asked to join your circle", "See who it is, and let them in.")
+    (:let_in, :friend) => Letter(:offer, welcome, "Say what you can help with, and how often.")
+    (:let_in, :family) => Letter(:board, welcome, "You can now see the board, and ask for help.")
+    else => none
+  }
+}
+
+pub fn about_need(news: NeedNews, circle: Circle, need: Need, helper: Str) -> Letter {
+  (family, title, what) = (circle.name, need.request.title, describe(need.request))
+  match news {
+    :your_turn => Letter(
+      :helping,
+      "Can you help {family}? {title}",
+      "It's your turn to be asked:\n\n{what}\n\nPlease answer soon. If you pass, the family won't be told.",
+    )
+    :said_yes => Letter(:board, "{helper} said yes: {title}", "This is covered:\n\n{what}")
+    :nobody_left => Letter(
+      :board,
+      "Nobody is left to ask: {title}",
+      "We couldn't find anyone for this:\n\n{what}\n\nAnother day might suit someone.",
+    )
+    :backed_out => Letter(
+      :board,
+      "A change of plan: {title}",
+      "The friend who said yes can no longer make it:\n\n{what}",
+    )
+    :canceled => Letter(
+      :helping,
+      "No longer needed: {title}",
+      "Thank you for saying yes to {family}. This has been canceled:\n\n{what}",
+    )
+    :reminder => Letter(:helping, "A reminder: {title}", "You said yes to {family}:\n\n{what}")
+    :thanked =>
+      Letter(:helping, "A thank-you from {family}", "{need.promise()?.thanks else ""}\n\n{what}")
+  }
+}
+
+fn describe(request: Request) -> Text {
+  day = zone.format("%A, %B %-d", request.day.start_of_day())
+  of_day = request.time.map(given => zone.format(" at %-I:%M %p", request.day.at(given)))
+  "{request.title}\n{day}{of_day else ""}"
+}
+
+// If this fails, it's called again later.
+pub fn send(letter: Letter, to: Str, circle_id: Str) {
+  mailer = mail_settings.mailer()
+  address = smtp.Address.parse_international(to) else fail jobs.give_up(error.other("bad address"))
+  message = smtp.Mail {
+    sender: smtp.Mailbox { name: "Ask Once", address: mailer.sender },
+    to: [smtp.Mailbox { name: "", address }],
+    subject: letter.subject,
+    text: "{letter.text}\n\n{link_to(letter.screen, circle_id)}\n",
+  }
+
+  with mail.Transport = mailer.relay { jobs.require_sent(mail.try_send("", message)) }
+}
+
+fn link_to(screen: Screen, circle_id: Str) -> Href {
+  site = mail_settings.site_url()
+  match screen {
+    :board => "{site}/family/{circle_id}"
+    :roster => "{site}/family/{circle_id}/people"
+    :helping => "{site}/helping/{circle_id}"
+    :offer => "{site}/helping/{circle_id}/offer"
+  }
+}

@@ -1,0 +1,36 @@
+// Joining a circle, and leaving it.
+part of state
+
+pub fn State.add_newcomer(edit self, edit tx: Tx, circle_id: Str) {
+  @memberships.insert((circle_id, tx.user_id), new_membership(tx, :waiting))
+  @tell_family(edit tx, circle_id, :circle(:asked_to_join))
+}
+
+pub fn new_membership(tx: Tx, standing: Standing) -> Membership {
+  email = tx.members.get(tx.user_id)?.name else fail calls.refusal(:signed_out)
+  Membership { standing, email, since: tx.now }
+}
+
+pub fn State.let_in(edit self, edit tx: Tx, family: Family, person_id: Str, standing: Standing) {
+  membership = @membership(family, person_id)
+  if membership.standing != :waiting { fail calls.invalid("They've been let in already.") }
+  @memberships.put((family.circle_id, person_id), Membership {
+    ..membership,
+    standing,
+    since: tx.now,
+  })
+
+  tell(edit tx, person_id, family.circle_id, :circle(:let_in))
+}
+
+// What a friend has already done stays on record, and what's still ahead goes to someone else.
+pub fn State.remove_member(edit self, edit tx: Tx, circle_id: Str, person_id: Str) {
+  for key in @needs.all_by(it => it.helper).under((circle_id, person_id)).keys() {
+    need = @needs.get(key) else continue
+    if need.is_promised_ahead(tx.now) { @release_promise(edit tx, key, need, person_id) }
+  }
+
+  @memberships.remove((circle_id, person_id))
+  @offers.remove((circle_id, person_id))
+  @advance_searches(edit tx, circle_id)
+}

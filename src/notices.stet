@@ -1,0 +1,72 @@
+// Who is emailed about what. A notice is saved in the change that causes it, and is put into words
+// only when it's sent, so one that was held up never says something that's no longer true.
+part of state
+
+type Subject = circle(CircleNews) | need(number: Int, news: NeedNews)
+
+data Notice { recipient_id: Text, circle_id: Text, subject: Subject }
+
+Notice is Json { is_saved = true }
+
+data Notices {}
+
+Notices is jobs.Queue {
+  name = "notices"
+  Value = Notice
+}
+
+fn tell(edit tx: Tx, recipient_id: Str, circle_id: Str, subject: Subject) {
+  Notices {}.add(edit tx, circle_id, Notice { recipient_id, circle_id, subject })
+}
+
+// A parent isn't emailed the result of what they've just done, since it's on their screen.
+fn State.tell_family(self, edit tx: Tx, circle_id: Str, subject: Subject) {
+  for id in @family_ids(circle_id) {
+    if id != tx.user_id { tell(edit tx, id, circle_id, subject) }
+  }
+}
+
+fn State.letter_for(self, notice: Notice) -> Letter? {
+  Notice { recipient_id, circle_id, subject } = notice
+  standing = try @standing(circle_id, recipient_id)
+  circle = @circle(circle_id)
+  match subject {
+    :circle(news) => letters.about_circle(news, circle, standing)
+    :need(number, news) => {
+      need = try @needs.get((circle_id, number))
+      if not @is_still_news(news, (circle_id, number), need, recipient_id) { return none }
+      helper = if need.promise() is some(promise) { @names.get(promise.friend_id) } else { none }
+      letters.about_need(news, circle, need, helper else "A friend")
+    }
+  }
+}
+
+fn State.is_still_news(self, news: NeedNews, key: NeedKey, need: Need, recipient_id: Str) -> Bool {
+  is_family = @standing(key.0, recipient_id) == :family
+  match news {
+    :your_turn => @turns.get(key)?.friend_id == recipient_id
+    :said_yes => is_family and need.status is :covered(_)
+    :nobody_left => is_family and need.status is :nobody_left
+    :backed_out => is_family and need.status is :searching | :nobody_left
+    :reminder | :thanked => need.promise()?.friend_id == recipient_id
+    :canceled => true
+  }
+}
+
+pub fn add_notice_sender(edit router: backend.Router) {
+  router.background(() => Notices {}.run_calls(database, :one_peer, send_notice))
+  router.background(() => jobs.when_due(database, db => db.needs.times(it => it.reminder), remind))
+}
+
+fn send_notice(job: jobs.Job<Notice>) {
+  letter = database.state().letter_for(job.value) else return
+  recipient = database.members().get(job.value.recipient_id) else return
+  if not recipient.disabled { letters.send(letter, recipient.name, job.value.circle_id) }
+}
+
+fn remind(edit db: State, edit tx: Tx, key: NeedKey) {
+  need = db.needs.get(key) else return
+  promise = need.promise() else return
+  db.needs.put(key, Need { ..need, status: :covered(Promise { ..promise, remind_at: none }) })
+  tell(edit tx, promise.friend_id, key.0, :need(key.1, :reminder))
+}
