@@ -1,4 +1,4 @@
-// Starting a circle, and listing the ones that someone is in.
+// Starting and closing a circle, and listing the ones that someone is in.
 import calls
 import codec
 import tzdata
@@ -33,6 +33,10 @@ NewCircle is backend.Change {
     db.memberships.insert((@id, user.id), state.new_membership(tx, :family))
     @id
   }
+}
+
+export mutation close(user: User, edit db: State, edit tx: Tx, circle_id: Text) {
+  db.close_circle(db.as_family(user, circle_id), tx)
 }
 
 // The store's own ids begin with a counter, whose gaps would let a family count hidden changes.

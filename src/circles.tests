@@ -1,6 +1,7 @@
 import test_tabs { css, open_blank_tab }
-import server/scenarios
+import server/scenarios { stored_rows, wait }
 import ./account { join_by_form, joined }
+import ./helpers { household, mowing }
 import ./main { play }
 
 with scenarios
@@ -25,5 +26,36 @@ test "a circle needs a real time zone" {
   play(() => {
     expect joined("Maya").send(Server.circles.start("The Riveras", "Mars/Olympus")) fails e
       and e.message == "Choose a time zone from the list."
+  })
+}
+
+test "closing a circle erases it, but never leaves a friend planning to come" with test_tabs {
+  play(() => {
+    (home, next_door) = (household(), household(parent_name: "Nia"))
+    (bo, _) = (home.friend("Bo"), next_door.post(mowing()))
+    _ = home.parent.send(home.moving_to("14 Alder Court"))
+    for _ in 0..3 { _ = home.post(mowing()) }
+    home.accept(bo, 1)
+    home.pass(bo, 2)
+    closing = Server.circles.close(home.id)
+    expect bo.send(closing) fails e and e.kind is :not_found
+    expect home.parent.send(closing) fails e and e.message.contains("Cancel that request first")
+
+    scenarios.set_peer("smtp", :down)
+    home.cancel(1)
+    wait(2s)
+    expect home.parent.send(closing) fails e and e.message.contains("still emailing")
+    scenarios.set_peer("smtp", :ok)
+    wait(1m)
+
+    tab = home.parent.open_tab("/family/{home.id}/home")
+    tab.click("Close our circle")
+    tab.click("Close it")
+    expect tab.address() == "/circles" and tab.count(css(".circle")) == 0
+    for table in ["circles", "memberships", "homes", "offers", "needs", "turns", "passes"] {
+      expect not stored_rows(table).any(row => row.key.contains(home.id))
+    }
+
+    expect next_door.postings().size == 1
   })
 }

@@ -1,4 +1,4 @@
-// Joining a circle, and leaving it.
+// Joining a circle, leaving it and closing it.
 part of state
 
 pub fn State.add_newcomer(edit self, edit tx: Tx, circle_id: Str) {
@@ -33,4 +33,26 @@ pub fn State.remove_member(edit self, edit tx: Tx, circle_id: Str, person_id: St
   @memberships.remove((circle_id, person_id))
   @offers.remove((circle_id, person_id))
   @advance_searches(edit tx, circle_id)
+}
+
+pub fn State.close_circle(edit self, family: Family, tx: Tx) {
+  id = family.circle_id
+  if @needs_of(id).any(((_, need)) => need.is_promised_ahead(tx.now)) {
+    fail calls.invalid(
+      "A friend is still planning to help. Cancel that request first, so that they're told."
+    )
+  }
+
+  // A cancellation couldn't be put into words once its request had gone.
+  if Notices {}.count_for(tx, id) > 0 {
+    fail calls.invalid("We're still emailing your friends. Try again in a few minutes.")
+  }
+
+  @circles.remove(id)
+  @homes.remove(id)
+  _ = @memberships.remove_range(:under(id))
+  _ = @offers.remove_range(:under(id))
+  _ = @needs.remove_range(:under(id))
+  _ = @turns.remove_range(:under(id))
+  _ = @passes.remove_range(:under(id))
 }

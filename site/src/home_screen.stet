@@ -1,6 +1,9 @@
 // Where the family keeps what a helper needs to know about their home.
 import editing { Draft }
+import router
+import widgets/dialog
 import widgets/toasts
+import ../../src/circles
 import ../../src/homes
 import ./family_layout { FamilyLayout }
 import ./layout { Field }
@@ -48,4 +51,27 @@ view HomeScreen(circle_id: Text) at "/family/{circle_id}/home" in FamilyLayout {
     </div>
     <footer><button class="primary">"Save"</button></footer>
   </form>
+  <Closing circle_id={circle_id}/>
+}
+
+view Closing(circle_id: Text) {
+  fn close() {
+    detail = "Its requests, offers and notes will be erased for everyone. This can't be undone."
+    if await dialog.confirm(
+      "Close your circle?",
+      detail: detail,
+      accept: "Close it",
+      is_destructive: true,
+    ) {
+      await Server.circles.close(circle_id)
+      router.push("/circles")
+    }
+  }
+
+  <section>
+    <div class="row">
+      <p class="muted">"Everyone home again? Closing your circle erases everything in it."</p>
+      <button class="ghost end" on.click={await close()}>"Close our circle"</button>
+    </div>
+  </section>
 }
