@@ -14,9 +14,11 @@
 }
 
 h1 { font-size: 2rem }
-h2 { font-size: 1.35rem }
-h3 { font-size: 1.2rem }
+h2 { font: 700 1.45rem / 1.25 var(--font-heading) }
+h3 { font-size: 1.15rem }
 main { overflow-wrap: anywhere }
+.flow > section { padding-top: 1.25rem; border-top: 1px solid var(--border) }
+.list > li { gap: .75rem }
 
 .brand { display: flex; gap: .6rem; align-items: center; color: inherit; font: 700 1.25rem var(--font-heading); text-decoration: none }
 .ribbon { display: grid; place-items: center; width: 2rem; height: 2rem; border-radius: 50%; background: var(--ribbon); color: var(--ribbon-ink) }
@@ -25,7 +27,8 @@ main { overflow-wrap: anywhere }
 .tile svg { width: 1.4rem; height: 1.4rem }
 
 .page { max-width: 56rem }
-.roomy { gap: 1.75rem }
+.page > form { max-width: none }
+.roomy { gap: 1.5rem }
 .short { max-width: 6rem }
 .highlight { border-color: var(--ribbon); background: var(--ribbon-wash) }
 
@@ -33,7 +36,10 @@ main { overflow-wrap: anywhere }
 .written { white-space: pre-line }
 
 .summary { display: flex; gap: .9rem; align-items: center }
-.request > footer { padding-top: 1rem; border-top: 1px solid var(--border) }
+.summary :is(h3, p) { margin: 0 }
+.request > * { margin: 0 }
+.request > details { padding: 0; border: 0 }
+.request > footer { justify-content: start; row-gap: .75rem; padding-top: 1rem; border-top: 1px solid var(--border) }
 .your-turn { border-color: var(--ribbon); box-shadow: 0 0 0 4px var(--ribbon-wash) }
 .canceled h3 { text-decoration: line-through }
 .directions { display: grid; grid-template-columns: max-content 1fr; gap: .3rem 1rem }
@@ -48,7 +54,15 @@ main { overflow-wrap: anywhere }
 .choice input { margin-inline-start: auto }
 .choice:has(:checked) { border-color: var(--primary); box-shadow: 0 0 0 1px var(--primary) }
 
-.way-in { --gap: .6rem; align-items: start; justify-items: start }
+@media (max-width: 34rem) {
+  .choices { grid-template-columns: repeat(3, 1fr); gap: .45rem }
+  .choices .choice { position: relative; flex-direction: column; gap: .35rem; padding: .7rem .3rem; font-size: .88rem; line-height: 1.2; text-align: center }
+  .choices input { position: absolute; inset: .3rem .3rem auto auto; margin: 0 }
+  .directions { grid-template-columns: 1fr }
+}
+
+.circle { --gap: .9rem }
+.way-in { margin-top: 1rem; --gap: .6rem; align-items: start; justify-items: start }
 .way-in h3 { display: flex; gap: .5rem; align-items: center }
 
 .sign-in { width: 100%; max-width: 24rem; margin-inline: auto }

@@ -18,7 +18,7 @@ test "the history has past requests, newest first, and thanks reach the friend" 
     maya = home.parent.open_tab("/family/{home.id}/history")
     expect maya.texts(css(".day")) == ["Mar 10, 2027", "Mar 2, 2027"]
     expect maya.texts(css(".helper")) == ["Nobody was left", "Bo"]
-    expect maya.is_visible("Your friends have come through 1 time.")
+    expect maya.is_visible("Your friends have come through once.")
     maya.click("Thank Bo for Mow the lawn")
     maya.type("Your note", "It looks wonderful.")
     maya.click("Send thanks")

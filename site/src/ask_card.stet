@@ -34,7 +34,7 @@ pub view AskCard(circle_id: Text, ask: Ask, today: time.Date) {
         <Icon name={icons.check}/>"Yes, I can"
       </button>
       <button class="large" aria-label="Pass on {@title}" on.click={await pass()}>"Pass"</button>
-      <small class="muted end deadline">
+      <small class="muted end">
         "Moves on {locale.moment_date(ask.answer_by, :weekday)} at {locale.moment_time(ask.answer_by)} if you don't answer"
       </small>
     </footer>

@@ -1,5 +1,5 @@
 .countdown { background: var(--ribbon); color: var(--ribbon-ink) }
-.outcome { flex: 1 1 15rem }
+.outcome { flex: 1 1 12rem }
 .outcome p { font-size: .92rem }
 .mark, .outcome :global(.avatar) { display: grid; flex: none; place-items: center; width: 2.2rem; height: 2.2rem; margin-inline: .35rem; border-radius: 50% }
 .mark { background: var(--muted); color: var(--muted-foreground) }

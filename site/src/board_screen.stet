@@ -115,19 +115,19 @@ view PostingCard(circle_id: Text, posting: Posting, today: time.Date) {
       <div class="row end">
         if posting.progress is :nobody_left {
           <a
-            class="button"
+            class="button small"
             aria-label="Try another day: {@title}"
             href="/family/{circle_id}/ask?like={posting.number}"
           >
             "Try another day"
           </a>
           if posting.is_ahead {
-            <button aria-label="Look again: {@title}" on.click={await look_again()}>
+            <button class="small" aria-label="Look again: {@title}" on.click={await look_again()}>
               "Look again"
             </button>
           }
         }
-        <button class="ghost" aria-label="Cancel {@title}" on.click={await cancel()}>
+        <button class="ghost small" aria-label="Cancel {@title}" on.click={await cancel()}>
           "Cancel"
         </button>
       </div>

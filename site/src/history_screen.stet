@@ -14,7 +14,8 @@ view HistoryScreen(circle_id: Text) at "/family/{circle_id}/history" in FamilyLa
   <hgroup>
     <h1>"History"</h1>
     if @times_helped > 0 {
-      <p>"Your friends have come through {@times_helped.with_noun("time", "times")}."</p>
+      times = if @times_helped == 1 { "once" } else { "{@times_helped} times" }
+      <p>"Your friends have come through {times}."</p>
     }
   </hgroup>
   if @past.is_empty() {

@@ -24,13 +24,13 @@ pub view PromiseCard(circle_id: Text, promise: OwnPromise, today: time.Date) {
     if promise.directions is some(directions) { <DirectionsPanel directions={directions}/> }
     <footer class="row">
       if promise.is_canceled {
-        <p class="status warning">"The family no longer needs this."</p>
+        <p class="status warning">"No longer needed"</p>
       } else {
-        <p class="status success">"The family knows it's you."</p>
+        <p class="status success">"They know it's you"</p>
       }
       if promise.may_back_out {
         <button
-          class="ghost end"
+          class="ghost small end"
           aria-label="I can't make it: {@title}"
           on.click={await back_out()}
         >
