@@ -1,0 +1,160 @@
+// Plays generated histories, and checks every search after each step against the brief. The
+// answers here come from plain scans, and share no code with the search or its rules.
+import ../share/kinds { Kind }
+
+type Pick = Int where 0 <= it <= 2
+
+type Step =
+  | offer(friend: Pick, also_cooks: Bool, limit: Pick)
+  | post(is_meal: Bool, day: Pick)
+  | accept(Pick)
+  | pass(Pick)
+  | back_out(Pick)
+  | cancel(Pick)
+  | look_again(Pick)
+  | remove(Pick)
+  | next_day
+
+const friend_ids: List<Text> = ["bo", "cy", "di"]
+
+// `refusals` has each request's number with a friend who passed, backed out or let their turn end.
+type World { db: State, now: Moment, refusals: List<(Int, Text)> = [] }
+
+// It starts on March 30, so that requests fall in two months.
+fn World.new() -> World {
+  var db = State {}
+  now = time.Date { year: 2027, month: 3, day: 30 }.start_of_day() + 12h
+  db.circles.insert("c", Circle { name: "The Riveras", zone: "UTC", invitation: "code" })
+  for id in friend_ids {
+    db.memberships.insert(("c", id), Membership { standing: :friend, email: "", since: now })
+    db.offers.insert(("c", id), Offer { kinds: [:yard] })
+  }
+
+  World { db, now }
+}
+
+fn as_friend(id: Str) -> Friend { Friend { circle_id: "c", id } }
+
+fn World.play(edit self, step: Step) {
+  var tx = saved_state.fake_tx("", @now)
+  family = Family { circle_id: "c" }
+  match step {
+    :offer(friend, also_cooks, limit) => {
+      // Someone who was removed has to be let in again before they can make an offer.
+      @db.memberships.put(("c", friend_ids[friend]), Membership {
+        standing: :friend,
+        email: "",
+        since: @now,
+      })
+
+      kinds: List<Kind> = if also_cooks { [:yard, :meal] } else { [:yard] }
+      @db.set_offer(edit tx, as_friend(friend_ids[friend]), Offer {
+        kinds,
+        monthly_limit: Int(limit) + 1,
+      })
+    }
+    :post(is_meal, days_ahead) => {
+      kind: Kind = if is_meal { :meal } else { :yard }
+      day = time.date(@now + 24h * days_ahead)
+      _ = @db.post(edit tx, family, Request { kind, title: "Help", details: "", day, time: none })
+    }
+    :accept(pick) => {
+      (key, turn) = @db.turns.all().to_list().get(pick) else return
+      @db.accept(edit tx, as_friend(turn.friend_id), key.1, "")
+    }
+    :pass(pick) => {
+      (key, turn) = @db.turns.all().to_list().get(pick) else return
+      @db.pass(edit tx, as_friend(turn.friend_id), key.1)
+      @refusals.push((key.1, turn.friend_id))
+    }
+    :back_out(pick) => {
+      number = @recent(pick)
+      helper = @db.needs.get(("c", number))?.promise()?.friend_id else return
+      @db.back_out(edit tx, as_friend(helper), number)
+      @refusals.push((number, helper))
+    }
+    :cancel(pick) => @db.cancel(edit tx, family, @recent(pick))
+    :look_again(pick) => @db.look_again(edit tx, family, @recent(pick))
+    :remove(friend) => {
+      id = friend_ids[friend]
+      for (key, need) in @db.needs.all().to_list() {
+        if need.promise()?.friend_id == id { @refusals.push((key.1, id)) }
+      }
+
+      @db.remove_member(edit tx, "c", id)
+    }
+    :next_day => {
+      for (key, turn) in @db.turns.all().to_list() {
+        if turn.ends_at <= @now { @refusals.push((key.1, turn.friend_id)) }
+      }
+
+      @db.advance_searches(edit tx, "c")
+    }
+  }
+}
+
+fn World.recent(self, pick: Pick) -> Int { Int(@db.needs.size()) - pick }
+
+fn World.promised_by(self, id: Str) -> List<Need> {
+  @db.needs.all().values().filter(it => it.status is :covered(promise) and promise.friend_id == id)
+}
+
+fn World.waiting_on(self, id: Str) -> List<Need> {
+  @db.needs.all().to_list().filter(it => @db.turns.get(it.0)?.friend_id == id).map(it => it.1)
+}
+
+fn count_in_month(needs: [Need], of: Need) -> Int {
+  needs.count(it => it.request.day.month == of.request.day.month)
+}
+
+// How many more times the friend would say yes that month. It's 0 if they wouldn't to this need.
+fn World.room_for(self, id: Str, number: Int, need: Need) -> Int {
+  offer = @db.offers.get(("c", id)) else return 0
+  if not offer.kinds.has(need.request.kind) or @refusals.has((number, id)) { return 0 }
+  Int(offer.monthly_limit) - count_in_month(@promised_by(id), need)
+}
+
+fn World.spare_room(self, id: Str, number: Int, need: Need) -> Int {
+  @room_for(id, number, need) - count_in_month(@waiting_on(id), need)
+}
+
+fn World.latest_help(self, id: Str) -> Moment {
+  var latest = Moment.epoch()
+  for need in @promised_by(id) {
+    if need.status is :covered(promise) { latest = max(latest, promise.made_at) }
+    if need.due_at <= @now { latest = max(latest, need.due_at) }
+  }
+
+  latest
+}
+
+fn World.check_search(self, before: State, key: NeedKey, need: Need) {
+  free = friend_ids.filter(id => @spare_room(id, key.1, need) > 0)
+  has_hope = @now < need.due_at and friend_ids.any(id => @room_for(id, key.1, need) > 0)
+  if @db.turns.get(key) is some(turn) {
+    expect need.status is :searching and @spare_room(turn.friend_id, key.1, need) >= 0
+    if before.turns.get(key) != turn {
+      expect free.all(id => @latest_help(turn.friend_id) <= @latest_help(id))
+    }
+  } else if need.status is :searching {
+    expect free.is_empty() and has_hope
+  } else if need.status is :nobody_left and before.needs.get(key) != need {
+    expect not has_hope
+  }
+}
+
+test "every search is with the right friend, and ends only when nobody is left" (
+  steps: List<Step>,
+) {
+  set_time_limit(2m)
+  var world = World()
+  opening: List<Step> = [
+    :post(false, 0), :accept(0), :post(false, 1), :post(false, 1), :post(false, 2),
+  ]
+  for step in opening + steps {
+    before = copy world.db
+    world.now += if step is :next_day { 24h } else { 1s }
+    world.play(step) catch refusal { expect refusal.message == too_late }
+    for (key, need) in world.db.needs.all().to_list() { world.check_search(before, key, need) }
+  }
+}
