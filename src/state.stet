@@ -147,3 +147,8 @@ pub fn State.set_offer(edit self, edit tx: Tx, friend: Friend, take offer: Offer
   @offers.put((friend.circle_id, friend.id), offer)
   @advance_searches(edit tx, friend.circle_id)
 }
+
+// This is for the proof in privacy.stet.
+pub fn State.with_secrets_of(take self, other: State) -> State {
+  State { ..self, offers: copy other.offers, turns: copy other.turns, passes: copy other.passes }
+}

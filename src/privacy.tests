@@ -1,0 +1,38 @@
+// Each test plays a scene twice, changing only a secret. Then the outsiders call every export,
+// including any that's added later, and the test fails if they're sent anything different.
+import calls { Edit }
+import server/scenarios
+import server/two_worlds
+import ./helpers { household, mowing }
+import ./helping
+import ./main { play }
+import ./offers { Offer }
+
+with scenarios
+
+test "nobody else can tell that a friend has passed" {
+  set_time_limit(5m)
+  two_worlds.run(play, worlds => {
+    home = household()
+    (bo, _, di) = (home.friend("Bo"), home.friend("Cy"), home.friend("Di"))
+    lawn = home.post(mowing())
+    _ = worlds.secretly(
+      owner: bo,
+      outsiders: [copy home.parent, di],
+      () => bo.post_call(Server.helping.pass(home.id, lawn)),
+    )
+  })
+}
+
+test "the family can't tell whether one friend has offered to mow, or two" {
+  set_time_limit(5m)
+  two_worlds.run(play, worlds => {
+    home = household()
+    bo = home.let_in("Bo")
+    offering =
+      Server.offers.change(home.id, Edit.of(Offer {}, Offer { kinds: [:yard], monthly_limit: 1 }))
+    _ = home.friend("Cy")
+    _ = worlds.secretly(owner: bo, outsiders: [copy home.parent], () => bo.post_call(offering))
+    home.cancel(home.post(mowing()))
+  })
+}
