@@ -3,12 +3,23 @@ part of state
 
 // Brings all of a circle's searches up to date. Every change that could affect one ends with this,
 // since an answer to one request can free a friend for another.
-pub fn State.advance_searches(edit self, edit tx: Tx, circle_id: Str) {
+fn State.advance_searches(edit self, edit tx: Tx, circle_id: Str) {
+  claim @has_only_fair_turns_since(old self)
+
   soonest_first = @needs.all_by(it => it.searching).under(circle_id).keys()
 
   // Going backward lets a friend who has lowered their limit keep the most urgent of their turns.
-  for key in reverse soonest_first { @review_turn(key, tx.now) }
-  for key in soonest_first { @ask_next_friend(edit tx, key) }
+  for key in reverse soonest_first {
+    invariant @has_no_new_turns_since(old self)
+
+    @review_turn(key, tx.now)
+  }
+
+  for key in soonest_first {
+    invariant @has_only_fair_turns_since(old self)
+
+    @ask_next_friend(edit tx, key)
+  }
 }
 
 // Ends a turn that has run out, or whose friend has left or no longer offers it.
@@ -27,6 +38,11 @@ fn State.record_pass(edit self, key: NeedKey, friend_id: Str, now: Moment) {
 }
 
 fn State.ask_next_friend(edit self, edit tx: Tx, key: NeedKey) {
+  claim @has_only_fair_turns_since(old self)
+  claim every other: NeedKey {
+    if (old self).is_fair(other) { @is_fair(other) }
+  }
+
   need = @needs.get(key) else return
   if need.status is not :searching or @turns.has(key) { return }
   if need.due_at <= tx.now { return @give_up(edit tx, key, need) }
@@ -35,20 +51,33 @@ fn State.ask_next_friend(edit self, edit tx: Tx, key: NeedKey) {
   willing = @willing_friends(key, need.request)
   if @first_free_friend(circle_id, willing, month, tx.now) is some(friend_id) {
     ends_at = schedule.turn_end(@circle(circle_id), tx.now, need.due_at)
-    @turns.insert(key, Turn { friend_id, month, ends_at })
-    tell(edit tx, friend_id, circle_id, :need(key.1, :your_turn))
+    @give_turn(edit tx, key, Turn { friend_id, month, ends_at })
   } else if willing.all(id => @is_fully_booked(circle_id, id, month)) {
     // Otherwise someone's last opening is held by another turn, so this waits for their answer.
     @give_up(edit tx, key, need)
   }
 }
 
+fn State.give_turn(edit self, edit tx: Tx, key: NeedKey, turn: Turn) {
+  claim every month: FriendsMonth {
+    @load(month)
+      <= (old self).load(month) + if month == (key.0, turn.friend_id, turn.month) { 1 } else { 0 }
+  }
+
+  @turns.insert(key, turn)
+  tell(edit tx, turn.friend_id, key.0, :need(key.1, :your_turn))
+}
+
 fn State.give_up(edit self, edit tx: Tx, key: NeedKey, need: Need) {
+  claim every month: FriendsMonth { @load(month) <= (old self).load(month) }
+
   @needs.put(key, Need { ..need, status: :nobody_left })
   @tell_family(edit tx, key.0, :need(key.1, :nobody_left))
 }
 
 fn State.willing_friends(self, key: NeedKey, request: Request) -> List<Text> {
+  claim every id in result { @is_willing(key, request, id) }
+
   friend_ids = @offers.all().under(key.0).map(row => row.key().1)
   friend_ids.filter(id => @is_willing(key, request, id))
 }
@@ -67,6 +96,10 @@ fn State.first_free_friend(
   month: time.Date,
   now: Moment,
 ) -> Text? {
+  claim if result is some(id) {
+    willing.has(id) and @load((circle_id, id, month)) < @offer(circle_id, id).monthly_limit
+  }
+
   free = willing.filter(
     id => @openings_taken(circle_id, id, month) < @offer(circle_id, id).monthly_limit
   )

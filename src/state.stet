@@ -1,6 +1,7 @@
 // What the server saves. Rows are held in memory, and each change is synced to a log on disk before
 // the reply is sent.
 part access
+part fairness
 part memberships
 part needs
 part notices
@@ -20,8 +21,9 @@ import ./letters { CircleNews, Letter, NeedNews }
 import ./line { Candidate }
 import ./roles { Role }
 import ./rows {
-  Circle, CircleIndexes, Directions, Home, Membership, MembershipIndexes, Need, NeedIndexes,
-  NeedKey, Note, Offer, Promise, Turn, Request, Standing, Thanks, TurnIndexes, UserName,
+  Circle, CircleIndexes, Directions, FriendsMonth, Home, Membership, MembershipIndexes, Need,
+  NeedIndexes, NeedKey, Note, Offer, Promise, Request, Standing, Thanks, Turn, TurnIndexes,
+  UserName,
 }
 import ./schedule
 
