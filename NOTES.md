@@ -39,7 +39,7 @@ A *circle* is one family and its friends. Anyone with an account may start one.
 - A turn lasts a quarter of the time until the help is due, from 15 minutes to a day, and running out counts as a pass. One that would end between 9 pm and 9 am lasts until 9 am, if that leaves two hours.
 - A search that's still open when the help is due ends as "nobody is left".
 - A search that has ended restarts only when the family presses "Look again". Asking for another day is a new request, which anyone may be asked.
-- A friend can back out until the help is due. The family learns that, since they knew who it was, and the search goes on without that friend. Leaving or being removed does the same to every promise that's still ahead.
+- A friend can back out until the help is due. The family learns that, since they knew who it was, and the search goes on without that friend. Leaving or being removed does the same to every promise that's still ahead, and a friend who is removed is emailed not to come.
 - The homecoming date is only ever shown to the family.
 - A request moves from the board to the history when its day ends. A canceled one is in neither. Each yes can get one thank-you note.
 - A friend is emailed when they're let in, on their turn, at 6 pm the day before they help, and at a cancellation or a thank-you. The family is emailed when someone asks to join, says yes or backs out, and when nobody is left.

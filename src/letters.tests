@@ -1,3 +1,4 @@
+import calls { Seen }
 import time
 import server/scenarios {
   Checkpoint, checkpoint, kill, last_as_reply, move_clock, set_peer, start, wait,
@@ -6,6 +7,7 @@ import ./helpers { household, march, mowing }
 import ./helping
 import ./history
 import ./main { play }
+import ./roster
 
 with scenarios
 
@@ -57,6 +59,16 @@ test "a helper is reminded the evening before, thanked, and told of a cancellati
     expect subjects("Bo", since)[1..] == ["A reminder: Mow the lawn"]
     home.parent.send(Server.history.thank(home.id, 1, "It looks wonderful."))
     expect subjects("Bo", since)[2..] == ["A thank-you from The Riveras"]
+  })
+}
+
+test "a friend who is removed is told not to come" {
+  play(() => {
+    home = household()
+    home.accept(home.friend("Bo"), home.post(mowing()))
+    since = quiet_moment()
+    home.parent.send(Server.roster.remove(home.id, Seen.of(home.member("Bo"))))
+    expect subjects("Bo", since) == ["No longer needed: Mow the lawn"]
   })
 }
 

@@ -29,7 +29,11 @@ pub fn State.remove_member(edit self, edit tx: Tx, circle_id: Str, person_id: St
     invariant @has_no_new_turns_since(old self)
 
     need = @needs.get(key) else continue
-    if need.is_promised_ahead(tx.now) { @release_promise(edit tx, key, need, person_id) }
+    if not need.is_promised_ahead(tx.now) { continue }
+    @release_promise(edit tx, key, need, person_id)
+
+    // Someone who has been removed would otherwise still turn up.
+    if person_id != tx.user_id { tell(edit tx, person_id, circle_id, :need(key.1, :canceled)) }
   }
 
   @memberships.remove((circle_id, person_id))

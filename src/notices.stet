@@ -28,10 +28,9 @@ fn State.tell_family(self, edit tx: Tx, circle_id: Str, subject: Subject) {
 
 fn State.letter_for(self, notice: Notice) -> Letter? {
   Notice { recipient_id, circle_id, subject } = notice
-  standing = try @standing(circle_id, recipient_id)
-  circle = @circle(circle_id)
+  circle = try @circles.get(circle_id)
   match subject {
-    :circle(news) => letters.about_circle(news, circle, standing)
+    :circle(news) => letters.about_circle(news, circle, try @standing(circle_id, recipient_id))
     :need(number, news) => {
       need = try @needs.get((circle_id, number))
       if not @is_still_news(news, (circle_id, number), need, recipient_id) { return none }
