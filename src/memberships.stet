@@ -25,11 +25,11 @@ pub fn State.let_in(edit self, edit tx: Tx, family: Family, person_id: Str, stan
 
 // What a friend has already done stays on record, and what's still ahead goes to someone else.
 pub fn State.remove_member(edit self, edit tx: Tx, circle_id: Str, person_id: Str) {
-  for key in @needs.all_by(it => it.helper).under((circle_id, person_id)).keys() {
+  for key in @needs.keys_in(:under(circle_id)) {
     invariant @has_no_new_turns_since(old self)
 
     need = @needs.get(key) else continue
-    if not need.is_promised_ahead(tx.now) { continue }
+    if need.promise()?.friend_id != person_id or not need.is_promised_ahead(tx.now) { continue }
     @release_promise(edit tx, key, need, person_id)
 
     // Someone who has been removed would otherwise still turn up.

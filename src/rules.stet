@@ -94,3 +94,26 @@ fn yeses_are_in_turn(before: State, after: State, actor: Str, now: Moment) -> Bo
     helper == actor and turn.friend_id == actor and now < turn.ends_at
   })
 }
+
+fn promises_stand(before: State, after: State, actor: Str) -> Bool {
+  after.needs.all_changes(before.needs, (key, old_need, need) => {
+    helper = old_need?.promise()?.friend_id else return true
+    need?.promise()?.friend_id == helper
+      or helper == actor
+      or before.standing(key.0, actor) == :family
+  })
+}
+
+fn passes_stand(before: State, after: State) -> Bool {
+  after.passes.all_changes(
+    before.passes,
+    (key, _, pass) => pass is not none or not after.needs.has((key.0, key.1)),
+  )
+}
+
+fn turns_follow_offers(before: State, after: State) -> Bool {
+  after.offers.all_changes(before.offers, (circle_and_friend, _, _) => {
+    turns = after.turns.all_by(it => it.friend).under(circle_and_friend).to_list()
+    turns.all(((key, turn)) => after.is_welcome(key, turn) and after.is_within_limit(key.0, turn))
+  })
+}

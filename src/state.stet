@@ -121,6 +121,17 @@ pub State is saved_state.Stored {
       yeses_are_in_turn(before, after, tx.user_id, tx.now),
     )
     proved require kept_turns
+
+    kept_promises = tx.keeps_rule(
+      "only its friend or the family undoes a promise",
+      promises_stand(before, after, tx.user_id),
+    )
+    proved require kept_promises
+
+    kept_passes = tx.keeps_rule("a pass lasts as long as its request", passes_stand(before, after))
+    proved require kept_passes
+
+    tx.guard_rule("a friend's open turns fit their new offer", turns_follow_offers(before, after))
   }
 }
 

@@ -134,3 +134,26 @@ test "only the friend whose turn it is says yes" {
   before.turns.put(("c", 1), Turn { ..turn_for("bo"), ends_at: Moment.epoch() })
   expect broken_by("bo", before: before, db => say_yes(edit db, "bo")) == rule
 }
+
+test "only its friend or the family undoes a promise" {
+  var before = sample_state()
+  say_yes(edit before, "bo")
+  reopened = lawn(:searching)
+  expect broken_by(each("bo", "maya"), before: before, db => db.needs.put(("c", 1), reopened)) == ""
+  expect broken_by(each("cy", ""), before: before, db => db.needs.put(("c", 1), reopened))
+    == "only its friend or the family undoes a promise"
+}
+
+test "a pass lasts as long as its request" {
+  var before = sample_state()
+  before.passes.put(("c", 1, "bo"), Moment.epoch())
+  expect broken_by("maya", before: before, db => db.passes.remove(("c", 1, "bo")))
+    == "a pass lasts as long as its request"
+}
+
+test "a friend's open turns fit their new offer" {
+  var before = sample_state()
+  before.turns.put(("c", 1), turn_for("bo"))
+  expect broken_by("bo", before: before, db => db.offers.put(("c", "bo"), Offer { kinds: [:meal] }))
+    == "a friend's open turns fit their new offer"
+}
