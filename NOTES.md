@@ -32,7 +32,7 @@ A *circle* is one family and its friends. Anyone with an account may start one.
 - Everyone in the family has the same rights, even to remove each other. The last of them can't leave.
 - An offer has kinds of help, a limit from 1 to 31, weekdays, and at most one stretch of days away. It's erased when its friend leaves.
 - Someone who hasn't helped yet is asked first. A tie goes to whoever has fewer requests waiting on them, and then to whoever was let in first.
-- A request is for a day within the next year, in the family's time zone. With no time, it's due at the end of that day.
+- A request is for a day within the next year, in the family's time zone. With no time, it's due at the end of that day. A family can have 100 searches going at once.
 - If the only friends left have their last opening held by another request, the search waits for those answers. The soonest request gets a freed opening.
 - When a friend narrows their offer or leaves, any turn that no longer fits moves on. That isn't a pass. A lower limit undoes no promise.
 - A canceled promise counts toward neither a limit nor a place in line.

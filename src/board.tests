@@ -33,6 +33,18 @@ test "a request has to be ahead, by the clock at the family's home" {
   })
 }
 
+test "a family can have a hundred searches going, and no more" {
+  set_time_limit(2m)
+  play(() => {
+    home = household()
+    bo = home.friend("Bo")
+    for _ in 0..100 { _ = home.post(mowing()) }
+    expect home.post(mowing()) fails e and e.message.contains("You have 100 searches going.")
+    home.accept(bo, 1)
+    expect home.post(mowing()) == 101
+  })
+}
+
 test "only the family sees the board, asks or cancels" {
   play(() => {
     home = household()

@@ -3,6 +3,9 @@ part of state
 
 const too_late = "That time has already passed."
 
+// Each change goes through all of a circle's searches while other families' changes wait.
+const max_searches = 100
+
 // ## What the family does
 
 pub fn State.post(edit self, edit tx: Tx, family: Family, request: Request) -> Int {
@@ -11,6 +14,10 @@ pub fn State.post(edit self, edit tx: Tx, family: Family, request: Request) -> I
 
   if due_at > tx.now + 24h * 366 {
     fail calls.invalid("Choose a day within the next year.", field: "day")
+  }
+
+  if @needs.all_by(it => it.searching).under(family.circle_id).count() >= max_searches {
+    fail calls.invalid("You have {max_searches} searches going. Wait for an answer, or cancel one.")
   }
 
   // Each circle counts its own, so the numbers say nothing of what else the server has saved.
