@@ -3,13 +3,12 @@
 .outcome p { font-size: .92rem }
 .mark, .outcome :global(.avatar) { display: grid; flex: none; place-items: center; width: 2.2rem; height: 2.2rem; margin-inline: .35rem; border-radius: 50% }
 .mark { background: var(--muted); color: var(--muted-foreground) }
-.searching { color: var(--primary-text) }
+.searching { position: relative; color: var(--primary-text) }
 
 @media (prefers-reduced-motion: no-preference) {
-  .searching { animation: ripple 2.4s ease-out infinite }
+  .searching::after { content: ""; position: absolute; inset: 0; border: 2px solid var(--ribbon); border-radius: 50%; animation: ripple 2.4s ease-out infinite }
 }
 
 @keyframes ripple {
-  from { box-shadow: 0 0 0 0 var(--ribbon) }
-  to { box-shadow: 0 0 0 .6rem transparent }
+  to { transform: scale(1.5); opacity: 0 }
 }
