@@ -1,9 +1,10 @@
 import calls { Seen }
 import time
 import server/access_test { Customer }
-import server/scenarios { TestClient, anonymous }
+import server/scenarios { TestClient, anonymous, move_clock }
 import server/two_worlds
 import ./account { joined, signed_in }
+import ./board
 import ./helpers { mowing, Household, household }
 import ./helping
 import ./main { play }
@@ -46,6 +47,12 @@ const only_for_admins = """
   /_calls/people/set_disabled
   """
 
+const only_for_family = """
+  /_calls/board/* /_calls/history/* /_calls/homes/* /_calls/roster/* except /_calls/roster/leave
+  """
+
+const only_for_friends = "/_calls/helping/* /_calls/offers/*"
+
 // This is called for each of two users, on one server. If the test can't make an export work, it
 // prints a line to add here, and a release waits for that.
 fn set_up_users(name: Str) -> Customer {
@@ -53,17 +60,23 @@ fn set_up_users(name: Str) -> Customer {
   expect signed_out.post("/_calls/sign_out", "").status() == 204
   ((clerk, _), (leaver, leaver_id)) =
     (invited("clerk-{name}", :staff), invited("left-{name}", :staff))
+  (parent, friend, spouse) = busy_circle(name)
   Customer {
-    people: busy_circle(name),
+    people: [copy parent, copy friend, spouse],
     staff: [copy admin, copy clerk],
     staff_only: ["/_calls/people/*"],
-    refused: [(signed_out, "/_calls/account/my_name"), (clerk, only_for_admins)],
+    refused: [
+      (signed_out, "/_calls/account/my_name"),
+      (clerk, only_for_admins),
+      (friend, only_for_family),
+      (parent, only_for_friends),
+    ],
     leavers: [(leaver, admin.new_call(Server.people.set_disabled(leaver_id, true)))],
   }
 }
 
 // Makes a circle that has something for each export to work on, and returns its people.
-fn busy_circle(name: Str) -> List<TestClient> {
+fn busy_circle(name: Str) -> (TestClient, TestClient, TestClient) {
   home = household(parent_name: name, name: "{name}'s family")
   _ = home.parent.send(home.moving_to("1 {name} Street"))
   spouse = home.let_in("spouse-{name}", is_family: true)
@@ -73,6 +86,13 @@ fn busy_circle(name: Str) -> List<TestClient> {
   _ = home.newcomer("new-{name}")
   friend = home.friend("friend-{name}")
   lawn = Request { ..mowing(), title: "Mow {name}'s lawn", time: time.TimeOfDay.of(9, 0, 0) }
+  home.accept(friend, home.post(Request {
+    ..lawn,
+    day: home.parent.send(Server.board.upcoming(home.id)).today,
+    time: none,
+  }))
+
+  move_clock(24h)
   home.accept(friend, home.post(lawn))
   backed_out = home.post(lawn)
   home.accept(friend, backed_out)
@@ -80,5 +100,5 @@ fn busy_circle(name: Str) -> List<TestClient> {
   home.pass(friend, home.post(lawn))
   home.cancel(home.post(lawn))
   _ = home.post(lawn)
-  [home.parent, friend, spouse]
+  (home.parent, friend, spouse)
 }
