@@ -16,15 +16,19 @@ pub fn State.post(edit self, edit tx: Tx, family: Family, request: Request) -> I
     fail calls.invalid("Choose a day within the next year.", field: "day")
   }
 
-  if @needs.all_by(it => it.searching).under(family.circle_id).count() >= max_searches {
-    fail calls.invalid("You have {max_searches} searches going. Wait for an answer, or cancel one.")
-  }
+  @check_room_for_search(family)
 
   // Each circle counts its own, so the numbers say nothing of what else the server has saved.
   number = @needs.count_under(family.circle_id) + 1
   @needs.insert((family.circle_id, number), Need { request, due_at, status: :searching })
   @advance_searches(edit tx, family.circle_id)
   number
+}
+
+fn State.check_room_for_search(self, family: Family) {
+  if @needs.all_by(it => it.searching).under(family.circle_id).count() >= max_searches {
+    fail calls.invalid("You have {max_searches} searches going. Wait for an answer, or cancel one.")
+  }
 }
 
 pub fn State.cancel(edit self, edit tx: Tx, family: Family, number: Int) {
@@ -44,6 +48,7 @@ pub fn State.look_again(edit self, edit tx: Tx, family: Family, number: Int) {
   need = @family_need(family, number)
   if need.status is not :nobody_left { return }
   if need.due_at <= tx.now { fail calls.invalid(too_late) }
+  @check_room_for_search(family)
   @needs.put((family.circle_id, number), Need { ..need, status: :searching })
   @advance_searches(edit tx, family.circle_id)
 }
