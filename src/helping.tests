@@ -189,6 +189,18 @@ test "requests that two parents post at once don't take a friend over their limi
   })
 }
 
+test "a pass reaches the next friend, even if the server crashes or its disk fails" {
+  set_time_limit(2m)
+  play(() => {
+    home = household()
+    (bo, cy, lawn) = (home.friend("Bo"), home.friend("Cy"), home.post(mowing()))
+    same_call = bo.with_header("idempotency-key", "k1")
+    _ = simulate(() => same_call.post_call(Server.helping.pass(home.id, lawn)))
+    home.pass(same_call, lawn)
+    expect home.asked(bo) == [] and home.asked(cy) == [lawn]
+  })
+}
+
 // ## Through the page
 
 test "one friend passes, and the next says yes" with test_tabs {

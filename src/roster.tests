@@ -29,6 +29,28 @@ test "a friend follows the link, joins the site, and is let in" with test_tabs {
   })
 }
 
+test "a parent lets their spouse in as family, and turns a stranger away" with test_tabs {
+  play(() => {
+    home = household()
+    (luis, mal) = (home.newcomer("Luis"), home.newcomer("Mal"))
+    maya = home.parent.open_tab("/family/{home.id}/people")
+    expect maya.texts(css("#waiting li strong")) == ["Luis", "Mal"]
+    for step in [
+      "More for Luis",
+      "Let in as family",
+      "Yes, they're family",
+      "More for Mal",
+      "Turn away",
+    ] {
+      maya.click(step)
+    }
+
+    expect maya.texts(css("#family li strong")) == ["Luis", "Maya (you)"]
+    expect luis.open_tab("/").address() == "/family/{home.id}"
+    expect mal.send(Server.circles.mine()).is_empty()
+  })
+}
+
 test "the family removes a friend, and replaces the link" with test_tabs {
   play(() => {
     home = household()
