@@ -34,8 +34,8 @@ test "the friend who helped longest ago is asked first, and a pass keeps their p
     first = home.post(mowing())
     home.pass(bo, first)
     home.accept(cy, first)
-    for next in [copy bo, di, cy, bo] { home.accept(next, home.post(mowing())) }
-    expect home.progress() == ["Cy", "Bo", "Di", "Cy", "Bo"]
+    for next in [copy bo, copy di, cy, bo, di] { home.accept(next, home.post(mowing())) }
+    expect home.progress() == ["Cy", "Bo", "Di", "Cy", "Bo", "Di"]
   })
 }
 

@@ -1,6 +1,7 @@
 import test_tabs { css }
 import server/scenarios { move_clock }
 import ./helpers { household, march, mowing }
+import ./helping
 import ./main { play }
 
 with scenarios
@@ -11,7 +12,8 @@ test "the history has past requests, newest first, and thanks reach the friend" 
     bo = home.friend("Bo")
     home.accept(bo, home.post(mowing(march(2))))
     home.pass(bo, home.post(mowing(march(10))))
-    home.cancel(home.post(mowing(march(3))))
+    home.accept(bo, home.post(mowing(march(3))))
+    home.cancel(3)
     home.accept(bo, home.post(mowing(march(11))))
     move_clock(24h * 10)
 
@@ -27,6 +29,18 @@ test "the history has past requests, newest first, and thanks reach the friend" 
     tab = bo.open_tab("/")
     expect tab.texts(css("#done small")) == ["March 2, 2027"]
     expect tab.texts(css("#done .written")) == ["“It looks wonderful.”"]
+  })
+}
+
+test "a day ends at midnight where the family lives" {
+  play(() => {
+    // It's 18:00 in Tokyo, so seven hours later it's still March 1 in UTC.
+    home = household(zone: "Asia/Tokyo")
+    bo = home.friend("Bo")
+    home.accept(bo, home.post(mowing(march(1))))
+    move_clock(7h)
+    expect home.postings().is_empty() and home.parent.send(Server.history.list(home.id)).size == 1
+    expect bo.send(Server.helping.overview(home.id)).today == march(2)
   })
 }
 
