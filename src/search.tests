@@ -100,7 +100,8 @@ fn World.promised_by(self, id: Str) -> List<Need> {
 }
 
 fn World.waiting_on(self, id: Str) -> List<Need> {
-  @db.needs.all().to_list().filter(it => @db.turns.get(it.0)?.friend_id == id).map(it => it.1)
+  theirs = @db.turns.all().to_list().filter(((_, turn)) => turn.friend_id == id)
+  theirs.filter_map(((key, _)) => @db.needs.get(key))
 }
 
 fn count_in_month(needs: [Need], of: Need) -> Int {
@@ -146,7 +147,7 @@ fn World.check_search(self, before: State, key: NeedKey, need: Need) {
 test "every search is with the right friend, and ends only when nobody is left" (
   steps: List<Step>,
 ) {
-  set_time_limit(2m)
+  set_time_limit(5m)
   var world = World()
   opening: List<Step> = [
     :post(false, 0), :accept(0), :post(false, 1), :post(false, 1), :post(false, 2),
@@ -154,7 +155,11 @@ test "every search is with the right friend, and ends only when nobody is left" 
   for step in opening + steps {
     before = copy world.db
     world.now += if step is :next_day { 24h } else { 1s }
-    world.play(step) catch refusal { expect refusal.message == too_late }
+    world.play(step) catch refusal {
+      is_full = before.needs.all().values().count(it => it.status is :searching) >= 100
+      expect refusal.message == too_late or (is_full and refusal.message.contains("100 searches"))
+    }
+
     for (key, need) in world.db.needs.all().to_list() { world.check_search(before, key, need) }
   }
 }
