@@ -3,11 +3,15 @@ import time
 import server/scenarios {
   Checkpoint, checkpoint, kill, last_as_reply, move_clock, set_peer, start, wait,
 }
+import ./account { signed_in }
 import ./helpers { household, march, mowing }
 import ./helping
 import ./history
+import ./invitations
 import ./main { play }
+import ./people
 import ./roster
+import ./rows { Offer }
 
 with scenarios
 
@@ -43,6 +47,92 @@ test "each friend is emailed in turn, and the family only when there's an answer
     expect subjects("Maya", later).sorted()
       == ["A change of plan: Mow the lawn", "Nobody is left to ask: Mow the lawn"]
     expect not since.outgoing_calls("MAIL Maya@example.com").any(it => it.body.contains("Bo"))
+  })
+}
+
+test "the family gets no email when a turn ends without a yes, until nobody is left" {
+  play(() => {
+    home = household()
+    _ = home.let_in("Luis", is_family: true)
+    (bo, cy, since) = (home.friend("Bo"), home.friend("Cy"), quiet_moment())
+    lawn = home.post(mowing())
+    expect subjects("Bo", since).size == 1
+    match each(0..4) {
+      0 => move_clock(25h)
+      1 => home.pass(bo, lawn)
+      2 => home.change_offer(bo, Offer { kinds: [:meal] })
+      else => bo.send(Server.roster.leave(home.id))
+    }
+
+    expect subjects("Cy", since).size == 1 and home.asked(cy) == [lawn]
+    expect since.outgoing_calls("MAIL").size == 2
+
+    move_clock(25h)
+    for parent in ["Maya", "Luis"] {
+      expect subjects(parent, since) == ["Nobody is left to ask: Mow the lawn"]
+      letter = last_as_reply(since.outgoing_calls("MAIL {parent}@example.com"))
+      expect not letter.contains("Bo") and not letter.contains("Cy")
+    }
+  })
+}
+
+test "no email has a request's details, a friend's note or anything about the home" {
+  play(() => {
+    (home, since) = (household(), quiet_moment())
+    _ = home.parent.send(home.moving_to("14 Alder Court"))
+    bo = home.friend("Bo")
+    for _ in 0..3 {
+      number = home.post(Request { ..mowing(march(2)), details: "The key is under the mat." })
+      wait(5s)
+      home.accept(bo, number, "I'll bring my mower.")
+      wait(5s)
+    }
+
+    home.cancel(1)
+    bo.send(Server.helping.back_out(home.id, 2))
+    move_clock(9h)
+    home.parent.send(Server.history.thank(home.id, 3, "It looks wonderful."))
+
+    // Every kind of letter has been sent.
+    sent = subjects("Bo", since) + subjects("Maya", since)
+    expect Set.of(sent).size == 9
+    for secret in ["under the mat", "my mower", "Alder Court"] {
+      expect since.places_reached(secret) == []
+    }
+  })
+}
+
+test "a disabled account gets no email, and its turn runs out unanswered" {
+  play(() => {
+    home = household()
+    (_, cy) = (home.friend("Bo"), home.friend("Cy"))
+    since = quiet_moment()
+    signed_in("admin").send(Server.people.set_disabled(home.member("Bo").id, true))
+    lawn = home.post(mowing())
+    expect subjects("Bo", since) == [] and home.asked(cy) == []
+    move_clock(25h)
+    expect subjects("Cy", since).size == 1 and home.asked(cy) == [lawn]
+  })
+}
+
+test "news that was held up doesn't go to someone who has since left the family" {
+  play(() => {
+    home = household()
+    (luis, bo) = (home.let_in("Luis", is_family: true), home.friend("Bo"))
+    _ = quiet_moment()
+    set_peer("smtp", :down)
+    for _ in 0..2 { home.accept(bo, home.post(mowing())) }
+    bo.send(Server.helping.back_out(home.id, 2))
+    luis.send(Server.roster.leave(home.id))
+
+    // Asking to come back doesn't make him family again.
+    if each(true, false) { luis.send(Server.invitations.ask_to_join(home.code())) }
+    wait(2s)
+    set_peer("smtp", :ok)
+    since = checkpoint()
+    wait(5m)
+    expect subjects("Luis", since) == []
+    expect subjects("Maya", since).count(it => it.ends_with("Mow the lawn")) == 3
   })
 }
 
@@ -103,5 +193,26 @@ test "a line break in a title can't add a header to an email" {
     (_, since) = (home.friend("Bo"), quiet_moment())
     _ = home.post(Request { ..mowing(), title: "Mow\r\nBcc: mal@example.com" })
     expect subjects("Bo", since)[0].ends_with("Bcc: mal@example.com")
+  })
+}
+
+test "a held-up email about a yes is dropped once that friend has backed out" {
+  play(() => {
+    home = household()
+    (bo, cy, _) = (home.friend("Bo"), home.friend("Cy"), quiet_moment())
+    set_peer("smtp", :down)
+    lawn = home.post(mowing(march(2)))
+    home.accept(bo, lawn)
+    move_clock(9h)
+    wait(5s)
+    bo.send(Server.helping.back_out(home.id, lawn))
+    is_covered_again = each(true, false)
+    if is_covered_again { home.accept(cy, lawn) }
+    set_peer("smtp", :ok)
+    since = checkpoint()
+    wait(5m)
+    expect subjects("Bo", since) == []
+    news: Text = if is_covered_again { "Cy said yes" } else { "A change of plan" }
+    expect Set.of(subjects("Maya", since)) == Set.of(["{news}: Mow the lawn"])
   })
 }
