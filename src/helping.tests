@@ -6,6 +6,7 @@ import server/scenarios { becomes_true, kill, move_clock, start, wait }
 import ./account { joined }
 import ./board
 import ./helpers { household, march, mowing }
+import ./invitations
 import ./main { play }
 import ./roster
 import ./rows { Away, Offer }
@@ -48,6 +49,38 @@ test "once help has been given, its day counts, and not the day of the yes" {
     move_clock(24h * 5)
     lawn = home.post(mowing())
     expect home.asked(cy) == [lawn]
+  })
+}
+
+test "a tie goes to whoever has fewer requests waiting from this family, in any month" {
+  play(() => {
+    (home, next_door) = (household(), household(parent_name: "Nia"))
+    (bo, cy) = (home.friend("Bo"), home.friend("Cy"))
+    bo.send(Server.invitations.ask_to_join(next_door.code()))
+    next_door.parent.send(Server.roster.let_in(next_door.id, next_door.member("Bo").id, false))
+    next_door.change_offer(bo, mows(9))
+    _ = next_door.post(mowing())
+
+    for day in [time.Date { year: 2027, month: 4, day: 2 }, march(9), march(10), march(11)] {
+      _ = home.post(mowing(day))
+    }
+
+    expect home.asked(bo) == [3, 1] and home.asked(cy) == [2, 4]
+  })
+}
+
+test "a tie then goes to whoever was let in first, and not to whoever asked to join first" {
+  play(() => {
+    home = household()
+    friends = [home.newcomer("Bo"), home.newcomer("Cy"), home.newcomer("Di")]
+    for name in ["Cy", "Di", "Bo"] {
+      wait(1s)
+      home.parent.send(Server.roster.let_in(home.id, home.member(name).id, false))
+    }
+
+    for friend in friends { home.change_offer(friend, mows(9)) }
+    for _ in 0..3 { _ = home.post(mowing()) }
+    expect friends.flat_map(friend => home.asked(friend)) == [3, 1, 2]
   })
 }
 
