@@ -44,4 +44,4 @@ A *circle* is one family and its friends. Anyone with an account may start one.
 - A request moves from the board to the history when its day ends. A canceled one is in neither. Each yes can get one thank-you note.
 - A friend is emailed when they're let in, on their turn, at 6 pm the day before they help, and at a cancellation or a thank-you. The family is emailed when someone asks to join, says yes or backs out, and when nobody is left.
 - A disabled account gets no email, and its turns run out unanswered.
-- Closing a circle erases its rows. It's refused while a promise is still ahead, or one of its emails is waiting to go out.
+- Closing a circle erases its rows. It's refused while a promise is still ahead, or one of its emails is waiting to go out. An email about a turn doesn't count, since that would show when a friend had passed, and it's dropped.

@@ -16,7 +16,9 @@ Notices is jobs.Queue {
 }
 
 fn tell(edit tx: Tx, recipient_id: Str, circle_id: Str, subject: Subject) {
-  Notices {}.add(edit tx, circle_id, Notice { recipient_id, circle_id, subject })
+  // The family can tell whether their circle has notices waiting, so turns are queued apart.
+  owner: Text = if subject is :need(_, :your_turn) { "turns in {circle_id}" } else { circle_id }
+  Notices {}.add(edit tx, owner, Notice { recipient_id, circle_id, subject })
 }
 
 // A parent isn't emailed the result of what they've just done, since it's on their screen.
