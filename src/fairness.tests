@@ -1,0 +1,300 @@
+// Plays generated histories through the exports, in two circles that have the same friends. After
+// each step, the rules have to hold, and every screen has to show what model.tests says.
+import calls { Edit, Seen }
+import error
+import ../share/kinds { Kind }
+import ../share/weekdays { Weekday }
+import ./board
+import ./helping
+import ./model { Model, ModelFriend, ModelNeed }
+import ./offers
+import ./roster
+import ./rows { Away }
+
+type Person = bo | cy | di
+type Few = Int where 0 <= it <= 3
+type Free = any_day | weekends | weekdays | unless_away(in_days: Few, more_days: Few)
+type When = any_time | early | noon | late
+
+// A `Few` picks among the requests that the deed makes sense for, from the newest.
+type Deed =
+  | offer(Person, also_cooks: Bool, limit: Few, Free)
+  | post(is_meal: Bool, in_days: Few, When)
+  | accept(Few)
+  | pass(Few)
+  | back_out(Few)
+  | cancel(Few)
+  | look_again(Few)
+  | remove(Person, is_own_choice: Bool)
+
+table Pause | span: Duration {
+  moment    | 1s
+  hours     | 5h
+  day       | 24h
+}
+
+data Event { after: Pause, is_job_late: Bool, is_next_door: Bool, deed: Deed }
+
+type Street { db: State = State {}, now: Moment, models: List<Model> = [] }
+
+// It's still March 29 for one family, and March 30 for the other.
+fn Street.new() -> Street {
+  var street = Street { now: time.Date { year: 2027, month: 3, day: 29 }.start_of_day() + 20h }
+  for (id, zone, ahead) in [("a", "Pacific/Honolulu", -10h), ("b", "Asia/Tokyo", 9h)] {
+    street.db.circles.insert(id, Circle { name: id, zone, invitation: id })
+    street.db.memberships.insert((id, "parent"), long_since(:family))
+    street.db.homes.insert(id, Private(id, Home { directions: Directions { address: id } }))
+    street.models.push(Model { id, ahead })
+  }
+
+  for person in Person.all { street.db.names.insert(person.name, person.name) }
+  street
+}
+
+fn long_since(standing: Standing) -> Membership {
+  Membership { standing, email: "", since: Moment.epoch() }
+}
+
+// Makes one change as the server would, and returns false if it's refused.
+fn Street.change(
+  edit self,
+  actor: Str,
+  make: fn(User, edit State, edit Tx) fails calls.CallError | error.Error,
+) -> Bool {
+  var after = copy @db, tx = saved_state.fake_tx(actor, @now)
+  make(backend.fake_user(actor), edit after, edit tx) catch calls.CallError(_) { return false }
+  saved_state.run_rules(@db, after, edit tx)
+  expect tx.broken_rule is none
+  @db = after
+  true
+}
+
+fn pick(model: Model, from_newest: Few, suits: fn(ModelNeed) -> Bool) -> ModelNeed? {
+  needs = model.needs.filter(suits).reversed()
+  if needs.is_empty() { none } else { needs[from_newest % needs.size] }
+}
+
+fn offer_of(today: time.Date, also_cooks: Bool, limit: Few, free: Free) -> Offer {
+  kinds: List<Kind> = if also_cooks { [:yard, :meal] } else { [:yard] }
+  offer = Offer { kinds, monthly_limit: Int(limit) + 1 }
+  match free {
+    :any_day => offer
+    :weekends => Offer { ..offer, weekdays: [:saturday, :sunday] }
+    :weekdays => Offer { ..offer, weekdays: Weekday.all[..5] }
+    :unless_away(in_days, more_days) => Offer {
+      ..offer,
+      away: Away {
+        first_day: days_after(today, in_days),
+        last_day: days_after(today, Int(in_days) + more_days),
+      },
+    }
+  }
+}
+
+fn days_after(day: time.Date, days: Int) -> time.Date { day.plus_days(days) else panic("too far") }
+
+fn request_of(today: time.Date, is_meal: Bool, in_days: Few, when: When) -> Request {
+  of_day = match when {
+    :any_time => none
+    :early => time.TimeOfDay.of(0, 30, 0)
+    :noon => time.TimeOfDay.of(12, 0, 0)
+    :late => time.TimeOfDay.of(21, 15, 0)
+  }
+
+  kind: Kind = if is_meal { :meal } else { :yard }
+  Request { kind, title: "Help", details: "", day: days_after(today, in_days), time: of_day }
+}
+
+// Does the deed in both, and returns false if it's refused or there's nothing to do it to.
+fn Street.act(edit self, edit model: Model, deed: Deed) -> Bool {
+  (circle, now) = (copy model.id, @now)
+  match deed {
+    :offer(person, also_cooks, limit, free) => {
+      if not model.friends.any(it => it.id == person.name) { @admit(edit model, person.name) }
+      offer = offer_of(model.today(now), also_cooks, limit, free)
+      expect @change(person.name, (user, db, tx) => {
+        change = Edit.of(offers.mine(user, db, circle), offer)
+        _ = offers.change(user, edit db, edit tx, circle, change)
+      })
+
+      for edit friend in model.friends {
+        if friend.id == person.name { friend.offer = offer }
+      }
+    }
+    :post(is_meal, in_days, when) => {
+      request = request_of(model.today(now), is_meal, in_days, when)
+      is_posted =
+        @change("parent", (user, db, tx) => _ = board.post(user, edit db, edit tx, circle, request))
+      expect is_posted == (now < model.due(request))
+      if not is_posted { return false }
+      model.needs.push(ModelNeed { number: model.needs.size + 1, request, stage: :waiting })
+    }
+    :accept(which) | :pass(which) => {
+      need = pick(model, which, it => it.stage is :asking(_, _)) else return false
+      :asking(id, some(until)) = need.stage else panic("its deadline was noted")
+      for person in Person.all {
+        is_taken = @change(person.name, (user, db, tx) => {
+          if deed is :pass(_) {
+            return helping.pass(user, edit db, edit tx, circle, need.number)
+          }
+
+          helping.accept(user, edit db, edit tx, circle, need.number, "")
+        })
+
+        expect is_taken == (person.name == id and now < until)
+        if is_taken { break }
+      }
+
+      if until <= now { return false }
+      edit answered = model.needs[need.number - 1]
+      if deed is :pass(_) { answered.pass(id) } else { answered.stage = :promised(id, now) }
+    }
+    :back_out(which) => {
+      need = pick(model, which, it => it.stage is :promised(_, _)) else return false
+      :promised(id, _) = need.stage else return false
+      is_taken =
+        @change(id, (user, db, tx) => helping.back_out(user, edit db, edit tx, circle, need.number))
+      expect is_taken == (now < model.due(need.request))
+      if not is_taken { return false }
+      model.needs[need.number - 1].pass(id)
+    }
+    :cancel(which) => {
+      need = pick(model, which, it => is_on_board(model, it, now)) else return false
+      expect @change("parent", (user, db, tx) => {
+        postings = board.upcoming(user, db, now, circle).postings
+        shown = postings.first_where(it => it.number == need.number) else panic("not shown")
+        board.cancel(user, edit db, edit tx, circle, Seen.of(shown))
+      })
+
+      model.needs[need.number - 1].stage = :canceled
+    }
+    :look_again(which) => {
+      need = pick(model, which, it => it.stage is :nobody_left) else return false
+      is_taken = @change(
+        "parent",
+        (user, db, tx) => _ = board.look_again(user, edit db, edit tx, circle, need.number),
+      )
+      expect is_taken == (now < model.due(need.request))
+      if not is_taken { return false }
+      model.needs[need.number - 1].stage = :waiting
+    }
+    :remove(person, is_own_choice) => {
+      id = person.name
+      if not model.friends.any(it => it.id == id) { return false }
+      expect @change(if is_own_choice { id } else { "parent" }, (user, db, tx) => {
+        if is_own_choice { return roster.leave(user, edit db, edit tx, circle) }
+        shown = roster.list(user, db, circle).first_where(it => it.id == id) else panic("not shown")
+        roster.remove(user, edit db, edit tx, circle, Seen.of(shown))
+      })
+
+      model.friends.retain(it => it.id != id)
+      for need in copy model.needs {
+        if need.is_promised_by(id) and now < model.due(need.request) {
+          model.needs[need.number - 1].pass(id)
+        }
+      }
+    }
+  }
+
+  true
+}
+
+fn Street.admit(edit self, edit model: Model, id: Str) {
+  @db.memberships.insert((model.id, id), long_since(:waiting))
+  expect @change(
+    "parent",
+    (user, db, tx) => roster.let_in(user, edit db, edit tx, model.id, id, false),
+  )
+  model.friends.push(ModelFriend { id })
+}
+
+// How long a turn lasts is tested in schedule.tests, so the model takes that from the server.
+fn Street.settle(self, edit model: Model) {
+  model.settle(@now)
+  for need in copy model.needs {
+    :asking(id, none) = need.stage else continue
+    turn = @db.turns.get((model.id, need.number))
+    expect turn is some(given) and @now < given.ends_at and given.ends_at <= model.due(need.request)
+    model.needs[need.number - 1].stage = :asking(id, turn?.ends_at)
+  }
+}
+
+fn Street.run_jobs(edit self, edit model: Model) {
+  overdue = model.needs.first_where(it => match it.stage {
+    :asking(_, some(until)) => until <= @now
+    :waiting => model.due(it.request) <= @now
+    else => false
+  })
+
+  key: NeedKey = (model.id, overdue?.number else return)
+  expect @change("", (_, db, tx) => time_is_up(edit db, edit tx, key))
+  @settle(edit model)
+}
+
+fn is_on_board(model: Model, need: ModelNeed, now: Moment) -> Bool {
+  need.stage is not :canceled and model.today(now) <= need.request.day
+}
+
+fn Street.check_screens(self, model: Model) {
+  needs =
+    model.needs.filter(it => is_on_board(model, it, @now)).sorted_by(it => model.due(it.request))
+  postings = board.upcoming(backend.fake_user("parent"), @db, @now, model.id).postings
+  expect postings.map(it => (it.number, it.progress))
+    == needs.map(it => (it.number, progress_at(it.stage)))
+
+  for friend in model.friends {
+    shown = helping.overview(backend.fake_user(friend.id), @db, @now, model.id)
+    expect shown.asks.map(it => it.number).sorted()
+      == model.needs.filter(it => it.is_with(friend.id)).map(it => it.number)
+    expect shown.promises.filter_map(it => (it.number, Text(try it.directions?.address)))
+      == needs.filter(it => it.is_promised_by(friend.id)).map(it => (it.number, copy model.id))
+  }
+}
+
+fn progress_at(stage: model.Stage) -> board.Progress {
+  match stage {
+    :waiting | :asking(_, _) => :searching
+    :promised(name, _) => :covered(board.Helper { name, note: "" })
+    :nobody_left => :nobody_left
+    :canceled => :canceled
+  }
+}
+
+fn Street.play(edit self, event: Event) {
+  @now += event.after.span
+  var models = copy @models
+  if not event.is_job_late {
+    for edit model in models { @run_jobs(edit model) }
+  }
+
+  edit home = models[if event.is_next_door { 1 } else { 0 }]
+  if @act(edit home, event.deed) { @settle(edit home) }
+  for edit model in models { @run_jobs(edit model) }
+  for model in models { @check_screens(model) }
+  @models = models
+}
+
+// Gives both circles friends, some past help and some open turns.
+const opening_deeds: List<Deed> = [
+  :offer(:di, true, 0, :any_day),
+  :offer(:bo, false, 1, :any_day),
+  :offer(:cy, true, 1, :unless_away(2, 0)),
+  :post(false, 1, :noon),
+  :accept(0),
+  :post(false, 0, :any_time),
+  :accept(0),
+  :post(false, 2, :early),
+  :post(true, 3, :late),
+]
+
+test "two circles do just what a plain model of the notes does" (events: [Event; 50]) {
+  set_time_limit(5m)
+  var street = Street()
+  for deed in opening_deeds {
+    for is_next_door in [false, true] {
+      street.play(Event { after: :moment, is_job_late: false, is_next_door, deed })
+    }
+  }
+
+  for event in events { street.play(event) }
+}

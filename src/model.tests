@@ -1,0 +1,101 @@
+// A plain model of one circle, written from NOTES.md. It shares no logic with the server, and
+// fairness.tests compares the two.
+import time
+import ./rows { Offer, Request }
+
+pub data ModelFriend { id: Text, offer: Offer = Offer {} }
+
+pub type Stage =
+  | waiting
+  | asking(friend_id: Text, until: Moment?)
+  | promised(friend_id: Text, at: Moment)
+  | nobody_left
+  | canceled
+
+pub data ModelNeed { number: Int, request: Request, stage: Stage, passed: List<Text> = [] }
+
+pub fn ModelNeed.is_with(self, id: Str) -> Bool { @stage is :asking(asked, _) and asked == id }
+
+pub fn ModelNeed.is_promised_by(self, id: Str) -> Bool {
+  @stage is :promised(helper, _) and helper == id
+}
+
+pub fn ModelNeed.pass(edit self, id: Str) {
+  @passed.push(id)
+  @stage = :waiting
+}
+
+// The zone is `ahead` of UTC all year, and `friends` is in the order that they were let in.
+pub data Model {
+  id: Text,
+  ahead: Duration,
+  friends: List<ModelFriend> = [],
+  needs: List<ModelNeed> = [],
+}
+
+pub fn Model.today(self, now: Moment) -> time.Date { time.date(now + @ahead) }
+
+pub fn Model.due(self, request: Request) -> Moment {
+  into_day = if request.time is some(given) { 1h * given.hour + 1m * given.minute } else { 24h - 1s }
+  request.day.start_of_day() + into_day - @ahead
+}
+
+// What the app does by itself, after every action and whenever a deadline comes.
+pub fn Model.settle(edit self, now: Moment) {
+  soonest_first = @needs.sorted_by(it => @due(it.request)).map(it => it.number - 1)
+  for at in reverse soonest_first {
+    :asking(id, until) = copy @needs[at].stage else continue
+    if until is some(deadline) and deadline <= now {
+      @needs[at].pass(id)
+    } else if not @friends.any(it => it.id == id and @spare_room(it, @needs[at]) >= 0) {
+      @needs[at].stage = :waiting
+    }
+  }
+
+  for at in soonest_first {
+    if @needs[at].stage is :waiting { @needs[at].stage = @next_stage(@needs[at], now) }
+  }
+}
+
+fn Model.next_stage(self, need: ModelNeed, now: Moment) -> Stage {
+  if @due(need.request) <= now or @friends.all(it => @room(it, need) <= 0) { return :nobody_left }
+  free = @friends.filter(it => @spare_room(it, need) > 0)
+  line = free.sorted_by(it => (@last_help(it.id, now), @needs.count(other => other.is_with(it.id))))
+  first = line.first() else return :waiting
+  :asking(first.id, none)
+}
+
+// How many more times the friend would say yes that month. It's -1 if they wouldn't to this need.
+fn Model.room(self, friend: ModelFriend, need: ModelNeed) -> Int {
+  if need.passed.has(friend.id) or not suits(friend.offer, need.request) { return -1 }
+  Int(friend.offer.monthly_limit) - @same_month(need).count(it => it.is_promised_by(friend.id))
+}
+
+fn Model.spare_room(self, friend: ModelFriend, need: ModelNeed) -> Int {
+  @room(friend, need) - @same_month(need).count(it => it.is_with(friend.id))
+}
+
+fn Model.same_month(self, need: ModelNeed) -> List<ModelNeed> {
+  day = need.request.day
+  @needs.filter(it => it.request.day.year == day.year and it.request.day.month == day.month)
+}
+
+const week: List<Text> = ["Thu", "Fri", "Sat", "Sun", "Mon", "Tue", "Wed"]  // as 1970 began
+
+fn suits(offer: Offer, request: Request) -> Bool {
+  weekday = week[request.day.start_of_day().ms() / 86_400_000 % 7]
+  offer.kinds.has(request.kind)
+    and offer.weekdays.any(it => it.short_name == weekday)
+    and not (offer.away is some(trip) and trip.first_day.through(trip.last_day).has(request.day))
+}
+
+fn Model.last_help(self, id: Str, now: Moment) -> Moment {
+  var latest = Moment.epoch()
+  for need in @needs {
+    if need.stage is :promised(helper, at) and helper == id {
+      latest = max(latest, if @due(need.request) <= now { @due(need.request) } else { at })
+    }
+  }
+
+  latest
+}
