@@ -1,12 +1,15 @@
-import calls { Seen }
+import calls { Edit, Seen }
 import time
 import server/access_test { Customer }
 import server/scenarios { TestClient, anonymous, move_clock }
 import server/two_worlds
 import ./account { joined, signed_in }
 import ./board
-import ./helpers { mowing, Household, household }
+import ./circles
+import ./helpers { Household, household, march, mowing }
 import ./helping
+import ./homes
+import ./invitations
 import ./main { play }
 import ./people { invited }
 import ./roster
@@ -16,7 +19,7 @@ import ./roster
 // something, list that here.
 test "each route keeps users apart" with scenarios {
   set_time_limit(5m)
-  access_test.run(play, set_up_users, [
+  access_test.run(play_with_circles, set_up_users, [
     :shared("/_calls/account/join"),
     :shared("/_calls/reset/*"),
     :shared("/_calls/circles/time_zones"),
@@ -48,43 +51,71 @@ const only_for_admins = """
   """
 
 const only_for_family = """
-  /_calls/board/* /_calls/history/* /_calls/homes/* /_calls/roster/* except /_calls/roster/leave
+  /_calls/board/* /_calls/history/* /_calls/homes/* /_calls/circles/close /_calls/invitations/*
+  /_calls/roster/* except /_calls/roster/leave /_calls/invitations/open
+  /_calls/invitations/ask_to_join
   """
 
 const only_for_friends = "/_calls/helping/* /_calls/offers/*"
+
+// A role can only try a request that works once if the set-up has finished with them by then. So
+// the roles are let in before the set-up begins, and take no part in it.
+fn play_with_circles(scene: fn()) {
+  play(() => {
+    for name in access_test.names {
+      home = household(parent_name: name, name: "{name}'s family")
+      for relative in ["spouse", "ex"] { _ = home.let_in("{relative}-{name}", is_family: true) }
+      for friend in ["friend", "near"] { _ = home.let_in("{friend}-{name}") }
+      (leaver, leaver_id) = invited("left-{name}", :staff)
+      leaver.send(Server.invitations.ask_to_join(home.code()))
+      home.parent.send(Server.roster.let_in(home.id, leaver_id, true))
+    }
+
+    scene()
+  })
+}
 
 // This is called for each of two users, on one server. If the test can't make an export work, it
 // prints a line to add here, and a release waits for that.
 fn set_up_users(name: Str) -> Customer {
   (signed_out, admin) = (joined("old-{name}"), signed_in("admin"))
   expect signed_out.post("/_calls/sign_out", "").status() == 204
-  ((clerk, _), (leaver, leaver_id)) =
-    (invited("clerk-{name}", :staff), invited("left-{name}", :staff))
-  (parent, friend, spouse) = busy_circle(name)
+  ((clerk, _), parent) = (invited("clerk-{name}", :staff), signed_in(name))
+  home = Household { id: parent.send(Server.circles.mine())[0].id, parent }
+  (spouse, former) = (signed_in("spouse-{name}"), signed_in("ex-{name}"))
+  (neighbor, waiting) = (signed_in("near-{name}"), home.newcomer("wait-{name}"))
+  (leaver, leaver_id) = (signed_in("left-{name}"), home.member("left-{name}").id)
+  former.send(Server.roster.leave(home.id))
+  friend = make_busy(home, name)
   Customer {
-    people: [copy parent, copy friend, spouse],
+    people: [copy home.parent, friend, copy spouse, copy neighbor],
     staff: [copy admin, copy clerk],
     staff_only: ["/_calls/people/*"],
     refused: [
       (signed_out, "/_calls/account/my_name"),
       (clerk, only_for_admins),
-      (friend, only_for_family),
-      (parent, only_for_friends),
+      (neighbor, only_for_family),
+      (spouse, only_for_friends),
+      (copy waiting, only_for_family),
+      (waiting, only_for_friends),
+      (former, only_for_family),
     ],
     leavers: [(leaver, admin.new_call(Server.people.set_disabled(leaver_id, true)))],
   }
 }
 
-// Makes a circle that has something for each export to work on, and returns its people.
-fn busy_circle(name: Str) -> (TestClient, TestClient, TestClient) {
-  home = household(parent_name: name, name: "{name}'s family")
-  _ = home.parent.send(home.moving_to("1 {name} Street"))
-  spouse = home.let_in("spouse-{name}", is_family: true)
-  spouse.send(Server.roster.leave(home.id))
-  _ = home.let_in("gone-{name}")
-  home.parent.send(Server.roster.remove(home.id, Seen.of(home.member("gone-{name}"))))
-  _ = home.newcomer("new-{name}")
-  friend = home.friend("friend-{name}")
+// Gives a circle something for each export to work on, and returns the friend who helps it.
+fn make_busy(home: Household, name: Str) -> TestClient {
+  friend = signed_in("friend-{name}")
+  for newcomer in ["new", "late", "gone"] { _ = home.newcomer("{newcomer}-{name}") }
+
+  // The list of people names every role, so this is the last time that it's read.
+  (late, gone) = (home.member("late-{name}"), home.member("gone-{name}"))
+  home.parent.send(Server.roster.let_in(home.id, late.id, false))
+  home.parent.send(Server.roster.remove(home.id, Seen.of(gone)))
+  moved = Home { directions: Directions { address: "1 {name} Street" }, homecoming: march(30) }
+  _ = home.parent.send(Server.homes.change(home.id, Edit.of(Home {}, moved)))
+  home.change_offer(friend, Offer { kinds: [:yard], monthly_limit: 9 })
   lawn = Request { ..mowing(), title: "Mow {name}'s lawn", time: time.TimeOfDay.of(9, 0, 0) }
   home.accept(friend, home.post(Request {
     ..lawn,
@@ -100,5 +131,8 @@ fn busy_circle(name: Str) -> (TestClient, TestClient, TestClient) {
   home.pass(friend, home.post(lawn))
   home.cancel(home.post(lawn))
   _ = home.post(lawn)
-  (home.parent, friend, spouse)
+
+  // The busy circle can't be closed while a promise is ahead.
+  _ = home.parent.send(Server.circles.start("{name}'s spare", "UTC"))
+  friend
 }
