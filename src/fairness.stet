@@ -16,6 +16,10 @@ spec fn State.load(self, month: FriendsMonth) -> Int {
   @needs.rows_with(it => it.helper, month).size() + @turns.rows_with(it => it.friend, month).size()
 }
 
+pub spec fn State.has_passed(self, key: NeedKey, friend_id: Str) -> Bool {
+  @passes.row((key.0, key.1, friend_id)) is not none
+}
+
 spec fn State.has_only_fair_turns_since(self, earlier: State) -> Bool {
   every key: NeedKey { @turns.row(key) == earlier.turns.row(key) or @is_fair(key) }
 }

@@ -78,9 +78,13 @@ export mutation accept(
 }
 
 export mutation pass(user: User, edit db: State, edit tx: Tx, circle_id: Text, number: Int) {
+  claim if succeeds { db.has_passed((circle_id, number), user.id) }
+
   db.pass(edit tx, db.as_friend(user, circle_id), number)
 }
 
 export mutation back_out(user: User, edit db: State, edit tx: Tx, circle_id: Text, number: Int) {
+  claim if succeeds { db.has_passed((circle_id, number), user.id) }
+
   db.back_out(edit tx, db.as_friend(user, circle_id), number)
 }

@@ -36,7 +36,12 @@ pub data Model {
 pub fn Model.today(self, now: Moment) -> time.Date { time.date(now + @ahead) }
 
 pub fn Model.due(self, request: Request) -> Moment {
-  into_day = if request.time is some(given) { 1h * given.hour + 1m * given.minute } else { 24h - 1s }
+  into_day = if request.time is some(given) {
+    1h * given.hour + 1m * given.minute
+  } else {
+    24h - 1s
+  }
+
   request.day.start_of_day() + into_day - @ahead
 }
 

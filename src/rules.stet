@@ -111,6 +111,27 @@ fn passes_stand(before: State, after: State) -> Bool {
   )
 }
 
+// A turn that has run out can also end because the family has canceled, or closed the circle.
+fn lapsed_turns_are_passes(before: State, after: State, now: Moment) -> Bool {
+  after.turns.all_changes(before.turns, (key, old_turn, _) => {
+    turn = old_turn else return true
+    now < turn.ends_at
+      or before.needs.get(key)?.status is not some(:searching)
+      or after.is_passed_or_dropped(key, turn.friend_id)
+  })
+}
+
+fn broken_promises_are_passes(before: State, after: State) -> Bool {
+  after.needs.all_changes(before.needs, (key, old_need, need) => {
+    helper = old_need?.promise()?.friend_id else return true
+    need?.promise()?.friend_id == helper or after.is_passed_or_dropped(key, helper)
+  })
+}
+
+fn State.is_passed_or_dropped(self, key: NeedKey, friend_id: Str) -> Bool {
+  @passes.has((key.0, key.1, friend_id)) or @needs.get(key)?.status is none | some(:canceled(_))
+}
+
 fn turns_follow_offers(before: State, after: State) -> Bool {
   after.offers.all_changes(before.offers, (circle_and_friend, _, _) => {
     turns = after.turns.all_by(it => it.friend).under(circle_and_friend).to_list()

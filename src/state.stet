@@ -131,6 +131,16 @@ pub State is saved_state.Stored {
     kept_passes = tx.keeps_rule("a pass lasts as long as its request", passes_stand(before, after))
     proved require kept_passes
 
+    kept_lapses = tx.keeps_rule(
+      "a turn that runs out counts as a pass",
+      lapsed_turns_are_passes(before, after, tx.now),
+    )
+    proved require kept_lapses
+
+    kept_backouts =
+      tx.keeps_rule("backing out counts as a pass", broken_promises_are_passes(before, after))
+    proved require kept_backouts
+
     tx.guard_rule("a friend's open turns fit their new offer", turns_follow_offers(before, after))
   }
 }

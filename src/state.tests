@@ -138,10 +138,33 @@ test "only the friend whose turn it is says yes" {
 test "only its friend or the family undoes a promise" {
   var before = sample_state()
   say_yes(edit before, "bo")
-  reopened = lawn(:searching)
-  expect broken_by(each("bo", "maya"), before: before, db => db.needs.put(("c", 1), reopened)) == ""
-  expect broken_by(each("cy", ""), before: before, db => db.needs.put(("c", 1), reopened))
+  expect broken_by(each("bo", "maya"), before: before, db => reopen(edit db, "bo")) == ""
+  expect broken_by(each("cy", ""), before: before, db => reopen(edit db, "bo"))
     == "only its friend or the family undoes a promise"
+}
+
+fn reopen(edit db: State, passed_by: Str) {
+  db.needs.put(("c", 1), lawn(:searching))
+  db.record_pass(("c", 1), passed_by, Moment.epoch())
+}
+
+test "backing out counts as a pass" {
+  var before = sample_state()
+  say_yes(edit before, "bo")
+  expect broken_by("maya", before: before, db => db.needs.put(("c", 1), lawn(:canceled(none))))
+    == ""
+  expect broken_by("bo", before: before, db => reopen(edit db, "cy"))
+    == "backing out counts as a pass"
+}
+
+test "a turn that runs out counts as a pass" {
+  var before = sample_state()
+  before.turns.put(("c", 1), Turn { ..turn_for("bo"), ends_at: Moment.epoch() })
+  expect broken_by("", before: before, db => db.record_pass(("c", 1), "bo", Moment.epoch())) == ""
+  renews = each(true, false)
+  expect broken_by("", before: before, db => {
+    if renews { db.turns.put(("c", 1), turn_for("bo")) } else { db.turns.remove(("c", 1)) }
+  }) == "a turn that runs out counts as a pass"
 }
 
 test "a pass lasts as long as its request" {
