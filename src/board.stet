@@ -76,6 +76,8 @@ export mutation look_again(
   circle_id: Text,
   number: Int,
 ) -> Progress {
+  claim if succeeds and result is :nobody_left { db.is_honest((circle_id, number), tx.now) }
+
   family = db.as_family(user, circle_id)
   db.look_again(edit tx, family, number)
   describe(db, number, db.family_need(family, number), tx.now).progress

@@ -27,6 +27,7 @@ pub fn State.let_in(edit self, edit tx: Tx, family: Family, person_id: Str, stan
 pub fn State.remove_member(edit self, edit tx: Tx, circle_id: Str, person_id: Str) {
   for key in @needs.keys_in(:under(circle_id)) {
     invariant @has_no_new_turns_since(old self)
+    invariant @has_no_new_ends_since(old self)
 
     need = @needs.get(key) else continue
     if need.promise()?.friend_id != person_id or not need.is_promised_ahead(tx.now) { continue }

@@ -64,6 +64,9 @@ pub fn Offer.covers(self, kind: Kind, day: time.Date) -> Bool {
   // The search and the rule that checks it both call this, so it needs claims of its own.
   claim if result { @kinds.has(kind) and @weekdays.has(weekday_of(day)) }
   claim if result and @away is some(trip) { day < trip.first_day or trip.last_day < day }
+  claim if not result and @kinds.has(kind) and @weekdays.has(weekday_of(day)) {
+    @away is some(trip) and trip.first_day <= day <= trip.last_day
+  }
 
   is_away = @away is some(away) and away.first_day <= day and day <= away.last_day
   @kinds.has(kind) and @weekdays.has(weekday_of(day)) and not is_away

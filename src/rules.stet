@@ -132,6 +132,22 @@ fn State.is_passed_or_dropped(self, key: NeedKey, friend_id: Str) -> Bool {
   @passes.has((key.0, key.1, friend_id)) or @needs.get(key)?.status is none | some(:canceled(_))
 }
 
+fn searches_end_honestly(before: State, after: State, now: Moment) -> Bool {
+  after.needs.all_changes(before.needs, (key, _, need) => {
+    ended = need else return true
+    ended.status is not :nobody_left
+      or ended.due_at <= now
+      or after.has_nobody_left(key, ended.request)
+  })
+}
+
+fn State.has_nobody_left(self, key: NeedKey, request: Request) -> Bool {
+  // This borrows the search's helpers, so it's held to a definition that doesn't.
+  claim result == every id: Text { not @is_left_for(key, request, id) }
+
+  @willing_friends(key, request).all(id => @is_fully_booked(key.0, id, request.month()))
+}
+
 fn turns_follow_offers(before: State, after: State) -> Bool {
   after.offers.all_changes(before.offers, (circle_and_friend, _, _) => {
     turns = after.turns.all_by(it => it.friend).under(circle_and_friend).to_list()

@@ -5,6 +5,7 @@ part of state
 // since an answer to one request can free a friend for another.
 fn State.advance_searches(edit self, edit tx: Tx, circle_id: Str) {
   claim @has_only_fair_turns_since(old self)
+  claim @has_only_honest_ends_since(old self, tx.now)
 
   soonest_first = @needs.all_by(it => it.searching).under(circle_id).keys()
 
@@ -17,6 +18,7 @@ fn State.advance_searches(edit self, edit tx: Tx, circle_id: Str) {
 
   for key in soonest_first {
     invariant @has_only_fair_turns_since(old self)
+    invariant @has_only_honest_ends_since(old self, tx.now)
 
     @ask_next_friend(edit tx, key)
   }
@@ -42,6 +44,9 @@ fn State.ask_next_friend(edit self, edit tx: Tx, key: NeedKey) {
   claim every other: NeedKey {
     if (old self).is_fair(other) { @is_fair(other) }
   }
+
+  claim @has_only_honest_ends_since(old self, tx.now)
+  claim every month: FriendsMonth { @promises_in(month) == (old self).promises_in(month) }
 
   need = @needs.get(key) else return
   if need.status is not :searching or @turns.has(key) { return }
@@ -69,7 +74,9 @@ fn State.give_turn(edit self, edit tx: Tx, key: NeedKey, turn: Turn) {
 }
 
 fn State.give_up(edit self, edit tx: Tx, key: NeedKey, need: Need) {
+  proved require @needs.row(key) == need and need.status is :searching
   claim every month: FriendsMonth { @load(month) <= (old self).load(month) }
+  claim every month: FriendsMonth { @promises_in(month) == (old self).promises_in(month) }
 
   @needs.put(key, Need { ..need, status: :nobody_left })
   @tell_family(edit tx, key.0, :need(key.1, :nobody_left))
@@ -77,8 +84,20 @@ fn State.give_up(edit self, edit tx: Tx, key: NeedKey, need: Need) {
 
 fn State.willing_friends(self, key: NeedKey, request: Request) -> List<Text> {
   claim every id in result { @is_willing(key, request, id) }
+  claim every id: Text {
+    if @is_left_for(key, request, id) { result.has(id) }
+  }
 
-  friend_ids = @offers.all().under(key.0).map(row => row.key().1)
+  offer_keys = @offers.keys_in(:under(key.0))
+  friend_ids = offer_keys.map(it => it.1)
+  prove every id: Text {
+    if @offers.row((key.0, id)) is not none { offer_keys.has((key.0, id)) }
+  }
+
+  prove every id: Text {
+    if offer_keys.has((key.0, id)) { friend_ids.has(id) }
+  }
+
   friend_ids.filter(id => @is_willing(key, request, id))
 }
 

@@ -141,6 +141,12 @@ pub State is saved_state.Stored {
       tx.keeps_rule("backing out counts as a pass", broken_promises_are_passes(before, after))
     proved require kept_backouts
 
+    kept_ends = tx.keeps_rule(
+      "a search ends only when nobody is left",
+      searches_end_honestly(before, after, tx.now),
+    )
+    proved require kept_ends
+
     tx.guard_rule("a friend's open turns fit their new offer", turns_follow_offers(before, after))
   }
 }

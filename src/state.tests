@@ -174,6 +174,21 @@ test "a pass lasts as long as its request" {
     == "a pass lasts as long as its request"
 }
 
+test "a search ends only when nobody is left" {
+  ended = lawn(:nobody_left)
+  expect broken_by(each("maya", ""), db => db.needs.put(("c", 1), ended))
+    == "a search ends only when nobody is left"
+
+  var before = sample_state()
+  match each(0..3) {
+    0 => before.offers.put(("c", "bo"), Offer { kinds: [:meal] })
+    1 => before.passes.put(("c", 1, "bo"), Moment.epoch())
+    else => before.needs.put(("c", 2), covered_by("bo"))
+  }
+
+  expect broken_by("", before: before, db => db.needs.put(("c", 1), ended)) == ""
+}
+
 test "a friend's open turns fit their new offer" {
   var before = sample_state()
   before.turns.put(("c", 1), turn_for("bo"))
