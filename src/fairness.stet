@@ -62,3 +62,50 @@ spec fn State.has_no_new_ends_since(self, earlier: State) -> Bool {
     @needs.row(key) == earlier.needs.row(key) or @needs.row(key)?.status is not some(:nobody_left)
   }
 }
+
+// ## Who is next
+
+// The friend could be given a turn now, since their other turns leave them an opening.
+spec fn State.is_eligible(self, key: NeedKey, request: Request, id: Str) -> Bool {
+  @is_left_for(key, request, id)
+    and @offers.row((key.0, id)) is some(offer)
+    and @load((key.0, id, request.month())) < offer.monthly_limit
+}
+
+// When the friend counts as having helped with this need, if they've said yes to it.
+spec fn State.helped_at(self, key: NeedKey, id: Str, now: Moment) -> Moment? {
+  need = try @needs.row(key)
+  :covered(promise) = need.status else return none
+  if promise.friend_id != id { return none }
+  if need.due_at <= now { need.due_at } else { promise.made_at }
+}
+
+// Whenever `id` has helped this circle, `other` has helped it then or since.
+spec fn State.has_rested_as_long(self, circle_id: Str, id: Str, other: Str, now: Moment) -> Bool {
+  every number: Int {
+    if @helped_at((circle_id, number), id, now) is some(ours) {
+      any later: Int {
+        @helped_at((circle_id, later), other, now) is some(theirs) and ours <= theirs
+      }
+    }
+  }
+}
+
+spec fn State.is_next(self, key: NeedKey, request: Request, id: Str, now: Moment) -> Bool {
+  every other: Text {
+    if @is_eligible(key, request, other) { @has_rested_as_long(key.0, id, other, now) }
+  }
+}
+
+// The need's turn, if it has one, is with the eligible friend who helped longest ago.
+spec fn State.is_in_order(self, key: NeedKey, now: Moment) -> Bool {
+  if @turns.row(key) is some(turn) and @needs.row(key) is some(need) {
+    @is_next(key, need.request, turn.friend_id, now)
+  }
+}
+
+spec fn State.has_only_turns_in_order_since(self, earlier: State, now: Moment) -> Bool {
+  every key: NeedKey {
+    @turns.row(key) == earlier.turns.row(key) or @is_in_order(key, now)
+  }
+}

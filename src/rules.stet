@@ -86,6 +86,24 @@ fn State.is_within_limit(self, circle_id: Str, turn: Turn) -> Bool {
   promised + asked <= offer.monthly_limit
 }
 
+fn new_turns_are_in_order(before: State, after: State, now: Moment) -> Bool {
+  after.turns.all_changes(before.turns, (key, _, turn) => {
+    (some(given), some(need)) = (turn, after.needs.get(key)) else return true
+    after.skips_nobody(key, need.request, given.friend_id, now)
+  })
+}
+
+fn State.skips_nobody(self, key: NeedKey, request: Request, id: Str, now: Moment) -> Bool {
+  // This borrows the search's helpers, so it's held to a definition that doesn't.
+  claim result == @is_next(key, request, id, now)
+
+  helped = @last_helped(key.0, id, now) else return true
+  @willing_friends(key, request).all(other => {
+    not @has_opening(key.0, other, request.month())
+      or (@last_helped(key.0, other, now) is some(theirs) and helped <= theirs)
+  })
+}
+
 fn yeses_are_in_turn(before: State, after: State, actor: Str, now: Moment) -> Bool {
   after.needs.all_changes(before.needs, (key, old_need, need) => {
     helper = need?.promise()?.friend_id else return true
@@ -142,7 +160,6 @@ fn searches_end_honestly(before: State, after: State, now: Moment) -> Bool {
 }
 
 fn State.has_nobody_left(self, key: NeedKey, request: Request) -> Bool {
-  // This borrows the search's helpers, so it's held to a definition that doesn't.
   claim result == every id: Text { not @is_left_for(key, request, id) }
 
   @willing_friends(key, request).all(id => @is_fully_booked(key.0, id, request.month()))

@@ -6,6 +6,7 @@ part of state
 fn State.advance_searches(edit self, edit tx: Tx, circle_id: Str) {
   claim @has_only_fair_turns_since(old self)
   claim @has_only_honest_ends_since(old self, tx.now)
+  claim @has_only_turns_in_order_since(old self, tx.now)
 
   soonest_first = @needs.all_by(it => it.searching).under(circle_id).keys()
 
@@ -19,6 +20,7 @@ fn State.advance_searches(edit self, edit tx: Tx, circle_id: Str) {
   for key in soonest_first {
     invariant @has_only_fair_turns_since(old self)
     invariant @has_only_honest_ends_since(old self, tx.now)
+    invariant @has_only_turns_in_order_since(old self, tx.now)
 
     @ask_next_friend(edit tx, key)
   }
@@ -46,6 +48,11 @@ fn State.ask_next_friend(edit self, edit tx: Tx, key: NeedKey) {
   }
 
   claim @has_only_honest_ends_since(old self, tx.now)
+  claim @has_only_turns_in_order_since(old self, tx.now)
+  claim every other: NeedKey {
+    if other != key and (old self).is_in_order(other, tx.now) { @is_in_order(other, tx.now) }
+  }
+
   claim every month: FriendsMonth { @promises_in(month) == (old self).promises_in(month) }
 
   need = @needs.get(key) else return
@@ -119,9 +126,13 @@ fn State.first_free_friend(
     willing.has(id) and @load((circle_id, id, month)) < @offer(circle_id, id).monthly_limit
   }
 
-  free = willing.filter(
-    id => @openings_taken(circle_id, id, month) < @offer(circle_id, id).monthly_limit
-  )
+  claim every other in willing {
+    if @load((circle_id, other, month)) < @offer(circle_id, other).monthly_limit {
+      result is some(id) and @has_rested_as_long(circle_id, id, other, now)
+    }
+  }
+
+  free = willing.filter(id => @has_opening(circle_id, id, month))
   line.first_in_line(free.map(id => @candidate(circle_id, id, now)))?.id
 }
 
@@ -135,8 +146,45 @@ fn State.candidate(self, circle_id: Str, id: Str, now: Moment) -> Candidate {
 }
 
 fn State.last_helped(self, circle_id: Str, friend_id: Str, now: Moment) -> Moment? {
+  claim every number: Int {
+    if @helped_at((circle_id, number), friend_id, now) is some(helped) {
+      result is some(latest) and helped <= latest
+    }
+  }
+
+  claim if result is not none {
+    any number: Int { @helped_at((circle_id, number), friend_id, now) == result }
+  }
+
   covered = @needs.all_by(it => it.helper).under((circle_id, friend_id)).values()
-  covered.filter_map(need => line.counts_from(try need.promise()?.made_at, need.due_at, now)).max()
+  prove every number: Int {
+    if @helped_at((circle_id, number), friend_id, now) is not none {
+      @needs.row((circle_id, number)) is some(need) and covered.has(need)
+    }
+  }
+
+  prove every need in covered {
+    any number: Int {
+      @needs.row((circle_id, number)) == need and need.promise()?.friend_id == friend_id
+    }
+  }
+
+  times =
+    covered.filter_map(need => line.counts_from(try need.promise()?.made_at, need.due_at, now))
+  prove every need in covered {
+    if need.status is :covered(promise) {
+      times.has(line.counts_from(promise.made_at, need.due_at, now))
+    }
+  }
+
+  prove every helped in times {
+    any need in covered {
+      need.status is :covered(promise)
+        and helped == line.counts_from(promise.made_at, need.due_at, now)
+    }
+  }
+
+  times.max()
 }
 
 // ## Monthly limits
@@ -146,9 +194,9 @@ fn State.promise_count(self, circle_id: Str, friend_id: Str, month: time.Date) -
 }
 
 // A turn holds an opening too, so that a friend can say yes to everything that they're shown.
-fn State.openings_taken(self, circle_id: Str, friend_id: Str, month: time.Date) -> Int {
-  @promise_count(circle_id, friend_id, month)
-    + @turns.count_by(it => it.friend, (circle_id, friend_id, month))
+fn State.has_opening(self, circle_id: Str, friend_id: Str, month: time.Date) -> Bool {
+  asked = @turns.count_by(it => it.friend, (circle_id, friend_id, month))
+  @promise_count(circle_id, friend_id, month) + asked < @offer(circle_id, friend_id).monthly_limit
 }
 
 fn State.is_fully_booked(self, circle_id: Str, friend_id: Str, month: time.Date) -> Bool {

@@ -116,6 +116,12 @@ pub State is saved_state.Stored {
     )
     proved require kept_limits
 
+    kept_order = tx.keeps_rule(
+      "a request goes to the eligible friend who helped longest ago",
+      new_turns_are_in_order(before, after, tx.now),
+    )
+    proved require kept_order
+
     kept_turns = tx.keeps_rule(
       "only the friend whose turn it is says yes",
       yeses_are_in_turn(before, after, tx.user_id, tx.now),

@@ -117,6 +117,25 @@ test "no friend is asked beyond their limit" {
     == "no friend is asked beyond their limit"
 }
 
+test "a request goes to the eligible friend who helped longest ago" {
+  var before = sample_state()
+  set_standing(edit before, "cy", :friend)
+  before.offers.put(("c", "cy"), Offer { kinds: [:yard], monthly_limit: 2 })
+  before.needs.put(("c", 2), covered_by("cy"))
+  expect broken_by("", before: before, db => db.turns.put(("c", 1), turn_for("bo"))) == ""
+  expect broken_by("", before: before, db => db.turns.put(("c", 1), turn_for("cy")))
+    == "a request goes to the eligible friend who helped longest ago"
+
+  // Cy is next if Bo has passed, or his one opening is held by another request.
+  if each(true, false) {
+    before.passes.put(("c", 1, "bo"), Moment.epoch())
+  } else {
+    before.turns.put(("c", 3), turn_for("bo"))
+  }
+
+  expect broken_by("", before: before, db => db.turns.put(("c", 1), turn_for("cy"))) == ""
+}
+
 fn say_yes(edit db: State, friend_id: Str) {
   db.needs.put(("c", 1), covered_by(friend_id))
   db.turns.remove(("c", 1))
