@@ -109,3 +109,47 @@ spec fn State.has_only_turns_in_order_since(self, earlier: State, now: Moment) -
     @turns.row(key) == earlier.turns.row(key) or @is_in_order(key, now)
   }
 }
+
+// ## Moving on
+
+// An open search is with a friend, unless all who are left have their openings held by other turns.
+spec fn State.is_moving(self, key: NeedKey) -> Bool {
+  if @needs.row(key) is some(need) and need.status is :searching and @turns.row(key) is none {
+    @is_held_up(key, need.request)
+  }
+}
+
+spec fn State.is_held_up(self, key: NeedKey, request: Request) -> Bool {
+  (any id: Text { @is_left_for(key, request, id) })
+    and every id: Text { not @is_eligible(key, request, id) }
+}
+
+// No need has changed, except that a search may have ended with nobody left.
+spec fn State.has_only_ended_searches_since(self, earlier: State) -> Bool {
+  every key: NeedKey {
+    @needs.row(key) == earlier.needs.row(key)
+      or (earlier.needs.row(key) is some(was)
+        and was.status is :searching
+        and @needs.row(key) == Need { ..was, status: :nobody_left })
+  }
+}
+
+// If the search's turn had run out in `earlier`, then that's on record as a pass.
+spec fn State.has_noted_lapse_since(self, earlier: State, key: NeedKey, now: Moment) -> Bool {
+  if earlier.needs.row(key)?.status is some(:searching) and earlier.turns.row(key) is some(turn) {
+    now < turn.ends_at or @has_passed(key, turn.friend_id)
+  }
+}
+
+spec fn State.spares_other_circles_since(self, earlier: State, circle_id: Str) -> Bool {
+  every key: NeedKey {
+    key.0 == circle_id
+      or (@needs.row(key) == earlier.needs.row(key) and @turns.row(key) == earlier.turns.row(key))
+  }
+}
+
+spec fn State.keeps_passes_of(self, earlier: State) -> Bool {
+  every key: (Text, Int, Text) {
+    earlier.passes.row(key) is none or @passes.row(key) is not none
+  }
+}

@@ -28,6 +28,7 @@ pub fn State.remove_member(edit self, edit tx: Tx, circle_id: Str, person_id: St
   for key in @needs.keys_in(:under(circle_id)) {
     invariant @has_no_new_turns_since(old self)
     invariant @has_no_new_ends_since(old self)
+    invariant @spares_other_circles_since(old self, circle_id)
 
     need = @needs.get(key) else continue
     if need.promise()?.friend_id != person_id or not need.is_promised_ahead(tx.now) { continue }

@@ -165,6 +165,21 @@ fn State.has_nobody_left(self, key: NeedKey, request: Request) -> Bool {
   @willing_friends(key, request).all(id => @is_fully_booked(key.0, id, request.month()))
 }
 
+// This looks at each search that has just begun, or whose turn has just ended.
+fn searches_go_on(before: State, after: State) -> Bool {
+  after.needs.all_changes(before.needs, (key, _, _) => not after.is_stalled(key))
+    and after.turns.all_changes(before.turns, (key, _, _) => not after.is_stalled(key))
+}
+
+fn State.is_stalled(self, key: NeedKey) -> Bool {
+  claim result == not @is_moving(key)
+
+  need = @needs.get(key) else return false
+  if need.status is not :searching or @turns.has(key) { return false }
+  @has_nobody_left(key, need.request)
+    or @willing_friends(key, need.request).any(id => @has_opening(key.0, id, need.request.month()))
+}
+
 fn turns_follow_offers(before: State, after: State) -> Bool {
   after.offers.all_changes(before.offers, (circle_and_friend, _, _) => {
     turns = after.turns.all_by(it => it.friend).under(circle_and_friend).to_list()

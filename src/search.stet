@@ -7,23 +7,53 @@ fn State.advance_searches(edit self, edit tx: Tx, circle_id: Str) {
   claim @has_only_fair_turns_since(old self)
   claim @has_only_honest_ends_since(old self, tx.now)
   claim @has_only_turns_in_order_since(old self, tx.now)
+  claim @has_only_ended_searches_since(old self)
+  claim @spares_other_circles_since(old self, circle_id)
+  claim @keeps_passes_of(old self)
+  claim every key: NeedKey {
+    if key.0 == circle_id { @is_moving(key) }
+  }
+
+  claim every number: Int {
+    @has_noted_lapse_since(old self, (circle_id, number), tx.now)
+  }
 
   soonest_first = @needs.all_by(it => it.searching).under(circle_id).keys()
+  prove every number: Int {
+    if @needs.row((circle_id, number))?.status is some(:searching) {
+      soonest_first.has((circle_id, number))
+    }
+  }
+
+  prove every key in soonest_first { key.0 == circle_id }
 
   // Going backward lets a friend who has lowered their limit keep the most urgent of their turns.
-  for key in reverse soonest_first {
+  for at, key in reverse soonest_first {
     invariant @has_no_new_turns_since(old self)
+    invariant @keeps_passes_of(old self)
+    invariant @spares_other_circles_since(old self, circle_id)
+    invariant every any_key: NeedKey {
+      @turns.row(any_key) == (old self).turns.row(any_key)
+        or @has_noted_lapse_since(old self, any_key, tx.now)
+    }
+
+    invariant every later in soonest_first[at..] { @has_noted_lapse_since(old self, later, tx.now) }
 
     @review_turn(key, tx.now)
   }
 
-  for key in soonest_first {
+  for done, key in soonest_first {
+    invariant @has_only_ended_searches_since(old self)
+    invariant @spares_other_circles_since(old self, circle_id)
+    invariant every earlier in soonest_first[..done] { @is_moving(earlier) }
     invariant @has_only_fair_turns_since(old self)
     invariant @has_only_honest_ends_since(old self, tx.now)
     invariant @has_only_turns_in_order_since(old self, tx.now)
 
     @ask_next_friend(edit tx, key)
   }
+
+  prove every key in soonest_first { @is_moving(key) }
 }
 
 // Ends a turn that has run out, or whose friend has left or no longer offers it.
@@ -50,10 +80,16 @@ fn State.ask_next_friend(edit self, edit tx: Tx, key: NeedKey) {
   claim @has_only_honest_ends_since(old self, tx.now)
   claim @has_only_turns_in_order_since(old self, tx.now)
   claim every other: NeedKey {
-    if other != key and (old self).is_in_order(other, tx.now) { @is_in_order(other, tx.now) }
+    if (old self).is_in_order(other, tx.now) { @is_in_order(other, tx.now) }
   }
 
   claim every month: FriendsMonth { @promises_in(month) == (old self).promises_in(month) }
+  claim @has_only_ended_searches_since(old self)
+  claim @spares_other_circles_since(old self, key.0)
+  claim @is_moving(key)
+  claim every other: NeedKey {
+    if (old self).is_moving(other) { @is_moving(other) }
+  }
 
   need = @needs.get(key) else return
   if need.status is not :searching or @turns.has(key) { return }
@@ -213,4 +249,8 @@ pub fn add_search_timers(edit router: backend.Router) {
   )
 }
 
-fn time_is_up(edit db: State, edit tx: Tx, key: NeedKey) { db.advance_searches(edit tx, key.0) }
+fn time_is_up(edit db: State, edit tx: Tx, key: NeedKey) {
+  claim db.has_noted_lapse_since(old db, key, tx.now) and db.is_moving(key)
+
+  db.advance_searches(edit tx, key.0)
+}

@@ -153,6 +153,10 @@ pub State is saved_state.Stored {
     )
     proved require kept_ends
 
+    kept_moving =
+      tx.keeps_rule("a search goes on to the next friend", searches_go_on(before, after))
+    proved require kept_moving
+
     tx.guard_rule("a friend's open turns fit their new offer", turns_follow_offers(before, after))
   }
 }

@@ -24,6 +24,11 @@ fn set_standing(edit db: State, user_id: Str, standing: Standing) {
   db.memberships.put(("c", user_id), Membership { standing, email: "", since: Moment.epoch() })
 }
 
+fn move_on(edit db: State) {
+  var tx = saved_state.fake_tx("", Moment.epoch())
+  db.advance_searches(edit tx, "c")
+}
+
 // Returns the name of the first rule that the edit breaks, or "" if it's allowed.
 fn broken_by(
   actor: Str,
@@ -73,7 +78,11 @@ test "only a friend sets their offer" {
 test "only the family asks or cancels" {
   rule = "only the family asks or cancels"
   (number, need) = each((1, lawn(:canceled(none))), (2, lawn(:searching)))
-  expect broken_by("maya", db => db.needs.put(("c", number), need)) == ""
+  expect broken_by("maya", db => {
+    db.needs.put(("c", number), need)
+    move_on(edit db)
+  }) == ""
+
   expect broken_by("bo", db => db.needs.put(("c", number), need)) == rule
   expect broken_by("bo", db => db.needs.remove(("c", 1))) == rule
 }
@@ -165,6 +174,7 @@ test "only its friend or the family undoes a promise" {
 fn reopen(edit db: State, passed_by: Str) {
   db.needs.put(("c", 1), lawn(:searching))
   db.record_pass(("c", 1), passed_by, Moment.epoch())
+  move_on(edit db)
 }
 
 test "backing out counts as a pass" {
@@ -179,7 +189,7 @@ test "backing out counts as a pass" {
 test "a turn that runs out counts as a pass" {
   var before = sample_state()
   before.turns.put(("c", 1), Turn { ..turn_for("bo"), ends_at: Moment.epoch() })
-  expect broken_by("", before: before, db => db.record_pass(("c", 1), "bo", Moment.epoch())) == ""
+  expect broken_by("", before: before, db => move_on(edit db)) == ""
   renews = each(true, false)
   expect broken_by("", before: before, db => {
     if renews { db.turns.put(("c", 1), turn_for("bo")) } else { db.turns.remove(("c", 1)) }
@@ -206,6 +216,19 @@ test "a search ends only when nobody is left" {
   }
 
   expect broken_by("", before: before, db => db.needs.put(("c", 1), ended)) == ""
+}
+
+test "a search goes on to the next friend" {
+  rule = "a search goes on to the next friend"
+  expect broken_by("maya", db => db.needs.put(("c", 2), lawn(:searching))) == rule
+
+  var before = sample_state()
+  before.turns.put(("c", 1), turn_for("bo"))
+  expect broken_by("bo", before: before, db => db.record_pass(("c", 1), "bo", Moment.epoch()))
+    == rule
+
+  // This one may wait, since the first request holds Bo's only opening.
+  expect broken_by("maya", before: before, db => db.needs.put(("c", 2), lawn(:searching))) == ""
 }
 
 test "a friend's open turns fit their new offer" {
