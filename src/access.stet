@@ -32,6 +32,7 @@ pub check Family { pub readonly circle_id: Text }
 
 pub fn State.as_family(self, user: User, circle_id: Str) -> Family {
   claim succeeds == (@memberships.row((circle_id, user.id))?.standing == :family)
+  claim if succeeds { result.circle_id == circle_id }
 
   if @standing(circle_id, user.id) != :family {
     fail calls.not_found("That's only for the circle's family.")
@@ -64,6 +65,7 @@ pub check Friend { pub readonly circle_id: Text, pub readonly id: Text }
 
 pub fn State.as_friend(self, user: User, circle_id: Str) -> Friend {
   claim succeeds == (@memberships.row((circle_id, user.id))?.standing == :friend)
+  claim if succeeds { result.circle_id == circle_id and result.id == user.id }
 
   if @standing(circle_id, user.id) != :friend {
     fail calls.not_found("That's only for the circle's friends.")
@@ -123,13 +125,16 @@ pub fn State.own_home(self, family: Family) -> Home {
   stored.read(private_rows.read_as(family.circle_id)) else panic("a circle owns its home")
 }
 
+// The friend has said yes to this need, and its day hasn't ended.
+pub spec fn State.is_expected(self, key: NeedKey, friend_id: Str, today: time.Date) -> Bool {
+  @needs.row(key) is some(promised)
+    and promised.status is :covered(promise)
+    and promise.friend_id == friend_id
+    and today <= promised.request.day
+}
+
 pub fn State.directions(self, friend: Friend, number: Int, today: time.Date) -> Directions? {
-  claim if result is not none {
-    @needs.row((friend.circle_id, number)) is some(promised)
-      and promised.status is :covered(promise)
-      and promise.friend_id == friend.id
-      and today <= promised.request.day
-  }
+  claim if result is not none { @is_expected((friend.circle_id, number), friend.id, today) }
 
   need = try @needs.get((friend.circle_id, number))
   if need.promise()?.friend_id != friend.id or need.request.day < today { return none }

@@ -20,6 +20,19 @@ spec fn State.load(self, month: FriendsMonth) -> Int {
   @promises_in(month) + @turns.rows_with(it => it.friend, month).size()
 }
 
+// The limits are counted by two indexes, so this says which rows those have.
+pub fn loads_count_the_right_rows(db: State, month: FriendsMonth, key: NeedKey) -> Bool {
+  claim result
+
+  promised = db.needs.all_with_key(it => it.helper, month).keys()
+  asked = db.turns.all_with_key(it => it.friend, month).keys()
+  is_promised = db.needs.get(key) is some(need)
+    and need.status is :covered(promise)
+    and month == (key.0, promise.friend_id, need.request.month())
+  is_asked = db.turns.get(key) is some(turn) and month == (key.0, turn.friend_id, turn.month)
+  promised.has(key) == is_promised and asked.has(key) == is_asked
+}
+
 // The friend is in the circle, has offered this, hasn't passed on it, and hasn't used up that
 // month.
 spec fn State.is_left_for(self, key: NeedKey, request: Request, id: Str) -> Bool {
@@ -41,6 +54,13 @@ spec fn State.has_only_honest_ends_since(self, earlier: State, now: Moment) -> B
   every key: NeedKey {
     @needs.row(key) == earlier.needs.row(key) or @is_honest(key, now)
   }
+}
+
+spec fn State.is_waiting_on(self, key: NeedKey, friend_id: Str, now: Moment) -> Bool {
+  @needs.row(key)?.status is some(:searching)
+    and @turns.row(key) is some(turn)
+    and turn.friend_id == friend_id
+    and now < turn.ends_at
 }
 
 pub spec fn State.has_passed(self, key: NeedKey, friend_id: Str) -> Bool {

@@ -30,6 +30,13 @@ pub data Overview {
 }
 
 export query overview(user: User, db: State, now: Now, circle_id: Text) -> Overview {
+  claim if succeeds {
+    local_today = schedule.today(db.circle(circle_id), now)
+    every shown in result.promises {
+      shown.directions is none or db.is_expected((circle_id, shown.number), user.id, local_today)
+    }
+  }
+
   friend = db.as_friend(user, circle_id)
   circle = db.circle(circle_id)
   today = schedule.today(circle, now)

@@ -68,6 +68,12 @@ pub fn State.thank(edit self, edit tx: Tx, family: Family, number: Int, thanks: 
 // ## What a friend does
 
 pub fn State.accept(edit self, edit tx: Tx, friend: Friend, number: Int, note: Note) {
+  // The friend whose turn it is can always say yes.
+  claim succeeds == (old self).is_waiting_on((friend.circle_id, number), friend.id, tx.now)
+  claim if succeeds {
+    @needs.row((friend.circle_id, number))?.promise()?.friend_id == friend.id
+  }
+
   need = @own_turn(friend, number, tx.now).need
   remind_at = schedule.reminder_time(@circle(friend.circle_id), need.request, tx.now)
   promise = Promise { friend_id: friend.id, made_at: tx.now, note, remind_at }
@@ -78,6 +84,8 @@ pub fn State.accept(edit self, edit tx: Tx, friend: Friend, number: Int, note: N
 }
 
 pub fn State.pass(edit self, edit tx: Tx, friend: Friend, number: Int) {
+  claim succeeds == (old self).is_waiting_on((friend.circle_id, number), friend.id, tx.now)
+
   _ = @own_turn(friend, number, tx.now)
   @record_pass((friend.circle_id, number), friend.id, tx.now)
   @advance_searches(edit tx, friend.circle_id)
