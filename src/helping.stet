@@ -86,6 +86,7 @@ export mutation accept(
 
 export mutation pass(user: User, edit db: State, edit tx: Tx, circle_id: Text, number: Int) {
   claim if succeeds { db.has_passed((circle_id, number), user.id) }
+  claim db.is_discreet_since(old db)
 
   db.pass(edit tx, db.as_friend(user, circle_id), number)
 }

@@ -18,6 +18,8 @@ export mutation change(
   circle_id: Text,
   change: Edit<Offer>,
 ) -> Offer {
+  claim db.is_discreet_since(old db)
+
   friend = db.as_friend(user, circle_id)
   offer = change.over(db.own_offer(friend))
   db.set_offer(edit tx, friend, offer)

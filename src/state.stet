@@ -187,7 +187,19 @@ pub fn State.set_offer(edit self, edit tx: Tx, friend: Friend, take offer: Offer
   @advance_searches(edit tx, friend.circle_id)
 }
 
-// This is for the proof in privacy.stet.
+// ## For the proofs of privacy
+
+// All that has changed, apart from the secrets, is that searches may have ended with nobody left.
+pub spec fn State.is_discreet_since(self, earlier: State) -> Bool {
+  identical(self, State {
+    ..earlier,
+    needs: @needs,
+    offers: @offers,
+    turns: @turns,
+    passes: @passes,
+  }) and @has_only_ended_searches_since(earlier)
+}
+
 pub fn State.with_secrets_of(take self, other: State) -> State {
   State { ..self, offers: copy other.offers, turns: copy other.turns, passes: copy other.passes }
 }
