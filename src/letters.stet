@@ -6,7 +6,7 @@ import zone
 import server/jobs
 import server/mail
 import ./mail_settings
-import ./rows { Circle, Need, Request, Standing }
+import ./rows { Circle, Need, Note, Request, Standing }
 
 pub type CircleNews = asked_to_join | let_in
 pub type NeedNews = your_turn | said_yes | nobody_left | backed_out | canceled | reminder | thanked
@@ -59,6 +59,21 @@ pub fn about_need(news: NeedNews, circle: Circle, need: Need, helper: Str) -> Le
     :thanked =>
       Letter(:helping, "A thank-you from {family}", "{need.promise()?.thanks else ""}\n\n{what}")
   }
+}
+
+pub proof fn details_are_left_out(
+  news: NeedNews,
+  circle: Circle,
+  need: Need,
+  helper: Str,
+  details: Note,
+) {
+  claim about_need(news, circle, need, helper) == about_need(
+    news,
+    circle,
+    Need { ..need, request: Request { ..need.request, details } },
+    helper,
+  )
 }
 
 fn describe(request: Request) -> Text {

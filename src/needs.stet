@@ -85,6 +85,7 @@ pub fn State.accept(edit self, edit tx: Tx, friend: Friend, number: Int, note: N
 
 pub fn State.pass(edit self, edit tx: Tx, friend: Friend, number: Int) {
   claim succeeds == (old self).is_waiting_on((friend.circle_id, number), friend.id, tx.now)
+  claim before tell(_, _, _, subject) { subject.is_search_news() }
 
   _ = @own_turn(friend, number, tx.now)
   @record_pass((friend.circle_id, number), friend.id, tx.now)

@@ -4,6 +4,9 @@ part of state
 
 type Subject = circle(CircleNews) | need(number: Int, news: NeedNews)
 
+// All that a pass, a lapsed turn or a new offer may lead anyone to be told.
+spec fn Subject.is_search_news(self) -> Bool { self is :need(_, :your_turn | :nobody_left) }
+
 data Notice { recipient_id: Text, circle_id: Text, subject: Subject }
 
 Notice is Json { is_saved = true }
@@ -29,6 +32,18 @@ fn State.tell_family(self, edit tx: Tx, circle_id: Str, subject: Subject) {
 }
 
 fn State.letter_for(self, notice: Notice) -> Letter? {
+  claim if result is not none {
+    match notice.subject {
+      :circle(:asked_to_join) | :need(_, :said_yes | :nobody_left | :backed_out) =>
+        @memberships.row((notice.circle_id, notice.recipient_id))?.standing == :family
+      :need(number, :your_turn) =>
+        @turns.row((notice.circle_id, number))?.friend_id == notice.recipient_id
+      :need(number, :reminder | :thanked) =>
+        @needs.row((notice.circle_id, number))?.promise()?.friend_id == notice.recipient_id
+      :circle(:let_in) | :need(_, :canceled) => true
+    }
+  }
+
   Notice { recipient_id, circle_id, subject } = notice
   circle = try @circles.get(circle_id)
   match subject {
@@ -40,6 +55,23 @@ fn State.letter_for(self, notice: Notice) -> Letter? {
       letters.about_need(news, circle, need, helper else "A friend")
     }
   }
+}
+
+// Apart from a friend's own turn, no letter depends on passes, turns, offers or a home.
+pub fn letters_keep_secrets(
+  db: State,
+  other: State,
+  recipient_id: Text,
+  circle_id: Text,
+  subject: Subject,
+) -> Bool fails nothing {
+  claim result
+
+  if subject is :need(_, :your_turn) { return true }
+  notice = Notice { recipient_id, circle_id, subject }
+  swapped = State { ..(copy db).with_secrets_of(other), homes: copy other.homes }
+  (letter, other_letter) = (db.letter_for(notice), swapped.letter_for(notice))
+  letter == other_letter
 }
 
 fn State.is_still_news(self, news: NeedNews, key: NeedKey, need: Need, recipient_id: Str) -> Bool {

@@ -252,6 +252,7 @@ pub fn add_search_timers(edit router: backend.Router) {
 fn time_is_up(edit db: State, edit tx: Tx, key: NeedKey) {
   claim db.has_noted_lapse_since(old db, key, tx.now) and db.is_moving(key)
   claim db.is_discreet_since(old db)
+  claim before tell(_, _, _, subject) { subject.is_search_news() }
 
   db.advance_searches(edit tx, key.0)
 }

@@ -183,6 +183,8 @@ pub fn State.set_home(edit self, family: Family, take home: Home) {
 }
 
 pub fn State.set_offer(edit self, edit tx: Tx, friend: Friend, take offer: Offer) {
+  claim before tell(_, _, _, subject) { subject.is_search_news() }
+
   @offers.put((friend.circle_id, friend.id), offer)
   @advance_searches(edit tx, friend.circle_id)
 }
