@@ -99,6 +99,8 @@ fn set_up_users(name: Str) -> Customer {
       (copy waiting, only_for_family),
       (waiting, only_for_friends),
       (former, only_for_family),
+      (copy admin, only_for_family),
+      (copy admin, only_for_friends),
     ],
     leavers: [(leaver, admin.new_call(Server.people.set_disabled(leaver_id, true)))],
   }

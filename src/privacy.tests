@@ -1,8 +1,9 @@
 // Each test plays a scene twice, changing only a secret. Then the outsiders call every export,
 // including any that's added later, and the test fails if they're sent anything different.
 import calls { Edit }
-import server/scenarios
+import server/scenarios { move_clock, wait }
 import server/two_worlds
+import ./board
 import ./helpers { household, mowing }
 import ./helping
 import ./main { play }
@@ -34,5 +35,27 @@ test "the family can't tell whether one friend has offered to mow, or two" {
     _ = home.friend("Cy")
     _ = worlds.secretly(owner: bo, outsiders: [copy home.parent], () => bo.post_call(offering))
     home.cancel(home.post(mowing()))
+  })
+}
+
+test "the family can't tell whose turn ran out, even by looking again" {
+  set_time_limit(5m)
+  two_worlds.run(play, worlds => {
+    home = household()
+    bo = home.let_in("Bo")
+    offering = Server.offers.change(home.id, Edit.of(Offer {}, Offer { kinds: [:yard] }))
+    _ = worlds.secretly(owner: bo, outsiders: [copy home.parent], () => bo.post_call(offering))
+    _ = home.friend("Cy")
+    lawn = home.post(mowing())
+
+    // Two turns run out in one world, and only one in the other.
+    for _ in 0..2 {
+      move_clock(25h)
+      wait(5s)
+    }
+
+    expect home.parent.send(Server.board.look_again(home.id, lawn)) is :nobody_left
+    _ = home.friend("Ed")
+    expect home.parent.send(Server.board.look_again(home.id, lawn)) is :searching
   })
 }
