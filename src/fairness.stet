@@ -1,5 +1,6 @@
-// What the search's claims are written in. They let the prover show that every change keeps the two
-// rules about new turns, however many searches it moves on.
+// What the search's claims are written in. They let the prover show that every change keeps the
+// rules about turns and searches, however many it moves on. Keep them in terms of the saved rows,
+// and don't call the search's helpers here, since a slip in one would then be in its claim too.
 part of state
 
 // The need's turn, if it has one, is within its friend's offer and their limit.
@@ -50,12 +51,6 @@ pub spec fn State.is_honest(self, key: NeedKey, now: Moment) -> Bool {
   }
 }
 
-spec fn State.has_only_honest_ends_since(self, earlier: State, now: Moment) -> Bool {
-  every key: NeedKey {
-    @needs.row(key) == earlier.needs.row(key) or @is_honest(key, now)
-  }
-}
-
 spec fn State.is_waiting_on(self, key: NeedKey, friend_id: Str, now: Moment) -> Bool {
   @needs.row(key)?.status is some(:searching)
     and @turns.row(key) is some(turn)
@@ -65,22 +60,6 @@ spec fn State.is_waiting_on(self, key: NeedKey, friend_id: Str, now: Moment) -> 
 
 pub spec fn State.has_passed(self, key: NeedKey, friend_id: Str) -> Bool {
   @passes.row((key.0, key.1, friend_id)) is not none
-}
-
-spec fn State.has_only_fair_turns_since(self, earlier: State) -> Bool {
-  every key: NeedKey { @turns.row(key) == earlier.turns.row(key) or @is_fair(key) }
-}
-
-spec fn State.has_no_new_turns_since(self, earlier: State) -> Bool {
-  every key: NeedKey {
-    @turns.row(key) == earlier.turns.row(key) or @turns.row(key) is none
-  }
-}
-
-spec fn State.has_no_new_ends_since(self, earlier: State) -> Bool {
-  every key: NeedKey {
-    @needs.row(key) == earlier.needs.row(key) or @needs.row(key)?.status is not some(:nobody_left)
-  }
 }
 
 // ## Who is next
@@ -124,12 +103,6 @@ spec fn State.is_in_order(self, key: NeedKey, now: Moment) -> Bool {
   }
 }
 
-spec fn State.has_only_turns_in_order_since(self, earlier: State, now: Moment) -> Bool {
-  every key: NeedKey {
-    @turns.row(key) == earlier.turns.row(key) or @is_in_order(key, now)
-  }
-}
-
 // ## Moving on
 
 // An open search is with a friend, unless all who are left have their openings held by other turns.
@@ -142,6 +115,36 @@ spec fn State.is_moving(self, key: NeedKey) -> Bool {
 spec fn State.is_held_up(self, key: NeedKey, request: Request) -> Bool {
   (any id: Text { @is_left_for(key, request, id) })
     and every id: Text { not @is_eligible(key, request, id) }
+}
+
+// ## What a change may do
+
+spec fn State.has_only_honest_ends_since(self, earlier: State, now: Moment) -> Bool {
+  every key: NeedKey {
+    @needs.row(key) == earlier.needs.row(key) or @is_honest(key, now)
+  }
+}
+
+spec fn State.has_only_fair_turns_since(self, earlier: State) -> Bool {
+  every key: NeedKey { @turns.row(key) == earlier.turns.row(key) or @is_fair(key) }
+}
+
+spec fn State.has_no_new_turns_since(self, earlier: State) -> Bool {
+  every key: NeedKey {
+    @turns.row(key) == earlier.turns.row(key) or @turns.row(key) is none
+  }
+}
+
+spec fn State.has_no_new_ends_since(self, earlier: State) -> Bool {
+  every key: NeedKey {
+    @needs.row(key) == earlier.needs.row(key) or @needs.row(key)?.status is not some(:nobody_left)
+  }
+}
+
+spec fn State.has_only_turns_in_order_since(self, earlier: State, now: Moment) -> Bool {
+  every key: NeedKey {
+    @turns.row(key) == earlier.turns.row(key) or @is_in_order(key, now)
+  }
 }
 
 // No need has changed, except that a search may have ended with nobody left.

@@ -109,6 +109,10 @@ pub data Need { request: Request, due_at: Moment, status: Status }
 pub type NeedKey = (Text, Int)
 
 pub fn Need.promise(self) -> Promise? {
+  // The changes and the rules that check them both call this.
+  claim (result is not none) == (@status is :covered(_))
+  claim if result is some(made) { @status == :covered(made) }
+
   if @status is :covered(promise) { promise } else { none }
 }
 

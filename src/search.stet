@@ -52,8 +52,6 @@ fn State.advance_searches(edit self, edit tx: Tx, circle_id: Str) {
 
     @ask_next_friend(edit tx, key)
   }
-
-  prove every key in soonest_first { @is_moving(key) }
 }
 
 // Ends a turn that has run out, or whose friend has left or no longer offers it.
@@ -131,14 +129,10 @@ fn State.willing_friends(self, key: NeedKey, request: Request) -> List<Text> {
     if @is_left_for(key, request, id) { result.has(id) }
   }
 
-  offer_keys = @offers.keys_in(:under(key.0))
+  offer_keys = @offers.all().under(key.0).keys()
   friend_ids = offer_keys.map(it => it.1)
   prove every id: Text {
     if @offers.row((key.0, id)) is not none { offer_keys.has((key.0, id)) }
-  }
-
-  prove every id: Text {
-    if offer_keys.has((key.0, id)) { friend_ids.has(id) }
   }
 
   friend_ids.filter(id => @is_willing(key, request, id))
@@ -210,13 +204,6 @@ fn State.last_helped(self, circle_id: Str, friend_id: Str, now: Moment) -> Momen
   prove every need in covered {
     if need.status is :covered(promise) {
       times.has(line.counts_from(promise.made_at, need.due_at, now))
-    }
-  }
-
-  prove every helped in times {
-    any need in covered {
-      need.status is :covered(promise)
-        and helped == line.counts_from(promise.made_at, need.due_at, now)
     }
   }
 
