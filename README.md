@@ -12,24 +12,35 @@ One server holds any number of families, each in a private circle that it invite
 The first two need Node 22.15 or later. To try it, create an account with the code that's printed, start a circle, and open its invitation link in a private window. A built server prints its mail only with `SMTP=log`.
 
 ## What's proved, and what's tested
-Proved for every mutation and background job:
-- When a friend is given a turn, they're in the circle, have offered that kind of help, aren't away that day, and have no pass on record for that request.
+Proved for every mutation and background job, and checked again as each is saved:
+- When a friend is given a turn, they're in the circle, have offered that kind of help, aren't away that day, and haven't passed on that request.
 - That turn, with their other turns and their promises for its month, is within their limit.
+- Of the friends who could be asked, they're the one who helped that family longest ago, or hasn't yet. Ties, and which request gets a friend's last opening, are only tested.
+- A turn that ends after its time ran out is recorded as a pass, and so is a promise that's undone, unless the request is canceled or erased. A pass stays as long as its request does.
+- A search that begins, or loses its friend, goes straight to another. It waits only if all who are left have their openings held by other requests.
+- A search ends with "nobody is left" only if that's true at that moment, or the help is already due.
 - Only the friend whose turn it is can say yes, and only before the turn runs out. Only they or the family can undo it.
 - Only the family asks, cancels, lets people in or edits its home. What was asked never changes, and only a friend sets their own offer.
 
-Proved of single functions:
-- The family's board, history and list of people are the same whatever passes, turns and offers are stored. That their other calls and their email give nothing away is only tested. They can still draw conclusions from "nobody is left" (see NOTES.md).
-- Of a list of candidates, the one who is picked helped longest ago. Making that list, and working out when each last helped, is only tested.
-- A friend is given the home's address only for a request that they've said yes to, and not after its day. Working out today's date is only tested.
+Proved of single functions, so a new one isn't covered until it's added:
+- A friend can always say yes or pass while it's their turn. Passing and backing out each record a pass.
+- The clock's job records a turn that has run out as a pass, and moves the search on. That it runs on time is only tested.
+- When "Look again" answers that nobody is left, that's true, or the help is already due.
+- The family's queries about their circle give the same replies whatever passes, turns and offers are stored. So do their mutations, refusals included, except that "Look again" says whether anyone is left. Starting a circle and replacing its link are only tested, and so are what their mutations save and whether the emails that are waiting give anything away.
+- A pass, a turn that runs out or a new offer changes nothing that the family can read, except by ending a search. The only emails that it queues are "it's your turn" and "nobody is left". The family can still draw conclusions from that news (see NOTES.md), and nothing checks how long a reply takes.
+- When a letter is put into words, news for the family is only for someone who is still in it, and news of a turn only for the friend who has it. No other letter depends on passes, turns, offers or the home, and none on a request's details. Sending it to the right address, and not to a disabled account, is only tested.
+- A friend's screen is sent the home's address only for a request that they've said yes to, and not after its day. Working out today's date is only tested.
+
+The proofs take the store's word for its tables and indexes, and say nothing of rows that another release saved.
 
 Checked on every change, and not proved: a friend's open turns still fit after they change their offer, and only staff can set someone else's name.
 
-Only tested: that a pass is recorded and the search moves on, that it ends only when nobody is left, which weekday a date is, how long turns last, email, keeping circles apart, and everything on the page. The tests include generated histories, races, lost replies and crashes.
+Only tested: that a waiting search gets an opening once it's freed, that a turn isn't taken away early, which weekday a date is, when help is due, how long turns last, that a circle keeps someone from the family, keeping circles apart, and everything on the page. src/fairness.tests compares two circles in different time zones with a plain model, on generated histories. Other tests try the routes across roles, as well as races, lost replies and crashes.
 
 ## Finding your way
 - src/rows.stet and src/state.stet are what's saved, src/rules.stet is what every change has to obey, and src/access.stet is who may see what.
 - src/search.stet moves requests from friend to friend, in the order that src/line.stet gives.
+- src/fairness.stet defines the terms that the search is proved in, and src/privacy.stet proves that the family's replies keep its secrets.
 - src/board.stet is the family's side, and src/helping.stet is a friend's. src/routes.stet lists the rest.
 - site/src/ has a file for each screen.
 
