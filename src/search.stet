@@ -96,8 +96,10 @@ fn State.ask_next_friend(edit self, edit tx: Tx, key: NeedKey) {
   (circle_id, month) = (key.0, need.request.month())
   willing = @willing_friends(key, need.request)
   if @first_free_friend(circle_id, willing, month, tx.now) is some(friend_id) {
+    prove @is_next(key, need.request, friend_id, tx.now)
     ends_at = schedule.turn_end(@circle(circle_id), tx.now, need.due_at)
     @give_turn(edit tx, key, Turn { friend_id, month, ends_at })
+    prove @is_in_order(key, tx.now)
   } else if willing.all(id => @is_fully_booked(circle_id, id, month)) {
     // Otherwise someone's last opening is held by another turn, so this waits for their answer.
     @give_up(edit tx, key, need)
