@@ -43,6 +43,30 @@ test "nobody backs out or looks again once the help was due" with test_tabs {
   })
 }
 
+test "help that has been given can't be canceled, so it still counts" with test_tabs {
+  play(() => {
+    home = household()
+    (bo, at_ten) = (
+      home.friend("Bo", Offer { kinds: [:yard], monthly_limit: 1 }),
+      Request { ..mowing(march(1)), time: time.TimeOfDay.of(10, 0, 0) },
+    )
+    home.accept(bo, home.post(at_ten))
+    _ = home.post(Request { ..at_ten, title: "Rake the leaves" })
+    move_clock(8h)
+    refusal = home.parent.post_call(Server.board.cancel(home.id, Seen.of(home.postings()[0])))
+    _ = home.post(mowing())
+    expect home.asked(bo) == []
+    expect refusal.contains("That time has already passed.")
+
+    // A request that nobody took can still be cleared away.
+    tab = home.parent.open_tab("/")
+    tab.click("Cancel Rake the leaves")
+    tab.click("Cancel request")
+    expect home.progress() == ["Bo", "nobody left"]
+    expect tab.texts(css("#upcoming button")) == ["Look again", "Cancel"]
+  })
+}
+
 test "a friend who leaves or is removed hands on what's still ahead" with test_tabs {
   play(() => {
     home = household()
