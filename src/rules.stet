@@ -122,6 +122,16 @@ fn promises_stand(before: State, after: State, actor: Str) -> Bool {
   })
 }
 
+// Limits and the line are worked out from promises, so losing one would have its friend asked
+// again.
+fn given_help_stands(before: State, after: State, now: Moment) -> Bool {
+  after.needs.all_changes(before.needs, (key, old_need, need) => {
+    was = old_need else return true
+    helper = was.promise()?.friend_id else return true
+    now < was.due_at or need?.promise()?.friend_id == helper or not after.circles.has(key.0)
+  })
+}
+
 fn passes_stand(before: State, after: State) -> Bool {
   after.passes.all_changes(
     before.passes,

@@ -134,6 +134,12 @@ pub State is saved_state.Stored {
     )
     proved require kept_promises
 
+    kept_help = tx.keeps_rule(
+      "help that has come due stays on record",
+      given_help_stands(before, after, tx.now),
+    )
+    proved require kept_help
+
     kept_passes = tx.keeps_rule("a pass lasts as long as its request", passes_stand(before, after))
     proved require kept_passes
 

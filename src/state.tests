@@ -177,6 +177,21 @@ fn reopen(edit db: State, passed_by: Str) {
   move_on(edit db)
 }
 
+test "help that has come due stays on record" {
+  rule = "help that has come due stays on record"
+  var before = sample_state()
+  done = Need { ..covered_by("bo"), due_at: Moment.epoch() }
+  before.needs.put(("c", 1), done)
+  status: rows.Status = each(rows.Status.canceled(done.promise()), rows.Status.nobody_left)
+  expect broken_by("maya", before: before, db => db.needs.put(("c", 1), Need { ..done, status }))
+    == rule
+  expect broken_by("maya", before: before, db => db.needs.remove(("c", 1))) == rule
+  expect broken_by("maya", before: before, db => {
+    db.needs.remove(("c", 1))
+    db.circles.remove("c")
+  }) == ""
+}
+
 test "backing out counts as a pass" {
   var before = sample_state()
   say_yes(edit before, "bo")
