@@ -19,7 +19,7 @@ Proved for every mutation and background job, and checked again as each is saved
 - A turn that ends after its time ran out is recorded as a pass, and so is a promise that's undone, unless the request is canceled or erased. A pass stays as long as its request does.
 - A search that begins, or loses its friend, goes straight to another. It waits only if all who are left have their openings held by other requests.
 - A search ends with "nobody is left" only if that's true at that moment, or the help is already due.
-- Only the friend whose turn it is can say yes, and only before the turn runs out. Only they or the family can undo it.
+- Only the friend whose turn it is can say yes, and only before the turn runs out. Only they or the family can undo it, and only until the help is due. After that it stays on record until the circle is closed.
 - Only the family asks, cancels, lets people in or edits its home. What was asked never changes, and only a friend sets their own offer.
 
 Proved of single functions, so a new one isn't covered until it's added:

@@ -160,12 +160,14 @@ fn Street.act(edit self, edit model: Model, deed: Deed) -> Bool {
     }
     :cancel(which) => {
       need = pick(model, which, it => is_on_board(model, it, now)) else return false
-      expect @change("parent", (user, db, tx) => {
+      is_taken = @change("parent", (user, db, tx) => {
         postings = board.upcoming(user, db, now, circle).postings
         shown = postings.first_where(it => it.number == need.number) else panic("not shown")
         board.cancel(user, edit db, edit tx, circle, Seen.of(shown))
       })
 
+      expect is_taken == (need.stage is not :promised(_, _) or now < model.due(need.request))
+      if not is_taken { return false }
       model.needs[need.number - 1].stage = :canceled
     }
     :look_again(which) => {

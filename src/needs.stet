@@ -34,6 +34,7 @@ fn State.check_room_for_search(self, family: Family) {
 pub fn State.cancel(edit self, edit tx: Tx, family: Family, number: Int) {
   need = @family_need(family, number)
   if need.status is :canceled(_) { return }
+  if need.status is :covered(_) and need.due_at <= tx.now { fail calls.invalid(too_late) }
   @needs.put((family.circle_id, number), Need { ..need, status: :canceled(need.promise()) })
   @turns.remove((family.circle_id, number))
   if need.promise() is some(promise) {

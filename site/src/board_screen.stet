@@ -127,9 +127,11 @@ view PostingCard(circle_id: Text, posting: Posting, today: time.Date) {
             </button>
           }
         }
-        <button class="ghost small" aria-label="Cancel {@title}" on.click={await cancel()}>
-          "Cancel"
-        </button>
+        if posting.is_ahead or posting.progress is not :covered(_) {
+          <button class="ghost small" aria-label="Cancel {@title}" on.click={await cancel()}>
+            "Cancel"
+          </button>
+        }
       </div>
     </footer>
   </RequestCard>
