@@ -162,6 +162,21 @@ test "a friend who is removed is told not to come" {
   })
 }
 
+test "a parent who removes a friend is told which requests that has left uncovered" {
+  play(() => {
+    home = household()
+    home.accept(home.friend("Bo"), home.post(mowing()))
+    _ = home.post(Request { ..mowing(), title: "Rake the leaves" })
+    since = quiet_moment()
+    home.parent.send(Server.roster.remove(home.id, Seen.of(home.member("Bo"))))
+    expect subjects("Maya", since).sorted() == [
+      "A change of plan: Mow the lawn",
+      "Nobody is left to ask: Mow the lawn",
+      "Nobody is left to ask: Rake the leaves",
+    ]
+  })
+}
+
 test "both sides hear about joining" {
   play(() => {
     (home, since) = (household(), quiet_moment())
