@@ -65,8 +65,38 @@ fn Street.change(
   make(backend.fake_user(actor), edit after, edit tx) catch calls.CallError(_) { return false }
   saved_state.run_rules(@db, after, edit tx)
   expect tx.broken_rule is none
+  for circle_id in after.circles.all().keys() {
+    expect take_parents_mail(edit tx, circle_id).sorted() == news_between(@db, after, circle_id)
+  }
+
   @db = after
   true
+}
+
+// Each email that the change has queued for the parent, as a request's number and its news.
+fn take_parents_mail(edit tx: Tx, circle_id: Str) -> List<(Int, Text)> {
+  var mail = List<(Int, Text)>()
+  loop {
+    job = Notices {}.first_for(tx, circle_id) else return mail
+    Notices {}.cancel(edit tx, job)
+    if job.value.recipient_id == "parent" and job.value.subject is :need(number, news) {
+      mail.push((number, news.name))
+    }
+  }
+}
+
+// The parent has to hear of all this, whoever caused it. They see a new request's first answer.
+fn news_between(before: State, after: State, circle_id: Str) -> List<(Int, Text)> {
+  var news = List<(Int, Text)>()
+  for (number, need) in after.needs_of(circle_id) {
+    was = before.needs.get((circle_id, number))?.status else continue
+    if was == need.status or need.status is :canceled(_) { continue }
+    if was is :covered(_) { news.push((number, "backed_out")) }
+    if need.status is :nobody_left { news.push((number, "nobody_left")) }
+    if need.status is :covered(_) { news.push((number, "said_yes")) }
+  }
+
+  news
 }
 
 fn pick(model: Model, from_newest: Few, suits: fn(ModelNeed) -> Bool) -> ModelNeed? {
