@@ -12,6 +12,7 @@ import ./main { play }
 import ./people
 import ./roster
 import ./rows { Offer }
+import ./board
 
 with scenarios
 
@@ -174,6 +175,17 @@ test "a parent who removes a friend is told which requests that has left uncover
       "Nobody is left to ask: Mow the lawn",
       "Nobody is left to ask: Rake the leaves",
     ]
+  })
+}
+
+test "a parent who sees at once that nobody is left gets no email, but the other parent does" {
+  play(() => {
+    home = household()
+    (_, since) = (home.let_in("Luis", is_family: true), quiet_moment())
+    lawn = home.post(mowing())
+    expect subjects("Luis", since) == ["Nobody is left to ask: Mow the lawn"]
+    expect home.parent.send(Server.board.look_again(home.id, lawn)) is :nobody_left
+    expect subjects("Maya", since) == []
   })
 }
 

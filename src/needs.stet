@@ -21,7 +21,7 @@ pub fn State.post(edit self, edit tx: Tx, family: Family, request: Request) -> I
   // Each circle counts its own, so the numbers say nothing of what else the server has saved.
   number = @needs.count_under(family.circle_id) + 1
   @needs.insert((family.circle_id, number), Need { request, due_at, status: :searching })
-  @advance_searches(edit tx, family.circle_id)
+  @advance_searches(edit tx, family.circle_id, just_asked: number)
   number
 }
 
@@ -51,7 +51,7 @@ pub fn State.look_again(edit self, edit tx: Tx, family: Family, number: Int) {
   if need.due_at <= tx.now { fail calls.invalid(too_late) }
   @check_room_for_search(family)
   @needs.put((family.circle_id, number), Need { ..need, status: :searching })
-  @advance_searches(edit tx, family.circle_id)
+  @advance_searches(edit tx, family.circle_id, just_asked: number)
 }
 
 pub fn State.thank(edit self, edit tx: Tx, family: Family, number: Int, thanks: Thanks) {

@@ -24,10 +24,15 @@ fn tell(edit tx: Tx, recipient_id: Str, circle_id: Str, subject: Subject) {
   Notices {}.add(edit tx, owner, Notice { recipient_id, circle_id, subject })
 }
 
-// A parent isn't emailed the result of what they've just done, since it's on their screen.
-fn State.tell_family(self, edit tx: Tx, circle_id: Str, subject: Subject) {
+fn State.tell_family(
+  self,
+  edit tx: Tx,
+  circle_id: Str,
+  subject: Subject,
+  is_on_callers_screen: Bool = false,
+) {
   for id in @family_ids(circle_id) {
-    if id != tx.user_id { tell(edit tx, id, circle_id, subject) }
+    if not (is_on_callers_screen and id == tx.user_id) { tell(edit tx, id, circle_id, subject) }
   }
 }
 

@@ -2,8 +2,9 @@
 part of state
 
 // Brings all of a circle's searches up to date. Every change that could affect one ends with this,
-// since an answer to one request can free a friend for another.
-fn State.advance_searches(edit self, edit tx: Tx, circle_id: Str) {
+// since an answer to one request can free a friend for another. `just_asked` is a search that the
+// caller has just started. They're about to see how it stands, so they need no email if it ends.
+fn State.advance_searches(edit self, edit tx: Tx, circle_id: Str, just_asked: Int? = none) {
   claim @has_only_fair_turns_since(old self)
   claim @has_only_honest_ends_since(old self, tx.now)
   claim @has_only_turns_in_order_since(old self, tx.now)
@@ -50,7 +51,7 @@ fn State.advance_searches(edit self, edit tx: Tx, circle_id: Str) {
     invariant @has_only_honest_ends_since(old self, tx.now)
     invariant @has_only_turns_in_order_since(old self, tx.now)
 
-    @ask_next_friend(edit tx, key)
+    @ask_next_friend(edit tx, key, just_asked == key.1)
   }
 }
 
@@ -69,7 +70,7 @@ fn State.record_pass(edit self, key: NeedKey, friend_id: Str, now: Moment) {
   @turns.remove(key)
 }
 
-fn State.ask_next_friend(edit self, edit tx: Tx, key: NeedKey) {
+fn State.ask_next_friend(edit self, edit tx: Tx, key: NeedKey, is_just_asked: Bool) {
   claim @has_only_fair_turns_since(old self)
   claim every other: NeedKey {
     if (old self).is_fair(other) { @is_fair(other) }
@@ -91,7 +92,7 @@ fn State.ask_next_friend(edit self, edit tx: Tx, key: NeedKey) {
 
   need = @needs.get(key) else return
   if need.status is not :searching or @turns.has(key) { return }
-  if need.due_at <= tx.now { return @give_up(edit tx, key, need) }
+  if need.due_at <= tx.now { return @give_up(edit tx, key, need, is_just_asked) }
 
   (circle_id, month) = (key.0, need.request.month())
   willing = @willing_friends(key, need.request)
@@ -102,7 +103,7 @@ fn State.ask_next_friend(edit self, edit tx: Tx, key: NeedKey) {
     prove @is_in_order(key, tx.now)
   } else if willing.all(id => @is_fully_booked(circle_id, id, month)) {
     // Otherwise someone's last opening is held by another turn, so this waits for their answer.
-    @give_up(edit tx, key, need)
+    @give_up(edit tx, key, need, is_just_asked)
   }
 }
 
@@ -116,13 +117,13 @@ fn State.give_turn(edit self, edit tx: Tx, key: NeedKey, turn: Turn) {
   tell(edit tx, turn.friend_id, key.0, :need(key.1, :your_turn))
 }
 
-fn State.give_up(edit self, edit tx: Tx, key: NeedKey, need: Need) {
+fn State.give_up(edit self, edit tx: Tx, key: NeedKey, need: Need, is_just_asked: Bool) {
   proved require @needs.row(key) == need and need.status is :searching
   claim every month: FriendsMonth { @load(month) <= (old self).load(month) }
   claim every month: FriendsMonth { @promises_in(month) == (old self).promises_in(month) }
 
   @needs.put(key, Need { ..need, status: :nobody_left })
-  @tell_family(edit tx, key.0, :need(key.1, :nobody_left))
+  @tell_family(edit tx, key.0, :need(key.1, :nobody_left), is_on_callers_screen: is_just_asked)
 }
 
 fn State.willing_friends(self, key: NeedKey, request: Request) -> List<Text> {
