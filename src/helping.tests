@@ -146,6 +146,19 @@ test "a turn moves on when its friend narrows their offer or leaves" {
   })
 }
 
+test "a friend who narrows their offer keeps the turn that still fits it" {
+  play(() => {
+    home = household()
+    bo = home.friend("Bo", Offer { kinds: [:yard, :meal], monthly_limit: 3 })
+    home.accept(bo, home.post(mowing(march(2))))
+    (lawn, dinner) =
+      (home.post(mowing(march(10))), home.post(Request { ..mowing(march(12)), kind: :meal }))
+    cy = home.friend("Cy", Offer { kinds: [:yard, :meal] })
+    home.change_offer(bo, Offer { kinds: [:meal], monthly_limit: 2 })
+    expect home.asked(bo) == [dinner] and home.asked(cy) == [lawn]
+  })
+}
+
 test "only the friend whose turn it is can answer" {
   play(() => {
     home = household()
