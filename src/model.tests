@@ -48,12 +48,19 @@ pub fn Model.due(self, request: Request) -> Moment {
 // What the app does by itself, after every action and whenever a deadline comes.
 pub fn Model.settle(edit self, now: Moment) {
   soonest_first = @needs.sorted_by(it => @due(it.request)).map(it => it.number - 1)
-  for at in reverse soonest_first {
-    :asking(id, until) = copy @needs[at].stage else continue
+
+  // Each open turn is taken back, and returned to its friend if they still have room for it.
+  stages = @needs.map(it => copy it.stage)
+  for edit need in @needs {
+    if need.stage is :asking(_, _) { need.stage = :waiting }
+  }
+
+  for at in soonest_first {
+    :asking(id, until) = stages[at] else continue
     if until is some(deadline) and deadline <= now {
       @needs[at].pass(id)
-    } else if not @friends.any(it => it.id == id and @spare_room(it, @needs[at]) >= 0) {
-      @needs[at].stage = :waiting
+    } else if @friends.any(it => it.id == id and @spare_room(it, @needs[at]) > 0) {
+      @needs[at].stage = stages[at]
     }
   }
 

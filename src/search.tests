@@ -144,15 +144,22 @@ fn World.check_search(self, before: State, key: NeedKey, need: Need) {
   }
 }
 
-test "every search is with the right friend, and ends only when nobody is left" (
-  steps: List<Step>,
-) {
-  set_time_limit(5m)
+// A friend who hasn't answered loses a turn only if the sooner ones that they keep leave no room.
+fn World.check_lost_turn(self, before: State, key: NeedKey, need: Need) {
+  turn = before.turns.get(key) else return
+  if @db.turns.get(key) == turn or need.status is :covered(_) | :canceled(_) { return }
+  kept = before.turns.all().to_list().filter(((other, theirs)) => {
+    theirs.friend_id == turn.friend_id and @db.turns.get(other) == theirs
+  })
+
+  sooner =
+    kept.filter_map(((other, _)) => @db.needs.get(other)).filter(it => it.due_at <= need.due_at)
+  expect @room_for(turn.friend_id, key.1, need) <= count_in_month(sooner, need)
+}
+
+fn check_history(steps: [Step]) {
   var world = World()
-  opening: List<Step> = [
-    :post(false, 0), :accept(0), :post(false, 1), :post(false, 1), :post(false, 2),
-  ]
-  for step in opening + steps {
+  for step in steps {
     before = copy world.db
     world.now += if step is :next_day { 24h } else { 1s }
     world.play(step) catch refusal {
@@ -160,6 +167,30 @@ test "every search is with the right friend, and ends only when nobody is left" 
       expect refusal.message == too_late or (is_full and refusal.message.contains("100 searches"))
     }
 
-    for (key, need) in world.db.needs.all().to_list() { world.check_search(before, key, need) }
+    for (key, need) in world.db.needs.all().to_list() {
+      world.check_search(before, key, need)
+      world.check_lost_turn(before, key, need)
+    }
   }
+}
+
+test "every search is with the right friend, and ends only when nobody is left" (
+  steps: List<Step>,
+) {
+  set_time_limit(5m)
+  opening: List<Step> = [
+    :post(false, 0), :accept(0), :post(false, 1), :post(false, 1), :post(false, 2),
+  ]
+  check_history(opening + steps)
+}
+
+// Histories seldom leave one friend with several turns of different kinds, so this starts there.
+test "a new offer takes away only the turns that don't fit it" (
+  asks: [(Bool, Pick); 3],
+  also_cooks: Bool,
+  limit: Pick,
+) {
+  only_bo: List<Step> = [:remove(1), :remove(2), :offer(0, true, 2)]
+  posts = asks.map(((is_meal, day)) => Step.post(is_meal, day))
+  check_history(only_bo + posts + [:offer(1, true, 2), :offer(0, also_cooks, limit)])
 }
