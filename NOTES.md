@@ -34,7 +34,7 @@ A *circle* is one family and its friends. Anyone with an account may start one.
 - Someone who hasn't helped yet is asked first. A tie goes to whoever has fewer requests waiting on them, and then to whoever was let in first.
 - A request is for a day within the next year, in the family's time zone. With no time, it's due at the end of that day. A family can have 100 searches going at once.
 - If the only friends left have their last opening held by another request, the search waits for those answers. The soonest request gets a freed opening.
-- When a friend narrows their offer or leaves, any turn that no longer fits moves on. That isn't a pass. A lower limit undoes no promise.
+- When a friend narrows their offer or leaves, any turn that no longer fits moves on. That isn't a pass. Under a lower limit they keep their soonest turns, and every promise.
 - The family can cancel a promise until the help is due. It then counts toward neither a limit nor a place in line.
 - A turn lasts a quarter of the time until the help is due, from 15 minutes to a day, and running out counts as a pass. One that would end between 9 pm and 9 am lasts until 9 am, if that leaves two hours.
 - A search that's still open when the help is due ends as "nobody is left".

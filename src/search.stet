@@ -28,8 +28,7 @@ fn State.advance_searches(edit self, edit tx: Tx, circle_id: Str, just_asked: In
 
   prove every key in soonest_first { key.0 == circle_id }
 
-  // Going backward lets a friend who has lowered their limit keep the most urgent of their turns.
-  for at, key in reverse soonest_first {
+  for done, key in soonest_first {
     invariant @has_no_new_turns_since(old self)
     invariant @keeps_passes_of(old self)
     invariant @spares_other_circles_since(old self, circle_id)
@@ -38,9 +37,20 @@ fn State.advance_searches(edit self, edit tx: Tx, circle_id: Str, just_asked: In
         or @has_noted_lapse_since(old self, any_key, tx.now)
     }
 
-    invariant every later in soonest_first[at..] { @has_noted_lapse_since(old self, later, tx.now) }
+    invariant every earlier in soonest_first[..done] {
+      @has_noted_lapse_since(old self, earlier, tx.now)
+    }
 
     @review_turn(key, tx.now)
+  }
+
+  // Limits come second, so that a turn that has just ended isn't counted. Going backward lets a
+  // friend who has lowered their limit keep the most urgent of their turns.
+  for key in reverse soonest_first {
+    invariant @has_no_new_turns_since(old self)
+    invariant @spares_other_circles_since(old self, circle_id)
+
+    if @turns.get(key) is some(turn) and not @is_within_limit(key.0, turn) { @turns.remove(key) }
   }
 
   for done, key in soonest_first {
@@ -60,7 +70,7 @@ fn State.review_turn(edit self, key: NeedKey, now: Moment) {
   turn = @turns.get(key) else return
   if turn.ends_at <= now {
     @record_pass(key, turn.friend_id, now)
-  } else if not (@is_welcome(key, turn) and @is_within_limit(key.0, turn)) {
+  } else if not @is_welcome(key, turn) {
     @turns.remove(key)
   }
 }
