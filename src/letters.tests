@@ -214,6 +214,26 @@ test "mail outlasts an outage and a restart, unless it's no longer true" {
   })
 }
 
+test "after a long outage, nobody is asked or reminded once it's too late" {
+  play(() => {
+    home = household()
+    bo = home.friend("Bo")
+    home.accept(bo, home.post(mowing(march(2))))
+    _ = quiet_moment()
+    set_peer("smtp", :down)
+    _ = home.post(mowing())
+    wait(2s)
+    kill()
+    move_clock(60h)
+    set_peer("smtp", :ok)
+    since = checkpoint()
+    start([])
+    wait(15m)
+    expect subjects("Bo", since) == []
+    expect subjects("Maya", since) == ["Nobody is left to ask: Mow the lawn"]
+  })
+}
+
 test "a line break in a title can't add a header to an email" {
   play(() => {
     home = household()
