@@ -36,14 +36,17 @@ fn State.tell_family(
   }
 }
 
-fn State.letter_for(self, notice: Notice) -> Letter? {
+fn State.letter_for(self, notice: Notice, now: Moment) -> Letter? {
   claim if result is not none {
     match notice.subject {
       :circle(:asked_to_join) | :need(_, :said_yes | :nobody_left | :backed_out) =>
         @memberships.row((notice.circle_id, notice.recipient_id))?.standing == :family
       :need(number, :your_turn) =>
-        @turns.row((notice.circle_id, number))?.friend_id == notice.recipient_id
-      :need(number, :reminder | :thanked) =>
+        @is_waiting_on((notice.circle_id, number), notice.recipient_id, now)
+      :need(number, :reminder) => @needs.row((notice.circle_id, number)) is some(promised)
+        and promised.promise()?.friend_id == notice.recipient_id
+        and now < promised.due_at
+      :need(number, :thanked) =>
         @needs.row((notice.circle_id, number))?.promise()?.friend_id == notice.recipient_id
       :circle(:let_in) | :need(_, :canceled) => true
     }
@@ -69,13 +72,14 @@ pub fn letters_keep_secrets(
   recipient_id: Text,
   circle_id: Text,
   subject: Subject,
+  now: Moment,
 ) -> Bool fails nothing {
   claim result
 
   if subject is :need(_, :your_turn) { return true }
   notice = Notice { recipient_id, circle_id, subject }
   swapped = State { ..(copy db).with_secrets_of(other), homes: copy other.homes }
-  (letter, other_letter) = (db.letter_for(notice), swapped.letter_for(notice))
+  (letter, other_letter) = (db.letter_for(notice, now), swapped.letter_for(notice, now))
   letter == other_letter
 }
 
@@ -97,7 +101,7 @@ pub fn add_notice_sender(edit router: backend.Router) {
 }
 
 fn send_notice(job: jobs.Job<Notice>) {
-  letter = database.state().letter_for(job.value) else return
+  letter = database.state().letter_for(job.value, Clock.now()) else return
   recipient = database.members().get(job.value.recipient_id) else return
   if not recipient.disabled { letters.send(letter, recipient.name, job.value.circle_id) }
 }
