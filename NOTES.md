@@ -43,5 +43,6 @@ A *circle* is one family and its friends. Anyone with an account may start one.
 - The homecoming date is only ever shown to the family.
 - A request moves from the board to the history when its day ends. A canceled one is in neither. Each yes can get one thank-you note.
 - A friend is emailed when they're let in, on their turn, at 6 pm the day before they help, and at a cancellation or a thank-you. The family is emailed when someone asks to join or says yes, when a promise falls through, and when nobody is left. A parent who asks or looks again, and sees at once that nobody is left, isn't emailed that.
+- An email that was held up is dropped if it no longer applies, as when its turn has run out or a reminder's help was already due.
 - A disabled account gets no email, and its turns run out unanswered.
 - Closing a circle erases its rows. It's refused while a promise is still ahead, or one of its emails is waiting to go out. An email about a turn doesn't count, since that would show when a friend had passed, and it's dropped.

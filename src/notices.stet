@@ -58,7 +58,7 @@ fn State.letter_for(self, notice: Notice, now: Moment) -> Letter? {
     :circle(news) => letters.about_circle(news, circle, try @standing(circle_id, recipient_id))
     :need(number, news) => {
       need = try @needs.get((circle_id, number))
-      if not @is_still_news(news, (circle_id, number), need, recipient_id) { return none }
+      if not @is_still_news(news, (circle_id, number), need, recipient_id, now) { return none }
       helper = if need.promise() is some(promise) { @names.get(promise.friend_id) } else { none }
       letters.about_need(news, circle, need, helper else "A friend")
     }
@@ -83,14 +83,18 @@ pub fn letters_keep_secrets(
   letter == other_letter
 }
 
-fn State.is_still_news(self, news: NeedNews, key: NeedKey, need: Need, recipient_id: Str) -> Bool {
+fn State.is_still_news(self, news: NeedNews, key: NeedKey, need: Need, recipient_id: Str, now: Moment) -> Bool {
   is_family = @standing(key.0, recipient_id) == :family
   match news {
-    :your_turn => @turns.get(key)?.friend_id == recipient_id
+    :your_turn => need.status is :searching
+      and @turns.get(key) is some(turn)
+      and turn.friend_id == recipient_id
+      and now < turn.ends_at
     :said_yes => is_family and need.status is :covered(_)
     :nobody_left => is_family and need.status is :nobody_left
     :backed_out => is_family and need.status is :searching | :nobody_left
-    :reminder | :thanked => need.promise()?.friend_id == recipient_id
+    :reminder => need.promise()?.friend_id == recipient_id and now < need.due_at
+    :thanked => need.promise()?.friend_id == recipient_id
     :canceled => true
   }
 }
