@@ -83,7 +83,14 @@ pub fn letters_keep_secrets(
   letter == other_letter
 }
 
-fn State.is_still_news(self, news: NeedNews, key: NeedKey, need: Need, recipient_id: Str, now: Moment) -> Bool {
+fn State.is_still_news(
+  self,
+  news: NeedNews,
+  key: NeedKey,
+  need: Need,
+  recipient_id: Str,
+  now: Moment,
+) -> Bool {
   is_family = @standing(key.0, recipient_id) == :family
   match news {
     :your_turn => need.status is :searching

@@ -100,6 +100,20 @@ test "a parent whose screen is behind can't turn away someone whom the other has
   })
 }
 
+test "someone in the family can leave, unless they're the last" with test_tabs {
+  play(() => {
+    home = household()
+    luis = home.let_in("Luis", is_family: true).open_tab("/family/{home.id}/people")
+    luis.click("Leave this circle")
+    luis.click("Leave")
+    expect luis.address() == "/circles" and luis.count(css(".circle")) == 0
+
+    maya = home.parent.open_tab("/family/{home.id}/people")
+    expect maya.texts(css("#family li strong")) == ["Maya (you)"]
+    expect not maya.is_visible("Leave this circle")
+  })
+}
+
 test "a circle always keeps someone from the family" {
   play(() => {
     home = household()
