@@ -1,5 +1,5 @@
 import test_tabs { css, open_tab }
-import server/scenarios { becomes_true, wait }
+import server/scenarios { TestClient, becomes_true, wait }
 import ./account { join_by_form, joined }
 import ./circles
 import ./helpers { household }
@@ -111,6 +111,25 @@ test "someone in the family can leave, unless they're the last" with test_tabs {
     maya = home.parent.open_tab("/family/{home.id}/people")
     expect maya.texts(css("#family li strong")) == ["Maya (you)"]
     expect not maya.is_visible("Leave this circle")
+  })
+}
+
+test "the page has a way out of a circle for every standing" with test_tabs {
+  play(() => {
+    home = household()
+    (person, screen, steps): (TestClient, Text, List<Text>) = match each(Standing.all) {
+      :waiting => (home.newcomer("Bo"), "/circles", ["Never mind"])
+      :friend => (home.let_in("Bo"), "/helping/{home.id}/offer", ["Leave this circle", "Leave"])
+      :family => (
+        home.let_in("Bo", is_family: true),
+        "/family/{home.id}/people",
+        ["Leave this circle", "Leave"],
+      )
+    }
+
+    tab = person.open_tab(screen)
+    for step in steps { tab.click(step) }
+    expect person.send(Server.circles.mine()).is_empty()
   })
 }
 
