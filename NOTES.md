@@ -11,7 +11,7 @@ A *circle* is one family and its friends. Anyone with an account may start one.
 
 | Who | May see | May do |
 |-|-|-|
-| The family | Their requests, and for each only that the search continues, who said yes or that nobody is left. Who is in the circle | Ask, cancel and thank. Let people in and remove them. Edit their home's details, and close the circle |
+| The family | Their requests, and for each only that the search continues, who said yes or that nobody is left. Who is in the circle | Ask, cancel and thank. Let people in and remove them. Edit their home's details. Leave, or close the circle |
 | A friend | Their own offer, the requests that are waiting on them, and those that they said yes to | Change their offer. Say yes or pass on their turn. Back out, or leave |
 | Someone with the invitation link | The family's name | Ask to join |
 | The site's staff | Accounts, and nothing in any circle | Invite and disable accounts |

@@ -3,6 +3,7 @@ import avatar { Avatar }
 import browser
 import calls
 import icons { Icon }
+import router
 import widgets/dialog
 import widgets/menus
 import widgets/toasts
@@ -39,6 +40,29 @@ view RosterScreen(circle_id: Text) at "/family/{circle_id}/people" in FamilyLayo
   </section>
   <section id="family">
     <h2>"Family"</h2><MemberList circle_id={circle_id} members={@family}/>
+  </section>
+  if @family.size > 1 { <Leaving circle_id={circle_id}/> }
+}
+
+view Leaving(circle_id: Text) {
+  fn leave() {
+    detail = "You'll stop seeing the board and getting its emails. To come back, you'd have to be let in again."
+    if await dialog.confirm(
+      "Leave this circle?",
+      detail: detail,
+      accept: "Leave",
+      is_destructive: true,
+    ) {
+      await Server.roster.leave(circle_id)
+      router.push("/circles")
+    }
+  }
+
+  <section>
+    <div class="row">
+      <p class="muted">"Stepping back? The circle goes on with the rest of the family."</p>
+      <button class="ghost end" on.click={await leave()}>"Leave this circle"</button>
+    </div>
   </section>
 }
 
