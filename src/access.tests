@@ -6,7 +6,7 @@ import server/two_worlds
 import ./account { joined, signed_in }
 import ./board
 import ./circles
-import ./helpers { Household, household, march, mowing }
+import ./helpers { Household, household, march, mowing, reset_password }
 import ./helping
 import ./homes
 import ./invitations
@@ -34,13 +34,19 @@ test "each route keeps users apart" with scenarios {
 test "only staff can tell what a member's email address is" with scenarios {
   set_time_limit(5m)
   two_worlds.run(play, worlds => {
-    (admin, (bo, _)) = (signed_in("admin"), invited("bo"))
+    (admin, home) = (signed_in("admin"), household())
+    (bo, cy) = (home.let_in("Bo"), joined("cy"))
     _ = worlds.secretly_either(
       owner: admin,
-      outsiders: [bo, anonymous()],
+      outsiders: [copy bo, copy cy, anonymous()],
       () => admin.post_call(Server.people.invite("Ann", "ann@example.com", :member)),
       () => admin.post_call(Server.people.invite("Ann", "amy@example.com", :member)),
     )
+
+    // two_worlds can't make these calls up, since they need someone to have been let in.
+    home.change_offer(bo, Offer { kinds: [:yard] })
+    bo.send(Server.roster.leave(home.id))
+    reset_password(cy, "cy")
   })
 }
 

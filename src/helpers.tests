@@ -1,14 +1,15 @@
 // What the scenes share. Each starts on Monday 2027-03-01, just after 09:00 UTC.
 import calls { Edit, ExportCall, Seen }
 import time
-import server/scenarios { TestClient }
-import ./account { joined }
+import server/scenarios { TestClient, checkpoint }
+import ./account { joined, mailed_code }
 import ./board { Posting, Request }
 import ./circles
 import ./helping
 import ./homes { Directions, Home }
 import ./invitations
 import ./offers { Offer }
+import ./reset
 import ./roster { Member }
 
 pub data Household { id: Text, parent: TestClient }
@@ -102,4 +103,11 @@ pub fn Household.accept(self, friend: TestClient, number: Int, note: Str = "") {
 
 pub fn Household.pass(self, friend: TestClient, number: Int) {
   friend.send(Server.helping.pass(@id, number))
+}
+
+// two_worlds can't make up a mailed code, so a scene has an outsider do this. `name` is lowercase.
+pub fn reset_password(person: TestClient, name: Str) {
+  since = checkpoint()
+  person.send(Server.reset.send_link("{name}@example.com"))
+  person.send(Server.reset.set_password(mailed_code(name, since), "another-password"))
 }

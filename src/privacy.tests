@@ -4,7 +4,7 @@ import calls { Edit }
 import server/scenarios { move_clock, wait }
 import server/two_worlds
 import ./board
-import ./helpers { household, mowing }
+import ./helpers { household, mowing, reset_password }
 import ./helping
 import ./main { play }
 import ./offers { Offer }
@@ -16,12 +16,13 @@ test "nobody else can tell that a friend has passed" {
   two_worlds.run(play, worlds => {
     home = household()
     (bo, _, di) = (home.friend("Bo"), home.friend("Cy"), home.friend("Di"))
-    lawn = home.post(mowing())
+    (luis, lawn) = (home.let_in("luis", is_family: true), home.post(mowing()))
     _ = worlds.secretly(
       owner: bo,
-      outsiders: [copy home.parent, di],
+      outsiders: [copy home.parent, di, copy luis],
       () => bo.post_call(Server.helping.pass(home.id, lawn)),
     )
+    reset_password(luis, "luis")
   })
 }
 
