@@ -2,9 +2,12 @@
 
 ## Open questions
 - **What does a monthly limit count?** We count the times a friend has said yes for days in one calendar month, and the requests for that month that are waiting on their answer. A pass costs nothing, so someone with a limit of two may be asked a third time after passing. Each family that they help has its own limit.
-- **Can a family guess who passed?** The brief has them see when nobody is left. In a circle of one or two friends, that says a lot. We hide offers, limits and days away too, so that "didn't say yes" always has other explanations, but we don't delay the news to disguise it.
-- **What if a friend never answers?** The brief only moves on at a pass. We also move on when a turn runs out.
-- **Does a promise count as having helped?** We count it from the moment of the yes, and again from when it's due. So a promise for next summer doesn't keep someone at the back of the line until then.
+- **Should it be harder for a family to guess who passed?** The brief has them see when nobody is left, and we don't delay that news. If they know that only Bo mows, a search that starts and then ends early tells them that he passed. By posting and canceling for each day, they can also find his days away. A random delay would blur that, and leave them less time to make other plans.
+- **What if a friend never answers?** The brief only moves on at a pass. We also move on when a turn runs out, and never ask that friend that request again, even if they were asleep or their email never went out. So a request at 10 pm for 10:30 am can use up three friends by 7 am. "Look again" could ask those friends once more. Someone who never answers, or whose account is disabled, also stays first in line, and holds up each request by a turn.
+- **Should an urgent request take a friend's last opening?** Today it waits for their answer to the request that holds it, and can end as "nobody is left" without their having seen it.
+- **Does a promise count as having helped?** We count it from the moment of the yes, and again from when it's due. So a promise for next summer doesn't keep someone at the back of the line until then, but a friend who is coming tomorrow can be asked before one who helped two days ago.
+- **What if a friend doesn't turn up?** We can't tell, so a promise counts once it's due, and can no longer be canceled. One with no time can be canceled all day, even if the help has been given.
+- **Should there be quotas?** Anyone with the invitation link can ask to join and withdraw over and over, which emails the family each time, until they replace the link. Any account can add circles and requests until the server is full, unless staff disable it.
 
 ## Rules that always hold
 A *circle* is one family and its friends. Anyone with an account may start one.

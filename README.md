@@ -28,7 +28,7 @@ Proved of single functions, so a new one isn't covered until it's added:
 - When "Look again" answers that nobody is left, that's true, or the help is already due.
 - The family's queries about their circle give the same replies whatever passes, turns and offers are stored. So do their mutations, refusals included, except that "Look again" says whether anyone is left. Starting a circle and replacing its link are only tested, and so are what their mutations save and whether the emails that are waiting give anything away.
 - A pass, a turn that runs out or a new offer changes nothing that the family can read, except by ending a search. The only emails that it queues are "it's your turn" and "nobody is left". The family can still draw conclusions from that news (see NOTES.md), and nothing checks how long a reply takes.
-- When a letter is put into words, news for the family is only for someone who is still in it, news of a turn only for the friend who can still answer it, and a reminder only for help that's still ahead. No other letter depends on passes, turns, offers or the home, and none on a request's details. Sending it to the right address, and not to a disabled account, is only tested.
+- When a letter is put into words, news for the family is only for someone who is still in it, news of a turn only for the friend who can still answer it, and a reminder only for help that's still ahead. No other letter depends on passes, turns, offers or the home, and none on a request's details. That each letter is sent at all, to the right address and not to a disabled account, is only tested.
 - A friend's screen is sent the home's address only for a request that they've said yes to, and not after its day. Working out today's date is only tested.
 
 The proofs take the store's word for its tables and indexes, and say nothing of rows that another release saved.
