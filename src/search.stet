@@ -28,7 +28,8 @@ fn State.advance_searches(edit self, edit tx: Tx, circle_id: Str, just_asked: In
 
   prove every key in soonest_first { key.0 == circle_id }
 
-  for done, key in soonest_first {
+  // Going backward lets a friend who has lowered their limit keep the most urgent of their turns.
+  for at, key in reverse soonest_first {
     invariant @has_no_new_turns_since(old self)
     invariant @keeps_passes_of(old self)
     invariant @spares_other_circles_since(old self, circle_id)
@@ -37,20 +38,9 @@ fn State.advance_searches(edit self, edit tx: Tx, circle_id: Str, just_asked: In
         or @has_noted_lapse_since(old self, any_key, tx.now)
     }
 
-    invariant every earlier in soonest_first[..done] {
-      @has_noted_lapse_since(old self, earlier, tx.now)
-    }
+    invariant every later in soonest_first[at..] { @has_noted_lapse_since(old self, later, tx.now) }
 
     @review_turn(key, tx.now)
-  }
-
-  // Limits come second, so that a turn that has just ended isn't counted. Going backward lets a
-  // friend who has lowered their limit keep the most urgent of their turns.
-  for key in reverse soonest_first {
-    invariant @has_no_new_turns_since(old self)
-    invariant @spares_other_circles_since(old self, circle_id)
-
-    if @turns.get(key) is some(turn) and not @is_within_limit(key.0, turn) { @turns.remove(key) }
   }
 
   for done, key in soonest_first {
@@ -70,7 +60,7 @@ fn State.review_turn(edit self, key: NeedKey, now: Moment) {
   turn = @turns.get(key) else return
   if turn.ends_at <= now {
     @record_pass(key, turn.friend_id, now)
-  } else if not @is_welcome(key, turn) {
+  } else if not @is_welcome(key, turn) or @has_too_many_turns(key.0, turn, now) {
     @turns.remove(key)
   }
 }
@@ -233,6 +223,14 @@ fn State.promise_count(self, circle_id: Str, friend_id: Str, month: time.Date) -
 fn State.has_opening(self, circle_id: Str, friend_id: Str, month: time.Date) -> Bool {
   asked = @turns.count_by(it => it.friend, (circle_id, friend_id, month))
   @promise_count(circle_id, friend_id, month) + asked < @offer(circle_id, friend_id).monthly_limit
+}
+
+// This leaves out any turn that's about to end anyway, so that it doesn't cost the friend another.
+fn State.has_too_many_turns(self, circle_id: Str, turn: Turn, now: Moment) -> Bool {
+  Turn { friend_id, month, .. } = turn
+  theirs = @turns.all_with_key(it => it.friend, (circle_id, friend_id, month)).to_list()
+  asked = theirs.count(((key, other)) => now < other.ends_at and @is_welcome(key, other))
+  @promise_count(circle_id, friend_id, month) + asked > @offer(circle_id, friend_id).monthly_limit
 }
 
 fn State.is_fully_booked(self, circle_id: Str, friend_id: Str, month: time.Date) -> Bool {
