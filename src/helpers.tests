@@ -1,7 +1,7 @@
 // What the scenes share. Each starts on Monday 2027-03-01, just after 09:00 UTC.
 import calls { Edit, ExportCall, Seen }
 import time
-import server/scenarios { TestClient, checkpoint }
+import server/scenarios { TestClient, checkpoint, move_clock, wait }
 import ./account { joined, mailed_code }
 import ./board { Posting, Request }
 import ./circles
@@ -64,6 +64,12 @@ pub fn Household.moving_to(self, address: Str) -> ExportCall<Home> {
 }
 
 pub fn march(day: Int) -> time.Date { time.Date.of(2027, 3, day) else panic("not in March") }
+
+// Skips ahead to that time of a day in March, by UTC, and lets the server's jobs catch up.
+pub fn skip_to(day: Int, into_day: Duration) {
+  move_clock(march(day).start_of_day() + into_day - Clock.now())
+  wait(5s)
+}
 
 pub fn mowing(day: time.Date = march(20)) -> Request {
   Request { kind: :yard, title: "Mow the lawn", details: "", day, time: none }

@@ -3,7 +3,7 @@ import calls { Seen }
 import test_tabs { css }
 import server/scenarios { move_clock }
 import ./board
-import ./helpers { household, march, mowing }
+import ./helpers { household, march, mowing, skip_to }
 import ./helping
 import ./main { play }
 import ./roster
@@ -64,6 +64,22 @@ test "help that has been given can't be canceled, so it still counts" with test_
     tab.click("Cancel request")
     expect home.progress() == ["Bo", "nobody left"]
     expect tab.texts(css("#upcoming button")) == ["Look again", "Cancel"]
+  })
+}
+
+test "help with no time that's canceled on its day still counts toward the limit" with test_tabs {
+  play(() => {
+    home = household()
+    bo = home.friend("Bo", Offer { kinds: [:yard], monthly_limit: 1 })
+    home.accept(bo, home.post(mowing(march(6))))
+    skip_to(6, 18h)
+    home.cancel(1)
+    _ = home.post(mowing(march(13)))
+    expect home.progress() == ["nobody left"]
+    expect bo.open_tab("/").is_visible("1 of your 1 for March used")
+
+    in_april = home.post(mowing(time.Date { year: 2027, month: 4, day: 3 }))
+    expect home.asked(bo) == [in_april]
   })
 }
 
