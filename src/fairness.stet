@@ -28,7 +28,7 @@ pub fn loads_count_the_right_rows(db: State, month: FriendsMonth, key: NeedKey) 
   promised = db.needs.all_with_key(it => it.helper, month).keys()
   asked = db.turns.all_with_key(it => it.friend, month).keys()
   is_promised = db.needs.get(key) is some(need)
-    and need.status is :covered(promise)
+    and need.counted_promise() is some(promise)
     and month == (key.0, promise.friend_id, need.request.month())
   is_asked = db.turns.get(key) is some(turn) and month == (key.0, turn.friend_id, turn.month)
   promised.has(key) == is_promised and asked.has(key) == is_asked
@@ -74,7 +74,7 @@ spec fn State.is_eligible(self, key: NeedKey, request: Request, id: Str) -> Bool
 // When the friend counts as having helped with this need, if they've said yes to it.
 spec fn State.helped_at(self, key: NeedKey, id: Str, now: Moment) -> Moment? {
   need = try @needs.row(key)
-  :covered(promise) = need.status else return none
+  promise = try need.counted_promise()
   if promise.friend_id != id { return none }
   if need.due_at <= now { need.due_at } else { promise.made_at }
 }

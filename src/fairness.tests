@@ -198,7 +198,7 @@ fn Street.act(edit self, edit model: Model, deed: Deed) -> Bool {
 
       expect is_taken == (need.stage is not :promised(_, _) or now < model.due(need.request))
       if not is_taken { return false }
-      model.needs[need.number - 1].stage = :canceled
+      model.needs[need.number - 1].cancel(model.today(now))
     }
     :look_again(which) => {
       need = pick(model, which, it => it.stage is :nobody_left) else return false
@@ -264,7 +264,8 @@ fn Street.run_jobs(edit self, edit model: Model) {
 }
 
 fn is_on_board(model: Model, need: ModelNeed, now: Moment) -> Bool {
-  need.stage is not :canceled and model.today(now) <= need.request.day
+  need.stage is not (:canceled | :canceled_on_the_day(_, _))
+    and model.today(now) <= need.request.day
 }
 
 fn Street.check_screens(self, model: Model) {
@@ -278,6 +279,7 @@ fn Street.check_screens(self, model: Model) {
     shown = helping.overview(backend.fake_user(friend.id), @db, @now, model.id)
     expect shown.asks.map(it => it.number).sorted()
       == model.needs.filter(it => it.is_with(friend.id)).map(it => it.number)
+    expect shown.allowance?.used == model.used(friend.id, model.today(@now))
     expect shown.promises.filter_map(it => (it.number, Text(try it.directions?.address)))
       == needs.filter(it => it.is_promised_by(friend.id)).map(it => (it.number, copy model.id))
   }
@@ -288,7 +290,7 @@ fn progress_at(stage: model.Stage) -> board.Progress {
     :waiting | :asking(_, _) => :searching
     :promised(name, _) => :covered(board.Helper { name, note: "" })
     :nobody_left => :nobody_left
-    :canceled => :canceled
+    :canceled | :canceled_on_the_day(_, _) => :canceled
   }
 }
 
@@ -329,4 +331,26 @@ test "two circles do just what a plain model of the notes does" (events: [Event;
   }
 
   for event in events { street.play(event) }
+}
+
+// Long histories seldom cancel a promise on its own day, so this tries every way to come near that.
+test "a canceled promise counts for just as much as the model says" {
+  set_time_limit(2m)
+  (is_next_door, limit, when, pause) =
+    (each(false, true), each(Few(0), Few(1)), each(When.all), each(Pause.all))
+  var street = Street()
+  deeds: List<(Pause, Deed)> = [
+    (:moment, :offer(:bo, false, limit, :any_day)),
+    (:moment, :offer(:cy, false, 1, :any_day)),
+    (:moment, :post(false, 1, when)),
+    (:moment, :accept(0)),
+    (pause, :cancel(0)),
+    (:moment, :post(false, 0, :any_time)),
+    (:moment, :pass(0)),
+    (:day, :post(false, 1, :noon)),
+  ]
+
+  for (after, deed) in deeds {
+    street.play(Event { after, is_job_late: false, is_next_door, deed })
+  }
 }

@@ -29,6 +29,10 @@ pub fn State.remove_member(edit self, edit tx: Tx, circle_id: Str, person_id: St
     invariant @has_no_new_turns_since(old self)
     invariant @has_no_new_ends_since(old self)
     invariant @spares_other_circles_since(old self, circle_id)
+    invariant every any_key: NeedKey {
+      @needs.row(any_key) == (old self).needs.row(any_key)
+        or (old self).needs.row(any_key)?.promise()?.friend_id == person_id
+    }
 
     need = @needs.get(key) else continue
     if need.promise()?.friend_id != person_id or not need.is_promised_ahead(tx.now) { continue }

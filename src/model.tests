@@ -11,6 +11,7 @@ pub type Stage =
   | promised(friend_id: Text, at: Moment)
   | nobody_left
   | canceled
+  | canceled_on_the_day(friend_id: Text, at: Moment)
 
 pub data ModelNeed { number: Int, request: Request, stage: Stage, passed: List<Text> = [] }
 
@@ -18,6 +19,22 @@ pub fn ModelNeed.is_with(self, id: Str) -> Bool { @stage is :asking(asked, _) an
 
 pub fn ModelNeed.is_promised_by(self, id: Str) -> Bool {
   @stage is :promised(helper, _) and helper == id
+}
+
+// When the friend said yes, if that counts toward their limit and their place in line.
+pub fn ModelNeed.counted_yes(self, id: Str) -> Moment? {
+  match @stage {
+    :promised(helper, at) | :canceled_on_the_day(helper, at) if helper == id => at
+    else => none
+  }
+}
+
+pub fn ModelNeed.cancel(edit self, today: time.Date) {
+  is_all_today = @request.time is none and @request.day == today
+  @stage = match @stage {
+    :promised(helper, at) if is_all_today => :canceled_on_the_day(helper, at)
+    else => :canceled
+  }
 }
 
 pub fn ModelNeed.pass(edit self, id: Str) {
@@ -80,15 +97,19 @@ fn Model.next_stage(self, need: ModelNeed, now: Moment) -> Stage {
 // How many more times the friend would say yes that month. It's -1 if they wouldn't to this need.
 fn Model.room(self, friend: ModelFriend, need: ModelNeed) -> Int {
   if need.passed.has(friend.id) or not suits(friend.offer, need.request) { return -1 }
-  Int(friend.offer.monthly_limit) - @same_month(need).count(it => it.is_promised_by(friend.id))
+  Int(friend.offer.monthly_limit) - @used(friend.id, need.request.day)
+}
+
+// How much of the friend's limit is gone in the month of that day.
+pub fn Model.used(self, id: Str, day: time.Date) -> Int {
+  @same_month(day).count(it => it.counted_yes(id) is not none)
 }
 
 fn Model.spare_room(self, friend: ModelFriend, need: ModelNeed) -> Int {
-  @room(friend, need) - @same_month(need).count(it => it.is_with(friend.id))
+  @room(friend, need) - @same_month(need.request.day).count(it => it.is_with(friend.id))
 }
 
-fn Model.same_month(self, need: ModelNeed) -> List<ModelNeed> {
-  day = need.request.day
+fn Model.same_month(self, day: time.Date) -> List<ModelNeed> {
   @needs.filter(it => it.request.day.year == day.year and it.request.day.month == day.month)
 }
 
@@ -104,7 +125,7 @@ fn suits(offer: Offer, request: Request) -> Bool {
 fn Model.last_help(self, id: Str, now: Moment) -> Moment {
   var latest = Moment.epoch()
   for need in @needs {
-    if need.stage is :promised(helper, at) and helper == id {
+    if need.counted_yes(id) is some(at) {
       latest = max(latest, if @due(need.request) <= now { @due(need.request) } else { at })
     }
   }

@@ -116,6 +116,9 @@ pub fn Need.promise(self) -> Promise? {
   if @status is :covered(promise) { promise } else { none }
 }
 
+// The promise that counts toward its friend's limit and their place in line.
+pub fn Need.counted_promise(self) -> Promise? { @promise() }
+
 pub fn Need.is_promised_ahead(self, now: Moment) -> Bool {
   @status is :covered(_) and now < @due_at
 }
@@ -134,15 +137,16 @@ pub data NeedIndexes {
 
 pub NeedIndexes is store.Indexes<NeedKey, Need> {
   fn add_keys(edit self, key: NeedKey, need: Need) {
+    if need.counted_promise() is some(promise) {
+      @helper.add((key.0, promise.friend_id, need.request.month()))
+    }
+
     match need.status {
       :searching => {
         @searching.add((key.0, need.due_at))
         @search_ends.add(need.due_at)
       }
-      :covered(promise) => {
-        @helper.add((key.0, promise.friend_id, need.request.month()))
-        @reminder.add(promise.remind_at)
-      }
+      :covered(promise) => @reminder.add(promise.remind_at)
       :nobody_left | :canceled(_) => {}
     }
   }

@@ -132,6 +132,23 @@ fn given_help_stands(before: State, after: State, now: Moment) -> Bool {
   })
 }
 
+// Help with no time may be given at any hour of its day. From then on it only stops counting if its
+// friend says that they won't come, or is no longer in the circle.
+fn possible_help_counts(before: State, after: State, actor: Str, now: Moment) -> Bool {
+  after.needs.all_changes(before.needs, (key, old_need, need) => {
+    (some(was), some(circle)) = (old_need, after.circles.get(key.0)) else return true
+    promise = was.counted_promise() else return true
+    is_kept = need?.counted_promise() is some(kept)
+      and kept.friend_id == promise.friend_id
+      and kept.made_at == promise.made_at
+    is_kept
+      or promise.friend_id == actor
+      or after.standing(key.0, promise.friend_id) is none
+      or (now < was.due_at
+        and (was.request.time is not none or schedule.today(circle, now) < was.request.day))
+  })
+}
+
 fn passes_stand(before: State, after: State) -> Bool {
   after.passes.all_changes(
     before.passes,

@@ -189,23 +189,24 @@ fn State.last_helped(self, circle_id: Str, friend_id: Str, now: Moment) -> Momen
     any number: Int { @helped_at((circle_id, number), friend_id, now) == result }
   }
 
-  covered = @needs.all_by(it => it.helper).under((circle_id, friend_id)).values()
+  counted = @needs.all_by(it => it.helper).under((circle_id, friend_id)).values()
   prove every number: Int {
     if @helped_at((circle_id, number), friend_id, now) is not none {
-      @needs.row((circle_id, number)) is some(need) and covered.has(need)
+      @needs.row((circle_id, number)) is some(need) and counted.has(need)
     }
   }
 
-  prove every need in covered {
+  prove every need in counted {
     any number: Int {
-      @needs.row((circle_id, number)) == need and need.promise()?.friend_id == friend_id
+      @needs.row((circle_id, number)) == need and need.counted_promise()?.friend_id == friend_id
     }
   }
 
-  times =
-    covered.filter_map(need => line.counts_from(try need.promise()?.made_at, need.due_at, now))
-  prove every need in covered {
-    if need.status is :covered(promise) {
+  times = counted.filter_map(
+    need => line.counts_from(try need.counted_promise()?.made_at, need.due_at, now)
+  )
+  prove every need in counted {
+    if need.counted_promise() is some(promise) {
       times.has(line.counts_from(promise.made_at, need.due_at, now))
     }
   }

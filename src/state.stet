@@ -140,6 +140,12 @@ pub State is saved_state.Stored {
     )
     proved require kept_help
 
+    kept_counts = tx.keeps_rule(
+      "help that may have been given still counts",
+      possible_help_counts(before, after, tx.user_id, tx.now),
+    )
+    proved require kept_counts
+
     kept_passes = tx.keeps_rule("a pass lasts as long as its request", passes_stand(before, after))
     proved require kept_passes
 
