@@ -32,10 +32,21 @@ fn State.check_room_for_search(self, family: Family) {
 }
 
 pub fn State.cancel(edit self, edit tx: Tx, family: Family, number: Int) {
+  // Any other cancellation gives the friend their opening and their place in line back.
+  claim if succeeds
+      and (old self).needs.row((family.circle_id, number)) is some(was)
+      and was.status is :covered(_) {
+    today = schedule.today((old self).circle(family.circle_id), tx.now)
+    (@needs.row((family.circle_id, number))?.counted_promise() is not none)
+      == (was.request.time is none and was.request.day <= today)
+  }
+
   need = @family_need(family, number)
   if need.status is :canceled(_) { return }
   if need.status is :covered(_) and need.due_at <= tx.now { fail calls.invalid(too_late) }
-  @needs.put((family.circle_id, number), Need { ..need, status: :canceled(need.promise()) })
+  still_counts = need.would_count_if_canceled(schedule.today(@circle(family.circle_id), tx.now))
+  canceled = need.promise().map(promise => Promise { ..promise, still_counts })
+  @needs.put((family.circle_id, number), Need { ..need, status: :canceled(canceled) })
   @turns.remove((family.circle_id, number))
   if need.promise() is some(promise) {
     tell(edit tx, promise.friend_id, family.circle_id, :need(number, :canceled))

@@ -1,10 +1,11 @@
 // What happens to a need when plans change.
 import calls { Seen }
 import test_tabs { css }
-import server/scenarios { move_clock }
+import server/scenarios { checkpoint, move_clock }
 import ./board
 import ./helpers { household, march, mowing, skip_to }
 import ./helping
+import ./history
 import ./main { play }
 import ./roster
 
@@ -80,6 +81,62 @@ test "help with no time that's canceled on its day still counts toward the limit
 
     in_april = home.post(mowing(time.Date { year: 2027, month: 4, day: 3 }))
     expect home.asked(bo) == [in_april]
+  })
+}
+
+test "a cancel frees the opening the night before, or ahead of a set time" {
+  play(() => {
+    // Chicago is six hours behind UTC, where it's March 6 in both cases.
+    home = household(zone: "America/Chicago")
+    bo = home.friend("Bo", Offer { kinds: [:yard], monthly_limit: 1 })
+    (of_day, canceled_at) =
+      each<(time.TimeOfDay?, Duration)>((none, 5h), (time.TimeOfDay.of(10, 0, 0), 14h))
+    home.accept(bo, home.post(Request { ..mowing(march(6)), time: of_day }))
+    skip_to(6, canceled_at)
+    home.cancel(1)
+    lawn = home.post(mowing(march(13)))
+    expect home.asked(bo) == [lawn]
+  })
+}
+
+test "help that's canceled on its day keeps its friend's place at the back of the line" {
+  play(() => {
+    home = household()
+    twice = Offer { kinds: [:yard], monthly_limit: 2 }
+    (bo, cy) = (home.friend("Bo", twice), home.friend("Cy", twice))
+    home.accept(bo, home.post(mowing(march(6))))
+    skip_to(6, 18h)
+    home.cancel(1)
+    lawn = home.post(mowing(march(13)))
+    expect home.asked(cy) == [lawn]
+
+    // Once it's due, it counts from then, which is after Cy's yes.
+    home.accept(cy, lawn)
+    skip_to(7, 10h)
+    next = home.post(mowing())
+    expect home.asked(cy) == [next]
+  })
+}
+
+test "help that still counts is canceled in every other way" {
+  play(() => {
+    home = household()
+    _ = home.parent.send(home.moving_to("14 Alder Court"))
+    bo = home.friend("Bo")
+    home.accept(bo, home.post(mowing(march(6))))
+    skip_to(6, 18h)
+    since = checkpoint()
+    home.cancel(1)
+    expect home.postings() == []
+    expect bo.send(Server.helping.overview(home.id)).promises is [shown]
+      and shown.is_canceled
+      and shown.directions is none
+      and not shown.may_back_out
+
+    skip_to(7, 10h)
+    expect home.parent.send(Server.history.list(home.id)) == []
+    expect since.outgoing_calls("MAIL Bo@example.com").map(it => it.header("subject"))
+      == ["No longer needed: Mow the lawn"]
   })
 }
 

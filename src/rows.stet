@@ -97,6 +97,7 @@ pub data Promise {
   note: Note,
   remind_at: Moment? = none,
   thanks: Thanks? = none,
+  still_counts: Bool = false,  // It was canceled when the help may already have been given.
 }
 
 // A canceled need keeps any promise that it had, so that the friend can be shown that it's off.
@@ -117,7 +118,18 @@ pub fn Need.promise(self) -> Promise? {
 }
 
 // The promise that counts toward its friend's limit and their place in line.
-pub fn Need.counted_promise(self) -> Promise? { @promise() }
+pub fn Need.counted_promise(self) -> Promise? {
+  match @status {
+    :covered(promise) => promise
+    :canceled(some(promise)) if promise.still_counts => promise
+    else => none
+  }
+}
+
+// Help with no time can be given at any hour of its day, and we can't tell whether it has been.
+pub fn Need.would_count_if_canceled(self, today: time.Date) -> Bool {
+  @status is :covered(_) and @request.time is none and @request.day <= today
+}
 
 pub fn Need.is_promised_ahead(self, now: Moment) -> Bool {
   @status is :covered(_) and now < @due_at

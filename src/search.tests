@@ -17,8 +17,16 @@ type Step =
 
 const friend_ids: List<Text> = ["bo", "cy", "di"]
 
-// `refusals` has each request's number with a friend who passed, backed out or let their turn end.
-type World { db: State, now: Moment, refusals: List<(Int, Text)> = [] }
+type World {
+  db: State,
+  now: Moment,
+
+  // Each request's number, with a friend who passed, backed out or let their turn end.
+  refusals: List<(Int, Text)> = [],
+
+  // The requests that were canceled on their own day, as they stood before that.
+  canceled_on_the_day: List<Need> = [],
+}
 
 // It starts on March 30, so that requests fall in two months.
 fn World.new() -> World {
@@ -73,7 +81,11 @@ fn World.play(edit self, step: Step) {
       @db.back_out(edit tx, as_friend(helper), number)
       @refusals.push((number, helper))
     }
-    :cancel(pick) => @db.cancel(edit tx, family, @recent(pick))
+    :cancel(pick) => {
+      need = @db.needs.get(("c", @recent(pick))) else return
+      @db.cancel(edit tx, family, @recent(pick))
+      if need.request.day == time.date(@now) { @canceled_on_the_day.push(need) }
+    }
     :look_again(pick) => @db.look_again(edit tx, family, @recent(pick))
     :remove(friend) => {
       id = friend_ids[friend]
@@ -96,7 +108,8 @@ fn World.play(edit self, step: Step) {
 fn World.recent(self, pick: Pick) -> Int { Int(@db.needs.size()) - pick }
 
 fn World.promised_by(self, id: Str) -> List<Need> {
-  @db.needs.all().values().filter(it => it.status is :covered(promise) and promise.friend_id == id)
+  needs = @db.needs.all().values() + @canceled_on_the_day
+  needs.filter(it => it.status is :covered(promise) and promise.friend_id == id)
 }
 
 fn World.waiting_on(self, id: Str) -> List<Need> {

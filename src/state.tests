@@ -192,6 +192,23 @@ test "help that has come due stays on record" {
   }) == ""
 }
 
+test "help that may have been given still counts" {
+  rule = "help that may have been given still counts"
+  var before = sample_state()
+  today = Need { ..covered_by("bo"), request: mowing(time.date(Moment.epoch())) }
+  before.needs.put(("c", 1), today)
+  forgotten = Need { ..today, status: :canceled(today.promise()) }
+  expect broken_by("maya", before: before, db => db.needs.put(("c", 1), forgotten)) == rule
+
+  counted = today.promise().map(promise => Promise { ..promise, still_counts: true })
+  canceled = Need { ..today, status: :canceled(counted) }
+  expect broken_by("maya", before: before, db => db.needs.put(("c", 1), canceled)) == ""
+
+  before.needs.put(("c", 1), canceled)
+  expect broken_by("maya", before: before, db => db.needs.put(("c", 1), forgotten)) == rule
+  expect broken_by("maya", before: before, db => db.needs.remove(("c", 1))) == rule
+}
+
 test "backing out counts as a pass" {
   var before = sample_state()
   say_yes(edit before, "bo")
