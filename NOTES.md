@@ -38,7 +38,7 @@ A *circle* is one family and its friends. Anyone with an account may start one.
 - A request is for a day within the next year, in the family's time zone. With no time, it's due at the end of that day. A family can have 100 searches going at once.
 - If the only friends left have their last opening held by another request, the search waits for those answers. The soonest request gets a freed opening.
 - When a friend narrows their offer or leaves, any turn that no longer fits moves on. That isn't a pass. Under a lower limit they keep their soonest turns, and every promise.
-- The family can cancel a promise until the help is due. It then counts toward neither a limit nor a place in line, with one exception. A promise with no time that's canceled on its own day, in the family's time zone, counts toward both just as if it stood, and on the friend's screen too.
+- The family can cancel a promise until the help is due. It then counts toward neither a limit nor a place in line, with one exception. A promise with no time that's canceled on its own day, in the family's time zone, counts toward both just as if it stood, and on the friend's screen too. The family is told so before they confirm, and that finished help needs no canceling.
 - A turn lasts a quarter of the time until the help is due, from 15 minutes to a day, and running out counts as a pass. One that would end between 9 pm and 9 am lasts until 9 am, if that leaves two hours.
 - A search that's still open when the help is due ends as "nobody is left".
 - A search that has ended restarts only when the family presses "Look again". Asking for another day is a new request, which anyone may be asked.

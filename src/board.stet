@@ -5,7 +5,7 @@ import server/backend { Now, Tx, User }
 import ./account
 import ./rows { Need }
 import ./schedule
-import ./state { State }
+import ./state { Family, State }
 
 pub type Request = rows.Request
 
@@ -14,10 +14,17 @@ pub data Helper { name: Text, note: Text }
 // This is all that the family learns of a search.
 pub type Progress = searching | covered(Helper) | nobody_left | canceled
 
-pub data Posting { key number: Int, request: Request, progress: Progress, is_ahead: Bool }
+pub data Posting {
+  key number: Int,
+  request: Request,
+  progress: Progress,
+  is_ahead: Bool,
+  would_count_if_canceled: Bool,
+}
+
 pub data Board { family_name: Text, today: time.Date, postings: List<Posting> }
 
-fn describe(db: State, number: Int, need: Need, now: Moment) -> Posting {
+fn describe(db: State, number: Int, need: Need, now: Moment, today: time.Date) -> Posting {
   progress: Progress = match need.status {
     :searching => :searching
     :covered(promise) =>
@@ -26,7 +33,18 @@ fn describe(db: State, number: Int, need: Need, now: Moment) -> Posting {
     :canceled(_) => :canceled
   }
 
-  Posting { number, request: need.request, progress, is_ahead: now < need.due_at }
+  Posting {
+    number,
+    request: need.request,
+    progress,
+    is_ahead: now < need.due_at,
+    would_count_if_canceled: need.would_count_if_canceled(today),
+  }
+}
+
+fn current_posting(db: State, family: Family, number: Int, now: Moment) -> Posting {
+  today = schedule.today(db.circle(family.circle_id), now)
+  describe(db, number, db.family_need(family, number), now, today)
 }
 
 // Gives the requests from today on, soonest first.
@@ -37,7 +55,7 @@ export query upcoming(user: User, db: State, now: Now, circle_id: Text) -> Board
   postings = needs
     .filter(((_, need)) => need.request.day >= today and need.status is not :canceled(_))
     .sorted_by(((_, need)) => need.due_at)
-    .map(((number, need)) => describe(db, number, need, now))
+    .map(((number, need)) => describe(db, number, need, now, today))
   Board { family_name: circle.name, today, postings }
 }
 
@@ -56,7 +74,8 @@ export mutation post(
   db.post(edit tx, db.as_family(user, circle_id), request)
 }
 
-// This takes what was shown, so that nobody cancels without knowing that a friend has said yes.
+// This takes what was shown, so that nobody cancels without knowing that a friend has said yes, or
+// that the promise will still count.
 export mutation cancel(
   user: User,
   edit db: State,
@@ -65,7 +84,7 @@ export mutation cancel(
   seen: Seen<Posting>,
 ) {
   (family, number) = (db.as_family(user, circle_id), seen.value.number)
-  seen.check_unchanged(describe(db, number, db.family_need(family, number), tx.now))
+  seen.check_unchanged(current_posting(db, family, number, tx.now))
   db.cancel(edit tx, family, number)
 }
 
@@ -80,5 +99,5 @@ export mutation look_again(
 
   family = db.as_family(user, circle_id)
   db.look_again(edit tx, family, number)
-  describe(db, number, db.family_need(family, number), tx.now).progress
+  current_posting(db, family, number, tx.now).progress
 }

@@ -1,7 +1,7 @@
 import test_tabs { css }
 import server/scenarios { becomes_true, kill, move_clock, start, wait }
 import ./account { joined, signed_in }
-import ./helpers { household, march, mowing }
+import ./helpers { household, march, mowing, skip_to }
 import ./main { play }
 import ./rows { Offer }
 
@@ -124,6 +124,55 @@ test "a parent is stopped from canceling if a friend has said yes meanwhile" wit
 
     tab.click("Cancel Mow the lawn")
     expect tab.is_visible("We'll tell Bo that it's no longer needed.")
+    tab.click("Cancel request")
+    expect tab.is_visible("Nothing is on the board.")
+  })
+}
+
+const still_counts = """
+  We'll tell Bo that it's no longer needed. Since it's for today, it will still count as one of the times they've helped this month. If the help is finished, there's no need to cancel it.
+  """
+
+test "a parent is told before canceling if the promise will still count" with test_tabs {
+  play(() => {
+    // It's already March 2 in UTC.
+    home = household(zone: "America/Chicago")
+    bo = home.friend("Bo")
+    skip_to(2, 1h)
+    at_nine = time.TimeOfDay.of(21, 0, 0)
+    home.accept(bo, home.post(Request { ..mowing(march(1)), title: "Mow" }))
+    home.accept(bo, home.post(Request { ..mowing(march(1)), title: "Rake", time: at_nine }))
+    home.accept(bo, home.post(Request { ..mowing(march(2)), title: "Weed" }))
+    _ = home.post(Request { ..mowing(march(1)), title: "Sweep" })
+
+    (title, detail) = each(
+      ("Mow", still_counts),
+      ("Rake", "We'll tell Bo that it's no longer needed."),
+      ("Weed", "We'll tell Bo that it's no longer needed."),
+      ("Sweep", "Nobody else will be asked."),
+    )
+    tab = home.parent.open_tab("/")
+    tab.click("Cancel {title}")
+    expect tab.is_visible(detail)
+    tab.click("Cancel request")
+    expect home.postings().size == 3
+  })
+}
+
+test "a board that was left open overnight can't cancel without that warning" with test_tabs {
+  play(() => {
+    home = household()
+    home.accept(home.friend("Bo"), home.post(mowing(march(2))))
+    skip_to(1, 23h + 59m)
+    tab = home.parent.open_tab("/")
+    tab.click("Cancel Mow the lawn")
+    expect not tab.is_visible(still_counts)
+    wait(2m)
+    tab.click("Cancel request")
+    expect home.progress() == ["Bo"] and tab.has_text(css("body"), "has changed since")
+
+    tab.click("Cancel Mow the lawn")
+    expect tab.is_visible(still_counts)
     tab.click("Cancel request")
     expect tab.is_visible("Nothing is on the board.")
   })

@@ -87,15 +87,9 @@ view PostingCard(circle_id: Text, posting: Posting, today: time.Date) {
   live title = posting.request.title
 
   fn cancel() {
-    detail = if posting.progress is :covered(helper) {
-      "We'll tell {helper.name} that it's no longer needed."
-    } else {
-      "Nobody else will be asked."
-    }
-
     if await dialog.confirm(
       "Cancel “{@title}”?",
-      detail: detail,
+      detail: effect_of_canceling(posting),
       accept: "Cancel request",
       decline: "Keep it",
       is_destructive: true,
@@ -135,6 +129,13 @@ view PostingCard(circle_id: Text, posting: Posting, today: time.Date) {
       </div>
     </footer>
   </RequestCard>
+}
+
+fn effect_of_canceling(posting: Posting) -> Text {
+  :covered(helper) = posting.progress else return "Nobody else will be asked."
+  telling = "We'll tell {helper.name} that it's no longer needed."
+  if not posting.would_count_if_canceled { return telling }
+  "{telling} Since it's for today, it will still count as one of the times they've helped this month. If the help is finished, there's no need to cancel it."
 }
 
 view ProgressLine(progress: Progress) {
