@@ -34,13 +34,14 @@ pub fn loads_count_the_right_rows(db: State, month: FriendsMonth, key: NeedKey) 
   promised.has(key) == is_promised and asked.has(key) == is_asked
 }
 
-// The friend is in the circle, has offered this, hasn't passed on it, and hasn't used up that
-// month.
+// The friend is in the circle, has offered this, hasn't passed on it or let their turn run out, and
+// hasn't used up that month.
 spec fn State.is_left_for(self, key: NeedKey, request: Request, id: Str) -> Bool {
   @memberships.row((key.0, id))?.standing == :friend
     and @offers.row((key.0, id)) is some(offer)
     and offer.covers(request.kind, request.day)
     and not @has_passed(key, id)
+    and not @has_lapsed(key, id)
     and @promises_in((key.0, id, request.month())) < offer.monthly_limit
 }
 
@@ -60,6 +61,11 @@ spec fn State.is_waiting_on(self, key: NeedKey, friend_id: Str, now: Moment) -> 
 
 pub spec fn State.has_passed(self, key: NeedKey, friend_id: Str) -> Bool {
   @passes.row((key.0, key.1, friend_id)) is not none
+}
+
+// The friend's turn has run out since the family last looked again.
+spec fn State.has_lapsed(self, key: NeedKey, friend_id: Str) -> Bool {
+  @lapses.row((key.0, key.1, friend_id)) is not none
 }
 
 // ## Who is next
@@ -157,10 +163,10 @@ spec fn State.has_only_ended_searches_since(self, earlier: State) -> Bool {
   }
 }
 
-// If the search's turn had run out in `earlier`, then that's on record as a pass.
+// If the search's turn had run out in `earlier`, then that's on record.
 spec fn State.has_noted_lapse_since(self, earlier: State, key: NeedKey, now: Moment) -> Bool {
   if earlier.needs.row(key)?.status is some(:searching) and earlier.turns.row(key) is some(turn) {
-    now < turn.ends_at or @has_passed(key, turn.friend_id)
+    now < turn.ends_at or @has_lapsed(key, turn.friend_id)
   }
 }
 
@@ -171,8 +177,8 @@ spec fn State.spares_other_circles_since(self, earlier: State, circle_id: Str) -
   }
 }
 
-spec fn State.keeps_passes_of(self, earlier: State) -> Bool {
+spec fn State.keeps_lapses_of(self, earlier: State) -> Bool {
   every key: (Text, Int, Text) {
-    earlier.passes.row(key) is none or @passes.row(key) is not none
+    earlier.lapses.row(key) is none or @lapses.row(key) is not none
   }
 }

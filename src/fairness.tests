@@ -208,7 +208,7 @@ fn Street.act(edit self, edit model: Model, deed: Deed) -> Bool {
       )
       expect is_taken == (now < model.due(need.request))
       if not is_taken { return false }
-      model.needs[need.number - 1].stage = :waiting
+      model.needs[need.number - 1].look_again()
     }
     :remove(person, is_own_choice) => {
       id = person.name

@@ -67,4 +67,5 @@ pub fn State.close_circle(edit self, family: Family, tx: Tx) {
   _ = @needs.remove_range(:under(id))
   _ = @turns.remove_range(:under(id))
   _ = @passes.remove_range(:under(id))
+  _ = @lapses.remove_range(:under(id))
 }

@@ -13,7 +13,13 @@ pub type Stage =
   | canceled
   | canceled_on_the_day(friend_id: Text, at: Moment)
 
-pub data ModelNeed { number: Int, request: Request, stage: Stage, passed: List<Text> = [] }
+pub data ModelNeed {
+  number: Int,
+  request: Request,
+  stage: Stage,
+  passed: List<Text> = [],
+  ran_out: List<Text> = [],
+}
 
 pub fn ModelNeed.is_with(self, id: Str) -> Bool { @stage is :asking(asked, _) and asked == id }
 
@@ -39,6 +45,11 @@ pub fn ModelNeed.cancel(edit self, today: time.Date) {
 
 pub fn ModelNeed.pass(edit self, id: Str) {
   @passed.push(id)
+  @stage = :waiting
+}
+
+pub fn ModelNeed.look_again(edit self) {
+  @ran_out.clear()
   @stage = :waiting
 }
 
@@ -75,7 +86,7 @@ pub fn Model.settle(edit self, now: Moment) {
   for at in soonest_first {
     :asking(id, until) = stages[at] else continue
     if until is some(deadline) and deadline <= now {
-      @needs[at].pass(id)
+      @needs[at].ran_out.push(id)
     } else if @friends.any(it => it.id == id and @spare_room(it, @needs[at]) > 0) {
       @needs[at].stage = stages[at]
     }
@@ -96,7 +107,12 @@ fn Model.next_stage(self, need: ModelNeed, now: Moment) -> Stage {
 
 // How many more times the friend would say yes that month. It's -1 if they wouldn't to this need.
 fn Model.room(self, friend: ModelFriend, need: ModelNeed) -> Int {
-  if need.passed.has(friend.id) or not suits(friend.offer, need.request) { return -1 }
+  if need.passed.has(friend.id)
+      or need.ran_out.has(friend.id)
+      or not suits(friend.offer, need.request) {
+    return -1
+  }
+
   Int(friend.offer.monthly_limit) - @used(friend.id, need.request.day)
 }
 

@@ -57,11 +57,19 @@ pub fn State.cancel(edit self, edit tx: Tx, family: Family, number: Int) {
 
 // A search that has ended never restarts by itself, since the family may have made other plans.
 pub fn State.look_again(edit self, edit tx: Tx, family: Family, number: Int) {
+  // Nobody is held back by a turn of theirs that ran out.
+  claim if succeeds
+      and (old self).needs.row((family.circle_id, number))?.status is some(:nobody_left)
+      and (old self).turns.row((family.circle_id, number)) is none {
+    every id: Text { not @has_lapsed((family.circle_id, number), id) }
+  }
+
   need = @family_need(family, number)
   if need.status is not :nobody_left { return }
   if need.due_at <= tx.now { fail calls.invalid(too_late) }
   @check_room_for_search(family)
   @needs.put((family.circle_id, number), Need { ..need, status: :searching })
+  _ = @lapses.remove_range(:under((family.circle_id, number)))
   @advance_searches(edit tx, family.circle_id, just_asked: number)
 }
 

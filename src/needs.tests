@@ -1,7 +1,7 @@
 // What happens to a need when plans change.
 import calls { Seen }
 import test_tabs { css }
-import server/scenarios { checkpoint, move_clock }
+import server/scenarios { checkpoint, move_clock, wait }
 import ./board
 import ./helpers { household, march, mowing, skip_to }
 import ./helping
@@ -181,6 +181,77 @@ test "looking again asks only those who haven't passed" with test_tabs {
     home.accept(cy, lawn)
     _ = home.parent.send(Server.board.look_again(home.id, lawn))
     expect home.progress() == ["Cy"]
+  })
+}
+
+test "looking again reaches the friends who were asleep, but not one who passed" with test_tabs {
+  play(() => {
+    home = household()
+    (al, bo, cy, _) = (home.friend("Al"), home.friend("Bo"), home.friend("Cy"), home.friend("Di"))
+    skip_to(2, 21h + 30m)
+    since = checkpoint()
+    lawn = home.post(Request { ..mowing(march(3)), time: time.TimeOfDay.of(8, 0, 0) })
+    wait(5s)
+    home.pass(al, lawn)
+    for hour in [1h, 3h, 5h] {
+      expect home.progress() == ["searching"]
+      skip_to(3, hour)
+    }
+
+    skip_to(3, 6h + 30m)
+    expect home.progress() == ["nobody left"]
+    home.parent.open_tab("/").click("Look again: Mow the lawn")
+    expect home.asked(bo) == [lawn]
+    home.pass(bo, lawn)
+    home.accept(cy, lawn)
+    expect home.progress() == ["Cy"] and since.outgoing_calls("MAIL Al@example.com").size == 1
+  })
+}
+
+test "looking again finds nobody once everyone has passed or backed out" {
+  play(() => {
+    home = household()
+    (al, bo, lawn) = (home.friend("Al"), home.friend("Bo"), home.post(mowing()))
+    home.pass(al, lawn)
+    if each(true, false) {
+      home.pass(bo, lawn)
+    } else {
+      home.accept(bo, lawn)
+      bo.send(Server.helping.back_out(home.id, lawn))
+    }
+
+    expect home.parent.send(Server.board.look_again(home.id, lawn)) is :nobody_left
+  })
+}
+
+test "each look asks a silent friend once more, for that request alone, and within their limit" {
+  play(() => {
+    home = household()
+    bo = home.friend("Bo", Offer { kinds: [:yard], monthly_limit: 2 })
+    (lawn, hedge) = (home.post(mowing()), home.post(mowing()))
+    skip_to(2, 10h)
+    expect home.parent.send(Server.board.look_again(home.id, lawn)) is :searching
+    expect home.asked(bo) == [lawn] and home.progress() == ["searching", "nobody left"]
+    skip_to(3, 11h)
+    expect home.progress() == ["nobody left", "nobody left"]
+    expect home.parent.send(Server.board.look_again(home.id, lawn)) is :searching
+    home.accept(bo, lawn)
+    home.accept(bo, home.post(mowing()))
+    expect home.parent.send(Server.board.look_again(home.id, hedge)) is :nobody_left
+  })
+}
+
+test "a search doesn't go back by itself to a friend whose turn ran out" {
+  play(() => {
+    home = household()
+    (al, bo, lawn) = (home.friend("Al"), home.friend("Bo"), home.post(mowing()))
+    skip_to(2, 10h)
+
+    // This is from a screen that's behind, since the search hasn't ended.
+    _ = home.parent.send(Server.board.look_again(home.id, lawn))
+    home.accept(bo, lawn)
+    bo.send(Server.helping.back_out(home.id, lawn))
+    expect home.asked(al) == [] and home.progress() == ["nobody left"]
   })
 }
 

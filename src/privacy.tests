@@ -55,8 +55,7 @@ test "the family can't tell whose turn ran out, even by looking again" {
       wait(5s)
     }
 
-    expect home.parent.send(Server.board.look_again(home.id, lawn)) is :nobody_left
-    _ = home.friend("Ed")
+    expect home.progress() == ["nobody left"]
     expect home.parent.send(Server.board.look_again(home.id, lawn)) is :searching
   })
 }

@@ -58,8 +58,8 @@ fn new_turns_are_welcome(before: State, after: State) -> Bool {
   )
 }
 
-// The need is still open, and the friend is in the circle, has offered this and hasn't passed on
-// it.
+// The need is still open, and the friend is in the circle, has offered this, and hasn't passed on
+// it or let their turn run out since the family last looked again.
 fn State.is_welcome(self, key: NeedKey, turn: Turn) -> Bool {
   (circle_id, number) = key
   need = @needs.get(key) else return false
@@ -69,6 +69,7 @@ fn State.is_welcome(self, key: NeedKey, turn: Turn) -> Bool {
     and @standing(circle_id, turn.friend_id) == :friend
     and offer.covers(need.request.kind, need.request.day)
     and not @passes.has((circle_id, number, turn.friend_id))
+    and not @lapses.has((circle_id, number, turn.friend_id))
 }
 
 fn new_turns_are_within_limits(before: State, after: State) -> Bool {
@@ -156,25 +157,51 @@ fn passes_stand(before: State, after: State) -> Bool {
   )
 }
 
+// A friend has either pressed Pass while it was their turn, or had their promise undone.
+fn passes_are_deliberate(before: State, after: State, actor: Str, now: Moment) -> Bool {
+  after.passes.all_changes(before.passes, (key, _, pass) => {
+    (circle_id, number, friend_id) = key
+    is_pressed = friend_id == actor
+      and before.turns.get((circle_id, number)) is some(turn)
+      and turn.friend_id == actor
+      and now < turn.ends_at
+    pass is none
+      or is_pressed
+      or before.needs.get((circle_id, number))?.promise()?.friend_id == friend_id
+  })
+}
+
 // A turn that has run out can also end because the family has canceled, or closed the circle.
-fn lapsed_turns_are_passes(before: State, after: State, now: Moment) -> Bool {
+fn lapsed_turns_are_recorded(before: State, after: State, now: Moment) -> Bool {
   after.turns.all_changes(before.turns, (key, old_turn, _) => {
     turn = old_turn else return true
     now < turn.ends_at
       or before.needs.get(key)?.status is not some(:searching)
-      or after.is_passed_or_dropped(key, turn.friend_id)
+      or after.lapses.has((key.0, key.1, turn.friend_id))
+      or after.is_dropped(key)
+  })
+}
+
+fn lapses_stand(before: State, after: State, actor: Str) -> Bool {
+  after.lapses.all_changes(before.lapses, (key, _, lapse) => {
+    (circle_id, number, _) = key
+    is_looking_again = before.standing(circle_id, actor) == :family
+      and before.needs.get((circle_id, number))?.status is some(:nobody_left)
+    lapse is not none or is_looking_again or not after.needs.has((circle_id, number))
   })
 }
 
 fn broken_promises_are_passes(before: State, after: State) -> Bool {
   after.needs.all_changes(before.needs, (key, old_need, need) => {
     helper = old_need?.promise()?.friend_id else return true
-    need?.promise()?.friend_id == helper or after.is_passed_or_dropped(key, helper)
+    need?.promise()?.friend_id == helper
+      or after.passes.has((key.0, key.1, helper))
+      or after.is_dropped(key)
   })
 }
 
-fn State.is_passed_or_dropped(self, key: NeedKey, friend_id: Str) -> Bool {
-  @passes.has((key.0, key.1, friend_id)) or @needs.get(key)?.status is none | some(:canceled(_))
+fn State.is_dropped(self, key: NeedKey) -> Bool {
+  @needs.get(key)?.status is none | some(:canceled(_))
 }
 
 fn searches_end_honestly(before: State, after: State, now: Moment) -> Bool {

@@ -10,7 +10,7 @@ fn State.advance_searches(edit self, edit tx: Tx, circle_id: Str, just_asked: In
   claim @has_only_turns_in_order_since(old self, tx.now)
   claim @has_only_ended_searches_since(old self)
   claim @spares_other_circles_since(old self, circle_id)
-  claim @keeps_passes_of(old self)
+  claim identical(@passes, (old self).passes) and @keeps_lapses_of(old self)
   claim every key: NeedKey {
     if key.0 == circle_id { @is_moving(key) }
   }
@@ -31,7 +31,7 @@ fn State.advance_searches(edit self, edit tx: Tx, circle_id: Str, just_asked: In
   // Going backward lets a friend who has lowered their limit keep the most urgent of their turns.
   for at, key in reverse soonest_first {
     invariant @has_no_new_turns_since(old self)
-    invariant @keeps_passes_of(old self)
+    invariant @keeps_lapses_of(old self)
     invariant @spares_other_circles_since(old self, circle_id)
     invariant every any_key: NeedKey {
       @turns.row(any_key) == (old self).turns.row(any_key)
@@ -59,7 +59,8 @@ fn State.advance_searches(edit self, edit tx: Tx, circle_id: Str, just_asked: In
 fn State.review_turn(edit self, key: NeedKey, now: Moment) {
   turn = @turns.get(key) else return
   if turn.ends_at <= now {
-    @record_pass(key, turn.friend_id, now)
+    @lapses.put((key.0, key.1, turn.friend_id), turn.ends_at)
+    @turns.remove(key)
   } else if not @is_welcome(key, turn) or @has_too_many_turns(key.0, turn, now) {
     @turns.remove(key)
   }
@@ -146,6 +147,7 @@ fn State.is_willing(self, key: NeedKey, request: Request, friend_id: Str) -> Boo
   @standing(circle_id, friend_id) == :friend
     and @offer(circle_id, friend_id).covers(request.kind, request.day)
     and not @passes.has((circle_id, number, friend_id))
+    and not @lapses.has((circle_id, number, friend_id))
 }
 
 fn State.first_free_friend(

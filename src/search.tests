@@ -21,8 +21,11 @@ type World {
   db: State,
   now: Moment,
 
-  // Each request's number, with a friend who passed, backed out or let their turn end.
+  // Each request's number, with a friend who passed or backed out.
   refusals: List<(Int, Text)> = [],
+
+  // The same for each turn that has run out since the family last looked again.
+  lapses: List<(Int, Text)> = [],
 
   // The requests that were canceled on their own day, as they stood before that.
   canceled_on_the_day: List<Need> = [],
@@ -86,7 +89,12 @@ fn World.play(edit self, step: Step) {
       @db.cancel(edit tx, family, @recent(pick))
       if need.request.day == time.date(@now) { @canceled_on_the_day.push(need) }
     }
-    :look_again(pick) => @db.look_again(edit tx, family, @recent(pick))
+    :look_again(pick) => {
+      number = @recent(pick)
+      had_ended = @db.needs.get(("c", number))?.status is some(:nobody_left)
+      @db.look_again(edit tx, family, number)
+      if had_ended { @lapses.retain(it => it.0 != number) }
+    }
     :remove(friend) => {
       id = friend_ids[friend]
       for (key, need) in @db.needs.all().to_list() {
@@ -97,7 +105,7 @@ fn World.play(edit self, step: Step) {
     }
     :next_day => {
       for (key, turn) in @db.turns.all().to_list() {
-        if turn.ends_at <= @now { @refusals.push((key.1, turn.friend_id)) }
+        if turn.ends_at <= @now { @lapses.push((key.1, turn.friend_id)) }
       }
 
       @db.advance_searches(edit tx, "c")
@@ -125,6 +133,7 @@ fn count_in_month(needs: [Need], of: Need) -> Int {
 fn World.room_for(self, id: Str, number: Int, need: Need) -> Int {
   offer = @db.offers.get(("c", id)) else return 0
   if not offer.kinds.has(need.request.kind) or @refusals.has((number, id)) { return 0 }
+  if @lapses.has((number, id)) { return 0 }
   Int(offer.monthly_limit) - count_in_month(@promised_by(id), need)
 }
 

@@ -45,6 +45,9 @@ pub type State {
 
   // When each friend passed, by circle, need and friend.
   passes: store.Table<(Text, Int, Text), Moment> = store.Table(),
+
+  // When each friend's turn ran out, by the same key. "Look again" erases a need's rows.
+  lapses: store.Table<(Text, Int, Text), Moment> = store.Table(),
 }
 
 pub State is store.Tables
@@ -149,11 +152,23 @@ pub State is saved_state.Stored {
     kept_passes = tx.keeps_rule("a pass lasts as long as its request", passes_stand(before, after))
     proved require kept_passes
 
+    kept_silence = tx.keeps_rule(
+      "not answering is never a pass",
+      passes_are_deliberate(before, after, tx.user_id, tx.now),
+    )
+    proved require kept_silence
+
     kept_lapses = tx.keeps_rule(
-      "a turn that runs out counts as a pass",
-      lapsed_turns_are_passes(before, after, tx.now),
+      "a turn that runs out is recorded",
+      lapsed_turns_are_recorded(before, after, tx.now),
     )
     proved require kept_lapses
+
+    kept_retries = tx.keeps_rule(
+      "only looking again goes back to a friend whose turn ran out",
+      lapses_stand(before, after, tx.user_id),
+    )
+    proved require kept_retries
 
     kept_backouts =
       tx.keeps_rule("backing out counts as a pass", broken_promises_are_passes(before, after))
@@ -211,9 +226,16 @@ pub spec fn State.is_discreet_since(self, earlier: State) -> Bool {
     offers: @offers,
     turns: @turns,
     passes: @passes,
+    lapses: @lapses,
   }) and @has_only_ended_searches_since(earlier)
 }
 
 pub fn State.with_secrets_of(take self, other: State) -> State {
-  State { ..self, offers: copy other.offers, turns: copy other.turns, passes: copy other.passes }
+  State {
+    ..self,
+    offers: copy other.offers,
+    turns: copy other.turns,
+    passes: copy other.passes,
+    lapses: copy other.lapses,
+  }
 }

@@ -103,10 +103,11 @@ fn covered_by(friend_id: Str) -> Need {
 test "a friend is only asked what they offered, and never twice" {
   var before = sample_state()
   expect broken_by("", db => db.turns.put(("c", 1), turn_for("bo"))) == ""
-  match each(0..4) {
+  match each(0..5) {
     0 => before.offers.put(("c", "bo"), Offer { kinds: [:meal] })
     1 => before.passes.put(("c", 1, "bo"), Moment.epoch())
-    2 => set_standing(edit before, "bo", :waiting)
+    2 => before.lapses.put(("c", 1, "bo"), Moment.epoch())
+    3 => set_standing(edit before, "bo", :waiting)
     else => before.needs.put(("c", 1), covered_by("di"))
   }
 
@@ -214,18 +215,43 @@ test "backing out counts as a pass" {
   say_yes(edit before, "bo")
   expect broken_by("maya", before: before, db => db.needs.put(("c", 1), lawn(:canceled(none))))
     == ""
-  expect broken_by("bo", before: before, db => reopen(edit db, "cy"))
-    == "backing out counts as a pass"
+  expect broken_by("bo", before: before, db => {
+    db.needs.put(("c", 1), lawn(:searching))
+    move_on(edit db)
+  }) == "backing out counts as a pass"
 }
 
-test "a turn that runs out counts as a pass" {
+test "not answering is never a pass" {
+  var before = sample_state()
+  before.turns.put(("c", 1), turn_for("bo"))
+  expect broken_by("bo", before: before, db => reopen(edit db, "bo")) == ""
+  expect broken_by("", before: before, db => reopen(edit db, "bo"))
+    == "not answering is never a pass"
+
+  before.turns.put(("c", 1), Turn { ..turn_for("bo"), ends_at: Moment.epoch() })
+  expect broken_by(each("bo", ""), before: before, db => reopen(edit db, "bo"))
+    == "not answering is never a pass"
+}
+
+test "only looking again goes back to a friend whose turn ran out" {
+  rule = "only looking again goes back to a friend whose turn ran out"
+  var before = sample_state()
+  before.lapses.put(("c", 1, "bo"), Moment.epoch())
+  expect broken_by(each("maya", ""), before: before, db => db.lapses.remove(("c", 1, "bo"))) == rule
+
+  before.needs.put(("c", 1), lawn(:nobody_left))
+  expect broken_by("maya", before: before, db => db.lapses.remove(("c", 1, "bo"))) == ""
+  expect broken_by("bo", before: before, db => db.lapses.remove(("c", 1, "bo"))) == rule
+}
+
+test "a turn that runs out is recorded" {
   var before = sample_state()
   before.turns.put(("c", 1), Turn { ..turn_for("bo"), ends_at: Moment.epoch() })
   expect broken_by("", before: before, db => move_on(edit db)) == ""
   renews = each(true, false)
   expect broken_by("", before: before, db => {
     if renews { db.turns.put(("c", 1), turn_for("bo")) } else { db.turns.remove(("c", 1)) }
-  }) == "a turn that runs out counts as a pass"
+  }) == "a turn that runs out is recorded"
 }
 
 test "a pass lasts as long as its request" {
