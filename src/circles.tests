@@ -55,7 +55,7 @@ test "closing a circle erases it, but never leaves a friend planning to come" wi
     tab.click("Close it")
     expect tab.address() == "/circles" and tab.count(css(".circle")) == 0
     for table in [
-      "circles", "memberships", "homes", "offers", "needs", "turns", "passes", "lapses",
+      "circles", "memberships", "homes", "offers", "needs", "turns", "passes", "lapses", "silences",
     ] {
       expect not stored_rows(table).any(row => row.key.contains(home.id))
     }

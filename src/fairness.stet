@@ -3,10 +3,12 @@
 // and don't call the search's helpers here, since a slip in one would then be in its claim too.
 part of state
 
-// The need's turn, if it has one, is within its friend's offer and their limit.
+// The need's turn, if it has one, is within its friend's offer and their limit, and they aren't
+// resting.
 spec fn State.is_fair(self, key: NeedKey) -> Bool {
   if @turns.row(key) is some(turn) {
     @is_welcome(key, turn)
+      and not @is_at_rest(key.0, turn.friend_id)
       and @offers.row((key.0, turn.friend_id)) is some(offer)
       and @load((key.0, turn.friend_id, turn.month)) <= offer.monthly_limit
   }
@@ -34,14 +36,15 @@ pub fn loads_count_the_right_rows(db: State, month: FriendsMonth, key: NeedKey) 
   promised.has(key) == is_promised and asked.has(key) == is_asked
 }
 
-// The friend is in the circle, has offered this, hasn't passed on it or let their turn run out, and
-// hasn't used up that month.
+// The friend is in the circle and isn't resting, has offered this, hasn't passed on it or let their
+// turn run out, and hasn't used up that month.
 spec fn State.is_left_for(self, key: NeedKey, request: Request, id: Str) -> Bool {
   @memberships.row((key.0, id))?.standing == :friend
     and @offers.row((key.0, id)) is some(offer)
     and offer.covers(request.kind, request.day)
     and not @has_passed(key, id)
     and not @has_lapsed(key, id)
+    and not @is_at_rest(key.0, id)
     and @promises_in((key.0, id, request.month())) < offer.monthly_limit
 }
 
@@ -66,6 +69,10 @@ pub spec fn State.has_passed(self, key: NeedKey, friend_id: Str) -> Bool {
 // The friend's turn has run out since the family last looked again.
 spec fn State.has_lapsed(self, key: NeedKey, friend_id: Str) -> Bool {
   @lapses.row((key.0, key.1, friend_id)) is not none
+}
+
+pub spec fn State.is_at_rest(self, circle_id: Str, friend_id: Str) -> Bool {
+  @silences.row((circle_id, friend_id)) is some(silence) and silence.dates.size >= 3
 }
 
 // ## Who is next

@@ -150,6 +150,8 @@ fn Street.act(edit self, edit model: Model, deed: Deed) -> Bool {
       for edit friend in model.friends {
         if friend.id == person.name { friend.offer = offer }
       }
+
+      model.note_answer(person.name, now)
     }
     :post(is_meal, in_days, when) => {
       request = request_of(model.today(now), is_meal, in_days, when)
@@ -176,6 +178,7 @@ fn Street.act(edit self, edit model: Model, deed: Deed) -> Bool {
       }
 
       if until <= now { return false }
+      model.note_answer(id, now)
       edit answered = model.needs[need.number - 1]
       if deed is :pass(_) { answered.pass(id) } else { answered.stage = :promised(id, now) }
     }
@@ -198,6 +201,7 @@ fn Street.act(edit self, edit model: Model, deed: Deed) -> Bool {
 
       expect is_taken == (need.stage is not :promised(_, _) or now < model.due(need.request))
       if not is_taken { return false }
+      if need.stage is :asking(id, some(until)) and until <= now { model.note_silence(id, until) }
       model.needs[need.number - 1].cancel(model.today(now))
     }
     :look_again(which) => {
@@ -331,6 +335,26 @@ test "two circles do just what a plain model of the notes does" (events: [Event;
   }
 
   for event in events { street.play(event) }
+}
+
+// Bo's turns have run out on two dates, and he holds two more.
+const silent_deeds: List<(Pause, Deed)> = [
+  (:moment, :offer(:bo, true, 2, :any_day)),
+  (:moment, :post(false, 3, :noon)),
+  (:day, :post(false, 3, :noon)),
+  (:day, :post(false, 1, :noon)),
+  (:moment, :post(true, 3, :late)),
+  (:moment, :offer(:cy, false, 1, :any_day)),
+]
+
+test "a friend rests and starts again just when the model says" (events: [Event; 8]) {
+  set_time_limit(5m)
+  var street = Street()
+  for (after, deed) in silent_deeds {
+    street.play(Event { after, is_job_late: false, is_next_door: false, deed })
+  }
+
+  for event in events { street.play(Event { ..event, is_next_door: false }) }
 }
 
 // Long histories seldom cancel a promise on its own day, so this tries every way to come near that.

@@ -44,6 +44,7 @@ pub fn State.remove_member(edit self, edit tx: Tx, circle_id: Str, person_id: St
 
   @memberships.remove((circle_id, person_id))
   @offers.remove((circle_id, person_id))
+  @silences.remove((circle_id, person_id))
   @advance_searches(edit tx, circle_id)
 }
 
@@ -68,4 +69,5 @@ pub fn State.close_circle(edit self, family: Family, tx: Tx) {
   _ = @turns.remove_range(:under(id))
   _ = @passes.remove_range(:under(id))
   _ = @lapses.remove_range(:under(id))
+  _ = @silences.remove_range(:under(id))
 }

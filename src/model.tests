@@ -3,7 +3,12 @@
 import time
 import ./rows { Offer, Request }
 
-pub data ModelFriend { id: Text, offer: Offer = Offer {} }
+pub data ModelFriend {
+  id: Text,
+  offer: Offer = Offer {},
+  answered_at: Moment = Moment.epoch(),
+  ran_out_at: List<Moment> = [],
+}
 
 pub type Stage =
   | waiting
@@ -73,6 +78,23 @@ pub fn Model.due(self, request: Request) -> Moment {
   request.day.start_of_day() + into_day - @ahead
 }
 
+pub fn Model.note_answer(edit self, id: Str, now: Moment) {
+  for edit friend in @friends {
+    if friend.id == id { friend.answered_at = now }
+  }
+}
+
+pub fn Model.note_silence(edit self, id: Str, deadline: Moment) {
+  for edit friend in @friends {
+    if friend.id == id { friend.ran_out_at.push(deadline) }
+  }
+}
+
+pub fn Model.is_resting(self, friend: ModelFriend) -> Bool {
+  unanswered = friend.ran_out_at.filter(it => friend.answered_at < it)
+  Set.of(unanswered.map(it => @today(it))).size >= 3
+}
+
 // What the app does by itself, after every action and whenever a deadline comes.
 pub fn Model.settle(edit self, now: Moment) {
   soonest_first = @needs.sorted_by(it => @due(it.request)).map(it => it.number - 1)
@@ -87,6 +109,7 @@ pub fn Model.settle(edit self, now: Moment) {
     :asking(id, until) = stages[at] else continue
     if until is some(deadline) and deadline <= now {
       @needs[at].ran_out.push(id)
+      @note_silence(id, deadline)
     } else if @friends.any(it => it.id == id and @spare_room(it, @needs[at]) > 0) {
       @needs[at].stage = stages[at]
     }
@@ -98,8 +121,9 @@ pub fn Model.settle(edit self, now: Moment) {
 }
 
 fn Model.next_stage(self, need: ModelNeed, now: Moment) -> Stage {
-  if @due(need.request) <= now or @friends.all(it => @room(it, need) <= 0) { return :nobody_left }
-  free = @friends.filter(it => @spare_room(it, need) > 0)
+  askable = @friends.filter(it => not @is_resting(it))
+  if @due(need.request) <= now or askable.all(it => @room(it, need) <= 0) { return :nobody_left }
+  free = askable.filter(it => @spare_room(it, need) > 0)
   line = free.sorted_by(it => (@last_help(it.id, now), @needs.count(other => other.is_with(it.id))))
   first = line.first() else return :waiting
   :asking(first.id, none)

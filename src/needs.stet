@@ -47,7 +47,7 @@ pub fn State.cancel(edit self, edit tx: Tx, family: Family, number: Int) {
   still_counts = need.would_count_if_canceled(schedule.today(@circle(family.circle_id), tx.now))
   canceled = need.promise().map(promise => Promise { ..promise, still_counts })
   @needs.put((family.circle_id, number), Need { ..need, status: :canceled(canceled) })
-  @turns.remove((family.circle_id, number))
+  @review_turn((family.circle_id, number), tx.now)
   if need.promise() is some(promise) {
     tell(edit tx, promise.friend_id, family.circle_id, :need(number, :canceled))
   }
@@ -99,6 +99,7 @@ pub fn State.accept(edit self, edit tx: Tx, friend: Friend, number: Int, note: N
   promise = Promise { friend_id: friend.id, made_at: tx.now, note, remind_at }
   @needs.put((friend.circle_id, number), Need { ..need, status: :covered(promise) })
   @turns.remove((friend.circle_id, number))
+  @hear_from(friend, tx.now)
   @tell_family(edit tx, friend.circle_id, :need(number, :said_yes))
   @advance_searches(edit tx, friend.circle_id)
 }
@@ -109,6 +110,7 @@ pub fn State.pass(edit self, edit tx: Tx, friend: Friend, number: Int) {
 
   _ = @own_turn(friend, number, tx.now)
   @record_pass((friend.circle_id, number), friend.id, tx.now)
+  @hear_from(friend, tx.now)
   @advance_searches(edit tx, friend.circle_id)
 }
 

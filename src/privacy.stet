@@ -1,5 +1,5 @@
-// Proves that no reply to the family says who passed, whose turn ran out, who is being asked, or
-// what anyone has offered. Nothing calls this code.
+// Proves that no reply to the family says who passed, whose turn ran out, who is resting, who is
+// being asked, or what anyone has offered. Nothing calls this code.
 import calls { CallError, Edit, Seen }
 import error { Error }
 import server/backend { Now, Tx, User }
@@ -56,7 +56,7 @@ fn FamilyScreens.new(db: State, inputs: Inputs) -> FamilyScreens {
   }
 }
 
-// Swapping every pass, lapse, turn and offer for any others at all changes none of those replies.
+// Swapping every pass, lapse, rest, turn and offer for any others changes none of those replies.
 pub fn family_sees_no_secrets(db: State, other: State, inputs: Inputs) -> ProofOnly<Bool>
     fails nothing {
   claim result

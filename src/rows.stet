@@ -177,3 +177,10 @@ pub TurnIndexes is store.Indexes<NeedKey, Turn> {
     @ends.add(turn.ends_at)
   }
 }
+
+const silent_dates_before_rest = 3
+
+// The dates on which a friend's turns have run out since we last heard from them.
+pub data Silence { heard_at: Moment = Moment.epoch(), dates: List<time.Date> = [] }
+
+pub fn Silence.is_rest(self) -> Bool { @dates.size >= silent_dates_before_rest }

@@ -72,6 +72,24 @@ fn State.is_welcome(self, key: NeedKey, turn: Turn) -> Bool {
     and not @lapses.has((circle_id, number, turn.friend_id))
 }
 
+fn new_turns_spare_the_resting(before: State, after: State) -> Bool {
+  after.turns.all_changes(
+    before.turns,
+    (key, _, turn) => not after.is_resting(key.0, turn?.friend_id else return true),
+  )
+}
+
+// A rest also goes when its friend leaves the circle.
+fn rests_stand(before: State, after: State, actor: Str) -> Bool {
+  after.silences.all_changes(before.silences, (key, _, _) => {
+    (circle_id, friend_id) = key
+    not before.is_resting(circle_id, friend_id)
+      or after.is_resting(circle_id, friend_id)
+      or friend_id == actor
+      or after.standing(circle_id, friend_id) is none
+  })
+}
+
 fn new_turns_are_within_limits(before: State, after: State) -> Bool {
   after.turns.all_changes(
     before.turns,

@@ -55,12 +55,13 @@ fn State.advance_searches(edit self, edit tx: Tx, circle_id: Str, just_asked: In
   }
 }
 
-// Ends a turn that has run out, or whose friend has left or no longer offers it.
+// Ends a turn that has run out or been canceled, or whose friend has left or no longer offers it.
 fn State.review_turn(edit self, key: NeedKey, now: Moment) {
   turn = @turns.get(key) else return
   if turn.ends_at <= now {
     @lapses.put((key.0, key.1, turn.friend_id), turn.ends_at)
     @turns.remove(key)
+    @count_silence(key.0, turn)
   } else if not @is_welcome(key, turn) or @has_too_many_turns(key.0, turn, now) {
     @turns.remove(key)
   }
@@ -148,6 +149,7 @@ fn State.is_willing(self, key: NeedKey, request: Request, friend_id: Str) -> Boo
     and @offer(circle_id, friend_id).covers(request.kind, request.day)
     and not @passes.has((circle_id, number, friend_id))
     and not @lapses.has((circle_id, number, friend_id))
+    and not @is_resting(circle_id, friend_id)
 }
 
 fn State.first_free_friend(

@@ -27,6 +27,9 @@ type World {
   // The same for each turn that has run out since the family last looked again.
   lapses: List<(Int, Text)> = [],
 
+  // Each date on which a friend's turn has run out since they last answered.
+  silences: Set<(Text, time.Date)> = Set(),
+
   // The requests that were canceled on their own day, as they stood before that.
   canceled_on_the_day: List<Need> = [],
 }
@@ -63,6 +66,8 @@ fn World.play(edit self, step: Step) {
         kinds,
         monthly_limit: Int(limit) + 1,
       })
+
+      @note_answer(friend_ids[friend])
     }
     :post(is_meal, days_ahead) => {
       kind: Kind = if is_meal { :meal } else { :yard }
@@ -72,11 +77,13 @@ fn World.play(edit self, step: Step) {
     :accept(pick) => {
       (key, turn) = @db.turns.all().to_list().get(pick) else return
       @db.accept(edit tx, as_friend(turn.friend_id), key.1, "")
+      @note_answer(turn.friend_id)
     }
     :pass(pick) => {
       (key, turn) = @db.turns.all().to_list().get(pick) else return
       @db.pass(edit tx, as_friend(turn.friend_id), key.1)
       @refusals.push((key.1, turn.friend_id))
+      @note_answer(turn.friend_id)
     }
     :back_out(pick) => {
       number = @recent(pick)
@@ -105,13 +112,17 @@ fn World.play(edit self, step: Step) {
     }
     :next_day => {
       for (key, turn) in @db.turns.all().to_list() {
-        if turn.ends_at <= @now { @lapses.push((key.1, turn.friend_id)) }
+        if @now < turn.ends_at { continue }
+        @lapses.push((key.1, turn.friend_id))
+        @silences.add((turn.friend_id, time.date(turn.ends_at)))
       }
 
       @db.advance_searches(edit tx, "c")
     }
   }
 }
+
+fn World.note_answer(edit self, id: Str) { @silences.retain(it => it.0 != id) }
 
 fn World.recent(self, pick: Pick) -> Int { Int(@db.needs.size()) - pick }
 
@@ -152,11 +163,13 @@ fn World.latest_help(self, id: Str) -> Moment {
 }
 
 fn World.check_search(self, before: State, key: NeedKey, need: Need) {
-  free = friend_ids.filter(id => @spare_room(id, key.1, need) > 0)
-  has_hope = @now < need.due_at and friend_ids.any(id => @room_for(id, key.1, need) > 0)
+  askable = friend_ids.filter(id => @silences.count(it => it.0 == id) < 3)
+  free = askable.filter(id => @spare_room(id, key.1, need) > 0)
+  has_hope = @now < need.due_at and askable.any(id => @room_for(id, key.1, need) > 0)
   if @db.turns.get(key) is some(turn) {
     expect need.status is :searching and @spare_room(turn.friend_id, key.1, need) >= 0
     if before.turns.get(key) != turn {
+      expect askable.has(turn.friend_id)
       expect free.all(id => @latest_help(turn.friend_id) <= @latest_help(id))
     }
   } else if need.status is :searching {

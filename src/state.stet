@@ -5,6 +5,7 @@ part fairness
 part memberships
 part needs
 part notices
+part resting
 part rules
 part search
 
@@ -22,7 +23,7 @@ import ./line { Candidate }
 import ./roles { Role }
 import ./rows {
   Circle, CircleIndexes, Directions, FriendsMonth, Home, Membership, MembershipIndexes, Need,
-  NeedIndexes, NeedKey, Note, Offer, Promise, Request, Standing, Thanks, Turn, TurnIndexes,
+  NeedIndexes, NeedKey, Note, Offer, Promise, Request, Silence, Standing, Thanks, Turn, TurnIndexes,
   UserName,
 }
 import ./schedule
@@ -48,6 +49,8 @@ pub type State {
 
   // When each friend's turn ran out, by the same key. "Look again" erases a need's rows.
   lapses: store.Table<(Text, Int, Text), Moment> = store.Table(),
+
+  silences: store.Table<(Text, Text), Silence> = store.Table(),  // by circle and friend
 }
 
 pub State is store.Tables
@@ -112,6 +115,14 @@ pub State is saved_state.Stored {
       new_turns_are_welcome(before, after),
     )
     proved require kept_welcome
+
+    kept_rests =
+      tx.keeps_rule("a resting friend gets no new turn", new_turns_spare_the_resting(before, after))
+    proved require kept_rests
+
+    kept_wakes =
+      tx.keeps_rule("only a friend ends their rest", rests_stand(before, after, tx.user_id))
+    proved require kept_wakes
 
     kept_limits = tx.keeps_rule(
       "no friend is asked beyond their limit",
@@ -213,6 +224,7 @@ pub fn State.set_offer(edit self, edit tx: Tx, friend: Friend, take offer: Offer
   claim before tell(_, _, _, subject) { subject.is_search_news() }
 
   @offers.put((friend.circle_id, friend.id), offer)
+  @hear_from(friend, tx.now)
   @advance_searches(edit tx, friend.circle_id)
 }
 
@@ -227,6 +239,7 @@ pub spec fn State.is_discreet_since(self, earlier: State) -> Bool {
     turns: @turns,
     passes: @passes,
     lapses: @lapses,
+    silences: @silences,
   }) and @has_only_ended_searches_since(earlier)
 }
 
@@ -237,5 +250,6 @@ pub fn State.with_secrets_of(take self, other: State) -> State {
     turns: copy other.turns,
     passes: copy other.passes,
     lapses: copy other.lapses,
+    silences: copy other.silences,
   }
 }

@@ -115,6 +115,24 @@ test "a friend is only asked what they offered, and never twice" {
     == "a friend is only asked what they offered, and never twice"
 }
 
+fn with_bo_resting() -> State {
+  var sample = sample_state()
+  sample.silences.put(("c", "bo"), Silence { dates: [march(3), march(5), march(7)] })
+  sample
+}
+
+test "a resting friend gets no new turn" {
+  expect broken_by("", before: with_bo_resting(), db => db.turns.put(("c", 1), turn_for("bo")))
+    == "a resting friend gets no new turn"
+}
+
+test "only a friend ends their rest" {
+  before = with_bo_resting()
+  expect broken_by("bo", before: before, db => db.silences.remove(("c", "bo"))) == ""
+  expect broken_by(each("maya", ""), before: before, db => db.silences.remove(("c", "bo")))
+    == "only a friend ends their rest"
+}
+
 test "no friend is asked beyond their limit" {
   var before = sample_state()
   if each(true, false) {

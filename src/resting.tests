@@ -1,0 +1,148 @@
+import calls { Seen }
+import server/scenarios { TestClient, stored_rows }
+import ./board
+import ./helpers { Household, household, march, mowing, skip_to }
+import ./helping
+import ./invitations
+import ./main { play }
+import ./offers
+import ./roster
+
+with scenarios
+
+// At 10 am on that day of March, the family asks for eight days later.
+fn post_on(home: Household, day: Int) -> Int {
+  skip_to(day, 10h)
+  home.post(mowing(march(day + 8)))
+}
+
+// The request goes to Al, whose turn runs out the next morning. Bo then says yes.
+fn miss_turn(home: Household, al: TestClient, bo: TestClient, day: Int) {
+  lawn = post_on(home, day)
+  expect home.asked(al) == [lawn]
+  skip_to(day + 1, 11h)
+  home.accept(bo, lawn)
+}
+
+test "a friend whose turns ran out on three dates is no longer asked" {
+  play(() => {
+    home = household()
+    (al, bo) = (home.friend("Al"), home.friend("Bo"))
+    for day in [2, 4, 6] { miss_turn(home, al, bo, day) }
+    lawn = post_on(home, 8)
+    expect home.asked(al) == [] and home.asked(bo) == [lawn]
+
+    home.pass(bo, lawn)
+    expect home.parent.send(Server.board.look_again(home.id, lawn)) is :nobody_left
+  })
+}
+
+test "a pass clears the count" {
+  play(() => {
+    home = household()
+    (al, bo) = (home.friend("Al"), home.friend("Bo"))
+    for day in [2, 4] { miss_turn(home, al, bo, day) }
+    lawn = post_on(home, 6)
+    home.pass(al, lawn)
+    home.accept(bo, lawn)
+    for day in [8, 10, 12] { miss_turn(home, al, bo, day) }
+    next = post_on(home, 14)
+    expect home.asked(bo) == [next]
+  })
+}
+
+test "turns that run out on one date count once" {
+  play(() => {
+    home = household()
+    al = home.friend("Al")
+    skip_to(2, 10h)
+    for day in [10, 11, 12, 13] { _ = home.post(mowing(march(day))) }
+    skip_to(3, 11h)
+    expect home.progress().count(it => it == "nobody left") == 4
+    lawn = each(1..=4)
+    expect home.parent.send(Server.board.look_again(home.id, lawn)) is :searching
+    expect home.asked(al) == [lawn]
+  })
+}
+
+test "the dates go by the clock at the family's home" {
+  play(() => {
+    // Turns run out at noon and at 8 pm in Chicago, which is two dates in UTC.
+    home = household(zone: "America/Chicago")
+    al = home.friend("Al")
+    for (day, hour) in [(2, 18h), (3, 2h), (5, 18h)] {
+      skip_to(day, hour)
+      _ = home.post(mowing())
+    }
+
+    skip_to(7, 18h)
+    lawn = home.post(mowing())
+    expect home.asked(al) == [lawn]
+  })
+}
+
+// Al has promised request 1, and is resting with a turn still open on request 5.
+fn rest_with_a_turn(home: Household, al: TestClient) {
+  home.accept(al, home.post(mowing()))
+  for day in [2, 4, 6] { _ = post_on(home, day) }
+  skip_to(6, 15h)
+  _ = home.post(mowing())
+  skip_to(7, 11h)
+}
+
+test "a resting friend keeps their promise and their turn, and no search waits for them" {
+  play(() => {
+    home = household()
+    al = home.friend("Al", Offer { kinds: [:yard], monthly_limit: 3 })
+    home.accept(al, home.post(mowing()))
+    for day in [2, 4, 6] { _ = post_on(home, day) }
+    skip_to(6, 15h)
+    (held, _) = (home.post(mowing(march(21))), home.post(mowing(march(22))))
+    expect home.progress()[3..] == ["Al", "searching", "searching"]
+
+    skip_to(7, 11h)
+    expect home.progress()[3..] == ["Al", "searching", "nobody left"] and home.asked(al) == [held]
+    expect al.send(Server.offers.mine(home.id)).monthly_limit == 3
+  })
+}
+
+test "a yes, a pass or a saved offer ends a rest, but backing out doesn't" {
+  play(() => {
+    home = household()
+    al = home.friend("Al")
+    rest_with_a_turn(home, al)
+    answer = each("yes", "pass", "offer", "back out")
+    match answer {
+      "yes" => home.accept(al, 5)
+      "pass" => home.pass(al, 5)
+      "offer" => home.change_offer(al, al.send(Server.offers.mine(home.id)))
+      else => al.send(Server.helping.back_out(home.id, 1))
+    }
+
+    lawn = home.post(mowing())
+    expect home.asked(al).has(lawn) == (answer != "back out")
+  })
+}
+
+test "a friend who rests in one circle is still asked by another" {
+  play(() => {
+    (home, next_door) = (household(), household(parent_name: "Nia"))
+    al = home.friend("Al")
+    al.send(Server.invitations.ask_to_join(next_door.code()))
+    next_door.parent.send(Server.roster.let_in(next_door.id, next_door.member("Al").id, false))
+    next_door.change_offer(al, Offer { kinds: [:yard] })
+    rest_with_a_turn(home, al)
+    next_door.accept(al, next_door.post(mowing()))
+    _ = home.post(mowing())
+    expect home.asked(al) == [5]
+  })
+}
+
+test "a rest is erased when its friend is removed" {
+  play(() => {
+    home = household()
+    rest_with_a_turn(home, home.friend("Al"))
+    home.parent.send(Server.roster.remove(home.id, Seen.of(home.member("Al"))))
+    expect stored_rows("silences") == []
+  })
+}
