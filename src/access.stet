@@ -76,6 +76,8 @@ pub fn State.as_friend(self, user: User, circle_id: Str) -> Friend {
 
 pub fn State.own_offer(self, friend: Friend) -> Offer { @offer(friend.circle_id, friend.id) }
 
+pub fn State.is_own_rest(self, friend: Friend) -> Bool { @is_resting(friend.circle_id, friend.id) }
+
 pub data OwnTurn { number: Int, need: Need, ends_at: Moment }
 
 pub fn State.own_turns(self, friend: Friend, now: Moment) -> List<OwnTurn> {

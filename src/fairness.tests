@@ -25,6 +25,7 @@ type Deed =
   | back_out(Few)
   | cancel(Few)
   | look_again(Few)
+  | resume(Person)
   | remove(Person, is_own_choice: Bool)
 
 table Pause | span: Duration {
@@ -214,6 +215,13 @@ fn Street.act(edit self, edit model: Model, deed: Deed) -> Bool {
       if not is_taken { return false }
       model.needs[need.number - 1].look_again()
     }
+    :resume(person) => {
+      is_taken =
+        @change(person.name, (user, db, tx) => helping.resume(user, edit db, edit tx, circle))
+      expect is_taken == model.friends.any(it => it.id == person.name)
+      if not is_taken { return false }
+      model.note_answer(person.name, now)
+    }
     :remove(person, is_own_choice) => {
       id = person.name
       if not model.friends.any(it => it.id == id) { return false }
@@ -283,6 +291,7 @@ fn Street.check_screens(self, model: Model) {
     shown = helping.overview(backend.fake_user(friend.id), @db, @now, model.id)
     expect shown.asks.map(it => it.number).sorted()
       == model.needs.filter(it => it.is_with(friend.id)).map(it => it.number)
+    expect shown.is_resting == model.is_resting(friend)
     expect shown.allowance?.used == model.used(friend.id, model.today(@now))
     expect shown.promises.filter_map(it => (it.number, Text(try it.directions?.address)))
       == needs.filter(it => it.is_promised_by(friend.id)).map(it => (it.number, copy model.id))
@@ -355,6 +364,25 @@ test "a friend rests and starts again just when the model says" (events: [Event;
   }
 
   for event in events { street.play(Event { ..event, is_next_door: false }) }
+}
+
+// Bo's third turn runs out just before each of these, and the job hasn't noticed yet.
+test "a late job makes no difference to who rests" {
+  var street = Street()
+  for (after, deed) in silent_deeds {
+    street.play(Event { after, is_job_late: false, is_next_door: false, deed })
+  }
+
+  deed = each<Deed>(
+    :cancel(0),
+    :cancel(1),
+    :resume(:bo),
+    :offer(:bo, true, 2, :any_day),
+    :remove(:bo, true),
+  )
+  street.play(Event { after: :day, is_job_late: true, is_next_door: false, deed })
+  expect street.db.is_resting("a", "bo") == (deed is :cancel(_))
+  expect street.db.silences.has(("a", "bo")) == (deed is not :remove(_, _))
 }
 
 // Long histories seldom cancel a promise on its own day, so this tries every way to come near that.

@@ -25,6 +25,7 @@ pub data Overview {
   family_name: Text,
   today: time.Date,
   allowance: Allowance?,
+  is_resting: Bool,
   asks: List<Ask>,
   promises: List<OwnPromise>,
 }
@@ -44,6 +45,7 @@ export query overview(user: User, db: State, now: Now, circle_id: Text) -> Overv
     family_name: circle.name,
     today,
     allowance: allowance(db, friend, today),
+    is_resting: db.is_own_rest(friend),
     asks: asks(db, friend, now),
     promises: promises(db, friend, now, today),
   }
@@ -95,4 +97,10 @@ export mutation back_out(user: User, edit db: State, edit tx: Tx, circle_id: Tex
   claim if succeeds { db.has_passed((circle_id, number), user.id) }
 
   db.back_out(edit tx, db.as_friend(user, circle_id), number)
+}
+
+export mutation resume(user: User, edit db: State, edit tx: Tx, circle_id: Text) {
+  claim db.is_discreet_since(old db)
+
+  db.resume(edit tx, db.as_friend(user, circle_id))
 }

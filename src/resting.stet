@@ -20,6 +20,11 @@ fn State.count_silence(edit self, circle_id: Str, turn: Turn) {
   @silences.put((circle_id, turn.friend_id), silence)
 }
 
+pub fn State.resume(edit self, edit tx: Tx, friend: Friend) {
+  @hear_from(friend, tx.now)
+  @advance_searches(edit tx, friend.circle_id)
+}
+
 fn State.hear_from(edit self, friend: Friend, now: Moment) {
   @silences.put((friend.circle_id, friend.id), Silence { heard_at: now })
 }

@@ -1,4 +1,6 @@
 import calls { Seen }
+import tasks
+import test_tabs { css }
 import server/scenarios { TestClient, stored_rows }
 import ./board
 import ./helpers { Household, household, march, mowing, skip_to }
@@ -24,7 +26,10 @@ fn miss_turn(home: Household, al: TestClient, bo: TestClient, day: Int) {
   home.accept(bo, lawn)
 }
 
-test "a friend whose turns ran out on three dates is no longer asked" {
+const rest_heading = "We've stopped asking you for now"
+
+test "a friend whose turns ran out on three dates isn't asked until they press the button"
+    with test_tabs {
   play(() => {
     home = household()
     (al, bo) = (home.friend("Al"), home.friend("Bo"))
@@ -34,6 +39,14 @@ test "a friend whose turns ran out on three dates is no longer asked" {
 
     home.pass(bo, lawn)
     expect home.parent.send(Server.board.look_again(home.id, lawn)) is :nobody_left
+
+    tab = al.open_tab("/")
+    expect tab.is_visible(rest_heading) and tab.count(css(".empty")) == 0
+    expect not bo.open_tab("/").is_visible(rest_heading)
+    tab.click("Start asking me again")
+    expect not tab.is_visible(rest_heading) and tab.count(css(".empty")) == 1
+    next = home.post(mowing())
+    expect home.asked(al) == [next]
   })
 }
 
@@ -121,6 +134,39 @@ test "a yes, a pass or a saved offer ends a rest, but backing out doesn't" {
 
     lawn = home.post(mowing())
     expect home.asked(al).has(lawn) == (answer != "back out")
+  })
+}
+
+test "a resting friend still sees their turn, and can save their offer unchanged" with test_tabs {
+  play(() => {
+    home = household()
+    al = home.friend("Al")
+    rest_with_a_turn(home, al)
+    tab = al.open_tab("/")
+    expect tab.is_visible(rest_heading)
+    expect tab.count(css("#asks h3")) == 1 and tab.count(css("#promises h3")) == 1
+    tab.click("My offer")
+    tab.click("Save my offer")
+    expect tab.is_visible("Your turn") and not tab.is_visible(rest_heading)
+  })
+}
+
+test "a search that's waiting on someone else goes to a friend who starts again" {
+  play(() => {
+    home = household()
+    al = home.friend("Al")
+    rest_with_a_turn(home, al)
+    bo = home.friend("Bo", Offer { kinds: [:yard], monthly_limit: 1 })
+    (first, second) = (home.post(mowing(march(21))), home.post(mowing(march(22))))
+    expect home.asked(al) == [5]
+
+    racing = [
+      al.new_call(Server.helping.resume(home.id)),
+      home.parent.new_call(Server.board.post(home.id, mowing(march(23)))),
+    ]
+
+    _ = simulate(only: [], () => tasks.map_index(2, i => racing[i].send()))
+    expect home.asked(al) == [5, second, second + 1] and home.asked(bo) == [first]
   })
 }
 

@@ -2,6 +2,7 @@
 import icons { Icon }
 import locale
 import time
+import widgets/toasts
 import ../../src/helping { Allowance, OwnPromise }
 import ./ask_card { AskCard }
 import ./friend_layout { FriendLayout }
@@ -20,6 +21,7 @@ view HelpingScreen(circle_id: Text) at "/helping/{circle_id}" in FriendLayout {
     <h1>"Helping {@overview.family_name}"</h1>
     if @overview.allowance is some(allowance) { <MonthMeter allowance={allowance} today={@today}/> }
   </header>
+  if @overview.is_resting { <RestCard circle_id={circle_id}/> }
   if @overview.allowance is none {
     <div class="card stack highlight">
       <h2>"What can you offer?"</h2>
@@ -28,17 +30,17 @@ view HelpingScreen(circle_id: Text) at "/helping/{circle_id}" in FriendLayout {
         <a class="button primary large" href="/helping/{circle_id}/offer">"Make my offer"</a>
       </div>
     </div>
-  } else if @overview.asks.is_empty() {
-    <div class="empty">
-      <Icon name={icons.sun}/>
-      <p>"Nothing is waiting on you. We'll email you when it's your turn."</p>
-    </div>
-  } else {
+  } else if not @overview.asks.is_empty() {
     <div id="asks" class="stack">
       <h2>"Your turn"</h2>
       for ask in @overview.asks {
         <AskCard circle_id={circle_id} ask={ask} today={@today}/>
       }
+    </div>
+  } else if not @overview.is_resting {
+    <div class="empty">
+      <Icon name={icons.sun}/>
+      <p>"Nothing is waiting on you. We'll email you when it's your turn."</p>
     </div>
   }
   if not @coming_up.is_empty() {
@@ -50,6 +52,23 @@ view HelpingScreen(circle_id: Text) at "/helping/{circle_id}" in FriendLayout {
     </section>
   }
   if not @done.is_empty() { <HelpGiven done={@done}/> }
+}
+
+view RestCard(circle_id: Text) {
+  fn resume() {
+    await Server.helping.resume(circle_id)
+    toasts.show("Welcome back. We'll email you when it's your turn.", kind: :success)
+  }
+
+  <div class="card stack highlight">
+    <h2>"We've stopped asking you for now"</h2>
+    <p>
+      "A few requests went by without an answer, and that's fine. The family hasn't been told. Your offer, and anything that you've said yes to, still stand."
+    </p>
+    <div class="row">
+      <button class="primary large" on.click={await resume()}>"Start asking me again"</button>
+    </div>
+  </div>
 }
 
 view HelpGiven(done: [OwnPromise]) {
