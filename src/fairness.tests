@@ -68,6 +68,10 @@ fn Street.change(
   expect tx.broken_rule is none
   for circle_id in after.circles.all().keys() {
     expect take_parents_mail(edit tx, circle_id).sorted() == news_between(@db, after, circle_id)
+    expect take_rest_mail(edit tx, circle_id).sorted()
+      == Person.all
+        .map(it => Text(it.name))
+        .filter(id => after.is_resting(circle_id, id) and not @db.is_resting(circle_id, id))
   }
 
   @db = after
@@ -83,6 +87,16 @@ fn take_parents_mail(edit tx: Tx, circle_id: Str) -> List<(Int, Text)> {
     if job.value.recipient_id == "parent" and job.value.subject is :need(number, news) {
       mail.push((number, news.name))
     }
+  }
+}
+
+// Whom the change has told that they're resting.
+fn take_rest_mail(edit tx: Tx, circle_id: Str) -> List<Text> {
+  var told = List<Text>()
+  loop {
+    job = Notices {}.first_for(tx, "turns in {circle_id}") else return told
+    Notices {}.cancel(edit tx, job)
+    if job.value.subject is :circle(:resting) { told.push(job.value.recipient_id) }
   }
 }
 

@@ -8,7 +8,7 @@ import server/mail
 import ./mail_settings
 import ./rows { Circle, Need, Note, Request, Standing }
 
-pub type CircleNews = asked_to_join | let_in
+pub type CircleNews = asked_to_join | let_in | resting
 pub type NeedNews = your_turn | said_yes | nobody_left | backed_out | canceled | reminder | thanked
 
 // The screen that a letter links to.
@@ -27,6 +27,11 @@ pub fn about_circle(news: CircleNews, circle: Circle, reader: Standing) -> Lette
       Letter(:roster, "Someone has asked to join your circle", "See who it is, and let them in.")
     (:let_in, :friend) => Letter(:offer, welcome, "Say what you can help with, and how often.")
     (:let_in, :family) => Letter(:board, welcome, "You can now see the board, and ask for help.")
+    (:resting, :friend) => Letter(
+      :helping,
+      "We've stopped asking you for now",
+      "Thank you for offering to help {circle.name}. A few requests went by without an answer, and that's fine. We've stopped asking you for now, and the family hasn't been told. Anything that you've said yes to still stands.\n\nWhenever you're ready, open this page and press “Start asking me again”.",
+    )
     else => none
   }
 }

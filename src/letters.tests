@@ -94,9 +94,15 @@ test "no email has a request's details, a friend's note or anything about the ho
     move_clock(9h)
     home.parent.send(Server.history.thank(home.id, 3, "It looks wonderful."))
 
+    for _ in 0..3 {
+      _ = home.post(Request { ..mowing(), details: "The key is under the mat." })
+      move_clock(48h)
+      wait(5s)
+    }
+
     // Every kind of letter has been sent.
     sent = subjects("Bo", since) + subjects("Maya", since)
-    expect Set.of(sent).size == 9
+    expect Set.of(sent).size == 10
     for secret in ["under the mat", "my mower", "Alder Court"] {
       expect since.places_reached(secret) == []
     }

@@ -47,7 +47,7 @@ pub fn State.cancel(edit self, edit tx: Tx, family: Family, number: Int) {
   still_counts = need.would_count_if_canceled(schedule.today(@circle(family.circle_id), tx.now))
   canceled = need.promise().map(promise => Promise { ..promise, still_counts })
   @needs.put((family.circle_id, number), Need { ..need, status: :canceled(canceled) })
-  @review_turn((family.circle_id, number), tx.now)
+  @review_turn(edit tx, (family.circle_id, number))
   if need.promise() is some(promise) {
     tell(edit tx, promise.friend_id, family.circle_id, :need(number, :canceled))
   }

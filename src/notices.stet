@@ -5,7 +5,12 @@ part of state
 type Subject = circle(CircleNews) | need(number: Int, news: NeedNews)
 
 // All that a pass, a lapsed turn or a new offer may lead anyone to be told.
-spec fn Subject.is_search_news(self) -> Bool { self is :need(_, :your_turn | :nobody_left) }
+spec fn Subject.is_search_news(self) -> Bool {
+  self is :need(_, :your_turn | :nobody_left) | :circle(:resting)
+}
+
+// The family mustn't learn even that such a notice exists.
+fn Subject.is_secret(self) -> Bool { self is :need(_, :your_turn) | :circle(:resting) }
 
 data Notice { recipient_id: Text, circle_id: Text, subject: Subject }
 
@@ -19,8 +24,8 @@ Notices is jobs.Queue {
 }
 
 fn tell(edit tx: Tx, recipient_id: Str, circle_id: Str, subject: Subject) {
-  // The family can tell whether their circle has notices waiting, so turns are queued apart.
-  owner: Text = if subject is :need(_, :your_turn) { "turns in {circle_id}" } else { circle_id }
+  // The family can tell whether their circle has notices waiting, so secret ones are queued apart.
+  owner: Text = if subject.is_secret() { "turns in {circle_id}" } else { circle_id }
   Notices {}.add(edit tx, owner, Notice { recipient_id, circle_id, subject })
 }
 
@@ -43,6 +48,8 @@ fn State.letter_for(self, notice: Notice, now: Moment) -> Letter? {
         @memberships.row((notice.circle_id, notice.recipient_id))?.standing == :family
       :need(number, :your_turn) =>
         @is_waiting_on((notice.circle_id, number), notice.recipient_id, now)
+      :circle(:resting) => @is_at_rest(notice.circle_id, notice.recipient_id)
+        and @memberships.row((notice.circle_id, notice.recipient_id))?.standing == :friend
       :need(number, :reminder) => @needs.row((notice.circle_id, number)) is some(promised)
         and promised.promise()?.friend_id == notice.recipient_id
         and now < promised.due_at
@@ -55,6 +62,7 @@ fn State.letter_for(self, notice: Notice, now: Moment) -> Letter? {
   Notice { recipient_id, circle_id, subject } = notice
   circle = try @circles.get(circle_id)
   match subject {
+    :circle(:resting) if not @is_resting(circle_id, recipient_id) => none
     :circle(news) => letters.about_circle(news, circle, try @standing(circle_id, recipient_id))
     :need(number, news) => {
       need = try @needs.get((circle_id, number))
@@ -65,7 +73,7 @@ fn State.letter_for(self, notice: Notice, now: Moment) -> Letter? {
   }
 }
 
-// Apart from a friend's own turn, no letter depends on passes, turns, offers or a home.
+// Apart from a friend's own turn or rest, no letter depends on the secrets or on a home.
 pub fn letters_keep_secrets(
   db: State,
   other: State,
@@ -76,7 +84,7 @@ pub fn letters_keep_secrets(
 ) -> Bool fails nothing {
   claim result
 
-  if subject is :need(_, :your_turn) { return true }
+  if subject is :need(_, :your_turn) | :circle(:resting) { return true }
   notice = Notice { recipient_id, circle_id, subject }
   swapped = State { ..(copy db).with_secrets_of(other), homes: copy other.homes }
   (letter, other_letter) = (db.letter_for(notice, now), swapped.letter_for(notice, now))

@@ -4,7 +4,7 @@ import calls { Edit }
 import server/scenarios { move_clock, wait }
 import server/two_worlds
 import ./board
-import ./helpers { household, mowing, reset_password }
+import ./helpers { household, mowing, reset_password, skip_to }
 import ./helping
 import ./main { play }
 import ./offers { Offer }
@@ -57,5 +57,31 @@ test "the family can't tell whose turn ran out, even by looking again" {
 
     expect home.progress() == ["nobody left"]
     expect home.parent.send(Server.board.look_again(home.id, lawn)) is :searching
+  })
+}
+
+test "the family can't tell that a friend is resting" {
+  set_time_limit(5m)
+  two_worlds.run(play, worlds => {
+    home = household()
+    (al, luis) = (home.friend("Al"), home.let_in("luis", is_family: true))
+    for day in [2, 4] {
+      skip_to(day, 10h)
+      lawn = home.post(mowing())
+      skip_to(day + 1, 11h)
+      home.cancel(lawn)
+    }
+
+    // This clears his count in one world, so he only rests in the other.
+    _ = worlds.secretly(
+      owner: al,
+      outsiders: [copy home.parent, copy luis],
+      () => al.post_call(Server.helping.resume(home.id)),
+    )
+    _ = home.post(mowing())
+    _ = (home.friend("Bo"), home.friend("Cy"))
+    skip_to(6, 12h)
+    _ = home.post(mowing())
+    reset_password(luis, "luis")
   })
 }

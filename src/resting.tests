@@ -1,8 +1,11 @@
 import calls { Seen }
 import tasks
 import test_tabs { css }
-import server/scenarios { TestClient, stored_rows }
+import server/scenarios {
+  Checkpoint, OutgoingCall, TestClient, checkpoint, last_as_reply, set_peer, stored_rows, wait,
+}
 import ./board
+import ./circles
 import ./helpers { Household, household, march, mowing, skip_to }
 import ./helping
 import ./invitations
@@ -47,6 +50,35 @@ test "a friend whose turns ran out on three dates isn't asked until they press t
     expect not tab.is_visible(rest_heading) and tab.count(css(".empty")) == 1
     next = home.post(mowing())
     expect home.asked(al) == [next]
+  })
+}
+
+fn mail_about_rest(since: Checkpoint) -> List<OutgoingCall> {
+  since.outgoing_calls("MAIL").filter(it => it.header("subject") == rest_heading)
+}
+
+test "a friend who starts resting gets one email, and the family gets none" {
+  play(() => {
+    home = household()
+    (al, bo, since) = (home.friend("Al"), home.friend("Bo"), checkpoint())
+    for day in [2, 4] { miss_turn(home, al, bo, day) }
+    _ = post_on(home, 6)
+    skip_to(6, 15h)
+    _ = home.post(mowing())
+    wait(5s)
+    expect mail_about_rest(since).is_empty()
+
+    (board_before, last_day) = (home.postings(), checkpoint())
+    skip_to(7, 11h)
+    expect home.postings() == board_before
+    expect last_day.outgoing_calls("MAIL Maya@example.com").is_empty()
+    letter = last_as_reply(last_day.outgoing_calls("MAIL Al@example.com"))
+    expect letter.contains("Start asking me again")
+    expect letter.contains("https://app.example/helping/{home.id}")
+
+    // The turn that he still held runs out too.
+    skip_to(9, 11h)
+    expect mail_about_rest(since).size == 1
   })
 }
 
@@ -190,5 +222,42 @@ test "a rest is erased when its friend is removed" {
     rest_with_a_turn(home, home.friend("Al"))
     home.parent.send(Server.roster.remove(home.id, Seen.of(home.member("Al"))))
     expect stored_rows("silences") == []
+  })
+}
+
+// Al's third turn runs out while mail is down, and the search moves on to Bo.
+fn rest_during_outage(home: Household) -> TestClient {
+  al = home.friend("Al")
+  for day in [2, 4, 6] { _ = post_on(home, day) }
+  _ = home.friend("Bo")
+  wait(5s)
+  set_peer("smtp", :down)
+  skip_to(7, 11h)
+  al
+}
+
+test "a held-up email about a rest is dropped once the friend has started again" {
+  play(() => {
+    home = household()
+    al = rest_during_outage(home)
+    has_resumed = each(true, false)
+    if has_resumed { al.send(Server.helping.resume(home.id)) }
+    set_peer("smtp", :ok)
+    since = checkpoint()
+    wait(5m)
+    expect mail_about_rest(since).size == if has_resumed { 0 } else { 1 }
+  })
+}
+
+// A refusal that waited for that email would give the rest away.
+test "closing a circle doesn't depend on whether a friend has just started resting" {
+  play(() => {
+    home = household()
+    _ = rest_during_outage(home)
+    home.parent.send(Server.circles.close(home.id))
+    set_peer("smtp", :ok)
+    since = checkpoint()
+    wait(5m)
+    expect since.outgoing_calls("MAIL").is_empty()
   })
 }

@@ -40,7 +40,7 @@ fn State.advance_searches(edit self, edit tx: Tx, circle_id: Str, just_asked: In
 
     invariant every later in soonest_first[at..] { @has_noted_lapse_since(old self, later, tx.now) }
 
-    @review_turn(key, tx.now)
+    @review_turn(edit tx, key)
   }
 
   for done, key in soonest_first {
@@ -56,13 +56,13 @@ fn State.advance_searches(edit self, edit tx: Tx, circle_id: Str, just_asked: In
 }
 
 // Ends a turn that has run out or been canceled, or whose friend has left or no longer offers it.
-fn State.review_turn(edit self, key: NeedKey, now: Moment) {
+fn State.review_turn(edit self, edit tx: Tx, key: NeedKey) {
   turn = @turns.get(key) else return
-  if turn.ends_at <= now {
+  if turn.ends_at <= tx.now {
     @lapses.put((key.0, key.1, turn.friend_id), turn.ends_at)
     @turns.remove(key)
-    @count_silence(key.0, turn)
-  } else if not @is_welcome(key, turn) or @has_too_many_turns(key.0, turn, now) {
+    @count_silence(edit tx, key.0, turn)
+  } else if not @is_welcome(key, turn) or @has_too_many_turns(key.0, turn, tx.now) {
     @turns.remove(key)
   }
 }
