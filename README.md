@@ -56,4 +56,6 @@ For a hosting service, run `stet release --verify --target x86_64-linux-gnu` and
 - ADMIN_EMAIL and ADMIN_PASSWORD add an admin. Use an address that's yours, since its mail can reset the password. If no admin can sign in, a new address adds another.
 - SMTP is the mail relay's HOST:PORT, and SMTP_LOGIN is user:password@HOST if it needs a login. MAIL_FROM is the sender's address, and SITE_URL is where a mail's links lead.
 
+There are no quotas. Any account can add circles and requests until the server is full, unless staff disable it. Anyone with an invitation link can ask to join and withdraw over and over, which emails the family each time, until they replace the link.
+
 An admin is optional, and manages accounts but sees into no circle. Admins give roles, and can demote or disable each other. Staff can invite members and disable them. Whoever can read the data folder or the log can tell who passed, so a family shouldn't run its own server.

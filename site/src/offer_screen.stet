@@ -19,6 +19,7 @@ view OfferScreen(circle_id: Text) at "/helping/{circle_id}/offer" in FriendLayou
   <hgroup>
     <h1>"What can you offer?"</h1>
     <p>"Only you can see this. You'll never be asked for anything outside it."</p>
+    <p>"A family with very few friends may be able to guess who was asked."</p>
   </hgroup>
   <form
     class="roomy"
