@@ -71,8 +71,12 @@ spec fn State.has_lapsed(self, key: NeedKey, friend_id: Str) -> Bool {
   @lapses.row((key.0, key.1, friend_id)) is not none
 }
 
-pub spec fn State.is_at_rest(self, circle_id: Str, friend_id: Str) -> Bool {
+spec fn State.is_at_rest(self, circle_id: Str, friend_id: Str) -> Bool {
   @silences.row((circle_id, friend_id)) is some(silence) and silence.dates.size >= 3
+}
+
+pub spec fn State.has_no_silent_dates(self, circle_id: Str, friend_id: Str) -> Bool {
+  if @silences.row((circle_id, friend_id)) is some(silence) { silence.dates.is_empty() }
 }
 
 // ## Who is next
@@ -187,5 +191,23 @@ spec fn State.spares_other_circles_since(self, earlier: State, circle_id: Str) -
 spec fn State.keeps_lapses_of(self, earlier: State) -> Bool {
   every key: (Text, Int, Text) {
     earlier.lapses.row(key) is none or @lapses.row(key) is not none
+  }
+}
+
+spec fn State.has_only_true_lapses_since(self, earlier: State, now: Moment) -> Bool {
+  every key: (Text, Int, Text) {
+    @lapses.row(key) == earlier.lapses.row(key)
+      or (earlier.turns.row((key.0, key.1)) is some(turn)
+        and turn.friend_id == key.2
+        and turn.ends_at <= now)
+  }
+}
+
+// No rest has ended, and nothing has been counted against a friend who has only just answered.
+spec fn State.keeps_silences_of(self, earlier: State, now: Moment) -> Bool {
+  every key: (Text, Text) {
+    if earlier.silences.row(key) is some(was) and (was.dates.size >= 3 or now <= was.heard_at) {
+      @silences.row(key) == was
+    }
   }
 }

@@ -83,11 +83,14 @@ export mutation accept(
   number: Int,
   note: Note,
 ) {
+  claim if succeeds { db.has_no_silent_dates(circle_id, user.id) }
+
   db.accept(edit tx, db.as_friend(user, circle_id), number, note)
 }
 
 export mutation pass(user: User, edit db: State, edit tx: Tx, circle_id: Text, number: Int) {
   claim if succeeds { db.has_passed((circle_id, number), user.id) }
+  claim if succeeds { db.has_no_silent_dates(circle_id, user.id) }
   claim db.is_discreet_since(old db)
 
   db.pass(edit tx, db.as_friend(user, circle_id), number)
@@ -100,6 +103,7 @@ export mutation back_out(user: User, edit db: State, edit tx: Tx, circle_id: Tex
 }
 
 export mutation resume(user: User, edit db: State, edit tx: Tx, circle_id: Text) {
+  claim if succeeds { db.has_no_silent_dates(circle_id, user.id) }
   claim db.is_discreet_since(old db)
 
   db.resume(edit tx, db.as_friend(user, circle_id))

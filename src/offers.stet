@@ -18,6 +18,7 @@ export mutation change(
   circle_id: Text,
   change: Edit<Offer>,
 ) -> Offer {
+  claim if succeeds { db.has_no_silent_dates(circle_id, user.id) }
   claim db.is_discreet_since(old db)
 
   friend = db.as_friend(user, circle_id)

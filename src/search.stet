@@ -11,6 +11,8 @@ fn State.advance_searches(edit self, edit tx: Tx, circle_id: Str, just_asked: In
   claim @has_only_ended_searches_since(old self)
   claim @spares_other_circles_since(old self, circle_id)
   claim identical(@passes, (old self).passes) and @keeps_lapses_of(old self)
+  claim @has_only_true_lapses_since(old self, tx.now)
+  claim @keeps_silences_of(old self, tx.now)
   claim every key: NeedKey {
     if key.0 == circle_id { @is_moving(key) }
   }
@@ -32,6 +34,8 @@ fn State.advance_searches(edit self, edit tx: Tx, circle_id: Str, just_asked: In
   for at, key in reverse soonest_first {
     invariant @has_no_new_turns_since(old self)
     invariant @keeps_lapses_of(old self)
+    invariant @has_only_true_lapses_since(old self, tx.now)
+    invariant @keeps_silences_of(old self, tx.now)
     invariant @spares_other_circles_since(old self, circle_id)
     invariant every any_key: NeedKey {
       @turns.row(any_key) == (old self).turns.row(any_key)
