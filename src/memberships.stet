@@ -31,7 +31,9 @@ pub fn State.remove_member(edit self, edit tx: Tx, circle_id: Str, person_id: St
     invariant @spares_other_circles_since(old self, circle_id)
     invariant every any_key: NeedKey {
       @needs.row(any_key) == (old self).needs.row(any_key)
-        or (old self).needs.row(any_key)?.promise()?.friend_id == person_id
+        or ((old self).needs.row(any_key) is some(was)
+          and was.promise()?.friend_id == person_id
+          and was.is_promised_ahead(tx.now))
     }
 
     need = @needs.get(key) else continue

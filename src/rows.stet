@@ -119,6 +119,12 @@ pub fn Need.promise(self) -> Promise? {
 
 // The promise that counts toward its friend's limit and their place in line.
 pub fn Need.counted_promise(self) -> Promise? {
+  // The search and the rules that check it both call this.
+  claim if @status is :covered(made) { result == made }
+  claim if result is some(made) {
+    @status == :covered(made) or (@status == :canceled(made) and made.still_counts)
+  }
+
   match @status {
     :covered(promise) => promise
     :canceled(some(promise)) if promise.still_counts => promise

@@ -152,7 +152,7 @@ fn given_help_stands(before: State, after: State, now: Moment) -> Bool {
 }
 
 // Help with no time may be given at any hour of its day. From then on it only stops counting if its
-// friend says that they won't come, or is no longer in the circle.
+// friend backs out, leaves or is removed while the promise is still ahead.
 fn possible_help_counts(before: State, after: State, actor: Str, now: Moment) -> Bool {
   after.needs.all_changes(before.needs, (key, old_need, need) => {
     (some(was), some(circle)) = (old_need, after.circles.get(key.0)) else return true
@@ -160,11 +160,10 @@ fn possible_help_counts(before: State, after: State, actor: Str, now: Moment) ->
     is_kept = need?.counted_promise() is some(kept)
       and kept.friend_id == promise.friend_id
       and kept.made_at == promise.made_at
-    is_kept
-      or promise.friend_id == actor
-      or after.standing(key.0, promise.friend_id) is none
-      or (now < was.due_at
-        and (was.request.time is not none or schedule.today(circle, now) < was.request.day))
+    if is_kept { return true }
+    is_too_early = was.request.time is not none or schedule.today(circle, now) < was.request.day
+    is_friend_out = promise.friend_id == actor or after.standing(key.0, promise.friend_id) is none
+    was.is_promised_ahead(now) and (is_too_early or is_friend_out)
   })
 }
 

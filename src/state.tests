@@ -223,7 +223,9 @@ test "help that may have been given still counts" {
   canceled = Need { ..today, status: :canceled(counted) }
   expect broken_by("maya", before: before, db => db.needs.put(("c", 1), canceled)) == ""
 
+  // Once it's canceled, it stays on record even if its friend has gone.
   before.needs.put(("c", 1), canceled)
+  if each(true, false) { before.memberships.remove(("c", "bo")) }
   expect broken_by("maya", before: before, db => db.needs.put(("c", 1), forgotten)) == rule
   expect broken_by("maya", before: before, db => db.needs.remove(("c", 1))) == rule
 }
