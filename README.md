@@ -4,6 +4,8 @@ A board for a family during a deployment. Friends say once what they can do and 
 
 One server holds any number of families, each in a private circle that it invites friends to by a link. Email tells a friend when it's their turn, and the family when there's news. NOTES.md has the rules in full, and the open questions.
 
+The app can't tell whether help was given. So a promise with no time that's canceled on its own day still counts toward its friend's limit and place in line, even if they never came.
+
     stet run --watch    # serves it at http://127.0.0.1:8081, and prints the mail that it would send
     stet test           # runs the tests, and with --scripts opens the built page in Chromium
     stet prove          # proves the rules below
@@ -13,10 +15,13 @@ The first two need Node 22.15 or later. To try it, create an account with the co
 
 ## What's proved, and what's tested
 Proved for every mutation and background job, and checked again as each is saved:
-- When a friend is given a turn, they're in the circle, have offered that kind of help, aren't away that day, and haven't passed on that request.
+- When a friend is given a turn, they're in the circle, aren't resting, have offered that kind of help, and aren't away that day. They haven't passed on that request, or had a turn on it run out since the family last looked again.
 - That turn, with their other turns and their promises for its month, is within their limit.
+- Once a promise with no time has reached its day, it goes on counting toward that limit and the line, even if the family cancels it. The exceptions are that its friend backs out, leaves or is removed before it's due, or that the circle is closed.
 - Of the friends who could be asked, they're the one who helped that family longest ago, or hasn't yet. Ties, and which request gets a friend's last opening, are only tested.
-- A turn that ends after its time ran out is recorded as a pass, and so is a promise that's undone, unless the request is canceled or erased. A pass stays as long as its request does.
+- A promise that's undone is recorded as a pass, unless the request is canceled or erased. The only other way to get one is by a friend's own answer during their turn. A pass stays as long as its request does.
+- A turn that ends after its time ran out is recorded too, unless the request is canceled or erased. While the request lasts, only the family can erase that record, and only after the search has ended.
+- Only a friend can end their own rest, for as long as they're in the circle.
 - A search that begins, or loses its friend, goes straight to another. It waits only if all who are left have their openings held by other requests.
 - A search ends with "nobody is left" only if that's true at that moment, or the help is already due.
 - Only the friend whose turn it is can say yes, and only before the turn runs out. Only they or the family can undo it, and only until the help is due. After that it stays on record until the circle is closed.
@@ -24,22 +29,24 @@ Proved for every mutation and background job, and checked again as each is saved
 
 Proved of single functions, so a new one isn't covered until it's added:
 - A friend can always say yes or pass while it's their turn. Passing and backing out each record a pass.
-- The clock's job records a turn that has run out as a pass, and moves the search on. That it runs on time is only tested.
-- When "Look again" answers that nobody is left, that's true, or the help is already due.
-- The family's queries about their circle give the same replies whatever passes, turns and offers are stored. So do their mutations, refusals included, except that "Look again" says whether anyone is left. Starting a circle and replacing its link are only tested, and so are what their mutations save and whether the emails that are waiting give anything away.
-- A pass, a turn that runs out or a new offer changes nothing that the family can read, except by ending a search. The only emails that it queues are "it's your turn" and "nobody is left". The family can still draw conclusions from that news (see NOTES.md), and nothing checks how long a reply takes.
-- When a letter is put into words, news for the family is only for someone who is still in it, news of a turn only for the friend who can still answer it, and a reminder only for help that's still ahead. No other letter depends on passes, turns, offers or the home, and none on a request's details. That each letter is sent at all, to the right address and not to a disabled account, is only tested.
+- Canceling a promise leaves it counting exactly when it has no time and its day has come.
+- The clock's job records a turn that has run out, and moves the search on. That it runs on time is only tested.
+- "Look again" forgets whose turns ran out on an ended search. When it answers that nobody is left, that's true, or the help is already due.
+- A yes, a pass, a saved offer and the button to start again each end a rest and clear its count.
+- The family's queries about their circle give the same replies whatever passes, turns, run-out turns, rests and offers are stored. So do their mutations, refusals included, except that "Look again" says whether anyone is left. Starting a circle and replacing its link are only tested, and so are what their mutations save and whether the emails that are waiting give anything away.
+- A pass, a turn that runs out, a new offer or starting again changes nothing that the family can read, except by ending a search. The only emails that it queues are "it's your turn", "we've stopped asking" and "nobody is left". The family can still draw conclusions from that news (see NOTES.md), and nothing checks how long a reply takes.
+- When a letter is put into words, news for the family is only for someone who is still in it, news of a turn only for the friend who can still answer it, news of a rest only for a friend who is still resting, and a reminder only for help that's still ahead. No other letter depends on passes, turns, rests, offers or the home, and none on a request's details. That each letter is sent at all, to the right address and not to a disabled account, is only tested.
 - A friend's screen is sent the home's address only for a request that they've said yes to, and not after its day. Working out today's date is only tested.
 
 The proofs take the store's word for its tables and indexes, and say nothing of rows that another release saved.
 
 Checked on every change, and not proved: a friend's open turns still fit after they change their offer, and only staff can set someone else's name.
 
-Only tested: that a waiting search gets an opening once it's freed, that a turn isn't taken away early, which weekday a date is, when help is due, how long turns last, that a circle keeps someone from the family, keeping circles apart, and everything on the page. src/fairness.tests compares two circles in different time zones with a plain model, on generated histories. Other tests try the routes across roles, as well as races, lost replies and crashes.
+Only tested: that a rest begins on the third date and brings one email, that a waiting search gets an opening once it's freed, that a turn isn't taken away early, what the date is at the family's home, which weekday a date is, when help is due, how long turns last, that a circle keeps someone from the family, keeping circles apart, and everything on the page. src/fairness.tests compares two circles in different time zones with a plain model, on generated histories. Other tests try the routes across roles, as well as races, lost replies and crashes.
 
 ## Finding your way
 - src/rows.stet and src/state.stet are what's saved, src/rules.stet is what every change has to obey, and src/access.stet is who may see what.
-- src/search.stet moves requests from friend to friend, in the order that src/line.stet gives.
+- src/search.stet moves requests from friend to friend, in the order that src/line.stet gives. src/resting.stet stops asking a friend who doesn't answer.
 - src/fairness.stet defines the terms that the search is proved in, and src/privacy.stet proves that the family's replies keep its secrets.
 - src/board.stet is the family's side, and src/helping.stet is a friend's. src/routes.stet lists the rest.
 - site/src/ has a file for each screen.
