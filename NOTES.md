@@ -1,16 +1,15 @@
 # Notes
 
 ## Open questions
-- **Should a promise with no time still count if its friend is removed, leaves or backs out on its day?** Only canceling does. In those cases the search goes on without them and the promise counts for nothing, even if they had already helped. So a friend who mows, is removed that evening, and is let in again can be asked once more that month.
-- **Should a turn count toward resting if its email never went out?** It does, so three days without mail can rest a friend who would have answered. Their screen says so, and the email about it is sent once mail is back.
+- **Should a repeat whose last day has ended be able to start again?** It can't, since it has left the board and no longer counts toward the ten. So if a homecoming slips after that day, the family makes a new repeat, and a friend who passed on all of the old one may be asked.
 
 ## Rules that always hold
 A *circle* is one family and its friends. Anyone with an account may start one.
 
 | Who | May see | May do |
 |-|-|-|
-| The family | Their requests, and for each only that the search continues, who said yes or that nobody is left. Who is in the circle | Ask, cancel and thank. Let people in and remove them. Edit their home's details. Leave, or close the circle |
-| A friend | Their own offer, whether they're resting, the requests that are waiting on them, and those that they said yes to | Change their offer. Say yes or pass on their turn. Start again after a rest. Back out, or leave |
+| The family | Their requests, and for each only that the search continues, who said yes or that nobody is left. Their repeats. Who is in the circle | Ask, cancel and thank. Skip a repeat's days, move its last day or stop it. Let people in and remove them. Edit their home's details. Leave, or close the circle |
+| A friend | Their own offer, whether they're resting, the requests that are waiting on them, and those that they said yes to | Change their offer. On their turn, say yes, pass, or pass on all of a repeat. Start again after a rest. Back out, or leave |
 | Someone with the invitation link | The family's name | Ask to join |
 | The site's staff | Accounts, and nothing in any circle | Invite and disable accounts |
 
@@ -20,10 +19,13 @@ A *circle* is one family and its friends. Anyone with an account may start one.
 4. A request is with one friend at a time, and only that friend can say yes to it.
 5. A request goes to the eligible friend who helped longest ago.
 6. A friend who pressed Pass on a request, or whose promise on it was undone, is never asked it again.
-7. Only the family can ask for help or cancel, and what was asked never changes afterward.
+7. Only the family can ask for help, cancel or change a repeat. What was asked never changes afterward, apart from a repeat's last day and which of its days are skipped.
 8. Only a friend can set their own offer.
 9. Nobody gets into a circle unless its family lets them in.
 10. A home's address and instructions are shown only to its family, and to a friend who has said yes, until that day ends.
+11. Each day of a repeat that the family hasn't skipped or called off gets one request, exactly as they wrote it. No day ever gets a second.
+12. A friend who passed on all of a repeat is never asked it again, and the family is never shown that.
+13. A friend never sees a repeat's last day, how many days remain, or a day that hasn't started.
 
 ## Other rules
 - The invitation link only lets someone ask to join. The family sees their name and email address, and lets them in as a friend or as family. Replacing the link ends the old one.
@@ -36,9 +38,10 @@ A *circle* is one family and its friends. Anyone with an account may start one.
 - If the only friends left have their last opening held by another request, the search waits for those answers. The soonest request gets a freed opening, but an urgent one doesn't take an opening that another turn holds.
 - When a friend narrows their offer or leaves, any turn that no longer fits moves on. That isn't a pass. Under a lower limit they keep their soonest turns, and every promise.
 - The family can cancel a promise until the help is due. It then counts toward neither a limit nor a place in line, with one exception. A promise with no time that's canceled on its own day, in the family's time zone, counts toward both just as if it stood, and on the friend's screen too. The family is told so before they confirm, and that finished help needs no canceling.
+- A promise counts for nothing once its friend backs out, leaves or is removed before it's due, even on its own day when they may already have helped. So a friend who mows, is removed that evening, and is let in again can be asked once more that month.
 - A turn lasts a quarter of the time until the help is due, from 15 minutes to a day. One that would end between 9 pm and 9 am lasts until 9 am, if that leaves two hours.
 - A turn that runs out isn't a pass. The search moves on, and doesn't come back to that friend by itself. Each "Look again" makes the friends whose turns ran out on that request askable once more, in the usual order, within their offers and limits. A turn that an earlier release saved as a pass stays one.
-- A friend starts *resting* once their turns have run out on three different dates, in the family's time zone, with no yes, Pass or saved offer from them in between. Each circle counts separately, and turns that were saved as passes don't count.
+- A friend starts *resting* once their turns have run out on three different dates, in the family's time zone, with no yes, Pass or saved offer from them in between. Each circle counts separately, and turns that were saved as passes don't count. A turn counts even if its email never went out.
 - A resting friend gets no new turn, even from "Look again", and no search waits for them. Their offer, their promises and the turns that they already hold stay. They get one email, and their screen says so, with a button to start again.
 - That button, a yes, a Pass or saving their offer ends a rest and clears the count, and so does leaving the circle. Backing out doesn't. Their place in line is unchanged.
 - "Nobody is left" is never delayed, so a family with very few friends may be able to guess who was asked, and from "Look again" whether they answered. The screen where a friend writes their offer warns that they may be guessed.
@@ -52,3 +55,17 @@ A *circle* is one family and its friends. Anyone with an account may start one.
 - A disabled account gets no email, and its turns run out unanswered.
 - Closing a circle erases its rows. It's refused while a promise is still ahead, or one of its emails is waiting to go out. An email about a turn or a rest doesn't count, since that would show when a friend had passed or not answered, and it's dropped.
 - There are no quotas on circles, requests or asking to join.
+
+## Repeats
+- A request can *repeat* every week or every other week, on one or more weekdays, from a first day through a last. Every other week takes the seven days beginning on the first day, leaves out the next seven, and so on. Its days share the kind, words and any time, by the family's clock.
+- Days that are already due are left out. A repeat is refused if it has no days left, if its last day is too far off for a single request, if ten are going, or if 100 searches are. A refusal keeps what was typed.
+- A repeat is *going*, and on the board, until its last day ends or it's stopped. After that it can't be changed. It outlasts the parent who made it, and closing the circle erases it.
+- A day *starts* at 9 am seven days before it, in the family's time zone, or at once if that has passed, however many searches are going. Days that start together go soonest first, whichever repeats they belong to. Until then a day holds nobody's opening, and from then on it's an ordinary request. Canceling it leaves the rest alone.
+- Days that were missed while the server was off start when it's back, and one that's due by then ends as "nobody is left".
+- If the clock starts a day and nobody is left, the whole family is emailed. A parent who starts one, by making a repeat, putting a day back or moving the last day, sees that at once and isn't emailed.
+- The family can skip a day that hasn't started, and put it back until it's due.
+- They can move the last day to today or later, not before the first day, and no further off than a single request. Started days beyond it are canceled, as by Cancel, and stay canceled if it's moved out again. Skipped days stay skipped.
+- Stopping a repeat is for good. It cancels the days after today, and leaves today's as it is.
+- Before a move or a stop cancels a promise, the family confirms, seeing whose it is. If the last day or the promises after today have changed since they were shown, they have to press again.
+- A yes or a Pass is for one day alone, and a friend's card says so.
+- "Pass on all of these" is for a friend whose turn it is on one of a repeat's days. It's a Pass on each of its days that's waiting on them. They're never asked for another, even by "Look again" or after leaving and being let in again, and no search on it waits for them. Their promises stay.
