@@ -58,6 +58,12 @@ pub fn State.family_need(self, family: Family, number: Int) -> Need {
   @needs.get((family.circle_id, number)) else fail calls.not_found("There's no such request.")
 }
 
+// The circle's repeats that haven't ended, by number.
+pub fn State.going_repeats(self, family: Family, today: time.Date) -> List<(Int, Repeat)> {
+  repeats = @repeats.all().under(family.circle_id).map(row => (row.key().1, row.value()))
+  repeats.filter(((_, repeat)) => repeat.is_going(today))
+}
+
 // ## Friends
 
 // A caller whom a circle's family has let in as a friend.

@@ -3,16 +3,18 @@ import time
 import server/access_test { Customer }
 import server/scenarios { TestClient, anonymous, move_clock }
 import server/two_worlds
+import ../share/weekdays { Weekday }
 import ./account { joined, signed_in }
 import ./board
 import ./circles
-import ./helpers { Household, household, march, mowing, reset_password }
+import ./helpers { Household, april, household, march, mowing, reset_password }
 import ./helping
 import ./homes
 import ./invitations
 import ./main { play }
 import ./people { invited }
 import ./roster
+import ./rows { Repeat }
 
 // This fails if a user can see or change what's another's, or use what's only for staff. It finds
 // each export by itself. If the app is meant to share
@@ -57,7 +59,7 @@ const only_for_admins = """
   """
 
 const only_for_family = """
-  /_calls/board/* /_calls/history/* /_calls/homes/* /_calls/circles/close /_calls/invitations/*
+  /_calls/board/* /_calls/repeats/* /_calls/history/* /_calls/homes/* /_calls/circles/close /_calls/invitations/*
   /_calls/roster/* except /_calls/roster/leave /_calls/invitations/open
   /_calls/invitations/ask_to_join
   """
@@ -139,6 +141,12 @@ fn make_busy(home: Household, name: Str) -> TestClient {
   home.pass(friend, home.post(lawn))
   home.cancel(home.post(lawn))
   _ = home.post(lawn)
+  _ = home.post_repeat(Repeat {
+    request: lawn,
+    pace: :every_week,
+    weekdays: Weekday.all,
+    last_day: april(30),
+  })
 
   // The busy circle can't be closed while a promise is ahead.
   _ = home.parent.send(Server.circles.start("{name}'s spare", "UTC"))

@@ -1,7 +1,7 @@
 // What the scenes share. Each starts on Monday 2027-03-01, just after 09:00 UTC.
 import calls { Edit, ExportCall, Seen }
 import time
-import server/scenarios { TestClient, checkpoint, move_clock, wait }
+import server/scenarios { Checkpoint, TestClient, checkpoint, move_clock, wait }
 import ./account { joined, mailed_code }
 import ./board { Posting, Request }
 import ./circles
@@ -9,8 +9,10 @@ import ./helping
 import ./homes { Directions, Home }
 import ./invitations
 import ./offers { Offer }
+import ./repeats
 import ./reset
 import ./roster { Member }
+import ./rows { Repeat }
 
 pub data Household { id: Text, parent: TestClient }
 
@@ -109,6 +111,85 @@ pub fn Household.accept(self, friend: TestClient, number: Int, note: Str = "") {
 
 pub fn Household.pass(self, friend: TestClient, number: Int) {
   friend.send(Server.helping.pass(@id, number))
+}
+
+// ## Repeats
+
+pub fn april(day: Int) -> time.Date { time.Date.of(2027, 4, day) else panic("not in April") }
+
+pub fn pickup(day: time.Date) -> Request {
+  Request {
+    kind: :pickup,
+    title: "Pick up Sofia",
+    details: "She waits at the side door.",
+    day,
+    time: time.TimeOfDay.of(15, 5, 0),
+  }
+}
+
+// Every Tuesday at 3:05 pm, from March 2.
+pub fn pickups(last_day: time.Date = march(30)) -> Repeat {
+  Repeat { request: pickup(march(2)), pace: :every_week, weekdays: [:tuesday], last_day }
+}
+
+pub fn Household.post_repeat(self, repeat: Repeat) -> Int {
+  @parent.send(
+    Server.repeats.post(@id, repeat.request, repeat.pace, repeat.weekdays, repeat.last_day)
+  )
+}
+
+// That time of a day in March in Chicago, where the clocks go forward early on March 14.
+pub fn in_chicago(day: Int, into_day: Duration) -> Moment {
+  march(day).start_of_day() + into_day + if day < 14 { 6h } else { 5h }
+}
+
+pub fn skip_in_chicago(day: Int, into_day: Duration) {
+  move_clock(in_chicago(day, into_day) - Clock.now())
+  wait(5s)
+}
+
+pub data Carpool { home: Household, friends: List<(Text, TestClient)> }
+
+// A family in Chicago at 10 am on March 1, whose friends offer pickups.
+pub fn carpool(names: [Str] = ["Al", "Bo", "Cy", "Di"], limit: rows.MonthlyLimit = 4) -> Carpool {
+  home = household(zone: "America/Chicago")
+  offer = Offer { kinds: [:pickup], monthly_limit: limit }
+  friends = names.map(name => (Text(name), home.friend(name, offer)))
+  skip_in_chicago(1, 10h)
+  Carpool { home, friends }
+}
+
+pub fn Carpool.friend(self, name: Str) -> TestClient {
+  @friends.first_where(it => it.0 == name)?.1 else panic("not in the carpool")
+}
+
+// Each request that's waiting on someone, as in "Al 3/2".
+pub fn Carpool.turns(self) -> List<Text> {
+  @friends.flat_map(((name, friend)) => {
+    asks = friend.send(Server.helping.overview(@home.id)).asks
+    asks.map(it => "{name} {it.request.day.month}/{it.request.day.day}")
+  })
+}
+
+// Everyone says yes to what's waiting on them, and this returns what that was.
+pub fn Carpool.say_yes(self) -> List<Text> {
+  turns = @turns()
+  for (_, friend) in @friends {
+    for number in @home.asked(friend) { @home.accept(friend, number) }
+  }
+
+  turns
+}
+
+// The same, just after 9 am on that day of March.
+pub fn Carpool.say_yes_on(self, day: Int) -> List<Text> {
+  skip_in_chicago(day, 9h)
+  @say_yes()
+}
+
+pub fn mail_subjects(name: Str, since: Checkpoint) -> List<Text> {
+  wait(5s)
+  since.outgoing_calls("MAIL {name}@example.com").map(it => it.header("subject"))
 }
 
 // two_worlds can't make up a mailed code, so a scene has an outsider do this. `name` is lowercase.

@@ -2,6 +2,7 @@
 part of state
 
 const too_late = "That time has already passed."
+const too_far_off = "Choose a day within the next year."
 
 // Each change goes through all of a circle's searches while other families' changes wait.
 const max_searches = 100
@@ -11,17 +12,19 @@ const max_searches = 100
 pub fn State.post(edit self, edit tx: Tx, family: Family, request: Request) -> Int {
   due_at = schedule.due_at(@circle(family.circle_id), request)
   if due_at <= tx.now { fail calls.invalid(too_late, field: "day") }
-
-  if due_at > tx.now + 24h * 366 {
-    fail calls.invalid("Choose a day within the next year.", field: "day")
-  }
-
+  if is_too_far_off(due_at, tx.now) { fail calls.invalid(too_far_off, field: "day") }
   @check_room_for_search(family)
+  number = @add_need(family.circle_id, Need { request, due_at, status: :searching })
+  @advance_searches(edit tx, family.circle_id, just_asked: [number])
+  number
+}
 
-  // Each circle counts its own, so the numbers say nothing of what else the server has saved.
-  number = @needs.count_under(family.circle_id) + 1
-  @needs.insert((family.circle_id, number), Need { request, due_at, status: :searching })
-  @advance_searches(edit tx, family.circle_id, just_asked: number)
+fn is_too_far_off(due_at: Moment, now: Moment) -> Bool { due_at > now + 24h * 366 }
+
+// Each circle counts its own, so the numbers say nothing of what else the server has saved.
+fn State.add_need(edit self, circle_id: Str, take need: Need) -> Int {
+  number = @needs.count_under(circle_id) + 1
+  @needs.insert((circle_id, number), need)
   number
 }
 
@@ -70,7 +73,7 @@ pub fn State.look_again(edit self, edit tx: Tx, family: Family, number: Int) {
   @check_room_for_search(family)
   @needs.put((family.circle_id, number), Need { ..need, status: :searching })
   _ = @lapses.remove_range(:under((family.circle_id, number)))
-  @advance_searches(edit tx, family.circle_id, just_asked: number)
+  @advance_searches(edit tx, family.circle_id, just_asked: [number])
 }
 
 pub fn State.thank(edit self, edit tx: Tx, family: Family, number: Int, thanks: Thanks) {

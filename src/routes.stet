@@ -11,6 +11,7 @@ import ./homes
 import ./invitations
 import ./offers
 import ./people
+import ./repeats
 import ./reset
 import ./roster
 import ./state { database }
@@ -33,10 +34,12 @@ pub fn add(edit router: backend.Router) {
   invitations.add_routes(edit router)
   offers.add_routes(edit router)
   people.add_routes(edit router)
+  repeats.add_routes(edit router)
   reset.add_routes(edit router)
   roster.add_routes(edit router)
   backend.add_sign_out(edit router, database)
   state.add_search_timers(edit router)
+  state.add_repeat_timer(edit router)
   state.add_notice_sender(edit router)
   router.background(() => account_mail.send_codes(database))
   router.background(() => account_mail.send_links(database))

@@ -103,8 +103,9 @@ pub data Promise {
 // A canceled need keeps any promise that it had, so that the friend can be shown that it's off.
 pub type Status = searching | covered(Promise) | nobody_left | canceled(Promise?)
 
-// A request, and what has become of it. The family may know all of this.
-pub data Need { request: Request, due_at: Moment, status: Status }
+// A request, and what has become of it. The family may know all of this. `repeat` is the number of
+// the repeat that it's a day of.
+pub data Need { request: Request, due_at: Moment, status: Status, repeat: Int? = none }
 
 // A need's circle, and its number there.
 pub type NeedKey = (Text, Int)
@@ -167,6 +168,41 @@ pub NeedIndexes is store.Indexes<NeedKey, Need> {
       :covered(promise) => @reminder.add(promise.remind_at)
       :nobody_left | :canceled(_) => {}
     }
+  }
+}
+
+// ## Repeats
+
+pub type Pace = every_week | every_other_week
+
+// `request` is for the first day, which needn't be one of the weekdays.
+pub data Repeat { request: Request, pace: Pace, weekdays: Weekdays, last_day: time.Date }
+
+// A repeat's circle, and its number there.
+pub type RepeatKey = (Text, Int)
+
+pub fn Repeat.falls_on(self, day: time.Date) -> Bool {
+  is_week_on = @pace is :every_week or time.days_between(@request.day, day) % 14 < 7
+  @request.day <= day <= @last_day and is_week_on and @weekdays.has(weekday_of(day))
+}
+
+pub fn Repeat.request_on(self, day: time.Date) -> Request { Request { ..@request, day } }
+
+pub fn Repeat.is_going(self, today: time.Date) -> Bool { today <= @last_day }
+
+// One day of a repeat. Once it has started, it's the need that has that number.
+pub type Day = planned(starts_at: Moment) | started(number: Int)
+
+// A circle, the number of a repeat in it, and a date.
+pub type DayKey = (Text, Int, time.Date)
+
+pub fn Day.is_ready(self, now: Moment) -> Bool { self is :planned(starts_at) and starts_at <= now }
+
+pub data DayIndexes { starts: store.Due }
+
+pub DayIndexes is store.Indexes<DayKey, Day> {
+  fn add_keys(edit self, _key: DayKey, day: Day) {
+    if day is :planned(starts_at) { @starts.add(starts_at) }
   }
 }
 

@@ -40,15 +40,59 @@ fn only_family_asks_or_cancels(before: State, after: State, actor: Str) -> Bool 
       and need is some(now)
       and was.status is not :canceled(_)
       and now.status is not :canceled(_)
-    is_just_progress or before.standing(key.0, actor) == :family
+    is_asked_already = old_need is none
+      and need is some(new)
+      and new.status is not :canceled(_)
+      and new.repeat is some(repeat_number)
+      and before.days.get((key.0, repeat_number, new.request.day)) is some(:planned(_))
+    is_just_progress or is_asked_already or before.standing(key.0, actor) == :family
   })
 }
 
 fn requests_stay_as_asked(before: State, after: State) -> Bool {
   after.needs.all_changes(before.needs, (_, old_need, need) => {
     (some(was), some(now)) = (old_need, need) else return true
-    now.request == was.request and now.due_at == was.due_at
+    now.request == was.request and now.due_at == was.due_at and now.repeat == was.repeat
   })
+}
+
+fn repeats_stay_as_written(before: State, after: State, actor: Str) -> Bool {
+  after.repeats.all_changes(before.repeats, (key, old_repeat, _) => {
+    before.standing(key.0, actor) == :family
+      and (old_repeat is none or not after.circles.has(key.0))
+  })
+}
+
+// The clock may only start a day whose time has come.
+fn only_family_decides_days(before: State, after: State, actor: Str, now: Moment) -> Bool {
+  after.days.all_changes(before.days, (key, old_day, day) => {
+    is_on_time = old_day is some(was) and was.is_ready(now) and day is some(:started(_))
+    is_on_time or before.standing(key.0, actor) == :family
+  })
+}
+
+// A day's row and its request name each other, and once it has started, that never changes.
+fn days_get_one_request(before: State, after: State) -> Bool {
+  are_days_kept = after.days.all_changes(before.days, (key, old_day, day) => match day {
+    none => not after.circles.has(key.0)
+    some(_) if old_day is some(:started(_)) => false
+    some(:started(number)) => after.is_request_for(key, number)
+    some(_) => true
+  })
+
+  are_days_kept and after.needs.all_changes(before.needs, (key, old_need, need) => {
+    (none, some(new)) = (old_need, need) else return true
+    repeat_number = new.repeat else return true
+    after.days.get((key.0, repeat_number, new.request.day)) == Day.started(key.1)
+  })
+}
+
+fn State.is_request_for(self, key: DayKey, number: Int) -> Bool {
+  (circle_id, repeat_number, date) = key
+  @repeats.get((circle_id, repeat_number)) is some(repeat)
+    and @needs.get((circle_id, number)) is some(need)
+    and need.repeat == repeat_number
+    and need.request == Request { ..repeat.request, day: date }
 }
 
 fn new_turns_are_welcome(before: State, after: State) -> Bool {

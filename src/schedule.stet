@@ -16,6 +16,12 @@ pub fn due_at(circle: Circle, request: Request) -> Moment {
   moment_at(zone_of(circle), request.day, request.time else end_of_day)
 }
 
+// When a day of a repeat becomes a request.
+pub fn start_time(circle: Circle, day: time.Date) -> Moment {
+  week_before = day.plus_days(-7) else panic("a repeat's days are near today")
+  moment_at(zone_of(circle), week_before, on_the_hour(morning_hour))
+}
+
 // The evening before, unless that has come already.
 pub fn reminder_time(circle: Circle, request: Request, now: Moment) -> Moment? {
   evening = moment_at(zone_of(circle), try request.day.plus_days(-1), on_the_hour(18))

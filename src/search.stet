@@ -2,9 +2,9 @@
 part of state
 
 // Brings all of a circle's searches up to date. Every change that could affect one ends with this,
-// since an answer to one request can free a friend for another. `just_asked` is a search that the
-// caller has just started. They're about to see how it stands, so they need no email if it ends.
-fn State.advance_searches(edit self, edit tx: Tx, circle_id: Str, just_asked: Int? = none) {
+// since an answer to one request can free a friend for another. `just_asked` has the searches that
+// the caller has just started. They're about to see those, so they need no email if one ends.
+fn State.advance_searches(edit self, edit tx: Tx, circle_id: Str, just_asked: [Int] = []) {
   claim @has_only_fair_turns_since(old self)
   claim @has_only_honest_ends_since(old self, tx.now)
   claim @has_only_turns_in_order_since(old self, tx.now)
@@ -55,7 +55,7 @@ fn State.advance_searches(edit self, edit tx: Tx, circle_id: Str, just_asked: In
     invariant @has_only_honest_ends_since(old self, tx.now)
     invariant @has_only_turns_in_order_since(old self, tx.now)
 
-    @ask_next_friend(edit tx, key, just_asked == key.1)
+    @ask_next_friend(edit tx, key, just_asked.has(key.1))
   }
 }
 

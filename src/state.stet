@@ -5,6 +5,7 @@ part fairness
 part memberships
 part needs
 part notices
+part repeating
 part resting
 part rules
 part search
@@ -22,9 +23,9 @@ import ./letters { CircleNews, Letter, NeedNews }
 import ./line { Candidate }
 import ./roles { Role }
 import ./rows {
-  Circle, CircleIndexes, Directions, FriendsMonth, Home, Membership, MembershipIndexes, Need,
-  NeedIndexes, NeedKey, Note, Offer, Promise, Request, Silence, Standing, Thanks, Turn, TurnIndexes,
-  UserName,
+  Circle, CircleIndexes, Day, DayIndexes, DayKey, Repeat, RepeatKey, Directions, FriendsMonth, Home,
+  Membership, MembershipIndexes, Need, NeedIndexes, NeedKey, Note, Offer, Promise, Request, Silence,
+  Standing, Thanks, Turn, TurnIndexes, UserName,
 }
 import ./schedule
 
@@ -40,6 +41,10 @@ pub type State {
   homes: store.Table<Text, Private<Home>> = store.Table(),   // by circle, which owns the row
   offers: store.Table<(Text, Text), Offer> = store.Table(),  // by circle and friend
   needs: store.Table<NeedKey, Need, store.InMemory, NeedIndexes> = store.Table(),
+  repeats: store.Table<RepeatKey, Repeat> = store.Table(),
+
+  // A repeat has room for just one row for each date, so no day can start twice.
+  days: store.Table<DayKey, Day, store.InMemory, DayIndexes> = store.Table(),
 
   // A need has room for just one row here, so it can't be with two friends at once.
   turns: store.Table<NeedKey, Turn, store.InMemory, TurnIndexes> = store.Table(),
@@ -109,6 +114,24 @@ pub State is saved_state.Stored {
     kept_requests =
       tx.keeps_rule("what was asked never changes", requests_stay_as_asked(before, after))
     proved require kept_requests
+
+    kept_repeats = tx.keeps_rule(
+      "only the family makes a repeat, and it stays as they wrote it",
+      repeats_stay_as_written(before, after, tx.user_id),
+    )
+    proved require kept_repeats
+
+    kept_plans = tx.keeps_rule(
+      "only the family decides a repeat's days",
+      only_family_decides_days(before, after, tx.user_id, tx.now),
+    )
+    proved require kept_plans
+
+    kept_days = tx.keeps_rule(
+      "a day of a repeat gets one request, as it was written",
+      days_get_one_request(before, after),
+    )
+    proved require kept_days
 
     kept_welcome = tx.keeps_rule(
       "a friend is only asked what they offered, and never twice",

@@ -88,8 +88,78 @@ test "only the family asks or cancels" {
 }
 
 test "what was asked never changes" {
-  moved = Need { ..lawn(:searching), request: mowing(march(21)) }
+  moved = each(
+    Need { ..lawn(:searching), request: mowing(march(21)) },
+    Need { ..lawn(:searching), repeat: 1 },
+  )
   expect broken_by("maya", db => db.needs.put(("c", 1), moved)) == "what was asked never changes"
+}
+
+const weekly: Repeat = Repeat {
+  request: mowing(),
+  pace: :every_week,
+  weekdays: [:saturday],
+  last_day: march(31),
+}
+
+const saturday: DayKey = ("c", 1, march(27))
+
+fn with_repeat(day: Day = :planned(Moment.epoch())) -> State {
+  var sample = sample_state()
+  sample.repeats.put(("c", 1), weekly)
+  sample.days.put(saturday, day)
+  sample
+}
+
+fn start_saturday(edit db: State) {
+  _ = db.start_day(saturday)
+  move_on(edit db)
+}
+
+test "only the family makes a repeat, and it stays as they wrote it" {
+  rule = "only the family makes a repeat, and it stays as they wrote it"
+  expect broken_by("maya", db => db.repeats.put(("c", 1), weekly)) == ""
+  expect broken_by(each("bo", ""), db => db.repeats.put(("c", 1), weekly)) == rule
+
+  reworded = each(
+    Repeat { ..weekly, request: mowing(march(21)) },
+    Repeat { ..weekly, pace: :every_other_week },
+    Repeat { ..weekly, weekdays: [:sunday] },
+  )
+  expect broken_by("maya", before: with_repeat(), db => db.repeats.put(("c", 1), reworded)) == rule
+  expect broken_by("maya", before: with_repeat(), db => db.repeats.remove(("c", 1))) == rule
+}
+
+test "only the family decides a repeat's days" {
+  rule = "only the family decides a repeat's days"
+  later = Day.planned(Moment.epoch() + 1h)
+  expect broken_by("", before: with_repeat(), db => start_saturday(edit db)) == ""
+  expect broken_by("", before: with_repeat(later), db => start_saturday(edit db)) == rule
+  expect broken_by("bo", before: with_repeat(), db => db.days.put(saturday, later)) == rule
+  expect broken_by("", before: with_repeat(:started(1)), db => start_saturday(edit db))
+    == "only the family asks or cancels"
+}
+
+test "a day of a repeat gets one request, as it was written" {
+  rule = "a day of a repeat gets one request, as it was written"
+  expect broken_by("maya", before: with_repeat(:started(1)), db => start_saturday(edit db)) == rule
+  expect broken_by("maya", before: with_repeat(), db => db.days.put(saturday, :started(1))) == rule
+  day: Day = each(Day.started(1), Day.planned(Moment.epoch()))
+  expect broken_by("maya", before: with_repeat(day), db => db.days.remove(saturday)) == rule
+
+  slip = each(0..3)
+  expect broken_by("maya", before: with_repeat(), db => {
+    start_saturday(edit db)
+    need = db.needs.get(("c", 2)) else panic("it has started")
+    match slip {
+      0 => db.needs.put(("c", 2), Need {
+        ..need,
+        request: Request { ..need.request, title: "Rake" },
+      })
+      1 => db.needs.put(("c", 3), need)
+      else => db.days.put(saturday, :planned(Moment.epoch()))
+    }
+  }) == rule
 }
 
 fn turn_for(friend_id: Str) -> Turn {

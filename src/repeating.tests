@@ -1,0 +1,206 @@
+// Which days a repeat has, and when each starts.
+import server/scenarios { checkpoint, kill, move_clock, start, stored_rows, wait }
+import ./helpers {
+  april, carpool, household, in_chicago, mail_subjects, march, mowing, pickup, pickups,
+  skip_in_chicago,
+}
+import ./history
+import ./main { play }
+import ./roster
+
+with scenarios
+
+const nobody_left = "Nobody is left to ask: Pick up Sofia"
+
+test "each Tuesday starts at 9 am a week ahead, and the weeks are shared out" {
+  play(() => {
+    pool = carpool()
+    _ = pool.home.post_repeat(pickups())
+    expect pool.say_yes() == ["Al 3/2"]
+    for (day, turn) in [(2, "Bo 3/9"), (9, "Cy 3/16"), (16, "Di 3/23"), (23, "Al 3/30")] {
+      skip_in_chicago(day, 8h + 59m)
+      expect pool.turns() == [] and pool.home.postings().size == 1
+      expect pool.say_yes_on(day) == [turn]
+      expect pool.home.postings().map(it => it.request)
+        == [pickup(march(day)), pickup(march(day + 7))]
+    }
+
+    skip_in_chicago(30, 15h + 4m)
+    expect pool.home.postings().map(it => it.is_ahead) == [true]
+    skip_in_chicago(30, 15h + 5m)
+    expect pool.home.postings().map(it => it.is_ahead) == [false]
+    expect stored_rows("needs").size == 5
+  })
+}
+
+test "every other week counts its sevens from the first day" {
+  play(() => {
+    pool = carpool()
+    _ = pool.home.post_repeat(Repeat {
+      request: pickup(march(4)),
+      pace: :every_other_week,
+      weekdays: [:monday, :thursday],
+      last_day: april(1),
+    })
+
+    expect pool.say_yes() == ["Al 3/4", "Bo 3/8"]
+    expect pool.say_yes_on(11) == ["Cy 3/18"]
+    expect pool.say_yes_on(15) == ["Di 3/22"]
+    expect pool.say_yes_on(25) == ["Al 4/1"]
+    expect pool.say_yes_on(29) == [] and stored_rows("needs").size == 5
+  })
+}
+
+test "days that are already due are left out" {
+  play(() => {
+    pool = carpool()
+    (of_day, days) = each<(time.TimeOfDay?, List<Int>)>(
+      (time.TimeOfDay.of(10, 0, 0), [8]),
+      (time.TimeOfDay.of(10, 1, 0), [1, 8]),
+      (none, [1, 8]),
+    )
+    long_ago = Request { ..pickup(time.Date { year: 0, month: 1, day: 1 }), time: of_day }
+    _ = pool.home.post_repeat(Repeat { ..pickups(), request: long_ago, weekdays: [:monday] })
+    expect pool.home.postings().map(it => it.request.day) == days.map(it => march(it))
+    expect stored_rows("needs").size == days.size
+  })
+}
+
+test "a repeat needs a day that's still to come, and has to end within the year" {
+  play(() => {
+    home = carpool([]).home
+    no_days = "None of those days is still to come by then."
+    refusals: List<(Repeat, Text)> = [
+      (Repeat { ..pickups(march(8)), request: pickup(march(3)) }, no_days),
+      (Repeat { ..pickups(), weekdays: [] }, "Choose at least one day of the week."),
+      (pickups(march(1)), "The last day can't come before the first."),
+      (pickups(time.Date { year: 2028, month: 4, day: 1 }), too_far_off),
+      (pickups(time.Date { year: 9999, month: 12, day: 31 }), too_far_off),
+    ]
+
+    for (repeat, message) in refusals {
+      expect home.post_repeat(repeat) fails e and e.message == message
+    }
+
+    // A repeat and a single request reach just as far.
+    (farthest, beyond) =
+      (time.Date { year: 2028, month: 2, day: 29 }, time.Date { year: 2028, month: 3, day: 1 })
+    expect home.post(pickup(beyond)) fails _
+    expect home.post_repeat(pickups(beyond)) fails _
+    expect home.post(pickup(farthest)) == 1 and home.post_repeat(pickups(farthest)) == 1
+  })
+}
+
+test "a family can have ten repeats going, and no more" {
+  play(() => {
+    (home, next_door) = (carpool([]).home, household(parent_name: "Nia"))
+    _ = home.post_repeat(pickups(march(2)))
+    for _ in 0..9 { _ = home.post_repeat(pickups()) }
+    expect next_door.post_repeat(pickups()) == 1
+    skip_in_chicago(2, 23h + 59m)
+    expect home.post_repeat(pickups()) fails e and e.message.contains("You have 10 repeats going.")
+    skip_in_chicago(3, 0h)
+    expect home.post_repeat(pickups()) == 11
+  })
+}
+
+test "with a hundred searches going a new repeat is refused, but an old one's days start" {
+  set_time_limit(2m)
+  play(() => {
+    pool = carpool(["Al"])
+    (home, _) = (pool.home, pool.home.friend("Bo"))
+    _ = home.post_repeat(pickups())
+    _ = pool.say_yes()
+    for _ in 0..100 { _ = home.post(mowing()) }
+    expect home.post_repeat(Repeat { ..pickups(), request: pickup(march(23)) }) fails e
+      and e.message.contains("You have 100 searches going.")
+    skip_in_chicago(2, 9h)
+    expect pool.turns() == ["Al 3/9"] and home.progress().count(it => it == "searching") == 101
+  })
+}
+
+test "if the clock starts a day and nobody is left, the whole family is emailed" {
+  play(() => {
+    pool = carpool(["Bo"], limit: 2)
+    _ = pool.home.let_in("Luis", is_family: true)
+    _ = pool.home.post_repeat(pickups(april(6)))
+    expect pool.say_yes() == ["Bo 3/2"] and pool.say_yes_on(2) == ["Bo 3/9"]
+    skip_in_chicago(9, 8h)
+    since = checkpoint()
+    expect pool.say_yes_on(9) == [] and pool.home.progress() == ["Bo", "nobody left"]
+    for parent in ["Maya", "Luis"] { expect mail_subjects(parent, since) == [nobody_left] }
+    expect pool.say_yes_on(30) == ["Bo 4/6"]
+  })
+}
+
+test "a parent who sees at once that nobody is left for the first days isn't emailed" {
+  play(() => {
+    home = carpool([]).home
+    _ = home.let_in("Luis", is_family: true)
+    wait(5s)
+    since = checkpoint()
+    _ = home.post_repeat(Repeat { ..pickups(), weekdays: [:tuesday, :friday] })
+    expect home.progress() == ["nobody left", "nobody left"]
+    expect mail_subjects("Maya", since) == []
+    expect mail_subjects("Luis", since) == [nobody_left, nobody_left]
+  })
+}
+
+test "days that start together go soonest first, whichever repeat was made first" {
+  play(() => {
+    pool = carpool(["Bo"], limit: 1)
+    for hour in each([8, 15], [15, 8]) {
+      request = Request { ..pickup(march(9)), time: time.TimeOfDay.of(hour, 0, 0) }
+      _ = pool.home.post_repeat(Repeat { ..pickups(), request })
+    }
+
+    expect pool.say_yes_on(2) == ["Bo 3/9"] and pool.home.progress() == ["Bo", "nobody left"]
+  })
+}
+
+test "days that were missed while the server was off start when it's back, and only once" {
+  play(() => {
+    pool = carpool()
+    _ = pool.home.post_repeat(pickups())
+    _ = pool.say_yes()
+    skip_in_chicago(2, 8h)
+    kill()
+    move_clock(in_chicago(10, 12h) - Clock.now())
+    since = checkpoint()
+    start([])
+    expect mail_subjects("Maya", since) == [nobody_left]
+    past = pool.home.parent.send(Server.history.list(pool.home.id))
+    expect past.map(it => (it.day, it.helper else "nobody"))
+      == [(march(2), "Al"), (march(9), "nobody")]
+    expect pool.say_yes() == ["Bo 3/16"]
+
+    kill()
+    start([])
+    wait(1m)
+    expect stored_rows("needs").size == 3
+  })
+}
+
+test "a day starts once, even if the server crashes or its disk fails just then" {
+  set_time_limit(2m)
+  play(() => {
+    pool = carpool(["Al", "Bo"])
+    _ = pool.home.post_repeat(pickups())
+    _ = pool.say_yes()
+    skip_in_chicago(2, 8h + 59m + 50s)
+    simulate(() => wait(10s))
+    wait(5m)
+    expect pool.turns() == ["Bo 3/9"] and stored_rows("needs").size == 2
+  })
+}
+
+test "a repeat outlasts the parent who made it, and a canceled day" {
+  play(() => {
+    pool = carpool()
+    _ = pool.home.let_in("Luis", is_family: true)
+    _ = pool.home.post_repeat(pickups())
+    pool.home.cancel(1)
+    pool.home.parent.send(Server.roster.leave(pool.home.id))
+    expect pool.turns() == [] and pool.say_yes_on(2) == ["Al 3/9"]
+  })
+}

@@ -1,0 +1,26 @@
+// The family's repeating requests.
+import time
+import server/backend { Tx, User }
+import ./rows { Repeat, Request, Weekdays }
+import ./state { State }
+
+pub type Pace = rows.Pace
+
+// The request's day is the first day.
+export mutation post(
+  user: User,
+  edit db: State,
+  edit tx: Tx,
+  circle_id: Text,
+  request: Request,
+  pace: Pace,
+  weekdays: Weekdays,
+  last_day: time.Date,
+) -> Int {
+  db.post_repeat(edit tx, db.as_family(user, circle_id), Repeat {
+    request,
+    pace,
+    weekdays,
+    last_day,
+  })
+}
