@@ -3,6 +3,7 @@ import calls { Seen }
 import time
 import server/backend { Now, Tx, User }
 import ./account
+import ./repeats { PostedRepeat }
 import ./rows { Need }
 import ./schedule
 import ./state { Family, State }
@@ -20,9 +21,15 @@ pub data Posting {
   progress: Progress,
   is_ahead: Bool,
   would_count_if_canceled: Bool,
+  repeats: Bool,
 }
 
-pub data Board { family_name: Text, today: time.Date, postings: List<Posting> }
+pub data Board {
+  family_name: Text,
+  today: time.Date,
+  postings: List<Posting>,
+  repeats: List<PostedRepeat>,
+}
 
 fn describe(db: State, number: Int, need: Need, now: Moment, today: time.Date) -> Posting {
   progress: Progress = match need.status {
@@ -39,6 +46,7 @@ fn describe(db: State, number: Int, need: Need, now: Moment, today: time.Date) -
     progress,
     is_ahead: now < need.due_at,
     would_count_if_canceled: need.would_count_if_canceled(today),
+    repeats: need.repeat is not none,
   }
 }
 
@@ -47,16 +55,18 @@ fn current_posting(db: State, family: Family, number: Int, now: Moment) -> Posti
   describe(db, number, db.family_need(family, number), now, today)
 }
 
-// Gives the requests from today on, soonest first.
+// Gives the requests from today on, soonest first, and the repeats that are going.
 export query upcoming(user: User, db: State, now: Now, circle_id: Text) -> Board {
-  needs = db.family_needs(db.as_family(user, circle_id))
+  family = db.as_family(user, circle_id)
+  needs = db.family_needs(family)
   circle = db.circle(circle_id)
   today = schedule.today(circle, now)
   postings = needs
     .filter(((_, need)) => need.request.day >= today and need.status is not :canceled(_))
     .sorted_by(((_, need)) => need.due_at)
     .map(((number, need)) => describe(db, number, need, now, today))
-  Board { family_name: circle.name, today, postings }
+  going = db.going_repeats(family, today).map(((number, repeat)) => PostedRepeat(number, repeat))
+  Board { family_name: circle.name, today, postings, repeats: going }
 }
 
 // An earlier request for a new one to start from.

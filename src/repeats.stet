@@ -6,6 +6,19 @@ import ./state { State }
 
 pub type Pace = rows.Pace
 
+pub data PostedRepeat {
+  key number: Int,
+  request: Request,
+  pace: Pace,
+  weekdays: Weekdays,
+  last_day: time.Date,
+}
+
+pub fn PostedRepeat.new(number: Int, repeat: Repeat) -> PostedRepeat {
+  Repeat { request, pace, weekdays, last_day, .. } = repeat
+  PostedRepeat { number, request, pace, weekdays, last_day }
+}
+
 // The request's day is the first day.
 export mutation post(
   user: User,

@@ -5,10 +5,13 @@ import icons { Icon }
 import time
 import widgets/dialog
 import widgets/toasts
-import ../../src/board { Posting, Progress }
+import ../../src/board { Board, Posting, Progress }
 import ../../src/homes
+import ../../src/repeats { PostedRepeat }
 import ../../src/roster { Member }
 import ./family_layout { FamilyLayout }
+import ./kind_icon { KindIcon }
+import ./repeat_words
 import ./request_card { RequestCard }
 
 view BoardScreen(circle_id: Text) at "/family/{circle_id}" in FamilyLayout {
@@ -21,7 +24,7 @@ view BoardScreen(circle_id: Text) at "/family/{circle_id}" in FamilyLayout {
     <hgroup>
       <h1>{@upcoming.family_name}</h1>
       <p class="row">
-        <span>{summary(@upcoming.postings)}</span>
+        <span>{summary(@upcoming)}</span>
         if @home.homecoming is some(day) {
           <Countdown days_left={time.days_between(@upcoming.today, day)}/>
         }
@@ -32,7 +35,7 @@ view BoardScreen(circle_id: Text) at "/family/{circle_id}" in FamilyLayout {
     </a>
   </header>
   <CircleNews circle_id={circle_id} everyone={@everyone}/>
-  if @upcoming.postings.is_empty() {
+  if @upcoming.postings.is_empty() and @upcoming.repeats.is_empty() {
     <p class="empty">
       "Big or small, just say what would help. You won't have to choose whom to ask."
     </p>
@@ -42,9 +45,19 @@ view BoardScreen(circle_id: Text) at "/family/{circle_id}" in FamilyLayout {
       <PostingCard circle_id={circle_id} posting={posting} today={@upcoming.today}/>
     }
   </div>
+  if not @upcoming.repeats.is_empty() {
+    <section id="repeats">
+      <h2>"Repeating"</h2>
+      for repeat in @upcoming.repeats {
+        <RepeatCard repeat={repeat} today={@upcoming.today}/>
+      }
+    </section>
+  }
 }
 
-fn summary(postings: [Posting]) -> Text {
+fn summary(board: Board) -> Text {
+  postings = board.postings
+  if postings.is_empty() and not board.repeats.is_empty() { return "Nothing is needed this week." }
   if postings.is_empty() { return "Nothing is on the board." }
   covered = postings.count(it => it.progress is :covered(_))
   "{covered} of {postings.size.with_noun("request", "requests")} covered"
@@ -82,6 +95,19 @@ view CircleNews(circle_id: Text, everyone: [Member]) {
   }
 }
 
+view RepeatCard(repeat: PostedRepeat, today: time.Date) {
+  <article class="card summary">
+    <KindIcon kind={repeat.request.kind}/>
+    <div>
+      <h3>{repeat.request.title}</h3>
+      <p class="muted pattern">{repeat_words.describe(repeat, today)}</p>
+      if today < repeat.request.day {
+        <small class="muted">"From {repeat_words.date_words(repeat.request.day, today)}"</small>
+      }
+    </div>
+  </article>
+}
+
 view PostingCard(circle_id: Text, posting: Posting, today: time.Date) {
   live decision = calls.deciding_on(posting)
   live title = posting.request.title
@@ -103,7 +129,7 @@ view PostingCard(circle_id: Text, posting: Posting, today: time.Date) {
     if progress is :nobody_left { toasts.show("There's still nobody new to ask.") }
   }
 
-  <RequestCard request={posting.request} today={today}>
+  <RequestCard request={posting.request} repeats={posting.repeats} today={today}>
     <footer class="row">
       <ProgressLine progress={posting.progress}/>
       <div class="row end">
