@@ -64,6 +64,21 @@ pub fn State.going_repeats(self, family: Family, today: time.Date) -> List<(Int,
   repeats.filter(((_, repeat)) => repeat.is_going(today))
 }
 
+pub fn State.going_repeat(self, family: Family, number: Int, now: Moment) -> Repeat {
+  repeat =
+    @repeats.get((family.circle_id, number)) else fail calls.not_found("There's no such repeat.")
+  if not repeat.is_going(schedule.today(@circle(family.circle_id), now)) {
+    fail calls.not_found("That repeat has ended.")
+  }
+
+  repeat
+}
+
+// A repeat's days in order, including any that were skipped or canceled and are now beyond its end.
+pub fn State.family_days(self, family: Family, number: Int) -> List<(time.Date, Day)> {
+  @days.all().under((family.circle_id, number)).map(row => (row.key().2, row.value()))
+}
+
 // ## Friends
 
 // A caller whom a circle's family has let in as a friend.

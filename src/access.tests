@@ -141,12 +141,15 @@ fn make_busy(home: Household, name: Str) -> TestClient {
   home.pass(friend, home.post(lawn))
   home.cancel(home.post(lawn))
   _ = home.post(lawn)
-  _ = home.post_repeat(Repeat {
+  weekly = home.post_repeat(Repeat {
     request: lawn,
     pace: :every_week,
     weekdays: Weekday.all,
     last_day: april(30),
   })
+
+  for day in [25, 26] { home.skip(march(day), weekly) }
+  home.put_back(march(26), weekly)
 
   // The busy circle can't be closed while a promise is ahead.
   _ = home.parent.send(Server.circles.start("{name}'s spare", "UTC"))

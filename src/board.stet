@@ -31,19 +31,21 @@ pub data Board {
   repeats: List<PostedRepeat>,
 }
 
-fn describe(db: State, number: Int, need: Need, now: Moment, today: time.Date) -> Posting {
-  progress: Progress = match need.status {
+pub fn progress_of(db: State, need: Need) -> Progress {
+  match need.status {
     :searching => :searching
     :covered(promise) =>
       :covered(Helper { name: account.name_of(db, promise.friend_id), note: promise.note })
     :nobody_left => :nobody_left
     :canceled(_) => :canceled
   }
+}
 
+fn describe(db: State, number: Int, need: Need, now: Moment, today: time.Date) -> Posting {
   Posting {
     number,
     request: need.request,
-    progress,
+    progress: progress_of(db, need),
     is_ahead: now < need.due_at,
     would_count_if_canceled: need.would_count_if_canceled(today),
     repeats: need.repeat is not none,

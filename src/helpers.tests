@@ -3,7 +3,7 @@ import calls { Edit, ExportCall, Seen }
 import time
 import server/scenarios { Checkpoint, TestClient, checkpoint, move_clock, wait }
 import ./account { joined, mailed_code }
-import ./board { Posting, Request }
+import ./board { Posting, Progress, Request }
 import ./circles
 import ./helping
 import ./homes { Directions, Home }
@@ -87,12 +87,16 @@ pub fn Household.postings(self) -> List<Posting> {
 
 // How each upcoming request stands, where a name is that of the friend who said yes.
 pub fn Household.progress(self) -> List<Text> {
-  @postings().map(posting => match posting.progress {
+  @postings().map(posting => in_a_word(posting.progress))
+}
+
+fn in_a_word(progress: Progress) -> Text {
+  match progress {
     :searching => "searching"
     :covered(helper) => helper.name
     :nobody_left => "nobody left"
     :canceled => "canceled"
-  })
+  }
 }
 
 pub fn Household.cancel(self, number: Int) {
@@ -136,6 +140,27 @@ pub fn Household.post_repeat(self, repeat: Repeat) -> Int {
   @parent.send(
     Server.repeats.post(@id, repeat.request, repeat.pace, repeat.weekdays, repeat.last_day)
   )
+}
+
+// How each of the repeat's remaining days stands, as in "3/2 Al".
+pub fn Household.days(self, number: Int = 1) -> List<Text> {
+  @parent.send(Server.repeats.calendar(@id, number)).days.map(day => {
+    stage = match day.stage {
+      :planned => "planned"
+      :skipped(_) => "skipped"
+      :started(progress) => in_a_word(progress)
+    }
+
+    "{day.date.month}/{day.date.day} {stage}"
+  })
+}
+
+pub fn Household.skip(self, date: time.Date, number: Int = 1) {
+  @parent.send(Server.repeats.skip(@id, number, date))
+}
+
+pub fn Household.put_back(self, date: time.Date, number: Int = 1) {
+  @parent.send(Server.repeats.put_back(@id, number, date))
 }
 
 // That time of a day in March in Chicago, where the clocks go forward early on March 14.

@@ -46,6 +46,30 @@ fn dates_ahead(circle: Circle, repeat: Repeat, from: time.Date, now: Moment) -> 
   })
 }
 
+pub fn State.skip_day(edit self, family: Family, number: Int, date: time.Date, now: Moment) {
+  if @day_of(family, number, date, now) is :started(_) {
+    fail calls.invalid("That day has started, so cancel it on the board instead.")
+  }
+
+  @days.put((family.circle_id, number, date), :skipped)
+}
+
+pub fn State.put_day_back(edit self, edit tx: Tx, family: Family, number: Int, date: time.Date) {
+  if @day_of(family, number, date, tx.now) is not :skipped { return }
+  request = @going_repeat(family, number, tx.now).request_on(date)
+  if schedule.due_at(@circle(family.circle_id), request) <= tx.now { fail calls.invalid(too_late) }
+  @plan_days(edit tx, (family.circle_id, number), [date])
+}
+
+fn State.day_of(self, family: Family, number: Int, date: time.Date, now: Moment) -> Day {
+  repeat = @going_repeat(family, number, now)
+  if date <= repeat.last_day and @days.get((family.circle_id, number, date)) is some(day) {
+    return day
+  }
+
+  fail calls.not_found("That isn't one of this repeat's days now.")
+}
+
 // Gives each date its time to start, and starts those for which that has passed.
 fn State.plan_days(edit self, edit tx: Tx, key: RepeatKey, dates: [time.Date]) {
   (circle_id, repeat_number) = key

@@ -1,7 +1,9 @@
 // The family's repeating requests.
 import time
-import server/backend { Tx, User }
+import server/backend { Now, Tx, User }
+import ./board { Progress }
 import ./rows { Repeat, Request, Weekdays }
+import ./schedule
 import ./state { State }
 
 pub type Pace = rows.Pace
@@ -17,6 +19,32 @@ pub data PostedRepeat {
 pub fn PostedRepeat.new(number: Int, repeat: Repeat) -> PostedRepeat {
   Repeat { request, pace, weekdays, last_day, .. } = repeat
   PostedRepeat { number, request, pace, weekdays, last_day }
+}
+
+pub type Stage = planned | skipped(may_put_back: Bool) | started(Progress)
+pub data ListedDay { key date: time.Date, stage: Stage }
+
+// `days` goes from today through the last day.
+pub data Calendar { repeat: PostedRepeat, today: time.Date, days: List<ListedDay> }
+
+export query calendar(user: User, db: State, now: Now, circle_id: Text, number: Int) -> Calendar {
+  family = db.as_family(user, circle_id)
+  repeat = db.going_repeat(family, number, now)
+  circle = db.circle(circle_id)
+  today = schedule.today(circle, now)
+  var days = List<ListedDay>()
+  for (date, day) in db.family_days(family, number) {
+    if date < today or repeat.last_day < date { continue }
+    stage: Stage = match day {
+      :planned(_) => :planned
+      :skipped => :skipped(now < schedule.due_at(circle, repeat.request_on(date)))
+      :started(need_number) => :started(board.progress_of(db, db.family_need(family, need_number)))
+    }
+
+    days.push(ListedDay { date, stage })
+  }
+
+  Calendar { repeat: PostedRepeat(number, repeat), today, days }
 }
 
 // The request's day is the first day.
@@ -36,4 +64,26 @@ export mutation post(
     weekdays,
     last_day,
   })
+}
+
+export mutation skip(
+  user: User,
+  edit db: State,
+  edit tx: Tx,
+  circle_id: Text,
+  number: Int,
+  date: time.Date,
+) {
+  db.skip_day(db.as_family(user, circle_id), number, date, tx.now)
+}
+
+export mutation put_back(
+  user: User,
+  edit db: State,
+  edit tx: Tx,
+  circle_id: Text,
+  number: Int,
+  date: time.Date,
+) {
+  db.put_day_back(edit tx, db.as_family(user, circle_id), number, date)
 }

@@ -1,6 +1,8 @@
 // What the family sees of a repeat, and what they can change.
+import tasks
 import test_tabs { css }
-import server/scenarios
+import server/scenarios { becomes_true, stored_rows }
+import ./account { joined, signed_in }
 import ./helpers { april, carpool, march, pickup, pickups, skip_in_chicago }
 import ./main { play }
 
@@ -90,5 +92,123 @@ test "the board shows each repeat once, until its last day ends" with test_tabs 
     skip_in_chicago(11, 0h)
     tab.reload()
     expect tab.texts(css(".pattern")) == [weekdays]
+  })
+}
+
+// ## Skipping
+
+test "a skipped day never starts, unless it's put back" {
+  play(() => {
+    pool = carpool()
+    home = pool.home
+    _ = home.post_repeat(pickups())
+    for day in [16, 23] { home.skip(march(day)) }
+    expect pool.say_yes() == ["Al 3/2"] and pool.say_yes_on(2) == ["Bo 3/9"]
+    expect pool.say_yes_on(9) == []
+    expect home.days() == ["3/9 Bo", "3/16 skipped", "3/23 skipped", "3/30 planned"]
+
+    skip_in_chicago(12, 12h)
+    home.put_back(march(16))
+    expect pool.say_yes() == ["Cy 3/16"]
+    expect pool.say_yes_on(16) == [] and pool.say_yes_on(23) == ["Di 3/30"]
+    expect stored_rows("needs").size == 4
+  })
+}
+
+test "a day can be put back until it's due, and waits for its usual start" {
+  play(() => {
+    pool = carpool(["Al"])
+    home = pool.home
+    _ = home.post_repeat(pickups(march(16)))
+    for day in [9, 16] { home.skip(march(day)) }
+    home.put_back(march(16))
+    expect home.days() == ["3/2 searching", "3/9 skipped", "3/16 planned"]
+
+    if each(true, false) {
+      skip_in_chicago(9, 15h + 4m)
+      home.put_back(march(9))
+      expect pool.turns() == ["Al 3/9", "Al 3/16"]
+    } else {
+      skip_in_chicago(9, 15h + 5m)
+      expect home.put_back(march(9)) fails e and e.message == "That time has already passed."
+      expect home.parent.send(Server.repeats.calendar(home.id, 1)).days[0].stage == :skipped(false)
+    }
+  })
+}
+
+test "only one of the repeat's own days can be skipped, and only before it starts" {
+  play(() => {
+    home = carpool(["Al"]).home
+    _ = home.post_repeat(pickups(march(9)))
+    expect home.skip(march(2)) fails e and e.message.contains("That day has started")
+    for day in [3, 16] {
+      expect home.skip(march(day)) fails e and e.kind is :not_found
+      expect home.put_back(march(day)) fails e and e.kind is :not_found
+    }
+
+    // Putting back doesn't undo a Cancel.
+    home.cancel(1)
+    home.put_back(march(2))
+    expect home.days() == ["3/2 canceled", "3/9 planned"]
+  })
+}
+
+test "a day that two parents put back at once gets one request" {
+  play(() => {
+    home = carpool(["Al"]).home
+    parents = [copy home.parent, home.let_in("Luis", is_family: true)]
+    _ = home.post_repeat(Repeat { ..pickups(), request: pickup(march(9)) })
+    home.skip(march(9))
+    skip_in_chicago(3, 12h)
+    putting_back = Server.repeats.put_back(home.id, 1, march(9))
+    _ = simulate(only: [], () => tasks.map_index(2, i => parents[i].send(putting_back)))
+    expect home.progress() == ["searching"]
+  })
+}
+
+test "only the family makes, sees or changes a repeat" {
+  play(() => {
+    pool = carpool(["Al"])
+    home = pool.home
+    _ = home.post_repeat(pickups(march(16)))
+    home.skip(march(16))
+    posting = Server.repeats.post(home.id, pickup(march(2)), :every_week, [:friday], march(30))
+    for other in [pool.friend("Al"), home.newcomer("Cy"), joined("Mal"), signed_in("admin")] {
+      expect other.send(posting) fails e and e.kind is :not_found
+      expect other.send(Server.repeats.calendar(home.id, 1)) fails e and e.kind is :not_found
+      expect other.send(Server.repeats.skip(home.id, 1, march(9))) fails e and e.kind is :not_found
+      expect other.send(Server.repeats.put_back(home.id, 1, march(16))) fails e
+        and e.kind is :not_found
+    }
+
+    expect home.days() == ["3/2 searching", "3/9 planned", "3/16 skipped"]
+  })
+}
+
+test "opening a repeat lists its remaining days by month, to skip and put back" with test_tabs {
+  play(() => {
+    pool = carpool(["Al"])
+    home = pool.home
+    _ = home.post_repeat(Repeat {
+      ..pickups(april(6)),
+      weekdays: [:tuesday, :wednesday, :thursday, :friday],
+    })
+
+    home.pass(pool.friend("Al"), 2)
+    home.cancel(3)
+    tab = home.parent.open_tab("/")
+    tab.click(css(".repeat"))
+    home.accept(pool.friend("Al"), 1)
+    expect becomes_true(5s, () => tab.is_visible("Al said yes"))
+    expect tab.texts(css(".stage"))[..5]
+      == ["Al said yes", "Nobody is left to ask", "Canceled", "Looking for a friend", "Not started"]
+    expect tab.is_visible("21 days left") and not tab.is_visible("Skip Tue, Apr 6")
+
+    tab.click(css("summary strong", text: "April 2027"))
+    tab.click("Skip Tue, Apr 6")
+    expect tab.texts(css(".month summary small")) == ["18 days", "3 days, 1 skipped"]
+    expect home.days().last() == "4/6 skipped"
+    tab.click("Put back Tue, Apr 6")
+    expect home.days().last() == "4/6 planned"
   })
 }

@@ -191,7 +191,7 @@ pub fn Repeat.request_on(self, day: time.Date) -> Request { Request { ..@request
 pub fn Repeat.is_going(self, today: time.Date) -> Bool { today <= @last_day }
 
 // One day of a repeat. Once it has started, it's the need that has that number.
-pub type Day = planned(starts_at: Moment) | started(number: Int)
+pub type Day = planned(starts_at: Moment) | skipped | started(number: Int)
 
 // A circle, the number of a repeat in it, and a date.
 pub type DayKey = (Text, Int, time.Date)

@@ -136,7 +136,9 @@ test "only the family decides a repeat's days" {
   expect broken_by("", before: with_repeat(), db => start_saturday(edit db)) == ""
   expect broken_by("", before: with_repeat(later), db => start_saturday(edit db)) == rule
   expect broken_by("bo", before: with_repeat(), db => db.days.put(saturday, later)) == rule
-  expect broken_by("", before: with_repeat(:started(1)), db => start_saturday(edit db))
+  expect broken_by("", before: with_repeat(), db => db.days.put(saturday, :skipped)) == rule
+  not_planned = each(Day.skipped, Day.started(1))
+  expect broken_by("", before: with_repeat(not_planned), db => start_saturday(edit db))
     == "only the family asks or cancels"
 }
 

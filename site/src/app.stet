@@ -13,6 +13,7 @@ import ./home_screen
 import ./join_screen
 import ./offer_screen
 import ./people_screen
+import ./repeat_screen
 import ./reset_screens
 import ./roster_screen
 import ./welcome { Welcome }

@@ -1,4 +1,6 @@
 .countdown { background: var(--ribbon); color: var(--ribbon-ink) }
+.repeat { color: inherit; text-decoration: none }
+.repeat > div { flex: 1 }
 .outcome { flex: 1 1 12rem }
 .outcome p { font-size: .92rem }
 .mark, .outcome :global(.avatar) { display: grid; flex: none; place-items: center; width: 2.2rem; height: 2.2rem; margin-inline: .35rem; border-radius: 50% }

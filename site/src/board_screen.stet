@@ -49,7 +49,7 @@ view BoardScreen(circle_id: Text) at "/family/{circle_id}" in FamilyLayout {
     <section id="repeats">
       <h2>"Repeating"</h2>
       for repeat in @upcoming.repeats {
-        <RepeatCard repeat={repeat} today={@upcoming.today}/>
+        <RepeatCard circle_id={circle_id} repeat={repeat} today={@upcoming.today}/>
       }
     </section>
   }
@@ -95,8 +95,8 @@ view CircleNews(circle_id: Text, everyone: [Member]) {
   }
 }
 
-view RepeatCard(repeat: PostedRepeat, today: time.Date) {
-  <article class="card summary">
+view RepeatCard(circle_id: Text, repeat: PostedRepeat, today: time.Date) {
+  <a class="card summary repeat" href="/family/{circle_id}/repeats/{repeat.number}">
     <KindIcon kind={repeat.request.kind}/>
     <div>
       <h3>{repeat.request.title}</h3>
@@ -105,7 +105,8 @@ view RepeatCard(repeat: PostedRepeat, today: time.Date) {
         <small class="muted">"From {repeat_words.date_words(repeat.request.day, today)}"</small>
       }
     </div>
-  </article>
+    <Icon name={icons.chevron_right}/>
+  </a>
 }
 
 view PostingCard(circle_id: Text, posting: Posting, today: time.Date) {
