@@ -7,7 +7,7 @@ import ../share/weekdays { Weekday }
 import ./account { joined, signed_in }
 import ./board
 import ./circles
-import ./helpers { Household, april, household, march, mowing, reset_password }
+import ./helpers { Household, april, household, march, mowing, pickups, reset_password }
 import ./helping
 import ./homes
 import ./invitations
@@ -150,6 +150,8 @@ fn make_busy(home: Household, name: Str) -> TestClient {
 
   for day in [25, 26] { home.skip(march(day), weekly) }
   home.put_back(march(26), weekly)
+  home.move_last_day(march(30), weekly)
+  home.stop(home.post_repeat(Repeat { ..pickups(), pace: :every_other_week }))
 
   // The busy circle can't be closed while a promise is ahead.
   _ = home.parent.send(Server.circles.start("{name}'s spare", "UTC"))

@@ -163,6 +163,18 @@ pub fn Household.put_back(self, date: time.Date, number: Int = 1) {
   @parent.send(Server.repeats.put_back(@id, number, date))
 }
 
+pub fn Household.stakes(self, number: Int = 1) -> Seen<repeats.Stakes> {
+  Seen.of(@parent.send(Server.repeats.calendar(@id, number)).stakes)
+}
+
+pub fn Household.move_last_day(self, date: time.Date, number: Int = 1) {
+  @parent.send(Server.repeats.move_last_day(@id, @stakes(number), date))
+}
+
+pub fn Household.stop(self, number: Int = 1) {
+  @parent.send(Server.repeats.stop(@id, @stakes(number)))
+}
+
 // That time of a day in March in Chicago, where the clocks go forward early on March 14.
 pub fn in_chicago(day: Int, into_day: Duration) -> Moment {
   march(day).start_of_day() + into_day + if day < 14 { 6h } else { 5h }

@@ -47,15 +47,18 @@ pub fn State.cancel(edit self, edit tx: Tx, family: Family, number: Int) {
   need = @family_need(family, number)
   if need.status is :canceled(_) { return }
   if need.status is :covered(_) and need.due_at <= tx.now { fail calls.invalid(too_late) }
-  still_counts = need.would_count_if_canceled(schedule.today(@circle(family.circle_id), tx.now))
-  canceled = need.promise().map(promise => Promise { ..promise, still_counts })
-  @needs.put((family.circle_id, number), Need { ..need, status: :canceled(canceled) })
-  @review_turn(edit tx, (family.circle_id, number))
-  if need.promise() is some(promise) {
-    tell(edit tx, promise.friend_id, family.circle_id, :need(number, :canceled))
-  }
-
+  @call_off(edit tx, (family.circle_id, number), need)
   @advance_searches(edit tx, family.circle_id)
+}
+
+fn State.call_off(edit self, edit tx: Tx, key: NeedKey, need: Need) {
+  still_counts = need.would_count_if_canceled(schedule.today(@circle(key.0), tx.now))
+  canceled = need.promise().map(promise => Promise { ..promise, still_counts })
+  @needs.put(key, Need { ..need, status: :canceled(canceled) })
+  @review_turn(edit tx, key)
+  if need.promise() is some(promise) {
+    tell(edit tx, promise.friend_id, key.0, :need(key.1, :canceled))
+  }
 }
 
 // A search that has ended never restarts by itself, since the family may have made other plans.

@@ -63,11 +63,60 @@ pub fn State.put_day_back(edit self, edit tx: Tx, family: Family, number: Int, d
 
 fn State.day_of(self, family: Family, number: Int, date: time.Date, now: Moment) -> Day {
   repeat = @going_repeat(family, number, now)
-  if date <= repeat.last_day and @days.get((family.circle_id, number, date)) is some(day) {
+  if repeat.falls_on(date) and @days.get((family.circle_id, number, date)) is some(day) {
     return day
   }
 
   fail calls.not_found("That isn't one of this repeat's days now.")
+}
+
+pub fn State.move_last_day(
+  edit self,
+  edit tx: Tx,
+  family: Family,
+  number: Int,
+  last_day: time.Date,
+) {
+  key: RepeatKey = (family.circle_id, number)
+  circle = @circle(family.circle_id)
+  earlier = @going_repeat(family, number, tx.now)
+  repeat = Repeat { ..earlier, last_day }
+  if last_day < schedule.today(circle, tx.now) {
+    fail calls.invalid("Choose today or a later day.", field: "last_day")
+  }
+
+  check_last_day(circle, repeat, tx.now)
+  @repeats.put(key, repeat)
+  if last_day < earlier.last_day { return @call_off_days_after(edit tx, key, last_day) }
+
+  // A date that has a row was skipped, or has had its request.
+  dates = dates_ahead(circle, repeat, earlier.last_day, tx.now)
+  @plan_days(edit tx, key, dates.filter(date => not @days.has((key.0, key.1, date))))
+}
+
+pub fn State.stop_repeat(edit self, edit tx: Tx, family: Family, number: Int) {
+  repeat = @going_repeat(family, number, tx.now)
+  today = schedule.today(@circle(family.circle_id), tx.now)
+  @repeats.put((family.circle_id, number), Repeat { ..repeat, last_day: today, is_stopped: true })
+  @call_off_days_after(edit tx, (family.circle_id, number), today)
+}
+
+// The searches move on only at the end, so that a freed opening can't go to a day that's also off.
+fn State.call_off_days_after(edit self, edit tx: Tx, key: RepeatKey, last_day: time.Date) {
+  for day_key in @days.keys_in(:under(key)) {
+    if day_key.2 <= last_day { continue }
+    match @days.get(day_key) {
+      some(:planned(_)) => @days.remove(day_key)
+      some(:started(number)) => {
+        need = @needs.get((key.0, number)) else panic("a day that has started has a request")
+        if need.due_at <= tx.now { panic("a day after today isn't due yet") }
+        if need.status is not :canceled(_) { @call_off(edit tx, (key.0, number), need) }
+      }
+      some(:skipped) | none => {}
+    }
+  }
+
+  @advance_searches(edit tx, key.0)
 }
 
 // Gives each date its time to start, and starts those for which that has passed.

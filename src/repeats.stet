@@ -1,10 +1,11 @@
 // The family's repeating requests.
+import calls { Seen }
 import time
 import server/backend { Now, Tx, User }
 import ./board { Progress }
 import ./rows { Repeat, Request, Weekdays }
 import ./schedule
-import ./state { State }
+import ./state { Family, State }
 
 pub type Pace = rows.Pace
 
@@ -25,12 +26,20 @@ pub type Stage = planned | skipped(may_put_back: Bool) | started(Progress)
 pub data ListedDay { key date: time.Date, stage: Stage }
 
 // `days` goes from today through the last day.
-pub data Calendar { repeat: PostedRepeat, today: time.Date, days: List<ListedDay> }
+pub data Calendar { repeat: PostedRepeat, today: time.Date, days: List<ListedDay>, stakes: Stakes }
+
+pub data PromisedDay { date: time.Date, helper: Text }
+
+// What the family needs to have seen before they move the last day or stop the repeat.
+pub data Stakes { number: Int, last_day: time.Date, after_today: List<PromisedDay> }
 
 export query calendar(user: User, db: State, now: Now, circle_id: Text, number: Int) -> Calendar {
-  family = db.as_family(user, circle_id)
+  calendar_of(db, db.as_family(user, circle_id), number, now)
+}
+
+fn calendar_of(db: State, family: Family, number: Int, now: Moment) -> Calendar {
   repeat = db.going_repeat(family, number, now)
-  circle = db.circle(circle_id)
+  circle = db.circle(family.circle_id)
   today = schedule.today(circle, now)
   var days = List<ListedDay>()
   for (date, day) in db.family_days(family, number) {
@@ -44,7 +53,16 @@ export query calendar(user: User, db: State, now: Now, circle_id: Text, number: 
     days.push(ListedDay { date, stage })
   }
 
-  Calendar { repeat: PostedRepeat(number, repeat), today, days }
+  after_today = days.filter_map(day => match day.stage {
+    :started(:covered(helper)) if today < day.date => PromisedDay {
+      date: day.date,
+      helper: helper.name,
+    }
+    else => none
+  })
+
+  stakes = Stakes { number, last_day: repeat.last_day, after_today }
+  Calendar { repeat: PostedRepeat(number, repeat), today, days, stakes }
 }
 
 // The request's day is the first day.
@@ -86,4 +104,23 @@ export mutation put_back(
   date: time.Date,
 ) {
   db.put_day_back(edit tx, db.as_family(user, circle_id), number, date)
+}
+
+export mutation move_last_day(
+  user: User,
+  edit db: State,
+  edit tx: Tx,
+  circle_id: Text,
+  seen: Seen<Stakes>,
+  last_day: time.Date,
+) {
+  (family, number) = (db.as_family(user, circle_id), seen.value.number)
+  seen.check_unchanged(calendar_of(db, family, number, tx.now).stakes)
+  db.move_last_day(edit tx, family, number, last_day)
+}
+
+export mutation stop(user: User, edit db: State, edit tx: Tx, circle_id: Text, seen: Seen<Stakes>) {
+  (family, number) = (db.as_family(user, circle_id), seen.value.number)
+  seen.check_unchanged(calendar_of(db, family, number, tx.now).stakes)
+  db.stop_repeat(edit tx, family, number)
 }

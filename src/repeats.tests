@@ -1,9 +1,9 @@
 // What the family sees of a repeat, and what they can change.
 import tasks
 import test_tabs { css }
-import server/scenarios { becomes_true, stored_rows }
+import server/scenarios { becomes_true, checkpoint, stored_rows, wait }
 import ./account { joined, signed_in }
-import ./helpers { april, carpool, march, pickup, pickups, skip_in_chicago }
+import ./helpers { Carpool, april, carpool, mail_subjects, march, pickup, pickups, skip_in_chicago }
 import ./main { play }
 
 with scenarios
@@ -172,8 +172,12 @@ test "only the family makes, sees or changes a repeat" {
     home = pool.home
     _ = home.post_repeat(pickups(march(16)))
     home.skip(march(16))
+    seen = home.stakes()
     posting = Server.repeats.post(home.id, pickup(march(2)), :every_week, [:friday], march(30))
     for other in [pool.friend("Al"), home.newcomer("Cy"), joined("Mal"), signed_in("admin")] {
+      expect other.send(Server.repeats.stop(home.id, seen)) fails e and e.kind is :not_found
+      expect other.send(Server.repeats.move_last_day(home.id, seen, march(9))) fails e
+        and e.kind is :not_found
       expect other.send(posting) fails e and e.kind is :not_found
       expect other.send(Server.repeats.calendar(home.id, 1)) fails e and e.kind is :not_found
       expect other.send(Server.repeats.skip(home.id, 1, march(9))) fails e and e.kind is :not_found
@@ -210,5 +214,134 @@ test "opening a repeat lists its remaining days by month, to skip and put back" 
     expect home.days().last() == "4/6 skipped"
     tab.click("Put back Tue, Apr 6")
     expect home.days().last() == "4/6 planned"
+  })
+}
+
+// ## Moving the last day, and stopping
+
+const called_off = "No longer needed: Pick up Sofia"
+
+// The pickups at noon on March 9. Bo has that afternoon, and Cy has the next week.
+fn second_tuesday() -> Carpool {
+  pool = carpool()
+  _ = pool.home.post_repeat(pickups())
+  expect pool.say_yes() + pool.say_yes_on(2) + pool.say_yes_on(9) == ["Al 3/2", "Bo 3/9", "Cy 3/16"]
+  skip_in_chicago(9, 12h)
+  pool
+}
+
+test "moving the last day in cancels the days beyond it, which stay canceled" with test_tabs {
+  play(() => {
+    (pool, since) = (second_tuesday(), checkpoint())
+    tab = pool.home.parent.open_tab("/family/{pool.home.id}/repeats/1")
+    tab.type("Last day", "2027-03-08")
+    tab.click("Move the last day")
+    expect tab.is_visible("Choose today or a later day.")
+
+    tab.type("Last day", "2027-03-10")
+    tab.click("Move the last day")
+    expect tab.is_visible("That cancels Cy's promise for March 16. We'll tell them.")
+    tab.click("Go back")
+    expect pool.home.progress() == ["Bo", "Cy"]
+    tab.click("Move the last day")
+    tab.click("Move it")
+    expect pool.home.days() == ["3/9 Bo"] and pool.home.progress() == ["Bo"]
+    expect mail_subjects("Cy", since) == [called_off] and mail_subjects("Bo", since) == []
+
+    tab.type("Last day", "2027-04-06")
+    tab.click("Move the last day")
+    expect tab.texts(css(".pattern")) == ["Every Tuesday at 3:05 pm, through April 6"]
+    expect pool.home.days()
+      == ["3/9 Bo", "3/16 canceled", "3/23 planned", "3/30 planned", "4/6 planned"]
+    tab.close()
+    expect pool.say_yes_on(15) == [] and pool.say_yes_on(16) == ["Cy 3/23"]
+  })
+}
+
+test "the last day can move to today or later, from the first day to a year off" {
+  play(() => {
+    home = carpool(["Al"]).home
+    _ = home.post_repeat(Repeat { ..pickups(), request: pickup(march(9)) })
+    expect home.move_last_day(march(8)) fails e
+      and e.message == "The last day can't come before the first."
+    expect home.move_last_day(time.Date { year: 2028, month: 3, day: 1 }) fails e
+      and e.message == "Choose a day within the next year."
+    home.move_last_day(time.Date { year: 2028, month: 2, day: 29 })
+    expect home.days().size == 52
+
+    skip_in_chicago(10, 23h)
+    expect home.move_last_day(march(9)) fails e and e.message == "Choose today or a later day."
+    home.move_last_day(march(10))
+    seen = home.stakes()
+    skip_in_chicago(11, 0h)
+    expect home.parent.send(Server.repeats.move_last_day(home.id, seen, march(30))) fails e
+      and e.message == "That repeat has ended."
+  })
+}
+
+test "when the last day moves out again, skipped days stay skipped and near ones start" {
+  play(() => {
+    pool = carpool(["Al"])
+    home = pool.home
+    _ = home.post_repeat(Repeat { ..pickups(), weekdays: [:tuesday, :wednesday] })
+    home.skip(march(9))
+    home.move_last_day(march(5))
+    expect home.put_back(march(9)) fails e and e.kind is :not_found
+    expect pool.say_yes() == ["Al 3/2", "Al 3/3"] and pool.say_yes_on(4) == []
+    home.move_last_day(march(16))
+    expect home.days() == ["3/9 skipped", "3/10 searching", "3/16 planned"]
+  })
+}
+
+test "stopping a repeat cancels its days after today, for good" with test_tabs {
+  play(() => {
+    (pool, since) = (second_tuesday(), checkpoint())
+    (home, seen) = (pool.home, pool.home.stakes())
+    tab = home.parent.open_tab("/family/{home.id}/repeats/1")
+    tab.click("Stop repeating")
+    expect tab.has_text(css("dialog"), "That cancels Cy's promise for March 16. We'll tell them.")
+    tab.click("Stop it")
+    expect tab.texts(css(".outcome strong")) == ["Bo said yes"] and tab.count(css(".pattern")) == 0
+    expect mail_subjects("Cy", since) == [called_off] and mail_subjects("Bo", since) == []
+    expect home.parent.send(Server.repeats.move_last_day(home.id, seen, march(30))) fails e
+      and e.message == "That repeat has ended."
+
+    tab.close()
+    expect pool.say_yes_on(16) + pool.say_yes_on(23) == [] and stored_rows("needs").size == 3
+  })
+}
+
+test "neither change cancels a promise that the family hasn't seen" with test_tabs {
+  play(() => {
+    pool = carpool()
+    home = pool.home
+    _ = home.post_repeat(pickups())
+    (tab, seen) = (home.parent.open_tab("/family/{home.id}/repeats/1"), home.stakes())
+    tab.click("Stop repeating")
+    _ = pool.say_yes()
+    wait(3s)
+    tab.click("Stop it")
+    expect tab.has_text(css("body"), "has changed since")
+    expect home.parent.send(Server.repeats.stop(home.id, seen)) fails e
+      and e.message.contains("changed")
+    expect home.progress() == ["Al"]
+
+    skip_in_chicago(2, 9h)
+    unanswered = home.stakes()
+    _ = pool.say_yes()
+    expect home.parent.send(Server.repeats.move_last_day(home.id, unanswered, march(2))) fails e
+      and e.message.contains("changed")
+    expect home.progress() == ["Al", "Bo"]
+  })
+}
+
+test "an opening that a stop frees goes to another request, and not to a day that's also off" {
+  play(() => {
+    pool = carpool(["Al"], limit: 1)
+    _ = pool.home.post_repeat(Repeat { ..pickups(), weekdays: [:tuesday, :wednesday] })
+    _ = pool.home.post(pickup(march(20)))
+    expect pool.turns() == ["Al 3/2"]
+    pool.home.stop()
+    expect pool.turns() == ["Al 3/20"] and pool.home.progress() == ["searching"]
   })
 }

@@ -176,7 +176,7 @@ pub NeedIndexes is store.Indexes<NeedKey, Need> {
 pub type Pace = every_week | every_other_week
 
 // `request` is for the first day, which needn't be one of the weekdays.
-pub data Repeat { request: Request, pace: Pace, weekdays: Weekdays, last_day: time.Date }
+pub data Repeat { request: Request, pace: Pace, weekdays: Weekdays, last_day: time.Date, is_stopped: Bool = false }
 
 // A repeat's circle, and its number there.
 pub type RepeatKey = (Text, Int)
@@ -188,7 +188,7 @@ pub fn Repeat.falls_on(self, day: time.Date) -> Bool {
 
 pub fn Repeat.request_on(self, day: time.Date) -> Request { Request { ..@request, day } }
 
-pub fn Repeat.is_going(self, today: time.Date) -> Bool { today <= @last_day }
+pub fn Repeat.is_going(self, today: time.Date) -> Bool { not @is_stopped and today <= @last_day }
 
 // One day of a repeat. Once it has started, it's the need that has that number.
 pub type Day = planned(starts_at: Moment) | skipped | started(number: Int)

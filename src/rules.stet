@@ -56,10 +56,17 @@ fn requests_stay_as_asked(before: State, after: State) -> Bool {
   })
 }
 
+// Only its last day can move, until it's stopped.
 fn repeats_stay_as_written(before: State, after: State, actor: Str) -> Bool {
-  after.repeats.all_changes(before.repeats, (key, old_repeat, _) => {
-    before.standing(key.0, actor) == :family
-      and (old_repeat is none or not after.circles.has(key.0))
+  after.repeats.all_changes(before.repeats, (key, old_repeat, repeat) => {
+    is_kept = match (old_repeat, repeat) {
+      (none, _) => true
+      (some(_), none) => not after.circles.has(key.0)
+      (some(was), some(now)) => not was.is_stopped
+        and now == Repeat { ..was, last_day: now.last_day, is_stopped: now.is_stopped }
+    }
+
+    is_kept and before.standing(key.0, actor) == :family
   })
 }
 
@@ -74,7 +81,8 @@ fn only_family_decides_days(before: State, after: State, actor: Str, now: Moment
 // A day's row and its request name each other, and once it has started, that never changes.
 fn days_get_one_request(before: State, after: State) -> Bool {
   are_days_kept = after.days.all_changes(before.days, (key, old_day, day) => match day {
-    none => not after.circles.has(key.0)
+    none =>
+      not after.circles.has(key.0) or (old_day is some(:planned(_)) and after.is_past_end(key))
     some(_) if old_day is some(:started(_)) => false
     some(:started(number)) => after.is_request_for(key, number)
     some(_) => true
@@ -85,6 +93,10 @@ fn days_get_one_request(before: State, after: State) -> Bool {
     repeat_number = new.repeat else return true
     after.days.get((key.0, repeat_number, new.request.day)) == Day.started(key.1)
   })
+}
+
+fn State.is_past_end(self, key: DayKey) -> Bool {
+  @repeats.get((key.0, key.1)) is some(repeat) and repeat.last_day < key.2
 }
 
 fn State.is_request_for(self, key: DayKey, number: Int) -> Bool {

@@ -121,6 +121,13 @@ test "only the family makes a repeat, and it stays as they wrote it" {
   expect broken_by("maya", db => db.repeats.put(("c", 1), weekly)) == ""
   expect broken_by(each("bo", ""), db => db.repeats.put(("c", 1), weekly)) == rule
 
+  stopped = Repeat { ..weekly, last_day: march(28), is_stopped: true }
+  var before = with_repeat()
+  expect broken_by("maya", before: before, db => db.repeats.put(("c", 1), stopped)) == ""
+  expect broken_by("bo", before: before, db => db.repeats.put(("c", 1), stopped)) == rule
+  before.repeats.put(("c", 1), stopped)
+  expect broken_by("maya", before: before, db => db.repeats.put(("c", 1), weekly)) == rule
+
   reworded = each(
     Repeat { ..weekly, request: mowing(march(21)) },
     Repeat { ..weekly, pace: :every_other_week },
@@ -146,8 +153,12 @@ test "a day of a repeat gets one request, as it was written" {
   rule = "a day of a repeat gets one request, as it was written"
   expect broken_by("maya", before: with_repeat(:started(1)), db => start_saturday(edit db)) == rule
   expect broken_by("maya", before: with_repeat(), db => db.days.put(saturday, :started(1))) == rule
-  day: Day = each(Day.started(1), Day.planned(Moment.epoch()))
+  day = each(Day.started(1), Day.skipped, Day.planned(Moment.epoch()))
   expect broken_by("maya", before: with_repeat(day), db => db.days.remove(saturday)) == rule
+  expect broken_by("maya", before: with_repeat(day), db => {
+    db.repeats.put(("c", 1), Repeat { ..weekly, last_day: march(26) })
+    db.days.remove(saturday)
+  }) == if day is :planned(_) { "" } else { rule }
 
   slip = each(0..3)
   expect broken_by("maya", before: with_repeat(), db => {

@@ -1,8 +1,13 @@
 // One repeat: its remaining days, and what the family can change.
+import calls
 import locale
+import router
 import time
-import ../../src/repeats { ListedDay, Stage }
+import widgets/dialog
+import widgets/toasts
+import ../../src/repeats { ListedDay, PromisedDay, Stage, Stakes }
 import ./family_layout { FamilyLayout }
+import ./layout { Field }
 import ./repeat_words
 
 view RepeatScreen(circle_id: Text, number: Int) at "/family/{circle_id}/repeats/{number}" in FamilyLayout {
@@ -15,6 +20,7 @@ view RepeatScreen(circle_id: Text, number: Int) at "/family/{circle_id}/repeats/
     <p class="pattern">{repeat_words.describe(@calendar.repeat, @calendar.today)}</p>
   </hgroup>
   if not @request.details.is_blank() { <p class="written">{@request.details}</p> }
+  <Ending circle_id={circle_id} stakes={@calendar.stakes} today={@calendar.today}/>
   <section>
     <hgroup>
       <h2>"{@calendar.days.size.with_noun("day", "days")} left"</h2>
@@ -26,6 +32,52 @@ view RepeatScreen(circle_id: Text, number: Int) at "/family/{circle_id}/repeats/
       }
     </div>
   </section>
+}
+
+view Ending(circle_id: Text, stakes: Stakes, today: time.Date) {
+  live decision = calls.deciding_on(stakes)
+
+  fn move_to(last_day: time.Date) {
+    lost = stakes.after_today.filter(it => last_day < it.date)
+    is_refused_anyway = last_day < today
+    if lost.is_empty() or is_refused_anyway or await dialog.confirm(
+      "End on {repeat_words.date_words(last_day, today)}?",
+      detail: losing(lost, today),
+      accept: "Move it",
+      decline: "Go back",
+      is_destructive: true,
+    ) {
+      await Server.repeats.move_last_day(circle_id, @decision.seen, last_day)
+      toasts.show("The last day is now {repeat_words.date_words(last_day, today)}.", kind: :success)
+    }
+  }
+
+  fn stop() {
+    effect = "Its days after today will be canceled, and it can't be started again."
+    if await dialog.confirm(
+      "Stop this repeat for good?",
+      detail: if stakes.after_today.is_empty() { effect } else { "{effect} {losing(stakes.after_today, today)}" },
+      accept: "Stop it",
+      decline: "Keep it",
+      is_destructive: true,
+    ) {
+      await Server.repeats.stop(circle_id, @decision.seen)
+      router.push("/family/{circle_id}")
+    }
+  }
+
+  <form class="card" on.submit={await move_to(form)}>
+    <Field label="Last day" type="date" name="last_day" value={stakes.last_day} required/>
+    <footer>
+      <button>"Move the last day"</button>
+      <button type="button" class="ghost" on.click={await stop()}>"Stop repeating"</button>
+    </footer>
+  </form>
+}
+
+fn losing(promises: [PromisedDay], today: time.Date) -> Text {
+  whose = promises.map(it => "{it.helper}'s promise for {repeat_words.date_words(it.date, today)}")
+  "That cancels {locale.list(whose)}. We'll tell them."
 }
 
 data Month { key first: time.Date, days: List<ListedDay> }
