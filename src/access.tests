@@ -7,7 +7,7 @@ import ../share/weekdays { Weekday }
 import ./account { joined, signed_in }
 import ./board
 import ./circles
-import ./helpers { Household, april, household, march, mowing, pickups, reset_password }
+import ./helpers { Household, april, household, march, mowing, reset_password, weekly_mowing }
 import ./helping
 import ./homes
 import ./invitations
@@ -151,7 +151,9 @@ fn make_busy(home: Household, name: Str) -> TestClient {
   for day in [25, 26] { home.skip(march(day), weekly) }
   home.put_back(march(26), weekly)
   home.move_last_day(march(30), weekly)
-  home.stop(home.post_repeat(Repeat { ..pickups(), pace: :every_other_week }))
+  home.stop(home.post_repeat(Repeat { ..weekly_mowing(), pace: :every_other_week }))
+  for _ in 0..2 { _ = home.post_repeat(weekly_mowing()) }
+  home.pass_on_all(friend, home.asked(friend)[0])
 
   // The busy circle can't be closed while a promise is ahead.
   _ = home.parent.send(Server.circles.start("{name}'s spare", "UTC"))

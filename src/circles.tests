@@ -1,7 +1,7 @@
 import test_tabs { css, open_blank_tab }
 import server/scenarios { stored_rows, wait }
 import ./account { join_by_form, joined }
-import ./helpers { household, mowing, pickups, skip_to }
+import ./helpers { household, mowing, skip_to, weekly_mowing }
 import ./main { play }
 
 with scenarios
@@ -38,7 +38,9 @@ test "closing a circle erases it, but never leaves a friend planning to come" wi
     home.accept(bo, 1)
     home.pass(bo, 2)
     skip_to(2, 10h)
-    _ = (home.post(mowing()), home.post_repeat(pickups()))
+    _ = home.post_repeat(weekly_mowing())
+    home.pass_on_all(bo, 4)
+    _ = home.post(mowing())
     closing = Server.circles.close(home.id)
     expect bo.send(closing) fails e and e.kind is :not_found
     expect home.parent.send(closing) fails e and e.message.contains("Cancel that request first")
@@ -56,7 +58,7 @@ test "closing a circle erases it, but never leaves a friend planning to come" wi
     expect tab.address() == "/circles" and tab.count(css(".circle")) == 0
     for table in [
       "circles", "memberships", "homes", "offers", "needs", "turns", "passes", "lapses", "silences",
-      "repeats", "days",
+      "repeats", "days", "repeat_passes",
     ] {
       expect not stored_rows(table).any(row => row.key.contains(home.id))
     }

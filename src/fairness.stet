@@ -38,20 +38,21 @@ pub fn loads_count_the_right_rows(db: State, month: FriendsMonth, key: NeedKey) 
 
 // The friend is in the circle and isn't resting, has offered this, hasn't passed on it or let their
 // turn run out, and hasn't used up that month.
-spec fn State.is_left_for(self, key: NeedKey, request: Request, id: Str) -> Bool {
+spec fn State.is_left_for(self, key: NeedKey, need: Need, id: Str) -> Bool {
   @memberships.row((key.0, id))?.standing == :friend
     and @offers.row((key.0, id)) is some(offer)
-    and offer.covers(request.kind, request.day)
+    and offer.covers(need.request.kind, need.request.day)
     and not @has_passed(key, id)
+    and not @has_passed_on_all(key.0, need, id)
     and not @has_lapsed(key, id)
     and not @is_at_rest(key.0, id)
-    and @promises_in((key.0, id, request.month())) < offer.monthly_limit
+    and @promises_in((key.0, id, need.request.month())) < offer.monthly_limit
 }
 
 // If the family is told that nobody is left, then that's true, or else the help is already due.
 pub spec fn State.is_honest(self, key: NeedKey, now: Moment) -> Bool {
   if @needs.row(key) is some(need) and need.status is :nobody_left {
-    need.due_at <= now or every id: Text { not @is_left_for(key, need.request, id) }
+    need.due_at <= now or every id: Text { not @is_left_for(key, need, id) }
   }
 }
 
@@ -64,6 +65,11 @@ spec fn State.is_waiting_on(self, key: NeedKey, friend_id: Str, now: Moment) -> 
 
 pub spec fn State.has_passed(self, key: NeedKey, friend_id: Str) -> Bool {
   @passes.row((key.0, key.1, friend_id)) is not none
+}
+
+// The need is a day of a repeat, and the friend has pressed "Pass on all of these" on that.
+pub spec fn State.has_passed_on_all(self, circle_id: Str, need: Need, friend_id: Str) -> Bool {
+  need.repeat is some(number) and @repeat_passes.row((circle_id, number, friend_id)) is not none
 }
 
 // The friend's turn has run out since the family last looked again.
@@ -82,10 +88,10 @@ pub spec fn State.has_no_silent_dates(self, circle_id: Str, friend_id: Str) -> B
 // ## Who is next
 
 // The friend could be given a turn now, since their other turns leave them an opening.
-spec fn State.is_eligible(self, key: NeedKey, request: Request, id: Str) -> Bool {
-  @is_left_for(key, request, id)
+spec fn State.is_eligible(self, key: NeedKey, need: Need, id: Str) -> Bool {
+  @is_left_for(key, need, id)
     and @offers.row((key.0, id)) is some(offer)
-    and @load((key.0, id, request.month())) < offer.monthly_limit
+    and @load((key.0, id, need.request.month())) < offer.monthly_limit
 }
 
 // When the friend counts as having helped with this need, if they've said yes to it.
@@ -107,16 +113,16 @@ spec fn State.has_rested_as_long(self, circle_id: Str, id: Str, other: Str, now:
   }
 }
 
-spec fn State.is_next(self, key: NeedKey, request: Request, id: Str, now: Moment) -> Bool {
+spec fn State.is_next(self, key: NeedKey, need: Need, id: Str, now: Moment) -> Bool {
   every other: Text {
-    if @is_eligible(key, request, other) { @has_rested_as_long(key.0, id, other, now) }
+    if @is_eligible(key, need, other) { @has_rested_as_long(key.0, id, other, now) }
   }
 }
 
 // The need's turn, if it has one, is with the eligible friend who helped longest ago.
 spec fn State.is_in_order(self, key: NeedKey, now: Moment) -> Bool {
   if @turns.row(key) is some(turn) and @needs.row(key) is some(need) {
-    @is_next(key, need.request, turn.friend_id, now)
+    @is_next(key, need, turn.friend_id, now)
   }
 }
 
@@ -125,13 +131,13 @@ spec fn State.is_in_order(self, key: NeedKey, now: Moment) -> Bool {
 // An open search is with a friend, unless all who are left have their openings held by other turns.
 spec fn State.is_moving(self, key: NeedKey) -> Bool {
   if @needs.row(key) is some(need) and need.status is :searching and @turns.row(key) is none {
-    @is_held_up(key, need.request)
+    @is_held_up(key, need)
   }
 }
 
-spec fn State.is_held_up(self, key: NeedKey, request: Request) -> Bool {
-  (any id: Text { @is_left_for(key, request, id) })
-    and every id: Text { not @is_eligible(key, request, id) }
+spec fn State.is_held_up(self, key: NeedKey, need: Need) -> Bool {
+  (any id: Text { @is_left_for(key, need, id) })
+    and every id: Text { not @is_eligible(key, need, id) }
 }
 
 // ## What a change may do

@@ -136,6 +136,9 @@ pub fn pickups(last_day: time.Date = march(30)) -> Repeat {
   Repeat { request: pickup(march(2)), pace: :every_week, weekdays: [:tuesday], last_day }
 }
 
+// The same for the lawn.
+pub fn weekly_mowing() -> Repeat { Repeat { ..pickups(), request: mowing(march(2)) } }
+
 pub fn Household.post_repeat(self, repeat: Repeat) -> Int {
   @parent.send(
     Server.repeats.post(@id, repeat.request, repeat.pace, repeat.weekdays, repeat.last_day)
@@ -173,6 +176,10 @@ pub fn Household.move_last_day(self, date: time.Date, number: Int = 1) {
 
 pub fn Household.stop(self, number: Int = 1) {
   @parent.send(Server.repeats.stop(@id, @stakes(number)))
+}
+
+pub fn Household.pass_on_all(self, friend: TestClient, number: Int) {
+  friend.send(Server.helping.pass_on_all(@id, number))
 }
 
 // That time of a day in March in Chicago, where the clocks go forward early on March 14.

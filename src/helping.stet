@@ -5,12 +5,14 @@ import ./rows { Directions, Note, Request }
 import ./schedule
 import ./state { Friend, State }
 
-// This doesn't say when it was posted, from which a friend could tell that others had passed.
-pub data Ask { key number: Int, request: Request, answer_by: Moment }
+// This doesn't say when it was posted, from which a friend could tell that others had passed. Nor
+// does it say more of a repeat than that there is one, since its last day may be the homecoming.
+pub data Ask { key number: Int, request: Request, repeats: Bool, answer_by: Moment }
 
 pub data OwnPromise {
   key number: Int,
   request: Request,
+  repeats: Bool,
   is_canceled: Bool,
   may_back_out: Bool,
   directions: Directions?,
@@ -59,7 +61,12 @@ fn allowance(db: State, friend: Friend, today: time.Date) -> Allowance? {
 
 fn asks(db: State, friend: Friend, now: Moment) -> List<Ask> {
   turns = db.own_turns(friend, now).sorted_by(it => it.need.due_at)
-  turns.map(it => Ask { number: it.number, request: it.need.request, answer_by: it.ends_at })
+  turns.map(it => Ask {
+    number: it.number,
+    request: it.need.request,
+    repeats: it.need.repeat is not none,
+    answer_by: it.ends_at,
+  })
 }
 
 fn promises(db: State, friend: Friend, now: Moment, today: time.Date) -> List<OwnPromise> {
@@ -67,6 +74,7 @@ fn promises(db: State, friend: Friend, now: Moment, today: time.Date) -> List<Ow
   promised.map(((number, need)) => OwnPromise {
     number,
     request: need.request,
+    repeats: need.repeat is not none,
     is_canceled: need.status is :canceled(_),
     may_back_out: need.is_promised_ahead(now),
     directions: db.directions(friend, number, today),
@@ -94,6 +102,13 @@ export mutation pass(user: User, edit db: State, edit tx: Tx, circle_id: Text, n
   claim db.is_discreet_since(old db)
 
   db.pass(edit tx, db.as_friend(user, circle_id), number)
+}
+
+export mutation pass_on_all(user: User, edit db: State, edit tx: Tx, circle_id: Text, number: Int) {
+  claim if succeeds { db.has_no_silent_dates(circle_id, user.id) }
+  claim db.is_discreet_since(old db)
+
+  db.pass_on_all(edit tx, db.as_friend(user, circle_id), number)
 }
 
 export mutation back_out(user: User, edit db: State, edit tx: Tx, circle_id: Text, number: Int) {

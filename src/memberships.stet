@@ -72,6 +72,7 @@ pub fn State.close_circle(edit self, family: Family, tx: Tx) {
   _ = @days.remove_range(:under(id))
   _ = @turns.remove_range(:under(id))
   _ = @passes.remove_range(:under(id))
+  _ = @repeat_passes.remove_range(:under(id))
   _ = @lapses.remove_range(:under(id))
   _ = @silences.remove_range(:under(id))
 }

@@ -120,6 +120,22 @@ pub fn State.pass(edit self, edit tx: Tx, friend: Friend, number: Int) {
   @advance_searches(edit tx, friend.circle_id)
 }
 
+pub fn State.pass_on_all(edit self, edit tx: Tx, friend: Friend, number: Int) {
+  claim before tell(_, _, _, subject) { subject.is_search_news() }
+
+  repeat = @own_turn(friend, number, tx.now).need.repeat
+    else fail calls.invalid("That request doesn't repeat.")
+  for turn in @own_turns(friend, tx.now) {
+    if turn.need.repeat == repeat {
+      @record_pass((friend.circle_id, turn.number), friend.id, tx.now)
+    }
+  }
+
+  @repeat_passes.put((friend.circle_id, repeat, friend.id), tx.now)
+  @hear_from(friend, tx.now)
+  @advance_searches(edit tx, friend.circle_id)
+}
+
 pub fn State.back_out(edit self, edit tx: Tx, friend: Friend, number: Int) {
   need = @promised_need(friend, number)
   if not need.is_promised_ahead(tx.now) { fail calls.invalid(too_late) }

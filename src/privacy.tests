@@ -4,10 +4,11 @@ import calls { Edit }
 import server/scenarios { move_clock, wait }
 import server/two_worlds
 import ./board
-import ./helpers { household, mowing, reset_password, skip_to }
+import ./helpers { household, march, mowing, reset_password, skip_to, weekly_mowing }
 import ./helping
 import ./main { play }
 import ./offers { Offer }
+import ./repeats
 
 with scenarios
 
@@ -83,5 +84,44 @@ test "the family can't tell that a friend is resting" {
     skip_to(6, 12h)
     _ = home.post(mowing())
     reset_password(luis, "luis")
+  })
+}
+
+test "the family can't tell that a friend has passed on all of a repeat" {
+  set_time_limit(5m)
+  two_worlds.run(play, worlds => {
+    home = household()
+    (al, _, _) = (home.friend("Al"), home.friend("Bo"), home.friend("Cy"))
+    luis = home.let_in("luis", is_family: true)
+    _ = home.post_repeat(weekly_mowing())
+    _ = worlds.secretly(
+      owner: al,
+      outsiders: [copy home.parent, copy luis],
+      () => al.post_call(Server.helping.pass_on_all(home.id, 1)),
+    )
+    skip_to(2, 10h)
+    home.skip(march(16))
+    home.move_last_day(march(23))
+    reset_password(luis, "luis")
+  })
+}
+
+test "a friend can't tell when a repeat ends, or how many days remain" {
+  set_time_limit(5m)
+  two_worlds.run(play, worlds => {
+    home = household()
+    al = home.friend("al")
+    ending = [march(16), march(30)].map(
+      day => Server.repeats.post(home.id, mowing(march(2)), :every_week, [:tuesday], day)
+    )
+    _ = worlds.secretly_either(
+      owner: home.parent,
+      outsiders: [copy al],
+      () => home.parent.post_call(ending[0]),
+      () => home.parent.post_call(ending[1]),
+    )
+    home.accept(al, 1)
+    skip_to(2, 10h)
+    reset_password(al, "al")
   })
 }

@@ -1,12 +1,16 @@
-// Which days a repeat has, and when each starts.
+// Which days a repeat has, when each starts, and who is asked.
+import calls { Seen }
+import test_tabs { css }
 import server/scenarios { checkpoint, kill, move_clock, start, stored_rows, wait }
 import ./helpers {
   april, carpool, household, in_chicago, mail_subjects, march, mowing, pickup, pickups,
   skip_in_chicago,
 }
+import ./board
 import ./history
 import ./main { play }
 import ./roster
+import ./invitations
 
 with scenarios
 
@@ -202,5 +206,91 @@ test "a repeat outlasts the parent who made it, and a canceled day" {
     pool.home.cancel(1)
     pool.home.parent.send(Server.roster.leave(pool.home.id))
     expect pool.turns() == [] and pool.say_yes_on(2) == ["Al 3/9"]
+  })
+}
+
+// ## Friends
+
+test "a Pass is for one day, and passing on all is for the rest of that repeat" with test_tabs {
+  play(() => {
+    pool = carpool()
+    (home, al) = (pool.home, pool.friend("Al"))
+    _ = home.post_repeat(pickups())
+    home.pass(al, 1)
+    expect pool.say_yes() == ["Bo 3/2"]
+
+    skip_in_chicago(2, 9h)
+    tab = al.open_tab("/")
+    expect tab.is_visible("This request repeats. A yes is for this day alone, and so is Pass.")
+    tab.click("Pass on all of these: Pick up Sofia")
+    tab.click("Pass on all")
+    tab.close()
+    expect pool.say_yes() == ["Cy 3/9"]
+    expect pool.say_yes_on(9) + pool.say_yes_on(16) + pool.say_yes_on(23)
+      == ["Di 3/16", "Bo 3/23", "Cy 3/30"]
+
+    skip_in_chicago(24, 10h)
+    _ = home.post(pickup(march(26)))
+    expect pool.turns() == ["Al 3/26"]
+    later = al.open_tab("/")
+    expect later.count(css(".your-turn button")) == 2 and later.count(css(".repeats")) == 0
+    promised = pool.friend("Cy").open_tab("/")
+    expect promised.is_visible("Repeats") and promised.is_visible("Your yes is for this day alone.")
+  })
+}
+
+test "passing on all takes every waiting day of that repeat, and leaves the friend's others" {
+  play(() => {
+    pool = carpool(["Al"], limit: 9)
+    (home, al) = (pool.home, pool.friend("Al"))
+    _ = home.post_repeat(Repeat { ..pickups(), weekdays: [:tuesday, :wednesday, :thursday] })
+    _ = home.post_repeat(Repeat { ..pickups(), weekdays: [:friday] })
+    single = home.post(pickup(march(6)))
+    home.accept(al, 1)
+    expect home.pass_on_all(al, single) fails e and e.message == "That request doesn't repeat."
+    home.pass_on_all(al, 3)
+    expect pool.turns() == ["Al 3/5", "Al 3/6"] and stored_rows("passes").size == 2
+    expect home.progress() == ["Al", "nobody left", "nobody left", "searching", "searching"]
+  })
+}
+
+test "only the friend whose turn it is can pass on all" {
+  play(() => {
+    pool = carpool(["Al", "Bo"])
+    home = pool.home
+    _ = home.post_repeat(pickups())
+    for other in [pool.friend("Bo"), copy home.parent] {
+      expect home.pass_on_all(other, 1) fails e and e.kind is :not_found
+    }
+
+    _ = pool.say_yes()
+    expect home.pass_on_all(pool.friend("Al"), 1) fails e and e.kind is :not_found
+    expect stored_rows("repeat_passes").is_empty()
+  })
+}
+
+test "nothing brings a repeat back to a friend who passed on all of it" {
+  play(() => {
+    pool = carpool(["Al"], limit: 1)
+    (home, al) = (pool.home, pool.friend("Al"))
+    _ = home.post_repeat(pickups(march(9)))
+    home.pass_on_all(al, 1)
+    if each(false, true) {
+      home.parent.send(Server.roster.remove(home.id, Seen.of(home.member("Al"))))
+      al.send(Server.invitations.ask_to_join(home.code()))
+      home.parent.send(Server.roster.let_in(home.id, home.member("Al").id, false))
+      home.change_offer(al, Offer { kinds: [:pickup], monthly_limit: 1 })
+    }
+
+    // His only opening is held by this, but the repeat doesn't wait for it.
+    skip_in_chicago(2, 8h)
+    _ = home.post(pickup(march(20)))
+    skip_in_chicago(2, 9h)
+    expect home.progress() == ["nobody left", "nobody left", "searching"]
+
+    home.cancel(2)
+    expect home.parent.send(Server.board.look_again(home.id, 3)) is :nobody_left
+    home.move_last_day(march(16))
+    expect pool.say_yes_on(9) == [] and home.days() == ["3/9 nobody left", "3/16 nobody left"]
   })
 }

@@ -176,7 +176,13 @@ pub NeedIndexes is store.Indexes<NeedKey, Need> {
 pub type Pace = every_week | every_other_week
 
 // `request` is for the first day, which needn't be one of the weekdays.
-pub data Repeat { request: Request, pace: Pace, weekdays: Weekdays, last_day: time.Date, is_stopped: Bool = false }
+pub data Repeat {
+  request: Request,
+  pace: Pace,
+  weekdays: Weekdays,
+  last_day: time.Date,
+  is_stopped: Bool = false,
+}
 
 // A repeat's circle, and its number there.
 pub type RepeatKey = (Text, Int)

@@ -115,7 +115,7 @@ fn new_turns_are_welcome(before: State, after: State) -> Bool {
 }
 
 // The need is still open, and the friend is in the circle, has offered this, and hasn't passed on
-// it or let their turn run out since the family last looked again.
+// it or on all of its repeat, or let their turn run out since the family last looked again.
 fn State.is_welcome(self, key: NeedKey, turn: Turn) -> Bool {
   (circle_id, number) = key
   need = @needs.get(key) else return false
@@ -125,6 +125,8 @@ fn State.is_welcome(self, key: NeedKey, turn: Turn) -> Bool {
     and @standing(circle_id, turn.friend_id) == :friend
     and offer.covers(need.request.kind, need.request.day)
     and not @passes.has((circle_id, number, turn.friend_id))
+    and not (need.repeat is some(repeat)
+      and @repeat_passes.has((circle_id, repeat, turn.friend_id)))
     and not @lapses.has((circle_id, number, turn.friend_id))
 }
 
@@ -164,17 +166,17 @@ fn State.is_within_limit(self, circle_id: Str, turn: Turn) -> Bool {
 fn new_turns_are_in_order(before: State, after: State, now: Moment) -> Bool {
   after.turns.all_changes(before.turns, (key, _, turn) => {
     (some(given), some(need)) = (turn, after.needs.get(key)) else return true
-    after.skips_nobody(key, need.request, given.friend_id, now)
+    after.skips_nobody(key, need, given.friend_id, now)
   })
 }
 
-fn State.skips_nobody(self, key: NeedKey, request: Request, id: Str, now: Moment) -> Bool {
+fn State.skips_nobody(self, key: NeedKey, need: Need, id: Str, now: Moment) -> Bool {
   // This borrows the search's helpers, so it's held to a definition that doesn't.
-  claim result == @is_next(key, request, id, now)
+  claim result == @is_next(key, need, id, now)
 
   helped = @last_helped(key.0, id, now) else return true
-  @willing_friends(key, request).all(other => {
-    not @has_opening(key.0, other, request.month())
+  @willing_friends(key, need).all(other => {
+    not @has_opening(key.0, other, need.request.month())
       or (@last_helped(key.0, other, now) is some(theirs) and helped <= theirs)
   })
 }
@@ -244,6 +246,12 @@ fn passes_are_deliberate(before: State, after: State, actor: Str, now: Moment) -
   })
 }
 
+fn repeat_passes_stand(before: State, after: State, actor: Str) -> Bool {
+  after.repeat_passes.all_changes(before.repeat_passes, (key, _, pass) => {
+    if pass is none { not after.circles.has(key.0) } else { key.2 == actor }
+  })
+}
+
 // A turn that has run out can also end because the family has canceled, or closed the circle.
 fn lapsed_turns_are_recorded(before: State, after: State, now: Moment) -> Bool {
   after.turns.all_changes(before.turns, (key, old_turn, _) => {
@@ -280,16 +288,14 @@ fn State.is_dropped(self, key: NeedKey) -> Bool {
 fn searches_end_honestly(before: State, after: State, now: Moment) -> Bool {
   after.needs.all_changes(before.needs, (key, _, need) => {
     ended = need else return true
-    ended.status is not :nobody_left
-      or ended.due_at <= now
-      or after.has_nobody_left(key, ended.request)
+    ended.status is not :nobody_left or ended.due_at <= now or after.has_nobody_left(key, ended)
   })
 }
 
-fn State.has_nobody_left(self, key: NeedKey, request: Request) -> Bool {
-  claim result == every id: Text { not @is_left_for(key, request, id) }
+fn State.has_nobody_left(self, key: NeedKey, need: Need) -> Bool {
+  claim result == every id: Text { not @is_left_for(key, need, id) }
 
-  @willing_friends(key, request).all(id => @is_fully_booked(key.0, id, request.month()))
+  @willing_friends(key, need).all(id => @is_fully_booked(key.0, id, need.request.month()))
 }
 
 // This looks at each search that has just begun, or whose turn has just ended.
@@ -303,8 +309,8 @@ fn State.is_stalled(self, key: NeedKey) -> Bool {
 
   need = @needs.get(key) else return false
   if need.status is not :searching or @turns.has(key) { return false }
-  @has_nobody_left(key, need.request)
-    or @willing_friends(key, need.request).any(id => @has_opening(key.0, id, need.request.month()))
+  @has_nobody_left(key, need)
+    or @willing_friends(key, need).any(id => @has_opening(key.0, id, need.request.month()))
 }
 
 fn turns_follow_offers(before: State, after: State) -> Bool {

@@ -101,9 +101,9 @@ fn State.ask_next_friend(edit self, edit tx: Tx, key: NeedKey, is_just_asked: Bo
   if need.due_at <= tx.now { return @give_up(edit tx, key, need, is_just_asked) }
 
   (circle_id, month) = (key.0, need.request.month())
-  willing = @willing_friends(key, need.request)
+  willing = @willing_friends(key, need)
   if @first_free_friend(circle_id, willing, month, tx.now) is some(friend_id) {
-    prove @is_next(key, need.request, friend_id, tx.now)
+    prove @is_next(key, need, friend_id, tx.now)
     ends_at = schedule.turn_end(@circle(circle_id), tx.now, need.due_at)
     @give_turn(edit tx, key, Turn { friend_id, month, ends_at })
     prove @is_in_order(key, tx.now)
@@ -132,10 +132,10 @@ fn State.give_up(edit self, edit tx: Tx, key: NeedKey, need: Need, is_just_asked
   @tell_family(edit tx, key.0, :need(key.1, :nobody_left), is_on_callers_screen: is_just_asked)
 }
 
-fn State.willing_friends(self, key: NeedKey, request: Request) -> List<Text> {
-  claim every id in result { @is_willing(key, request, id) }
+fn State.willing_friends(self, key: NeedKey, need: Need) -> List<Text> {
+  claim every id in result { @is_willing(key, need, id) }
   claim every id: Text {
-    if @is_left_for(key, request, id) { result.has(id) }
+    if @is_left_for(key, need, id) { result.has(id) }
   }
 
   offer_keys = @offers.all().under(key.0).keys()
@@ -144,14 +144,15 @@ fn State.willing_friends(self, key: NeedKey, request: Request) -> List<Text> {
     if @offers.row((key.0, id)) is not none { offer_keys.has((key.0, id)) }
   }
 
-  friend_ids.filter(id => @is_willing(key, request, id))
+  friend_ids.filter(id => @is_willing(key, need, id))
 }
 
-fn State.is_willing(self, key: NeedKey, request: Request, friend_id: Str) -> Bool {
+fn State.is_willing(self, key: NeedKey, need: Need, friend_id: Str) -> Bool {
   (circle_id, number) = key
   @standing(circle_id, friend_id) == :friend
-    and @offer(circle_id, friend_id).covers(request.kind, request.day)
+    and @offer(circle_id, friend_id).covers(need.request.kind, need.request.day)
     and not @passes.has((circle_id, number, friend_id))
+    and not (need.repeat is some(repeat) and @repeat_passes.has((circle_id, repeat, friend_id)))
     and not @lapses.has((circle_id, number, friend_id))
     and not @is_resting(circle_id, friend_id)
 }

@@ -52,7 +52,10 @@ pub type State {
   // When each friend passed, by circle, need and friend.
   passes: store.Table<(Text, Int, Text), Moment> = store.Table(),
 
-  // When each friend's turn ran out, by the same key. "Look again" erases a need's rows.
+  // When each friend passed on all of a repeat, by circle, repeat and friend.
+  repeat_passes: store.Table<(Text, Int, Text), Moment> = store.Table(),
+
+  // When each friend's turn ran out, by a pass's key. "Look again" erases a need's rows.
   lapses: store.Table<(Text, Int, Text), Moment> = store.Table(),
 
   silences: store.Table<(Text, Text), Silence> = store.Table(),  // by circle and friend
@@ -186,6 +189,12 @@ pub State is saved_state.Stored {
     kept_passes = tx.keeps_rule("a pass lasts as long as its request", passes_stand(before, after))
     proved require kept_passes
 
+    kept_repeat_passes = tx.keeps_rule(
+      "only a friend passes on all of a repeat, and that lasts",
+      repeat_passes_stand(before, after, tx.user_id),
+    )
+    proved require kept_repeat_passes
+
     kept_silence = tx.keeps_rule(
       "not answering is never a pass",
       passes_are_deliberate(before, after, tx.user_id, tx.now),
@@ -261,6 +270,7 @@ pub spec fn State.is_discreet_since(self, earlier: State) -> Bool {
     offers: @offers,
     turns: @turns,
     passes: @passes,
+    repeat_passes: @repeat_passes,
     lapses: @lapses,
     silences: @silences,
   }) and @has_only_ended_searches_since(earlier)
@@ -272,6 +282,7 @@ pub fn State.with_secrets_of(take self, other: State) -> State {
     offers: copy other.offers,
     turns: copy other.turns,
     passes: copy other.passes,
+    repeat_passes: copy other.repeat_passes,
     lapses: copy other.lapses,
     silences: copy other.silences,
   }

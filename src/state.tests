@@ -186,11 +186,15 @@ fn covered_by(friend_id: Str) -> Need {
 test "a friend is only asked what they offered, and never twice" {
   var before = sample_state()
   expect broken_by("", db => db.turns.put(("c", 1), turn_for("bo"))) == ""
-  match each(0..5) {
+  match each(0..6) {
     0 => before.offers.put(("c", "bo"), Offer { kinds: [:meal] })
     1 => before.passes.put(("c", 1, "bo"), Moment.epoch())
     2 => before.lapses.put(("c", 1, "bo"), Moment.epoch())
     3 => set_standing(edit before, "bo", :waiting)
+    4 => {
+      before.needs.put(("c", 1), Need { ..lawn(:searching), repeat: 7 })
+      before.repeat_passes.put(("c", 7, "bo"), Moment.epoch())
+    }
     else => before.needs.put(("c", 1), covered_by("di"))
   }
 
@@ -362,6 +366,25 @@ test "a pass lasts as long as its request" {
   before.passes.put(("c", 1, "bo"), Moment.epoch())
   expect broken_by("maya", before: before, db => db.passes.remove(("c", 1, "bo")))
     == "a pass lasts as long as its request"
+}
+
+test "only a friend passes on all of a repeat, and that lasts" {
+  rule = "only a friend passes on all of a repeat, and that lasts"
+  var before = with_repeat()
+  expect broken_by("bo", before: before, db => db.repeat_passes.put(("c", 1, "bo"), Moment.epoch()))
+    == ""
+  expect broken_by(
+    each("maya", ""),
+    before: before,
+    db => db.repeat_passes.put(("c", 1, "bo"), Moment.epoch()),
+  ) == rule
+
+  before.repeat_passes.put(("c", 1, "bo"), Moment.epoch())
+  expect broken_by(
+    each("maya", "bo"),
+    before: before,
+    db => db.repeat_passes.remove(("c", 1, "bo")),
+  ) == rule
 }
 
 test "a search ends only when nobody is left" {

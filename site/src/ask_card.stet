@@ -24,7 +24,23 @@ pub view AskCard(circle_id: Text, ask: Ask, today: time.Date) {
     }
   }
 
-  <RequestCard class="your-turn" request={ask.request} today={today}>
+  fn pass_on_all() {
+    detail = "The family won't be told, and you won't be asked for any of its days again. Days that you've said yes to still stand."
+    if await dialog.confirm(
+      "Pass on every day of “{@title}”?",
+      detail: detail,
+      accept: "Pass on all",
+      decline: "Go back",
+    ) {
+      await Server.helping.pass_on_all(circle_id, ask.number)
+      toasts.show("You've passed on all of these. That stays private.")
+    }
+  }
+
+  <RequestCard class="your-turn" request={ask.request} repeats={ask.repeats} today={today}>
+    if ask.repeats {
+      <p class="muted">"This request repeats. A yes is for this day alone, and so is Pass."</p>
+    }
     <footer class="row">
       <button
         class="primary large"
@@ -34,6 +50,15 @@ pub view AskCard(circle_id: Text, ask: Ask, today: time.Date) {
         <Icon name={icons.check}/>"Yes, I can"
       </button>
       <button class="large" aria-label="Pass on {@title}" on.click={await pass()}>"Pass"</button>
+      if ask.repeats {
+        <button
+          class="ghost large"
+          aria-label="Pass on all of these: {@title}"
+          on.click={await pass_on_all()}
+        >
+          "Pass on all of these"
+        </button>
+      }
       <small class="muted end">
         "Moves on {locale.moment_date(ask.answer_by, :weekday)} at {locale.moment_time(ask.answer_by)} if you don't answer"
       </small>

@@ -18,6 +18,7 @@ view AskScreen(circle_id: Text, like: Int? = none) at "/family/{circle_id}/ask" 
     new.details.set(earlier.details)
     new.time.set(earlier.time)
   })
+
   var is_repeating = false
 
   <title>"Ask for help"</title>
@@ -70,7 +71,12 @@ view RequestFields(edit request: Draft<Request>, edit is_repeating: Bool) {
   <Field label="In a few words" placeholder={@example} value={edit @request.title}/>
   <label><input type="checkbox" role="switch" checked={edit @is_repeating}/>"This repeats"</label>
   <div class="columns">
-    <Field label={if @is_repeating { "First day" } else { "Day" }} type="date" value={edit @request.day} required/>
+    <Field
+      label={if @is_repeating { "First day" } else { "Day" }}
+      type="date"
+      value={edit @request.day}
+      required
+    />
     <Field label="Time, if it matters" type="time" value={edit @request.time}/>
   </div>
   if @is_repeating { <RepeatFields/> }

@@ -20,7 +20,15 @@ pub view PromiseCard(circle_id: Text, promise: OwnPromise, today: time.Date) {
     }
   }
 
-  <RequestCard class.canceled={promise.is_canceled} request={promise.request} today={today}>
+  <RequestCard
+    class.canceled={promise.is_canceled}
+    request={promise.request}
+    repeats={promise.repeats}
+    today={today}
+  >
+    if promise.repeats and not promise.is_canceled {
+      <p class="muted">"Your yes is for this day alone."</p>
+    }
     if promise.directions is some(directions) { <DirectionsPanel directions={directions}/> }
     <footer class="row">
       if promise.is_canceled {

@@ -10,7 +10,10 @@ import ./family_layout { FamilyLayout }
 import ./layout { Field }
 import ./repeat_words
 
-view RepeatScreen(circle_id: Text, number: Int) at "/family/{circle_id}/repeats/{number}" in FamilyLayout {
+view RepeatScreen(
+  circle_id: Text,
+  number: Int,
+) at "/family/{circle_id}/repeats/{number}" in FamilyLayout {
   live calendar = await Server.repeats.calendar(circle_id, number)
   live request = @calendar.repeat.request
 
@@ -28,7 +31,12 @@ view RepeatScreen(circle_id: Text, number: Int) at "/family/{circle_id}/repeats/
     </hgroup>
     <div>
       for month in by_month(@calendar.days) {
-        <MonthOfDays circle_id={circle_id} number={number} month={month} starts_open={month.days.has(@calendar.days[0])}/>
+        <MonthOfDays
+          circle_id={circle_id}
+          number={number}
+          month={month}
+          starts_open={month.days.has(@calendar.days[0])}
+        />
       }
     </div>
   </section>
@@ -40,13 +48,15 @@ view Ending(circle_id: Text, stakes: Stakes, today: time.Date) {
   fn move_to(last_day: time.Date) {
     lost = stakes.after_today.filter(it => last_day < it.date)
     is_refused_anyway = last_day < today
-    if lost.is_empty() or is_refused_anyway or await dialog.confirm(
-      "End on {repeat_words.date_words(last_day, today)}?",
-      detail: losing(lost, today),
-      accept: "Move it",
-      decline: "Go back",
-      is_destructive: true,
-    ) {
+    if lost.is_empty()
+        or is_refused_anyway
+        or await dialog.confirm(
+          "End on {repeat_words.date_words(last_day, today)}?",
+          detail: losing(lost, today),
+          accept: "Move it",
+          decline: "Go back",
+          is_destructive: true,
+        ) {
       await Server.repeats.move_last_day(circle_id, @decision.seen, last_day)
       toasts.show("The last day is now {repeat_words.date_words(last_day, today)}.", kind: :success)
     }
@@ -56,7 +66,11 @@ view Ending(circle_id: Text, stakes: Stakes, today: time.Date) {
     effect = "Its days after today will be canceled, and it can't be started again."
     if await dialog.confirm(
       "Stop this repeat for good?",
-      detail: if stakes.after_today.is_empty() { effect } else { "{effect} {losing(stakes.after_today, today)}" },
+      detail: if stakes.after_today.is_empty() {
+        effect
+      } else {
+        "{effect} {losing(stakes.after_today, today)}"
+      },
       accept: "Stop it",
       decline: "Keep it",
       is_destructive: true,
@@ -115,9 +129,19 @@ view DayRow(circle_id: Text, number: Int, day: ListedDay) {
     <strong>{@name}</strong>
     <StageWords stage={day.stage}/>
     if day.stage is :planned {
-      <button aria-label="Skip {@name}" on.click={await Server.repeats.skip(circle_id, number, day.date)}>"Skip"</button>
+      <button
+        aria-label="Skip {@name}"
+        on.click={await Server.repeats.skip(circle_id, number, day.date)}
+      >
+        "Skip"
+      </button>
     } else if day.stage is :skipped(true) {
-      <button aria-label="Put back {@name}" on.click={await Server.repeats.put_back(circle_id, number, day.date)}>"Put back"</button>
+      <button
+        aria-label="Put back {@name}"
+        on.click={await Server.repeats.put_back(circle_id, number, day.date)}
+      >
+        "Put back"
+      </button>
     }
   </li>
 }

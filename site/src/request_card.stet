@@ -5,7 +5,13 @@ import time
 import ../../src/board { Request }
 import ./kind_icon { KindIcon }
 
-pub view RequestCard(request: Request, repeats: Bool = false, today: time.Date, children: view(), ...article) {
+pub view RequestCard(
+  request: Request,
+  repeats: Bool,
+  today: time.Date,
+  children: view(),
+  ...article,
+) {
   <article class="card stack request" ...>
     <div class="summary">
       <KindIcon kind={request.kind}/>
@@ -13,7 +19,9 @@ pub view RequestCard(request: Request, repeats: Bool = false, today: time.Date, 
         <h3>{request.title}</h3>
         <p class="muted when">{when_text(request, today)}</p>
       </div>
-      if repeats { <span class="badge repeats"><Icon name={icons.repeat}/>"Repeats"</span> }
+      if repeats {
+        <span class="badge repeats"><Icon name={icons.repeat}/>"Repeats"</span>
+      }
     </div>
     if not request.details.is_blank() { <p class="written">{request.details}</p> }
     children()
