@@ -6,8 +6,9 @@ import ../share/kinds { Kind }
 import ../share/weekdays { Weekday }
 import ./board
 import ./helping
-import ./model { Model, ModelFriend, ModelNeed }
+import ./model { Model, ModelFriend, ModelNeed, ModelRepeat }
 import ./offers
+import ./repeats
 import ./roster
 import ./rows { Away }
 
@@ -27,6 +28,18 @@ type Deed =
   | look_again(Few)
   | resume(Person)
   | remove(Person, is_own_choice: Bool)
+  | repeating(RepeatDeed)
+
+type Days = Int where -2 <= it <= 20
+type Often = daily | three_days | sundays
+
+type RepeatDeed =
+  | post(first_in: Days, more: Days, is_every_other_week: Bool, Often, When)
+  | skip(Few, days_before_end: Days)
+  | put_back(Few, day: Few)
+  | move_last_day(Few, in_days: Days)
+  | stop(Few)
+  | pass_on_all(Few)
 
 table Pause | span: Duration {
   moment    | 1s
@@ -67,7 +80,8 @@ fn Street.change(
   saved_state.run_rules(@db, after, edit tx)
   expect tx.broken_rule is none
   for circle_id in after.circles.all().keys() {
-    expect take_parents_mail(edit tx, circle_id).sorted() == news_between(@db, after, circle_id)
+    expect take_parents_mail(edit tx, circle_id).sorted()
+      == news_between(@db, after, circle_id, actor)
     expect take_rest_mail(edit tx, circle_id).sorted()
       == Person.all
         .map(it => Text(it.name))
@@ -100,11 +114,13 @@ fn take_rest_mail(edit tx: Tx, circle_id: Str) -> List<Text> {
   }
 }
 
-// The parent has to hear of all this, whoever caused it. They see a new request's first answer.
-fn news_between(before: State, after: State, circle_id: Str) -> List<(Int, Text)> {
+// The parent has to hear of all this, whoever caused it. They see a new request's first answer,
+// unless the clock started it.
+fn news_between(before: State, after: State, circle_id: Str, actor: Str) -> List<(Int, Text)> {
   var news = List<(Int, Text)>()
   for (number, need) in after.needs_of(circle_id) {
-    was = before.needs.get((circle_id, number))?.status else continue
+    if actor == "parent" and not before.needs.has((circle_id, number)) { continue }
+    was: rows.Status = before.needs.get((circle_id, number))?.status else :searching
     if was == need.status or need.status is :canceled(_) { continue }
     if was is :covered(_) { news.push((number, "backed_out")) }
     if need.status is :nobody_left { news.push((number, "nobody_left")) }
@@ -115,8 +131,11 @@ fn news_between(before: State, after: State, circle_id: Str) -> List<(Int, Text)
 }
 
 fn pick(model: Model, from_newest: Few, suits: fn(ModelNeed) -> Bool) -> ModelNeed? {
-  needs = model.needs.filter(suits).reversed()
-  if needs.is_empty() { none } else { needs[from_newest % needs.size] }
+  one_of(model.needs.filter(suits), from_newest)
+}
+
+fn one_of<T: Copy + Owned>(items: [T], from_last: Few) -> T? {
+  if items.is_empty() { none } else { copy items[items.size - 1 - from_last % items.size] }
 }
 
 fn offer_of(today: time.Date, also_cooks: Bool, limit: Few, free: Free) -> Offer {
@@ -172,7 +191,7 @@ fn Street.act(edit self, edit model: Model, deed: Deed) -> Bool {
       request = request_of(model.today(now), is_meal, in_days, when)
       is_posted =
         @change("parent", (user, db, tx) => _ = board.post(user, edit db, edit tx, circle, request))
-      expect is_posted == (now < model.due(request))
+      expect is_posted == (now < model.due(request) and model.has_room())
       if not is_posted { return false }
       model.needs.push(ModelNeed { number: model.needs.size + 1, request, stage: :waiting })
     }
@@ -225,7 +244,7 @@ fn Street.act(edit self, edit model: Model, deed: Deed) -> Bool {
         "parent",
         (user, db, tx) => _ = board.look_again(user, edit db, edit tx, circle, need.number),
       )
-      expect is_taken == (now < model.due(need.request))
+      expect is_taken == (now < model.due(need.request) and model.has_room())
       if not is_taken { return false }
       model.needs[need.number - 1].look_again()
     }
@@ -236,6 +255,7 @@ fn Street.act(edit self, edit model: Model, deed: Deed) -> Bool {
       if not is_taken { return false }
       model.note_answer(person.name, now)
     }
+    :repeating(repeat_deed) => return @act_on_repeat(edit model, repeat_deed)
     :remove(person, is_own_choice) => {
       id = person.name
       if not model.friends.any(it => it.id == id) { return false }
@@ -251,6 +271,108 @@ fn Street.act(edit self, edit model: Model, deed: Deed) -> Bool {
           model.needs[need.number - 1].pass(id)
         }
       }
+    }
+  }
+
+  true
+}
+
+fn Street.act_on_repeat(edit self, edit model: Model, deed: RepeatDeed) -> Bool {
+  (circle, now, today) = (copy model.id, @now, model.today(@now))
+  going = model.going(now)
+  match deed {
+    :post(first_in, more, is_every_other_week, often, when) => {
+      request = Request { ..request_of(today, false, 0, when), day: days_after(today, first_in) }
+      weekdays: List<Weekday> = match often {
+        :daily => Weekday.all
+        :three_days => [:friday, :monday, :tuesday]
+        :sundays => [:sunday]
+      }
+
+      (number, last_day) = (model.repeats.size + 1, days_after(request.day, more))
+      repeat = ModelRepeat {
+        number,
+        request,
+        is_every_other_week,
+        weekdays,
+        last_day,
+        made_at: now,
+      }
+
+      pace: repeats.Pace = if is_every_other_week { :every_other_week } else { :every_week }
+      is_taken = @change("parent", (user, db, tx) => {
+        _ = repeats.post(user, edit db, edit tx, circle, request, pace, weekdays, last_day)
+      })
+
+      expect is_taken
+        == (not model.days(repeat).is_empty() and going.size < 10 and model.has_room())
+      if not is_taken { return false }
+      model.repeats.push(repeat)
+      _ = model.start_days(now, (of, _) => of == number)
+    }
+    :skip(which, days_before_end) => {
+      repeat = one_of(going, which) else return false
+      day = model.days(repeat).last_where(it => it <= days_after(repeat.last_day, -days_before_end))
+        else return false
+      is_taken = @change(
+        "parent",
+        (user, db, tx) => repeats.skip(user, edit db, edit tx, circle, repeat.number, day),
+      )
+      expect is_taken == (model.need_on(repeat, day) is none)
+      if is_taken and not repeat.skipped.has(day) {
+        model.repeats[repeat.number - 1].skipped.push(day)
+      }
+
+      // No search is affected, so none is moved on.
+      return false
+    }
+    :put_back(which, nth) => {
+      repeat = one_of(going, which) else return false
+      day = one_of(repeat.skipped, nth) else return false
+      is_taken = @change(
+        "parent",
+        (user, db, tx) => repeats.put_back(user, edit db, edit tx, circle, repeat.number, day),
+      )
+      expect is_taken
+        == (day <= repeat.last_day and now < model.due(Request { ..repeat.request, day }))
+      if not is_taken { return false }
+      model.repeats[repeat.number - 1].skipped.retain(it => it != day)
+      _ = model.start_days(now, (of, date) => of == repeat.number and date == day)
+    }
+    :move_last_day(which, in_days) => {
+      repeat = one_of(going, which) else return false
+      last_day = days_after(today, in_days)
+      is_taken = @change("parent", (user, db, tx) => {
+        seen = Seen.of(repeats.calendar(user, db, now, circle, repeat.number).stakes)
+        repeats.move_last_day(user, edit db, edit tx, circle, seen, last_day)
+      })
+
+      expect is_taken == (today <= last_day and repeat.request.day <= last_day)
+      if not is_taken { return false }
+      model.end_on(repeat.number, last_day, now)
+      _ = model.start_days(now, (of, date) => of == repeat.number and repeat.last_day < date)
+    }
+    :stop(which) => {
+      repeat = one_of(going, which) else return false
+      expect @change("parent", (user, db, tx) => {
+        seen = Seen.of(repeats.calendar(user, db, now, circle, repeat.number).stakes)
+        repeats.stop(user, edit db, edit tx, circle, seen)
+      })
+
+      model.end_on(repeat.number, today, now)
+      model.repeats[repeat.number - 1].is_stopped = true
+    }
+    :pass_on_all(which) => {
+      need = pick(model, which, it => it.stage is :asking(_, _)) else return false
+      :asking(id, some(until)) = need.stage else panic("its deadline was noted")
+      is_taken = @change(
+        id,
+        (user, db, tx) => helping.pass_on_all(user, edit db, edit tx, circle, need.number),
+      )
+      expect is_taken == (now < until and need.repeat is not none)
+      if not is_taken { return false }
+      model.note_answer(id, now)
+      model.pass_on_all(need.repeat else panic("it was taken"), id, now)
     }
   }
 
@@ -278,6 +400,13 @@ fn Street.settle(self, edit model: Model) {
 }
 
 fn Street.run_jobs(edit self, edit model: Model) {
+  ready = @db.days.all().under(model.id).to_list().first_where(((_, day)) => day.is_ready(@now))
+  expect model.start_days(@now, (_, _) => true) == (ready is not none)
+  if ready is some((first, _)) {
+    expect @change("", (_, db, tx) => start_days(edit db, edit tx, first))
+    @settle(edit model)
+  }
+
   overdue = model.needs.first_where(it => match it.stage {
     :asking(_, some(until)) => until <= @now
     :waiting => model.due(it.request) <= @now
@@ -297,9 +426,12 @@ fn is_on_board(model: Model, need: ModelNeed, now: Moment) -> Bool {
 fn Street.check_screens(self, model: Model) {
   needs =
     model.needs.filter(it => is_on_board(model, it, @now)).sorted_by(it => model.due(it.request))
-  postings = board.upcoming(backend.fake_user("parent"), @db, @now, model.id).postings
-  expect postings.map(it => (it.number, it.progress))
-    == needs.map(it => (it.number, progress_at(it.stage)))
+  upcoming = board.upcoming(backend.fake_user("parent"), @db, @now, model.id)
+  expect upcoming.postings.map(it => (it.number, it.progress, it.request, it.repeats))
+    == needs.map(it => (it.number, progress_at(it.stage), it.request, it.repeat is not none))
+  expect upcoming.repeats.map(it => (it.number, it.last_day))
+    == model.going(@now).map(it => (it.number, it.last_day))
+  for repeat in model.going(@now) { @check_calendar(model, repeat) }
 
   for friend in model.friends {
     shown = helping.overview(backend.fake_user(friend.id), @db, @now, model.id)
@@ -309,6 +441,20 @@ fn Street.check_screens(self, model: Model) {
     expect shown.allowance?.used == model.used(friend.id, model.today(@now))
     expect shown.promises.filter_map(it => (it.number, Text(try it.directions?.address)))
       == needs.filter(it => it.is_promised_by(friend.id)).map(it => (it.number, copy model.id))
+  }
+}
+
+fn Street.check_calendar(self, model: Model, repeat: ModelRepeat) {
+  shown = repeats.calendar(backend.fake_user("parent"), @db, @now, model.id, repeat.number)
+  expect shown.days.map(it => it.date) == model.days(repeat).filter(it => model.today(@now) <= it)
+  for day in shown.days {
+    if model.need_on(repeat, day.date) is some(need) {
+      expect day.stage == :started(progress_at(need.stage))
+    } else if repeat.skipped.has(day.date) {
+      expect day.stage == :skipped(@now < model.due(Request { ..repeat.request, day: day.date }))
+    } else {
+      expect day.stage is :planned
+    }
   }
 }
 
@@ -358,6 +504,20 @@ test "two circles do just what a plain model of the notes does" (events: [Event;
   }
 
   for event in events { street.play(event) }
+}
+
+// Every other deed here is about a repeat, and one is going from the start.
+test "repeats do just what the model says" (events: [(Event, RepeatDeed, Pause); 20]) {
+  set_time_limit(5m)
+  var street = Street()
+  for deed in opening_deeds[..3] + [:repeating(:post(0, 20, false, :three_days, :noon))] {
+    street.play(Event { after: :moment, is_job_late: false, is_next_door: false, deed })
+  }
+
+  for (event, deed, after) in events {
+    street.play(Event { ..event, after, is_next_door: false, deed: :repeating(deed) })
+    street.play(Event { ..event, is_next_door: false })
+  }
 }
 
 // Bo's turns have run out on two dates, and he holds two more.

@@ -1,6 +1,7 @@
 // A plain model of one circle, written from NOTES.md. It shares no logic with the server, and
 // fairness.tests compares the two.
 import time
+import ../share/weekdays { Weekday }
 import ./rows { Offer, Request }
 
 pub data ModelFriend {
@@ -24,6 +25,20 @@ pub data ModelNeed {
   stage: Stage,
   passed: List<Text> = [],
   ran_out: List<Text> = [],
+  repeat: Int? = none,
+}
+
+// The request's day is the first day.
+pub data ModelRepeat {
+  number: Int,
+  request: Request,
+  is_every_other_week: Bool,
+  weekdays: List<Weekday>,
+  last_day: time.Date,
+  made_at: Moment,
+  skipped: List<time.Date> = [],
+  passed_on_all: List<Text> = [],
+  is_stopped: Bool = false,
 }
 
 pub fn ModelNeed.is_with(self, id: Str) -> Bool { @stage is :asking(asked, _) and asked == id }
@@ -64,6 +79,7 @@ pub data Model {
   ahead: Duration,
   friends: List<ModelFriend> = [],
   needs: List<ModelNeed> = [],
+  repeats: List<ModelRepeat> = [],
 }
 
 pub fn Model.today(self, now: Moment) -> time.Date { time.date(now + @ahead) }
@@ -77,6 +93,8 @@ pub fn Model.due(self, request: Request) -> Moment {
 
   request.day.start_of_day() + into_day - @ahead
 }
+
+pub fn Model.has_room(self) -> Bool { @needs.count(it => it.stage is :waiting | :asking(_, _)) < 100 }
 
 pub fn Model.note_answer(edit self, id: Str, now: Moment) {
   for edit friend in @friends {
@@ -133,6 +151,7 @@ fn Model.next_stage(self, need: ModelNeed, now: Moment) -> Stage {
 fn Model.room(self, friend: ModelFriend, need: ModelNeed) -> Int {
   if need.passed.has(friend.id)
       or need.ran_out.has(friend.id)
+      or @repeats.any(it => need.repeat == it.number and it.passed_on_all.has(friend.id))
       or not suits(friend.offer, need.request) {
     return -1
   }
@@ -155,10 +174,13 @@ fn Model.same_month(self, day: time.Date) -> List<ModelNeed> {
 
 const week: List<Text> = ["Thu", "Fri", "Sat", "Sun", "Mon", "Tue", "Wed"]  // as 1970 began
 
+fn is_on(weekdays: [Weekday], day: time.Date) -> Bool {
+  weekdays.any(it => it.short_name == week[day.start_of_day().ms() / 86_400_000 % 7])
+}
+
 fn suits(offer: Offer, request: Request) -> Bool {
-  weekday = week[request.day.start_of_day().ms() / 86_400_000 % 7]
   offer.kinds.has(request.kind)
-    and offer.weekdays.any(it => it.short_name == weekday)
+    and is_on(offer.weekdays, request.day)
     and not (offer.away is some(trip) and trip.first_day.through(trip.last_day).has(request.day))
 }
 
@@ -171,4 +193,58 @@ fn Model.last_help(self, id: Str, now: Moment) -> Moment {
   }
 
   latest
+}
+
+// ## Repeats
+
+pub fn Model.going(self, now: Moment) -> List<ModelRepeat> {
+  @repeats.filter(it => not it.is_stopped and @today(now) <= it.last_day)
+}
+
+pub fn Model.days(self, repeat: ModelRepeat) -> List<time.Date> {
+  var days = List<time.Date>()
+  for count, seven in repeat.request.day.through(repeat.last_day).chunks(7) {
+    if count % 2 == 0 or not repeat.is_every_other_week { days.extend(seven) }
+  }
+
+  days.filter(day => {
+    is_on(repeat.weekdays, day) and repeat.made_at < @due(Request { ..repeat.request, day })
+  })
+}
+
+pub fn Model.need_on(self, repeat: ModelRepeat, day: time.Date) -> ModelNeed? {
+  @needs.first_where(it => it.repeat == repeat.number and it.request.day == day)
+}
+
+// Of the days whose time has come, starts those that `is_meant` picks. Returns whether any did.
+pub fn Model.start_days(edit self, now: Moment, is_meant: fn(Int, time.Date) -> Bool) -> Bool {
+  earlier = @needs.size
+  for repeat in copy @repeats {
+    for day in @days(repeat) {
+      if now < day.start_of_day() - 24h * 7 + 9h - @ahead or not is_meant(repeat.number, day) { continue }
+      if repeat.skipped.has(day) or @need_on(repeat, day) is not none { continue }
+      request = Request { ..repeat.request, day }
+      @needs.push(ModelNeed { number: @needs.size + 1, request, stage: :waiting, repeat: repeat.number })
+    }
+  }
+
+  @needs.size > earlier
+}
+
+pub fn Model.end_on(edit self, number: Int, last_day: time.Date, now: Moment) {
+  @repeats[number - 1].last_day = last_day
+  for need in copy @needs {
+    if need.repeat != number or need.request.day <= last_day { continue }
+    if need.stage is :asking(id, some(until)) and until <= now { @note_silence(id, until) }
+    @needs[need.number - 1].cancel(@today(now))
+  }
+}
+
+pub fn Model.pass_on_all(edit self, number: Int, id: Str, now: Moment) {
+  @repeats[number - 1].passed_on_all.push(id)
+  for edit need in @needs {
+    if need.repeat == number and need.stage is :asking(asked, some(until)) and asked == id and now < until {
+      need.pass(id)
+    }
+  }
 }
