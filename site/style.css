@@ -37,7 +37,7 @@ main { overflow-wrap: anywhere }
 
 .summary { display: flex; gap: .9rem; align-items: center }
 .summary :is(h3, p) { margin: 0 }
-.summary > .repeats { flex: none; margin-inline-start: auto }
+.summary .repeats { margin-top: .3rem }
 .request > * { margin: 0 }
 .request > details { padding: 0; border: 0 }
 .request > footer { justify-content: start; row-gap: .75rem; padding-top: 1rem; border-top: 1px solid var(--border) }

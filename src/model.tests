@@ -94,7 +94,9 @@ pub fn Model.due(self, request: Request) -> Moment {
   request.day.start_of_day() + into_day - @ahead
 }
 
-pub fn Model.has_room(self) -> Bool { @needs.count(it => it.stage is :waiting | :asking(_, _)) < 100 }
+pub fn Model.has_room(self) -> Bool {
+  @needs.count(it => it.stage is :waiting | :asking(_, _)) < 100
+}
 
 pub fn Model.note_answer(edit self, id: Str, now: Moment) {
   for edit friend in @friends {
@@ -221,10 +223,18 @@ pub fn Model.start_days(edit self, now: Moment, is_meant: fn(Int, time.Date) -> 
   earlier = @needs.size
   for repeat in copy @repeats {
     for day in @days(repeat) {
-      if now < day.start_of_day() - 24h * 7 + 9h - @ahead or not is_meant(repeat.number, day) { continue }
+      if now < day.start_of_day() - 24h * 7 + 9h - @ahead or not is_meant(repeat.number, day) {
+        continue
+      }
+
       if repeat.skipped.has(day) or @need_on(repeat, day) is not none { continue }
       request = Request { ..repeat.request, day }
-      @needs.push(ModelNeed { number: @needs.size + 1, request, stage: :waiting, repeat: repeat.number })
+      @needs.push(ModelNeed {
+        number: @needs.size + 1,
+        request,
+        stage: :waiting,
+        repeat: repeat.number,
+      })
     }
   }
 
@@ -243,7 +253,10 @@ pub fn Model.end_on(edit self, number: Int, last_day: time.Date, now: Moment) {
 pub fn Model.pass_on_all(edit self, number: Int, id: Str, now: Moment) {
   @repeats[number - 1].passed_on_all.push(id)
   for edit need in @needs {
-    if need.repeat == number and need.stage is :asking(asked, some(until)) and asked == id and now < until {
+    if need.repeat == number
+        and need.stage is :asking(asked, some(until))
+        and asked == id
+        and now < until {
       need.pass(id)
     }
   }

@@ -88,7 +88,11 @@ test "the board shows each repeat once, until its last day ends" with test_tabs 
     weekdays = "Every weekday at 3:05 pm, through February 1, 2028"
     skip_in_chicago(10, 23h + 59m)
     tab.reload()
+    expect tab.is_visible("2 repeats")
     expect tab.texts(css(".pattern")) == [weekdays, "Every Tuesday at 3:05 pm, through March 10"]
+    tab.visit("/family/{home.id}/repeats/2")
+    expect tab.is_visible("There are none before the last day.")
+    tab.visit("/")
     skip_in_chicago(11, 0h)
     tab.reload()
     expect tab.texts(css(".pattern")) == [weekdays]
@@ -206,7 +210,7 @@ test "opening a repeat lists its remaining days by month, to skip and put back" 
     expect becomes_true(5s, () => tab.is_visible("Al said yes"))
     expect tab.texts(css(".stage"))[..5]
       == ["Al said yes", "Nobody is left to ask", "Canceled", "Looking for a friend", "Not started"]
-    expect tab.is_visible("21 days left") and not tab.is_visible("Skip Tue, Apr 6")
+    expect not tab.is_visible("Skip Tue, Apr 6")
 
     tab.click(css("summary strong", text: "April 2027"))
     tab.click("Skip Tue, Apr 6")
@@ -332,6 +336,22 @@ test "neither change cancels a promise that the family hasn't seen" with test_ta
     expect home.parent.send(Server.repeats.move_last_day(home.id, unanswered, march(2))) fails e
       and e.message.contains("changed")
     expect home.progress() == ["Al", "Bo"]
+  })
+}
+
+test "a parent doesn't undo the other's move without being told" with test_tabs {
+  play(() => {
+    home = carpool([]).home
+    luis = home.let_in("Luis", is_family: true)
+    _ = home.post_repeat(pickups())
+    tab = luis.open_tab("/family/{home.id}/repeats/1")
+    tab.type("Last day", "2027-03-16")
+    home.move_last_day(april(6))
+    wait(3s)
+    tab.click("Move the last day")
+    expect tab.has_text(css("body"), "has changed since") and home.days().last() == "4/6 planned"
+    tab.click("Move the last day")
+    expect home.days().last() == "3/16 planned"
   })
 }
 

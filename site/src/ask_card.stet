@@ -52,7 +52,7 @@ pub view AskCard(circle_id: Text, ask: Ask, today: time.Date) {
       <button class="large" aria-label="Pass on {@title}" on.click={await pass()}>"Pass"</button>
       if ask.repeats {
         <button
-          class="ghost large"
+          class="large"
           aria-label="Pass on all of these: {@title}"
           on.click={await pass_on_all()}
         >

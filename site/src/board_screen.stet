@@ -25,6 +25,9 @@ view BoardScreen(circle_id: Text) at "/family/{circle_id}" in FamilyLayout {
       <h1>{@upcoming.family_name}</h1>
       <p class="row">
         <span>{summary(@upcoming)}</span>
+        if not @upcoming.repeats.is_empty() {
+          <a href="#repeats">{@upcoming.repeats.size.with_noun("repeat", "repeats")}</a>
+        }
         if @home.homecoming is some(day) {
           <Countdown days_left={time.days_between(@upcoming.today, day)}/>
         }

@@ -26,9 +26,10 @@ view RepeatScreen(
   <Ending circle_id={circle_id} stakes={@calendar.stakes} today={@calendar.today}/>
   <section>
     <hgroup>
-      <h2>"{@calendar.days.size.with_noun("day", "days")} left"</h2>
+      <h2>"Remaining days"</h2>
       <p>"Each goes on the board a week ahead. Until then you can skip it."</p>
     </hgroup>
+    if @calendar.days.is_empty() { <p class="empty">"There are none before the last day."</p> }
     <div>
       for month in by_month(@calendar.days) {
         <MonthOfDays
@@ -80,6 +81,7 @@ view Ending(circle_id: Text, stakes: Stakes, today: time.Date) {
     }
   }
 
+  // allow(unchecked-edit): the call takes a Seen that has the last day, so it can't undo a change.
   <form class="card" on.submit={await move_to(form)}>
     <Field label="Last day" type="date" name="last_day" value={stakes.last_day} required/>
     <footer>
@@ -102,7 +104,7 @@ fn by_month(days: [ListedDay]) -> List<Month> {
   months.map((first, its_days) => Month { first, days: its_days })
 }
 
-// The months fold, so that a year of weekdays takes about two screens of a phone.
+// The months fold, so that a year of weekdays takes about three screens of a phone.
 view MonthOfDays(circle_id: Text, number: Int, month: Month, starts_open: Bool) {
   live skipped = month.days.count(it => it.stage is :skipped(_))
 

@@ -18,10 +18,10 @@ pub view RequestCard(
       <div>
         <h3>{request.title}</h3>
         <p class="muted when">{when_text(request, today)}</p>
+        if repeats {
+          <span class="badge repeats"><Icon name={icons.repeat}/>"Repeats"</span>
+        }
       </div>
-      if repeats {
-        <span class="badge repeats"><Icon name={icons.repeat}/>"Repeats"</span>
-      }
     </div>
     if not request.details.is_blank() { <p class="written">{request.details}</p> }
     children()
