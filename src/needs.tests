@@ -6,6 +6,7 @@ import ./board
 import ./helpers { household, march, mowing, skip_to }
 import ./helping
 import ./history
+import ./invitations
 import ./main { play }
 import ./roster
 
@@ -81,6 +82,27 @@ test "help with no time that's canceled on its day still counts toward the limit
 
     in_april = home.post(mowing(time.Date { year: 2027, month: 4, day: 3 }))
     expect home.asked(bo) == [in_april]
+  })
+}
+
+test "a promise stops counting if its friend backs out or is removed, even on its day" {
+  play(() => {
+    home = household()
+    once = Offer { kinds: [:yard], monthly_limit: 1 }
+    bo = home.friend("Bo", once)
+    home.accept(bo, home.post(mowing(march(6))))
+    skip_to(6, 18h)
+    if each(true, false) {
+      bo.send(Server.helping.back_out(home.id, 1))
+    } else {
+      home.parent.send(Server.roster.remove(home.id, Seen.of(home.member("Bo"))))
+      bo.send(Server.invitations.ask_to_join(home.code()))
+      home.parent.send(Server.roster.let_in(home.id, home.member("Bo").id, false))
+      home.change_offer(bo, once)
+    }
+
+    next = home.post(mowing(march(13)))
+    expect home.asked(bo) == [next]
   })
 }
 

@@ -216,6 +216,17 @@ test "a friend who rests in one circle is still asked by another" {
   })
 }
 
+test "a turn counts toward resting even if its email never went out" {
+  play(() => {
+    home = household()
+    (al, bo) = (home.friend("Al"), home.friend("Bo"))
+    wait(5s)
+    set_peer("smtp", :down)
+    for day in [2, 4, 6] { miss_turn(home, al, bo, day) }
+    expect al.send(Server.helping.overview(home.id)).is_resting
+  })
+}
+
 test "a rest is erased when its friend is removed" {
   play(() => {
     home = household()
