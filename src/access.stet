@@ -79,6 +79,20 @@ pub fn State.family_days(self, family: Family, number: Int) -> List<(time.Date, 
   @days.all().under((family.circle_id, number)).map(row => (row.key().2, row.value()))
 }
 
+// Who has said yes to each of the repeat's days after that date.
+pub fn State.promises_after(
+  self,
+  family: Family,
+  number: Int,
+  after: time.Date,
+) -> List<(time.Date, Text)> {
+  @family_days(family, number).filter_map(((date, day)) => {
+    :started(need_number) = day else return none
+    promise = try @needs.get((family.circle_id, need_number))?.promise()
+    if after < date { (date, promise.friend_id) } else { none }
+  })
+}
+
 // ## Friends
 
 // A caller whom a circle's family has let in as a friend.
@@ -102,7 +116,21 @@ pub fn State.is_own_rest(self, friend: Friend) -> Bool { @is_resting(friend.circ
 pub data OwnTurn { number: Int, need: Need, ends_at: Moment }
 
 pub fn State.own_turns(self, friend: Friend, now: Moment) -> List<OwnTurn> {
+  claim every number: Int {
+    if @is_waiting_on((friend.circle_id, number), friend.id, now) {
+      any turn in result {
+        turn.number == number and @needs.row((friend.circle_id, number)) == turn.need
+      }
+    }
+  }
+
   keys = @turns.all_by(it => it.friend).under((friend.circle_id, friend.id)).keys()
+  prove every number: Int {
+    if @is_waiting_on((friend.circle_id, number), friend.id, now) {
+      keys.has((friend.circle_id, number))
+    }
+  }
+
   keys.filter_map(key => @find_own_turn(friend, key.1, now))
 }
 

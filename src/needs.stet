@@ -52,9 +52,12 @@ pub fn State.cancel(edit self, edit tx: Tx, family: Family, number: Int) {
 }
 
 fn State.call_off(edit self, edit tx: Tx, key: NeedKey, need: Need) {
-  still_counts = need.would_count_if_canceled(schedule.today(@circle(key.0), tx.now))
-  canceled = need.promise().map(promise => Promise { ..promise, still_counts })
-  @needs.put(key, Need { ..need, status: :canceled(canceled) })
+  claim @needs.differs_only_at((old self).needs, key)
+  claim @needs.row(key) == need.canceled(schedule.today((old self).circle(key.0), tx.now))
+  claim @turns.differs_only_at((old self).turns, key) and @turns.row(key) is none
+  claim @keeps_lapses_of(old self) and @keeps_silences_of(old self, tx.now)
+
+  @needs.put(key, need.canceled(schedule.today(@circle(key.0), tx.now)))
   @review_turn(edit tx, key)
   if need.promise() is some(promise) {
     tell(edit tx, promise.friend_id, key.0, :need(key.1, :canceled))
@@ -121,11 +124,38 @@ pub fn State.pass(edit self, edit tx: Tx, friend: Friend, number: Int) {
 }
 
 pub fn State.pass_on_all(edit self, edit tx: Tx, friend: Friend, number: Int) {
+  claim succeeds
+    == ((old self).is_waiting_on((friend.circle_id, number), friend.id, tx.now)
+      and (old self).needs.row((friend.circle_id, number))?.repeat is not none)
+  claim if succeeds and (old self).needs.row((friend.circle_id, number)) is some(need) {
+    @has_passed_on_all(friend.circle_id, need, friend.id)
+  }
+
+  // Each day of the repeat that was waiting on them has had its Pass.
+  claim if succeeds {
+    repeat_number = (old self).needs.row((friend.circle_id, number))?.repeat
+    every other: Int {
+      if (old self).is_waiting_on((friend.circle_id, other), friend.id, tx.now)
+          and (old self).needs.row((friend.circle_id, other))?.repeat == repeat_number {
+        @has_passed((friend.circle_id, other), friend.id)
+      }
+    }
+  }
+
   claim before tell(_, _, _, subject) { subject.is_search_news() }
 
   repeat = @own_turn(friend, number, tx.now).need.repeat
     else fail calls.invalid("That request doesn't repeat.")
-  for turn in @own_turns(friend, tx.now) {
+  turns = @own_turns(friend, tx.now)
+  for done, turn in turns {
+    invariant @has_no_new_turns_since(old self)
+    invariant @spares_other_circles_since(old self, friend.circle_id)
+    invariant every earlier in turns[..done] {
+      if earlier.need.repeat == repeat {
+        @has_passed((friend.circle_id, earlier.number), friend.id)
+      }
+    }
+
     if turn.need.repeat == repeat {
       @record_pass((friend.circle_id, turn.number), friend.id, tx.now)
     }

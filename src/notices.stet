@@ -73,7 +73,7 @@ fn State.letter_for(self, notice: Notice, now: Moment) -> Letter? {
   }
 }
 
-// Apart from a friend's own turn or rest, no letter depends on the secrets or on a home.
+// Apart from a friend's own turn or rest, no letter depends on the secrets, a repeat or a home.
 pub fn letters_keep_secrets(
   db: State,
   other: State,
@@ -86,7 +86,11 @@ pub fn letters_keep_secrets(
 
   if subject is :need(_, :your_turn) | :circle(:resting) { return true }
   notice = Notice { recipient_id, circle_id, subject }
-  swapped = State { ..(copy db).with_secrets_of(other), homes: copy other.homes }
+  swapped = State {
+    ..(copy db).with_secrets_of(other).with_repeats_of(other),
+    homes: copy other.homes,
+  }
+
   (letter, other_letter) = (db.letter_for(notice, now), swapped.letter_for(notice, now))
   letter == other_letter
 }

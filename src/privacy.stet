@@ -1,16 +1,20 @@
 // Proves that no reply to the family says who passed, whose turn ran out, who is resting, who is
-// being asked, or what anyone has offered. Nothing calls this code.
+// being asked, or what anyone has offered, and that a friend isn't shown a repeat's days. Nothing
+// calls this code.
 import calls { CallError, Edit, Seen }
 import error { Error }
+import time
 import server/backend { Now, Tx, User }
 import ./account
 import ./board { Posting, Progress, Request }
 import ./circles
+import ./helping
 import ./history
 import ./homes { Home }
 import ./invitations
+import ./repeats { Stakes }
 import ./roster { Member }
-import ./rows { Thanks }
+import ./rows { Repeat, Thanks }
 import ./state { State }
 
 type Outcome<T> = replied(T) | refused(CallError) | failed(Error)
@@ -63,6 +67,33 @@ pub fn family_sees_no_secrets(db: State, other: State, inputs: Inputs) -> ProofO
 
   shown = FamilyScreens(db, inputs)
   shown_otherwise = FamilyScreens((copy db).with_secrets_of(other), inputs)
+  proof_only(identical(shown, shown_otherwise))
+}
+
+pub fn calendar_shows_no_secrets(
+  db: State,
+  other: State,
+  inputs: Inputs,
+  number: Int,
+) -> ProofOnly<Bool> fails nothing {
+  claim result
+
+  Inputs { user, now, circle_id, .. } = inputs
+  swapped = (copy db).with_secrets_of(other)
+  shown = outcome(() => repeats.calendar(user, db, now, circle_id, number))
+  shown_otherwise = outcome(() => repeats.calendar(user, swapped, now, circle_id, number))
+  proof_only(identical(shown, shown_otherwise))
+}
+
+// Swapping every repeat and its days for any others changes nothing on a friend's screen.
+pub fn friend_sees_no_repeats(db: State, other: State, inputs: Inputs) -> ProofOnly<Bool>
+    fails nothing {
+  claim result
+
+  Inputs { user, now, circle_id, .. } = inputs
+  swapped = (copy db).with_repeats_of(other)
+  shown = outcome(() => helping.overview(user, db, now, circle_id))
+  shown_otherwise = outcome(() => helping.overview(user, swapped, now, circle_id))
   proof_only(identical(shown, shown_otherwise))
 }
 
@@ -123,4 +154,69 @@ pub fn family_is_told_no_secrets(
     :ask_to_join(code) =>
       twins.agree((db, tx) => invitations.ask_to_join(user, edit db, edit tx, code))
   }
+}
+
+// ## Mutations of repeats
+
+// One proof for all of these takes too long, so they're split up.
+pub fn repeating_tells_no_secrets(
+  edit twins: Twins,
+  user: User,
+  circle_id: Text,
+  repeat: Repeat,
+) -> ProofOnly<Bool> fails nothing {
+  proved require identical(twins.tx, twins.other_tx)
+  claim result
+
+  twins.other_db = (copy twins.db).with_secrets_of(twins.other_db)
+  Repeat { request, pace, weekdays, last_day, .. } = repeat
+  twins.agree(
+    (db, tx) => repeats.post(user, edit db, edit tx, circle_id, request, pace, weekdays, last_day)
+  )
+}
+
+pub fn skipping_tells_no_secrets(
+  edit twins: Twins,
+  user: User,
+  circle_id: Text,
+  number: Int,
+  date: time.Date,
+  is_put_back: Bool,
+) -> ProofOnly<Bool> fails nothing {
+  proved require identical(twins.tx, twins.other_tx)
+  claim result
+
+  twins.other_db = (copy twins.db).with_secrets_of(twins.other_db)
+  if is_put_back {
+    twins.agree((db, tx) => repeats.put_back(user, edit db, edit tx, circle_id, number, date))
+  } else {
+    twins.agree((db, tx) => repeats.skip(user, edit db, edit tx, circle_id, number, date))
+  }
+}
+
+pub fn moving_tells_no_secrets(
+  edit twins: Twins,
+  user: User,
+  circle_id: Text,
+  seen: Seen<Stakes>,
+  date: time.Date,
+) -> ProofOnly<Bool> fails nothing {
+  proved require identical(twins.tx, twins.other_tx)
+  claim result
+
+  twins.other_db = (copy twins.db).with_secrets_of(twins.other_db)
+  twins.agree((db, tx) => repeats.move_last_day(user, edit db, edit tx, circle_id, seen, date))
+}
+
+pub fn stopping_tells_no_secrets(
+  edit twins: Twins,
+  user: User,
+  circle_id: Text,
+  seen: Seen<Stakes>,
+) -> ProofOnly<Bool> fails nothing {
+  proved require identical(twins.tx, twins.other_tx)
+  claim result
+
+  twins.other_db = (copy twins.db).with_secrets_of(twins.other_db)
+  twins.agree((db, tx) => repeats.stop(user, edit db, edit tx, circle_id, seen))
 }

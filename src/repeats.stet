@@ -2,6 +2,7 @@
 import calls { Seen }
 import time
 import server/backend { Now, Tx, User }
+import ./account
 import ./board { Progress }
 import ./rows { Repeat, Request, Weekdays }
 import ./schedule
@@ -34,12 +35,9 @@ pub data PromisedDay { date: time.Date, helper: Text }
 pub data Stakes { number: Int, last_day: time.Date, after_today: List<PromisedDay> }
 
 export query calendar(user: User, db: State, now: Now, circle_id: Text, number: Int) -> Calendar {
-  calendar_of(db, db.as_family(user, circle_id), number, now)
-}
-
-fn calendar_of(db: State, family: Family, number: Int, now: Moment) -> Calendar {
+  family = db.as_family(user, circle_id)
   repeat = db.going_repeat(family, number, now)
-  circle = db.circle(family.circle_id)
+  circle = db.circle(circle_id)
   today = schedule.today(circle, now)
   var days = List<ListedDay>()
   for (date, day) in db.family_days(family, number) {
@@ -53,16 +51,20 @@ fn calendar_of(db: State, family: Family, number: Int, now: Moment) -> Calendar 
     days.push(ListedDay { date, stage })
   }
 
-  after_today = days.filter_map(day => match day.stage {
-    :started(:covered(helper)) if today < day.date => PromisedDay {
-      date: day.date,
-      helper: helper.name,
-    }
-    else => none
-  })
+  Calendar {
+    repeat: PostedRepeat(number, repeat),
+    today,
+    days,
+    stakes: stakes(db, family, number, now),
+  }
+}
 
-  stakes = Stakes { number, last_day: repeat.last_day, after_today }
-  Calendar { repeat: PostedRepeat(number, repeat), today, days, stakes }
+fn stakes(db: State, family: Family, number: Int, now: Moment) -> Stakes {
+  last_day = db.going_repeat(family, number, now).last_day
+  today = schedule.today(db.circle(family.circle_id), now)
+  after_today = db.promises_after(family, number, today)
+    .map(((date, id)) => PromisedDay { date, helper: account.name_of(db, id) })
+  Stakes { number, last_day, after_today }
 }
 
 // The request's day is the first day.
@@ -115,12 +117,12 @@ export mutation move_last_day(
   last_day: time.Date,
 ) {
   (family, number) = (db.as_family(user, circle_id), seen.value.number)
-  seen.check_unchanged(calendar_of(db, family, number, tx.now).stakes)
+  seen.check_unchanged(stakes(db, family, number, tx.now))
   db.move_last_day(edit tx, family, number, last_day)
 }
 
 export mutation stop(user: User, edit db: State, edit tx: Tx, circle_id: Text, seen: Seen<Stakes>) {
   (family, number) = (db.as_family(user, circle_id), seen.value.number)
-  seen.check_unchanged(calendar_of(db, family, number, tx.now).stakes)
+  seen.check_unchanged(stakes(db, family, number, tx.now))
   db.stop_repeat(edit tx, family, number)
 }

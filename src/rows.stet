@@ -138,6 +138,11 @@ pub fn Need.would_count_if_canceled(self, today: time.Date) -> Bool {
   @status is :covered(_) and @request.time is none and @request.day <= today
 }
 
+pub fn Need.canceled(self, today: time.Date) -> Need {
+  still_counts = @would_count_if_canceled(today)
+  Need { ..self, status: :canceled(@promise().map(promise => Promise { ..promise, still_counts })) }
+}
+
 pub fn Need.is_promised_ahead(self, now: Moment) -> Bool {
   @status is :covered(_) and now < @due_at
 }

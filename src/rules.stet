@@ -70,11 +70,13 @@ fn repeats_stay_as_written(before: State, after: State, actor: Str) -> Bool {
   })
 }
 
-// The clock may only start a day whose time has come.
+// The clock may only start a day whose time has come, and the family only has the repeat's own.
 fn only_family_decides_days(before: State, after: State, actor: Str, now: Moment) -> Bool {
   after.days.all_changes(before.days, (key, old_day, day) => {
     is_on_time = old_day is some(was) and was.is_ready(now) and day is some(:started(_))
-    is_on_time or before.standing(key.0, actor) == :family
+    is_own_day =
+      day is none or (after.repeats.get((key.0, key.1)) is some(repeat) and repeat.falls_on(key.2))
+    is_on_time or (is_own_day and before.standing(key.0, actor) == :family)
   })
 }
 
@@ -93,6 +95,37 @@ fn days_get_one_request(before: State, after: State) -> Bool {
     repeat_number = new.repeat else return true
     after.days.get((key.0, repeat_number, new.request.day)) == Day.started(key.1)
   })
+}
+
+// A new repeat has a row for each day that isn't due, and so does each stretch that's added later.
+fn no_day_is_missed(before: State, after: State, now: Moment) -> Bool {
+  after.repeats.all_changes(before.repeats, (key, old_repeat, new_repeat) => {
+    (some(repeat), some(circle)) = (new_repeat, after.circles.get(key.0)) else return true
+    if old_repeat is some(was) and repeat.last_day <= was.last_day { return true }
+    from = old_repeat?.last_day else schedule.today(circle, now)
+    dates_ahead(circle, repeat, from, now).all(date => after.days.has((key.0, key.1, date)))
+  })
+}
+
+fn days_past_the_end_are_off(before: State, after: State) -> Bool {
+  after.repeats.all_changes(before.repeats, (key, old_repeat, new_repeat) => {
+    (some(was), some(repeat)) = (old_repeat, new_repeat) else return true
+    was.last_day <= repeat.last_day or after.are_off_after(key, repeat.last_day)
+  })
+}
+
+fn State.are_off_after(self, key: RepeatKey, last_day: time.Date) -> Bool {
+  claim result == @has_nothing_after(key, last_day)
+
+  @days.keys_in(:under(key)).all(day => day.2 <= last_day or @is_off(day))
+}
+
+fn State.is_off(self, key: DayKey) -> Bool {
+  match @days.get(key) {
+    some(:planned(_)) => false
+    some(:started(number)) => @needs.get((key.0, number))?.status is some(:canceled(_))
+    some(:skipped) | none => true
+  }
 }
 
 fn State.is_past_end(self, key: DayKey) -> Bool {

@@ -136,6 +136,16 @@ pub State is saved_state.Stored {
     )
     proved require kept_days
 
+    kept_planning =
+      tx.keeps_rule("no day of a repeat is missed", no_day_is_missed(before, after, tx.now))
+    proved require kept_planning
+
+    kept_last_days = tx.keeps_rule(
+      "a repeat's days past its end are off",
+      days_past_the_end_are_off(before, after),
+    )
+    proved require kept_last_days
+
     kept_welcome = tx.keeps_rule(
       "a friend is only asked what they offered, and never twice",
       new_turns_are_welcome(before, after),
@@ -286,4 +296,8 @@ pub fn State.with_secrets_of(take self, other: State) -> State {
     lapses: copy other.lapses,
     silences: copy other.silences,
   }
+}
+
+pub fn State.with_repeats_of(take self, other: State) -> State {
+  State { ..self, repeats: copy other.repeats, days: copy other.days }
 }

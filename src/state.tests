@@ -1,7 +1,7 @@
 // These tests break each rule on purpose. The mutations never do, so nothing else would notice if a
 // rule were weakened or removed.
 
-import ./helpers { march, mowing }
+import ./helpers { april, march, mowing }
 
 // Maya's family needs the lawn mowed. Their friend Bo mows once a month, and Cy is waiting to be
 // let in.
@@ -111,6 +111,11 @@ fn with_repeat(day: Day = :planned(Moment.epoch())) -> State {
   sample
 }
 
+fn add_weekly(edit db: State, dates: [time.Date]) {
+  db.repeats.put(("c", 1), weekly)
+  _ = db.plan_days(("c", 1), dates, Moment.epoch())
+}
+
 fn start_saturday(edit db: State) {
   _ = db.start_day(saturday)
   move_on(edit db)
@@ -118,7 +123,7 @@ fn start_saturday(edit db: State) {
 
 test "only the family makes a repeat, and it stays as they wrote it" {
   rule = "only the family makes a repeat, and it stays as they wrote it"
-  expect broken_by("maya", db => db.repeats.put(("c", 1), weekly)) == ""
+  expect broken_by("maya", db => add_weekly(edit db, [march(20), march(27)])) == ""
   expect broken_by(each("bo", ""), db => db.repeats.put(("c", 1), weekly)) == rule
 
   stopped = Repeat { ..weekly, last_day: march(28), is_stopped: true }
@@ -144,6 +149,8 @@ test "only the family decides a repeat's days" {
   expect broken_by("", before: with_repeat(later), db => start_saturday(edit db)) == rule
   expect broken_by("bo", before: with_repeat(), db => db.days.put(saturday, later)) == rule
   expect broken_by("", before: with_repeat(), db => db.days.put(saturday, :skipped)) == rule
+  expect broken_by("maya", before: with_repeat(), db => db.days.put(("c", 1, march(28)), later))
+    == rule
   not_planned = each(Day.skipped, Day.started(1))
   expect broken_by("", before: with_repeat(not_planned), db => start_saturday(edit db))
     == "only the family asks or cancels"
@@ -173,6 +180,20 @@ test "a day of a repeat gets one request, as it was written" {
       else => db.days.put(saturday, :planned(Moment.epoch()))
     }
   }) == rule
+}
+
+test "no day of a repeat is missed" {
+  rule = "no day of a repeat is missed"
+  expect broken_by("maya", db => add_weekly(edit db, [march(20)])) == rule
+  longer = Repeat { ..weekly, last_day: april(3) }
+  expect broken_by("maya", before: with_repeat(), db => db.repeats.put(("c", 1), longer)) == rule
+}
+
+test "a repeat's days past its end are off" {
+  shorter = Repeat { ..weekly, last_day: march(26) }
+  day = each(Day.planned(Moment.epoch()), Day.started(1), Day.skipped)
+  expect broken_by("maya", before: with_repeat(day), db => db.repeats.put(("c", 1), shorter))
+    == if day is :skipped { "" } else { "a repeat's days past its end are off" }
 }
 
 fn turn_for(friend_id: Str) -> Turn {
