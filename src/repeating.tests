@@ -2,6 +2,7 @@
 import calls { Seen }
 import test_tabs { css }
 import server/scenarios { checkpoint, kill, move_clock, start, stored_rows, wait }
+import ../share/weekdays { Weekday }
 import ./helpers {
   april, carpool, household, in_chicago, mail_subjects, march, mowing, pickup, pickups,
   skip_in_chicago,
@@ -182,6 +183,20 @@ test "days that were missed while the server was off start when it's back, and o
     start([])
     wait(1m)
     expect stored_rows("needs").size == 3
+  })
+}
+
+test "ten daily repeats all catch up after the server has been off for a year" {
+  set_time_limit(5m)
+  play(() => {
+    home = carpool(["Al"]).home
+    daily = Repeat { ..pickups(time.Date { year: 2028, month: 2, day: 29 }), weekdays: Weekday.all }
+    for _ in 0..10 { _ = home.post_repeat(daily) }
+    kill()
+    move_clock(24h * 360)
+    start([])
+    wait(2s)
+    expect stored_rows("needs").size == 3_650
   })
 }
 

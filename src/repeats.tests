@@ -297,6 +297,20 @@ test "when the last day moves out again, skipped days stay skipped and near ones
   })
 }
 
+// That parent isn't emailed, so the day mustn't be folded away.
+test "a parent who moves the last day out sees at once if nobody is left" with test_tabs {
+  play(() => {
+    home = carpool([]).home
+    skip_in_chicago(29, 10h)
+    _ = home.post_repeat(Repeat { ..pickups(), weekdays: [:tuesday, :thursday] })
+    tab = home.parent.open_tab("/family/{home.id}/repeats/1")
+    tab.type("Last day", "2027-04-01")
+    tab.click("Move the last day")
+    expect tab.is_visible("Thu, Apr 1")
+    expect tab.texts(css(".stage")) == ["Nobody is left to ask", "Nobody is left to ask"]
+  })
+}
+
 test "stopping a repeat cancels its days after today, for good" with test_tabs {
   play(() => {
     (pool, since) = (second_tuesday(), checkpoint())

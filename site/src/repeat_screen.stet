@@ -36,7 +36,9 @@ view RepeatScreen(
           circle_id={circle_id}
           number={number}
           month={month}
-          starts_open={month.days.has(@calendar.days[0])}
+          starts_open={
+            month.days.has(@calendar.days[0]) or month.days.any(it => it.stage is :started(_))
+          }
         />
       }
     </div>
