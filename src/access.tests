@@ -3,6 +3,7 @@ import time
 import server/access_test { Customer }
 import server/scenarios { TestClient, anonymous, move_clock }
 import server/two_worlds
+import ../share/kinds { Kind }
 import ../share/weekdays { Weekday }
 import ./account { joined, signed_in }
 import ./board
@@ -151,7 +152,18 @@ fn make_busy(home: Household, name: Str) -> TestClient {
   for day in [25, 26] { home.skip(march(day), weekly) }
   home.put_back(march(26), weekly)
   home.move_last_day(march(30), weekly)
-  home.stop(home.post_repeat(Repeat { ..weekly_mowing(), pace: :every_other_week }))
+
+  // The test can't try every kind and weekday itself, since only ten repeats can be going.
+  for at, kind in Kind.all {
+    (request, weekday) = (Request { ..lawn, kind }, Weekday.all[at % 7])
+    home.stop(home.post_repeat(Repeat {
+      request,
+      pace: :every_other_week,
+      weekdays: [weekday],
+      last_day: april(30),
+    }))
+  }
+
   for _ in 0..2 { _ = home.post_repeat(weekly_mowing()) }
   home.pass_on_all(friend, home.asked(friend)[0])
 
