@@ -73,7 +73,7 @@ fn State.letter_for(self, notice: Notice, now: Moment) -> Letter? {
   }
 }
 
-// Apart from a friend's own turn or rest, no letter depends on the secrets, a repeat or a home.
+// Apart from a friend's own turn or rest, no letter depends on the secrets or on a home.
 pub fn letters_keep_secrets(
   db: State,
   other: State,
@@ -86,11 +86,24 @@ pub fn letters_keep_secrets(
 
   if subject is :need(_, :your_turn) | :circle(:resting) { return true }
   notice = Notice { recipient_id, circle_id, subject }
-  swapped = State {
-    ..(copy db).with_secrets_of(other).with_repeats_of(other),
-    homes: copy other.homes,
-  }
+  swapped = State { ..(copy db).with_secrets_of(other), homes: copy other.homes }
+  (letter, other_letter) = (db.letter_for(notice, now), swapped.letter_for(notice, now))
+  letter == other_letter
+}
 
+// No letter at all depends on a repeat's last day or its other days.
+pub fn letters_leave_out_repeats(
+  db: State,
+  other: State,
+  recipient_id: Text,
+  circle_id: Text,
+  subject: Subject,
+  now: Moment,
+) -> Bool fails nothing {
+  claim result
+
+  notice = Notice { recipient_id, circle_id, subject }
+  swapped = (copy db).with_repeats_of(other)
   (letter, other_letter) = (db.letter_for(notice, now), swapped.letter_for(notice, now))
   letter == other_letter
 }
