@@ -44,7 +44,7 @@ A *circle* is one family and its friends. Anyone with an account may start one.
 - A friend starts *resting* once their turns have run out on three different dates, in the family's time zone, with no yes, Pass or saved offer from them in between. Each circle counts separately, and turns that were saved as passes don't count. A turn counts even if its email never went out.
 - A resting friend gets no new turn, even from "Look again", and no search waits for them. Their offer, their promises and the turns that they already hold stay. They get one email, and their screen says so, with a button to start again.
 - That button, a yes, a Pass or saving their offer ends a rest and clears the count, and so does leaving the circle. Backing out doesn't. Their place in line is unchanged.
-- "Nobody is left" is never delayed, so a family with very few friends may be able to guess who was asked, and from "Look again" whether they answered. The screen where a friend writes their offer warns that they may be guessed.
+- "Nobody is left" is never delayed, so a family with very few friends may be able to guess who was asked, from "Look again" whether they answered, and from a repeat's later days whether they passed on all of it. The screen where a friend writes their offer warns that they may be guessed.
 - A search that's still open when the help is due ends as "nobody is left".
 - A search that has ended restarts only when the family presses "Look again". Asking for another day is a new request, which anyone may be asked.
 - A friend can back out until the help is due. The family learns that, since they knew who it was, and the search goes on without that friend. Leaving or being removed does the same to every promise that's still ahead, and a friend who is removed is emailed not to come.
