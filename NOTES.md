@@ -1,14 +1,14 @@
 # Notes
 
 ## Open questions
-- **Should a repeat whose last day has ended be able to start again?** It can't, since it has left the board and no longer counts toward the ten. So if a homecoming slips after that day, the family makes a new repeat, and a friend who passed on all of the old one may be asked.
+- **Should a canceled promise hold its friend's opening for the hour of its Undo?** It doesn't, since a cancel has always freed that at once. So the friend can say yes to something else and fill their month, and then rule 3 outranks Undo, and the search goes on without them. The family gets no reason, but could work out that the friend is at their limit. Holding the opening would close that gap, but a request that needs the opening would wait up to an hour.
 
 ## Rules that always hold
 A *circle* is one family and its friends. Anyone with an account may start one.
 
 | Who | May see | May do |
 |-|-|-|
-| The family | Their requests, and for each only that the search continues, who said yes or that nobody is left. Their repeats. Who is in the circle | Ask, cancel and thank. Skip a repeat's days, move its last day or stop it. Let people in and remove them. Edit their home's details. Leave, or close the circle |
+| The family | Their requests, and for each only that the search continues, who said yes or that nobody is left. Their repeats. Who is in the circle | Ask, cancel, undo a cancel, and thank. Skip a repeat's days, move its last day or stop it. Let people in and remove them. Edit their home's details. Leave, or close the circle |
 | A friend | Their own offer, whether they're resting, the requests that are waiting on them, and those that they said yes to | Change their offer. On their turn, say yes, pass, or pass on all of a repeat. Start again after a rest. Back out, or leave |
 | Someone with the invitation link | The family's name | Ask to join |
 | The site's staff | Accounts, and nothing in any circle | Invite and disable accounts |
@@ -26,6 +26,9 @@ A *circle* is one family and its friends. Anyone with an account may start one.
 11. Each day of a repeat that the family hasn't skipped or called off gets one request, exactly as they wrote it. No day ever gets a second.
 12. A friend who passed on all of a repeat is never asked it again, and the family is never shown that.
 13. A friend never sees a repeat's last day, how many days remain, or a day that hasn't started.
+14. Undo brings back the same request, never a copy, and never puts down a friend who hadn't said yes to it.
+15. Only the family can undo a cancel, and only within the hour.
+16. A repeat whose last day has ended stays ended.
 
 ## Other rules
 - The invitation link only lets someone ask to join. The family sees their name and email address, and lets them in as a friend or as family. Replacing the link ends the old one.
@@ -46,15 +49,25 @@ A *circle* is one family and its friends. Anyone with an account may start one.
 - That button, a yes, a Pass or saving their offer ends a rest and clears the count, and so does leaving the circle. Backing out doesn't. Their place in line is unchanged.
 - "Nobody is left" is never delayed, so a family with very few friends may be able to guess who was asked, from "Look again" whether they answered, and from a repeat's later days whether they passed on all of it. The screen where a friend writes their offer warns that they may be guessed.
 - A search that's still open when the help is due ends as "nobody is left".
-- A search that has ended restarts only when the family presses "Look again". Asking for another day is a new request, which anyone may be asked.
+- A search that has ended restarts only when the family presses "Look again", or cancels it and presses Undo. Asking for another day is a new request, which anyone may be asked.
 - A friend can back out until the help is due. The family learns that, since they knew who it was, and the search goes on without that friend. Leaving or being removed does the same to every promise that's still ahead, and a friend who is removed is emailed not to come.
 - The homecoming date is only ever shown to the family.
-- A request moves from the board to the history when its day ends. A canceled one is in neither. Each yes can get one thank-you note.
-- A friend is emailed when they're let in, on their turn, when they start resting, at 6 pm the day before they help, and at a cancellation or a thank-you. The family is emailed when someone asks to join or says yes, when a promise falls through, and when nobody is left. A parent who asks or looks again, and sees at once that nobody is left, isn't emailed that.
-- An email that was held up is dropped if it no longer applies, as when its turn has run out, its rest has ended or a reminder's help was already due.
+- A request moves from the board to the history when its day ends. A canceled one is in neither, once its Undo has gone. Each yes can get one thank-you note.
+- A friend is emailed when they're let in, on their turn, when they start resting, at 6 pm the day before they help, and at a cancellation, a promise that's back on or a thank-you. The family is emailed when someone asks to join or says yes, when a promise falls through, and when nobody is left. A parent who asks, looks again or undoes a cancel, and sees at once that nobody is left, isn't emailed that.
+- An email that was held up is dropped if it no longer applies, as when its turn has run out, its rest has ended, a canceled promise is back on or a reminder's help was already due.
 - A disabled account gets no email, and its turns run out unanswered.
 - Closing a circle erases its rows. It's refused while a promise is still ahead, or one of its emails is waiting to go out. An email about a turn or a rest doesn't count, since that would show when a friend had passed or not answered, and it's dropped.
+- The confirmations for Cancel, a yes, Pass and backing out each name the request's day.
 - There are no quotas on circles, requests or asking to join.
+
+## Undo
+- After Cancel, the card stays on the family's board for an hour, marked as canceled and left out of the count of requests, with an Undo button. Each new cancel starts a new hour.
+- Undo is refused, and the card goes, once the hour is over, the help is due, or a stop or a new last day has ruled that day out, even if the last day is then moved out again. Days that those cancel have no Undo, and nor has anything that an earlier release canceled.
+- If a friend had said yes, their promise stands again, with its note, its place in line and any reminder that's still ahead. They're emailed that it's back on. Like any promise, it outlasts a narrower offer, a lower limit, a rest and "Pass on all of these". Any of their turns that no longer fits their limit moves on.
+- The promise doesn't come back if its friend has left or been removed since, even if they've been let in again. Nor does it if it would take them beyond their limit, and also leave them more promises that month than they had before the cancel. It's then as if they had backed out: the search goes on without them, it counts for nothing, and the family is emailed that it has fallen through.
+- If nobody had said yes, the search goes on in the usual order, even if it had ended. Friends whose turns ran out aren't asked, but one whose turn the cancel cut short can be.
+- With 100 searches going, an Undo that would start another is refused, and the card stays. So is one whose friend has taken on more that month since the cancel, whatever their limit, so that the refusal can't give that away.
+- Undo does nothing to a request that isn't canceled, so a second press is harmless.
 
 ## Repeats
 - A request can *repeat* every week or every other week, on one or more weekdays, from a first day through a last. Every other week takes the seven days beginning on the first day, leaves out the next seven, and so on. Its days share the kind, words and any time, by the family's clock.
@@ -64,7 +77,7 @@ A *circle* is one family and its friends. Anyone with an account may start one.
 - Days that were missed while the server was off start when it's back, and one that's due by then ends as "nobody is left".
 - If the clock starts a day and nobody is left, the whole family is emailed. A parent who starts one, by making a repeat, putting a day back or moving the last day, sees that at once and isn't emailed.
 - The family can skip a day that hasn't started, and put it back until it's due.
-- They can move the last day to today or later, not before the first day, and no further off than a single request. Started days beyond it are canceled, as by Cancel, and stay canceled if it's moved out again. Skipped days stay skipped.
+- They can move the last day to today or later, not before the first day, and no further off than a single request. Started days beyond it are canceled, as by Cancel but with no Undo, and stay canceled if it's moved out again. Skipped days stay skipped.
 - Stopping a repeat is for good. It cancels the days after today, and leaves today's as it is.
 - Before a move or a stop cancels a promise, the family confirms, seeing whose it is. If the last day or the promises after today have changed since they were shown, they have to press again.
 - A yes or a Pass is for one day alone, and a friend's card says so.
