@@ -70,6 +70,13 @@ fn repeats_stay_as_written(before: State, after: State, actor: Str) -> Bool {
   })
 }
 
+fn ended_repeats_stay_ended(before: State, after: State, now: Moment) -> Bool {
+  after.repeats.all_changes(before.repeats, (key, old_repeat, _) => {
+    (some(was), some(circle)) = (old_repeat, after.circles.get(key.0)) else return true
+    schedule.today(circle, now) <= was.last_day
+  })
+}
+
 // The clock may only start a day whose time has come, and the family only has the repeat's own.
 fn only_family_decides_days(before: State, after: State, actor: Str, now: Moment) -> Bool {
   after.days.all_changes(before.days, (key, old_day, day) => {

@@ -124,6 +124,12 @@ pub State is saved_state.Stored {
     )
     proved require kept_repeats
 
+    kept_endings = tx.keeps_rule(
+      "a repeat whose last day has ended stays ended",
+      ended_repeats_stay_ended(before, after, tx.now),
+    )
+    proved require kept_endings
+
     kept_plans = tx.keeps_rule(
       "only the family decides a repeat's days",
       only_family_decides_days(before, after, tx.user_id, tx.now),

@@ -142,6 +142,15 @@ test "only the family makes a repeat, and it stays as they wrote it" {
   expect broken_by("maya", before: with_repeat(), db => db.repeats.remove(("c", 1))) == rule
 }
 
+test "a repeat whose last day has ended stays ended" {
+  days_ago = each(0, 1)
+  last_day = time.date(Moment.epoch() - 24h * days_ago)
+  var before = with_repeat()
+  before.repeats.put(("c", 1), Repeat { ..weekly, last_day })
+  expect broken_by("maya", before: before, db => add_weekly(edit db, [march(20)]))
+    == if days_ago == 0 { "" } else { "a repeat whose last day has ended stays ended" }
+}
+
 test "only the family decides a repeat's days" {
   rule = "only the family decides a repeat's days"
   later = Day.planned(Moment.epoch() + 1h)
