@@ -1,7 +1,7 @@
 import test_tabs { css }
 import server/scenarios { becomes_true, kill, move_clock, start, wait }
 import ./account { joined, signed_in }
-import ./helpers { household, march, mowing, skip_to }
+import ./helpers { carpool, household, march, mowing, pickup, skip_to }
 import ./main { play }
 import ./rows { Offer }
 
@@ -108,6 +108,30 @@ test "the board lists what's ahead, soonest first, and counts what's covered" wi
       == ["Bo said yes", "Nobody is left to ask", "Looking for a friend"]
     expect tab.is_visible("1 of 3 requests covered")
       and tab.is_visible("1 person is asking to join.")
+  })
+}
+
+test "each confirmation about a request names its day, and any other year" with test_tabs {
+  play(() => {
+    (day, words) = each(
+      (march(5), "Friday, March 5"),
+      (time.Date { year: 2028, month: 1, day: 4 }, "Tuesday, January 4, 2028"),
+    )
+    pool = carpool(["Al"])
+    _ = pool.home.post(pickup(day))
+    al = pool.friend("Al").open_tab("/")
+    al.click("Pass on Pick up Sofia")
+    expect al.is_visible("Pass on “Pick up Sofia” for {words}?")
+    al.click("Go back")
+    al.click("Yes, I can: Pick up Sofia")
+    expect al.is_visible("Say yes to “Pick up Sofia” for {words}?")
+    al.click("Count me in")
+    al.click("I can't make it: Pick up Sofia")
+    expect al.is_visible("Back out of “Pick up Sofia” for {words}?")
+
+    parent = pool.home.parent.open_tab("/")
+    parent.click("Cancel Pick up Sofia")
+    expect parent.is_visible("Cancel “Pick up Sofia” for {words}?")
   })
 }
 

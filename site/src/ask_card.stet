@@ -5,7 +5,7 @@ import time
 import widgets/dialog
 import widgets/toasts
 import ../../src/helping { Ask }
-import ./request_card { RequestCard }
+import ./request_card { RequestCard, day_words }
 
 pub view AskCard(circle_id: Text, ask: Ask, today: time.Date) {
   live title = ask.request.title
@@ -14,7 +14,7 @@ pub view AskCard(circle_id: Text, ask: Ask, today: time.Date) {
   fn pass() {
     detail = "The family won't be told, and you won't be asked this one again."
     if await dialog.confirm(
-      "Pass on “{@title}”?",
+      "Pass on “{@title}” for {day_words(ask.request, today)}?",
       detail: detail,
       accept: "Pass",
       decline: "Go back",
@@ -65,11 +65,11 @@ pub view AskCard(circle_id: Text, ask: Ask, today: time.Date) {
     </footer>
   </RequestCard>
   if @is_accepting {
-    <AcceptDialog circle_id={circle_id} ask={ask} on.close={@is_accepting = false}/>
+    <AcceptDialog circle_id={circle_id} ask={ask} today={today} on.close={@is_accepting = false}/>
   }
 }
 
-view AcceptDialog(circle_id: Text, ask: Ask, on.close) {
+view AcceptDialog(circle_id: Text, ask: Ask, today: time.Date, on.close) {
   <dialog.Dialog aria-label="Say yes" on.close={on.close()}>
     <form
       on.submit={
@@ -77,7 +77,7 @@ view AcceptDialog(circle_id: Text, ask: Ask, on.close) {
         toasts.show("Thank you. We'll tell the family.", kind: :success)
       }
     >
-      <h2>{ask.request.title}</h2>
+      <h2>"Say yes to “{ask.request.title}” for {day_words(ask.request, today)}?"</h2>
       <div>
         <label>
           "A note for the family, if you like" <textarea name="note" rows="2"></textarea>

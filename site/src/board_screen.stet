@@ -12,7 +12,7 @@ import ../../src/roster { Member }
 import ./family_layout { FamilyLayout }
 import ./kind_icon { KindIcon }
 import ./repeat_words
-import ./request_card { RequestCard }
+import ./request_card { RequestCard, day_words }
 
 view BoardScreen(circle_id: Text) at "/family/{circle_id}" in FamilyLayout {
   live upcoming = await Server.board.upcoming(circle_id)
@@ -118,7 +118,7 @@ view PostingCard(circle_id: Text, posting: Posting, today: time.Date) {
 
   fn cancel() {
     if await dialog.confirm(
-      "Cancel “{@title}”?",
+      "Cancel “{@title}” for {day_words(posting.request, today)}?",
       detail: effect_of_canceling(posting),
       accept: "Cancel request",
       decline: "Keep it",
