@@ -58,6 +58,12 @@ pub fn State.family_need(self, family: Family, number: Int) -> Need {
   @needs.get((family.circle_id, number)) else fail calls.not_found("There's no such request.")
 }
 
+// This goes by the clock, since the job that ends an Undo may run late.
+pub fn State.open_undo(self, family: Family, number: Int, now: Moment) -> Undo? {
+  undo = try @undos.get((family.circle_id, number))
+  if now < undo.ends_at { undo } else { none }
+}
+
 // The circle's repeats that haven't ended, by number.
 pub fn State.going_repeats(self, family: Family, today: time.Date) -> List<(Int, Repeat)> {
   repeats = @repeats.all().under(family.circle_id).map(row => (row.key().1, row.value()))

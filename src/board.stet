@@ -57,14 +57,18 @@ fn current_posting(db: State, family: Family, number: Int, now: Moment) -> Posti
   describe(db, number, db.family_need(family, number), now, today)
 }
 
-// Gives the requests from today on, soonest first, and the repeats that are going.
+// Gives the requests from today on, soonest first, and the repeats that are going. A canceled
+// request is there for as long as that can be undone.
 export query upcoming(user: User, db: State, now: Now, circle_id: Text) -> Board {
   family = db.as_family(user, circle_id)
   needs = db.family_needs(family)
   circle = db.circle(circle_id)
   today = schedule.today(circle, now)
   postings = needs
-    .filter(((_, need)) => need.request.day >= today and need.status is not :canceled(_))
+    .filter(((number, need)) => {
+      need.request.day >= today
+        and (need.status is not :canceled(_) or db.open_undo(family, number, now) is not none)
+    })
     .sorted_by(((_, need)) => need.due_at)
     .map(((number, need)) => describe(db, number, need, now, today))
   going = db.going_repeats(family, today).map(((number, repeat)) => PostedRepeat(number, repeat))

@@ -60,7 +60,7 @@ test "only the family sees the board, asks or cancels" {
     }
 
     home.parent.send(Server.board.cancel(home.id, seen))
-    expect home.postings().is_empty()
+    expect home.progress() == ["canceled"]
   })
 }
 
@@ -149,7 +149,7 @@ test "a parent is stopped from canceling if a friend has said yes meanwhile" wit
     tab.click("Cancel Mow the lawn")
     expect tab.is_visible("We'll tell Bo that it's no longer needed.")
     tab.click("Cancel request")
-    expect tab.is_visible("Nothing is on the board.")
+    expect tab.is_visible("Nothing is needed right now.")
   })
 }
 
@@ -179,7 +179,7 @@ test "a parent is told before canceling if the promise will still count" with te
     tab.click("Cancel {title}")
     expect tab.is_visible(detail)
     tab.click("Cancel request")
-    expect home.postings().size == 3
+    expect home.progress().count(it => it != "canceled") == 3
   })
 }
 
@@ -198,6 +198,6 @@ test "a board that was left open overnight can't cancel without that warning" wi
     tab.click("Cancel Mow the lawn")
     expect tab.is_visible(still_counts)
     tab.click("Cancel request")
-    expect tab.is_visible("Nothing is on the board.")
+    expect tab.is_visible("Nothing is needed right now.")
   })
 }

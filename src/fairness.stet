@@ -147,12 +147,14 @@ spec fn is_ahead(circle: Circle, repeat: Repeat, date: time.Date, now: Moment) -
   repeat.falls_on(date) and now < schedule.due_at(circle, Request { ..repeat.request, day: date })
 }
 
-// None of the repeat's later days is going to start, and those that have are canceled.
+// None of the repeat's later days is going to start, and those that have are canceled for good.
 spec fn State.has_nothing_after(self, of: RepeatKey, last_day: time.Date) -> Bool {
   every key: DayKey {
     if (key.0, key.1) == of and last_day < key.2 and @days.row(key) is some(day) {
       day is :skipped
-        or (day is :started(number) and @needs.row((key.0, number))?.status is some(:canceled(_)))
+        or (day is :started(number)
+          and @needs.row((key.0, number))?.status is some(:canceled(_))
+          and @undos.row((key.0, number)) is none)
     }
   }
 }

@@ -226,7 +226,7 @@ fn Street.act(edit self, edit model: Model, deed: Deed) -> Bool {
       model.needs[need.number - 1].pass(id)
     }
     :cancel(which) => {
-      need = pick(model, which, it => is_on_board(model, it, now)) else return false
+      need = pick(model, which, it => is_wanted(model, it, now)) else return false
       is_taken = @change("parent", (user, db, tx) => {
         postings = board.upcoming(user, db, now, circle).postings
         shown = postings.first_where(it => it.number == need.number) else panic("not shown")
@@ -236,7 +236,7 @@ fn Street.act(edit self, edit model: Model, deed: Deed) -> Bool {
       expect is_taken == (need.stage is not :promised(_, _) or now < model.due(need.request))
       if not is_taken { return false }
       if need.stage is :asking(id, some(until)) and until <= now { model.note_silence(id, until) }
-      model.needs[need.number - 1].cancel(model.today(now))
+      model.press_cancel(need.number, now)
     }
     :look_again(which) => {
       need = pick(model, which, it => it.stage is :nobody_left) else return false
@@ -418,14 +418,15 @@ fn Street.run_jobs(edit self, edit model: Model) {
   @settle(edit model)
 }
 
-fn is_on_board(model: Model, need: ModelNeed, now: Moment) -> Bool {
+fn is_wanted(model: Model, need: ModelNeed, now: Moment) -> Bool {
   need.stage is not (:canceled | :canceled_on_the_day(_, _))
     and model.today(now) <= need.request.day
 }
 
 fn Street.check_screens(self, model: Model) {
-  needs =
-    model.needs.filter(it => is_on_board(model, it, @now)).sorted_by(it => model.due(it.request))
+  needs = model.needs
+    .filter(it => is_wanted(model, it, @now) or model.shows_undo(it, @now))
+    .sorted_by(it => model.due(it.request))
   upcoming = board.upcoming(backend.fake_user("parent"), @db, @now, model.id)
   expect upcoming.postings.map(it => (it.number, it.progress, it.request, it.repeats))
     == needs.map(it => (it.number, progress_at(it.stage), it.request, it.repeat is not none))

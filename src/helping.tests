@@ -220,7 +220,7 @@ test "when a yes and a cancel cross, just one of them happens" {
 
     replies = simulate(only: [], () => tasks.map_index(2, i => racing[i].send()))
     expect replies.count(it => it.status() == 200) == 1
-    expect home.progress().join("") == if replies[0].status() == 200 { "Bo" } else { "" }
+    expect home.progress().join("") == if replies[0].status() == 200 { "Bo" } else { "canceled" }
   })
 }
 

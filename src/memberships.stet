@@ -68,6 +68,7 @@ pub fn State.close_circle(edit self, family: Family, tx: Tx) {
   _ = @memberships.remove_range(:under(id))
   _ = @offers.remove_range(:under(id))
   _ = @needs.remove_range(:under(id))
+  _ = @undos.remove_range(:under(id))
   _ = @repeats.remove_range(:under(id))
   _ = @days.remove_range(:under(id))
   _ = @turns.remove_range(:under(id))

@@ -19,6 +19,9 @@ pub type Stage =
   | canceled
   | canceled_on_the_day(friend_id: Text, at: Moment)
 
+// A press of Cancel, which the family may want to take back.
+pub data Mistake { at: Moment }
+
 pub data ModelNeed {
   number: Int,
   request: Request,
@@ -26,6 +29,7 @@ pub data ModelNeed {
   passed: List<Text> = [],
   ran_out: List<Text> = [],
   repeat: Int? = none,
+  mistake: Mistake? = none,
 }
 
 // The request's day is the first day.
@@ -96,6 +100,16 @@ pub fn Model.due(self, request: Request) -> Moment {
 
 pub fn Model.has_room(self) -> Bool {
   @needs.count(it => it.stage is :waiting | :asking(_, _)) < 100
+}
+
+pub fn Model.press_cancel(edit self, number: Int, now: Moment) {
+  edit need = @needs[number - 1]
+  need.mistake = Mistake { at: now }
+  need.cancel(time.date(now + @ahead))
+}
+
+pub fn Model.shows_undo(self, need: ModelNeed, now: Moment) -> Bool {
+  need.mistake is some(mistake) and now - mistake.at < 60m and now < @due(need.request)
 }
 
 pub fn Model.note_answer(edit self, id: Str, now: Moment) {
@@ -247,6 +261,7 @@ pub fn Model.end_on(edit self, number: Int, last_day: time.Date, now: Moment) {
     if need.repeat != number or need.request.day <= last_day { continue }
     if need.stage is :asking(id, some(until)) and until <= now { @note_silence(id, until) }
     @needs[need.number - 1].cancel(@today(now))
+    @needs[need.number - 1].mistake = none
   }
 }
 

@@ -47,6 +47,7 @@ pub fn State.cancel(edit self, edit tx: Tx, family: Family, number: Int) {
   need = @family_need(family, number)
   if need.status is :canceled(_) { return }
   if need.status is :covered(_) and need.due_at <= tx.now { fail calls.invalid(too_late) }
+  @offer_undo((family.circle_id, number), need, tx.now)
   @call_off(edit tx, (family.circle_id, number), need)
   @advance_searches(edit tx, family.circle_id)
 }

@@ -77,7 +77,7 @@ test "help with no time that's canceled on its day still counts toward the limit
     skip_to(6, 18h)
     home.cancel(1)
     _ = home.post(mowing(march(13)))
-    expect home.progress() == ["nobody left"]
+    expect home.progress() == ["canceled", "nobody left"]
     expect bo.open_tab("/").is_visible("1 of your 1 for March used")
 
     in_april = home.post(mowing(time.Date { year: 2027, month: 4, day: 3 }))
@@ -149,7 +149,7 @@ test "help that still counts is canceled in every other way" {
     skip_to(6, 18h)
     since = checkpoint()
     home.cancel(1)
-    expect home.postings() == []
+    expect home.progress() == ["canceled"]
     expect bo.send(Server.helping.overview(home.id)).promises is [shown]
       and shown.is_canceled
       and shown.directions is none

@@ -150,6 +150,7 @@ fn State.call_off_days_after(edit self, edit tx: Tx, key: RepeatKey, last_day: t
         need = @needs.get((key.0, number)) else panic("a day that has started has a request")
         if need.due_at <= tx.now { panic("a day after today isn't due yet") }
         if need.status is not :canceled(_) { @call_off(edit tx, (key.0, number), need) }
+        @undos.remove((key.0, number))
       }
       some(:skipped) | none => {}
     }

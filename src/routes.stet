@@ -39,6 +39,7 @@ pub fn add(edit router: backend.Router) {
   roster.add_routes(edit router)
   backend.add_sign_out(edit router, database)
   state.add_search_timers(edit router)
+  state.add_undo_timer(edit router)
   state.add_repeat_timer(edit router)
   state.add_notice_sender(edit router)
   router.background(() => account_mail.send_codes(database))

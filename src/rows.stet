@@ -176,6 +176,15 @@ pub NeedIndexes is store.Indexes<NeedKey, Need> {
   }
 }
 
+// The family's chance to bring back a need that they've canceled.
+pub data Undo { ends_at: Moment }
+
+pub data UndoIndexes { ends: store.Due }
+
+pub UndoIndexes is store.Indexes<NeedKey, Undo> {
+  fn add_keys(edit self, _key: NeedKey, undo: Undo) { @ends.add(undo.ends_at) }
+}
+
 // ## Repeats
 
 pub type Pace = every_week | every_other_week

@@ -56,6 +56,20 @@ fn requests_stay_as_asked(before: State, after: State) -> Bool {
   })
 }
 
+// Only the family can end one early, as by using it.
+fn undos_last_their_hour(before: State, after: State, actor: Str, now: Moment) -> Bool {
+  after.undos.all_changes(before.undos, (key, old_undo, new_undo) => {
+    undo = new_undo
+      else return before.standing(key.0, actor) == :family
+        or (old_undo is some(was) and was.ends_at <= now)
+
+    before.needs.get(key) is some(need)
+      and need.status is not :canceled(_)
+      and after.needs.get(key)?.status is some(:canceled(_))
+      and undo.ends_at == min(now + 1h, need.due_at)
+  })
+}
+
 // Only its last day can move, until it's stopped.
 fn repeats_stay_as_written(before: State, after: State, actor: Str) -> Bool {
   after.repeats.all_changes(before.repeats, (key, old_repeat, repeat) => {
@@ -130,7 +144,8 @@ fn State.are_off_after(self, key: RepeatKey, last_day: time.Date) -> Bool {
 fn State.is_off(self, key: DayKey) -> Bool {
   match @days.get(key) {
     some(:planned(_)) => false
-    some(:started(number)) => @needs.get((key.0, number))?.status is some(:canceled(_))
+    some(:started(number)) =>
+      @needs.get((key.0, number))?.status is some(:canceled(_)) and not @undos.has((key.0, number))
     some(:skipped) | none => true
   }
 }

@@ -9,6 +9,7 @@ part repeating
 part resting
 part rules
 part search
+part undoing
 
 import calls
 import json { Json }
@@ -25,7 +26,7 @@ import ./roles { Role }
 import ./rows {
   Circle, CircleIndexes, Day, DayIndexes, DayKey, Repeat, RepeatKey, Directions, FriendsMonth, Home,
   Membership, MembershipIndexes, Need, NeedIndexes, NeedKey, Note, Offer, Promise, Request, Silence,
-  Standing, Thanks, Turn, TurnIndexes, UserName,
+  Standing, Thanks, Turn, TurnIndexes, Undo, UndoIndexes, UserName,
 }
 import ./schedule
 
@@ -41,6 +42,7 @@ pub type State {
   homes: store.Table<Text, Private<Home>> = store.Table(),   // by circle, which owns the row
   offers: store.Table<(Text, Text), Offer> = store.Table(),  // by circle and friend
   needs: store.Table<NeedKey, Need, store.InMemory, NeedIndexes> = store.Table(),
+  undos: store.Table<NeedKey, Undo, store.InMemory, UndoIndexes> = store.Table(),
   repeats: store.Table<RepeatKey, Repeat> = store.Table(),
 
   // A repeat has room for just one row for each date, so no day can start twice.
@@ -117,6 +119,12 @@ pub State is saved_state.Stored {
     kept_requests =
       tx.keeps_rule("what was asked never changes", requests_stay_as_asked(before, after))
     proved require kept_requests
+
+    kept_hours = tx.keeps_rule(
+      "an Undo begins with its cancel, and lasts an hour or until the help is due",
+      undos_last_their_hour(before, after, tx.user_id, tx.now),
+    )
+    proved require kept_hours
 
     kept_repeats = tx.keeps_rule(
       "only the family makes a repeat, and it stays as they wrote it",

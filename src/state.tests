@@ -95,6 +95,28 @@ test "what was asked never changes" {
   expect broken_by("maya", db => db.needs.put(("c", 1), moved)) == "what was asked never changes"
 }
 
+fn cancel_lawn(edit db: State, undo_lasts: Duration = 1h) {
+  need = db.needs.get(("c", 1)) else panic("it was asked")
+  db.needs.put(("c", 1), need.canceled(time.date(Moment.epoch())))
+  db.undos.put(("c", 1), Undo { ends_at: Moment.epoch() + undo_lasts })
+}
+
+test "an Undo begins with its cancel, and lasts an hour or until the help is due" {
+  rule = "an Undo begins with its cancel, and lasts an hour or until the help is due"
+  expect broken_by("maya", db => cancel_lawn(edit db)) == ""
+  undo_lasts = each(59m, 61m)
+  expect broken_by("maya", db => cancel_lawn(edit db, undo_lasts)) == rule
+  expect broken_by("maya", db => db.undos.put(("c", 1), Undo { ends_at: Moment.epoch() + 1h }))
+    == rule
+
+  var before = sample_state()
+  before.needs.put(("c", 1), Need { ..lawn(:searching), due_at: Moment.epoch() + 20m })
+  expect broken_by("maya", before: before, db => cancel_lawn(edit db)) == rule
+  cancel_lawn(edit before, 10m)
+  expect broken_by("maya", before: before, db => cancel_lawn(edit db, 20m)) == rule
+  expect broken_by("", before: before, db => db.undos.remove(("c", 1))) == rule
+}
+
 const weekly: Repeat = Repeat {
   request: mowing(),
   pace: :every_week,
@@ -203,6 +225,14 @@ test "a repeat's days past its end are off" {
   day = each(Day.planned(Moment.epoch()), Day.started(1), Day.skipped)
   expect broken_by("maya", before: with_repeat(day), db => db.repeats.put(("c", 1), shorter))
     == if day is :skipped { "" } else { "a repeat's days past its end are off" }
+
+  var before = with_repeat(:started(1))
+  cancel_lawn(edit before)
+  keeps_undo = each(true, false)
+  expect broken_by("maya", before: before, db => {
+    db.repeats.put(("c", 1), shorter)
+    if not keeps_undo { db.undos.remove(("c", 1)) }
+  }) == if keeps_undo { "a repeat's days past its end are off" } else { "" }
 }
 
 fn turn_for(friend_id: Str) -> Turn {

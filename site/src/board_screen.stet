@@ -59,9 +59,10 @@ view BoardScreen(circle_id: Text) at "/family/{circle_id}" in FamilyLayout {
 }
 
 fn summary(board: Board) -> Text {
-  postings = board.postings
+  postings = board.postings.filter(it => it.progress is not :canceled)
   if postings.is_empty() and not board.repeats.is_empty() { return "Nothing is needed this week." }
-  if postings.is_empty() { return "Nothing is on the board." }
+  if board.postings.is_empty() { return "Nothing is on the board." }
+  if postings.is_empty() { return "Nothing is needed right now." }
   covered = postings.count(it => it.progress is :covered(_))
   "{covered} of {postings.size.with_noun("request", "requests")} covered"
 }
@@ -133,7 +134,12 @@ view PostingCard(circle_id: Text, posting: Posting, today: time.Date) {
     if progress is :nobody_left { toasts.show("There's still nobody new to ask.") }
   }
 
-  <RequestCard request={posting.request} repeats={posting.repeats} today={today}>
+  <RequestCard
+    class.canceled={posting.progress is :canceled}
+    request={posting.request}
+    repeats={posting.repeats}
+    today={today}
+  >
     <footer class="row">
       <ProgressLine progress={posting.progress}/>
       <div class="row end">
@@ -151,7 +157,8 @@ view PostingCard(circle_id: Text, posting: Posting, today: time.Date) {
             </button>
           }
         }
-        if posting.is_ahead or posting.progress is not :covered(_) {
+        if posting.progress is not :canceled
+            and (posting.is_ahead or posting.progress is not :covered(_)) {
           <button class="ghost small" aria-label="Cancel {@title}" on.click={await cancel()}>
             "Cancel"
           </button>
@@ -192,7 +199,13 @@ view ProgressLine(progress: Progress) {
           <p class="muted">"Another day might suit someone."</p>
         </div>
       }
-      :canceled => <strong>"Canceled"</strong>
+      :canceled => {
+        <span class="mark"><Icon name={icons.x}/></span>
+        <div>
+          <strong>"Canceled"</strong>
+          <p class="muted">"You can undo this for up to an hour."</p>
+        </div>
+      }
     }
   </div>
 }
