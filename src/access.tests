@@ -140,8 +140,9 @@ fn make_busy(home: Household, name: Str) -> TestClient {
   home.accept(friend, backed_out)
   friend.send(Server.helping.back_out(home.id, backed_out))
   home.pass(friend, home.post(lawn))
-  home.cancel(home.post(lawn))
-  _ = home.post(lawn)
+  undone = home.post(lawn)
+  for number in [home.post(lawn), undone] { home.cancel(number) }
+  home.undo(undone)
   weekly = home.post_repeat(Repeat {
     request: lawn,
     pace: :every_week,

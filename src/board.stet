@@ -104,6 +104,10 @@ export mutation cancel(
   db.cancel(edit tx, family, number)
 }
 
+export mutation undo_cancel(user: User, edit db: State, edit tx: Tx, circle_id: Text, number: Int) {
+  db.undo_cancel(edit tx, db.as_family(user, circle_id), number)
+}
+
 export mutation look_again(
   user: User,
   edit db: State,

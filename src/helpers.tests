@@ -104,6 +104,8 @@ pub fn Household.cancel(self, number: Int) {
   @parent.send(Server.board.cancel(@id, Seen.of(posting)))
 }
 
+pub fn Household.undo(self, number: Int) { @parent.send(Server.board.undo_cancel(@id, number)) }
+
 // The numbers of the requests that are waiting on this friend.
 pub fn Household.asked(self, friend: TestClient) -> List<Int> {
   friend.send(Server.helping.overview(@id)).asks.map(ask => ask.number)

@@ -9,7 +9,16 @@ import ./mail_settings
 import ./rows { Circle, Need, Note, Request, Standing }
 
 pub type CircleNews = asked_to_join | let_in | resting
-pub type NeedNews = your_turn | said_yes | nobody_left | backed_out | canceled | reminder | thanked
+
+pub type NeedNews =
+  | your_turn
+  | said_yes
+  | nobody_left
+  | backed_out
+  | canceled
+  | back_on
+  | reminder
+  | thanked
 
 // The screen that a letter links to.
 pub type Screen = board | roster | helping | offer
@@ -59,6 +68,11 @@ pub fn about_need(news: NeedNews, circle: Circle, need: Need, helper: Str) -> Le
       :helping,
       "No longer needed: {title}",
       "Thank you for saying yes to {family}. This has been canceled:\n\n{what}",
+    )
+    :back_on => Letter(
+      :helping,
+      "It's back on: {title}",
+      "This was canceled, but {family} would like your help after all, so your yes stands:\n\n{what}\n\nIf you can no longer make it, you can back out on this page.",
     )
     :reminder => Letter(:helping, "A reminder: {title}", "You said yes to {family}:\n\n{what}")
     :thanked =>

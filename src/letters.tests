@@ -90,6 +90,9 @@ test "no email has a request's details, a friend's note or anything about the ho
     }
 
     home.cancel(1)
+    wait(5s)
+    home.undo(1)
+    wait(5s)
     bo.send(Server.helping.back_out(home.id, 2))
     move_clock(9h)
     home.parent.send(Server.history.thank(home.id, 3, "It looks wonderful."))
@@ -102,7 +105,7 @@ test "no email has a request's details, a friend's note or anything about the ho
 
     // Every kind of letter has been sent.
     sent = subjects("Bo", since) + subjects("Maya", since)
-    expect Set.of(sent).size == 10
+    expect Set.of(sent).size == 11
     for secret in ["under the mat", "my mower", "Alder Court"] {
       expect since.places_reached(secret) == []
     }

@@ -50,12 +50,15 @@ fn State.letter_for(self, notice: Notice, now: Moment) -> Letter? {
         @is_waiting_on((notice.circle_id, number), notice.recipient_id, now)
       :circle(:resting) => @is_at_rest(notice.circle_id, notice.recipient_id)
         and @memberships.row((notice.circle_id, notice.recipient_id))?.standing == :friend
-      :need(number, :reminder) => @needs.row((notice.circle_id, number)) is some(promised)
+      :need(number, :reminder | :back_on) => @needs.row((notice.circle_id, number))
+          is some(promised)
         and promised.promise()?.friend_id == notice.recipient_id
         and now < promised.due_at
       :need(number, :thanked) =>
         @needs.row((notice.circle_id, number))?.promise()?.friend_id == notice.recipient_id
-      :circle(:let_in) | :need(_, :canceled) => true
+      :need(number, :canceled) =>
+        @needs.row((notice.circle_id, number))?.promise()?.friend_id != notice.recipient_id
+      :circle(:let_in) => true
     }
   }
 
@@ -125,9 +128,9 @@ fn State.is_still_news(
     :said_yes => is_family and need.status is :covered(_)
     :nobody_left => is_family and need.status is :nobody_left
     :backed_out => is_family and need.status is :searching | :nobody_left
-    :reminder => need.promise()?.friend_id == recipient_id and now < need.due_at
+    :reminder | :back_on => need.promise()?.friend_id == recipient_id and now < need.due_at
     :thanked => need.promise()?.friend_id == recipient_id
-    :canceled => true
+    :canceled => need.promise()?.friend_id != recipient_id
   }
 }
 

@@ -102,6 +102,7 @@ pub fn friend_sees_no_repeats(db: State, other: State, inputs: Inputs) -> ProofO
 pub type Change =
   | post(Request)
   | cancel(Seen<Posting>)
+  | undo_cancel(Int)
   | look_again(Int)
   | thank(Int, Thanks)
   | change_home(Edit<Home>)
@@ -139,6 +140,7 @@ pub fn family_is_told_no_secrets(
     :post(request) =>
       twins.agree((db, tx) => board.post(user, edit db, edit tx, circle_id, request))
     :cancel(seen) => twins.agree((db, tx) => board.cancel(user, edit db, edit tx, circle_id, seen))
+    :undo_cancel(number) => twins.agree((db, tx) => board.undo_cancel(user, edit db, edit tx, circle_id, number))
     :look_again(number) => twins.agree((db, tx) => {
       progress = board.look_again(user, edit db, edit tx, circle_id, number)
       if progress is :nobody_left { Progress.searching } else { progress }

@@ -100,7 +100,8 @@ pub data Promise {
   still_counts: Bool = false,  // It was canceled when the help may already have been given.
 }
 
-// A canceled need keeps any promise that it had, so that the friend can be shown that it's off.
+// A canceled need keeps any promise that it had, so that the friend can be shown that it's off,
+// and Undo can bring it back.
 pub type Status = searching | covered(Promise) | nobody_left | canceled(Promise?)
 
 // A request, and what has become of it. The family may know all of this. `repeat` is the number of
@@ -116,6 +117,15 @@ pub fn Need.promise(self) -> Promise? {
   claim if result is some(made) { @status == :covered(made) }
 
   if @status is :covered(promise) { promise } else { none }
+}
+
+// The promise, even if the family has canceled it.
+pub fn Need.yes(self) -> Promise? {
+  // Undo and the rules that check it both call this.
+  claim (result is not none) == (@status is :covered(_) | :canceled(some(_)))
+  claim if result is some(made) { @status == :covered(made) or @status == :canceled(made) }
+
+  if @status is :canceled(promise) { promise } else { @promise() }
 }
 
 // The promise that counts toward its friend's limit and their place in line.

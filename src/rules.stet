@@ -70,6 +70,31 @@ fn undos_last_their_hour(before: State, after: State, actor: Str, now: Moment) -
   })
 }
 
+fn is_brought_back(old_need: Need?, need: Need?) -> Bool {
+  old_need?.status is some(:canceled(_)) and need?.status is not (none | some(:canceled(_)))
+}
+
+fn cancels_are_undone_in_time(before: State, after: State, actor: Str, now: Moment) -> Bool {
+  after.needs.all_changes(before.needs, (key, old_need, need) => {
+    if not is_brought_back(old_need, need) { return true }
+    undo = before.undos.get(key) else return false
+    before.standing(key.0, actor) == :family and now < undo.ends_at and not after.undos.has(key)
+  })
+}
+
+// A friend whose promise doesn't come back is never asked that request again.
+fn undos_bring_back_promises(before: State, after: State) -> Bool {
+  after.needs.all_changes(before.needs, (key, old_need, need) => {
+    if not is_brought_back(old_need, need) { return true }
+    made = old_need?.yes() else return true
+    is_held_to_it = before.has_stayed(key.0, made)
+    kept = need?.promise()
+      else return not is_held_to_it and after.passes.has((key.0, key.1, made.friend_id))
+
+    is_held_to_it and kept == Promise { ..made, remind_at: kept.remind_at, still_counts: false }
+  })
+}
+
 // Only its last day can move, until it's stopped.
 fn repeats_stay_as_written(before: State, after: State, actor: Str) -> Bool {
   after.repeats.all_changes(before.repeats, (key, old_repeat, repeat) => {
@@ -236,10 +261,11 @@ fn State.skips_nobody(self, key: NeedKey, need: Need, id: Str, now: Moment) -> B
   })
 }
 
+// This covers canceled promises too, since Undo can bring one back.
 fn yeses_are_in_turn(before: State, after: State, actor: Str, now: Moment) -> Bool {
   after.needs.all_changes(before.needs, (key, old_need, need) => {
-    helper = need?.promise()?.friend_id else return true
-    if old_need?.promise()?.friend_id == helper { return true }
+    helper = need?.yes()?.friend_id else return true
+    if old_need?.yes()?.friend_id == helper { return true }
     turn = before.turns.get(key) else return false
     helper == actor and turn.friend_id == actor and now < turn.ends_at
   })
@@ -265,7 +291,8 @@ fn given_help_stands(before: State, after: State, now: Moment) -> Bool {
 }
 
 // Help with no time may be given at any hour of its day. From then on it only stops counting if its
-// friend backs out, leaves or is removed while the promise is still ahead.
+// friend backs out, leaves or is removed while the promise is still ahead. If it was canceled by
+// then, that takes an Undo.
 fn possible_help_counts(before: State, after: State, actor: Str, now: Moment) -> Bool {
   after.needs.all_changes(before.needs, (key, old_need, need) => {
     (some(was), some(circle)) = (old_need, after.circles.get(key.0)) else return true
@@ -274,6 +301,7 @@ fn possible_help_counts(before: State, after: State, actor: Str, now: Moment) ->
       and kept.friend_id == promise.friend_id
       and kept.made_at == promise.made_at
     if is_kept { return true }
+    if is_brought_back(old_need, need) { return not before.has_stayed(key.0, promise) }
     is_too_early = was.request.time is not none or schedule.today(circle, now) < was.request.day
     is_friend_out = promise.friend_id == actor or after.standing(key.0, promise.friend_id) is none
     was.is_promised_ahead(now) and (is_too_early or is_friend_out)
@@ -287,7 +315,8 @@ fn passes_stand(before: State, after: State) -> Bool {
   )
 }
 
-// A friend has either pressed Pass while it was their turn, or had their promise undone.
+// A friend has either pressed Pass while it was their turn, or had their promise undone. That
+// includes one that was canceled, once the search goes on without them.
 fn passes_are_deliberate(before: State, after: State, actor: Str, now: Moment) -> Bool {
   after.passes.all_changes(before.passes, (key, _, pass) => {
     (circle_id, number, friend_id) = key
@@ -295,9 +324,12 @@ fn passes_are_deliberate(before: State, after: State, actor: Str, now: Moment) -
       and before.turns.get((circle_id, number)) is some(turn)
       and turn.friend_id == actor
       and now < turn.ends_at
+    was = before.needs.get((circle_id, number))
     pass is none
       or is_pressed
-      or before.needs.get((circle_id, number))?.promise()?.friend_id == friend_id
+      or was?.promise()?.friend_id == friend_id
+      or (was?.yes()?.friend_id == friend_id
+        and is_brought_back(was, after.needs.get((circle_id, number))))
   })
 }
 

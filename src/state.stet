@@ -126,6 +126,18 @@ pub State is saved_state.Stored {
     )
     proved require kept_hours
 
+    kept_undos = tx.keeps_rule(
+      "only the family undoes a cancel, and only within the hour",
+      cancels_are_undone_in_time(before, after, tx.user_id, tx.now),
+    )
+    proved require kept_undos
+
+    kept_returns = tx.keeps_rule(
+      "Undo brings back a promise as it was, unless its friend can't be held to it",
+      undos_bring_back_promises(before, after),
+    )
+    proved require kept_returns
+
     kept_repeats = tx.keeps_rule(
       "only the family makes a repeat, and it stays as they wrote it",
       repeats_stay_as_written(before, after, tx.user_id),

@@ -117,6 +117,57 @@ test "an Undo begins with its cancel, and lasts an hour or until the help is due
   expect broken_by("", before: before, db => db.undos.remove(("c", 1))) == rule
 }
 
+// Bo's promise has just been canceled.
+fn with_bo_canceled() -> State {
+  var sample = sample_state()
+  say_yes(edit sample, "bo")
+  cancel_lawn(edit sample)
+  sample
+}
+
+fn bring_back(edit db: State, need: Need = covered_by("bo")) {
+  db.needs.put(("c", 1), need)
+  db.undos.remove(("c", 1))
+}
+
+test "only the family undoes a cancel, and only within the hour" {
+  rule = "only the family undoes a cancel, and only within the hour"
+  var before = with_bo_canceled()
+  expect broken_by("maya", before: before, db => bring_back(edit db)) == ""
+  expect broken_by(each("bo", ""), before: before, db => bring_back(edit db))
+    == "only the family asks or cancels"
+  expect broken_by("maya", before: before, db => db.needs.put(("c", 1), covered_by("bo"))) == rule
+  before.undos.put(("c", 1), Undo { ends_at: Moment.epoch() })
+  expect broken_by("maya", before: before, db => bring_back(edit db)) == rule
+  before.undos.remove(("c", 1))
+  expect broken_by("maya", before: before, db => bring_back(edit db)) == rule
+}
+
+test "Undo brings back a promise as it was, unless its friend can't be held to it" {
+  rule = "Undo brings back a promise as it was, unless its friend can't be held to it"
+  var before = with_bo_canceled()
+  reworded = lawn(:covered(Promise { friend_id: "bo", made_at: Moment.epoch(), note: "Maybe" }))
+  other = each(reworded, covered_by("cy"), lawn(:nobody_left))
+  expect broken_by("maya", before: before, db => bring_back(edit db, other)) == rule
+
+  before.memberships.remove(("c", "bo"))
+  expect broken_by("maya", before: before, db => bring_back(edit db)) == rule
+  is_pass_recorded = each(true, false)
+  expect broken_by("maya", before: before, db => {
+    bring_back(edit db, lawn(:nobody_left))
+    if is_pass_recorded { db.record_pass(("c", 1), "bo", Moment.epoch()) }
+  }) == if is_pass_recorded { "" } else { rule }
+}
+
+test "Undo never puts down a friend who hadn't said yes" {
+  rule = "only the friend whose turn it is says yes"
+  var before = sample_state()
+  cancel_lawn(edit before)
+  expect broken_by("maya", before: before, db => bring_back(edit db)) == rule
+  planted = lawn(:canceled(covered_by("bo").promise()))
+  expect broken_by("maya", before: before, db => db.needs.put(("c", 1), planted)) == rule
+}
+
 const weekly: Repeat = Repeat {
   request: mowing(),
   pace: :every_week,

@@ -8,6 +8,44 @@ fn State.offer_undo(edit self, key: NeedKey, need: Need, now: Moment) {
   @undos.put(key, Undo { ends_at: min(now + time_to_undo, need.due_at) })
 }
 
+pub fn State.undo_cancel(edit self, edit tx: Tx, family: Family, number: Int) {
+  key: NeedKey = (family.circle_id, number)
+  need = @family_need(family, number)
+  if need.status is not :canceled(_) { return }
+  if @open_undo(family, number, tx.now) is none {
+    fail calls.invalid("That can't be undone now. You can ask for it as a new request.")
+  }
+
+  match need.yes() {
+    some(promise) if @has_stayed(key.0, promise) => @restore_promise(edit tx, key, need, promise)
+    some(promise) => {
+      @check_room_for_search(family)
+      @release_promise(edit tx, key, need, promise.friend_id)
+    }
+    none => {
+      @check_room_for_search(family)
+      @needs.put(key, Need { ..need, status: :searching })
+    }
+  }
+
+  @undos.remove(key)
+  @advance_searches(edit tx, family.circle_id, just_asked: [number])
+}
+
+// The friend has been in the circle ever since they said yes.
+fn State.has_stayed(self, circle_id: Str, promise: Promise) -> Bool {
+  @memberships.get((circle_id, promise.friend_id)) is some(membership)
+    and membership.standing == :friend
+    and membership.since <= promise.made_at
+}
+
+fn State.restore_promise(edit self, edit tx: Tx, key: NeedKey, need: Need, promise: Promise) {
+  remind_at = if promise.remind_at is some(evening) and tx.now < evening { evening } else { none }
+  restored = Promise { ..promise, remind_at, still_counts: false }
+  @needs.put(key, Need { ..need, status: :covered(restored) })
+  tell(edit tx, promise.friend_id, key.0, :need(key.1, :back_on))
+}
+
 // An open board is only brought up to date by a change, so this is what takes the card off it.
 pub fn add_undo_timer(edit router: backend.Router) {
   router.background(() => jobs.when_due(database, db => db.undos.times(it => it.ends), end_undo))

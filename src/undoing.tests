@@ -1,7 +1,12 @@
 // Undoing a cancel. Most of these are in Chicago, and begin at 10 am on March 1.
+import calls { Seen }
 import test_tabs { css }
-import server/scenarios { becomes_true, stored_rows, wait }
-import ./helpers { Carpool, carpool, march, pickup, pickups, skip_in_chicago }
+import server/scenarios { becomes_true, checkpoint, kill, set_peer, start, stored_rows, wait }
+import ./board
+import ./helping
+import ./invitations
+import ./roster
+import ./helpers { Carpool, carpool, mail_subjects, march, pickup, pickups, skip_in_chicago }
 import ./main { play }
 
 with scenarios
@@ -12,6 +17,10 @@ fn with_als_yes(limit: rows.MonthlyLimit = 4) -> Carpool {
   pool.home.accept(pool.friend("Al"), pool.home.post(pickup(march(5))), "I have a car seat")
   pool
 }
+
+const too_late_to_undo = "That can't be undone now. You can ask for it as a new request."
+const its_off: Text = "No longer needed: Pick up Sofia"
+const back_on: Text = "It's back on: Pick up Sofia"
 
 // ## The card
 
@@ -39,5 +48,168 @@ test "days that a stop or a new last day cancels leave the board at once" {
     expect pool.say_yes() == ["Al 3/2"] and pool.say_yes_on(2) == ["Bo 3/9"]
     if each(true, false) { pool.home.stop() } else { pool.home.move_last_day(march(8)) }
     expect pool.home.progress() == ["Al"]
+    expect pool.home.undo(2) fails e and e.message == too_late_to_undo
+  })
+}
+
+// ## The ticket's cases
+
+test "either parent can undo, and the promise stands again as it was" with test_tabs {
+  play(() => {
+    pool = with_als_yes()
+    (home, al) = (pool.home, pool.friend("Al"))
+    luis = home.let_in("Luis", is_family: true)
+    _ = home.parent.send(home.moving_to("14 Alder Court"))
+    skip_in_chicago(1, 12h)
+    (since, mayas_tab) = (checkpoint(), home.parent.open_tab("/"))
+    mayas_tab.click("Cancel Pick up Sofia")
+    expect mayas_tab.has_text(css("dialog"), "March 5")
+    mayas_tab.click("Cancel request")
+    expect mail_subjects("Al", since) == [its_off]
+    expect al.send(Server.helping.overview(home.id)).promises[0].directions is none
+    mayas_tab.close()
+
+    skip_in_chicago(1, 12h + 59m)
+    tab = luis.open_tab("/")
+    tab.click("Undo: Pick up Sofia")
+    luis.send(Server.board.undo_cancel(home.id, 1))
+    expect tab.is_visible("Al said yes") and tab.is_visible("“I have a car seat”")
+    expect tab.is_visible("1 of 1 request covered") and tab.count(css(".request")) == 1
+    expect mail_subjects("Al", since) == [its_off, back_on]
+    expect al.send(Server.helping.overview(home.id)).promises is [shown]
+      and shown.directions?.address == "14 Alder Court"
+      and shown.may_back_out
+    tab.close()
+
+    _ = home.post(pickup(march(8)))
+    expect pool.say_yes() == ["Bo 3/8"]
+    skip_in_chicago(4, 17h + 59m)
+    expect mail_subjects("Al", since).size == 2
+    skip_in_chicago(4, 18h)
+    expect mail_subjects("Al", since)[2..] == ["A reminder: Pick up Sofia"]
+  })
+}
+
+test "only the family can undo, for an hour that outlasts a restart" with test_tabs {
+  play(() => {
+    pool = with_als_yes()
+    home = pool.home
+    skip_in_chicago(1, 12h)
+    home.cancel(1)
+    expect pool.friend("Al").send(Server.board.undo_cancel(home.id, 1)) fails e
+      and e.kind is :not_found
+    skip_in_chicago(1, 12h + 30m)
+    kill()
+    start([])
+    expect home.parent.open_tab("/").is_visible("Undo: Pick up Sofia")
+    skip_in_chicago(1, 13h + 1m)
+    expect home.parent.open_tab("/").is_visible("Nothing is on the board.")
+    expect home.undo(1) fails e and e.message == too_late_to_undo
+  })
+}
+
+test "a cancel can't be undone once the help is due" {
+  play(() => {
+    home = with_als_yes().home
+    skip_in_chicago(5, 14h + 45m)
+    home.cancel(1)
+    skip_in_chicago(5, 15h + 4m)
+    expect home.progress() == ["canceled"]
+    skip_in_chicago(5, 15h + 6m)
+    expect home.undo(1) fails e and e.message == too_late_to_undo
+    expect home.progress() == []
+  })
+}
+
+test "a search goes on after Undo, without those who passed or whose turns ran out" {
+  play(() => {
+    pool = carpool()
+    home = pool.home
+    home.pass(pool.friend("Al"), home.post(pickup(march(5))))
+    skip_in_chicago(2, 12h)
+    expect pool.turns() == ["Cy 3/5"]
+    home.cancel(1)
+    expect pool.turns() == []
+    home.undo(1)
+    expect pool.turns() == ["Cy 3/5"]
+    for name in ["Cy", "Di"] { home.pass(pool.friend(name), 1) }
+    expect home.progress() == ["nobody left"]
+
+    // Nor does it reach Bo now that the search has ended.
+    home.cancel(1)
+    home.undo(1)
+    expect home.progress() == ["nobody left"]
+  })
+}
+
+test "the search goes on without a friend who has left since, even one who is back" {
+  play(() => {
+    pool = with_als_yes()
+    (home, al) = (pool.home, pool.friend("Al"))
+    skip_in_chicago(1, 12h)
+    since = checkpoint()
+    home.cancel(1)
+    if each(true, false) {
+      al.send(Server.roster.leave(home.id))
+    } else {
+      home.parent.send(Server.roster.remove(home.id, Seen.of(home.member("Al"))))
+    }
+
+    if each(false, true) {
+      al.send(Server.invitations.ask_to_join(home.code()))
+      home.parent.send(Server.roster.let_in(home.id, home.member("Al").id, false))
+      home.change_offer(al, Offer { kinds: [:pickup] })
+    }
+
+    skip_in_chicago(1, 12h + 30m)
+    home.undo(1)
+    expect home.asked(pool.friend("Bo")) == [1]
+    expect mail_subjects("Al", since).filter(it => it.ends_with("Sofia")) == [its_off]
+    expect mail_subjects("Maya", since).has("A change of plan: Pick up Sofia")
+    for name in ["Bo", "Cy", "Di"] { home.pass(pool.friend(name), 1) }
+    expect home.progress() == ["nobody left"]
+  })
+}
+
+test "a repeat's day comes back as itself, until a stop or a new last day rules it out" {
+  play(() => {
+    pool = carpool()
+    home = pool.home
+    _ = home.post_repeat(pickups())
+    expect pool.say_yes() == ["Al 3/2"] and pool.say_yes_on(2) == ["Bo 3/9"]
+    skip_in_chicago(2, 12h)
+    home.cancel(2)
+    home.undo(2)
+    expect home.days()[..2] == ["3/2 Al", "3/9 Bo"]
+    expect home.postings().map(it => it.request.day) == [march(2), march(9)]
+
+    for number in [1, 2] { home.cancel(number) }
+    ending = each("moved in", "moved in and out", "stopped")
+    if ending == "stopped" { home.stop() } else { home.move_last_day(march(8)) }
+    if ending == "moved in and out" { home.move_last_day(march(30)) }
+    expect home.undo(2) fails e and e.message == too_late_to_undo
+
+    // Today's wasn't ruled out.
+    home.undo(1)
+    expect home.progress() == ["Al"]
+  })
+}
+
+test "mail that was held up tells a friend only how things stand now" {
+  play(() => {
+    home = with_als_yes().home
+    wait(5s)
+    set_peer("smtp", :down)
+    home.cancel(1)
+    wait(2s)
+    home.undo(1)
+    is_off_again = each(false, true)
+    if is_off_again { home.cancel(1) }
+    wait(2s)
+    set_peer("smtp", :ok)
+    since = checkpoint()
+    wait(5m)
+    expect Set.of(mail_subjects("Al", since))
+      == Set.of([if is_off_again { its_off } else { back_on }])
   })
 }

@@ -157,8 +157,11 @@ view PostingCard(circle_id: Text, posting: Posting, today: time.Date) {
             </button>
           }
         }
-        if posting.progress is not :canceled
-            and (posting.is_ahead or posting.progress is not :covered(_)) {
+        if posting.progress is :canceled {
+          <button class="small" aria-label="Undo: {@title}" on.click={await Server.board.undo_cancel(circle_id, posting.number)}>
+            "Undo"
+          </button>
+        } else if posting.is_ahead or posting.progress is not :covered(_) {
           <button class="ghost small" aria-label="Cancel {@title}" on.click={await cancel()}>
             "Cancel"
           </button>
