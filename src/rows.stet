@@ -186,8 +186,9 @@ pub NeedIndexes is store.Indexes<NeedKey, Need> {
   }
 }
 
-// The family's chance to bring back a need that they've canceled.
-pub data Undo { ends_at: Moment }
+// The family's chance to bring back a need that they've canceled. If a friend had said yes,
+// `promises_held` is how many they had for that month just before, including that one.
+pub data Undo { ends_at: Moment, promises_held: Int = 0 }
 
 pub data UndoIndexes { ends: store.Due }
 

@@ -67,7 +67,14 @@ fn undos_last_their_hour(before: State, after: State, actor: Str, now: Moment) -
       and need.status is not :canceled(_)
       and after.needs.get(key)?.status is some(:canceled(_))
       and undo.ends_at == min(now + 1h, need.due_at)
+      and undo.promises_held == before.promises_beside(key.0, need)
   })
+}
+
+// How many promises the friend who said yes to this need has in its month.
+fn State.promises_beside(self, circle_id: Str, need: Need) -> Int {
+  helper = need.yes()?.friend_id else return 0
+  @needs.count_by(it => it.helper, (circle_id, helper, need.request.month()))
 }
 
 fn is_brought_back(old_need: Need?, need: Need?) -> Bool {
@@ -86,8 +93,11 @@ fn cancels_are_undone_in_time(before: State, after: State, actor: Str, now: Mome
 fn undos_bring_back_promises(before: State, after: State) -> Bool {
   after.needs.all_changes(before.needs, (key, old_need, need) => {
     if not is_brought_back(old_need, need) { return true }
-    made = old_need?.yes() else return true
-    is_held_to_it = before.has_stayed(key.0, made)
+    (some(was), some(undo)) = (old_need, before.undos.get(key)) else return false
+    made = was.yes() else return true
+    most = max(undo.promises_held, before.offer(key.0, made.friend_id).monthly_limit)
+    has_room = made.still_counts or before.promises_beside(key.0, was) < most
+    is_held_to_it = has_room and before.has_stayed(key.0, made)
     kept = need?.promise()
       else return not is_held_to_it and after.passes.has((key.0, key.1, made.friend_id))
 
@@ -404,5 +414,15 @@ fn turns_follow_offers(before: State, after: State) -> Bool {
   after.offers.all_changes(before.offers, (circle_and_friend, _, _) => {
     turns = after.turns.all_by(it => it.friend).under(circle_and_friend).to_list()
     turns.all(((key, turn)) => after.is_welcome(key, turn) and after.is_within_limit(key.0, turn))
+  })
+}
+
+// A cancel frees an opening, which a turn may be holding by the time of the Undo.
+fn turns_follow_undos(before: State, after: State) -> Bool {
+  after.needs.all_changes(before.needs, (key, old_need, need) => {
+    if not is_brought_back(old_need, need) { return true }
+    helper = need?.promise()?.friend_id else return true
+    turns = after.turns.all_by(it => it.friend).under((key.0, helper)).values()
+    turns.all(turn => after.is_within_limit(key.0, turn))
   })
 }

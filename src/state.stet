@@ -264,6 +264,10 @@ pub State is saved_state.Stored {
     proved require kept_moving
 
     tx.guard_rule("a friend's open turns fit their new offer", turns_follow_offers(before, after))
+    tx.guard_rule(
+      "a friend's open turns fit beside a promise that's back on",
+      turns_follow_undos(before, after),
+    )
   }
 }
 

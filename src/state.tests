@@ -98,7 +98,8 @@ test "what was asked never changes" {
 fn cancel_lawn(edit db: State, undo_lasts: Duration = 1h) {
   need = db.needs.get(("c", 1)) else panic("it was asked")
   db.needs.put(("c", 1), need.canceled(time.date(Moment.epoch())))
-  db.undos.put(("c", 1), Undo { ends_at: Moment.epoch() + undo_lasts })
+  promises_held = if need.status is :covered(_) { 1 } else { 0 }
+  db.undos.put(("c", 1), Undo { ends_at: Moment.epoch() + undo_lasts, promises_held })
 }
 
 test "an Undo begins with its cancel, and lasts an hour or until the help is due" {
@@ -157,6 +158,23 @@ test "Undo brings back a promise as it was, unless its friend can't be held to i
     bring_back(edit db, lawn(:nobody_left))
     if is_pass_recorded { db.record_pass(("c", 1), "bo", Moment.epoch()) }
   }) == if is_pass_recorded { "" } else { rule }
+}
+
+test "Undo doesn't take a friend beyond their limit" {
+  var before = with_bo_canceled()
+  is_promised = each(true, false)
+  if is_promised {
+    before.needs.put(("c", 2), covered_by("bo"))
+  } else {
+    before.turns.put(("c", 2), turn_for("bo"))
+  }
+
+  expect broken_by("maya", before: before, db => bring_back(edit db))
+    == if is_promised {
+      "Undo brings back a promise as it was, unless its friend can't be held to it"
+    } else {
+      "a friend's open turns fit beside a promise that's back on"
+    }
 }
 
 test "Undo never puts down a friend who hadn't said yes" {

@@ -5,27 +5,39 @@ const time_to_undo = 1h
 
 fn State.offer_undo(edit self, key: NeedKey, need: Need, now: Moment) {
   if need.due_at <= now { return }
-  @undos.put(key, Undo { ends_at: min(now + time_to_undo, need.due_at) })
+  held = need.promise().map(it => @promise_count(key.0, it.friend_id, need.request.month()))
+  @undos.put(key, Undo {
+    ends_at: min(now + time_to_undo, need.due_at),
+    promises_held: held else 0,
+  })
 }
 
 pub fn State.undo_cancel(edit self, edit tx: Tx, family: Family, number: Int) {
   key: NeedKey = (family.circle_id, number)
   need = @family_need(family, number)
   if need.status is not :canceled(_) { return }
-  if @open_undo(family, number, tx.now) is none {
-    fail calls.invalid("That can't be undone now. You can ask for it as a new request.")
-  }
+  undo = @open_undo(family, number, tx.now)
+    else fail calls.invalid("That can't be undone now. You can ask for it as a new request.")
 
-  match need.yes() {
-    some(promise) if @has_stayed(key.0, promise) => @restore_promise(edit tx, key, need, promise)
-    some(promise) => {
-      @check_room_for_search(family)
+  if need.yes() is some(promise) {
+    has_stayed = @has_stayed(key.0, promise)
+    month = need.request.month()
+    has_taken_on_more = not promise.still_counts
+      and @promise_count(key.0, promise.friend_id, month) >= undo.promises_held
+
+    // This leaves the friend's limit out of it, since a refusal mustn't depend on an offer.
+    if not has_stayed or has_taken_on_more { @check_room_for_search(family) }
+
+    // The cancel freed an opening, and if they've said yes again, that may have been their last.
+    is_full = has_taken_on_more and @is_fully_booked(key.0, promise.friend_id, month)
+    if has_stayed and not is_full {
+      @restore_promise(edit tx, key, need, promise)
+    } else {
       @release_promise(edit tx, key, need, promise.friend_id)
     }
-    none => {
-      @check_room_for_search(family)
-      @needs.put(key, Need { ..need, status: :searching })
-    }
+  } else {
+    @check_room_for_search(family)
+    @needs.put(key, Need { ..need, status: :searching })
   }
 
   @undos.remove(key)

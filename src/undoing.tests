@@ -1,12 +1,13 @@
 // Undoing a cancel. Most of these are in Chicago, and begin at 10 am on March 1.
 import calls { Seen }
+import tasks
 import test_tabs { css }
 import server/scenarios { becomes_true, checkpoint, kill, set_peer, start, stored_rows, wait }
 import ./board
 import ./helping
 import ./invitations
 import ./roster
-import ./helpers { Carpool, carpool, mail_subjects, march, pickup, pickups, skip_in_chicago }
+import ./helpers { Carpool, april, carpool, mail_subjects, march, pickup, pickups, skip_in_chicago }
 import ./main { play }
 
 with scenarios
@@ -211,5 +212,112 @@ test "mail that was held up tells a friend only how things stand now" {
     wait(5m)
     expect Set.of(mail_subjects("Al", since))
       == Set.of([if is_off_again { its_off } else { back_on }])
+  })
+}
+
+// ## Limits
+
+test "Undo doesn't put a friend down once they've used the opening that the cancel freed" {
+  play(() => {
+    limit = each<rows.MonthlyLimit>(1, 2)
+    pool = with_als_yes(limit)
+    (home, since) = (pool.home, checkpoint())
+    home.cancel(1)
+    _ = home.post(pickup(march(8)))
+    expect pool.say_yes() == ["Al 3/8"]
+    home.undo(1)
+    expect home.progress() == [if limit == 1 { "searching" } else { "Al" }, "Al"]
+    expect pool.turns() == if limit == 1 { ["Bo 3/5"] } else { [] }
+    expect mail_subjects("Al", since).has(back_on) == (limit == 2)
+  })
+}
+
+test "two Undos can't share one opening" {
+  play(() => {
+    pool = with_als_yes(limit: 1)
+    home = pool.home
+    home.cancel(1)
+    home.accept(pool.friend("Al"), home.post(pickup(march(8))))
+    home.cancel(2)
+    for number in [1, 2] { home.undo(number) }
+    expect home.progress() == ["Al", "searching"]
+  })
+}
+
+test "a promise that's back on takes its opening from a turn" {
+  play(() => {
+    pool = with_als_yes(limit: 1)
+    home = pool.home
+    home.cancel(1)
+    _ = home.post(pickup(march(8)))
+    expect pool.turns() == ["Al 3/8"]
+    home.undo(1)
+    expect home.progress() == ["Al", "searching"] and pool.turns() == ["Bo 3/8"]
+  })
+}
+
+test "when an Undo and a yes want the same opening, just one of them gets it" {
+  play(() => {
+    pool = with_als_yes(limit: 1)
+    (home, luis) = (pool.home, pool.home.let_in("Luis", is_family: true))
+    home.cancel(1)
+    racing = [
+      pool.friend("Al").new_call(Server.helping.accept(home.id, home.post(pickup(march(8))), "")),
+      home.parent.new_call(Server.board.undo_cancel(home.id, 1)),
+      luis.new_call(Server.board.undo_cancel(home.id, 1)),
+    ]
+
+    replies = simulate(only: [], () => tasks.map_index(3, i => racing[i].send()))
+    expect replies[1..].all(it => it.status() == 200)
+    expect home.progress()
+      == if replies[0].status() == 200 { ["searching", "Al"] } else { ["Al", "searching"] }
+  })
+}
+
+test "like any promise, one that's back on outlasts a narrower offer or a lower limit" {
+  play(() => {
+    pool = carpool(["Al"])
+    (home, al) = (pool.home, pool.friend("Al"))
+    for day in [5, 8] { home.accept(al, home.post(pickup(march(day)))) }
+    home.cancel(1)
+    home.change_offer(al, Offer { kinds: [:meal], monthly_limit: 1 })
+    home.undo(1)
+    expect home.progress() == ["Al", "Al"]
+  })
+}
+
+test "help that still counted comes back, and counts once unless its friend has left" {
+  play(() => {
+    pool = carpool(["Al"], limit: 1)
+    (home, al) = (pool.home, pool.friend("Al"))
+    home.accept(al, home.post(Request { ..pickup(march(1)), time: none }))
+    home.cancel(1)
+    has_left = each(false, true)
+    if has_left { al.send(Server.roster.leave(home.id)) }
+    home.undo(1)
+    expect home.progress() == [if has_left { "nobody left" } else { "Al" }]
+    expect has_left or al.send(Server.helping.overview(home.id)).allowance?.used == 1
+  })
+}
+
+test "an Undo that could start a 101st search is refused, and keeps its card" {
+  set_time_limit(2m)
+  play(() => {
+    pool = carpool(["Al", "Bo"])
+    (home, al, bo) = (pool.home, pool.friend("Al"), pool.friend("Bo"))
+    for friend in [al, bo] { home.accept(friend, home.post(pickup(march(5)))) }
+    _ = home.post(pickup(march(5)))
+    for number in 1..=3 { home.cancel(number) }
+    bo.send(Server.roster.leave(home.id))
+    for _ in 0..100 { _ = home.post(pickup(april(5))) }
+    for number in [2, 3] {
+      expect home.undo(number) fails e and e.message.contains("You have 100 searches going.")
+    }
+
+    home.undo(1)
+    expect home.progress()[..3] == ["Al", "canceled", "canceled"]
+    home.cancel(4)
+    home.undo(3)
+    expect home.progress().count(it => it == "searching") == 100
   })
 }
