@@ -25,6 +25,7 @@ type Deed =
   | pass(Few)
   | back_out(Few)
   | cancel(Few)
+  | undo(Few)
   | look_again(Few)
   | resume(Person)
   | remove(Person, is_own_choice: Bool)
@@ -43,6 +44,7 @@ type RepeatDeed =
 
 table Pause | span: Duration {
   moment    | 1s
+  minutes   | 20m
   hours     | 5h
   day       | 24h
 }
@@ -122,6 +124,15 @@ fn news_between(before: State, after: State, circle_id: Str, actor: Str) -> List
     if actor == "parent" and not before.needs.has((circle_id, number)) { continue }
     was: rows.Status = before.needs.get((circle_id, number))?.status else :searching
     if was == need.status or need.status is :canceled(_) { continue }
+    if was is :canceled(promise) {
+      // The parent pressed Undo, so they see how it stands.
+      if promise is not none and need.status is not :covered(_) {
+        news.push((number, "backed_out"))
+      }
+
+      continue
+    }
+
     if was is :covered(_) { news.push((number, "backed_out")) }
     if need.status is :nobody_left { news.push((number, "nobody_left")) }
     if need.status is :covered(_) { news.push((number, "said_yes")) }
@@ -238,6 +249,16 @@ fn Street.act(edit self, edit model: Model, deed: Deed) -> Bool {
       if need.stage is :asking(id, some(until)) and until <= now { model.note_silence(id, until) }
       model.press_cancel(need.number, now)
     }
+    :undo(which) => {
+      need = pick(model, which, it => it.stage is :canceled | :canceled_on_the_day(_, _))
+        else return false
+      is_taken = @change(
+        "parent",
+        (user, db, tx) => board.undo_cancel(user, edit db, edit tx, circle, need.number),
+      )
+      expect is_taken == model.press_undo(need.number, now)
+      if not is_taken { return false }
+    }
     :look_again(which) => {
       need = pick(model, which, it => it.stage is :nobody_left) else return false
       is_taken = @change(
@@ -265,7 +286,7 @@ fn Street.act(edit self, edit model: Model, deed: Deed) -> Bool {
         roster.remove(user, edit db, edit tx, circle, Seen.of(shown))
       })
 
-      model.friends.retain(it => it.id != id)
+      model.note_leaving(id)
       for need in copy model.needs {
         if need.is_promised_by(id) and now < model.due(need.request) {
           model.needs[need.number - 1].pass(id)
@@ -518,6 +539,37 @@ test "repeats do just what the model says" (events: [(Event, RepeatDeed, Pause);
   for (event, deed, after) in events {
     street.play(Event { ..event, after, is_next_door: false, deed: :repeating(deed) })
     street.play(Event { ..event, is_next_door: false })
+  }
+}
+
+// Long histories seldom undo within the hour, so here each cancel is followed by two deeds and an
+// Undo, all within minutes. The friends have few openings, and say yes to much of what's posted.
+test "Undo does just what the model says" (
+  limits: (Bool, Bool),
+  rounds: [(Deed, Few, Deed, Bool, Few, [Bool; 3]); 6],
+) {
+  set_time_limit(5m)
+  var street = Street()
+  deeds: List<Deed> = [
+    :offer(:bo, true, if limits.0 { 0 } else { 1 }, :any_day),
+    :offer(:cy, true, if limits.1 { 0 } else { 2 }, :any_day),
+    :repeating(:post(0, 20, false, :three_days, :any_time)),
+    :accept(0),
+    :accept(0),
+  ]
+
+  for deed in deeds {
+    street.play(Event { after: :moment, is_job_late: false, is_next_door: false, deed })
+  }
+
+  for (first, canceled, meanwhile, asks_again, undone, pauses) in rounds {
+    var round: List<Deed> = [first, :cancel(canceled), meanwhile]
+    if asks_again { round += [:post(false, undone, :any_time), :accept(0)] }
+    round += [:undo(undone), :undo(0)]
+    for at, deed in round {
+      after: Pause = if pauses[at % 3] { :minutes } else { :moment }
+      street.play(Event { after, is_job_late: asks_again, is_next_door: false, deed })
+    }
   }
 }
 

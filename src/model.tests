@@ -20,7 +20,7 @@ pub type Stage =
   | canceled_on_the_day(friend_id: Text, at: Moment)
 
 // A press of Cancel, which the family may want to take back.
-pub data Mistake { at: Moment }
+pub data Mistake { at: Moment, was: Stage, used_then: Int, has_friend_left: Bool = false }
 
 pub data ModelNeed {
   number: Int,
@@ -103,13 +103,44 @@ pub fn Model.has_room(self) -> Bool {
 }
 
 pub fn Model.press_cancel(edit self, number: Int, now: Moment) {
+  earlier = copy @needs[number - 1]
+  used_then = if earlier.stage is :promised(id, _) { @used(id, earlier.request.day) } else { 0 }
   edit need = @needs[number - 1]
-  need.mistake = Mistake { at: now }
+  need.mistake = Mistake { at: now, was: earlier.stage, used_then }
   need.cancel(time.date(now + @ahead))
 }
 
 pub fn Model.shows_undo(self, need: ModelNeed, now: Moment) -> Bool {
   need.mistake is some(mistake) and now - mistake.at < 60m and now < @due(need.request)
+}
+
+// Returns false if it's refused.
+pub fn Model.press_undo(edit self, number: Int, now: Moment) -> Bool {
+  var need = copy @needs[number - 1]
+  if not @shows_undo(need, now) { return false }
+  mistake = need.mistake.take() else panic("it's shown")
+  if mistake.was is :promised(id, _) {
+    used = @used(id, need.request.day) + if need.counted_yes(id) is none { 1 } else { 0 }
+    is_no_more = need.counted_yes(id) is not none or used <= mistake.used_then
+    if (mistake.has_friend_left or not is_no_more) and not @has_room() { return false }
+    fits = is_no_more or @friends.any(it => it.id == id and used <= it.offer.monthly_limit)
+    if fits and not mistake.has_friend_left { need.stage = mistake.was } else { need.pass(id) }
+  } else {
+    if not @has_room() { return false }
+    need.stage = :waiting
+  }
+
+  @needs[number - 1] = need
+  true
+}
+
+pub fn Model.note_leaving(edit self, id: Str) {
+  @friends.retain(it => it.id != id)
+  for edit need in @needs {
+    if edit need.mistake is some(mistake) and mistake.was is :promised(helper, _) and helper == id {
+      mistake.has_friend_left = true
+    }
+  }
 }
 
 pub fn Model.note_answer(edit self, id: Str, now: Moment) {

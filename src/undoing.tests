@@ -321,3 +321,53 @@ test "an Undo that could start a 101st search is refused, and keeps its card" {
     expect home.progress().count(it => it == "searching") == 100
   })
 }
+
+// ## Timing
+
+test "a reminder whose time went by during the hour isn't sent late" {
+  play(() => {
+    home = with_als_yes().home
+    skip_in_chicago(4, 17h + 30m)
+    since = checkpoint()
+    home.cancel(1)
+    skip_in_chicago(4, 18h + 10m)
+    home.undo(1)
+    expect mail_subjects("Al", since) == [its_off, back_on]
+  })
+}
+
+test "canceling again starts a new hour, and the friend can still back out" with test_tabs {
+  play(() => {
+    pool = with_als_yes()
+    home = pool.home
+    for canceled_at in [12h, 12h + 55m] {
+      skip_in_chicago(1, canceled_at)
+      home.cancel(1)
+      skip_in_chicago(1, canceled_at + 50m)
+      home.undo(1)
+    }
+
+    tab = home.parent.open_tab("/")
+    for _ in 0..2 {
+      tab.click("Cancel Pick up Sofia")
+      tab.click("Cancel request")
+      tab.click("Undo: Pick up Sofia")
+      expect tab.is_visible("Al said yes")
+    }
+
+    pool.friend("Al").send(Server.helping.back_out(home.id, 1))
+    expect pool.turns() == ["Bo 3/5"]
+  })
+}
+
+test "an Undo happens once, even if the server crashes or its disk fails" {
+  set_time_limit(2m)
+  play(() => {
+    home = with_als_yes().home
+    home.cancel(1)
+    wait(5s)
+    _ = simulate(() => home.parent.post_call(Server.board.undo_cancel(home.id, 1)))
+    home.undo(1)
+    expect home.progress() == ["Al"] and stored_rows("undos").is_empty()
+  })
+}
