@@ -306,3 +306,9 @@ spec fn State.has_only_canceled_since(self, earlier: State, circle_id: Str, now:
         and @turns.row(key) is none)
   }
 }
+
+spec fn State.has_only_ended_undos_since(self, earlier: State, circle_id: Str) -> Bool {
+  every key: NeedKey {
+    @undos.row(key) == earlier.undos.row(key) or (key.0 == circle_id and @undos.row(key) is none)
+  }
+}

@@ -28,8 +28,12 @@ fn State.add_need(edit self, circle_id: Str, take need: Need) -> Int {
   number
 }
 
+fn State.search_count(self, family: Family) -> Int {
+  @needs.all_by(it => it.searching).under(family.circle_id).count()
+}
+
 fn State.check_room_for_search(self, family: Family) {
-  if @needs.all_by(it => it.searching).under(family.circle_id).count() >= max_searches {
+  if @search_count(family) >= max_searches {
     fail calls.invalid("You have {max_searches} searches going. Wait for an answer, or cancel one.")
   }
 }
@@ -42,6 +46,14 @@ pub fn State.cancel(edit self, edit tx: Tx, family: Family, number: Int) {
     today = schedule.today((old self).circle(family.circle_id), tx.now)
     (@needs.row((family.circle_id, number))?.counted_promise() is not none)
       == (was.request.time is none and was.request.day <= today)
+  }
+
+  // Every cancel of help that's still ahead can be undone.
+  claim if succeeds
+      and (old self).needs.row((family.circle_id, number)) is some(wanted)
+      and wanted.status is not :canceled(_)
+      and tx.now < wanted.due_at {
+    @undos.row((family.circle_id, number)) is not none
   }
 
   need = @family_need(family, number)

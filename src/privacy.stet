@@ -101,8 +101,6 @@ pub fn friend_sees_no_repeats(db: State, other: State, inputs: Inputs) -> ProofO
 
 pub type Change =
   | post(Request)
-  | cancel(Seen<Posting>)
-  | undo_cancel(Int)
   | look_again(Int)
   | thank(Int, Thanks)
   | change_home(Edit<Home>)
@@ -139,8 +137,6 @@ pub fn family_is_told_no_secrets(
   match change {
     :post(request) =>
       twins.agree((db, tx) => board.post(user, edit db, edit tx, circle_id, request))
-    :cancel(seen) => twins.agree((db, tx) => board.cancel(user, edit db, edit tx, circle_id, seen))
-    :undo_cancel(number) => twins.agree((db, tx) => board.undo_cancel(user, edit db, edit tx, circle_id, number))
     :look_again(number) => twins.agree((db, tx) => {
       progress = board.look_again(user, edit db, edit tx, circle_id, number)
       if progress is :nobody_left { Progress.searching } else { progress }
@@ -156,6 +152,33 @@ pub fn family_is_told_no_secrets(
     :ask_to_join(code) =>
       twins.agree((db, tx) => invitations.ask_to_join(user, edit db, edit tx, code))
   }
+}
+
+// These two have their own proofs, since the one above takes too long with them.
+pub fn canceling_tells_no_secrets(
+  edit twins: Twins,
+  user: User,
+  circle_id: Text,
+  seen: Seen<Posting>,
+) -> ProofOnly<Bool> fails nothing {
+  proved require identical(twins.tx, twins.other_tx)
+  claim result
+
+  twins.other_db = (copy twins.db).with_secrets_of(twins.other_db)
+  twins.agree((db, tx) => board.cancel(user, edit db, edit tx, circle_id, seen))
+}
+
+pub fn undoing_tells_no_secrets(
+  edit twins: Twins,
+  user: User,
+  circle_id: Text,
+  number: Int,
+) -> ProofOnly<Bool> fails nothing {
+  proved require identical(twins.tx, twins.other_tx)
+  claim result
+
+  twins.other_db = (copy twins.db).with_secrets_of(twins.other_db)
+  twins.agree((db, tx) => board.undo_cancel(user, edit db, edit tx, circle_id, number))
 }
 
 // ## Mutations of repeats

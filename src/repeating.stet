@@ -134,11 +134,13 @@ fn State.call_off_days_after(edit self, edit tx: Tx, key: RepeatKey, last_day: t
   claim @has_nothing_after(key, last_day)
   claim @has_only_dropped_days_since(old self, key, last_day)
   claim @has_only_canceled_since(old self, key.0, tx.now)
+  claim @has_only_ended_undos_since(old self, key.0)
   claim @keeps_lapses_of(old self) and @keeps_silences_of(old self, tx.now)
 
   day_keys = @days.keys_in(:under(key))
   for done, day_key in day_keys {
     invariant @has_only_canceled_since(old self, key.0, tx.now)
+    invariant @has_only_ended_undos_since(old self, key.0)
     invariant @keeps_lapses_of(old self) and @keeps_silences_of(old self, tx.now)
     invariant @has_only_dropped_days_since(old self, key, last_day)
     invariant every earlier in day_keys[..done] { earlier.2 <= last_day or @is_off(earlier) }

@@ -13,6 +13,22 @@ fn State.offer_undo(edit self, key: NeedKey, need: Need, now: Moment) {
 }
 
 pub fn State.undo_cancel(edit self, edit tx: Tx, family: Family, number: Int) {
+  // It's the same request that comes back, and no other is added or brought back with it.
+  claim if succeeds { not @is_dropped((family.circle_id, number)) }
+  claim every other: NeedKey {
+    @needs.row(other)?.request == (old self).needs.row(other)?.request
+      and (other == (family.circle_id, number)
+        or @is_dropped(other) == (old self).is_dropped(other))
+  }
+
+  // Within its hour, only the limit on searches can stop it.
+  claim if (old self).needs.has((family.circle_id, number))
+      and (old self).undos.row((family.circle_id, number)) is some(offered)
+      and tx.now < offered.ends_at
+      and (old self).search_count(family) < 100 {
+    succeeds
+  }
+
   key: NeedKey = (family.circle_id, number)
   need = @family_need(family, number)
   if need.status is not :canceled(_) { return }
@@ -63,4 +79,6 @@ pub fn add_undo_timer(edit router: backend.Router) {
   router.background(() => jobs.when_due(database, db => db.undos.times(it => it.ends), end_undo))
 }
 
-fn end_undo(edit db: State, edit _tx: Tx, key: NeedKey) { db.undos.remove(key) }
+fn end_undo(edit db: State, edit tx: Tx, key: NeedKey) {
+  if db.undos.get(key) is some(undo) and undo.ends_at <= tx.now { db.undos.remove(key) }
+}

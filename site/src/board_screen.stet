@@ -158,7 +158,11 @@ view PostingCard(circle_id: Text, posting: Posting, today: time.Date) {
           }
         }
         if posting.progress is :canceled {
-          <button class="small" aria-label="Undo: {@title}" on.click={await Server.board.undo_cancel(circle_id, posting.number)}>
+          <button
+            class="small"
+            aria-label="Undo: {@title}"
+            on.click={await Server.board.undo_cancel(circle_id, posting.number)}
+          >
             "Undo"
           </button>
         } else if posting.is_ahead or posting.progress is not :covered(_) {
