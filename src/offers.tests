@@ -12,6 +12,7 @@ test "a friend makes an offer, and finds it as they left it" with test_tabs {
     bo = home.let_in("Bo")
     tab = bo.open_tab("/helping/{home.id}/offer")
     expect tab.is_visible("A family with very few friends may be able to guess who was asked.")
+    expect tab.has_text(css("hgroup"), "they may guess that it's full")
     for choice in ["Mowing and yard", "A meal", "Sun"] { tab.click(choice) }
     tab.type("Times a month", "3")
     tab.click("Save my offer")

@@ -21,7 +21,7 @@ view OfferScreen(circle_id: Text) at "/helping/{circle_id}/offer" in FriendLayou
     <p>"Only you can see this. You'll never be asked for anything outside it."</p>
     <p>"A family with very few friends may be able to guess who was asked."</p>
     <p>
-      "If they cancel your yes and undo that after you've filled your month, they may guess that it's full."
+      "If a family undoes a cancel after you've filled your month, they may guess that it's full."
     </p>
   </hgroup>
   <form
