@@ -18,7 +18,7 @@ A *circle* is one family and its friends. Anyone with an account may start one.
 3. No friend is asked beyond their monthly limit, even when the family cancels help that may already have been given. Help that has come due always counts toward it.
 4. A request is with one friend at a time, and only that friend can say yes to it.
 5. A request goes to the eligible friend who helped longest ago.
-6. A friend who pressed Pass on a request, or whose promise on it was undone, is never asked it again.
+6. A friend who pressed Pass on a request, or whose promise on it fell through, is never asked it again.
 7. Only the family can ask for help, cancel or change a repeat. What was asked never changes afterward, apart from a repeat's last day and which of its days are skipped.
 8. Only a friend can set their own offer.
 9. Nobody gets into a circle unless its family lets them in.
@@ -47,7 +47,7 @@ A *circle* is one family and its friends. Anyone with an account may start one.
 - A friend starts *resting* once their turns have run out on three different dates, in the family's time zone, with no yes, Pass or saved offer from them in between. Each circle counts separately, and turns that were saved as passes don't count. A turn counts even if its email never went out.
 - A resting friend gets no new turn, even from "Look again", and no search waits for them. Their offer, their promises and the turns that they already hold stay. They get one email, and their screen says so, with a button to start again.
 - That button, a yes, a Pass or saving their offer ends a rest and clears the count, and so does leaving the circle. Backing out doesn't. Their place in line is unchanged.
-- "Nobody is left" is never delayed, so a family with very few friends may be able to guess who was asked, from "Look again" whether they answered, and from a repeat's later days whether they passed on all of it. The screen where a friend writes their offer warns that they may be guessed.
+- "Nobody is left" is never delayed, so a family with very few friends may be able to guess who was asked, from "Look again" whether they answered, and from a repeat's later days whether they passed on all of it. Any family may guess that a friend's month is full if Undo doesn't bring their promise back. The screen where a friend writes their offer warns of both.
 - A search that's still open when the help is due ends as "nobody is left".
 - A search that has ended restarts only when the family presses "Look again", or cancels it and presses Undo. Asking for another day is a new request, which anyone may be asked.
 - A friend can back out until the help is due. The family learns that, since they knew who it was, and the search goes on without that friend. Leaving or being removed does the same to every promise that's still ahead, and a friend who is removed is emailed not to come.
