@@ -246,7 +246,6 @@ fn Street.act(edit self, edit model: Model, deed: Deed) -> Bool {
 
       expect is_taken == (need.stage is not :promised(_, _) or now < model.due(need.request))
       if not is_taken { return false }
-      if need.stage is :asking(id, some(until)) and until <= now { model.note_silence(id, until) }
       model.press_cancel(need.number, now)
     }
     :undo(which) => {
@@ -610,6 +609,22 @@ test "a late job makes no difference to who rests" {
   street.play(Event { after: :day, is_job_late: true, is_next_door: false, deed })
   expect street.db.is_resting("a", "bo") == (deed is :cancel(_))
   expect street.db.silences.has(("a", "bo")) == (deed is not :remove(_, _))
+}
+
+test "Undo doesn't ask a friend whose turn ran out just before the cancel, if the job was late" {
+  var street = Street()
+  deeds: List<(Pause, Deed)> = [
+    (:moment, :offer(:bo, false, 1, :any_day)),
+    (:moment, :post(false, 3, :noon)),
+    (:day, :cancel(0)),
+    (:moment, :undo(0)),
+  ]
+
+  for (after, deed) in deeds {
+    street.play(Event { after, is_job_late: true, is_next_door: false, deed })
+  }
+
+  expect street.db.needs.get(("a", 1))?.status is some(:nobody_left)
 }
 
 // Long histories seldom cancel a promise on its own day, so this tries every way to come near that.

@@ -105,6 +105,11 @@ pub fn Model.has_room(self) -> Bool {
 pub fn Model.press_cancel(edit self, number: Int, now: Moment) {
   earlier = copy @needs[number - 1]
   used_then = if earlier.stage is :promised(id, _) { @used(id, earlier.request.day) } else { 0 }
+  if earlier.stage is :asking(id, some(until)) and until <= now {
+    @needs[number - 1].ran_out.push(id)
+    @note_silence(id, until)
+  }
+
   edit need = @needs[number - 1]
   need.mistake = Mistake { at: now, was: earlier.stage, used_then }
   need.cancel(time.date(now + @ahead))
