@@ -5,6 +5,7 @@ import server/scenarios { TestClient, anonymous, move_clock }
 import server/two_worlds
 import ../share/kinds { Kind }
 import ../share/weekdays { Weekday }
+import ./account
 import ./account { joined, signed_in }
 import ./board
 import ./circles
@@ -92,6 +93,9 @@ fn set_up_users(name: Str) -> Customer {
   ((clerk, _), parent) = (invited("clerk-{name}", :staff), signed_in(name))
   home = Household { id: parent.send(Server.circles.mine())[0].id, parent }
   (spouse, former) = (signed_in("spouse-{name}"), signed_in("ex-{name}"))
+
+  // This ends their sessions, so it comes before the sign-in that's kept.
+  signed_in("near-{name}").send(Server.account.change_password("a-password", "a-password"))
   (neighbor, waiting) = (signed_in("near-{name}"), home.newcomer("wait-{name}"))
   (leaver, leaver_id) = (signed_in("left-{name}"), home.member("left-{name}").id)
   former.send(Server.roster.leave(home.id))
