@@ -1,0 +1,45 @@
+# Reviews
+
+## 2027-01-08, at 6c2014d
+Three bugs, and nothing was changed in the program. Al, Maya and *the pickup* are as in TICKET.md's cases.
+
+### Bugs, worst first
+**1. With a slow mail relay, a friend's last email says that it's off when it's on.**
+- Input: the built server, with a relay that takes 20 seconds to greet one connection and answers the rest at once. Al has said yes to the pickup. Maya cancels it, and presses Undo 5 seconds later.
+- Right: Al isn't left with word that it's off. The ticket's case 7 asks that for held-up mail, and NOTES.md says that such an email is dropped once "a canceled promise is back on".
+- Seen: the relay got "It's back on" at 5 s, and "No longer needed" at 20 s, though it hadn't even answered by the time of the Undo. Nothing followed. The board says that Al is coming, so nobody may collect Sofia. Only the emails' Date headers show the true order.
+- The reverse happens too. With Undo and then Cancel, Al's last email is "It's back on" for a request that's canceled.
+
+**2. Undoing two cancels in the order that they were made can lose a promise.**
+- Input: Al says yes to pickups on March 5 and March 8, and then lowers his limit to 1, which keeps both. Maya cancels March 5 and then March 8. She presses Undo on March 5 and then on March 8. Al does nothing meanwhile.
+- Right: both promises stand again. The ticket says so, and NOTES.md says that one that's back on outlasts a lower limit. Al has no more than he had before the cancels. Pressing the two Undos in the other order does bring both back.
+- Seen: March 8 lost Al's yes and his note, and with no other friend it ended as "nobody is left". Maya was emailed "The friend who said yes can no longer make it". "Look again" didn't reach Al, even after he raised his limit. NOTES.md's exception, "more promises that month than they had before the cancel", allows this if each cancel is taken alone, but README.md and the offer screen say that it takes a friend who has filled their month since.
+- With Al's limit left at 4 and 100 searches going, the same four presses get the second Undo refused with "You have 100 searches going". It would start no search, and Al has taken on nothing. The other order works.
+
+**3. A held-up email tells the family to let in someone who has withdrawn.** This is minor.
+- Input: while mail is down, Ed asks to join and then withdraws. Mail comes back.
+- Right: no email, since NOTES.md says that one that no longer applies is dropped.
+- Seen: Maya got "Someone has asked to join your circle", with nobody waiting.
+
+### For the owner to decide
+Each of these was seen. Most are deliberate, but could hurt someone.
+- **Undo can show a friend's limit, in a circle of any size.** Maya cancels Al's pickup and posts another, which he takes. Undo brings him back if his limit is 2, and doesn't if it's 1. This is NOTES.md's open question.
+- **The family can tell who passed if they know that only one friend does that kind of help.** With four friends, of whom only Al offers pickups, his Pass turned the card to "nobody is left" at once.
+- **Cancel and Undo can cost an urgent request its only friend.** Al, with a limit of 1, is being asked for today's pickup, and one for March 20 is waiting. After Cancel and an immediate Undo he's being asked for March 20 instead, and today's ends as "nobody is left" unless he passes on that in time. The same happens if the later one was simply posted first.
+- **Undo puts a friend down even if they've made other plans since being told that it's off.** Al marked himself away that day, or said yes to another pickup at the same time, and the board again said that he was coming.
+- **Mail is given up after three days, and neither README.md nor NOTES.md says so.** After an outage of 75 hours, Al was never emailed that his pickup on March 20 was canceled. After 70 hours he was.
+- **A mail outage can rest a friend.** After three days of it, Al's only email was "We've stopped asking you for now", and the family's three requests had ended with nobody.
+- **A disabled account's promises stay on the board** as "Al said yes", though he can't sign in to see the address or back out.
+- **A friend can be asked again in a month that they've used up,** if they help with something that has no time, leave that evening and are let in again.
+- **Anyone with the invitation link can flood the family's mail.** Asking and withdrawing 20 times sent 20 emails.
+
+### Tried, with nothing found
+- On the built server: a stranger, a friend and a visitor on the family's routes; eight Undos at once, after a kill and restart; titles with line breaks, NUL, markup and 80 emoji; dates from year 0 to 9999, and a time that the clocks skip; closing a circle after a bounced email. With ten daily repeats for a year, making one took under 40 ms.
+- In scenes: double presses, and lost, late and repeated calls, on Undo and on making a repeat; a yes or a cancel that arrives while a confirmation is open; a reload and Back in a half-filled form; screens left open past midnight; ending a repeat in four zones whose clocks change near midnight.
+
+### What's called proved
+In a scratch copy, `stet prove` still passed with these four slips at once. The committed code has none of them, and README.md now says where those proofs stop.
+- Cancel erases the note on a promise.
+- Canceling a "nobody is left" card forgets whose turns ran out, so that Undo asks them.
+- A thank-you ends every Undo in the circle.
+- The "it's your turn" email has the home's address in it.
