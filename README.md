@@ -18,46 +18,85 @@ The app can't tell whether help was given. So a promise with no time that's canc
 The first two need Node 22.15 or later. To try it, create an account with the code that's printed, start a circle, and open its invitation link in a private window. A built server prints its mail only with `SMTP=log`.
 
 ## What's proved, and what's tested
-Proved for every mutation and background job, and checked again as each is saved:
-- When a friend is given a turn, they're in the circle, aren't resting, have offered that kind of help, and aren't away that day. They haven't passed on that request or on all of its repeat, or had a turn on it run out since the family last looked again.
+A friend's *turn* is the time that a request waits on their answer, and a *promise* is their yes. A friend whose turns keep running out starts *resting*, and isn't asked. REVIEWS.md lists the known bugs.
+
+### Proved of every change
+These hold for whatever a person or the clock does, and are checked again as each change is saved.
+
+Who is asked:
+- A friend who is given a turn is in the circle, isn't resting, has offered that kind of help, and isn't away that day. They haven't passed on that request or on all of its repeat, and aren't on record as having let a turn on it run out.
 - That turn, with their other turns and their promises for its month, is within their limit.
-- Once a promise with no time has reached its day, it goes on counting toward that limit and the line, even if the family cancels it. The exceptions are that its friend backs out, leaves or is removed before it's due, or that the circle is closed.
 - Of the friends who could be asked, they're the one who helped that family longest ago, or hasn't yet. Ties, and which request gets a friend's last opening, are only tested.
-- A promise that falls through is recorded as a pass, unless the request is canceled or erased. So is one that Undo doesn't bring back. The only other way to get one is by a friend's own answer during their turn. A pass stays as long as its request does.
-- A turn that ends after its time ran out is recorded too, unless the request is canceled or erased. While the request lasts, only the family can erase that record, and only after the search has ended.
-- Only a friend can end their own rest, for as long as they're in the circle.
-- A search that begins, or loses its friend, goes straight to another. It waits only if all who are left have their openings held by other requests.
+- A search that begins, or loses its friend, goes straight to the next or ends. It waits only if every friend who is left has their last opening held by another request.
 - A search ends with "nobody is left" only if that's true at that moment, or the help is already due.
-- Only the friend whose turn it is can say yes, and only before the turn runs out. Only they or the family can call it off, and only until the help is due. After that it stays on record until the circle is closed.
-- Only the family asks, cancels, lets people in or edits its home, except that the clock starts the days that they planned. What was asked never changes, and only a friend sets their own offer.
-- Only the family can undo a cancel, and only within an hour of it and before the help is due. Undo never puts down a friend who hadn't said yes to that request.
-- Undo brings a promise back, with its note and its place in line, exactly when its friend has stayed in the circle and has room for it. They have room if it's within their limit, or leaves them no more promises that month than they had before the cancel, or never stopped counting. Telling that they've stayed is only tested, and so is the reminder.
-- Only the family makes a repeat or skips its days. Nothing but its last day changes until it's stopped or that day has ended, and nothing at all after that.
-- When a repeat is made or its last day moves out, each new day that isn't due is on record as planned, started or skipped. That record only goes if the circle is closed, or the day is still just planned and the last day moves in past it.
+- Not answering is never a pass. A friend gets a pass only by their own answer during their turn, or after saying yes, as when they back out. It lasts as long as its request.
+- A turn that runs out is recorded, unless the request is being canceled. Only the family can clear that record, and only after the search has ended. That Cancel and Undo keep it is only tested.
+- Only a friend can end their own rest, for as long as they're in the circle.
+
+Promises:
+- Only the friend whose turn it is can say yes, and only before the turn runs out.
+- Only they or the family can call a promise off, and only until the help is due. After that it stays on record until the circle is closed.
+- If a promise falls through and the search goes on, that friend isn't asked for it again.
+- Once a promise with no time has reached its day, it counts toward its friend's limit and place in line, even if the family cancels it. It stops counting only if they back out, leave or are removed before it's due, or the circle is closed.
+
+Who may do what:
+- Only the family asks, cancels, lets people in or edits its home, though the clock starts the days that they planned. What was asked never changes.
+- Only a friend sets their own offer, or passes on all of a repeat for themselves. That pass lasts until the circle is closed.
+
+Undo:
+- Only the family can undo a cancel, and only within an hour of it and before the help is due.
+- Undo never puts down a friend who hadn't said yes to that request.
+- An Undo that goes through restores the promise that Cancel saved, exactly when its friend has stayed in the circle and has room. That Cancel saves the promise, with its note and its place in line, is only tested. So are the reminder, and telling that a friend has stayed.
+- A friend has room if the promise is within their limit, or never stopped counting, or leaves them no more promises that month than they had just before that one cancel.
+
+Repeats:
+- Only the family makes a repeat or skips its days. Its kind, words, time and pattern never change. Once it's stopped or its last day has ended, it can't be extended or cut short.
+- When a repeat is made or its last day moves out, each new day that isn't due is planned, started or skipped. A day is forgotten only if the circle is closed, or the last day moves in past it while it's still just planned.
 - A day that starts gets one request, with its repeat's kind, words and time, and never gets another. The clock starts none early, and none that's skipped.
 - When the last day moves in, no later day is left to start, and those that had started are canceled, with no Undo. That stopping makes today the last day is only tested.
-- Only a friend can pass on all of a repeat for themselves, and that lasts until the circle is closed.
 
-Proved of single functions, so a new one isn't covered until it's added:
+### Proved of single functions
+A new function isn't covered until it's added to these proofs.
+
+What the buttons and the clock do:
 - A friend can always say yes or pass while it's their turn. Passing and backing out each record a pass.
-- A friend can pass on all of a repeat exactly when it's their turn on one of its days. That records a pass on each of its days that was waiting on them.
-- The clock's job starts each of the circle's planned days whose time has come. That it runs on time is only tested.
-- Canceling a promise leaves it counting exactly when it has no time and its day has come.
-- Every Cancel of help that's still ahead can be undone, and within its hour only the limit on searches can stop that. Undo brings back that request, and adds or brings back no other.
-- The clock's job records a turn that has run out, and moves the search on. That it runs on time is only tested.
+- A friend can pass on all of a repeat exactly when it's their turn on one of its days. That passes on each of its days that was waiting on them.
+- A yes, either kind of pass, a saved offer and the button to start again each end a rest, and clear the count that leads to one.
+- A canceled promise goes on counting exactly when it has no time and its day has come.
+- Canceling help that's still ahead always offers an Undo, which works while it's on offer and fewer than 100 searches are going. That only a stop or a new last day takes the offer away early is only tested.
+- Undo brings back that same request, and adds or brings back no other.
 - "Look again" forgets whose turns ran out on an ended search. When it answers that nobody is left, that's true, or the help is already due.
-- A yes, either kind of pass, a saved offer and the button to start again each end a rest and clear its count.
-- The family's queries about their circle give the same replies whatever passes of either kind, turns, run-out turns, rests and offers are stored. So do their mutations, refusals included, except that "Look again" says whether anyone is left. What Undo saves can depend on a friend's limit (see NOTES.md). Starting a circle and replacing its link are only tested, and so are what their mutations save and whether the emails that are waiting give anything away.
-- Either kind of pass, a turn that runs out, a new offer or starting again changes nothing that the family can read, except by ending a search. The only emails that it queues are "it's your turn", "we've stopped asking" and "nobody is left". The family can still draw conclusions from that news (see NOTES.md), and nothing checks how long a reply takes.
-- When a letter is put into words, news for the family is only for someone who is still in it, news of a turn only for the friend who can still answer it, news of a rest only for a friend who is still resting, a reminder or news that it's back on only for the friend whose help is still ahead, and news that it's off never for a friend whose promise stands. No other letter depends on passes, turns, rests, offers or the home, and none on a request's details or its repeat's days. That each letter is sent at all, to the right address and not to a disabled account, is only tested.
-- A friend's screen of requests is the same whatever a repeat's last day and its other days are. It shows only that a request repeats.
-- A friend's screen is sent the home's address only for a request that they've said yes to, and not after its day. Working out today's date is only tested.
+- The clock starts each planned day whose time has come, and moves a search on when its turn has run out. That it runs on time is only tested.
 
-The proofs take the store's word for its tables and indexes, and say nothing of rows that another release saved.
+What stays private. The *secrets* are who passed, who is being asked, whose turn ran out, who is resting and what each friend offers.
+- Given how each request stands, nothing that the family's screens are sent depends on the secrets. Nor does the reply to anything that they do, even a refusal, except that "Look again" says whether anyone is left. Starting a circle and replacing its link are only tested.
+- A pass, a turn that runs out, a new offer or starting again changes nothing that the family can read, except by ending a search. The only emails that it leads to are "it's your turn", "we've stopped asking" and "nobody is left".
+- No email depends on the secrets or on the home's details, apart from the two that tell a friend of their own turn or rest. That those two leave out the home is only tested. No email has a request's details, or depends on a repeat's last day.
+- A friend's screen of requests is the same whatever a repeat's last day is, and whichever days are still to start. It shows only that a request repeats.
+- That screen is sent the home's address only for a request that they've said yes to, and not after its day.
 
-Checked on every change, and not proved: a friend's open turns still fit after they change their offer or Undo brings their promise back, and only staff can set someone else's name.
+How a request stands does depend on the secrets, so the family can sometimes guess one from "nobody is left", or from an Undo that doesn't bring a friend back (see NOTES.md). That what the family does reveals nothing more is only tested, as is that waiting emails reveal nothing. Nothing checks how long a reply takes.
 
-Only tested: that an Undo never starts a 101st search, which canceled cards are on the board, which dates are a repeat's days and when each starts, when a repeat or a change to one is refused, that the family has seen the promises that such a change cancels, that a rest begins on the third date and brings one email, that a waiting search gets an opening once it's freed, that a turn isn't taken away early, what the date is at the family's home, which weekday a date is, when help is due, how long turns last, that a circle keeps someone from the family, keeping circles apart, and everything on the page. src/fairness.tests compares two circles in different time zones with a plain model, on generated histories. Other tests try the routes across roles, as well as races, lost replies and crashes.
+Who is emailed, judged as the server begins to send:
+- The family's news goes only to someone who is still in the family.
+- "It's your turn" goes only to the friend who can still answer, and "we've stopped asking" only to one who is still resting.
+- A reminder or "it's back on" goes only to the friend whose help is still ahead, and "no longer needed" never to one whose promise stands.
+
+A slow mail relay can still deliver an email after it has stopped being true. That each is sent at all, to the right address and not to a disabled account, is only tested.
+
+### Not proved
+The proofs trust the store's tables and indexes, and say nothing of rows that another release saved.
+
+Checked on every change: a friend's open turns still fit after they change their offer or Undo brings their promise back, and only staff can set someone else's name.
+
+Only tested:
+- Dates and times, which many of the rules above rely on: the date at the family's home, weekdays, when help is due, how long turns last, which dates are a repeat's days and when each starts.
+- That a waiting search gets an opening once it's freed, that a turn isn't taken away early, and that a rest begins on the third date and brings one email.
+- That an Undo never starts a 101st search, and which canceled cards are on the board.
+- When a repeat or a change to one is refused, and that the family has seen the promises that such a change cancels.
+- That circles are kept apart, that each keeps someone from the family, and everything on the page.
+
+src/fairness.tests compares two circles in different time zones with a plain model, on generated histories. Other tests try the routes across roles, as well as races, lost replies and crashes.
 
 ## Finding your way
 - src/rows.stet and src/state.stet are what's saved, src/rules.stet is what every change has to obey, and src/access.stet is who may see what.
