@@ -43,3 +43,37 @@ In a scratch copy, `stet prove` still passed with these four slips at once. The 
 - Canceling a "nobody is left" card forgets whose turns ran out, so that Undo asks them.
 - A thank-you ends every Undo in the circle.
 - The "it's your turn" email has the home's address in it.
+
+## 2027-01-08, a second review, at 24144de
+This looked where the review above didn't. It found one minor bug, and nothing was changed in the program. The three bugs above are still open.
+
+### Bug
+**4. A held-up email that had stopped applying is sent after all, if the request changes again.** This is minor, and the screens stay right.
+- Input: Al has said yes to the pickup. While mail is down, Maya cancels it and presses Undo, and then Al backs out. Mail comes back.
+- Right: Al isn't told that it's canceled. NOTES.md says that such an email is dropped once "a canceled promise is back on", and the ticket's case 7 asks the same.
+- Seen: Al got "No longer needed", which says "This has been canceled", while the board was still looking for a friend and Bo was being asked.
+- A yes does it too. While mail is down, Al says yes and backs out, and Bo says yes. Maya should get one "Bo said yes: Pick up Sofia", and she got two, which reads as two days covered if it's a repeat.
+
+### For the owner to decide
+Each of these was seen. None is clearly against the rules, but each could hurt someone.
+- **One refusal from the relay loses a cancellation for good.** The relay answered Al's "No longer needed" with `552 5.2.2 mailbox full`, and took all mail a second later. The server gave up after that one try, as it did for `550 Sending quota exceeded`. Maya had been told "We'll tell Al", and only the log says that he wasn't. He could still turn up at the school.
+- **Three late-evening requests can rest a whole circle.** On three Mondays at 9:30 pm, Maya asked for 10:30 the next morning. Each time, all four friends' turns ran out between midnight and 6:30 am. After the third, all four were resting, and her next request, for nine days later, was "nobody is left" at once. She isn't told why.
+- **A parent with a second account can tell who passed, in a circle of any size.** Maya lets her other address in as a friend, just behind Al in line. Its turn came at once when Al hadn't offered that help, after ten minutes when he passed, and after a day when he didn't answer. The offer screen warns only of "very few friends".
+- **How long Undo takes can give a pass away.** Al has 40 promises, and has passed on one of two like requests. After 30 Cancels and Undos of each, the quicker one was the one that he'd passed on, in 38 of 40 trials. The difference is about 0.1 ms, on the same machine, and the Undos email friends, so it would be hard to do unnoticed.
+- **A slip in "Last day" cancels a week of a repeat without asking.** On a weekday repeat with no promises yet, Maya entered March 2 for April 2. There was no confirmation and no Undo. She corrected it two seconds later, and March 3, 4, 5 and 8 stayed canceled and off the board.
+- **A friend who helps and then leaves that evening sends someone else to do it again.** Al said yes to help with no time, and left the circle at 7 pm on its day. Maya was emailed "A change of plan", Bo was asked, and the history has no helper to thank.
+- **Disabling the only parent doesn't stop their repeats.** Al was still asked, said yes and was reminded, week after week, with nobody able to see the board or stop it. README.md offers disabling as the way to stop an account from adding requests.
+- **The home's time zone is never shown again, and can't be changed.** It starts as the device's, which is wrong if the deployed parent sets the circle up. A friend in New York saw a Chicago pickup as "3:05 PM", above "Moves on Monday at 3:45 PM", with no zone on either.
+- **One parent's mail trouble keeps a circle from closing.** With the relay putting off only the other parent's mail, and every friend told, closing was refused with "We're still emailing your friends".
+- **A closed circle's address and gate code stay in the data folder for about a day,** even through a restart. In a scene they were there after 24 hours, and gone after 28.
+- Two small things: searching the history for "Nobody" finds none of the rows that say "Nobody was left", and a friend's name with a right-to-left override in it turns the rest of the Stop confirmation backward.
+
+### Tried, with nothing found
+- Old data, on built servers: folders from c627c98, 5c02976 and a0451f1, with promises, turns, a pass, a cancel and unsent mail, and a repeat in the last. Also each data file cut short or removed, a second server on the same folder, and a restart with no mail settings.
+- Mail: a relay that keeps putting off two people, which held up nobody else; international and mixed-case addresses; titles that look like mail encodings; a thank-you with a lone dot, or 1,000 characters on one line.
+- Two at once, 40 times in all: parents who remove each other or both leave, and a yes against closing the circle.
+- Size: 30 friends, 3,600 requests and ten daily repeats. The slowest change that I timed, a friend leaving, took 0.8 s.
+- Staff: inviting an address that has an account, joining with one that's invited, and withdrawing or inviting again someone of a higher rank.
+- The page: five browser languages, odd time zones, the longest names on a phone, 600 random steps in Chromium, two people editing one offer or home, two thank-yous at once, a turn that runs out under an open confirmation, and Back after being removed. An open board was sent no more after a pass than without one.
+
+Not tried: `stet release`, Docker and backups, or a relay with TLS and a login.
