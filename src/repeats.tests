@@ -1,9 +1,13 @@
 // What the family sees of a repeat, and what they can change.
 import tasks
-import test_tabs { css }
+import test_tabs { BrowserTab, css }
+import time
 import server/scenarios { becomes_true, checkpoint, stored_rows, wait }
+import ../share/weekdays { Weekday }
 import ./account { joined, signed_in }
-import ./helpers { Carpool, april, carpool, mail_subjects, march, pickup, pickups, skip_in_chicago }
+import ./helpers {
+  Carpool, Household, april, carpool, mail_subjects, march, pickup, pickups, skip_in_chicago,
+}
 import ./main { play }
 
 with scenarios
@@ -259,6 +263,57 @@ test "moving the last day in cancels the days beyond it, which stay canceled" wi
       == ["3/9 Bo", "3/16 canceled", "3/23 planned", "3/30 planned", "4/6 planned"]
     tab.close()
     expect pool.say_yes_on(15) == [] and pool.say_yes_on(16) == ["Cy 3/23"]
+  })
+}
+
+// Every weekday through March 30, which nobody has answered. Five days are on the board.
+fn school_run() -> Household {
+  home = carpool().home
+  _ = home.post_repeat(Repeat { ..pickups(), weekdays: Weekday.all[..5] })
+  home
+}
+
+fn try_last_day(tab: BrowserTab, day: time.Date) {
+  tab.type("Last day", "{day}")
+  tab.click("Move the last day")
+}
+
+test "a move asks first if it would cancel a day on the board, and only then" with test_tabs {
+  play(() => {
+    home = school_run()
+    tab = home.parent.open_tab("/family/{home.id}/repeats/1")
+    try_last_day(tab, march(2))
+    expect tab.is_visible(
+      "That cancels March 3, March 4, March 5, and March 8, and there's no Undo."
+    )
+    tab.click("Go back")
+    expect home.progress() == List.filled(5, Text("searching"))
+
+    for day in [march(8), april(2)] {
+      try_last_day(tab, day)
+      expect tab.count(css("dialog")) == 0 and home.stakes().value.last_day == day
+    }
+
+    expect home.progress() == List.filled(5, Text("searching"))
+  })
+}
+
+test "a move has to be pressed again if another day that it cancels has started" with test_tabs {
+  play(() => {
+    home = school_run()
+    skip_in_chicago(2, 8h + 59m)
+    tab = home.parent.open_tab("/family/{home.id}/repeats/1")
+    try_last_day(tab, march(5))
+    expect tab.is_visible("That cancels March 8, and there's no Undo.")
+    skip_in_chicago(2, 9h + 1m)
+    tab.click("Move it")
+    expect tab.has_text(css("form"), "Another day has gone on the board")
+    expect home.days()[4..6] == ["3/8 searching", "3/9 searching"]
+
+    tab.click("Move the last day")
+    expect tab.is_visible("That cancels March 8 and March 9, and there's no Undo.")
+    tab.click("Move it")
+    expect home.postings().map(it => it.request.day) == march(2).through(march(5))
   })
 }
 
