@@ -2,7 +2,7 @@
 import tasks
 import test_tabs { BrowserTab, css }
 import time
-import server/scenarios { becomes_true, checkpoint, stored_rows, wait }
+import server/scenarios { becomes_true, checkpoint, move_clock, stored_rows, wait }
 import ../share/weekdays { Weekday }
 import ./account { joined, signed_in }
 import ./helpers {
@@ -314,6 +314,57 @@ test "a move has to be pressed again if another day that it cancels has started"
     expect tab.is_visible("That cancels March 8 and March 9, and there's no Undo.")
     tab.click("Move it")
     expect home.postings().map(it => it.request.day) == march(2).through(march(5))
+  })
+}
+
+// Something that happens while the family has the repeat's screen open.
+type Meanwhile = nothing | day_starts | day_put_back | cancel_undone | yeses
+
+// Returns the days that are then on the board, and aren't canceled.
+fn Carpool.after(self, meanwhile: Meanwhile) -> List<time.Date> {
+  match meanwhile {
+    :nothing => {}
+    :day_starts => move_clock(2m)
+    :day_put_back => @home.put_back(march(9))
+    :cancel_undone => @home.undo(5)
+    :yeses => _ = @say_yes()
+  }
+
+  wait(3s)
+  @home.postings().filter(it => it.progress is not :canceled).map(it => it.request.day)
+}
+
+test "a new last day cancels just the days that the family was shown" with test_tabs {
+  set_time_limit(5m)
+  (last, meanwhile, is_dialog_open) =
+    (march(each(3, 8, 9, 10)), each(Meanwhile.all), each(false, true))
+  play(() => {
+    pool = carpool(["Al"])
+    home = pool.home
+    _ = home.post_repeat(Repeat { ..pickups(), weekdays: Weekday.all })
+    home.skip(march(9))
+    skip_in_chicago(3, 8h + 59m)
+    home.cancel(5)
+    home.pass(pool.friend("Al"), home.asked(pool.friend("Al"))[0])
+    tab = home.parent.open_tab("/family/{home.id}/repeats/1")
+    var on_board = pool.after(if is_dialog_open { :nothing } else { meanwhile })
+    try_last_day(tab, last)
+
+    question = tab.texts(css("dialog p")).join(" ").replace(",", " ").replace(".", " ")
+    named = march(1).through(march(31)).filter(it => question.contains("March {it.day} "))
+    expect named == on_board.filter(it => last < it)
+    if not named.is_empty() {
+      if is_dialog_open { on_board = pool.after(meanwhile) }
+      tab.click("Move it")
+    }
+
+    is_moved = home.stakes().value.last_day == last
+    still_on = pool.after(:nothing)
+    expect on_board.filter(it => not still_on.has(it)) == if is_moved { named } else { [] }
+
+    // Only another day to cancel, or a new promise, makes them press again.
+    is_as_shown = on_board.all(it => it <= last or named.has(it))
+    if meanwhile is not :yeses { expect is_moved == is_as_shown }
   })
 }
 
