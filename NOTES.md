@@ -29,6 +29,7 @@ A *circle* is one family and its friends. Anyone with an account may start one.
 14. Undo brings back the same request, never a copy, and never puts down a friend who hadn't said yes to it.
 15. Only the family can undo a cancel, and only within the hour.
 16. A repeat whose last day has ended stays ended.
+17. A new last day cancels nothing on the board that the family wasn't shown first.
 
 ## Other rules
 - The invitation link only lets someone ask to join. The family sees their name and email address, and lets them in as a friend or as family. Replacing the link ends the old one.
@@ -79,6 +80,7 @@ A *circle* is one family and its friends. Anyone with an account may start one.
 - The family can skip a day that hasn't started, and put it back until it's due.
 - They can move the last day to today or later, not before the first day, and no further off than a single request. Started days beyond it are canceled, as by Cancel but with no Undo, and stay canceled if it's moved out again. Skipped days stay skipped.
 - Stopping a repeat is for good. It cancels the days after today, and leaves today's as it is.
-- Before a move or a stop cancels a promise, the family confirms, seeing whose it is. If the last day or the promises after today have changed since they were shown, they have to press again.
+- Before a move cancels any day on the board, the family confirms, seeing those days, whose promises they have, and that there's no Undo. If another such day has gone on the board since, they have to press again. A day that's already canceled isn't named, though it loses its Undo.
+- Before a stop, they confirm, seeing whose promises it cancels. For a stop or a move, they have to press again if the last day or the promises after today have changed since they were shown.
 - A yes or a Pass is for one day alone, and a friend's card says so.
 - "Pass on all of these" is for a friend whose turn it is on one of a repeat's days. It's a Pass on each of its days that's waiting on them. They're never asked for another, even by "Look again" or after leaving and being let in again, and no search on it waits for them. Their promises stay.

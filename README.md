@@ -66,6 +66,7 @@ What the buttons and the clock do:
 - Canceling help that's still ahead always offers an Undo, which works while it's on offer and fewer than 100 searches are going. That only a stop or a new last day takes the offer away early is only tested.
 - Undo brings back that same request, and adds or brings back no other.
 - "Look again" forgets whose turns ran out on an ended search. When it answers that nobody is left, that's true, or the help is already due.
+- Moving a repeat's last day cancels no request whose day isn't among those that the page says it showed. That the confirmation names those days is only tested.
 - The clock starts each planned day whose time has come, and moves a search on when its turn has run out. That it runs on time is only tested.
 
 What stays private. The *secrets* are who passed, who is being asked, whose turn ran out, who is resting and what each friend offers.

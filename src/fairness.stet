@@ -307,6 +307,21 @@ spec fn State.has_only_canceled_since(self, earlier: State, circle_id: Str, now:
   }
 }
 
+// No need has changed, apart from those of the repeat's days after that one.
+spec fn State.spares_other_needs_since(
+  self,
+  earlier: State,
+  of: RepeatKey,
+  last_day: time.Date,
+) -> Bool {
+  every key: NeedKey {
+    @needs.row(key) == earlier.needs.row(key)
+      or (key.0 == of.0 and any date: time.Date {
+        last_day < date and earlier.days.row((of.0, of.1, date)) == Day.started(key.1)
+      })
+  }
+}
+
 spec fn State.has_only_ended_undos_since(self, earlier: State, circle_id: Str) -> Bool {
   every key: NeedKey {
     @undos.row(key) == earlier.undos.row(key) or (key.0 == circle_id and @undos.row(key) is none)

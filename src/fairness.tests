@@ -362,9 +362,13 @@ fn Street.act_on_repeat(edit self, edit model: Model, deed: RepeatDeed) -> Bool 
     :move_last_day(which, in_days) => {
       repeat = one_of(going, which) else return false
       last_day = days_after(today, in_days)
+      lost = model.needs
+        .filter(it => it.repeat == repeat.number and is_wanted(model, it, now))
+        .map(it => it.request.day)
+        .filter(day => last_day < day)
       is_taken = @change("parent", (user, db, tx) => {
         seen = Seen.of(repeats.calendar(user, db, now, circle, repeat.number).stakes)
-        repeats.move_last_day(user, edit db, edit tx, circle, seen, last_day)
+        repeats.move_last_day(user, edit db, edit tx, circle, seen, last_day, lost)
       })
 
       expect is_taken == (today <= last_day and repeat.request.day <= last_day)

@@ -173,7 +173,8 @@ pub fn Household.stakes(self, number: Int = 1) -> Seen<repeats.Stakes> {
 }
 
 pub fn Household.move_last_day(self, date: time.Date, number: Int = 1) {
-  @parent.send(Server.repeats.move_last_day(@id, @stakes(number), date))
+  shown = @postings().map(it => it.request.day)
+  @parent.send(Server.repeats.move_last_day(@id, @stakes(number), date, shown))
 }
 
 pub fn Household.stop(self, number: Int = 1) {

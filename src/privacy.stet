@@ -225,12 +225,15 @@ pub fn moving_tells_no_secrets(
   circle_id: Text,
   seen: Seen<Stakes>,
   date: time.Date,
+  shown: List<time.Date>,
 ) -> ProofOnly<Bool> fails nothing {
   proved require identical(twins.tx, twins.other_tx)
   claim result
 
   twins.other_db = (copy twins.db).with_secrets_of(twins.other_db)
-  twins.agree((db, tx) => repeats.move_last_day(user, edit db, edit tx, circle_id, seen, date))
+  twins.agree(
+    (db, tx) => repeats.move_last_day(user, edit db, edit tx, circle_id, seen, date, shown)
+  )
 }
 
 pub fn stopping_tells_no_secrets(

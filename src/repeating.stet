@@ -72,7 +72,15 @@ pub fn State.move_last_day(
   family: Family,
   number: Int,
   last_day: time.Date,
+  shown: [time.Date],
 ) {
+  // It cancels no request whose day the family wasn't shown.
+  claim every other: NeedKey {
+    if (old self).needs.row(other) is some(was) and @is_dropped(other) {
+      was.status is :canceled(_) or shown.has(was.request.day)
+    }
+  }
+
   key: RepeatKey = (family.circle_id, number)
   earlier = @going_repeat(family, number, tx.now)
   (circle, moved) = (@circle(family.circle_id), Repeat { ..earlier, last_day })
@@ -83,11 +91,24 @@ pub fn State.move_last_day(
   check_last_day(circle, moved, tx.now)
   @repeats.put(key, moved)
   if last_day < earlier.last_day {
+    if not @days.keys_in(:under(key)).all(day => day.2 <= last_day or @may_go(day, shown)) {
+      fail calls.invalid(
+        "Another day has gone on the board, so nothing was changed. Press again to see it."
+      )
+    }
+
     @call_off_days_after(edit tx, key, last_day)
     @advance_searches(edit tx, family.circle_id)
   } else {
     @ask_for_days(edit tx, key, dates_ahead(circle, moved, earlier.last_day, tx.now))
   }
+}
+
+// A day that's on the board can only be called off if the family was shown it.
+fn State.may_go(self, key: DayKey, shown: [time.Date]) -> Bool {
+  some(:started(number)) = @days.get(key) else return true
+  need = @needs.get((key.0, number)) else return true
+  need.status is :canceled(_) or shown.has(need.request.day)
 }
 
 pub fn State.stop_repeat(edit self, edit tx: Tx, family: Family, number: Int) {
@@ -134,12 +155,14 @@ fn State.call_off_days_after(edit self, edit tx: Tx, key: RepeatKey, last_day: t
   claim @has_nothing_after(key, last_day)
   claim @has_only_dropped_days_since(old self, key, last_day)
   claim @has_only_canceled_since(old self, key.0, tx.now)
+  claim @spares_other_needs_since(old self, key, last_day)
   claim @has_only_ended_undos_since(old self, key.0)
   claim @keeps_lapses_of(old self) and @keeps_silences_of(old self, tx.now)
 
   day_keys = @days.keys_in(:under(key))
   for done, day_key in day_keys {
     invariant @has_only_canceled_since(old self, key.0, tx.now)
+    invariant @spares_other_needs_since(old self, key, last_day)
     invariant @has_only_ended_undos_since(old self, key.0)
     invariant @keeps_lapses_of(old self) and @keeps_silences_of(old self, tx.now)
     invariant @has_only_dropped_days_since(old self, key, last_day)
@@ -149,6 +172,7 @@ fn State.call_off_days_after(edit self, edit tx: Tx, key: RepeatKey, last_day: t
     match @days.get(day_key) {
       some(:planned(_)) => @days.remove(day_key)
       some(:started(number)) => {
+        prove (old self).days.row((key.0, key.1, day_key.2)) == Day.started(number)
         need = @needs.get((key.0, number)) else panic("a day that has started has a request")
         if need.due_at <= tx.now { panic("a day after today isn't due yet") }
         if need.status is not :canceled(_) { @call_off(edit tx, (key.0, number), need) }

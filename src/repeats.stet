@@ -108,6 +108,8 @@ export mutation put_back(
   db.put_day_back(edit tx, db.as_family(user, circle_id), number, date)
 }
 
+// `shown` has the days that the family was told this would cancel. Those aren't among the Stakes,
+// since a day that starts shouldn't stop a move that leaves it alone.
 export mutation move_last_day(
   user: User,
   edit db: State,
@@ -115,10 +117,11 @@ export mutation move_last_day(
   circle_id: Text,
   seen: Seen<Stakes>,
   last_day: time.Date,
+  shown: List<time.Date>,
 ) {
   (family, number) = (db.as_family(user, circle_id), seen.value.number)
   seen.check_unchanged(stakes(db, family, number, tx.now))
-  db.move_last_day(edit tx, family, number, last_day)
+  db.move_last_day(edit tx, family, number, last_day, shown)
 }
 
 export mutation stop(user: User, edit db: State, edit tx: Tx, circle_id: Text, seen: Seen<Stakes>) {

@@ -184,7 +184,7 @@ test "only the family makes, sees or changes a repeat" {
     posting = Server.repeats.post(home.id, pickup(march(2)), :every_week, [:friday], march(30))
     for other in [pool.friend("Al"), home.newcomer("Cy"), joined("Mal"), signed_in("admin")] {
       expect other.send(Server.repeats.stop(home.id, seen)) fails e and e.kind is :not_found
-      expect other.send(Server.repeats.move_last_day(home.id, seen, march(9))) fails e
+      expect other.send(Server.repeats.move_last_day(home.id, seen, march(9), [])) fails e
         and e.kind is :not_found
       expect other.send(posting) fails e and e.kind is :not_found
       expect other.send(Server.repeats.calendar(home.id, 1)) fails e and e.kind is :not_found
@@ -248,7 +248,9 @@ test "moving the last day in cancels the days beyond it, which stay canceled" wi
 
     tab.type("Last day", "2027-03-10")
     tab.click("Move the last day")
-    expect tab.is_visible("That cancels Cy's promise for March 16. We'll tell them.")
+    expect tab.is_visible(
+      "That cancels March 16, and there's no Undo. It ends Cy's promise for March 16. We'll tell them."
+    )
     tab.click("Go back")
     expect pool.home.progress() == ["Bo", "Cy"]
     tab.click("Move the last day")
@@ -384,7 +386,7 @@ test "the last day can move to today or later, from the first day to a year off"
     home.move_last_day(march(10))
     seen = home.stakes()
     skip_in_chicago(11, 0h)
-    expect home.parent.send(Server.repeats.move_last_day(home.id, seen, march(30))) fails e
+    expect home.parent.send(Server.repeats.move_last_day(home.id, seen, march(30), [])) fails e
       and e.message == "That repeat has ended."
   })
 }
@@ -427,7 +429,7 @@ test "stopping a repeat cancels its days after today, for good" with test_tabs {
     tab.click("Stop it")
     expect tab.texts(css(".outcome strong")) == ["Bo said yes"] and tab.count(css(".pattern")) == 0
     expect mail_subjects("Cy", since) == [called_off] and mail_subjects("Bo", since) == []
-    expect home.parent.send(Server.repeats.move_last_day(home.id, seen, march(30))) fails e
+    expect home.parent.send(Server.repeats.move_last_day(home.id, seen, march(30), [])) fails e
       and e.message == "That repeat has ended."
 
     tab.close()
@@ -453,8 +455,9 @@ test "neither change cancels a promise that the family hasn't seen" with test_ta
     skip_in_chicago(2, 9h)
     unanswered = home.stakes()
     _ = pool.say_yes()
-    expect home.parent.send(Server.repeats.move_last_day(home.id, unanswered, march(2))) fails e
-      and e.message.contains("changed")
+    expect home.parent.send(Server.repeats.move_last_day(home.id, unanswered, march(2), [
+      march(9),
+    ])) fails e and e.message.contains("changed")
     expect home.progress() == ["Al", "Bo"]
   })
 }

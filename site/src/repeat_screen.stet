@@ -5,7 +5,7 @@ import router
 import time
 import widgets/dialog
 import widgets/toasts
-import ../../src/repeats { ListedDay, PromisedDay, Stage, Stakes }
+import ../../src/repeats { Calendar, ListedDay, PromisedDay, Stage, Stakes }
 import ./family_layout { FamilyLayout }
 import ./layout { Field }
 import ./repeat_words
@@ -23,7 +23,7 @@ view RepeatScreen(
     <p class="pattern">{repeat_words.describe(@calendar.repeat, @calendar.today)}</p>
   </hgroup>
   if not @request.details.is_blank() { <p class="written">{@request.details}</p> }
-  <Ending circle_id={circle_id} stakes={@calendar.stakes} today={@calendar.today}/>
+  <Ending circle_id={circle_id} calendar={@calendar}/>
   <section>
     <hgroup>
       <h2>"Remaining days"</h2>
@@ -45,23 +45,28 @@ view RepeatScreen(
   </section>
 }
 
-view Ending(circle_id: Text, stakes: Stakes, today: time.Date) {
-  live decision = calls.deciding_on(stakes)
+view Ending(circle_id: Text, calendar: Calendar) {
+  live decision = calls.deciding_on(calendar.stakes)
+  live today = calendar.today
 
   fn move_to(last_day: time.Date) {
-    lost = stakes.after_today.filter(it => last_day < it.date)
-    is_refused_anyway = last_day < today
+    lost = calendar.days.filter(it => last_day < it.date and is_on_board(it)).map(it => it.date)
+    promises = calendar.stakes.after_today.filter(it => last_day < it.date)
+    is_refused_anyway = last_day < @today or last_day < calendar.repeat.request.day
     if lost.is_empty()
         or is_refused_anyway
         or await dialog.confirm(
-          "End on {repeat_words.date_words(last_day, today)}?",
-          detail: losing(lost, today),
+          "End on {repeat_words.date_words(last_day, @today)}?",
+          detail: effect_of_moving(lost, promises, @today),
           accept: "Move it",
           decline: "Go back",
           is_destructive: true,
         ) {
-      await Server.repeats.move_last_day(circle_id, @decision.seen, last_day)
-      toasts.show("The last day is now {repeat_words.date_words(last_day, today)}.", kind: :success)
+      await Server.repeats.move_last_day(circle_id, @decision.seen, last_day, lost)
+      toasts.show(
+        "The last day is now {repeat_words.date_words(last_day, @today)}.",
+        kind: :success,
+      )
     }
   }
 
@@ -69,10 +74,10 @@ view Ending(circle_id: Text, stakes: Stakes, today: time.Date) {
     effect = "Its days after today will be canceled, and it can't be started again."
     if await dialog.confirm(
       "Stop this repeat for good?",
-      detail: if stakes.after_today.is_empty() {
+      detail: if calendar.stakes.after_today.is_empty() {
         effect
       } else {
-        "{effect} {losing(stakes.after_today, today)}"
+        "{effect} That cancels {losing(calendar.stakes.after_today, @today)}"
       },
       accept: "Stop it",
       decline: "Keep it",
@@ -85,7 +90,7 @@ view Ending(circle_id: Text, stakes: Stakes, today: time.Date) {
 
   // allow(unchecked-edit): the call takes a Seen that has the last day, so it can't undo a change.
   <form class="card" on.submit={await move_to(form)}>
-    <Field label="Last day" type="date" name="last_day" value={stakes.last_day} required/>
+    <Field label="Last day" type="date" name="last_day" value={calendar.stakes.last_day} required/>
     <footer>
       <button>"Move the last day"</button>
       <button type="button" class="ghost" on.click={await stop()}>"Stop repeating"</button>
@@ -93,9 +98,19 @@ view Ending(circle_id: Text, stakes: Stakes, today: time.Date) {
   </form>
 }
 
+fn is_on_board(day: ListedDay) -> Bool {
+  day.stage is :started(progress) and progress is not :canceled
+}
+
+fn effect_of_moving(days: [time.Date], promises: [PromisedDay], today: time.Date) -> Text {
+  named = locale.list(days.map(day => repeat_words.date_words(day, today)))
+  effect: Text = "That cancels {named}, and there's no Undo."
+  if promises.is_empty() { effect } else { "{effect} It ends {losing(promises, today)}" }
+}
+
 fn losing(promises: [PromisedDay], today: time.Date) -> Text {
   whose = promises.map(it => "{it.helper}'s promise for {repeat_words.date_words(it.date, today)}")
-  "That cancels {locale.list(whose)}. We'll tell them."
+  "{locale.list(whose)}. We'll tell them."
 }
 
 data Month { key first: time.Date, days: List<ListedDay> }
