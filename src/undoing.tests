@@ -3,7 +3,7 @@ import calls { Seen }
 import tasks
 import test_tabs { css }
 import server/scenarios { becomes_true, checkpoint, kill, set_peer, start, stored_rows, wait }
-import ./board
+import ./board { Helper, Progress }
 import ./helping
 import ./invitations
 import ./roster
@@ -21,6 +21,7 @@ fn with_als_yes(limit: rows.MonthlyLimit = 4) -> Carpool {
 
 const too_late_to_undo = "That can't be undone now. You can ask for it as a new request."
 const its_off: Text = "No longer needed: Pick up Sofia"
+const change_of_plan: Text = "A change of plan: Pick up Sofia"
 const back_on: Text = "It's back on: Pick up Sofia"
 
 // ## The card
@@ -166,7 +167,7 @@ test "the search goes on without a friend who has left since, even one who is ba
     home.undo(1)
     expect home.asked(pool.friend("Bo")) == [1]
     expect mail_subjects("Al", since).filter(it => it.ends_with("Sofia")) == [its_off]
-    expect mail_subjects("Maya", since).has("A change of plan: Pick up Sofia")
+    expect mail_subjects("Maya", since).has(change_of_plan)
     for name in ["Bo", "Cy", "Di"] { home.pass(pool.friend(name), 1) }
     expect home.progress() == ["nobody left"]
   })
@@ -241,6 +242,30 @@ test "two Undos can't share one opening" {
     home.cancel(2)
     for number in [1, 2] { home.undo(number) }
     expect home.progress() == ["Al", "searching"]
+  })
+}
+
+test "two cancels that are undone in the order they were made both bring their promise back" {
+  set_time_limit(2m)
+  play(() => {
+    pool = carpool(["Al"])
+    (home, al) = (pool.home, pool.friend("Al"))
+    for day in [5, 8] {
+      home.accept(al, home.post(pickup(march(day))), "See you on the {day}th")
+    }
+
+    if each(true, false) {
+      home.change_offer(al, Offer { kinds: [:pickup], monthly_limit: 1 })
+    } else {
+      for _ in 0..100 { _ = home.post(pickup(april(20))) }
+    }
+
+    since = checkpoint()
+    for number in [1, 2] { home.cancel(number) }
+    for number in [1, 2] { home.undo(number) }
+    expect home.postings()[..2].map(it => it.progress)
+      == [5, 8].map(day => Progress.covered(Helper { name: "Al", note: "See you on the {day}th" }))
+    expect not mail_subjects("Maya", since).has(change_of_plan)
   })
 }
 
