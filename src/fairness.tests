@@ -576,6 +576,68 @@ test "Undo does just what the model says" (
   }
 }
 
+fn Street.play_after(edit self, after: Pause, deeds: [Deed]) {
+  for deed in deeds {
+    @play(Event { after, is_job_late: false, is_next_door: false, deed })
+  }
+}
+
+// Bo is the only friend. He has said yes four times this month, and then set that limit.
+fn with_four_promises(limit: Few) -> Street {
+  var street = Street()
+  street.play_after(:moment, [:offer(:bo, false, 3, :any_day)])
+  for _ in 0..4 {
+    street.play_after(:moment, [:post(false, 1, :noon), :accept(0)])
+  }
+
+  street.play_after(:moment, [:offer(:bo, false, limit, :any_day)])
+  street
+}
+
+fn Street.bos_promises(self) -> Int {
+  @db.needs_of("a").count(((_, need)) => need.promise() is not none)
+}
+
+test "while a friend takes on nothing else, every Undo brings their promise back" (
+  limit: Few,
+  presses: [(Bool, Few, Bool); 12],
+) {
+  set_time_limit(5m)
+  var street = with_four_promises(limit)
+  for (is_undo, which, is_late) in presses {
+    deed: Deed = if is_undo { :undo(which) } else { :cancel(which) }
+    street.play_after(if is_late { :minutes } else { :moment }, [deed])
+    expect street.db.needs_of("a").all(((_, need)) => need.status is :covered(_) | :canceled(_))
+  }
+}
+
+type Shuffle = cancel(Few) | undo(Few) | take_on | back_out(Few) | set_limit(Few)
+
+test "Undo takes a friend beyond their limit only back to what they had before a cancel" (
+  first_limit: Few,
+  steps: [(Shuffle, Few, Bool); 12],
+) {
+  set_time_limit(5m)
+  var street = with_four_promises(first_limit), most_before_a_cancel = 0
+  for (step, which, is_undo) in steps {
+    deeds: List<Deed> = match step {
+      :cancel(nth) => [:cancel(nth)]
+      :undo(nth) => [:undo(nth)]
+      :take_on => [:post(false, 1, :noon), :accept(0)]
+      :back_out(nth) => [:back_out(nth)]
+      :set_limit(limit) => [:offer(:bo, false, limit, :any_day)]
+    }
+
+    for deed in deeds + [if is_undo { :undo(which) } else { :cancel(which) }] {
+      had = street.bos_promises()
+      if deed is :cancel(_) { most_before_a_cancel = max(most_before_a_cancel, had) }
+      street.play_after(:moment, [deed])
+      expect street.bos_promises()
+        <= max(had, max(street.db.offer("a", "bo").monthly_limit, most_before_a_cancel))
+    }
+  }
+}
+
 // Bo's turns have run out on two dates, and he holds two more.
 const silent_deeds: List<(Pause, Deed)> = [
   (:moment, :offer(:bo, true, 2, :any_day)),
