@@ -1,7 +1,7 @@
 # Notes
 
 ## Open questions
-- **Should a canceled promise hold its friend's opening for the hour of its Undo?** It doesn't, since a cancel has always freed that at once. So the friend can say yes to something else and fill their month, and then rule 3 outranks Undo, and the search goes on without them. The family gets no reason, but could work out that the friend is at their limit. Holding the opening would close that gap, but a request that needs the opening would wait up to an hour.
+None.
 
 ## Rules that always hold
 A *circle* is one family and its friends. Anyone with an account may start one.
@@ -30,6 +30,7 @@ A *circle* is one family and its friends. Anyone with an account may start one.
 15. Only the family can undo a cancel, and only within the hour.
 16. A repeat whose last day has ended stays ended.
 17. A new last day cancels nothing on the board that the family wasn't shown first.
+18. Undo never takes a friend beyond their limit, except back to what they had before the cancels.
 
 ## Other rules
 - The invitation link only lets someone ask to join. The family sees their name and email address, and lets them in as a friend or as family. Replacing the link ends the old one.
@@ -65,9 +66,10 @@ A *circle* is one family and its friends. Anyone with an account may start one.
 - After Cancel, the card stays on the family's board for an hour, marked as canceled and left out of the count of requests, with an Undo button. Each new cancel starts a new hour.
 - Undo is refused, and the card goes, once the hour is over, the help is due, or a stop or a new last day has ruled that day out, even if the last day is then moved out again. Days that those cancel have no Undo, and nor has anything that an earlier release canceled.
 - If a friend had said yes, their promise stands again, with its note, its place in line and any reminder that's still ahead. They're emailed that it's back on. Like any promise, it outlasts a narrower offer, a lower limit, a rest and "Pass on all of these". Any of their turns that no longer fits their limit moves on.
-- The promise doesn't come back if its friend has left or been removed since, even if they've been let in again. Nor does it if it would take them beyond their limit, and also leave them more promises that month than they had before the cancel. It's then as if they had backed out: the search goes on without them, it counts for nothing, and the family is emailed that it has fallen through.
+- Cancels of one friend's promises for one month make a *run*, so long as each comes while an earlier one can still be undone, and the friend has taken on nothing else that month since the first. A promise that Undo brings back from before the run counts as taken on. While they have nothing else, a run can be undone in any order, whatever their limit.
+- A canceled promise doesn't hold its friend's opening. It doesn't come back if they've taken on something else, and it would put them beyond their limit, with more promises that month than they had just before that cancel. Nor does it if they've left or been removed since, even if they've been let in again. It's then as if they had backed out: the search goes on without them, it counts for nothing, and the family is emailed that it has fallen through.
 - If nobody had said yes, the search goes on in the usual order, even if it had ended. Friends whose turns ran out aren't asked, but one whose turn the cancel cut short can be.
-- With 100 searches going, an Undo that would start another is refused, and the card stays. So is one whose friend has taken on more that month since the cancel, whatever their limit, so that the refusal can't give that away.
+- With 100 searches going, an Undo that would start another is refused, and the card stays. So is one that only the friend's limit could allow, whatever that limit is, so that the refusal can't give that away.
 - Undo does nothing to a request that isn't canceled, so a second press is harmless.
 
 ## Repeats

@@ -47,7 +47,7 @@ Undo:
 - Only the family can undo a cancel, and only within an hour of it and before the help is due.
 - Undo never puts down a friend who hadn't said yes to that request.
 - An Undo that goes through restores the promise that Cancel saved, exactly when its friend has stayed in the circle and has room. That Cancel saves the promise, with its note and its place in line, is only tested. So are the reminder, and telling that a friend has stayed.
-- A friend has room if the promise is within their limit, or never stopped counting, or leaves them no more promises that month than they had just before that one cancel.
+- A friend has room if the promise is within their limit, or never stopped counting, or leaves them no more promises that month than they had just before that cancel. They also have room if all their promises that month are among those that Cancel noted, which are the ones that they had then, or that an earlier cancel of theirs noted. That this lets several cancels be undone in any order is only tested.
 
 Repeats:
 - Only the family makes a repeat or skips its days. Its kind, words, time and pattern never change. Once it's stopped or its last day has ended, it can't be extended or cut short.

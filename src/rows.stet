@@ -188,7 +188,15 @@ pub NeedIndexes is store.Indexes<NeedKey, Need> {
 
 // The family's chance to bring back a need that they've canceled. If a friend had said yes,
 // `promises_held` is how many they had for that month just before, including that one.
-pub data Undo { ends_at: Moment, promises_held: Int = 0 }
+// `held_together` has the numbers of those that they had before the first of a run of cancels.
+pub data Undo {
+  ends_at: Moment,
+  promises_held: Int = 0,
+  canceled_at: Moment = Moment.epoch(),
+  held_together: List<Int> = [],
+}
+
+pub fn Undo.has_all(self, numbers: [Int]) -> Bool { numbers.all(it => @held_together.has(it)) }
 
 pub data UndoIndexes { ends: store.Due }
 

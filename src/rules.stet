@@ -68,6 +68,7 @@ fn undos_last_their_hour(before: State, after: State, actor: Str, now: Moment) -
       and after.needs.get(key)?.status is some(:canceled(_))
       and undo.ends_at == min(now + 1h, need.due_at)
       and undo.promises_held == before.promises_beside(key.0, need)
+      and undo.held_together == before.held_before_cancels(key.0, need, now)
   })
 }
 
@@ -96,7 +97,9 @@ fn undos_bring_back_promises(before: State, after: State) -> Bool {
     (some(was), some(undo)) = (old_need, before.undos.get(key)) else return false
     made = was.yes() else return true
     most = max(undo.promises_held, before.offer(key.0, made.friend_id).monthly_limit)
-    has_room = made.still_counts or before.promises_beside(key.0, was) < most
+    has_room = made.still_counts
+      or before.promises_beside(key.0, was) < most
+      or before.numbers_beside(key.0, was).all(number => undo.held_together.has(number))
     is_held_to_it = has_room and before.has_stayed(key.0, made)
     kept = need?.promise()
       else return not is_held_to_it and after.passes.has((key.0, key.1, made.friend_id))

@@ -98,8 +98,12 @@ test "what was asked never changes" {
 fn cancel_lawn(edit db: State, undo_lasts: Duration = 1h) {
   need = db.needs.get(("c", 1)) else panic("it was asked")
   db.needs.put(("c", 1), need.canceled(time.date(Moment.epoch())))
-  promises_held = if need.status is :covered(_) { 1 } else { 0 }
-  db.undos.put(("c", 1), Undo { ends_at: Moment.epoch() + undo_lasts, promises_held })
+  held_together: List<Int> = if need.status is :covered(_) { [1] } else { [] }
+  db.undos.put(("c", 1), Undo {
+    ends_at: Moment.epoch() + undo_lasts,
+    promises_held: held_together.size,
+    held_together,
+  })
 }
 
 test "an Undo begins with its cancel, and lasts an hour or until the help is due" {
@@ -116,6 +120,23 @@ test "an Undo begins with its cancel, and lasts an hour or until the help is due
   cancel_lawn(edit before, 10m)
   expect broken_by("maya", before: before, db => cancel_lawn(edit db, 20m)) == rule
   expect broken_by("", before: before, db => db.undos.remove(("c", 1))) == rule
+}
+
+test "an Undo remembers only promises that its friend had" {
+  var before = sample_state()
+  say_yes(edit before, "bo")
+  is_padded = each(false, true)
+  expect broken_by("maya", before: before, db => {
+    cancel_lawn(edit db)
+    if is_padded {
+      _ = db.undos.update(("c", 1), undo => undo.held_together.push(2))
+    }
+  })
+    == if is_padded {
+      "an Undo begins with its cancel, and lasts an hour or until the help is due"
+    } else {
+      ""
+    }
 }
 
 // Bo's promise has just been canceled.
@@ -175,6 +196,17 @@ test "Undo doesn't take a friend beyond their limit" {
     } else {
       "a friend's open turns fit beside a promise that's back on"
     }
+}
+
+test "Undo doesn't drop a promise that its friend had together with the rest" {
+  var before = with_bo_canceled()
+  before.needs.put(("c", 2), covered_by("bo"))
+  _ = before.undos.update(("c", 1), undo => undo.held_together.push(2))
+  expect broken_by("maya", before: before, db => bring_back(edit db)) == ""
+  expect broken_by("maya", before: before, db => {
+    bring_back(edit db, lawn(:nobody_left))
+    db.record_pass(("c", 1), "bo", Moment.epoch())
+  }) == "Undo brings back a promise as it was, unless its friend can't be held to it"
 }
 
 test "Undo never puts down a friend who hadn't said yes" {

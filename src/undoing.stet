@@ -9,7 +9,40 @@ fn State.offer_undo(edit self, key: NeedKey, need: Need, now: Moment) {
   @undos.put(key, Undo {
     ends_at: min(now + time_to_undo, need.due_at),
     promises_held: held else 0,
+    canceled_at: now,
+    held_together: @held_before_cancels(key.0, need, now),
   })
+}
+
+// A cancel continues the run of its friend's latest one that can still be undone, unless they've
+// taken on something else since. So one Undo doesn't make the next look like more than they had.
+fn State.held_before_cancels(self, circle_id: Str, need: Need, now: Moment) -> List<Int> {
+  // Cancel and the rule that checks it both call this.
+  claim every number in @numbers_beside(circle_id, need) { result.has(number) }
+  claim result == @numbers_beside(circle_id, need) or any key: NeedKey {
+    key.0 == circle_id
+      and @undos.row(key)?.held_together == result
+      and @needs.row(key)?.yes()?.friend_id == need.yes()?.friend_id
+  }
+
+  held = @numbers_beside(circle_id, need)
+  helper = need.yes()?.friend_id else return held
+  runs = @undos.keys_in(:under(circle_id)).filter_map(key => {
+    undo = try @undos.get(key)
+    is_theirs = @needs.get(key)?.yes()?.friend_id == helper
+    if is_theirs and now < undo.ends_at and undo.has_all(held) { undo } else { none }
+  })
+
+  runs.max_by(it => it.canceled_at)?.held_together else held
+}
+
+// The numbers of the promises that the friend who said yes to this need has in its month.
+fn State.numbers_beside(self, circle_id: Str, need: Need) -> List<Int> {
+  helper = need.yes()?.friend_id else return []
+  @needs
+    .all_with_key(it => it.helper, (circle_id, helper, need.request.month()))
+    .keys()
+    .map(it => it.1)
 }
 
 pub fn State.undo_cancel(edit self, edit tx: Tx, family: Family, number: Int) {
@@ -40,6 +73,7 @@ pub fn State.undo_cancel(edit self, edit tx: Tx, family: Family, number: Int) {
     month = need.request.month()
     has_taken_on_more = not promise.still_counts
       and @promise_count(key.0, promise.friend_id, month) >= undo.promises_held
+      and not undo.has_all(@numbers_beside(key.0, need))
 
     // This leaves the friend's limit out of it, since a refusal mustn't depend on an offer.
     if not has_stayed or has_taken_on_more { @check_room_for_search(family) }
