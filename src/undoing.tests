@@ -2,7 +2,9 @@
 import calls { Seen }
 import tasks
 import test_tabs { css }
-import server/scenarios { becomes_true, checkpoint, kill, set_peer, start, stored_rows, wait }
+import server/scenarios {
+  becomes_true, checkpoint, kill, last_as_reply, set_peer, start, stored_rows, wait,
+}
 import ./board { Helper, Progress }
 import ./helping
 import ./invitations
@@ -242,6 +244,31 @@ test "two Undos can't share one opening" {
     home.cancel(2)
     for number in [1, 2] { home.undo(number) }
     expect home.progress() == ["Al", "searching"]
+  })
+}
+
+test "the family is told that a yes no longer stands, with no blame or reason" with test_tabs {
+  play(() => {
+    pool = with_als_yes(limit: 1)
+    home = pool.home
+    home.cancel(1)
+    home.accept(pool.friend("Al"), home.post(pickup(march(8))))
+    home.cancel(2)
+    home.undo(1)
+    wait(5s)
+    (tab, since) = (home.parent.open_tab("/"), checkpoint())
+    tab.click("Undo: Pick up Sofia")
+    expect home.progress() == ["Al", "searching"] and pool.turns() == ["Bo 3/8"]
+    expect mail_subjects("Maya", since) == [change_of_plan]
+    letter = last_as_reply(since.outgoing_calls("MAIL Maya@example.com")).body
+    expect letter.starts_with("The earlier yes no longer stands")
+    expect tab.texts(css(".lost-yes")) == ["The earlier yes no longer stands."]
+    for words in ["limit", "make it"] {
+      expect not letter.contains(words) and not tab.screen().contains(words)
+    }
+
+    _ = pool.say_yes()
+    expect becomes_true(5s, () => tab.count(css(".lost-yes")) == 0)
   })
 }
 
