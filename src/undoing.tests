@@ -272,6 +272,40 @@ test "the family is told that a yes no longer stands, with no blame or reason" w
   })
 }
 
+// Every way that a promise can fall through.
+type Loss = backs_out | leaves | is_removed | is_full_by_undo | is_gone_by_undo
+
+test "only a friend's own choice is put down to them" with test_tabs {
+  play(() => {
+    (pool, loss) = (with_als_yes(limit: 1), each(Loss.all))
+    (home, al, since) = (pool.home, pool.friend("Al"), checkpoint())
+    is_undone = loss is :is_full_by_undo | :is_gone_by_undo
+    if is_undone { home.cancel(1) }
+    match loss {
+      :backs_out => al.send(Server.helping.back_out(home.id, 1))
+      :leaves | :is_gone_by_undo => al.send(Server.roster.leave(home.id))
+      :is_removed => home.parent.send(Server.roster.remove(home.id, Seen.of(home.member("Al"))))
+      :is_full_by_undo => home.accept(al, home.post(pickup(march(8))))
+    }
+
+    if is_undone { home.undo(1) }
+    wait(5s)
+    letter = last_as_reply(since.outgoing_calls("MAIL Maya@example.com"))
+    is_own_choice = loss is :backs_out | :leaves
+    expect letter.contains("can no longer make it") == is_own_choice
+    expect letter.contains("earlier yes no longer stands") == not is_own_choice
+    expect home.parent.open_tab("/").is_visible("The earlier yes no longer stands.")
+      == not is_own_choice
+
+    // That's forgotten by the time the next friend backs out.
+    home.accept(pool.friend("Bo"), 1)
+    pool.friend("Bo").send(Server.helping.back_out(home.id, 1))
+    wait(5s)
+    expect last_as_reply(since.outgoing_calls("MAIL Maya@example.com"))
+      .contains("can no longer make it")
+  })
+}
+
 test "two cancels that are undone in the order they were made both bring their promise back" {
   set_time_limit(2m)
   play(() => {
