@@ -68,6 +68,7 @@ A *circle* is one family and its friends. Anyone with an account may start one.
 - If a friend had said yes, their promise stands again, with its note, its place in line and any reminder that's still ahead. They're emailed that it's back on. Like any promise, it outlasts a narrower offer, a lower limit, a rest and "Pass on all of these". Any of their turns that no longer fits their limit moves on.
 - Cancels of one friend's promises for one month make a *run*, so long as each comes while an earlier one can still be undone, and the friend has taken on nothing else that month since the first. A promise that Undo brings back from before the run counts as taken on. While they have nothing else, a run can be undone in any order, whatever their limit.
 - A canceled promise doesn't hold its friend's opening. It doesn't come back if they've taken on something else, and it would put them beyond their limit, with more promises that month than they had just before that cancel. Nor does it if they've left or been removed since, even if they've been let in again. It's then as if they had backed out: the search goes on without them, it counts for nothing, and the family is emailed that it has fallen through.
+- When a yes doesn't come back, or its friend is removed, the card and the family's email say only that the earlier yes no longer stands. The card says so until there's another yes.
 - If nobody had said yes, the search goes on in the usual order, even if it had ended. Friends whose turns ran out aren't asked, but one whose turn the cancel cut short can be.
 - With 100 searches going, an Undo that would start another is refused, and the card stays. So is one that only the friend's limit could allow, whatever that limit is, so that the refusal can't give that away.
 - Undo does nothing to a request that isn't canceled, so a second press is harmless.

@@ -19,6 +19,7 @@ pub data Posting {
   key number: Int,
   request: Request,
   progress: Progress,
+  has_lost_yes: Bool,
   is_ahead: Bool,
   would_count_if_canceled: Bool,
   repeats: Bool,
@@ -46,6 +47,7 @@ fn describe(db: State, number: Int, need: Need, now: Moment, today: time.Date) -
     number,
     request: need.request,
     progress: progress_of(db, need),
+    has_lost_yes: need.has_lost_yes and need.status is :searching | :nobody_left,
     is_ahead: now < need.due_at,
     would_count_if_canceled: need.would_count_if_canceled(today),
     repeats: need.repeat is not none,

@@ -59,6 +59,7 @@ pub fn about_need(news: NeedNews, circle: Circle, need: Need, helper: Str) -> Le
       "Nobody is left to ask: {title}",
       "We couldn't find anyone for this:\n\n{what}\n\nAnother day might suit someone.",
     )
+    :backed_out if need.has_lost_yes => Letter(:board, "A change of plan: {title}", "The earlier yes no longer stands:\n\n{what}")
     :backed_out => Letter(
       :board,
       "A change of plan: {title}",

@@ -187,7 +187,7 @@ pub fn State.back_out(edit self, edit tx: Tx, friend: Friend, number: Int) {
 }
 
 fn State.release_promise(edit self, edit tx: Tx, key: NeedKey, need: Need, friend_id: Str) {
-  @needs.put(key, Need { ..need, status: :searching })
+  @needs.put(key, Need { ..need, status: :searching, has_lost_yes: friend_id != tx.user_id })
   @record_pass(key, friend_id, tx.now)
   @tell_family(edit tx, key.0, :need(key.1, :backed_out))
 }
