@@ -2,8 +2,9 @@
 import server/scenarios { wait }
 import ./circles
 import ./helpers { Carpool, march, pickup }
+import ./history
 import ./offers { Offer }
-import ./relay { FakeRelay, Relay, news_for, play_with_relay }
+import ./relay { FakeRelay, Relay, Stage, news_for, play_with_relay }
 
 with scenarios, Relay = FakeRelay {}
 
@@ -37,5 +38,51 @@ test "a cancellation that the relay refuses is sent later, and holds up only clo
     wait(1h)
     expect news_for("Al") == [asked, its_off]
     home.parent.send(closing)
+  })
+}
+
+const refusals: List<Text> = [
+  "552 5.2.2 mailbox full",
+  "550 Sending quota exceeded",
+  "550 5.1.1 no such user",
+  "554 5.7.1 rejected",
+  "452 4.2.2 try later",
+]
+
+// None is an outage.
+test "any refusal is tried again as an outage is, for about three days" {
+  set_time_limit(5m)
+  (stage, reply) =
+    (each(Stage.addressing, Stage.confirming), each([none] + refusals.map(it => some(it))))
+  lasts = each(1s, 70h, 75h)
+  play_with_relay(names: ["Al"], pool => {
+    pool.get_als_yes()
+    if reply is some(refusal) { Relay.refuse("Al", stage, refusal) } else { Relay.set_down(true) }
+    pool.home.cancel(1)
+    wait(lasts, jumps: 20)
+    Relay.stop_refusing()
+    Relay.set_down(false)
+    wait(15m, jumps: 20)
+    expect news_for("Al").count(it => it == its_off) == if lasts < 72h { 1 } else { 0 }
+    pool.home.parent.send(Server.circles.close(pool.home.id))
+  })
+}
+
+test "however much of one person's mail is refused, nobody else's waits" {
+  set_time_limit(5m)
+  reply = each(refusals)
+  play_with_relay(names: ["Al"], limit: 31, pool => {
+    (home, al) = (pool.home, pool.friend("Al"))
+    Relay.refuse("Maya", :addressing, reply)
+    for count in 1..=30 {
+      home.accept(al, home.post(pickup(march(5))))
+      home.parent.send(Server.history.thank(home.id, count, "Thank you!"))
+      wait(1s)
+      expect news_for("Al").count(it => it.starts_with("A thank-you")) == count
+    }
+
+    Relay.stop_refusing()
+    wait(15m, jumps: 20)
+    expect news_for("Maya").size == 30
   })
 }
