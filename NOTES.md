@@ -56,9 +56,10 @@ A *circle* is one family and its friends. Anyone with an account may start one.
 - The homecoming date is only ever shown to the family.
 - A request moves from the board to the history when its day ends. A canceled one is in neither, once its Undo has gone. Each yes can get one thank-you note.
 - A friend is emailed when they're let in, on their turn, when they start resting, at 6 pm the day before they help, and at a cancellation, a promise that's back on or a thank-you. The family is emailed when someone asks to join or says yes, when a promise falls through, and when nobody is left. A parent who asks, looks again or undoes a cancel, and sees at once that nobody is left, isn't emailed that.
+- A circle's email that the relay refuses is tried again as in an outage, and delays nobody else's.
 - An email that was held up is dropped if it no longer applies, as when its turn has run out, its rest has ended, a canceled promise is back on or a reminder's help was already due.
 - A disabled account gets no email, and its turns run out unanswered.
-- Closing a circle erases its rows. It's refused while a promise is still ahead, or one of its emails is waiting to go out. An email about a turn or a rest doesn't count, since that would show when a friend had passed or not answered, and it's dropped.
+- Closing a circle erases its rows. It's refused while a promise is still ahead, or one of its emails is waiting to go out, even after a refusal. An email about a turn or a rest doesn't count, since that would show when a friend had passed or not answered, and it's dropped.
 - The confirmations for Cancel, a yes, Pass and backing out each name the request's day.
 - There are no quotas on circles, requests or asking to join.
 

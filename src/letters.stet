@@ -102,7 +102,7 @@ fn describe(request: Request) -> Text {
   "{request.title}\n{day}{of_day else ""}"
 }
 
-// If this fails, it's called again later.
+// If this fails, it's called again later, for about three days.
 pub fn send(letter: Letter, to: Str, circle_id: Str) {
   mailer = mail_settings.mailer()
   address = smtp.Address.parse_international(to) else fail jobs.give_up(error.other("bad address"))
@@ -113,7 +113,11 @@ pub fn send(letter: Letter, to: Str, circle_id: Str) {
     text: "{letter.text}\n\n{link_to(letter.screen, circle_id)}\n",
   }
 
-  with mail.Transport = mailer.relay { jobs.require_sent(mail.try_send("", message)) }
+  // A full mailbox or a spent quota sounds as final as a bad address, so no refusal is taken as final.
+  match mail.try_send_smtp(mailer.relay, "", message) {
+    :give_up(refusal, _) => fail refusal
+    verdict => jobs.require_sent(verdict)
+  }
 }
 
 fn link_to(screen: Screen, circle_id: Str) -> Href {

@@ -60,7 +60,7 @@ pub fn State.close_circle(edit self, family: Family, tx: Tx) {
 
   // A cancellation couldn't be put into words once its request had gone.
   if Notices {}.count_for(tx, id) > 0 {
-    fail calls.invalid("We're still emailing your friends. Try again in a few minutes.")
+    fail calls.invalid("We're still emailing your friends. Try again in a few minutes. If an email won't go, we keep trying for three days.")
   }
 
   @circles.remove(id)
