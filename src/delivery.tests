@@ -2,6 +2,7 @@
 import server/scenarios { wait }
 import ./circles
 import ./helpers { Carpool, march, pickup }
+import ./helping
 import ./history
 import ./offers { Offer }
 import ./relay { FakeRelay, Relay, Stage, news_for, play_with_relay }
@@ -84,5 +85,42 @@ test "however much of one person's mail is refused, nobody else's waits" {
     Relay.stop_refusing()
     wait(15m, jumps: 20)
     expect news_for("Maya").size == 30
+  })
+}
+
+// ## Outages
+
+fn end_outage() {
+  wait(2s)
+  Relay.set_down(false)
+  wait(15m, jumps: 20)
+}
+
+test "after an outage, a friend hears of a cancel once, and not at all if it was undone" {
+  play_with_relay(pool => {
+    (home, backs_out) = (pool.home, each(true, false))
+    pool.get_als_yes()
+    Relay.set_down(true)
+    home.cancel(1)
+    home.undo(1)
+    if backs_out {
+      pool.friend("Al").send(Server.helping.back_out(home.id, 1))
+    } else {
+      home.cancel(1)
+    }
+
+    end_outage()
+    expect news_for("Al") == if backs_out { [asked] } else { [asked, its_off] }
+  })
+}
+
+test "after an outage, the family hears once who has said yes" {
+  play_with_relay(pool => {
+    Relay.set_down(true)
+    pool.get_als_yes()
+    pool.friend("Al").send(Server.helping.back_out(pool.home.id, 1))
+    pool.home.accept(pool.friend("Bo"), 1)
+    end_outage()
+    expect news_for("Maya") == ["Bo said yes"]
   })
 }
