@@ -1,16 +1,22 @@
 // What people are told when the mail relay refuses an email, is down or is slow.
-import server/scenarios { wait }
+import calls { Seen }
+import server/scenarios { TestClient, wait }
+import ./account { signed_in }
+import ./board
 import ./circles
 import ./helpers { Carpool, march, pickup }
 import ./helping
 import ./history
+import ./invitations
 import ./offers { Offer }
-import ./relay { FakeRelay, Relay, Stage, news_for, play_with_relay }
+import ./relay { Email, FakeRelay, Relay, Stage, news_for, play_with_relay }
+import ./roster
 
 with scenarios, Relay = FakeRelay {}
 
 const asked: Text = "Can you help The Riveras? Pick up Sofia"
 const its_off: Text = "No longer needed"
+const back_on: Text = "It's back on"
 
 // Al says yes to the pickup on March 5, which is request 1, and the mail about that goes out.
 fn Carpool.get_als_yes(self) {
@@ -122,5 +128,114 @@ test "after an outage, the family hears once who has said yes" {
     pool.home.accept(pool.friend("Bo"), 1)
     end_outage()
     expect news_for("Maya") == ["Bo said yes"]
+  })
+}
+
+// ## Any history
+
+type Deed = say_yes | cancel | undo | back_out | pass | remove | look_again | ask_to_join | withdraw
+
+// Picks among the deeds that make sense at the time.
+type Pick = Int where 0 <= it <= 11
+
+// The pickup's history. Its friends offer pickups, and Ed isn't in the circle. `counted_on` has the
+// friends who have said yes, and haven't backed out.
+type Story { pool: Carpool, ed: TestClient, counted_on: Set<Text> = Set() }
+
+fn Story.new(pool: Carpool) -> Story {
+  _ = pool.home.post(pickup(march(5)))
+  Story { pool, ed: signed_in("Ed") }
+}
+
+// "searching", "nobody left", "canceled", or who said yes.
+fn Story.progress(self) -> Text { copy @pool.home.progress()[0] }
+
+fn Story.is_listed(self, name: Str) -> Bool {
+  @pool.home.parent.send(Server.roster.list(@pool.home.id)).any(it => it.name == name)
+}
+
+fn Story.whose_turn(self) -> Text? {
+  @pool.friends.first_where(
+    ((name, friend)) => @is_listed(name) and @pool.home.asked(friend) == [1]
+  )?.0
+}
+
+fn Story.go_on(edit self, pick: Pick) {
+  (home, progress) = (@pool.home, @progress())
+  var deeds: List<Deed> = match progress {
+    "searching" => [:say_yes, :cancel, :say_yes, :pass, :say_yes]
+    "canceled" => [:undo, :undo, :undo]
+    "nobody left" => [:look_again, :cancel, :look_again]
+    else => [:cancel, :back_out, :cancel, :remove, :cancel]
+  }
+
+  deeds.push(if @is_listed("Ed") { :withdraw } else { :ask_to_join })
+  name = @whose_turn() else progress
+  match deeds[pick % deeds.size] {
+    :say_yes => {
+      home.accept(@pool.friend(name), 1)
+      @counted_on.add(name)
+    }
+    :back_out => {
+      @pool.friend(name).send(Server.helping.back_out(home.id, 1))
+      @counted_on.swap_remove(name)
+    }
+    :cancel => home.cancel(1)
+    :undo => home.undo(1)
+    :pass => home.pass(@pool.friend(name), 1)
+    :remove => home.parent.send(Server.roster.remove(home.id, Seen.of(home.member(name))))
+    :look_again => _ = home.parent.send(Server.board.look_again(home.id, 1))
+    :ask_to_join => @ed.send(Server.invitations.ask_to_join(home.code()))
+    :withdraw => @ed.send(Server.roster.leave(home.id))
+  }
+}
+
+fn Story.is_so(self, email: Email) -> Bool {
+  (progress, news) = (@progress(), email.subject.cut(':').0)
+  if email.text.contains("has been canceled") and progress != "canceled" { return false }
+  match news {
+    "No longer needed" => progress != email.to and @counted_on.has(email.to)
+    "It's back on" => progress == email.to
+    "A change of plan" => progress is "searching" | "nobody left"
+    "Nobody is left to ask" => progress == "nobody left"
+    "Someone has asked to join your circle" => @is_listed("Ed")
+    _ if news == asked => @whose_turn() == email.to
+    else => news == "{progress} said yes"
+  }
+}
+
+// Nobody turns up for nothing, stays home when they're expected, or misses their turn.
+fn Story.check_last_words(self) {
+  for name in @counted_on {
+    last_word = news_for(name).last_where(it => it == its_off or it == back_on)
+    expect (last_word == its_off) == (@progress() != name)
+  }
+
+  if @whose_turn() is some(name) { expect news_for(name).last() == asked }
+}
+
+const everyone: List<Text> = ["Maya", "Al", "Bo", "Cy", "Di"]
+
+test "whatever happens in an outage, nobody is told what's no longer so, or told it twice" (
+  before: [Pick; 3],
+  how_many_before: Pick,
+  during: [Pick; 6],
+) {
+  set_time_limit(5m)
+  play_with_relay(pool => {
+    var story = Story(pool)
+    for pick in before[..how_many_before % 4] { story.go_on(pick) }
+    wait(5s)
+    Relay.set_down(true)
+    told_before = everyone.map(name => Relay.taken(name).size)
+    for pick in during { story.go_on(pick) }
+    end_outage()
+    for at, name in everyone {
+      emails = Relay.taken(name)[told_before[at]..].list()
+      expect emails.filter(it => not story.is_so(it)) == []
+      expect Set.of(emails.map(it => it.subject)).size == emails.size
+    }
+
+    story.check_last_words()
   })
 }

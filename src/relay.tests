@@ -4,6 +4,7 @@ import net
 import streams
 import tasks
 import server/scenarios { start, wait }
+import ./account { joined }
 import ./helpers { Carpool, carpool }
 import ./main { play }
 import ./rows
@@ -45,10 +46,12 @@ fn FakeRelay.taken(self, name: Text) -> List<Email> { @emails.filter(it => it.to
 // The same, by what comes before the request's title in each subject.
 pub fn news_for(name: Str) -> List<Text> { Relay.taken(name).map(it => Text(it.subject.cut(':').0)) }
 
-// Sets up a carpool with the usual fake, and then has the server send its mail here.
+// Sets up a carpool, and an account for Ed, who isn't in it. Their codes to join come by the usual
+// fake, and all later mail comes here.
 pub fn play_with_relay(names: [Str] = ["Al", "Bo", "Cy", "Di"], limit: rows.MonthlyLimit = 4, scene: fn(Carpool)) {
   play(beside: serve, () => {
     pool = carpool(names, limit: limit)
+    _ = joined("Ed")
     start(["SMTP=127.0.0.1:2525"])
     scene(pool)
   })
