@@ -1,7 +1,7 @@
 # Notes
 
 ## Open questions
-None.
+- **Is a second cancel news to a friend who never got "It's back on"?** Say that Al has had "No longer needed", and the family presses Undo and then Cancel while his mail is held up. He gets "No longer needed" once more, so two in a row. We send it, since he may have seen on his screen that it was back on, and would then turn up. The same goes for "It's back on" after a cancel whose email never went.
 
 ## Rules that always hold
 A *circle* is one family and its friends. Anyone with an account may start one.
@@ -57,7 +57,9 @@ A *circle* is one family and its friends. Anyone with an account may start one.
 - A request moves from the board to the history when its day ends. A canceled one is in neither, once its Undo has gone. Each yes can get one thank-you note.
 - A friend is emailed when they're let in, on their turn, when they start resting, at 6 pm the day before they help, and at a cancellation, a promise that's back on or a thank-you. The family is emailed when someone asks to join or says yes, when a promise falls through, and when nobody is left. A parent who asks, looks again or undoes a cancel, and sees at once that nobody is left, isn't emailed that.
 - A circle's email that the relay refuses is tried again as in an outage, and delays nobody else's.
-- An email that was held up is dropped if it no longer applies, as when its turn has run out, its rest has ended, a canceled promise is back on or a reminder's help was already due.
+- An email that was held up is dropped if it no longer applies, as when its turn has run out, its rest has ended, a reminder's help was already due, or someone who asked to join is no longer waiting.
+- It's also dropped, for good, once that person has a later one with the same news of the same request. "No longer needed" and "It's back on" replace each other in that way. Emails that an earlier release left waiting don't replace each other.
+- "No longer needed" says that the request is canceled only if it still is. Otherwise, as after a removal or an Undo that went on without them, it says that the friend is no longer down for it.
 - A disabled account gets no email, and its turns run out unanswered.
 - Closing a circle erases its rows. It's refused while a promise is still ahead, or one of its emails is waiting to go out, even after a refusal. An email about a turn or a rest doesn't count, since that would show when a friend had passed or not answered, and it's dropped.
 - The confirmations for Cancel, a yes, Pass and backing out each name the request's day.

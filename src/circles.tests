@@ -58,7 +58,7 @@ test "closing a circle erases it, but never leaves a friend planning to come" wi
     expect tab.address() == "/circles" and tab.count(css(".circle")) == 0
     for table in [
       "circles", "memberships", "homes", "offers", "needs", "turns", "passes", "lapses", "silences",
-      "repeats", "days", "repeat_passes", "undos",
+      "repeats", "days", "repeat_passes", "undos", "latest_notices",
     ] {
       expect not stored_rows(table).any(row => row.key.contains(home.id))
     }

@@ -131,6 +131,32 @@ test "after an outage, the family hears once who has said yes" {
   })
 }
 
+test "a friend whose yes doesn't come back is told not to come, but not that it's canceled" {
+  play_with_relay(limit: 1, pool => {
+    home = pool.home
+    pool.get_als_yes()
+    Relay.set_down(true)
+    home.cancel(1)
+    home.accept(pool.friend("Al"), home.post(pickup(march(8))))
+    home.undo(1)
+    end_outage()
+    expect news_for("Al") == [asked, its_off]
+    expect Relay.taken("Al")[1].text.contains("You're no longer down for this")
+  })
+}
+
+test "after an outage, the family hears of someone who asked to join only if they're waiting" {
+  play_with_relay(pool => {
+    (home, ed, asks_again) = (pool.home, signed_in("Ed"), each(false, true))
+    Relay.set_down(true)
+    ed.send(Server.invitations.ask_to_join(home.code()))
+    ed.send(Server.roster.leave(home.id))
+    if asks_again { ed.send(Server.invitations.ask_to_join(home.code())) }
+    end_outage()
+    expect news_for("Maya").size == if asks_again { 1 } else { 0 }
+  })
+}
+
 // ## Any history
 
 type Deed = say_yes | cancel | undo | back_out | pass | remove | look_again | ask_to_join | withdraw

@@ -59,11 +59,18 @@ pub fn about_need(news: NeedNews, circle: Circle, need: Need, helper: Str) -> Le
       "Nobody is left to ask: {title}",
       "We couldn't find anyone for this:\n\n{what}\n\nAnother day might suit someone.",
     )
-    :backed_out if need.has_lost_yes => Letter(:board, "A change of plan: {title}", "The earlier yes no longer stands:\n\n{what}")
+    :backed_out if need.has_lost_yes =>
+      Letter(:board, "A change of plan: {title}", "The earlier yes no longer stands:\n\n{what}")
     :backed_out => Letter(
       :board,
       "A change of plan: {title}",
       "The friend who said yes can no longer make it:\n\n{what}",
+    )
+    // They've been removed, or an Undo has gone on without them.
+    :canceled if need.status is not :canceled(_) => Letter(
+      :helping,
+      "No longer needed: {title}",
+      "Thank you for saying yes to {family}. You're no longer down for this:\n\n{what}",
     )
     :canceled => Letter(
       :helping,
@@ -113,7 +120,8 @@ pub fn send(letter: Letter, to: Str, circle_id: Str) {
     text: "{letter.text}\n\n{link_to(letter.screen, circle_id)}\n",
   }
 
-  // A full mailbox or a spent quota sounds as final as a bad address, so no refusal is taken as final.
+  // A full mailbox or a spent quota sounds as final as a bad address, so no refusal is taken as
+  // final.
   match mail.try_send_smtp(mailer.relay, "", message) {
     :give_up(refusal, _) => fail refusal
     verdict => jobs.require_sent(verdict)

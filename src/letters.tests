@@ -269,6 +269,6 @@ test "a held-up email about a yes is dropped once that friend has backed out" {
     wait(5m)
     expect subjects("Bo", since) == []
     news: Text = if is_covered_again { "Cy said yes" } else { "A change of plan" }
-    expect Set.of(subjects("Maya", since)) == Set.of(["{news}: Mow the lawn"])
+    expect subjects("Maya", since) == ["{news}: Mow the lawn"]
   })
 }

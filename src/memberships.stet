@@ -3,7 +3,7 @@ part of state
 
 pub fn State.add_newcomer(edit self, edit tx: Tx, circle_id: Str) {
   @memberships.insert((circle_id, tx.user_id), new_membership(tx, :waiting))
-  @tell_family(edit tx, circle_id, :circle(:asked_to_join))
+  @tell_family(edit tx, circle_id, :newcomer(tx.user_id))
 }
 
 pub fn new_membership(tx: Tx, standing: Standing) -> Membership {
@@ -20,7 +20,7 @@ pub fn State.let_in(edit self, edit tx: Tx, family: Family, person_id: Str, stan
     since: tx.now,
   })
 
-  tell(edit tx, person_id, family.circle_id, :circle(:let_in))
+  @tell(edit tx, person_id, family.circle_id, :circle(:let_in))
 }
 
 // What a friend has already done stays on record, and what's still ahead goes to someone else.
@@ -41,7 +41,9 @@ pub fn State.remove_member(edit self, edit tx: Tx, circle_id: Str, person_id: St
     @release_promise(edit tx, key, need, person_id)
 
     // Someone who has been removed would otherwise still turn up.
-    if person_id != tx.user_id { tell(edit tx, person_id, circle_id, :need(key.1, :canceled)) }
+    if person_id != tx.user_id {
+      @tell(edit tx, person_id, circle_id, :need(key.1, :canceled))
+    }
   }
 
   @memberships.remove((circle_id, person_id))
@@ -60,7 +62,9 @@ pub fn State.close_circle(edit self, family: Family, tx: Tx) {
 
   // A cancellation couldn't be put into words once its request had gone.
   if Notices {}.count_for(tx, id) > 0 {
-    fail calls.invalid("We're still emailing your friends. Try again in a few minutes. If an email won't go, we keep trying for three days.")
+    fail calls.invalid(
+      "We're still emailing your friends. Try again in a few minutes. If an email won't go, we keep trying for three days."
+    )
   }
 
   @circles.remove(id)
@@ -76,4 +80,5 @@ pub fn State.close_circle(edit self, family: Family, tx: Tx) {
   _ = @repeat_passes.remove_range(:under(id))
   _ = @lapses.remove_range(:under(id))
   _ = @silences.remove_range(:under(id))
+  _ = @latest_notices.remove_range(:under(id))
 }

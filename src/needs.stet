@@ -73,7 +73,7 @@ fn State.call_off(edit self, edit tx: Tx, key: NeedKey, need: Need) {
   @needs.put(key, need.canceled(schedule.today(@circle(key.0), tx.now)))
   @review_turn(edit tx, key)
   if need.promise() is some(promise) {
-    tell(edit tx, promise.friend_id, key.0, :need(key.1, :canceled))
+    @tell(edit tx, promise.friend_id, key.0, :need(key.1, :canceled))
   }
 }
 
@@ -104,7 +104,7 @@ pub fn State.thank(edit self, edit tx: Tx, family: Family, number: Int, thanks: 
     status: :covered(Promise { ..promise, thanks }),
   })
 
-  tell(edit tx, promise.friend_id, family.circle_id, :need(number, :thanked))
+  @tell(edit tx, promise.friend_id, family.circle_id, :need(number, :thanked))
 }
 
 // ## What a friend does
@@ -128,7 +128,7 @@ pub fn State.accept(edit self, edit tx: Tx, friend: Friend, number: Int, note: N
 
 pub fn State.pass(edit self, edit tx: Tx, friend: Friend, number: Int) {
   claim succeeds == (old self).is_waiting_on((friend.circle_id, number), friend.id, tx.now)
-  claim before tell(_, _, _, subject) { subject.is_search_news() }
+  claim before State.tell(_, _, _, _, subject) { subject.is_search_news() }
 
   _ = @own_turn(friend, number, tx.now)
   @record_pass((friend.circle_id, number), friend.id, tx.now)
@@ -155,7 +155,7 @@ pub fn State.pass_on_all(edit self, edit tx: Tx, friend: Friend, number: Int) {
     }
   }
 
-  claim before tell(_, _, _, subject) { subject.is_search_news() }
+  claim before State.tell(_, _, _, _, subject) { subject.is_search_news() }
 
   repeat = @own_turn(friend, number, tx.now).need.repeat
     else fail calls.invalid("That request doesn't repeat.")

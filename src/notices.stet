@@ -1,8 +1,10 @@
 // Who is emailed about what. A notice is saved in the change that causes it, and is put into words
-// only when it's sent, so one that was held up never says something that's no longer true.
+// only when it's sent, so one that was held up never says something that's no longer true. It's
+// dropped once its recipient has a later one on the same topic.
 part of state
 
-type Subject = circle(CircleNews) | need(number: Int, news: NeedNews)
+// Only an earlier release saves `:circle(:asked_to_join)`, which doesn't say who asked.
+type Subject = circle(CircleNews) | need(number: Int, news: NeedNews) | newcomer(id: Text)
 
 // All that a pass, a lapsed turn or a new offer may lead anyone to be told.
 spec fn Subject.is_search_news(self) -> Bool {
@@ -12,7 +14,17 @@ spec fn Subject.is_search_news(self) -> Bool {
 // The family mustn't learn even that such a notice exists.
 fn Subject.is_secret(self) -> Bool { self is :need(_, :your_turn) | :circle(:resting) }
 
-data Notice { recipient_id: Text, circle_id: Text, subject: Subject }
+fn Subject.topic(self) -> Text {
+  match self {
+    :circle(news) => news.name
+    :need(number, :canceled | :back_on) => "{number} off or on"
+    :need(number, news) => "{number} {news.name}"
+    :newcomer(id) => "newcomer {id}"
+  }
+}
+
+// `serial` counts its recipient's notices on that topic. It's 0 if an earlier release saved it.
+data Notice { recipient_id: Text, circle_id: Text, subject: Subject, serial: Int = 0 }
 
 Notice is Json { is_saved = true }
 
@@ -23,22 +35,34 @@ Notices is jobs.Queue {
   Value = Notice
 }
 
-fn tell(edit tx: Tx, recipient_id: Str, circle_id: Str, subject: Subject) {
+fn State.tell(edit self, edit tx: Tx, recipient_id: Str, circle_id: Str, subject: Subject) {
+  serial = @latest_serial(recipient_id, circle_id, subject) + 1
+  @latest_notices.put((circle_id, recipient_id, subject.topic()), serial)
+
   // The family can tell whether their circle has notices waiting, so secret ones are queued apart.
   owner: Text = if subject.is_secret() { "turns in {circle_id}" } else { circle_id }
-  Notices {}.add(edit tx, owner, Notice { recipient_id, circle_id, subject })
+  Notices {}.add(edit tx, owner, Notice { recipient_id, circle_id, subject, serial })
+}
+
+fn State.latest_serial(self, recipient_id: Str, circle_id: Str, subject: Subject) -> Int {
+  @latest_notices.get((circle_id, recipient_id, subject.topic())) else 0
 }
 
 fn State.tell_family(
-  self,
+  edit self,
   edit tx: Tx,
   circle_id: Str,
   subject: Subject,
   is_on_callers_screen: Bool = false,
 ) {
   for id in @family_ids(circle_id) {
-    if not (is_on_callers_screen and id == tx.user_id) { tell(edit tx, id, circle_id, subject) }
+    if not (is_on_callers_screen and id == tx.user_id) { @tell(edit tx, id, circle_id, subject) }
   }
+}
+
+fn State.letter_to_send(self, notice: Notice, now: Moment) -> Letter? {
+  latest = @latest_serial(notice.recipient_id, notice.circle_id, notice.subject)
+  if notice.serial == latest { @letter_for(notice, now) } else { none }
 }
 
 fn State.letter_for(self, notice: Notice, now: Moment) -> Letter? {
@@ -46,6 +70,9 @@ fn State.letter_for(self, notice: Notice, now: Moment) -> Letter? {
     match notice.subject {
       :circle(:asked_to_join) | :need(_, :said_yes | :nobody_left | :backed_out) =>
         @memberships.row((notice.circle_id, notice.recipient_id))?.standing == :family
+      :newcomer(id) => @memberships.row((notice.circle_id, notice.recipient_id))?.standing
+          == :family
+        and @memberships.row((notice.circle_id, id))?.standing == :waiting
       :need(number, :your_turn) =>
         @is_waiting_on((notice.circle_id, number), notice.recipient_id, now)
       :circle(:resting) => @is_at_rest(notice.circle_id, notice.recipient_id)
@@ -62,11 +89,14 @@ fn State.letter_for(self, notice: Notice, now: Moment) -> Letter? {
     }
   }
 
-  Notice { recipient_id, circle_id, subject } = notice
+  Notice { recipient_id, circle_id, subject, .. } = notice
   circle = try @circles.get(circle_id)
   match subject {
     :circle(:resting) if not @is_resting(circle_id, recipient_id) => none
     :circle(news) => letters.about_circle(news, circle, try @standing(circle_id, recipient_id))
+    :newcomer(id) if @standing(circle_id, id) != :waiting => none
+    :newcomer(_) =>
+      letters.about_circle(:asked_to_join, circle, try @standing(circle_id, recipient_id))
     :need(number, news) => {
       need = try @needs.get((circle_id, number))
       if not @is_still_news(news, (circle_id, number), need, recipient_id, now) { return none }
@@ -140,7 +170,7 @@ pub fn add_notice_sender(edit router: backend.Router) {
 }
 
 fn send_notice(job: jobs.Job<Notice>) {
-  letter = database.state().letter_for(job.value, Clock.now()) else return
+  letter = database.state().letter_to_send(job.value, Clock.now()) else return
   recipient = database.members().get(job.value.recipient_id) else return
   if not recipient.disabled { letters.send(letter, recipient.name, job.value.circle_id) }
 }
@@ -149,5 +179,5 @@ fn remind(edit db: State, edit tx: Tx, key: NeedKey) {
   need = db.needs.get(key) else return
   promise = need.promise() else return
   db.needs.put(key, Need { ..need, status: :covered(Promise { ..promise, remind_at: none }) })
-  tell(edit tx, promise.friend_id, key.0, :need(key.1, :reminder))
+  db.tell(edit tx, promise.friend_id, key.0, :need(key.1, :reminder))
 }

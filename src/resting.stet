@@ -17,12 +17,12 @@ fn State.count_silence(edit self, edit tx: Tx, circle_id: Str, turn: Turn) {
   date = schedule.today(@circle(circle_id), turn.ends_at)
   if silence.is_rest() or silence.dates.has(date) { return }
   silence.dates.push(date)
-  if silence.is_rest() { tell(edit tx, turn.friend_id, circle_id, :circle(:resting)) }
+  if silence.is_rest() { @tell(edit tx, turn.friend_id, circle_id, :circle(:resting)) }
   @silences.put((circle_id, turn.friend_id), silence)
 }
 
 pub fn State.resume(edit self, edit tx: Tx, friend: Friend) {
-  claim before tell(_, _, _, subject) { subject.is_search_news() }
+  claim before State.tell(_, _, _, _, subject) { subject.is_search_news() }
 
   @hear_from(friend, tx.now)
   @advance_searches(edit tx, friend.circle_id)

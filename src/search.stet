@@ -120,7 +120,7 @@ fn State.give_turn(edit self, edit tx: Tx, key: NeedKey, turn: Turn) {
   }
 
   @turns.insert(key, turn)
-  tell(edit tx, turn.friend_id, key.0, :need(key.1, :your_turn))
+  @tell(edit tx, turn.friend_id, key.0, :need(key.1, :your_turn))
 }
 
 fn State.give_up(edit self, edit tx: Tx, key: NeedKey, need: Need, is_just_asked: Bool) {
@@ -260,7 +260,7 @@ pub fn add_search_timers(edit router: backend.Router) {
 fn time_is_up(edit db: State, edit tx: Tx, key: NeedKey) {
   claim db.has_noted_lapse_since(old db, key, tx.now) and db.is_moving(key)
   claim db.is_discreet_since(old db)
-  claim before tell(_, _, _, subject) { subject.is_search_news() }
+  claim before State.tell(_, _, _, _, subject) { subject.is_search_news() }
 
   db.advance_searches(edit tx, key.0)
 }

@@ -61,6 +61,9 @@ pub type State {
   lapses: store.Table<(Text, Int, Text), Moment> = store.Table(),
 
   silences: store.Table<(Text, Text), Silence> = store.Table(),  // by circle and friend
+
+  // The serial of the latest notice, by circle, recipient and topic. This shows who has been asked.
+  latest_notices: store.Table<(Text, Text, Text), Int> = store.Table(),
 }
 
 pub State is store.Tables
@@ -293,7 +296,7 @@ pub fn State.set_home(edit self, family: Family, take home: Home) {
 }
 
 pub fn State.set_offer(edit self, edit tx: Tx, friend: Friend, take offer: Offer) {
-  claim before tell(_, _, _, subject) { subject.is_search_news() }
+  claim before State.tell(_, _, _, _, subject) { subject.is_search_news() }
 
   @offers.put((friend.circle_id, friend.id), offer)
   @hear_from(friend, tx.now)
@@ -313,6 +316,7 @@ pub spec fn State.is_discreet_since(self, earlier: State) -> Bool {
     repeat_passes: @repeat_passes,
     lapses: @lapses,
     silences: @silences,
+    latest_notices: @latest_notices,
   }) and @has_only_ended_searches_since(earlier)
 }
 
@@ -325,6 +329,7 @@ pub fn State.with_secrets_of(take self, other: State) -> State {
     repeat_passes: copy other.repeat_passes,
     lapses: copy other.lapses,
     silences: copy other.silences,
+    latest_notices: copy other.latest_notices,
   }
 }
 

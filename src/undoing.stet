@@ -105,7 +105,7 @@ fn State.restore_promise(edit self, edit tx: Tx, key: NeedKey, need: Need, promi
   remind_at = if promise.remind_at is some(evening) and tx.now < evening { evening } else { none }
   restored = Promise { ..promise, remind_at, still_counts: false }
   @needs.put(key, Need { ..need, status: :covered(restored) })
-  tell(edit tx, promise.friend_id, key.0, :need(key.1, :back_on))
+  @tell(edit tx, promise.friend_id, key.0, :need(key.1, :back_on))
 }
 
 // An open board is only brought up to date by a change, so this is what takes the card off it.

@@ -213,8 +213,7 @@ test "mail that was held up tells a friend only how things stand now" {
     set_peer("smtp", :ok)
     since = checkpoint()
     wait(5m)
-    expect Set.of(mail_subjects("Al", since))
-      == Set.of([if is_off_again { its_off } else { back_on }])
+    expect mail_subjects("Al", since) == [if is_off_again { its_off } else { back_on }]
   })
 }
 
