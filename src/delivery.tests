@@ -157,6 +157,27 @@ test "after an outage, the family hears of someone who asked to join only if the
   })
 }
 
+// ## A slow relay
+
+test "a slow connection doesn't leave a friend with the wrong last word" {
+  play_with_relay(pool => {
+    (home, stage, ends_canceled) =
+      (pool.home, each(Stage.greeting, Stage.confirming), each(false, true))
+    pool.get_als_yes()
+    if ends_canceled {
+      home.cancel(1)
+      wait(5s)
+    }
+
+    Relay.delay_next(stage, 20s)
+    if ends_canceled { home.undo(1) } else { home.cancel(1) }
+    wait(5s)
+    if ends_canceled { home.cancel(1) } else { home.undo(1) }
+    wait(2m)
+    expect news_for("Al").last() == if ends_canceled { its_off } else { back_on }
+  })
+}
+
 // ## Any history
 
 type Deed = say_yes | cancel | undo | back_out | pass | remove | look_again | ask_to_join | withdraw
