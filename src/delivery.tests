@@ -286,3 +286,31 @@ test "whatever happens in an outage, nobody is told what's no longer so, or told
     story.check_last_words()
   })
 }
+
+test "however slow the relay is, each friend's last word agrees with the board" (
+  steps: [(Pick, Stage?, Bool); 7],
+) {
+  set_time_limit(5m)
+  play_with_relay(pool => {
+    var story = Story(pool)
+    for (pick, slow_at, is_very_slow) in steps {
+      if slow_at is some(stage) {
+        Relay.delay_next(stage, if is_very_slow { 90s } else { 12s })
+      }
+
+      told_before = everyone.map(name => Relay.taken(name).size)
+      story.go_on(pick)
+      wait(5s)
+
+      // Only an email that the relay already had in full may have stopped being true.
+      if steps.all(it => it.1 != Stage.confirming) {
+        for at, name in everyone {
+          expect Relay.taken(name)[told_before[at]..].filter(it => not story.is_so(it)) == []
+        }
+      }
+    }
+
+    wait(15m, jumps: 20)
+    story.check_last_words()
+  })
+}
