@@ -31,6 +31,7 @@ A *circle* is one family and its friends. Anyone with an account may start one.
 16. A repeat whose last day has ended stays ended.
 17. A new last day cancels nothing on the board that the family wasn't shown first.
 18. Undo never takes a friend beyond their limit, except back to what they had before the cancels.
+19. Once mail has settled, a friend whose promise stands isn't left with word that it's off, nor the reverse. That leaves out a friend who backed out or left, and an email that was given up or whose help was already due.
 
 ## Other rules
 - The invitation link only lets someone ask to join. The family sees their name and email address, and lets them in as a friend or as family. Replacing the link ends the old one.
@@ -60,6 +61,7 @@ A *circle* is one family and its friends. Anyone with an account may start one.
 - An email that was held up is dropped if it no longer applies, as when its turn has run out, its rest has ended, a reminder's help was already due, or someone who asked to join is no longer waiting.
 - It's also dropped, for good, once that person has a later one with the same news of the same request. "No longer needed" and "It's back on" replace each other in that way. Emails that an earlier release left waiting don't replace each other.
 - "No longer needed" says that the request is canceled only if it still is. Otherwise, as after a removal or an Undo that went on without them, it says that the friend is no longer down for it.
+- Someone's emails about one request go to the relay one at a time, and each is checked again just before the relay has all of it.
 - A disabled account gets no email, and its turns run out unanswered.
 - Closing a circle erases its rows. It's refused while a promise is still ahead, or one of its emails is waiting to go out, even after a refusal. An email about a turn or a rest doesn't count, since that would show when a friend had passed or not answered, and it's dropped.
 - The confirmations for Cancel, a yes, Pass and backing out each name the request's day.

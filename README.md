@@ -8,7 +8,7 @@ A canceled request stays on the board for an hour, with an Undo button. That bri
 
 One server holds any number of families, each in a private circle that it invites friends to by a link. Email tells a friend when it's their turn, and the family when there's news. NOTES.md has the rules in full, and the open questions.
 
-A circle's email that can't be sent, because the relay is down or refuses it, is tried for about three days. After that it's given up, and only the log says so.
+A circle's email that can't be sent, because the relay is down or refuses it, is tried for about three days. After that it's given up, and only the log says so. Someone's emails about one request reach the relay in order, but their order beyond the relay isn't promised.
 
 The app can't tell whether help was given. So a promise with no time that's canceled on its own day still counts toward its friend's limit and place in line, even if they never came.
 

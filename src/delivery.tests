@@ -178,6 +178,26 @@ test "a slow connection doesn't leave a friend with the wrong last word" {
   })
 }
 
+test "a slow connection holds up no other mail, however often the family changes its mind" {
+  play_with_relay(pool => {
+    home = pool.home
+    pool.get_als_yes()
+    Relay.delay_next(each(Stage.all), 50s)
+    for _ in 0..10 {
+      home.cancel(1)
+      wait(1s)
+      home.undo(1)
+      wait(1s)
+    }
+
+    _ = home.post(pickup(march(8)))
+    wait(1s)
+    expect news_for("Bo") == [asked]
+    wait(2m)
+    expect news_for("Al").count(it => it == back_on) == 1 and news_for("Al").last() == back_on
+  })
+}
+
 // ## Any history
 
 type Deed = say_yes | cancel | undo | back_out | pass | remove | look_again | ask_to_join | withdraw

@@ -109,8 +109,9 @@ fn describe(request: Request) -> Text {
   "{request.title}\n{day}{of_day else ""}"
 }
 
-// If this fails, it's called again later, for about three days.
-pub fn send(letter: Letter, to: Str, circle_id: Str) {
+// Returns false, with nothing sent, if `is_still_so` says no when the relay has all but the last
+// line. If this fails, it's called again later, for about three days.
+pub fn send(letter: Letter, to: Str, circle_id: Str, is_still_so: fn() -> Bool) -> Bool {
   mailer = mail_settings.mailer()
   address = smtp.Address.parse_international(to) else fail jobs.give_up(error.other("bad address"))
   message = smtp.Mail {
@@ -120,12 +121,19 @@ pub fn send(letter: Letter, to: Str, circle_id: Str) {
     text: "{letter.text}\n\n{link_to(letter.screen, circle_id)}\n",
   }
 
-  // A full mailbox or a spent quota sounds as final as a bad address, so no refusal is taken as
-  // final.
-  match mail.try_send_smtp(mailer.relay, "", message) {
-    :give_up(refusal, _) => fail refusal
-    verdict => jobs.require_sent(verdict)
-  }
+  var is_wanted = true
+  verdict = mail.try_send_smtp_if(mailer.relay, "", message, () => {
+    is_wanted = is_still_so()
+    is_wanted
+  })
+
+  if not is_wanted { return false }
+
+  // A full mailbox or a spent quota sounds as final as a bad address, so any refusal is tried
+  // again.
+  if verdict is :give_up(refusal, _) { fail refusal }
+  jobs.require_sent(verdict)
+  true
 }
 
 fn link_to(screen: Screen, circle_id: Str) -> Href {

@@ -81,7 +81,7 @@ test "no email has a request's details, a friend's note or anything about the ho
   play(() => {
     (home, since) = (household(), quiet_moment())
     _ = home.parent.send(home.moving_to("14 Alder Court"))
-    bo = home.friend("Bo")
+    (bo, _) = (home.friend("Bo"), home.newcomer("Cy"))
     for _ in 0..3 {
       number = home.post(Request { ..mowing(march(2)), details: "The key is under the mat." })
       wait(5s)
@@ -95,6 +95,7 @@ test "no email has a request's details, a friend's note or anything about the ho
     wait(5s)
     bo.send(Server.helping.back_out(home.id, 2))
     move_clock(9h)
+    wait(5s)
     home.parent.send(Server.history.thank(home.id, 3, "It looks wonderful."))
 
     for _ in 0..3 {
@@ -201,8 +202,9 @@ test "a parent who sees at once that nobody is left gets no email, but the other
 test "both sides hear about joining" {
   play(() => {
     (home, since) = (household(), quiet_moment())
-    _ = home.let_in("Bo")
+    _ = home.newcomer("Bo")
     expect subjects("Maya", since) == ["Someone has asked to join your circle"]
+    home.parent.send(Server.roster.let_in(home.id, home.member("Bo").id, false))
     expect subjects("Bo", since) == ["You've joined The Riveras"]
   })
 }

@@ -21,7 +21,13 @@ pub type Stage =
 
 // A press of Cancel, which the family may want to take back. `before_run` has the requests that
 // its friend had said yes to that month, before the first cancel of its run.
-pub data Mistake { at: Moment, was: Stage, used_then: Int, before_run: Set<Int>, has_friend_left: Bool = false }
+pub data Mistake {
+  at: Moment,
+  was: Stage,
+  used_then: Int,
+  before_run: Set<Int>,
+  has_friend_left: Bool = false,
+}
 
 pub data ModelNeed {
   number: Int,
@@ -106,7 +112,12 @@ pub fn Model.has_room(self) -> Bool {
 pub fn Model.press_cancel(edit self, number: Int, now: Moment) {
   earlier = copy @needs[number - 1]
   used_then = if earlier.stage is :promised(id, _) { @used(id, earlier.request.day) } else { 0 }
-  before_run = if earlier.stage is :promised(id, _) { @before_run(id, earlier.request.day, now) } else { Set<Int>() }
+  before_run = if earlier.stage is :promised(id, _) {
+    @before_run(id, earlier.request.day, now)
+  } else {
+    Set<Int>()
+  }
+
   if earlier.stage is :asking(id, some(until)) and until <= now {
     @needs[number - 1].ran_out.push(id)
     @note_silence(id, until)
@@ -120,7 +131,9 @@ pub fn Model.press_cancel(edit self, number: Int, now: Moment) {
 fn Model.before_run(self, id: Str, day: time.Date, now: Moment) -> Set<Int> {
   undoable = @same_month(day).filter(it => @shows_undo(it, now)).filter_map(it => it.mistake)
   for mistake in reverse undoable.sorted_by(it => it.at) {
-    if mistake.was is :promised(helper, _) and helper == id and not @has_taken_on(id, day, mistake) {
+    if mistake.was is :promised(helper, _)
+        and helper == id
+        and not @has_taken_on(id, day, mistake) {
       return mistake.before_run
     }
   }
@@ -143,7 +156,9 @@ pub fn Model.press_undo(edit self, number: Int, now: Moment) -> Bool {
   mistake = need.mistake.take() else panic("it's shown")
   if mistake.was is :promised(id, _) {
     used = @used(id, need.request.day) + if need.counted_yes(id) is none { 1 } else { 0 }
-    is_no_more = need.counted_yes(id) is not none or used <= mistake.used_then or not @has_taken_on(id, need.request.day, mistake)
+    is_no_more = need.counted_yes(id) is not none
+      or used <= mistake.used_then
+      or not @has_taken_on(id, need.request.day, mistake)
     if (mistake.has_friend_left or not is_no_more) and not @has_room() { return false }
     fits = is_no_more or @friends.any(it => it.id == id and used <= it.offer.monthly_limit)
     if fits and not mistake.has_friend_left { need.stage = mistake.was } else { need.pass(id) }

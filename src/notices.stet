@@ -169,10 +169,33 @@ pub fn add_notice_sender(edit router: backend.Router) {
   router.background(() => jobs.when_due(database, db => db.needs.times(it => it.reminder), remind))
 }
 
+// Someone's emails about one request go one at a time, so that a slow one can't be overtaken and
+// have the last word. One that stops applying gives up its wait.
 fn send_notice(job: jobs.Job<Notice>) {
-  letter = database.state().letter_to_send(job.value, Clock.now()) else return
-  recipient = database.members().get(job.value.recipient_id) else return
-  if not recipient.disabled { letters.send(letter, recipient.name, job.value.circle_id) }
+  notice = job.value
+  about = if notice.subject is :need(number, _) { "{number}" } else { notice.subject.topic() }
+  is_sent = slots.run_when_free(
+    "mail {notice.circle_id} {notice.recipient_id} {about}",
+    () => if current_letter(notice) is none { none } else { 1 },
+    1m,
+    () => try_to_send(notice),
+  )
+
+  if is_sent != true and current_letter(notice) is not none {
+    fail error.other("the email was kept waiting, or its words changed as it was being sent")
+  }
+}
+
+// Returns the letter as it would be worded now, and the address that it goes to.
+fn current_letter(notice: Notice) -> (Letter, Text)? {
+  letter = try database.state().letter_to_send(notice, Clock.now())
+  recipient = try database.members().get(notice.recipient_id)
+  if recipient.disabled { none } else { (letter, recipient.name) }
+}
+
+fn try_to_send(notice: Notice) -> Bool {
+  (letter, to) = current_letter(notice) else return false
+  letters.send(letter, to, notice.circle_id, () => current_letter(notice) == (letter, to))
 }
 
 fn remind(edit db: State, edit tx: Tx, key: NeedKey) {

@@ -15,7 +15,15 @@ pub type Stage = greeting | addressing | confirming
 pub data Email { to: Text = "", subject: Text = "", text: Text = "" }
 
 pub shared port Relay = FakeRelay {
-  set_down, delay_next, refuse, stop_refusing, is_down, delay_at, refusal, keep, taken,
+  set_down,
+  delay_next,
+  refuse,
+  stop_refusing,
+  is_down,
+  delay_at,
+  refusal,
+  keep,
+  taken,
 }
 
 pub data FakeRelay {
@@ -35,7 +43,10 @@ fn FakeRelay.delay_at(edit self, stage: Stage) -> Duration {
   if @delay?.0 == stage { @delay.take()?.1 else 0s } else { 0s }
 }
 
-fn FakeRelay.refuse(edit self, name: Text, stage: Stage, reply: Text) { @refusals[(name, stage)] = reply }
+fn FakeRelay.refuse(edit self, name: Text, stage: Stage, reply: Text) {
+  @refusals[(name, stage)] = reply
+}
+
 fn FakeRelay.stop_refusing(edit self) { @refusals.clear() }
 fn FakeRelay.refusal(self, name: Text, stage: Stage) -> Text? { @refusals.get((name, stage)) }
 fn FakeRelay.keep(edit self, email: Email) { @emails.push(email) }
@@ -44,11 +55,17 @@ fn FakeRelay.keep(edit self, email: Email) { @emails.push(email) }
 fn FakeRelay.taken(self, name: Text) -> List<Email> { @emails.filter(it => it.to == name) }
 
 // The same, by what comes before the request's title in each subject.
-pub fn news_for(name: Str) -> List<Text> { Relay.taken(name).map(it => Text(it.subject.cut(':').0)) }
+pub fn news_for(name: Str) -> List<Text> {
+  Relay.taken(name).map(it => Text(it.subject.cut(':').0))
+}
 
 // Sets up a carpool, and an account for Ed, who isn't in it. Their codes to join come by the usual
 // fake, and all later mail comes here.
-pub fn play_with_relay(names: [Str] = ["Al", "Bo", "Cy", "Di"], limit: rows.MonthlyLimit = 4, scene: fn(Carpool)) {
+pub fn play_with_relay(
+  names: [Str] = ["Al", "Bo", "Cy", "Di"],
+  limit: rows.MonthlyLimit = 4,
+  scene: fn(Carpool),
+) {
   play(beside: serve, () => {
     pool = carpool(names, limit: limit)
     _ = joined("Ed")

@@ -107,7 +107,13 @@ pub type Status = searching | covered(Promise) | nobody_left | canceled(Promise?
 // A request, and what has become of it. The family may know all of this. `repeat` is the number of
 // the repeat that it's a day of. `has_lost_yes` says that the last promise to fall through didn't
 // do so by its friend's own word.
-pub data Need { request: Request, due_at: Moment, status: Status, repeat: Int? = none, has_lost_yes: Bool = false }
+pub data Need {
+  request: Request,
+  due_at: Moment,
+  status: Status,
+  repeat: Int? = none,
+  has_lost_yes: Bool = false,
+}
 
 // A need's circle, and its number there.
 pub type NeedKey = (Text, Int)

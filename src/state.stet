@@ -12,6 +12,7 @@ part search
 part undoing
 
 import calls
+import error
 import json { Json }
 import time
 import server/backend { User }
@@ -19,6 +20,7 @@ import server/jobs
 import server/members
 import server/private_rows { Private }
 import server/saved_state { Tx }
+import server/slots
 import server/store
 import ./letters { CircleNews, Letter, NeedNews }
 import ./line { Candidate }

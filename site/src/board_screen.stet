@@ -140,7 +140,9 @@ view PostingCard(circle_id: Text, posting: Posting, today: time.Date) {
     repeats={posting.repeats}
     today={today}
   >
-    if posting.has_lost_yes { <p class="warning lost-yes" role="status">"The earlier yes no longer stands."</p> }
+    if posting.has_lost_yes {
+      <p class="warning lost-yes" role="status">"The earlier yes no longer stands."</p>
+    }
     <footer class="row">
       <ProgressLine progress={posting.progress}/>
       <div class="row end">
