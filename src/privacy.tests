@@ -4,13 +4,19 @@ import calls { Edit }
 import server/scenarios { move_clock, wait }
 import server/two_worlds
 import ./board
-import ./helpers { household, march, mowing, reset_password, skip_to, weekly_mowing }
+import ./circles
+import ./helpers { Household, household, march, mowing, reset_password, skip_to, weekly_mowing }
 import ./helping
 import ./main { play }
 import ./offers { Offer }
 import ./repeats
 
 with scenarios
+
+// two_worlds can't make up the days that a move has to list, so a scene has an outsider do this.
+fn shorten_a_repeat(home: Household) {
+  home.move_last_day(march(23), number: home.post_repeat(weekly_mowing()))
+}
 
 test "nobody else can tell that a friend has passed" {
   set_time_limit(5m)
@@ -23,6 +29,7 @@ test "nobody else can tell that a friend has passed" {
       outsiders: [copy home.parent, di, copy luis],
       () => bo.post_call(Server.helping.pass(home.id, lawn)),
     )
+    shorten_a_repeat(home)
     reset_password(luis, "luis")
   })
 }
@@ -58,6 +65,7 @@ test "the family can't tell whose turn ran out, even by looking again" {
 
     expect home.progress() == ["nobody left"]
     expect home.parent.send(Server.board.look_again(home.id, lawn)) is :searching
+    shorten_a_repeat(home)
   })
 }
 
@@ -122,6 +130,11 @@ test "a friend can't tell when a repeat ends, or how many days remain" {
     )
     home.accept(al, 1)
     skip_to(2, 10h)
+    shorten_a_repeat(Household {
+      id: al.send(Server.circles.start("Al's family", "UTC")),
+      parent: al,
+    })
+
     reset_password(al, "al")
   })
 }
