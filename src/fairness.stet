@@ -159,6 +159,25 @@ spec fn State.has_nothing_after(self, of: RepeatKey, last_day: time.Date) -> Boo
   }
 }
 
+// A new last day cancels no request whose day the family wasn't shown. This isn't a claim of
+// `move_last_day`, since the proofs of the rules would then know nothing else about that function.
+pub fn moves_cancel_only_what_was_shown(
+  edit db: State,
+  edit tx: Tx,
+  family: Family,
+  number: Int,
+  last_day: time.Date,
+  shown: [time.Date],
+) {
+  claim every key: NeedKey {
+    if (old db).needs.row(key) is some(was) and db.is_dropped(key) {
+      was.status is :canceled(_) or shown.has(was.request.day)
+    }
+  }
+
+  db.move_last_day(edit tx, family, number, last_day, shown)
+}
+
 // ## What a change may do
 
 spec fn State.has_only_honest_ends_since(self, earlier: State, now: Moment) -> Bool {

@@ -74,13 +74,6 @@ pub fn State.move_last_day(
   last_day: time.Date,
   shown: [time.Date],
 ) {
-  // It cancels no request whose day the family wasn't shown.
-  claim every other: NeedKey {
-    if (old self).needs.row(other) is some(was) and @is_dropped(other) {
-      was.status is :canceled(_) or shown.has(was.request.day)
-    }
-  }
-
   key: RepeatKey = (family.circle_id, number)
   earlier = @going_repeat(family, number, tx.now)
   (circle, moved) = (@circle(family.circle_id), Repeat { ..earlier, last_day })
@@ -91,7 +84,7 @@ pub fn State.move_last_day(
   check_last_day(circle, moved, tx.now)
   @repeats.put(key, moved)
   if last_day < earlier.last_day {
-    if not @days.keys_in(:under(key)).all(day => day.2 <= last_day or @may_go(day, shown)) {
+    if not @were_all_shown(key, last_day, shown) {
       fail calls.invalid(
         "Another day has gone on the board, so nothing was changed. Press again to see it."
       )
@@ -104,7 +97,13 @@ pub fn State.move_last_day(
   }
 }
 
-// A day that's on the board can only be called off if the family was shown it.
+// The family was shown each of the repeat's later days that's on the board and isn't canceled.
+fn State.were_all_shown(self, key: RepeatKey, last_day: time.Date, shown: [time.Date]) -> Bool {
+  claim result == every date: time.Date { date <= last_day or @may_go((key.0, key.1, date), shown) }
+
+  @days.keys_in(:under(key)).all(day => day.2 <= last_day or @may_go(day, shown))
+}
+
 fn State.may_go(self, key: DayKey, shown: [time.Date]) -> Bool {
   some(:started(number)) = @days.get(key) else return true
   need = @needs.get((key.0, number)) else return true
