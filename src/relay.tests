@@ -6,7 +6,7 @@ import tasks
 import server/scenarios { start, wait }
 import ./account { joined }
 import ./helpers { Carpool, carpool }
-import ./main { play }
+import ./main { play_beside }
 import ./rows
 
 // The relay takes an email at the moment that it confirms it.
@@ -66,7 +66,7 @@ pub fn play_with_relay(
   limit: rows.MonthlyLimit = 4,
   scene: fn(Carpool),
 ) {
-  play(beside: serve, () => {
+  play_beside(serve, () => {
     pool = carpool(names, limit: limit)
     _ = joined("Ed")
     start(["SMTP=127.0.0.1:2525"])
