@@ -20,7 +20,7 @@ The app can't tell whether help was given. So a promise with no time that's canc
 The first two need Node 22.15 or later. To try it, create an account with the code that's printed, start a circle, and open its invitation link in a private window. A built server prints its mail only with `SMTP=log`.
 
 ## What's proved, and what's tested
-A friend's *turn* is the time that a request waits on their answer, and a *promise* is their yes. A friend whose turns keep running out starts *resting*, and isn't asked. REVIEWS.md lists the known bugs.
+A friend's *turn* is the time that a request waits on their answer, and a *promise* is their yes. A friend whose turns keep running out starts *resting*, and isn't asked. REVIEWS.md lists the known gaps.
 
 ### Proved of every change
 These hold for whatever a person or the clock does, and are checked again as each change is saved.
@@ -74,18 +74,19 @@ What the buttons and the clock do:
 What stays private. The *secrets* are who passed, who is being asked, whose turn ran out, who is resting and what each friend offers.
 - Given how each request stands, nothing that the family's screens are sent depends on the secrets. Nor does the reply to anything that they do, even a refusal, except that "Look again" says whether anyone is left. Starting a circle and replacing its link are only tested.
 - A pass, a turn that runs out, a new offer or starting again changes nothing that the family can read, except by ending a search. The only emails that it leads to are "it's your turn", "we've stopped asking" and "nobody is left".
-- No email depends on the secrets or on the home's details, apart from the two that tell a friend of their own turn or rest. That those two leave out the home is only tested. No email has a request's details, or depends on a repeat's last day.
+- No email's words depend on the secrets or on the home's details, apart from the two that tell a friend of their own turn or rest. That those two leave out the home is only tested. No email has a request's details, or depends on a repeat's last day.
 - A friend's screen of requests is the same whatever a repeat's last day is, and whichever days are still to start. It shows only that a request repeats.
 - That screen is sent the home's address only for a request that they've said yes to, and not after its day.
 
 How a request stands does depend on the secrets, so the family can sometimes guess one from "nobody is left", or from an Undo that doesn't bring a friend back (see NOTES.md). That what the family does reveals nothing more is only tested, as is that waiting emails reveal nothing. Nothing checks how long a reply takes.
 
-Who is emailed, judged as the server begins to send:
+Who is emailed, judged as each email is put into words:
 - The family's news goes only to someone who is still in the family.
+- That someone has asked to join goes only while they're waiting, unless an earlier release queued it.
 - "It's your turn" goes only to the friend who can still answer, and "we've stopped asking" only to one who is still resting.
 - A reminder or "it's back on" goes only to the friend whose help is still ahead, and "no longer needed" never to one whose promise stands.
 
-A slow mail relay can still deliver an email after it has stopped being true. That each is sent at all, to the right address and not to a disabled account, is only tested.
+The rest of sending is only tested: that each email goes at all, to the right address and not to a disabled account, that it's judged again just before the relay has all of it, that a later one replaces it or waits for it, and that a refusal is tried again. If the server stops or loses its connection while the relay is confirming an email, that one can still come twice, or be overtaken.
 
 ### Not proved
 The proofs trust the store's tables and indexes, and say nothing of rows that another release saved.
@@ -96,15 +97,17 @@ Only tested:
 - Dates and times, which many of the rules above rely on: the date at the family's home, weekdays, when help is due, how long turns last, which dates are a repeat's days and when each starts.
 - That a waiting search gets an opening once it's freed, that a turn isn't taken away early, and that a rest begins on the third date and brings one email.
 - That an Undo never starts a 101st search, and which canceled cards are on the board.
+- What the family is told when a yes doesn't come back.
 - When a repeat or a change to one is refused, and that the family has seen the promises that such a change cancels.
 - That circles are kept apart, that each keeps someone from the family, and everything on the page.
 
-src/fairness.tests compares two circles in different time zones with a plain model, on generated histories. Other tests try the routes across roles, as well as races, lost replies and crashes.
+src/fairness.tests compares two circles in different time zones with a plain model, on generated histories. Other tests try the routes across roles, as well as races, lost replies and crashes. src/delivery.tests plays generated histories against a mail relay that's down or slow, and tries its refusals.
 
 ## Finding your way
 - src/rows.stet and src/state.stet are what's saved, src/rules.stet is what every change has to obey, and src/access.stet is who may see what.
 - src/search.stet moves requests from friend to friend, in the order that src/line.stet gives. src/resting.stet stops asking a friend who doesn't answer.
 - src/undoing.stet gives the family an hour to take back a Cancel.
+- src/notices.stet decides who is emailed and when, and src/letters.stet has the words.
 - src/repeating.stet keeps a row for each day of a repeat, and turns it into a request.
 - src/fairness.stet defines the terms that the search is proved in, and src/privacy.stet proves that the family's replies keep its secrets.
 - src/board.stet and src/repeats.stet are the family's side, and src/helping.stet is a friend's. src/routes.stet lists the rest.

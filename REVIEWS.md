@@ -1,4 +1,5 @@
 # Reviews
+All four bugs below have been fixed. So have two of the gaps: a refusal from the relay no longer loses an email, and a new last day asks before it cancels. README.md now gives the three days for which mail is tried. The other gaps are still open.
 
 ## 2027-01-08, at 6c2014d
 Three bugs, and nothing was changed in the program. Al, Maya and *the pickup* are as in TICKET.md's cases.
