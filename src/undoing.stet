@@ -38,11 +38,20 @@ fn State.held_before_cancels(self, circle_id: Str, need: Need, now: Moment) -> L
 
 // The numbers of the promises that the friend who said yes to this need has in its month.
 fn State.numbers_beside(self, circle_id: Str, need: Need) -> List<Int> {
+  // Undo and the rule that checks it both call this.
+  claim every number: Int {
+    result.has(number)
+      == (@needs.row((circle_id, number)) is some(other)
+        and other.counted_promise() is some(promise)
+        and promise.friend_id == need.yes()?.friend_id
+        and other.request.month() == need.request.month())
+  }
+
   helper = need.yes()?.friend_id else return []
-  @needs
-    .all_with_key(it => it.helper, (circle_id, helper, need.request.month()))
-    .keys()
-    .map(it => it.1)
+  keys = @needs.all_with_key(it => it.helper, (circle_id, helper, need.request.month())).keys()
+  numbers = keys.map(it => it.1)
+  prove every number: Int { numbers.has(number) == keys.has((circle_id, number)) }
+  numbers
 }
 
 pub fn State.undo_cancel(edit self, edit tx: Tx, family: Family, number: Int) {
