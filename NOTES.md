@@ -1,8 +1,5 @@
 # Notes
 
-## Open questions
-- **Is a second cancel news to a friend who never got "It's back on"?** Say that Al has had "No longer needed", and the family presses Undo and then Cancel while his mail is held up. He gets "No longer needed" once more, so two in a row. We send it, since he may have seen on his screen that it was back on, and would then turn up. The same goes for "It's back on" after a cancel whose email never went.
-
 ## Rules that always hold
 A *circle* is one family and its friends. Anyone with an account may start one.
 
@@ -60,6 +57,7 @@ A *circle* is one family and its friends. Anyone with an account may start one.
 - A circle's email that the relay refuses is tried again as in an outage, and delays nobody else's.
 - An email that was held up is dropped if it no longer applies, as when its turn has run out, its rest has ended, a reminder's help was already due, or someone who asked to join is no longer waiting.
 - It's also dropped, for good, once that person has a later one with the same news of the same request. "No longer needed" and "It's back on" replace each other in that way. Emails that an earlier release left waiting don't replace each other.
+- A second cancel is news, even to a friend who never got "It's back on", since they may have seen that on their screen. So is a second Undo.
 - "No longer needed" says that the request is canceled only if it still is. Otherwise, as after a removal or an Undo that went on without them, it says that the friend is no longer down for it.
 - Someone's emails about one request go to the relay one at a time, and each is checked again just before the relay has all of it.
 - A disabled account gets no email, and its turns run out unanswered.

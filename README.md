@@ -6,7 +6,7 @@ A request can repeat, as in every Tuesday through March. Each of its days become
 
 A canceled request stays on the board for an hour, with an Undo button. That brings back the friend who had said yes, unless they've left or have since filled their month, and otherwise the search goes on.
 
-One server holds any number of families, each in a private circle that it invites friends to by a link. Email tells a friend when it's their turn, and the family when there's news. NOTES.md has the rules in full, and the open questions.
+One server holds any number of families, each in a private circle that it invites friends to by a link. Email tells a friend when it's their turn, and the family when there's news. NOTES.md has the rules in full.
 
 A circle's email that can't be sent, because the relay is down or refuses it, is tried for about three days. After that it's given up, and only the log says so. Someone's emails about one request reach the relay in order, but their order beyond the relay isn't promised.
 
