@@ -10,9 +10,7 @@ import ./account { joined, signed_in }
 import ./board
 import ./circles
 import ./helpers { Household, april, household, march, mowing, reset_password, weekly_mowing }
-import ./helping
 import ./homes
-import ./invitations
 import ./main { play }
 import ./people { invited }
 import ./roster
@@ -49,7 +47,7 @@ test "only staff can tell what a member's email address is" with scenarios {
 
     // two_worlds can't make these calls up, since they need someone to have been let in.
     home.change_offer(bo, Offer { kinds: [:yard] })
-    bo.send(Server.roster.leave(home.id))
+    home.leave(bo)
     reset_password(cy, "cy")
   })
 }
@@ -77,7 +75,7 @@ fn play_with_circles(scene: fn()) {
       for relative in ["spouse", "ex"] { _ = home.let_in("{relative}-{name}", is_family: true) }
       for friend in ["friend", "near"] { _ = home.let_in("{friend}-{name}") }
       (leaver, leaver_id) = invited("left-{name}", :staff)
-      leaver.send(Server.invitations.ask_to_join(home.code()))
+      home.ask_to_join(leaver)
       home.parent.send(Server.roster.let_in(home.id, leaver_id, true))
     }
 
@@ -98,7 +96,7 @@ fn set_up_users(name: Str) -> Customer {
   signed_in("near-{name}").send(Server.account.change_password("a-password", "a-password"))
   (neighbor, waiting) = (signed_in("near-{name}"), home.newcomer("wait-{name}"))
   (leaver, leaver_id) = (signed_in("left-{name}"), home.member("left-{name}").id)
-  former.send(Server.roster.leave(home.id))
+  home.leave(former)
   friend = make_busy(home, name)
   Customer {
     people: [copy home.parent, friend, copy spouse, copy neighbor],
@@ -142,7 +140,7 @@ fn make_busy(home: Household, name: Str) -> TestClient {
   home.accept(friend, home.post(lawn))
   backed_out = home.post(lawn)
   home.accept(friend, backed_out)
-  friend.send(Server.helping.back_out(home.id, backed_out))
+  home.back_out(friend, backed_out)
   home.pass(friend, home.post(lawn))
   undone = home.post(lawn)
   for number in [home.post(lawn), undone] { home.cancel(number) }

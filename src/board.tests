@@ -41,8 +41,7 @@ test "a family can have a hundred searches going, and no more" {
     unoffered = home.post(Request { ..mowing(), kind: :pets })
     for _ in 0..100 { _ = home.post(mowing()) }
     expect home.post(mowing()) fails e and e.message.contains("You have 100 searches going.")
-    expect home.parent.send(Server.board.look_again(home.id, unoffered)) fails e
-      and e.message.contains("You have 100 searches going.")
+    expect home.look_again(unoffered) fails e and e.message.contains("You have 100 searches going.")
     home.accept(bo, 2)
     expect home.post(mowing()) == 102
   })

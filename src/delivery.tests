@@ -2,12 +2,9 @@
 import calls { Seen }
 import server/scenarios { TestClient, wait }
 import ./account { signed_in }
-import ./board
 import ./circles
 import ./helpers { Carpool, march, pickup }
-import ./helping
 import ./history
-import ./invitations
 import ./offers { Offer }
 import ./relay { Email, FakeRelay, Relay, Stage, news_for, play_with_relay }
 import ./roster
@@ -109,11 +106,7 @@ test "after an outage, a friend hears of a cancel once, and not at all if it was
     Relay.set_down(true)
     home.cancel(1)
     home.undo(1)
-    if backs_out {
-      pool.friend("Al").send(Server.helping.back_out(home.id, 1))
-    } else {
-      home.cancel(1)
-    }
+    if backs_out { home.back_out(pool.friend("Al"), 1) } else { home.cancel(1) }
 
     end_outage()
     expect news_for("Al") == if backs_out { [asked] } else { [asked, its_off] }
@@ -124,7 +117,7 @@ test "after an outage, the family hears once who has said yes" {
   play_with_relay(pool => {
     Relay.set_down(true)
     pool.get_als_yes()
-    pool.friend("Al").send(Server.helping.back_out(pool.home.id, 1))
+    pool.home.back_out(pool.friend("Al"), 1)
     pool.home.accept(pool.friend("Bo"), 1)
     end_outage()
     expect news_for("Maya") == ["Bo said yes"]
@@ -149,9 +142,9 @@ test "after an outage, the family hears of someone who asked to join only if the
   play_with_relay(pool => {
     (home, ed, asks_again) = (pool.home, signed_in("Ed"), each(false, true))
     Relay.set_down(true)
-    ed.send(Server.invitations.ask_to_join(home.code()))
-    ed.send(Server.roster.leave(home.id))
-    if asks_again { ed.send(Server.invitations.ask_to_join(home.code())) }
+    home.ask_to_join(ed)
+    home.leave(ed)
+    if asks_again { home.ask_to_join(ed) }
     end_outage()
     expect news_for("Maya").size == if asks_again { 1 } else { 0 }
   })
@@ -244,16 +237,16 @@ fn Story.go_on(edit self, pick: Pick) {
       @counted_on.add(name)
     }
     :back_out => {
-      @pool.friend(name).send(Server.helping.back_out(home.id, 1))
+      home.back_out(@pool.friend(name), 1)
       @counted_on.swap_remove(name)
     }
     :cancel => home.cancel(1)
     :undo => home.undo(1)
     :pass => home.pass(@pool.friend(name), 1)
-    :remove => home.parent.send(Server.roster.remove(home.id, Seen.of(home.member(name))))
-    :look_again => _ = home.parent.send(Server.board.look_again(home.id, 1))
-    :ask_to_join => @ed.send(Server.invitations.ask_to_join(home.code()))
-    :withdraw => @ed.send(Server.roster.leave(home.id))
+    :remove => home.remove(name)
+    :look_again => _ = home.look_again(1)
+    :ask_to_join => home.ask_to_join(@ed)
+    :withdraw => home.leave(@ed)
   }
 }
 

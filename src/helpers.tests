@@ -32,16 +32,31 @@ pub fn Household.member(self, name: Str) -> Member {
   @parent.send(Server.roster.list(@id)).first_where(it => it.name == name) else panic("not listed")
 }
 
+pub fn Household.ask_to_join(self, person: TestClient) {
+  person.send(Server.invitations.ask_to_join(@code()))
+}
+
+// The parent lets in someone who is waiting.
+pub fn Household.admit(self, name: Str, is_family: Bool = false) {
+  @parent.send(Server.roster.let_in(@id, @member(name).id, is_family))
+}
+
+pub fn Household.remove(self, name: Str) {
+  @parent.send(Server.roster.remove(@id, Seen.of(@member(name))))
+}
+
+pub fn Household.leave(self, person: TestClient) { person.send(Server.roster.leave(@id)) }
+
 // Someone who has asked to join, and is waiting.
 pub fn Household.newcomer(self, name: Str) -> TestClient {
   person = joined(name)
-  person.send(Server.invitations.ask_to_join(@code()))
+  @ask_to_join(person)
   person
 }
 
 pub fn Household.let_in(self, name: Str, is_family: Bool = false) -> TestClient {
   person = @newcomer(name)
-  @parent.send(Server.roster.let_in(@id, @member(name).id, is_family))
+  @admit(name, is_family)
   person
 }
 
@@ -106,6 +121,10 @@ pub fn Household.cancel(self, number: Int) {
 
 pub fn Household.undo(self, number: Int) { @parent.send(Server.board.undo_cancel(@id, number)) }
 
+pub fn Household.look_again(self, number: Int) -> Progress {
+  @parent.send(Server.board.look_again(@id, number))
+}
+
 // The numbers of the requests that are waiting on this friend.
 pub fn Household.asked(self, friend: TestClient) -> List<Int> {
   friend.send(Server.helping.overview(@id)).asks.map(ask => ask.number)
@@ -117,6 +136,10 @@ pub fn Household.accept(self, friend: TestClient, number: Int, note: Str = "") {
 
 pub fn Household.pass(self, friend: TestClient, number: Int) {
   friend.send(Server.helping.pass(@id, number))
+}
+
+pub fn Household.back_out(self, friend: TestClient, number: Int) {
+  friend.send(Server.helping.back_out(@id, number))
 }
 
 // ## Repeats

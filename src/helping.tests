@@ -6,9 +6,7 @@ import server/scenarios { becomes_true, kill, move_clock, start, wait }
 import ./account { joined }
 import ./board
 import ./helpers { household, march, mowing }
-import ./invitations
 import ./main { play }
-import ./roster
 import ./rows { Away, Offer }
 
 with scenarios
@@ -56,8 +54,8 @@ test "a tie goes to whoever has fewer requests waiting from this family, in any 
   play(() => {
     (home, next_door) = (household(), household(parent_name: "Nia"))
     (bo, cy) = (home.friend("Bo"), home.friend("Cy"))
-    bo.send(Server.invitations.ask_to_join(next_door.code()))
-    next_door.parent.send(Server.roster.let_in(next_door.id, next_door.member("Bo").id, false))
+    next_door.ask_to_join(bo)
+    next_door.admit("Bo")
     next_door.change_offer(bo, mows(9))
     _ = next_door.post(mowing())
 
@@ -75,7 +73,7 @@ test "a tie then goes to whoever was let in first, and not to whoever asked to j
     friends = [home.newcomer("Bo"), home.newcomer("Cy"), home.newcomer("Di")]
     for name in ["Cy", "Di", "Bo"] {
       wait(1s)
-      home.parent.send(Server.roster.let_in(home.id, home.member(name).id, false))
+      home.admit(name)
     }
 
     for friend in friends { home.change_offer(friend, mows(9)) }
@@ -141,7 +139,7 @@ test "a turn moves on when its friend narrows their offer or leaves" {
     expect home.asked(bo) == [3] and home.asked(cy) == [2, 1]
     home.change_offer(bo, Offer { kinds: [:meal] })
     expect home.asked(bo) == [] and home.asked(cy) == [3, 2, 1]
-    cy.send(Server.roster.leave(home.id))
+    home.leave(cy)
     expect home.progress() == ["nobody left", "nobody left", "nobody left"]
   })
 }

@@ -47,7 +47,7 @@ test "a friend has the address only from their yes until that day ends or it's c
     match each(0..3) {
       0 => move_clock(1h)
       1 => home.cancel(lawn)
-      else => bo.send(Server.helping.back_out(home.id, lawn))
+      else => home.back_out(bo, lawn)
     }
 
     expect not knows_address(home, bo)

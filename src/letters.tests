@@ -5,14 +5,10 @@ import server/scenarios {
 }
 import ./account { signed_in }
 import ./helpers { household, march, mowing }
-import ./helping
 import ./history
-import ./invitations
 import ./main { play }
 import ./people
-import ./roster
 import ./rows { Offer }
-import ./board
 
 with scenarios
 
@@ -44,7 +40,7 @@ test "each friend is emailed in turn, and the family only when there's an answer
     expect subjects("Maya", since) == ["Cy said yes: Mow the lawn"]
 
     later = quiet_moment()
-    cy.send(Server.helping.back_out(home.id, lawn))
+    home.back_out(cy, lawn)
     expect subjects("Maya", later).sorted()
       == ["A change of plan: Mow the lawn", "Nobody is left to ask: Mow the lawn"]
     expect not since.outgoing_calls("MAIL Maya@example.com").any(it => it.body.contains("Bo"))
@@ -62,7 +58,7 @@ test "the family gets no email when a turn ends without a yes, until nobody is l
       0 => move_clock(25h)
       1 => home.pass(bo, lawn)
       2 => home.change_offer(bo, Offer { kinds: [:meal] })
-      else => bo.send(Server.roster.leave(home.id))
+      else => home.leave(bo)
     }
 
     expect subjects("Cy", since).size == 1 and home.asked(cy) == [lawn]
@@ -93,7 +89,7 @@ test "no email has a request's details, a friend's note or anything about the ho
     wait(5s)
     home.undo(1)
     wait(5s)
-    bo.send(Server.helping.back_out(home.id, 2))
+    home.back_out(bo, 2)
     move_clock(9h)
     wait(5s)
     home.parent.send(Server.history.thank(home.id, 3, "It looks wonderful."))
@@ -133,11 +129,11 @@ test "news that was held up doesn't go to someone who has since left the family"
     _ = quiet_moment()
     set_peer("smtp", :down)
     for _ in 0..2 { home.accept(bo, home.post(mowing())) }
-    bo.send(Server.helping.back_out(home.id, 2))
-    luis.send(Server.roster.leave(home.id))
+    home.back_out(bo, 2)
+    home.leave(luis)
 
     // Asking to come back doesn't make him family again.
-    if each(true, false) { luis.send(Server.invitations.ask_to_join(home.code())) }
+    if each(true, false) { home.ask_to_join(luis) }
     wait(2s)
     set_peer("smtp", :ok)
     since = checkpoint()
@@ -168,7 +164,7 @@ test "a friend who is removed is told not to come" {
     home = household()
     home.accept(home.friend("Bo"), home.post(mowing()))
     since = quiet_moment()
-    home.parent.send(Server.roster.remove(home.id, Seen.of(home.member("Bo"))))
+    home.remove("Bo")
     expect subjects("Bo", since) == ["No longer needed: Mow the lawn"]
   })
 }
@@ -179,7 +175,7 @@ test "a parent who removes a friend is told which requests that has left uncover
     home.accept(home.friend("Bo"), home.post(mowing()))
     _ = home.post(Request { ..mowing(), title: "Rake the leaves" })
     since = quiet_moment()
-    home.parent.send(Server.roster.remove(home.id, Seen.of(home.member("Bo"))))
+    home.remove("Bo")
     expect subjects("Maya", since).sorted() == [
       "A change of plan: Mow the lawn",
       "Nobody is left to ask: Mow the lawn",
@@ -194,7 +190,7 @@ test "a parent who sees at once that nobody is left gets no email, but the other
     (_, since) = (home.let_in("Luis", is_family: true), quiet_moment())
     lawn = home.post(mowing())
     expect subjects("Luis", since) == ["Nobody is left to ask: Mow the lawn"]
-    expect home.parent.send(Server.board.look_again(home.id, lawn)) is :nobody_left
+    expect home.look_again(lawn) is :nobody_left
     expect subjects("Maya", since) == []
   })
 }
@@ -204,7 +200,7 @@ test "both sides hear about joining" {
     (home, since) = (household(), quiet_moment())
     _ = home.newcomer("Bo")
     expect subjects("Maya", since) == ["Someone has asked to join your circle"]
-    home.parent.send(Server.roster.let_in(home.id, home.member("Bo").id, false))
+    home.admit("Bo")
     expect subjects("Bo", since) == ["You've joined The Riveras"]
   })
 }
@@ -263,7 +259,7 @@ test "a held-up email about a yes is dropped once that friend has backed out" {
     home.accept(bo, lawn)
     move_clock(9h)
     wait(5s)
-    bo.send(Server.helping.back_out(home.id, lawn))
+    home.back_out(bo, lawn)
     is_covered_again = each(true, false)
     if is_covered_again { home.accept(cy, lawn) }
     set_peer("smtp", :ok)

@@ -6,9 +6,7 @@ import ./board
 import ./helpers { household, march, mowing, skip_to }
 import ./helping
 import ./history
-import ./invitations
 import ./main { play }
-import ./roster
 
 with scenarios
 
@@ -17,7 +15,7 @@ test "when a friend backs out, the search goes on without them" with test_tabs {
     home = household()
     (bo, cy, lawn) = (home.friend("Bo"), home.friend("Cy"), home.post(mowing()))
     home.accept(bo, lawn)
-    expect cy.send(Server.helping.back_out(home.id, lawn)) fails e and e.kind is :not_found
+    expect home.back_out(cy, lawn) fails e and e.kind is :not_found
 
     tab = bo.open_tab("/")
     tab.click("I can't make it: Mow the lawn")
@@ -36,10 +34,8 @@ test "nobody backs out or looks again once the help was due" with test_tabs {
     home.accept(bo, home.post(at_ten))
     home.pass(bo, home.post(at_ten))
     move_clock(2h)
-    expect bo.send(Server.helping.back_out(home.id, 1)) fails e
-      and e.message == "That time has already passed."
-    expect home.parent.send(Server.board.look_again(home.id, 2)) fails e
-      and e.message == "That time has already passed."
+    expect home.back_out(bo, 1) fails e and e.message == "That time has already passed."
+    expect home.look_again(2) fails e and e.message == "That time has already passed."
     expect not bo.open_tab("/").is_visible("I can't make it")
     expect not home.parent.open_tab("/").is_visible("Look again")
   })
@@ -93,11 +89,11 @@ test "a promise stops counting if its friend backs out or is removed, even on it
     home.accept(bo, home.post(mowing(march(6))))
     skip_to(6, 18h)
     if each(true, false) {
-      bo.send(Server.helping.back_out(home.id, 1))
+      home.back_out(bo, 1)
     } else {
-      home.parent.send(Server.roster.remove(home.id, Seen.of(home.member("Bo"))))
-      bo.send(Server.invitations.ask_to_join(home.code()))
-      home.parent.send(Server.roster.let_in(home.id, home.member("Bo").id, false))
+      home.remove("Bo")
+      home.ask_to_join(bo)
+      home.admit("Bo")
       home.change_offer(bo, once)
     }
 
@@ -176,7 +172,7 @@ test "a friend who leaves or is removed hands on what's still ahead" with test_t
       tab.click("Leave")
       expect tab.address() == "/circles"
     } else {
-      home.parent.send(Server.roster.remove(home.id, Seen.of(home.member("Bo"))))
+      home.remove("Bo")
     }
 
     expect home.progress() == ["Bo", "searching"] and home.asked(cy) == [2]
@@ -201,7 +197,7 @@ test "looking again asks only those who haven't passed" with test_tabs {
 
     // A screen that's behind can't undo a yes this way.
     home.accept(cy, lawn)
-    _ = home.parent.send(Server.board.look_again(home.id, lawn))
+    _ = home.look_again(lawn)
     expect home.progress() == ["Cy"]
   })
 }
@@ -239,10 +235,10 @@ test "looking again finds nobody once everyone has passed or backed out" {
       home.pass(bo, lawn)
     } else {
       home.accept(bo, lawn)
-      bo.send(Server.helping.back_out(home.id, lawn))
+      home.back_out(bo, lawn)
     }
 
-    expect home.parent.send(Server.board.look_again(home.id, lawn)) is :nobody_left
+    expect home.look_again(lawn) is :nobody_left
   })
 }
 
@@ -252,14 +248,14 @@ test "each look asks a silent friend once more, for that request alone, and with
     bo = home.friend("Bo", Offer { kinds: [:yard], monthly_limit: 2 })
     (lawn, hedge) = (home.post(mowing()), home.post(mowing()))
     skip_to(2, 10h)
-    expect home.parent.send(Server.board.look_again(home.id, lawn)) is :searching
+    expect home.look_again(lawn) is :searching
     expect home.asked(bo) == [lawn] and home.progress() == ["searching", "nobody left"]
     skip_to(3, 11h)
     expect home.progress() == ["nobody left", "nobody left"]
-    expect home.parent.send(Server.board.look_again(home.id, lawn)) is :searching
+    expect home.look_again(lawn) is :searching
     home.accept(bo, lawn)
     home.accept(bo, home.post(mowing()))
-    expect home.parent.send(Server.board.look_again(home.id, hedge)) is :nobody_left
+    expect home.look_again(hedge) is :nobody_left
   })
 }
 
@@ -270,9 +266,9 @@ test "a search doesn't go back by itself to a friend whose turn ran out" {
     skip_to(2, 10h)
 
     // This is from a screen that's behind, since the search hasn't ended.
-    _ = home.parent.send(Server.board.look_again(home.id, lawn))
+    _ = home.look_again(lawn)
     home.accept(bo, lawn)
-    bo.send(Server.helping.back_out(home.id, lawn))
+    home.back_out(bo, lawn)
     expect home.asked(al) == [] and home.progress() == ["nobody left"]
   })
 }

@@ -3,7 +3,6 @@
 import calls { Edit }
 import server/scenarios { move_clock, wait }
 import server/two_worlds
-import ./board
 import ./circles
 import ./helpers { Household, household, march, mowing, reset_password, skip_to, weekly_mowing }
 import ./helping
@@ -64,7 +63,7 @@ test "the family can't tell whose turn ran out, even by looking again" {
     }
 
     expect home.progress() == ["nobody left"]
-    expect home.parent.send(Server.board.look_again(home.id, lawn)) is :searching
+    expect home.look_again(lawn) is :searching
     shorten_a_repeat(home)
   })
 }

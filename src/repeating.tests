@@ -7,11 +7,8 @@ import ./helpers {
   april, carpool, household, in_chicago, mail_subjects, march, mowing, pickup, pickups,
   skip_in_chicago,
 }
-import ./board
 import ./history
 import ./main { play }
-import ./roster
-import ./invitations
 
 with scenarios
 
@@ -219,7 +216,7 @@ test "a repeat outlasts the parent who made it, and a canceled day" {
     _ = pool.home.let_in("Luis", is_family: true)
     _ = pool.home.post_repeat(pickups())
     pool.home.cancel(1)
-    pool.home.parent.send(Server.roster.leave(pool.home.id))
+    pool.home.leave(pool.home.parent)
     expect pool.turns() == [] and pool.say_yes_on(2) == ["Al 3/9"]
   })
 }
@@ -291,9 +288,9 @@ test "nothing brings a repeat back to a friend who passed on all of it" {
     _ = home.post_repeat(pickups(march(9)))
     home.pass_on_all(al, 1)
     if each(false, true) {
-      home.parent.send(Server.roster.remove(home.id, Seen.of(home.member("Al"))))
-      al.send(Server.invitations.ask_to_join(home.code()))
-      home.parent.send(Server.roster.let_in(home.id, home.member("Al").id, false))
+      home.remove("Al")
+      home.ask_to_join(al)
+      home.admit("Al")
       home.change_offer(al, Offer { kinds: [:pickup], monthly_limit: 1 })
     }
 
@@ -304,7 +301,7 @@ test "nothing brings a repeat back to a friend who passed on all of it" {
     expect home.progress() == ["nobody left", "nobody left", "searching"]
 
     home.cancel(2)
-    expect home.parent.send(Server.board.look_again(home.id, 3)) is :nobody_left
+    expect home.look_again(3) is :nobody_left
     home.move_last_day(march(16))
     expect pool.say_yes_on(9) == [] and home.days() == ["3/9 nobody left", "3/16 nobody left"]
   })

@@ -8,10 +8,8 @@ import ./board
 import ./circles
 import ./helpers { Household, household, march, mowing, skip_to }
 import ./helping
-import ./invitations
 import ./main { play }
 import ./offers
-import ./roster
 
 with scenarios
 
@@ -41,7 +39,7 @@ test "a friend whose turns ran out on three dates isn't asked until they press t
     expect home.asked(al) == [] and home.asked(bo) == [lawn]
 
     home.pass(bo, lawn)
-    expect home.parent.send(Server.board.look_again(home.id, lawn)) is :nobody_left
+    expect home.look_again(lawn) is :nobody_left
 
     tab = al.open_tab("/")
     expect tab.is_visible(rest_heading) and tab.count(css(".empty")) == 0
@@ -105,7 +103,7 @@ test "turns that run out on one date count once" {
     skip_to(3, 11h)
     expect home.progress().count(it => it == "nobody left") == 4
     lawn = each(1..=4)
-    expect home.parent.send(Server.board.look_again(home.id, lawn)) is :searching
+    expect home.look_again(lawn) is :searching
     expect home.asked(al) == [lawn]
   })
 }
@@ -161,7 +159,7 @@ test "a yes, a pass or a saved offer ends a rest, but backing out doesn't" {
       "yes" => home.accept(al, 5)
       "pass" => home.pass(al, 5)
       "offer" => home.change_offer(al, al.send(Server.offers.mine(home.id)))
-      else => al.send(Server.helping.back_out(home.id, 1))
+      else => home.back_out(al, 1)
     }
 
     lawn = home.post(mowing())
@@ -206,8 +204,8 @@ test "a friend who rests in one circle is still asked by another" {
   play(() => {
     (home, next_door) = (household(), household(parent_name: "Nia"))
     al = home.friend("Al")
-    al.send(Server.invitations.ask_to_join(next_door.code()))
-    next_door.parent.send(Server.roster.let_in(next_door.id, next_door.member("Al").id, false))
+    next_door.ask_to_join(al)
+    next_door.admit("Al")
     next_door.change_offer(al, Offer { kinds: [:yard] })
     rest_with_a_turn(home, al)
     next_door.accept(al, next_door.post(mowing()))
@@ -231,7 +229,7 @@ test "a rest is erased when its friend is removed" {
   play(() => {
     home = household()
     rest_with_a_turn(home, home.friend("Al"))
-    home.parent.send(Server.roster.remove(home.id, Seen.of(home.member("Al"))))
+    home.remove("Al")
     expect stored_rows("silences") == []
   })
 }

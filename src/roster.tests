@@ -64,7 +64,7 @@ test "the family removes a friend, and replaces the link" with test_tabs {
     maya.click("Replace it")
     expect bo.send(Server.invitations.ask_to_join(old_code)) fails e
       and e.message.contains("Ask the family for a new one")
-    bo.send(Server.invitations.ask_to_join(home.code()))
+    home.ask_to_join(bo)
   })
 }
 
@@ -136,9 +136,10 @@ test "the page has a way out of a circle for every standing" with test_tabs {
 test "a circle always keeps someone from the family" {
   play(() => {
     home = household()
-    home.let_in("Luis", is_family: true).send(Server.roster.leave(home.id))
-    home.parent.send(Server.invitations.ask_to_join(home.code()))
-    expect home.parent.send(Server.roster.leave(home.id)) fails e and e.kind is :invalid
+    luis = home.let_in("Luis", is_family: true)
+    home.leave(luis)
+    home.ask_to_join(home.parent)
+    expect home.leave(home.parent) fails e and e.kind is :invalid
     expect home.member("Maya").standing == :family
   })
 }

@@ -7,8 +7,6 @@ import server/scenarios {
 }
 import ./board { Helper, Progress }
 import ./helping
-import ./invitations
-import ./roster
 import ./helpers { Carpool, april, carpool, mail_subjects, march, pickup, pickups, skip_in_chicago }
 import ./main { play }
 
@@ -153,15 +151,11 @@ test "the search goes on without a friend who has left since, even one who is ba
     skip_in_chicago(1, 12h)
     since = checkpoint()
     home.cancel(1)
-    if each(true, false) {
-      al.send(Server.roster.leave(home.id))
-    } else {
-      home.parent.send(Server.roster.remove(home.id, Seen.of(home.member("Al"))))
-    }
+    if each(true, false) { home.leave(al) } else { home.remove("Al") }
 
     if each(false, true) {
-      al.send(Server.invitations.ask_to_join(home.code()))
-      home.parent.send(Server.roster.let_in(home.id, home.member("Al").id, false))
+      home.ask_to_join(al)
+      home.admit("Al")
       home.change_offer(al, Offer { kinds: [:pickup] })
     }
 
@@ -281,9 +275,9 @@ test "only a friend's own choice is put down to them" with test_tabs {
     is_undone = loss is :is_full_by_undo | :is_gone_by_undo
     if is_undone { home.cancel(1) }
     match loss {
-      :backs_out => al.send(Server.helping.back_out(home.id, 1))
-      :leaves | :is_gone_by_undo => al.send(Server.roster.leave(home.id))
-      :is_removed => home.parent.send(Server.roster.remove(home.id, Seen.of(home.member("Al"))))
+      :backs_out => home.back_out(al, 1)
+      :leaves | :is_gone_by_undo => home.leave(al)
+      :is_removed => home.remove("Al")
       :is_full_by_undo => home.accept(al, home.post(pickup(march(8))))
     }
 
@@ -298,7 +292,7 @@ test "only a friend's own choice is put down to them" with test_tabs {
 
     // That's forgotten by the time the next friend backs out.
     home.accept(pool.friend("Bo"), 1)
-    pool.friend("Bo").send(Server.helping.back_out(home.id, 1))
+    home.back_out(pool.friend("Bo"), 1)
     wait(5s)
     expect last_as_reply(since.outgoing_calls("MAIL Maya@example.com"))
       .contains("can no longer make it")
@@ -378,7 +372,7 @@ test "help that still counted comes back, and counts once unless its friend has 
     home.accept(al, home.post(Request { ..pickup(march(1)), time: none }))
     home.cancel(1)
     has_left = each(false, true)
-    if has_left { al.send(Server.roster.leave(home.id)) }
+    if has_left { home.leave(al) }
     home.undo(1)
     expect home.progress() == [if has_left { "nobody left" } else { "Al" }]
     expect has_left or al.send(Server.helping.overview(home.id)).allowance?.used == 1
@@ -393,7 +387,7 @@ test "an Undo that could start a 101st search is refused, and keeps its card" {
     for friend in [al, bo] { home.accept(friend, home.post(pickup(march(5)))) }
     _ = home.post(pickup(march(5)))
     for number in 1..=3 { home.cancel(number) }
-    bo.send(Server.roster.leave(home.id))
+    home.leave(bo)
     for _ in 0..100 { _ = home.post(pickup(april(5))) }
     for number in [2, 3] {
       expect home.undo(number) fails e and e.message.contains("You have 100 searches going.")
@@ -440,7 +434,7 @@ test "canceling again starts a new hour, and the friend can still back out" with
       expect tab.is_visible("Al said yes")
     }
 
-    pool.friend("Al").send(Server.helping.back_out(home.id, 1))
+    home.back_out(pool.friend("Al"), 1)
     expect pool.turns() == ["Bo 3/5"]
   })
 }
