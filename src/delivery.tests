@@ -3,25 +3,15 @@ import calls { Seen }
 import server/scenarios { TestClient, wait }
 import ./account { signed_in }
 import ./circles
-import ./helpers { Carpool, march, pickup }
+import ./helpers {
+  Carpool, back_on, can_you_help, change_of_plan, march, no_longer_needed, nobody_left, pickup,
+}
 import ./history
 import ./offers { Offer }
-import ./relay { Email, FakeRelay, Relay, Stage, news_for, play_with_relay }
+import ./relay { Email, FakeRelay, Relay, Stage, subjects_taken, play_with_relay }
 import ./roster
 
 with scenarios, Relay = FakeRelay {}
-
-const asked: Text = "Can you help The Riveras? Pick up Sofia"
-const its_off: Text = "No longer needed"
-const back_on: Text = "It's back on"
-
-// Al says yes to the pickup on March 5, which is request 1, and the mail about that goes out.
-fn Carpool.get_als_yes(self) {
-  number = @home.post(pickup(march(5)))
-  wait(5s)
-  @home.accept(@friend("Al"), number)
-  wait(5s)
-}
 
 // ## Refusals
 
@@ -35,12 +25,12 @@ test "a cancellation that the relay refuses is sent later, and holds up only clo
     home.change_offer(pool.friend("Al"), Offer {})
     _ = home.post(pickup(march(8)))
     wait(1s)
-    expect news_for("Bo") == [asked]
+    expect subjects_taken("Bo") == [can_you_help]
     expect home.parent.send(closing) fails e and e.message.contains("still emailing")
 
     Relay.stop_refusing()
     wait(1h)
-    expect news_for("Al") == [asked, its_off]
+    expect subjects_taken("Al") == [can_you_help, no_longer_needed]
     home.parent.send(closing)
   })
 }
@@ -67,7 +57,8 @@ test "any refusal is tried again as an outage is, for about three days" {
     Relay.stop_refusing()
     Relay.set_down(false)
     wait(15m, jumps: 20)
-    expect news_for("Al").count(it => it == its_off) == if lasts < 72h { 1 } else { 0 }
+    expect subjects_taken("Al").count(it => it == no_longer_needed)
+      == if lasts < 72h { 1 } else { 0 }
     pool.home.parent.send(Server.circles.close(pool.home.id))
   })
 }
@@ -82,12 +73,12 @@ test "however much of one person's mail is refused, nobody else's waits" {
       home.accept(al, home.post(pickup(march(5))))
       home.parent.send(Server.history.thank(home.id, count, "Thank you!"))
       wait(1s)
-      expect news_for("Al").count(it => it.starts_with("A thank-you")) == count
+      expect subjects_taken("Al").count(it => it.starts_with("A thank-you")) == count
     }
 
     Relay.stop_refusing()
     wait(15m, jumps: 20)
-    expect news_for("Maya").size == 30
+    expect subjects_taken("Maya").size == 30
   })
 }
 
@@ -109,7 +100,8 @@ test "after an outage, a friend hears of a cancel once, and not at all if it was
     if backs_out { home.back_out(pool.friend("Al"), 1) } else { home.cancel(1) }
 
     end_outage()
-    expect news_for("Al") == if backs_out { [asked] } else { [asked, its_off] }
+    expect subjects_taken("Al")
+      == if backs_out { [can_you_help] } else { [can_you_help, no_longer_needed] }
   })
 }
 
@@ -120,7 +112,7 @@ test "after an outage, the family hears once who has said yes" {
     pool.home.back_out(pool.friend("Al"), 1)
     pool.home.accept(pool.friend("Bo"), 1)
     end_outage()
-    expect news_for("Maya") == ["Bo said yes"]
+    expect subjects_taken("Maya") == ["Bo said yes: Pick up Sofia"]
   })
 }
 
@@ -133,7 +125,7 @@ test "a friend whose yes doesn't come back is told not to come, but not that it'
     home.accept(pool.friend("Al"), home.post(pickup(march(8))))
     home.undo(1)
     end_outage()
-    expect news_for("Al") == [asked, its_off]
+    expect subjects_taken("Al") == [can_you_help, no_longer_needed]
     expect Relay.taken("Al")[1].text.contains("You're no longer down for this")
   })
 }
@@ -146,7 +138,7 @@ test "after an outage, the family hears of someone who asked to join only if the
     home.leave(ed)
     if asks_again { home.ask_to_join(ed) }
     end_outage()
-    expect news_for("Maya").size == if asks_again { 1 } else { 0 }
+    expect subjects_taken("Maya").size == if asks_again { 1 } else { 0 }
   })
 }
 
@@ -167,7 +159,7 @@ test "a slow connection doesn't leave a friend with the wrong last word" {
     wait(5s)
     if ends_canceled { home.cancel(1) } else { home.undo(1) }
     wait(2m)
-    expect news_for("Al").last() == if ends_canceled { its_off } else { back_on }
+    expect subjects_taken("Al").last() == if ends_canceled { no_longer_needed } else { back_on }
   })
 }
 
@@ -185,9 +177,10 @@ test "a slow connection holds up no other mail, however often the family changes
 
     _ = home.post(pickup(march(8)))
     wait(1s)
-    expect news_for("Bo") == [asked]
+    expect subjects_taken("Bo") == [can_you_help]
     wait(2m)
-    expect news_for("Al").count(it => it == back_on) == 1 and news_for("Al").last() == back_on
+    expect subjects_taken("Al").count(it => it == back_on) == 1
+      and subjects_taken("Al").last() == back_on
   })
 }
 
@@ -251,27 +244,27 @@ fn Story.go_on(edit self, pick: Pick) {
 }
 
 fn Story.is_so(self, email: Email) -> Bool {
-  (progress, news) = (@progress(), email.subject.cut(':').0)
+  (progress, subject) = (@progress(), email.subject)
   if email.text.contains("has been canceled") and progress != "canceled" { return false }
-  match news {
-    "No longer needed" => progress != email.to and @counted_on.has(email.to)
-    "It's back on" => progress == email.to
-    "A change of plan" => progress is "searching" | "nobody left"
-    "Nobody is left to ask" => progress == "nobody left"
+  match subject {
+    helpers.no_longer_needed => progress != email.to and @counted_on.has(email.to)
+    helpers.back_on => progress == email.to
+    helpers.change_of_plan => progress is "searching" | "nobody left"
+    helpers.nobody_left => progress == "nobody left"
     "Someone has asked to join your circle" => @is_listed("Ed")
-    _ if news == asked => @whose_turn() == email.to
-    else => news == "{progress} said yes"
+    helpers.can_you_help => @whose_turn() == email.to
+    else => subject == "{progress} said yes: Pick up Sofia"
   }
 }
 
 // Nobody turns up for nothing, stays home when they're expected, or misses their turn.
 fn Story.check_last_words(self) {
   for name in @counted_on {
-    last_word = news_for(name).last_where(it => it == its_off or it == back_on)
-    expect (last_word == its_off) == (@progress() != name)
+    last_word = subjects_taken(name).last_where(it => it == no_longer_needed or it == back_on)
+    expect (last_word == no_longer_needed) == (@progress() != name)
   }
 
-  if @whose_turn() is some(name) { expect news_for(name).last() == asked }
+  if @whose_turn() is some(name) { expect subjects_taken(name).last() == can_you_help }
 }
 
 const everyone: List<Text> = ["Maya", "Al", "Bo", "Cy", "Di"]

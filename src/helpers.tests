@@ -81,6 +81,7 @@ pub fn Household.moving_to(self, address: Str) -> ExportCall<Home> {
 }
 
 pub fn march(day: Int) -> time.Date { time.Date.of(2027, 3, day) else panic("not in March") }
+pub fn april(day: Int) -> time.Date { time.Date.of(2027, 4, day) else panic("not in April") }
 
 // Skips ahead to that time of a day in March, by UTC, and lets the server's jobs catch up.
 pub fn skip_to(day: Int, into_day: Duration) {
@@ -90,6 +91,16 @@ pub fn skip_to(day: Int, into_day: Duration) {
 
 pub fn mowing(day: time.Date = march(20)) -> Request {
   Request { kind: :yard, title: "Mow the lawn", details: "", day, time: none }
+}
+
+pub fn pickup(day: time.Date) -> Request {
+  Request {
+    kind: :pickup,
+    title: "Pick up Sofia",
+    details: "She waits at the side door.",
+    day,
+    time: time.TimeOfDay.of(15, 5, 0),
+  }
 }
 
 pub fn Household.post(self, request: Request) -> Int {
@@ -144,18 +155,6 @@ pub fn Household.back_out(self, friend: TestClient, number: Int) {
 
 // ## Repeats
 
-pub fn april(day: Int) -> time.Date { time.Date.of(2027, 4, day) else panic("not in April") }
-
-pub fn pickup(day: time.Date) -> Request {
-  Request {
-    kind: :pickup,
-    title: "Pick up Sofia",
-    details: "She waits at the side door.",
-    day,
-    time: time.TimeOfDay.of(15, 5, 0),
-  }
-}
-
 // Every Tuesday at 3:05 pm, from March 2.
 pub fn pickups(last_day: time.Date = march(30)) -> Repeat {
   Repeat { request: pickup(march(2)), pace: :every_week, weekdays: [:tuesday], last_day }
@@ -208,6 +207,8 @@ pub fn Household.pass_on_all(self, friend: TestClient, number: Int) {
   friend.send(Server.helping.pass_on_all(@id, number))
 }
 
+// ## A carpool in Chicago
+
 // That time of a day in March in Chicago, where the clocks go forward early on March 14.
 pub fn in_chicago(day: Int, into_day: Duration) -> Moment {
   march(day).start_of_day() + into_day + if day < 14 { 6h } else { 5h }
@@ -233,6 +234,14 @@ pub fn Carpool.friend(self, name: Str) -> TestClient {
   @friends.first_where(it => it.0 == name)?.1 else panic("not in the carpool")
 }
 
+// Al says yes to the pickup on March 5, which is request 1, and the mail about that goes out.
+pub fn Carpool.get_als_yes(self) {
+  number = @home.post(pickup(march(5)))
+  wait(5s)
+  @home.accept(@friend("Al"), number, "I have a car seat")
+  wait(5s)
+}
+
 // Each request that's waiting on someone, as in "Al 3/2".
 pub fn Carpool.turns(self) -> List<Text> {
   @friends.flat_map(((name, friend)) => {
@@ -255,6 +264,21 @@ pub fn Carpool.say_yes(self) -> List<Text> {
 pub fn Carpool.say_yes_on(self, day: Int) -> List<Text> {
   skip_in_chicago(day, 9h)
   @say_yes()
+}
+
+// ## Mail
+
+// The subjects of the emails about a pickup.
+pub const can_you_help: Text = "Can you help The Riveras? Pick up Sofia"
+pub const no_longer_needed: Text = "No longer needed: Pick up Sofia"
+pub const back_on: Text = "It's back on: Pick up Sofia"
+pub const change_of_plan: Text = "A change of plan: Pick up Sofia"
+pub const nobody_left: Text = "Nobody is left to ask: Pick up Sofia"
+
+// A point after which only new mail arrives.
+pub fn quiet_moment() -> Checkpoint {
+  wait(5s)
+  checkpoint()
 }
 
 pub fn mail_subjects(name: Str, since: Checkpoint) -> List<Text> {

@@ -4,7 +4,7 @@ import server/scenarios {
   Checkpoint, checkpoint, kill, last_as_reply, move_clock, set_peer, start, wait,
 }
 import ./account { signed_in }
-import ./helpers { household, march, mowing }
+import ./helpers { household, mail_subjects, march, mowing, quiet_moment }
 import ./history
 import ./main { play }
 import ./people
@@ -12,36 +12,25 @@ import ./rows { Offer }
 
 with scenarios
 
-// A point after which only new mail arrives.
-fn quiet_moment() -> Checkpoint {
-  wait(5s)
-  checkpoint()
-}
-
-fn subjects(name: Str, since: Checkpoint) -> List<Text> {
-  wait(5s)
-  since.outgoing_calls("MAIL {name}@example.com").map(it => it.header("subject"))
-}
-
 test "each friend is emailed in turn, and the family only when there's an answer" {
   play(() => {
     home = household()
     (bo, cy, since) = (home.friend("Bo"), home.friend("Cy"), quiet_moment())
     lawn = home.post(Request { ..mowing(), time: time.TimeOfDay.of(15, 5, 0) })
-    expect subjects("Bo", since) == ["Can you help The Riveras? Mow the lawn"]
+    expect mail_subjects("Bo", since) == ["Can you help The Riveras? Mow the lawn"]
     letter = last_as_reply(since.outgoing_calls("MAIL"))
     expect letter.contains("Saturday, March 20 at 3:05 PM")
     expect letter.contains("https://app.example/helping/{home.id}")
-    expect subjects("Cy", since) == []
+    expect mail_subjects("Cy", since) == []
 
     home.pass(bo, lawn)
-    expect subjects("Cy", since).size == 1 and subjects("Maya", since) == []
+    expect mail_subjects("Cy", since).size == 1 and mail_subjects("Maya", since) == []
     home.accept(cy, lawn)
-    expect subjects("Maya", since) == ["Cy said yes: Mow the lawn"]
+    expect mail_subjects("Maya", since) == ["Cy said yes: Mow the lawn"]
 
     later = quiet_moment()
     home.back_out(cy, lawn)
-    expect subjects("Maya", later).sorted()
+    expect mail_subjects("Maya", later).sorted()
       == ["A change of plan: Mow the lawn", "Nobody is left to ask: Mow the lawn"]
     expect not since.outgoing_calls("MAIL Maya@example.com").any(it => it.body.contains("Bo"))
   })
@@ -53,7 +42,7 @@ test "the family gets no email when a turn ends without a yes, until nobody is l
     _ = home.let_in("Luis", is_family: true)
     (bo, cy, since) = (home.friend("Bo"), home.friend("Cy"), quiet_moment())
     lawn = home.post(mowing())
-    expect subjects("Bo", since).size == 1
+    expect mail_subjects("Bo", since).size == 1
     match each(0..4) {
       0 => move_clock(25h)
       1 => home.pass(bo, lawn)
@@ -61,12 +50,12 @@ test "the family gets no email when a turn ends without a yes, until nobody is l
       else => home.leave(bo)
     }
 
-    expect subjects("Cy", since).size == 1 and home.asked(cy) == [lawn]
+    expect mail_subjects("Cy", since).size == 1 and home.asked(cy) == [lawn]
     expect since.outgoing_calls("MAIL").size == 2
 
     move_clock(25h)
     for parent in ["Maya", "Luis"] {
-      expect subjects(parent, since) == ["Nobody is left to ask: Mow the lawn"]
+      expect mail_subjects(parent, since) == ["Nobody is left to ask: Mow the lawn"]
       letter = last_as_reply(since.outgoing_calls("MAIL {parent}@example.com"))
       expect not letter.contains("Bo") and not letter.contains("Cy")
     }
@@ -101,7 +90,7 @@ test "no email has a request's details, a friend's note or anything about the ho
     }
 
     // Every kind of letter has been sent.
-    sent = subjects("Bo", since) + subjects("Maya", since)
+    sent = mail_subjects("Bo", since) + mail_subjects("Maya", since)
     expect Set.of(sent).size == 11
     for secret in ["under the mat", "my mower", "Alder Court"] {
       expect since.places_reached(secret) == []
@@ -116,9 +105,9 @@ test "a disabled account gets no email, and its turn runs out unanswered" {
     since = quiet_moment()
     signed_in("admin").send(Server.people.set_disabled(home.member("Bo").id, true))
     lawn = home.post(mowing())
-    expect subjects("Bo", since) == [] and home.asked(cy) == []
+    expect mail_subjects("Bo", since) == [] and home.asked(cy) == []
     move_clock(25h)
-    expect subjects("Cy", since).size == 1 and home.asked(cy) == [lawn]
+    expect mail_subjects("Cy", since).size == 1 and home.asked(cy) == [lawn]
   })
 }
 
@@ -138,8 +127,8 @@ test "news that was held up doesn't go to someone who has since left the family"
     set_peer("smtp", :ok)
     since = checkpoint()
     wait(5m)
-    expect subjects("Luis", since) == []
-    expect subjects("Maya", since).count(it => it.ends_with("Mow the lawn")) == 3
+    expect mail_subjects("Luis", since) == []
+    expect mail_subjects("Maya", since).count(it => it.ends_with("Mow the lawn")) == 3
   })
 }
 
@@ -151,11 +140,11 @@ test "a helper is reminded the evening before, thanked, and told of a cancellati
     since = quiet_moment()
     home.cancel(2)
     move_clock(8h)
-    expect subjects("Bo", since) == ["No longer needed: Mow the lawn"]
+    expect mail_subjects("Bo", since) == ["No longer needed: Mow the lawn"]
     move_clock(1h)
-    expect subjects("Bo", since)[1..] == ["A reminder: Mow the lawn"]
+    expect mail_subjects("Bo", since)[1..] == ["A reminder: Mow the lawn"]
     home.parent.send(Server.history.thank(home.id, 1, "It looks wonderful."))
-    expect subjects("Bo", since)[2..] == ["A thank-you from The Riveras"]
+    expect mail_subjects("Bo", since)[2..] == ["A thank-you from The Riveras"]
   })
 }
 
@@ -165,7 +154,7 @@ test "a friend who is removed is told not to come" {
     home.accept(home.friend("Bo"), home.post(mowing()))
     since = quiet_moment()
     home.remove("Bo")
-    expect subjects("Bo", since) == ["No longer needed: Mow the lawn"]
+    expect mail_subjects("Bo", since) == ["No longer needed: Mow the lawn"]
   })
 }
 
@@ -176,7 +165,7 @@ test "a parent who removes a friend is told which requests that has left uncover
     _ = home.post(Request { ..mowing(), title: "Rake the leaves" })
     since = quiet_moment()
     home.remove("Bo")
-    expect subjects("Maya", since).sorted() == [
+    expect mail_subjects("Maya", since).sorted() == [
       "A change of plan: Mow the lawn",
       "Nobody is left to ask: Mow the lawn",
       "Nobody is left to ask: Rake the leaves",
@@ -189,9 +178,9 @@ test "a parent who sees at once that nobody is left gets no email, but the other
     home = household()
     (_, since) = (home.let_in("Luis", is_family: true), quiet_moment())
     lawn = home.post(mowing())
-    expect subjects("Luis", since) == ["Nobody is left to ask: Mow the lawn"]
+    expect mail_subjects("Luis", since) == ["Nobody is left to ask: Mow the lawn"]
     expect home.look_again(lawn) is :nobody_left
-    expect subjects("Maya", since) == []
+    expect mail_subjects("Maya", since) == []
   })
 }
 
@@ -199,9 +188,9 @@ test "both sides hear about joining" {
   play(() => {
     (home, since) = (household(), quiet_moment())
     _ = home.newcomer("Bo")
-    expect subjects("Maya", since) == ["Someone has asked to join your circle"]
+    expect mail_subjects("Maya", since) == ["Someone has asked to join your circle"]
     home.admit("Bo")
-    expect subjects("Bo", since) == ["You've joined The Riveras"]
+    expect mail_subjects("Bo", since) == ["You've joined The Riveras"]
   })
 }
 
@@ -217,7 +206,7 @@ test "mail outlasts an outage and a restart, unless it's no longer true" {
     since = checkpoint()
     start([])
     wait(2m)
-    expect subjects("Bo", since) == [] and subjects("Cy", since).size == 1
+    expect mail_subjects("Bo", since) == [] and mail_subjects("Cy", since).size == 1
   })
 }
 
@@ -236,8 +225,8 @@ test "after a long outage, nobody is asked or reminded once it's too late" {
     since = checkpoint()
     start([])
     wait(15m)
-    expect subjects("Bo", since) == []
-    expect subjects("Maya", since) == ["Nobody is left to ask: Mow the lawn"]
+    expect mail_subjects("Bo", since) == []
+    expect mail_subjects("Maya", since) == ["Nobody is left to ask: Mow the lawn"]
   })
 }
 
@@ -246,7 +235,7 @@ test "a line break in a title can't add a header to an email" {
     home = household()
     (_, since) = (home.friend("Bo"), quiet_moment())
     _ = home.post(Request { ..mowing(), title: "Mow\r\nBcc: mal@example.com" })
-    expect subjects("Bo", since)[0].ends_with("Bcc: mal@example.com")
+    expect mail_subjects("Bo", since)[0].ends_with("Bcc: mal@example.com")
   })
 }
 
@@ -265,8 +254,8 @@ test "a held-up email about a yes is dropped once that friend has backed out" {
     set_peer("smtp", :ok)
     since = checkpoint()
     wait(5m)
-    expect subjects("Bo", since) == []
+    expect mail_subjects("Bo", since) == []
     news: Text = if is_covered_again { "Cy said yes" } else { "A change of plan" }
-    expect subjects("Maya", since) == ["{news}: Mow the lawn"]
+    expect mail_subjects("Maya", since) == ["{news}: Mow the lawn"]
   })
 }

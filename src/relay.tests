@@ -54,10 +54,7 @@ fn FakeRelay.keep(edit self, email: Email) { @emails.push(email) }
 // The emails that it has taken for this person, in order.
 fn FakeRelay.taken(self, name: Text) -> List<Email> { @emails.filter(it => it.to == name) }
 
-// The same, by what comes before the request's title in each subject.
-pub fn news_for(name: Str) -> List<Text> {
-  Relay.taken(name).map(it => Text(it.subject.cut(':').0))
-}
+pub fn subjects_taken(name: Str) -> List<Text> { Relay.taken(name).map(it => it.subject) }
 
 // Sets up a carpool, and an account for Ed, who isn't in it. Their codes to join come by the usual
 // fake, and all later mail comes here.

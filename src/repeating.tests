@@ -4,15 +4,13 @@ import test_tabs { css }
 import server/scenarios { checkpoint, kill, move_clock, start, stored_rows, wait }
 import ../share/weekdays { Weekday }
 import ./helpers {
-  april, carpool, household, in_chicago, mail_subjects, march, mowing, pickup, pickups,
+  april, carpool, household, in_chicago, mail_subjects, march, mowing, nobody_left, pickup, pickups,
   skip_in_chicago,
 }
 import ./history
 import ./main { play }
 
 with scenarios
-
-const nobody_left = "Nobody is left to ask: Pick up Sofia"
 
 test "each Tuesday starts at 9 am a week ahead, and the weeks are shared out" {
   play(() => {

@@ -6,7 +6,8 @@ import server/scenarios { becomes_true, checkpoint, move_clock, stored_rows, wai
 import ../share/weekdays { Weekday }
 import ./account { joined, signed_in }
 import ./helpers {
-  Carpool, Household, april, carpool, mail_subjects, march, pickup, pickups, skip_in_chicago,
+  Carpool, Household, april, carpool, mail_subjects, march, no_longer_needed, pickup, pickups,
+  skip_in_chicago,
 }
 import ./main { play }
 
@@ -227,8 +228,6 @@ test "opening a repeat lists its remaining days by month, to skip and put back" 
 
 // ## Moving the last day, and stopping
 
-const called_off = "No longer needed: Pick up Sofia"
-
 // The pickups at noon on March 9. Bo has that afternoon, and Cy has the next week.
 fn second_tuesday() -> Carpool {
   pool = carpool()
@@ -256,7 +255,7 @@ test "moving the last day in cancels the days beyond it, which stay canceled" wi
     tab.click("Move the last day")
     tab.click("Move it")
     expect pool.home.days() == ["3/9 Bo"] and pool.home.progress() == ["Bo"]
-    expect mail_subjects("Cy", since) == [called_off] and mail_subjects("Bo", since) == []
+    expect mail_subjects("Cy", since) == [no_longer_needed] and mail_subjects("Bo", since) == []
 
     tab.type("Last day", "2027-04-06")
     tab.click("Move the last day")
@@ -428,7 +427,7 @@ test "stopping a repeat cancels its days after today, for good" with test_tabs {
     expect tab.has_text(css("dialog"), "That cancels Cy's promise for March 16. We'll tell them.")
     tab.click("Stop it")
     expect tab.texts(css(".outcome strong")) == ["Bo said yes"] and tab.count(css(".pattern")) == 0
-    expect mail_subjects("Cy", since) == [called_off] and mail_subjects("Bo", since) == []
+    expect mail_subjects("Cy", since) == [no_longer_needed] and mail_subjects("Bo", since) == []
     expect home.parent.send(Server.repeats.move_last_day(home.id, seen, march(30), [])) fails e
       and e.message == "That repeat has ended."
 

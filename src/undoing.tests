@@ -7,22 +7,21 @@ import server/scenarios {
 }
 import ./board { Helper, Progress }
 import ./helping
-import ./helpers { Carpool, april, carpool, mail_subjects, march, pickup, pickups, skip_in_chicago }
+import ./helpers {
+  Carpool, april, back_on, carpool, change_of_plan, mail_subjects, march, no_longer_needed, pickup,
+  pickups, skip_in_chicago,
+}
 import ./main { play }
 
 with scenarios
 
-// Al has said yes to the pickup on March 5, which is request 1.
 fn with_als_yes(limit: rows.MonthlyLimit = 4) -> Carpool {
   pool = carpool(limit: limit)
-  pool.home.accept(pool.friend("Al"), pool.home.post(pickup(march(5))), "I have a car seat")
+  pool.get_als_yes()
   pool
 }
 
 const too_late_to_undo = "That can't be undone now. You can ask for it as a new request."
-const its_off: Text = "No longer needed: Pick up Sofia"
-const change_of_plan: Text = "A change of plan: Pick up Sofia"
-const back_on: Text = "It's back on: Pick up Sofia"
 
 // ## The card
 
@@ -67,7 +66,7 @@ test "either parent can undo, and the promise stands again as it was" with test_
     mayas_tab.click("Cancel Pick up Sofia")
     expect mayas_tab.has_text(css("dialog"), "March 5")
     mayas_tab.click("Cancel request")
-    expect mail_subjects("Al", since) == [its_off]
+    expect mail_subjects("Al", since) == [no_longer_needed]
     expect al.send(Server.helping.overview(home.id)).promises[0].directions is none
     mayas_tab.close()
 
@@ -77,7 +76,7 @@ test "either parent can undo, and the promise stands again as it was" with test_
     luis.send(Server.board.undo_cancel(home.id, 1))
     expect tab.is_visible("Al said yes") and tab.is_visible("“I have a car seat”")
     expect tab.is_visible("1 of 1 request covered") and tab.count(css(".request")) == 1
-    expect mail_subjects("Al", since) == [its_off, back_on]
+    expect mail_subjects("Al", since) == [no_longer_needed, back_on]
     expect al.send(Server.helping.overview(home.id)).promises is [shown]
       and shown.directions?.address == "14 Alder Court"
       and shown.may_back_out
@@ -162,7 +161,7 @@ test "the search goes on without a friend who has left since, even one who is ba
     skip_in_chicago(1, 12h + 30m)
     home.undo(1)
     expect home.asked(pool.friend("Bo")) == [1]
-    expect mail_subjects("Al", since).filter(it => it.ends_with("Sofia")) == [its_off]
+    expect mail_subjects("Al", since).filter(it => it.ends_with("Sofia")) == [no_longer_needed]
     expect mail_subjects("Maya", since).has(change_of_plan)
     for name in ["Bo", "Cy", "Di"] { home.pass(pool.friend(name), 1) }
     expect home.progress() == ["nobody left"]
@@ -207,7 +206,7 @@ test "mail that was held up tells a friend only how things stand now" {
     set_peer("smtp", :ok)
     since = checkpoint()
     wait(5m)
-    expect mail_subjects("Al", since) == [if is_off_again { its_off } else { back_on }]
+    expect mail_subjects("Al", since) == [if is_off_again { no_longer_needed } else { back_on }]
   })
 }
 
@@ -411,7 +410,7 @@ test "a reminder whose time went by during the hour isn't sent late" {
     home.cancel(1)
     skip_in_chicago(4, 18h + 10m)
     home.undo(1)
-    expect mail_subjects("Al", since) == [its_off, back_on]
+    expect mail_subjects("Al", since) == [no_longer_needed, back_on]
   })
 }
 
