@@ -66,20 +66,3 @@ test "closing a circle erases it, but never leaves a friend planning to come" wi
     expect next_door.postings().size == 1
   })
 }
-
-// A pass queues an email to the next friend, and a refusal that waited for it would give it away.
-test "closing a circle doesn't depend on whether a friend has just passed" {
-  play(() => {
-    home = household()
-    (bo, _, lawn) = (home.friend("Bo"), home.friend("Cy"), home.post(mowing()))
-    wait(5s)
-    scenarios.set_peer("smtp", :down, optional: true)
-    if each(false, true) { home.pass(bo, lawn) }
-    home.parent.send(Server.circles.close(home.id))
-
-    scenarios.set_peer("smtp", :ok)
-    since = scenarios.checkpoint()
-    wait(5m)
-    expect since.outgoing_calls("MAIL").is_empty()
-  })
-}

@@ -1,14 +1,17 @@
 // What people are told when the mail relay refuses an email, is down or is slow.
-import calls { Seen }
-import server/scenarios { TestClient, wait }
+import calls
+import server/scenarios { TestClient, checkpoint, kill, move_clock, set_peer, start, wait }
 import ./account { signed_in }
 import ./circles
 import ./helpers {
-  Carpool, back_on, can_you_help, change_of_plan, march, no_longer_needed, nobody_left, pickup,
+  Carpool, Household, back_on, can_you_help, carpool, household, mail_about_rest, mail_subjects,
+  march, mowing, no_longer_needed, pickup, quiet_moment, skip_to,
 }
+import ./helping
 import ./history
+import ./main { play }
 import ./offers { Offer }
-import ./relay { Email, FakeRelay, Relay, Stage, subjects_taken, play_with_relay }
+import ./relay { Email, FakeRelay, Relay, Stage, play_with_relay, subjects_taken }
 import ./roster
 
 with scenarios, Relay = FakeRelay {}
@@ -139,6 +142,159 @@ test "after an outage, the family hears of someone who asked to join only if the
     if asks_again { home.ask_to_join(ed) }
     end_outage()
     expect subjects_taken("Maya").size == if asks_again { 1 } else { 0 }
+  })
+}
+
+test "mail that was held up tells a friend only how things stand now" {
+  play(() => {
+    pool = carpool()
+    home = pool.home
+    pool.get_als_yes()
+    set_peer("smtp", :down)
+    home.cancel(1)
+    wait(2s)
+    home.undo(1)
+    is_off_again = each(false, true)
+    if is_off_again { home.cancel(1) }
+    wait(2s)
+    set_peer("smtp", :ok)
+    since = checkpoint()
+    wait(5m)
+    expect mail_subjects("Al", since) == [if is_off_again { no_longer_needed } else { back_on }]
+  })
+}
+
+test "a held-up email about a yes is dropped once that friend has backed out" {
+  play(() => {
+    home = household()
+    (bo, cy, _) = (home.friend("Bo"), home.friend("Cy"), quiet_moment())
+    set_peer("smtp", :down)
+    lawn = home.post(mowing(march(2)))
+    home.accept(bo, lawn)
+    move_clock(9h)
+    wait(5s)
+    home.back_out(bo, lawn)
+    is_covered_again = each(true, false)
+    if is_covered_again { home.accept(cy, lawn) }
+    set_peer("smtp", :ok)
+    since = checkpoint()
+    wait(5m)
+    expect mail_subjects("Bo", since) == []
+    news: Text = if is_covered_again { "Cy said yes" } else { "A change of plan" }
+    expect mail_subjects("Maya", since) == ["{news}: Mow the lawn"]
+  })
+}
+
+test "news that was held up doesn't go to someone who has since left the family" {
+  play(() => {
+    home = household()
+    (luis, bo) = (home.let_in("Luis", is_family: true), home.friend("Bo"))
+    _ = quiet_moment()
+    set_peer("smtp", :down)
+    for _ in 0..2 { home.accept(bo, home.post(mowing())) }
+    home.back_out(bo, 2)
+    home.leave(luis)
+
+    // Asking to come back doesn't make him family again.
+    if each(true, false) { home.ask_to_join(luis) }
+    wait(2s)
+    set_peer("smtp", :ok)
+    since = checkpoint()
+    wait(5m)
+    expect mail_subjects("Luis", since) == []
+    expect mail_subjects("Maya", since).count(it => it.ends_with("Mow the lawn")) == 3
+  })
+}
+
+test "mail outlasts an outage and a restart, unless it's no longer true" {
+  play(() => {
+    home = household()
+    (bo, _, _) = (home.friend("Bo"), home.friend("Cy"), quiet_moment())
+    set_peer("smtp", :down)
+    home.pass(bo, home.post(mowing()))
+    wait(2s)
+    kill()
+    set_peer("smtp", :ok)
+    since = checkpoint()
+    start([])
+    wait(2m)
+    expect mail_subjects("Bo", since) == [] and mail_subjects("Cy", since).size == 1
+  })
+}
+
+test "after a long outage, nobody is asked or reminded once it's too late" {
+  play(() => {
+    home = household()
+    bo = home.friend("Bo")
+    home.accept(bo, home.post(mowing(march(2))))
+    _ = quiet_moment()
+    set_peer("smtp", :down)
+    _ = home.post(mowing())
+    wait(2s)
+    kill()
+    move_clock(60h)
+    set_peer("smtp", :ok)
+    since = checkpoint()
+    start([])
+    wait(15m)
+    expect mail_subjects("Bo", since) == []
+    expect mail_subjects("Maya", since) == ["Nobody is left to ask: Mow the lawn"]
+  })
+}
+
+// Al's third turn runs out while mail is down, and the search moves on to Bo.
+fn rest_during_outage(home: Household) -> TestClient {
+  al = home.friend("Al")
+  for day in [2, 4, 6] { _ = home.post_on(day) }
+  _ = home.friend("Bo")
+  wait(5s)
+  set_peer("smtp", :down)
+  skip_to(7, 11h)
+  al
+}
+
+test "a held-up email about a rest is dropped once the friend has started again" {
+  play(() => {
+    home = household()
+    al = rest_during_outage(home)
+    has_resumed = each(true, false)
+    if has_resumed { al.send(Server.helping.resume(home.id)) }
+    set_peer("smtp", :ok)
+    since = checkpoint()
+    wait(5m)
+    expect mail_about_rest(since).size == if has_resumed { 0 } else { 1 }
+  })
+}
+
+// ## Closing a circle while mail is down
+
+// A pass queues an email to the next friend, and a refusal that waited for it would give it away.
+test "closing a circle doesn't depend on whether a friend has just passed" {
+  play(() => {
+    home = household()
+    (bo, _, lawn) = (home.friend("Bo"), home.friend("Cy"), home.post(mowing()))
+    wait(5s)
+    set_peer("smtp", :down, optional: true)
+    if each(false, true) { home.pass(bo, lawn) }
+    home.parent.send(Server.circles.close(home.id))
+
+    set_peer("smtp", :ok)
+    since = checkpoint()
+    wait(5m)
+    expect since.outgoing_calls("MAIL").is_empty()
+  })
+}
+
+// A refusal that waited for that email would give the rest away.
+test "closing a circle doesn't depend on whether a friend has just started resting" {
+  play(() => {
+    home = household()
+    _ = rest_during_outage(home)
+    home.parent.send(Server.circles.close(home.id))
+    set_peer("smtp", :ok)
+    since = checkpoint()
+    wait(5m)
+    expect since.outgoing_calls("MAIL").is_empty()
   })
 }
 

@@ -1,7 +1,7 @@
 // What the scenes share. Each starts on Monday 2027-03-01, just after 09:00 UTC.
 import calls { Edit, ExportCall, Seen }
 import time
-import server/scenarios { Checkpoint, TestClient, checkpoint, move_clock, wait }
+import server/scenarios { Checkpoint, OutgoingCall, TestClient, checkpoint, move_clock, wait }
 import ./account { joined, mailed_code }
 import ./board { Posting, Progress, Request }
 import ./circles
@@ -105,6 +105,12 @@ pub fn pickup(day: time.Date) -> Request {
 
 pub fn Household.post(self, request: Request) -> Int {
   @parent.send(Server.board.post(@id, request))
+}
+
+// At 10 am on that day of March, the family asks for mowing eight days later.
+pub fn Household.post_on(self, day: Int) -> Int {
+  skip_to(day, 10h)
+  @post(mowing(march(day + 8)))
 }
 
 pub fn Household.postings(self) -> List<Posting> {
@@ -284,6 +290,13 @@ pub fn quiet_moment() -> Checkpoint {
 pub fn mail_subjects(name: Str, since: Checkpoint) -> List<Text> {
   wait(5s)
   since.outgoing_calls("MAIL {name}@example.com").map(it => it.header("subject"))
+}
+
+// This heads both the email and the resting friend's screen.
+pub const rest_heading = "We've stopped asking you for now"
+
+pub fn mail_about_rest(since: Checkpoint) -> List<OutgoingCall> {
+  since.outgoing_calls("MAIL").filter(it => it.header("subject") == rest_heading)
 }
 
 // two_worlds can't make up a mailed code, so a scene has an outsider do this. `name` is lowercase.

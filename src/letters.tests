@@ -1,8 +1,7 @@
-import calls { Seen }
+// Who is emailed about what, while the relay is working. delivery.tests has mail that's held up.
+import calls
 import time
-import server/scenarios {
-  Checkpoint, checkpoint, kill, last_as_reply, move_clock, set_peer, start, wait,
-}
+import server/scenarios { last_as_reply, move_clock, wait }
 import ./account { signed_in }
 import ./helpers { household, mail_subjects, march, mowing, quiet_moment }
 import ./history
@@ -111,27 +110,6 @@ test "a disabled account gets no email, and its turn runs out unanswered" {
   })
 }
 
-test "news that was held up doesn't go to someone who has since left the family" {
-  play(() => {
-    home = household()
-    (luis, bo) = (home.let_in("Luis", is_family: true), home.friend("Bo"))
-    _ = quiet_moment()
-    set_peer("smtp", :down)
-    for _ in 0..2 { home.accept(bo, home.post(mowing())) }
-    home.back_out(bo, 2)
-    home.leave(luis)
-
-    // Asking to come back doesn't make him family again.
-    if each(true, false) { home.ask_to_join(luis) }
-    wait(2s)
-    set_peer("smtp", :ok)
-    since = checkpoint()
-    wait(5m)
-    expect mail_subjects("Luis", since) == []
-    expect mail_subjects("Maya", since).count(it => it.ends_with("Mow the lawn")) == 3
-  })
-}
-
 test "a helper is reminded the evening before, thanked, and told of a cancellation" {
   play(() => {
     home = household()
@@ -194,68 +172,11 @@ test "both sides hear about joining" {
   })
 }
 
-test "mail outlasts an outage and a restart, unless it's no longer true" {
-  play(() => {
-    home = household()
-    (bo, _, _) = (home.friend("Bo"), home.friend("Cy"), quiet_moment())
-    set_peer("smtp", :down)
-    home.pass(bo, home.post(mowing()))
-    wait(2s)
-    kill()
-    set_peer("smtp", :ok)
-    since = checkpoint()
-    start([])
-    wait(2m)
-    expect mail_subjects("Bo", since) == [] and mail_subjects("Cy", since).size == 1
-  })
-}
-
-test "after a long outage, nobody is asked or reminded once it's too late" {
-  play(() => {
-    home = household()
-    bo = home.friend("Bo")
-    home.accept(bo, home.post(mowing(march(2))))
-    _ = quiet_moment()
-    set_peer("smtp", :down)
-    _ = home.post(mowing())
-    wait(2s)
-    kill()
-    move_clock(60h)
-    set_peer("smtp", :ok)
-    since = checkpoint()
-    start([])
-    wait(15m)
-    expect mail_subjects("Bo", since) == []
-    expect mail_subjects("Maya", since) == ["Nobody is left to ask: Mow the lawn"]
-  })
-}
-
 test "a line break in a title can't add a header to an email" {
   play(() => {
     home = household()
     (_, since) = (home.friend("Bo"), quiet_moment())
     _ = home.post(Request { ..mowing(), title: "Mow\r\nBcc: mal@example.com" })
     expect mail_subjects("Bo", since)[0].ends_with("Bcc: mal@example.com")
-  })
-}
-
-test "a held-up email about a yes is dropped once that friend has backed out" {
-  play(() => {
-    home = household()
-    (bo, cy, _) = (home.friend("Bo"), home.friend("Cy"), quiet_moment())
-    set_peer("smtp", :down)
-    lawn = home.post(mowing(march(2)))
-    home.accept(bo, lawn)
-    move_clock(9h)
-    wait(5s)
-    home.back_out(bo, lawn)
-    is_covered_again = each(true, false)
-    if is_covered_again { home.accept(cy, lawn) }
-    set_peer("smtp", :ok)
-    since = checkpoint()
-    wait(5m)
-    expect mail_subjects("Bo", since) == []
-    news: Text = if is_covered_again { "Cy said yes" } else { "A change of plan" }
-    expect mail_subjects("Maya", since) == ["{news}: Mow the lawn"]
   })
 }

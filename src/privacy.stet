@@ -123,7 +123,7 @@ fn Twins.agree<T>(
 }
 
 // The same swap changes no reply to a mutation, except that "Look again" says whether anyone is
-// left. Both twins have the same emails waiting, so circles.tests checks that those tell nothing.
+// left. Both twins have the same emails waiting, so delivery.tests checks that those tell nothing.
 pub fn family_is_told_no_secrets(
   edit twins: Twins,
   change: Change,

@@ -1,5 +1,5 @@
 // Which days a repeat has, when each starts, and who is asked.
-import calls { Seen }
+import calls
 import test_tabs { css }
 import server/scenarios { checkpoint, kill, move_clock, start, stored_rows, wait }
 import ../share/weekdays { Weekday }

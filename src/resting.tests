@@ -1,33 +1,22 @@
-import calls { Seen }
+import calls
 import tasks
 import test_tabs { css }
-import server/scenarios {
-  Checkpoint, OutgoingCall, TestClient, checkpoint, last_as_reply, set_peer, stored_rows, wait,
-}
+import server/scenarios { TestClient, checkpoint, last_as_reply, set_peer, stored_rows, wait }
 import ./board
-import ./circles
-import ./helpers { Household, household, march, mowing, skip_to }
+import ./helpers { Household, household, mail_about_rest, march, mowing, rest_heading, skip_to }
 import ./helping
 import ./main { play }
 import ./offers
 
 with scenarios
 
-// At 10 am on that day of March, the family asks for eight days later.
-fn post_on(home: Household, day: Int) -> Int {
-  skip_to(day, 10h)
-  home.post(mowing(march(day + 8)))
-}
-
 // The request goes to Al, whose turn runs out the next morning. Bo then says yes.
 fn miss_turn(home: Household, al: TestClient, bo: TestClient, day: Int) {
-  lawn = post_on(home, day)
+  lawn = home.post_on(day)
   expect home.asked(al) == [lawn]
   skip_to(day + 1, 11h)
   home.accept(bo, lawn)
 }
-
-const rest_heading = "We've stopped asking you for now"
 
 test "a friend whose turns ran out on three dates isn't asked until they press the button"
     with test_tabs {
@@ -35,7 +24,7 @@ test "a friend whose turns ran out on three dates isn't asked until they press t
     home = household()
     (al, bo) = (home.friend("Al"), home.friend("Bo"))
     for day in [2, 4, 6] { miss_turn(home, al, bo, day) }
-    lawn = post_on(home, 8)
+    lawn = home.post_on(8)
     expect home.asked(al) == [] and home.asked(bo) == [lawn]
 
     home.pass(bo, lawn)
@@ -51,16 +40,12 @@ test "a friend whose turns ran out on three dates isn't asked until they press t
   })
 }
 
-fn mail_about_rest(since: Checkpoint) -> List<OutgoingCall> {
-  since.outgoing_calls("MAIL").filter(it => it.header("subject") == rest_heading)
-}
-
 test "a friend who starts resting gets one email, and the family gets none" {
   play(() => {
     home = household()
     (al, bo, since) = (home.friend("Al"), home.friend("Bo"), checkpoint())
     for day in [2, 4] { miss_turn(home, al, bo, day) }
-    _ = post_on(home, 6)
+    _ = home.post_on(6)
     skip_to(6, 15h)
     _ = home.post(mowing())
     wait(5s)
@@ -85,11 +70,11 @@ test "a pass clears the count" {
     home = household()
     (al, bo) = (home.friend("Al"), home.friend("Bo"))
     for day in [2, 4] { miss_turn(home, al, bo, day) }
-    lawn = post_on(home, 6)
+    lawn = home.post_on(6)
     home.pass(al, lawn)
     home.accept(bo, lawn)
     for day in [8, 10, 12] { miss_turn(home, al, bo, day) }
-    next = post_on(home, 14)
+    next = home.post_on(14)
     expect home.asked(bo) == [next]
   })
 }
@@ -127,7 +112,7 @@ test "the dates go by the clock at the family's home" {
 // Al has promised request 1, and is resting with a turn still open on request 5.
 fn rest_with_a_turn(home: Household, al: TestClient) {
   home.accept(al, home.post(mowing()))
-  for day in [2, 4, 6] { _ = post_on(home, day) }
+  for day in [2, 4, 6] { _ = home.post_on(day) }
   skip_to(6, 15h)
   _ = home.post(mowing())
   skip_to(7, 11h)
@@ -138,7 +123,7 @@ test "a resting friend keeps their promise and their turn, and no search waits f
     home = household()
     al = home.friend("Al", Offer { kinds: [:yard], monthly_limit: 3 })
     home.accept(al, home.post(mowing()))
-    for day in [2, 4, 6] { _ = post_on(home, day) }
+    for day in [2, 4, 6] { _ = home.post_on(day) }
     skip_to(6, 15h)
     (held, _) = (home.post(mowing(march(21))), home.post(mowing(march(22))))
     expect home.progress()[3..] == ["Al", "searching", "searching"]
@@ -231,42 +216,5 @@ test "a rest is erased when its friend is removed" {
     rest_with_a_turn(home, home.friend("Al"))
     home.remove("Al")
     expect stored_rows("silences") == []
-  })
-}
-
-// Al's third turn runs out while mail is down, and the search moves on to Bo.
-fn rest_during_outage(home: Household) -> TestClient {
-  al = home.friend("Al")
-  for day in [2, 4, 6] { _ = post_on(home, day) }
-  _ = home.friend("Bo")
-  wait(5s)
-  set_peer("smtp", :down)
-  skip_to(7, 11h)
-  al
-}
-
-test "a held-up email about a rest is dropped once the friend has started again" {
-  play(() => {
-    home = household()
-    al = rest_during_outage(home)
-    has_resumed = each(true, false)
-    if has_resumed { al.send(Server.helping.resume(home.id)) }
-    set_peer("smtp", :ok)
-    since = checkpoint()
-    wait(5m)
-    expect mail_about_rest(since).size == if has_resumed { 0 } else { 1 }
-  })
-}
-
-// A refusal that waited for that email would give the rest away.
-test "closing a circle doesn't depend on whether a friend has just started resting" {
-  play(() => {
-    home = household()
-    _ = rest_during_outage(home)
-    home.parent.send(Server.circles.close(home.id))
-    set_peer("smtp", :ok)
-    since = checkpoint()
-    wait(5m)
-    expect since.outgoing_calls("MAIL").is_empty()
   })
 }

@@ -1,10 +1,8 @@
 // Undoing a cancel. Most of these are in Chicago, and begin at 10 am on March 1.
-import calls { Seen }
+import calls
 import tasks
 import test_tabs { css }
-import server/scenarios {
-  becomes_true, checkpoint, kill, last_as_reply, set_peer, start, stored_rows, wait,
-}
+import server/scenarios { becomes_true, checkpoint, kill, last_as_reply, start, stored_rows, wait }
 import ./board { Helper, Progress }
 import ./helping
 import ./helpers {
@@ -53,7 +51,7 @@ test "days that a stop or a new last day cancels leave the board at once" {
   })
 }
 
-// ## The ticket's cases
+// ## What comes back, and until when
 
 test "either parent can undo, and the promise stands again as it was" with test_tabs {
   play(() => {
@@ -189,24 +187,6 @@ test "a repeat's day comes back as itself, until a stop or a new last day rules 
     // Today's wasn't ruled out.
     home.undo(1)
     expect home.progress() == ["Al"]
-  })
-}
-
-test "mail that was held up tells a friend only how things stand now" {
-  play(() => {
-    home = with_als_yes().home
-    wait(5s)
-    set_peer("smtp", :down)
-    home.cancel(1)
-    wait(2s)
-    home.undo(1)
-    is_off_again = each(false, true)
-    if is_off_again { home.cancel(1) }
-    wait(2s)
-    set_peer("smtp", :ok)
-    since = checkpoint()
-    wait(5m)
-    expect mail_subjects("Al", since) == [if is_off_again { no_longer_needed } else { back_on }]
   })
 }
 
