@@ -38,6 +38,20 @@ test "a cancellation that the relay refuses is sent later, and holds up only clo
   })
 }
 
+test "a refused email about a turn is sent later, unless the circle has been closed" {
+  play_with_relay(pool => {
+    (home, closes) = (pool.home, each(false, true))
+    Relay.refuse("Al", :addressing, "552 5.2.2 mailbox full")
+    _ = home.post(pickup(march(5)))
+    wait(5m)
+    if closes { home.parent.send(Server.circles.close(home.id)) }
+    wait(5m)
+    Relay.stop_refusing()
+    wait(1h)
+    expect subjects_taken("Al") == if closes { [] } else { [can_you_help] }
+  })
+}
+
 const refusals: List<Text> = [
   "552 5.2.2 mailbox full",
   "550 Sending quota exceeded",
@@ -105,6 +119,22 @@ test "after an outage, a friend hears of a cancel once, and not at all if it was
     end_outage()
     expect subjects_taken("Al")
       == if backs_out { [can_you_help] } else { [can_you_help, no_longer_needed] }
+  })
+}
+
+// He may have seen on his screen that it was back on.
+test "a second cancel is news, even to a friend who never heard of the Undo" {
+  play_with_relay(pool => {
+    home = pool.home
+    pool.get_als_yes()
+    home.cancel(1)
+    wait(5s)
+    expect subjects_taken("Al") == [can_you_help, no_longer_needed]
+    Relay.set_down(true)
+    home.undo(1)
+    home.cancel(1)
+    end_outage()
+    expect subjects_taken("Al") == [can_you_help, no_longer_needed, no_longer_needed]
   })
 }
 

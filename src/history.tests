@@ -1,6 +1,6 @@
 import test_tabs { css }
 import server/scenarios { move_clock }
-import ./helpers { household, march, mowing }
+import ./helpers { carpool, household, march, mowing, pickup, skip_in_chicago }
 import ./helping
 import ./main { play }
 
@@ -29,6 +29,24 @@ test "the history has past requests, newest first, and thanks reach the friend" 
     tab = bo.open_tab("/")
     expect tab.texts(css("#done small")) == ["March 2, 2027"]
     expect tab.texts(css("#done .written")) == ["“It looks wonderful.”"]
+  })
+}
+
+test "asking again starts from all of a past request but its day" with test_tabs {
+  play(() => {
+    pool = carpool()
+    pool.get_als_yes()
+    skip_in_chicago(6, 10h)
+    tab = pool.home.parent.open_tab("/family/{pool.home.id}/history")
+    tab.click("Ask again")
+    expect tab.is_checked("School pickup") and tab.value("In a few words") == "Pick up Sofia"
+    expect tab.value("Anything a friend should know before saying yes")
+      == "She waits at the side door."
+    expect tab.value("Time, if it matters") == "15:05" and tab.value("Day") == ""
+    tab.type("Day", "2027-03-12")
+    tab.click("Find a friend")
+    expect pool.home.postings().map(it => it.request) == [pickup(march(12))]
+    expect pool.turns() == ["Bo 3/12"]
   })
 }
 

@@ -299,6 +299,20 @@ test "a move asks first if it would cancel a day on the board, and only then" wi
   })
 }
 
+test "a move that only rules out a canceled day asks nothing, and ends its Undo" with test_tabs {
+  play(() => {
+    home = school_run()
+    home.cancel(5)
+    expect home.days()[4] == "3/8 canceled" and home.progress().last() == "canceled"
+    tab = home.parent.open_tab("/family/{home.id}/repeats/1")
+    try_last_day(tab, march(5))
+    expect tab.count(css("dialog")) == 0 and home.stakes().value.last_day == march(5)
+    expect home.undo(5) fails e and e.message.contains("can't be undone now")
+    expect home.postings().map(it => it.request.day) == march(2).through(march(5))
+    expect home.progress() == List.filled(4, Text("searching"))
+  })
+}
+
 test "a move has to be pressed again if another day that it cancels has started" with test_tabs {
   play(() => {
     home = school_run()

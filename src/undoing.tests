@@ -190,6 +190,19 @@ test "a repeat's day comes back as itself, until a stop or a new last day rules 
   })
 }
 
+test "Undo brings back a yes from a friend who has passed on all, and asks them nothing more" {
+  play(() => {
+    pool = carpool(["Al"])
+    (home, al) = (pool.home, pool.friend("Al"))
+    _ = home.post_repeat(Repeat { ..pickups(), weekdays: [:tuesday, :wednesday] })
+    home.accept(al, 1)
+    home.pass_on_all(al, 2)
+    for number in [1, 2] { home.cancel(number) }
+    for number in [1, 2] { home.undo(number) }
+    expect home.days()[..2] == ["3/2 Al", "3/3 nobody left"]
+  })
+}
+
 // ## Limits
 
 test "Undo doesn't put a friend down once they've used the opening that the cancel freed" {
@@ -241,6 +254,24 @@ test "the family is told that a yes no longer stands, with no blame or reason" w
 
     _ = pool.say_yes()
     expect becomes_true(5s, () => tab.count(css(".lost-yes")) == 0)
+  })
+}
+
+test "a card says that a yes no longer stands, except while it's canceled" with test_tabs {
+  play(() => {
+    pool = with_als_yes()
+    home = pool.home
+    home.remove("Al")
+    tab = home.parent.open_tab("/")
+    expect tab.is_visible("The earlier yes no longer stands.")
+    tab.click("Cancel Pick up Sofia")
+    tab.click("Cancel request")
+    expect tab.is_visible("Canceled") and tab.count(css(".lost-yes")) == 0
+    tab.click("Undo: Pick up Sofia")
+    expect tab.is_visible("The earlier yes no longer stands.")
+    home.accept(pool.friend("Bo"), 1)
+    expect becomes_true(5s, () => tab.is_visible("Bo said yes"))
+    expect tab.count(css(".lost-yes")) == 0
   })
 }
 
@@ -299,6 +330,24 @@ test "two cancels that are undone in the order they were made both bring their p
     expect home.postings()[..2].map(it => it.progress)
       == [5, 8].map(day => Progress.covered(Helper { name: "Al", note: "See you on the {day}th" }))
     expect not mail_subjects("Maya", since).has(change_of_plan)
+  })
+}
+
+test "a run of cancels can still be undone once the hour of its first is over" {
+  play(() => {
+    pool = carpool(["Al"])
+    (home, al) = (pool.home, pool.friend("Al"))
+    for day in [5, 8, 12] { home.accept(al, home.post(pickup(march(day)))) }
+    home.change_offer(al, Offer { kinds: [:pickup], monthly_limit: 1 })
+    for (number, canceled_at) in [(1, 12h), (2, 12h + 50m), (3, 13h + 30m)] {
+      skip_in_chicago(1, canceled_at)
+      home.cancel(number)
+    }
+
+    skip_in_chicago(1, 13h + 35m)
+    expect home.undo(1) fails e and e.message == too_late_to_undo
+    for number in [2, 3] { home.undo(number) }
+    expect home.progress() == ["Al", "Al"]
   })
 }
 
