@@ -193,17 +193,31 @@ pub NeedIndexes is store.Indexes<NeedKey, Need> {
   }
 }
 
-// The family's chance to bring back a need that they've canceled. If a friend had said yes,
-// `promises_held` is how many they had for that month just before, including that one.
-// `held_together` has the numbers of those that they had before the first of a run of cancels.
+// ## Undo
+
+// The family's chance to bring back a need that they've canceled. If a friend had said yes, it
+// notes in two ways what they had for that month. undoing.stet says why Undo needs both.
 pub data Undo {
   ends_at: Moment,
-  promises_held: Int = 0,
+  count_before_cancel: Int = 0,  // This includes the promise that was canceled.
+
+  // This tells which of a friend's cancels was the latest. `ends_at` can't, since it's sooner if
+  // the help is due within the hour.
   canceled_at: Moment = Moment.epoch(),
-  held_together: List<Int> = [],
+
+  // The needs that they had promised before the first cancel of this one's run.
+  numbers_before_run: List<Int> = [],
 }
 
-pub fn Undo.has_all(self, numbers: [Int]) -> Bool { numbers.all(it => @held_together.has(it)) }
+// These are the names that earlier releases saved.
+pub Undo is store.Row {
+  count_before_cancel as "promises_held"
+  numbers_before_run as "held_together"
+}
+
+pub fn Undo.had_all_before_run(self, numbers: [Int]) -> Bool {
+  numbers.all(it => @numbers_before_run.has(it))
+}
 
 pub data UndoIndexes { ends: store.Due }
 

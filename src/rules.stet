@@ -67,13 +67,13 @@ fn undos_last_their_hour(before: State, after: State, actor: Str, now: Moment) -
       and need.status is not :canceled(_)
       and after.needs.get(key)?.status is some(:canceled(_))
       and undo.ends_at == min(now + 1h, need.due_at)
-      and undo.promises_held == before.promises_beside(key.0, need)
-      and undo.held_together == before.held_before_cancels(key.0, need, now)
+      and undo.count_before_cancel == before.promise_count_that_month(key.0, need)
+      and undo.numbers_before_run == before.numbers_before_run(key.0, need, now)
   })
 }
 
 // How many promises the friend who said yes to this need has in its month.
-fn State.promises_beside(self, circle_id: Str, need: Need) -> Int {
+fn State.promise_count_that_month(self, circle_id: Str, need: Need) -> Int {
   helper = need.yes()?.friend_id else return 0
   @needs.count_by(it => it.helper, (circle_id, helper, need.request.month()))
 }
@@ -96,10 +96,11 @@ fn undos_bring_back_promises(before: State, after: State) -> Bool {
     if not is_brought_back(old_need, need) { return true }
     (some(was), some(undo)) = (old_need, before.undos.get(key)) else return false
     made = was.yes() else return true
-    most = max(undo.promises_held, before.offer(key.0, made.friend_id).monthly_limit)
+    most = max(undo.count_before_cancel, before.offer(key.0, made.friend_id).monthly_limit)
     has_room = made.still_counts
-      or before.promises_beside(key.0, was) < most
-      or before.numbers_beside(key.0, was).all(number => undo.held_together.has(number))
+      or before.promise_count_that_month(key.0, was) < most
+      or before.promise_numbers_that_month(key.0, was)
+        .all(number => undo.numbers_before_run.has(number))
     is_held_to_it = has_room and before.has_stayed(key.0, made)
     kept = need?.promise()
       else return not is_held_to_it and after.passes.has((key.0, key.1, made.friend_id))

@@ -98,11 +98,11 @@ test "what was asked never changes" {
 fn cancel_lawn(edit db: State, undo_lasts: Duration = 1h) {
   need = db.needs.get(("c", 1)) else panic("it was asked")
   db.needs.put(("c", 1), need.canceled(time.date(Moment.epoch())))
-  held_together: List<Int> = if need.status is :covered(_) { [1] } else { [] }
+  numbers_before_run: List<Int> = if need.status is :covered(_) { [1] } else { [] }
   db.undos.put(("c", 1), Undo {
     ends_at: Moment.epoch() + undo_lasts,
-    promises_held: held_together.size,
-    held_together,
+    count_before_cancel: numbers_before_run.size,
+    numbers_before_run,
   })
 }
 
@@ -129,7 +129,7 @@ test "an Undo remembers only promises that its friend had" {
   expect broken_by("maya", before: before, db => {
     cancel_lawn(edit db)
     if is_padded {
-      _ = db.undos.update(("c", 1), undo => undo.held_together.push(2))
+      _ = db.undos.update(("c", 1), undo => undo.numbers_before_run.push(2))
     }
   })
     == if is_padded {
@@ -201,7 +201,7 @@ test "Undo doesn't take a friend beyond their limit" {
 test "Undo doesn't drop a promise that its friend had together with the rest" {
   var before = with_bo_canceled()
   before.needs.put(("c", 2), covered_by("bo"))
-  _ = before.undos.update(("c", 1), undo => undo.held_together.push(2))
+  _ = before.undos.update(("c", 1), undo => undo.numbers_before_run.push(2))
   expect broken_by("maya", before: before, db => bring_back(edit db)) == ""
   expect broken_by("maya", before: before, db => {
     bring_back(edit db, lawn(:nobody_left))

@@ -3,41 +3,43 @@ part of state
 
 const time_to_undo = 1h
 
+// ## What Cancel notes
+
 fn State.offer_undo(edit self, key: NeedKey, need: Need, now: Moment) {
   if need.due_at <= now { return }
-  held = need.promise().map(it => @promise_count(key.0, it.friend_id, need.request.month()))
+  count = need.promise().map(it => @promise_count(key.0, it.friend_id, need.request.month()))
   @undos.put(key, Undo {
     ends_at: min(now + time_to_undo, need.due_at),
-    promises_held: held else 0,
+    count_before_cancel: count else 0,
     canceled_at: now,
-    held_together: @held_before_cancels(key.0, need, now),
+    numbers_before_run: @numbers_before_run(key.0, need, now),
   })
 }
 
 // A cancel continues the run of its friend's latest one that can still be undone, unless they've
-// taken on something else since. So one Undo doesn't make the next look like more than they had.
-fn State.held_before_cancels(self, circle_id: Str, need: Need, now: Moment) -> List<Int> {
+// taken on something else since that run began. Otherwise it begins a run of its own.
+fn State.numbers_before_run(self, circle_id: Str, need: Need, now: Moment) -> List<Int> {
   // Cancel and the rule that checks it both call this.
-  claim every number in @numbers_beside(circle_id, need) { result.has(number) }
-  claim result == @numbers_beside(circle_id, need) or any key: NeedKey {
+  claim every number in @promise_numbers_that_month(circle_id, need) { result.has(number) }
+  claim result == @promise_numbers_that_month(circle_id, need) or any key: NeedKey {
     key.0 == circle_id
-      and @undos.row(key)?.held_together == result
+      and @undos.row(key)?.numbers_before_run == result
       and @needs.row(key)?.yes()?.friend_id == need.yes()?.friend_id
   }
 
-  held = @numbers_beside(circle_id, need)
+  held = @promise_numbers_that_month(circle_id, need)
   helper = need.yes()?.friend_id else return held
   runs = @undos.keys_in(:under(circle_id)).filter_map(key => {
     undo = try @undos.get(key)
     is_theirs = @needs.get(key)?.yes()?.friend_id == helper
-    if is_theirs and now < undo.ends_at and undo.has_all(held) { undo } else { none }
+    if is_theirs and now < undo.ends_at and undo.had_all_before_run(held) { undo } else { none }
   })
 
-  runs.max_by(it => it.canceled_at)?.held_together else held
+  runs.max_by(it => it.canceled_at)?.numbers_before_run else held
 }
 
 // The numbers of the promises that the friend who said yes to this need has in its month.
-fn State.numbers_beside(self, circle_id: Str, need: Need) -> List<Int> {
+fn State.promise_numbers_that_month(self, circle_id: Str, need: Need) -> List<Int> {
   // Undo and the rule that checks it both call this.
   claim every number: Int {
     result.has(number)
@@ -53,6 +55,8 @@ fn State.numbers_beside(self, circle_id: Str, need: Need) -> List<Int> {
   prove every number: Int { numbers.has(number) == keys.has((circle_id, number)) }
   numbers
 }
+
+// ## Pressing Undo
 
 pub fn State.undo_cancel(edit self, edit tx: Tx, family: Family, number: Int) {
   // It's the same request that comes back, and no other is added or brought back with it.
@@ -77,30 +81,59 @@ pub fn State.undo_cancel(edit self, edit tx: Tx, family: Family, number: Int) {
   undo = @open_undo(family, number, tx.now)
     else fail calls.invalid("That can't be undone now. You can ask for it as a new request.")
 
+  // With 100 searches going, any Undo that might start another is refused. That comes before we
+  // look at the friend's limit, since a refusal mustn't depend on an offer.
+  comeback = @comeback(key.0, need, undo)
+  if comeback is not :certain { @check_room_for_search(family) }
+
   if need.yes() is some(promise) {
-    has_stayed = @has_stayed(key.0, promise)
-    month = need.request.month()
-    has_taken_on_more = not promise.still_counts
-      and @promise_count(key.0, promise.friend_id, month) >= undo.promises_held
-      and not undo.has_all(@numbers_beside(key.0, need))
+    comes_back = match comeback {
+      :certain => true
+      :if_within_limit => not @is_fully_booked(key.0, promise.friend_id, need.request.month())
+      :ruled_out => false
+    }
 
-    // This leaves the friend's limit out of it, since a refusal mustn't depend on an offer.
-    if not has_stayed or has_taken_on_more { @check_room_for_search(family) }
-
-    // The cancel freed an opening, and if they've said yes again, that may have been their last.
-    is_full = has_taken_on_more and @is_fully_booked(key.0, promise.friend_id, month)
-    if has_stayed and not is_full {
+    if comes_back {
       @restore_promise(edit tx, key, need, promise)
     } else {
       @release_promise(edit tx, key, need, promise.friend_id)
     }
   } else {
-    @check_room_for_search(family)
     @needs.put(key, Need { ..need, status: :searching })
   }
 
   @undos.remove(key)
   @advance_searches(edit tx, family.circle_id, just_asked: [number])
+}
+
+// Whether Undo brings a promise back, as far as that can be told without its friend's offer.
+type Comeback = certain | if_within_limit | ruled_out
+
+fn State.comeback(self, circle_id: Str, need: Need, undo: Undo) -> Comeback {
+  promise = need.yes() else return :ruled_out
+  if not @has_stayed(circle_id, promise) { return :ruled_out }
+  if @is_no_more_than_they_had(circle_id, need, promise, undo) {
+    :certain
+  } else {
+    :if_within_limit
+  }
+}
+
+// A friend may have had more promises than their limit, since lowering it keeps them all. Undo can
+// give those back, and neither of its notes would do for that alone:
+// - The count lets a promise back if they've swapped another of theirs for a new one meanwhile.
+// - The numbers let several cancels be undone in any order. Each cancel counts one fewer than the
+//   last, so by the count alone, undoing the first would leave no room for the second.
+fn State.is_no_more_than_they_had(
+  self,
+  circle_id: Str,
+  need: Need,
+  promise: Promise,
+  undo: Undo,
+) -> Bool {
+  promise.still_counts
+    or @promise_count(circle_id, promise.friend_id, need.request.month()) < undo.count_before_cancel
+    or undo.had_all_before_run(@promise_numbers_that_month(circle_id, need))
 }
 
 // The friend has been in the circle ever since they said yes.
@@ -116,6 +149,8 @@ fn State.restore_promise(edit self, edit tx: Tx, key: NeedKey, need: Need, promi
   @needs.put(key, Need { ..need, status: :covered(restored) })
   @tell(edit tx, promise.friend_id, key.0, :need(key.1, :back_on))
 }
+
+// ## The clock
 
 // An open board is only brought up to date by a change, so this is what takes the card off it.
 pub fn add_undo_timer(edit router: backend.Router) {
