@@ -1,11 +1,6 @@
 // The words of each email. None has a home's address or a request's details, since mail is kept
 // long after someone has left a circle.
-import error
-import smtp
 import zone
-import server/jobs
-import server/mail
-import ./mail_settings
 import ./rows { Circle, Need, Note, Request, Standing }
 
 pub type CircleNews = asked_to_join | let_in | resting
@@ -107,41 +102,4 @@ fn describe(request: Request) -> Text {
   day = zone.format("%A, %B %-d", request.day.start_of_day())
   of_day = request.time.map(given => zone.format(" at %-I:%M %p", request.day.at(given)))
   "{request.title}\n{day}{of_day else ""}"
-}
-
-// Returns false, with nothing sent, if `is_still_so` says no when the relay has all but the last
-// line. If this fails, it's called again later, for about three days.
-pub fn send(letter: Letter, to: Str, circle_id: Str, is_still_so: fn() -> Bool) -> Bool {
-  mailer = mail_settings.mailer()
-  address = smtp.Address.parse_international(to) else fail jobs.give_up(error.other("bad address"))
-  message = smtp.Mail {
-    sender: smtp.Mailbox { name: "Ask Once", address: mailer.sender },
-    to: [smtp.Mailbox { name: "", address }],
-    subject: letter.subject,
-    text: "{letter.text}\n\n{link_to(letter.screen, circle_id)}\n",
-  }
-
-  var is_wanted = true
-  verdict = mail.try_send_smtp_if(mailer.relay, "", message, () => {
-    is_wanted = is_still_so()
-    is_wanted
-  })
-
-  if not is_wanted { return false }
-
-  // A full mailbox or a spent quota sounds as final as a bad address, so any refusal is tried
-  // again.
-  if verdict is :give_up(refusal, _) { fail refusal }
-  jobs.require_sent(verdict)
-  true
-}
-
-fn link_to(screen: Screen, circle_id: Str) -> Href {
-  site = mail_settings.site_url()
-  match screen {
-    :board => "{site}/family/{circle_id}"
-    :roster => "{site}/family/{circle_id}/people"
-    :helping => "{site}/helping/{circle_id}"
-    :offer => "{site}/helping/{circle_id}/offer"
-  }
 }

@@ -191,3 +191,16 @@ fn State.release_promise(edit self, edit tx: Tx, key: NeedKey, need: Need, frien
   @record_pass(key, friend_id, tx.now)
   @tell_family(edit tx, key.0, :need(key.1, :backed_out))
 }
+
+// ## What the clock does
+
+pub fn add_reminder_timer(edit router: backend.Router) {
+  router.background(() => jobs.when_due(database, db => db.needs.times(it => it.reminder), remind))
+}
+
+fn remind(edit db: State, edit tx: Tx, key: NeedKey) {
+  need = db.needs.get(key) else return
+  promise = need.promise() else return
+  db.needs.put(key, Need { ..need, status: :covered(Promise { ..promise, remind_at: none }) })
+  db.tell(edit tx, promise.friend_id, key.0, :need(key.1, :reminder))
+}

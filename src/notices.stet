@@ -1,6 +1,6 @@
 // Who is emailed about what. A notice is saved in the change that causes it, and is put into words
-// only when it's sent, so one that was held up never says something that's no longer true. It's
-// dropped once its recipient has a later one on the same topic.
+// only when it's sent, so one that was held up never says something that's no longer true.
+// letters.stet has the words, and delivery.stet takes them to the relay.
 part of state
 
 // Only an earlier release saves `:circle(:asked_to_join)`, which doesn't say who asked.
@@ -14,6 +14,7 @@ spec fn Subject.is_search_news(self) -> Bool {
 // The family mustn't learn even that such a notice exists.
 fn Subject.is_secret(self) -> Bool { self is :need(_, :your_turn) | :circle(:resting) }
 
+// A later notice replaces an earlier one to the same person on the same topic.
 fn Subject.topic(self) -> Text {
   match self {
     :circle(news) => news.name
@@ -34,6 +35,8 @@ Notices is jobs.Queue {
   name = "notices"
   Value = Notice
 }
+
+// ## Queuing
 
 fn State.tell(edit self, edit tx: Tx, recipient_id: Str, circle_id: Str, subject: Subject) {
   serial = @latest_serial(recipient_id, circle_id, subject) + 1
@@ -60,12 +63,24 @@ fn State.tell_family(
   }
 }
 
-fn State.letter_to_send(self, notice: Notice, now: Moment) -> Letter? {
-  latest = @latest_serial(notice.recipient_id, notice.circle_id, notice.subject)
-  if notice.serial == latest { @letter_for(notice, now) } else { none }
+// ## Whether an email goes
+
+// These are all the tests. A notice is dropped if a later one has replaced it, if its news is no
+// longer true for its recipient, or if their account is disabled.
+fn envelope_if_wanted(notice: Notice) -> delivery.Envelope? {
+  db = database.state()
+  if db.is_replaced(notice) { return none }
+  letter = try db.letter_if_true(notice, Clock.now())
+  recipient = try database.members().get(notice.recipient_id)
+  if recipient.disabled { return none }
+  delivery.Envelope { letter, to: recipient.name, circle_id: notice.circle_id }
 }
 
-fn State.letter_for(self, notice: Notice, now: Moment) -> Letter? {
+fn State.is_replaced(self, notice: Notice) -> Bool {
+  notice.serial != @latest_serial(notice.recipient_id, notice.circle_id, notice.subject)
+}
+
+fn State.letter_if_true(self, notice: Notice, now: Moment) -> Letter? {
   claim if result is not none {
     match notice.subject {
       :circle(:asked_to_join) | :need(_, :said_yes | :nobody_left | :backed_out) =>
@@ -99,49 +114,14 @@ fn State.letter_for(self, notice: Notice, now: Moment) -> Letter? {
       letters.about_circle(:asked_to_join, circle, try @standing(circle_id, recipient_id))
     :need(number, news) => {
       need = try @needs.get((circle_id, number))
-      if not @is_still_news(news, (circle_id, number), need, recipient_id, now) { return none }
+      if not @is_still_true(news, (circle_id, number), need, recipient_id, now) { return none }
       helper = if need.promise() is some(promise) { @names.get(promise.friend_id) } else { none }
       letters.about_need(news, circle, need, helper else "A friend")
     }
   }
 }
 
-// Apart from a friend's own turn or rest, no letter depends on the secrets or on a home.
-pub fn letters_keep_secrets(
-  db: State,
-  other: State,
-  recipient_id: Text,
-  circle_id: Text,
-  subject: Subject,
-  now: Moment,
-) -> Bool fails nothing {
-  claim result
-
-  if subject is :need(_, :your_turn) | :circle(:resting) { return true }
-  notice = Notice { recipient_id, circle_id, subject }
-  swapped = State { ..(copy db).with_secrets_of(other), homes: copy other.homes }
-  (letter, other_letter) = (db.letter_for(notice, now), swapped.letter_for(notice, now))
-  letter == other_letter
-}
-
-// No letter at all depends on a repeat's last day or its other days.
-pub fn letters_leave_out_repeats(
-  db: State,
-  other: State,
-  recipient_id: Text,
-  circle_id: Text,
-  subject: Subject,
-  now: Moment,
-) -> Bool fails nothing {
-  claim result
-
-  notice = Notice { recipient_id, circle_id, subject }
-  swapped = (copy db).with_repeats_of(other)
-  (letter, other_letter) = (db.letter_for(notice, now), swapped.letter_for(notice, now))
-  letter == other_letter
-}
-
-fn State.is_still_news(
+fn State.is_still_true(
   self,
   news: NeedNews,
   key: NeedKey,
@@ -164,43 +144,16 @@ fn State.is_still_news(
   }
 }
 
+// ## Sending
+
 pub fn add_notice_sender(edit router: backend.Router) {
   router.background(() => Notices {}.run_calls(database, :one_peer, send_notice))
-  router.background(() => jobs.when_due(database, db => db.needs.times(it => it.reminder), remind))
 }
 
-// Someone's emails about one request go one at a time, so that a slow one can't be overtaken and
-// have the last word. One that stops applying gives up its wait.
+// Someone's emails about one request share a lane, so they reach the relay in order.
 fn send_notice(job: jobs.Job<Notice>) {
   notice = job.value
   about = if notice.subject is :need(number, _) { "{number}" } else { notice.subject.topic() }
-  is_sent = slots.run_when_free(
-    "mail {notice.circle_id} {notice.recipient_id} {about}",
-    () => if current_letter(notice) is none { none } else { 1 },
-    1m,
-    () => try_to_send(notice),
-  )
-
-  if is_sent != true and current_letter(notice) is not none {
-    fail error.other("the email was kept waiting, or its words changed as it was being sent")
-  }
-}
-
-// Returns the letter as it would be worded now, and the address that it goes to.
-fn current_letter(notice: Notice) -> (Letter, Text)? {
-  letter = try database.state().letter_to_send(notice, Clock.now())
-  recipient = try database.members().get(notice.recipient_id)
-  if recipient.disabled { none } else { (letter, recipient.name) }
-}
-
-fn try_to_send(notice: Notice) -> Bool {
-  (letter, to) = current_letter(notice) else return false
-  letters.send(letter, to, notice.circle_id, () => current_letter(notice) == (letter, to))
-}
-
-fn remind(edit db: State, edit tx: Tx, key: NeedKey) {
-  need = db.needs.get(key) else return
-  promise = need.promise() else return
-  db.needs.put(key, Need { ..need, status: :covered(Promise { ..promise, remind_at: none }) })
-  db.tell(edit tx, promise.friend_id, key.0, :need(key.1, :reminder))
+  lane: Text = "mail {notice.circle_id} {notice.recipient_id} {about}"
+  delivery.send_in_order(lane, () => envelope_if_wanted(notice))
 }

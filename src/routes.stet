@@ -42,6 +42,7 @@ pub fn add(edit router: backend.Router) {
   state.add_undo_timer(edit router)
   state.add_repeat_timer(edit router)
   state.add_notice_sender(edit router)
+  state.add_reminder_timer(edit router)
   router.background(() => account_mail.send_codes(database))
   router.background(() => account_mail.send_links(database))
 }

@@ -2,6 +2,7 @@
 // the reply is sent.
 part access
 part fairness
+part mail_privacy
 part memberships
 part needs
 part notices
@@ -12,7 +13,6 @@ part search
 part undoing
 
 import calls
-import error
 import json { Json }
 import time
 import server/backend { User }
@@ -20,8 +20,8 @@ import server/jobs
 import server/members
 import server/private_rows { Private }
 import server/saved_state { Tx }
-import server/slots
 import server/store
+import ./delivery
 import ./letters { CircleNews, Letter, NeedNews }
 import ./line { Candidate }
 import ./roles { Role }
