@@ -127,13 +127,13 @@ fn news_between(before: State, after: State, circle_id: Str, actor: Str) -> List
     if was is :canceled(promise) {
       // The parent pressed Undo, so they see how it stands.
       if promise is not none and need.status is not :covered(_) {
-        news.push((number, "backed_out"))
+        news.push((number, "fell_through"))
       }
 
       continue
     }
 
-    if was is :covered(_) { news.push((number, "backed_out")) }
+    if was is :covered(_) { news.push((number, "fell_through")) }
     if need.status is :nobody_left { news.push((number, "nobody_left")) }
     if need.status is :covered(_) { news.push((number, "said_yes")) }
   }

@@ -1,5 +1,6 @@
 // The words of each email. None has a home's address or a request's details, since mail is kept
 // long after someone has left a circle.
+import json { Json }
 import zone
 import ./rows { Circle, Need, Note, Request, Standing }
 
@@ -9,11 +10,17 @@ pub type NeedNews =
   | your_turn
   | said_yes
   | nobody_left
-  | backed_out
-  | canceled
+  | fell_through      // The friend backed out, left or was removed, or Undo didn't bring them back.
+  | no_longer_needed  // The friend shouldn't come, though the request itself may still be wanted.
   | back_on
   | reminder
   | thanked
+
+// These are the names that earlier releases saved.
+pub NeedNews is Json {
+  fell_through as "backed_out"
+  no_longer_needed as "canceled"
+}
 
 // The screen that a letter links to.
 pub type Screen = board | roster | helping | offer
@@ -54,20 +61,20 @@ pub fn about_need(news: NeedNews, circle: Circle, need: Need, helper: Str) -> Le
       "Nobody is left to ask: {title}",
       "We couldn't find anyone for this:\n\n{what}\n\nAnother day might suit someone.",
     )
-    :backed_out if need.has_lost_yes =>
+    :fell_through if need.has_lost_yes =>
       Letter(:board, "A change of plan: {title}", "The earlier yes no longer stands:\n\n{what}")
-    :backed_out => Letter(
+    :fell_through => Letter(
       :board,
       "A change of plan: {title}",
       "The friend who said yes can no longer make it:\n\n{what}",
     )
     // They've been removed, or an Undo has gone on without them.
-    :canceled if need.status is not :canceled(_) => Letter(
+    :no_longer_needed if need.status is not :canceled(_) => Letter(
       :helping,
       "No longer needed: {title}",
       "Thank you for saying yes to {family}. You're no longer down for this:\n\n{what}",
     )
-    :canceled => Letter(
+    :no_longer_needed => Letter(
       :helping,
       "No longer needed: {title}",
       "Thank you for saying yes to {family}. This has been canceled:\n\n{what}",

@@ -42,7 +42,7 @@ pub fn State.remove_member(edit self, edit tx: Tx, circle_id: Str, person_id: St
 
     // Someone who has been removed would otherwise still turn up.
     if person_id != tx.user_id {
-      @tell(edit tx, person_id, circle_id, :need(key.1, :canceled))
+      @tell(edit tx, person_id, circle_id, :need(key.1, :no_longer_needed))
     }
   }
 

@@ -73,7 +73,7 @@ fn State.call_off(edit self, edit tx: Tx, key: NeedKey, need: Need) {
   @needs.put(key, need.canceled(schedule.today(@circle(key.0), tx.now)))
   @review_turn(edit tx, key)
   if need.promise() is some(promise) {
-    @tell(edit tx, promise.friend_id, key.0, :need(key.1, :canceled))
+    @tell(edit tx, promise.friend_id, key.0, :need(key.1, :no_longer_needed))
   }
 }
 
@@ -189,7 +189,7 @@ pub fn State.back_out(edit self, edit tx: Tx, friend: Friend, number: Int) {
 fn State.release_promise(edit self, edit tx: Tx, key: NeedKey, need: Need, friend_id: Str) {
   @needs.put(key, Need { ..need, status: :searching, has_lost_yes: friend_id != tx.user_id })
   @record_pass(key, friend_id, tx.now)
-  @tell_family(edit tx, key.0, :need(key.1, :backed_out))
+  @tell_family(edit tx, key.0, :need(key.1, :fell_through))
 }
 
 // ## What the clock does

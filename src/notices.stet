@@ -14,11 +14,13 @@ spec fn Subject.is_search_news(self) -> Bool {
 // The family mustn't learn even that such a notice exists.
 fn Subject.is_secret(self) -> Bool { self is :need(_, :your_turn) | :circle(:resting) }
 
-// A later notice replaces an earlier one to the same person on the same topic.
+// A later notice replaces an earlier one to the same person on the same topic. Topics are saved, so
+// a case that's renamed has to keep its old one.
 fn Subject.topic(self) -> Text {
   match self {
     :circle(news) => news.name
-    :need(number, :canceled | :back_on) => "{number} off or on"
+    :need(number, :no_longer_needed | :back_on) => "{number} off or on"
+    :need(number, :fell_through) => "{number} backed_out"
     :need(number, news) => "{number} {news.name}"
     :newcomer(id) => "newcomer {id}"
   }
@@ -65,7 +67,7 @@ fn State.tell_family(
 
 // ## Whether an email goes
 
-// These are all the tests. A notice is dropped if a later one has replaced it, if its news is no
+// Every check is here. A notice is dropped if a later one has replaced it, if its news is no
 // longer true for its recipient, or if their account is disabled.
 fn envelope_if_wanted(notice: Notice) -> delivery.Envelope? {
   db = database.state()
@@ -83,7 +85,7 @@ fn State.is_replaced(self, notice: Notice) -> Bool {
 fn State.letter_if_true(self, notice: Notice, now: Moment) -> Letter? {
   claim if result is not none {
     match notice.subject {
-      :circle(:asked_to_join) | :need(_, :said_yes | :nobody_left | :backed_out) =>
+      :circle(:asked_to_join) | :need(_, :said_yes | :nobody_left | :fell_through) =>
         @memberships.row((notice.circle_id, notice.recipient_id))?.standing == :family
       :newcomer(id) => @memberships.row((notice.circle_id, notice.recipient_id))?.standing
           == :family
@@ -98,7 +100,7 @@ fn State.letter_if_true(self, notice: Notice, now: Moment) -> Letter? {
         and now < promised.due_at
       :need(number, :thanked) =>
         @needs.row((notice.circle_id, number))?.promise()?.friend_id == notice.recipient_id
-      :need(number, :canceled) =>
+      :need(number, :no_longer_needed) =>
         @needs.row((notice.circle_id, number))?.promise()?.friend_id != notice.recipient_id
       :circle(:let_in) => true
     }
@@ -137,10 +139,10 @@ fn State.is_still_true(
       and now < turn.ends_at
     :said_yes => is_family and need.status is :covered(_)
     :nobody_left => is_family and need.status is :nobody_left
-    :backed_out => is_family and need.status is :searching | :nobody_left
+    :fell_through => is_family and need.status is :searching | :nobody_left
     :reminder | :back_on => need.promise()?.friend_id == recipient_id and now < need.due_at
     :thanked => need.promise()?.friend_id == recipient_id
-    :canceled => need.promise()?.friend_id != recipient_id
+    :no_longer_needed => need.promise()?.friend_id != recipient_id
   }
 }
 

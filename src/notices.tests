@@ -5,8 +5,8 @@ test "notices and their topics are saved as earlier releases saved them" {
     (:your_turn, "your_turn", "7 your_turn"),
     (:said_yes, "said_yes", "7 said_yes"),
     (:nobody_left, "nobody_left", "7 nobody_left"),
-    (:backed_out, "backed_out", "7 backed_out"),
-    (:canceled, "canceled", "7 off or on"),
+    (:fell_through, "backed_out", "7 backed_out"),
+    (:no_longer_needed, "canceled", "7 off or on"),
     (:back_on, "back_on", "7 off or on"),
     (:reminder, "reminder", "7 reminder"),
     (:thanked, "thanked", "7 thanked"),
