@@ -103,7 +103,7 @@ spec fn State.helped_at(self, key: NeedKey, id: Str, now: Moment) -> Moment? {
 }
 
 // Whenever `id` has helped this circle, `other` has helped it then or since.
-spec fn State.has_rested_as_long(self, circle_id: Str, id: Str, other: Str, now: Moment) -> Bool {
+spec fn State.helped_as_long_ago(self, circle_id: Str, id: Str, other: Str, now: Moment) -> Bool {
   every number: Int {
     if @helped_at((circle_id, number), id, now) is some(ours) {
       any later: Int {
@@ -115,7 +115,7 @@ spec fn State.has_rested_as_long(self, circle_id: Str, id: Str, other: Str, now:
 
 spec fn State.is_next(self, key: NeedKey, need: Need, id: Str, now: Moment) -> Bool {
   every other: Text {
-    if @is_eligible(key, need, other) { @has_rested_as_long(key.0, id, other, now) }
+    if @is_eligible(key, need, other) { @helped_as_long_ago(key.0, id, other, now) }
   }
 }
 
@@ -170,7 +170,7 @@ pub fn moves_cancel_only_what_was_shown(
   shown: [time.Date],
 ) {
   claim every key: NeedKey {
-    if (old db).needs.row(key) is some(was) and db.is_dropped(key) {
+    if (old db).needs.row(key) is some(was) and db.is_canceled_or_erased(key) {
       was.status is :canceled(_) or shown.has(was.request.day)
     }
   }

@@ -6,7 +6,7 @@ pub data Candidate { id: Text, last_helped: Moment?, open_turns: Int, joined_at:
 pub fn first_in_line(candidates: [Candidate]) -> Candidate? {
   claim (result is none) == candidates.is_empty()
   claim if result is some(first) {
-    candidates.has(first) and every other in candidates { not has_rested_longer(other, first) }
+    candidates.has(first) and every other in candidates { not helped_longer_ago(other, first) }
   }
 
   candidates.min_by(it => it.place())
@@ -16,7 +16,7 @@ fn Candidate.place(self) -> (Bool, Moment, Int, Moment) {
   (@last_helped is not none, @last_helped else Moment.epoch(), @open_turns, @joined_at)
 }
 
-spec fn has_rested_longer(one: Candidate, other: Candidate) -> Bool {
+spec fn helped_longer_ago(one: Candidate, other: Candidate) -> Bool {
   match (one.last_helped, other.last_helped) {
     (some(ones), some(others)) => ones < others
     (none, some(_)) => true

@@ -99,12 +99,15 @@ pub fn State.move_last_day(
 
 // The family was shown each of the repeat's later days that's on the board and isn't canceled.
 fn State.were_all_shown(self, key: RepeatKey, last_day: time.Date, shown: [time.Date]) -> Bool {
-  claim result == every date: time.Date { date <= last_day or @may_go((key.0, key.1, date), shown) }
+  claim result == every date: time.Date {
+    date <= last_day or @cancels_nothing_unseen((key.0, key.1, date), shown)
+  }
 
-  @days.keys_in(:under(key)).all(day => day.2 <= last_day or @may_go(day, shown))
+  @days.keys_in(:under(key)).all(day => day.2 <= last_day or @cancels_nothing_unseen(day, shown))
 }
 
-fn State.may_go(self, key: DayKey, shown: [time.Date]) -> Bool {
+// Ruling this day out would cancel no request, or else one that the family was shown.
+fn State.cancels_nothing_unseen(self, key: DayKey, shown: [time.Date]) -> Bool {
   some(:started(number)) = @days.get(key) else return true
   need = @needs.get((key.0, number)) else return true
   need.status is :canceled(_) or shown.has(need.request.day)
@@ -165,7 +168,9 @@ fn State.call_off_days_after(edit self, edit tx: Tx, key: RepeatKey, last_day: t
     invariant @has_only_ended_undos_since(old self, key.0)
     invariant @keeps_lapses_of(old self) and @keeps_silences_of(old self, tx.now)
     invariant @has_only_dropped_days_since(old self, key, last_day)
-    invariant every earlier in day_keys[..done] { earlier.2 <= last_day or @is_off(earlier) }
+    invariant every earlier in day_keys[..done] {
+      earlier.2 <= last_day or @is_day_off_for_good(earlier)
+    }
 
     if day_key.2 <= last_day { continue }
     match @days.get(day_key) {

@@ -170,17 +170,18 @@ fn no_day_is_missed(before: State, after: State, now: Moment) -> Bool {
 fn days_past_the_end_are_off(before: State, after: State) -> Bool {
   after.repeats.all_changes(before.repeats, (key, old_repeat, new_repeat) => {
     (some(was), some(repeat)) = (old_repeat, new_repeat) else return true
-    was.last_day <= repeat.last_day or after.are_off_after(key, repeat.last_day)
+    was.last_day <= repeat.last_day or after.are_days_off_after(key, repeat.last_day)
   })
 }
 
-fn State.are_off_after(self, key: RepeatKey, last_day: time.Date) -> Bool {
+fn State.are_days_off_after(self, key: RepeatKey, last_day: time.Date) -> Bool {
   claim result == @has_nothing_after(key, last_day)
 
-  @days.keys_in(:under(key)).all(day => day.2 <= last_day or @is_off(day))
+  @days.keys_in(:under(key)).all(day => day.2 <= last_day or @is_day_off_for_good(day))
 }
 
-fn State.is_off(self, key: DayKey) -> Bool {
+// The day isn't going to start, or else its request is canceled with no Undo.
+fn State.is_day_off_for_good(self, key: DayKey) -> Bool {
   match @days.get(key) {
     some(:planned(_)) => false
     some(:started(number)) =>
@@ -360,7 +361,7 @@ fn lapsed_turns_are_recorded(before: State, after: State, now: Moment) -> Bool {
     now < turn.ends_at
       or before.needs.get(key)?.status is not some(:searching)
       or after.lapses.has((key.0, key.1, turn.friend_id))
-      or after.is_dropped(key)
+      or after.is_canceled_or_erased(key)
   })
 }
 
@@ -378,11 +379,11 @@ fn broken_promises_are_passes(before: State, after: State) -> Bool {
     helper = old_need?.promise()?.friend_id else return true
     need?.promise()?.friend_id == helper
       or after.passes.has((key.0, key.1, helper))
-      or after.is_dropped(key)
+      or after.is_canceled_or_erased(key)
   })
 }
 
-fn State.is_dropped(self, key: NeedKey) -> Bool {
+fn State.is_canceled_or_erased(self, key: NeedKey) -> Bool {
   @needs.get(key)?.status is none | some(:canceled(_))
 }
 

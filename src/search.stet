@@ -170,7 +170,7 @@ fn State.first_free_friend(
 
   claim every other in willing {
     if @load((circle_id, other, month)) < @offer(circle_id, other).monthly_limit {
-      result is some(id) and @has_rested_as_long(circle_id, id, other, now)
+      result is some(id) and @helped_as_long_ago(circle_id, id, other, now)
     }
   }
 

@@ -60,11 +60,11 @@ fn State.promise_numbers_that_month(self, circle_id: Str, need: Need) -> List<In
 
 pub fn State.undo_cancel(edit self, edit tx: Tx, family: Family, number: Int) {
   // It's the same request that comes back, and no other is added or brought back with it.
-  claim if succeeds { not @is_dropped((family.circle_id, number)) }
+  claim if succeeds { not @is_canceled_or_erased((family.circle_id, number)) }
   claim every other: NeedKey {
     @needs.row(other)?.request == (old self).needs.row(other)?.request
       and (other == (family.circle_id, number)
-        or @is_dropped(other) == (old self).is_dropped(other))
+        or @is_canceled_or_erased(other) == (old self).is_canceled_or_erased(other))
   }
 
   // Within its hour, only the limit on searches can stop it.
