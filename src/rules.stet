@@ -1,6 +1,9 @@
 // The rules that state.stet holds every change to. Each compares the data before a change with the
-// data after it. `actor` is the user who made the change, or "" for a background job.
+// data after it. `actor` is the user who made the change, or "" for a background job. They're in
+// the same order as in `State.rules`.
 part of state
+
+// ## Who may do what
 
 fn only_family_changes_circles(before: State, after: State, actor: Str) -> Bool {
   own_circles = after.circles.all_changes(before.circles, (id, old_circle, _) => {
@@ -56,6 +59,8 @@ fn requests_stay_as_asked(before: State, after: State) -> Bool {
   })
 }
 
+// ## Undo
+
 // Only the family can end one early, as by using it.
 fn undos_last_their_hour(before: State, after: State, actor: Str, now: Moment) -> Bool {
   after.undos.all_changes(before.undos, (key, old_undo, new_undo) => {
@@ -108,6 +113,18 @@ fn undos_bring_back_promises(before: State, after: State) -> Bool {
     is_held_to_it and kept == Promise { ..made, remind_at: kept.remind_at, still_counts: false }
   })
 }
+
+// A cancel frees an opening, which a turn may be holding by the time of the Undo.
+fn turns_follow_undos(before: State, after: State) -> Bool {
+  after.needs.all_changes(before.needs, (key, old_need, need) => {
+    if not is_brought_back(old_need, need) { return true }
+    helper = need?.promise()?.friend_id else return true
+    turns = after.turns.all_by(it => it.friend).under((key.0, helper)).values()
+    turns.all(turn => after.is_within_limit(key.0, turn))
+  })
+}
+
+// ## Repeats
 
 // Only its last day can move, until it's stopped.
 fn repeats_stay_as_written(before: State, after: State, actor: Str) -> Bool {
@@ -202,6 +219,8 @@ fn State.is_request_for(self, key: DayKey, number: Int) -> Bool {
     and need.request == Request { ..repeat.request, day: date }
 }
 
+// ## Who is asked
+
 fn new_turns_are_welcome(before: State, after: State) -> Bool {
   after.turns.all_changes(
     before.turns,
@@ -276,6 +295,15 @@ fn State.skips_nobody(self, key: NeedKey, need: Need, id: Str, now: Moment) -> B
   })
 }
 
+fn turns_follow_offers(before: State, after: State) -> Bool {
+  after.offers.all_changes(before.offers, (circle_and_friend, _, _) => {
+    turns = after.turns.all_by(it => it.friend).under(circle_and_friend).to_list()
+    turns.all(((key, turn)) => after.is_welcome(key, turn) and after.is_within_limit(key.0, turn))
+  })
+}
+
+// ## Promises
+
 // This covers canceled promises too, since Undo can bring one back.
 fn yeses_are_in_turn(before: State, after: State, actor: Str, now: Moment) -> Bool {
   after.needs.all_changes(before.needs, (key, old_need, need) => {
@@ -323,11 +351,19 @@ fn possible_help_counts(before: State, after: State, actor: Str, now: Moment) ->
   })
 }
 
+// ## Passes, and turns that run out
+
 fn passes_stand(before: State, after: State) -> Bool {
   after.passes.all_changes(
     before.passes,
     (key, _, pass) => pass is not none or not after.needs.has((key.0, key.1)),
   )
+}
+
+fn repeat_passes_stand(before: State, after: State, actor: Str) -> Bool {
+  after.repeat_passes.all_changes(before.repeat_passes, (key, _, pass) => {
+    if pass is none { not after.circles.has(key.0) } else { key.2 == actor }
+  })
 }
 
 // A friend has either pressed Pass while it was their turn, or had their promise undone. That
@@ -345,12 +381,6 @@ fn passes_are_deliberate(before: State, after: State, actor: Str, now: Moment) -
       or was?.promise()?.friend_id == friend_id
       or (was?.yes()?.friend_id == friend_id
         and is_brought_back(was, after.needs.get((circle_id, number))))
-  })
-}
-
-fn repeat_passes_stand(before: State, after: State, actor: Str) -> Bool {
-  after.repeat_passes.all_changes(before.repeat_passes, (key, _, pass) => {
-    if pass is none { not after.circles.has(key.0) } else { key.2 == actor }
   })
 }
 
@@ -387,6 +417,8 @@ fn State.is_canceled_or_erased(self, key: NeedKey) -> Bool {
   @needs.get(key)?.status is none | some(:canceled(_))
 }
 
+// ## How a search goes on and ends
+
 fn searches_end_honestly(before: State, after: State, now: Moment) -> Bool {
   after.needs.all_changes(before.needs, (key, _, need) => {
     ended = need else return true
@@ -413,21 +445,4 @@ fn State.is_stalled(self, key: NeedKey) -> Bool {
   if need.status is not :searching or @turns.has(key) { return false }
   @has_nobody_left(key, need)
     or @willing_friends(key, need).any(id => @has_opening(key.0, id, need.request.month()))
-}
-
-fn turns_follow_offers(before: State, after: State) -> Bool {
-  after.offers.all_changes(before.offers, (circle_and_friend, _, _) => {
-    turns = after.turns.all_by(it => it.friend).under(circle_and_friend).to_list()
-    turns.all(((key, turn)) => after.is_welcome(key, turn) and after.is_within_limit(key.0, turn))
-  })
-}
-
-// A cancel frees an opening, which a turn may be holding by the time of the Undo.
-fn turns_follow_undos(before: State, after: State) -> Bool {
-  after.needs.all_changes(before.needs, (key, old_need, need) => {
-    if not is_brought_back(old_need, need) { return true }
-    helper = need?.promise()?.friend_id else return true
-    turns = after.turns.all_by(it => it.friend).under((key.0, helper)).values()
-    turns.all(turn => after.is_within_limit(key.0, turn))
-  })
 }

@@ -6,6 +6,7 @@ part mail_privacy
 part memberships
 part needs
 part notices
+part repeat_terms
 part repeating
 part resting
 part rules
@@ -89,8 +90,11 @@ pub State is saved_state.Stored {
   staff_role = Role.staff.rank()  // The lowest rank for an export that takes `Staff`.
 
   // This runs after every change, whichever mutation, job or sign-up made it. If a rule is broken,
-  // nothing is saved. rules.stet spells each one out.
+  // nothing is saved. rules.stet spells each one out, under the same headings. A `keeps_rule` is
+  // also proved of every change, which is what its `proved require` asks for. A `guard_rule` isn't.
   fn rules(before: State, after: State, edit tx: Tx) {
+    // ## Who may do what
+
     only_own_name = after.names.all_changes(before.names, (id, _, _) => id == tx.user_id)
     tx.guard_rule(
       "only staff can set someone else's name",
@@ -125,6 +129,8 @@ pub State is saved_state.Stored {
       tx.keeps_rule("what was asked never changes", requests_stay_as_asked(before, after))
     proved require kept_requests
 
+    // ## Undo
+
     kept_hours = tx.keeps_rule(
       "an Undo begins with its cancel, and lasts an hour or until the help is due",
       undos_last_their_hour(before, after, tx.user_id, tx.now),
@@ -142,6 +148,13 @@ pub State is saved_state.Stored {
       undos_bring_back_promises(before, after),
     )
     proved require kept_returns
+
+    tx.guard_rule(
+      "a friend's open turns fit beside a promise that's back on",
+      turns_follow_undos(before, after),
+    )
+
+    // ## Repeats
 
     kept_repeats = tx.keeps_rule(
       "only the family makes a repeat, and it stays as they wrote it",
@@ -177,6 +190,8 @@ pub State is saved_state.Stored {
     )
     proved require kept_last_days
 
+    // ## Who is asked
+
     kept_welcome = tx.keeps_rule(
       "a friend is only asked what they offered, and never twice",
       new_turns_are_welcome(before, after),
@@ -203,6 +218,10 @@ pub State is saved_state.Stored {
     )
     proved require kept_order
 
+    tx.guard_rule("a friend's open turns fit their new offer", turns_follow_offers(before, after))
+
+    // ## Promises
+
     kept_turns = tx.keeps_rule(
       "only the friend whose turn it is says yes",
       yeses_are_in_turn(before, after, tx.user_id, tx.now),
@@ -226,6 +245,8 @@ pub State is saved_state.Stored {
       possible_help_counts(before, after, tx.user_id, tx.now),
     )
     proved require kept_counts
+
+    // ## Passes, and turns that run out
 
     kept_passes = tx.keeps_rule("a pass lasts as long as its request", passes_stand(before, after))
     proved require kept_passes
@@ -258,6 +279,8 @@ pub State is saved_state.Stored {
       tx.keeps_rule("backing out counts as a pass", broken_promises_are_passes(before, after))
     proved require kept_backouts
 
+    // ## How a search goes on and ends
+
     kept_ends = tx.keeps_rule(
       "a search ends only when nobody is left",
       searches_end_honestly(before, after, tx.now),
@@ -267,12 +290,6 @@ pub State is saved_state.Stored {
     kept_moving =
       tx.keeps_rule("a search goes on to the next friend", searches_go_on(before, after))
     proved require kept_moving
-
-    tx.guard_rule("a friend's open turns fit their new offer", turns_follow_offers(before, after))
-    tx.guard_rule(
-      "a friend's open turns fit beside a promise that's back on",
-      turns_follow_undos(before, after),
-    )
   }
 }
 
