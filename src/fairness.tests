@@ -180,226 +180,39 @@ fn request_of(today: time.Date, is_meal: Bool, in_days: Few, when: When) -> Requ
   Request { kind, title: "Help", details: "", day: days_after(today, in_days), time: of_day }
 }
 
-// Does the deed in both, and returns false if it's refused or there's nothing to do it to.
+// ## Deeds
+
+// Does the deed in both, and returns false if it's refused or there's nothing to do it to. So does
+// each function that this calls.
 fn Street.act(edit self, edit model: Model, deed: Deed) -> Bool {
-  (circle, now) = (copy model.id, @now)
+  today = model.today(@now)
   match deed {
-    :offer(person, also_cooks, limit, free) => {
-      if not model.friends.any(it => it.id == person.name) { @admit(edit model, person.name) }
-      offer = offer_of(model.today(now), also_cooks, limit, free)
-      expect @change(person.name, (user, db, tx) => {
-        change = Edit.of(offers.mine(user, db, circle), offer)
-        _ = offers.change(user, edit db, edit tx, circle, change)
-      })
-
-      for edit friend in model.friends {
-        if friend.id == person.name { friend.offer = offer }
-      }
-
-      model.note_answer(person.name, now)
-    }
-    :post(is_meal, in_days, when) => {
-      request = request_of(model.today(now), is_meal, in_days, when)
-      is_posted =
-        @change("parent", (user, db, tx) => _ = board.post(user, edit db, edit tx, circle, request))
-      expect is_posted == (now < model.due(request) and model.has_room())
-      if not is_posted { return false }
-      model.needs.push(ModelNeed { number: model.needs.size + 1, request, stage: :waiting })
-    }
-    :accept(which) | :pass(which) => {
-      need = pick(model, which, it => it.stage is :asking(_, _)) else return false
-      :asking(id, some(until)) = need.stage else panic("its deadline was noted")
-      for person in Person.all {
-        is_taken = @change(person.name, (user, db, tx) => {
-          if deed is :pass(_) {
-            return helping.pass(user, edit db, edit tx, circle, need.number)
-          }
-
-          helping.accept(user, edit db, edit tx, circle, need.number, "")
-        })
-
-        expect is_taken == (person.name == id and now < until)
-        if is_taken { break }
-      }
-
-      if until <= now { return false }
-      model.note_answer(id, now)
-      edit answered = model.needs[need.number - 1]
-      if deed is :pass(_) { answered.pass(id) } else { answered.stage = :promised(id, now) }
-    }
-    :back_out(which) => {
-      need = pick(model, which, it => it.stage is :promised(_, _)) else return false
-      :promised(id, _) = need.stage else return false
-      is_taken =
-        @change(id, (user, db, tx) => helping.back_out(user, edit db, edit tx, circle, need.number))
-      expect is_taken == (now < model.due(need.request))
-      if not is_taken { return false }
-      model.needs[need.number - 1].pass(id)
-    }
-    :cancel(which) => {
-      need = pick(model, which, it => is_wanted(model, it, now)) else return false
-      is_taken = @change("parent", (user, db, tx) => {
-        postings = board.upcoming(user, db, now, circle).postings
-        shown = postings.first_where(it => it.number == need.number) else panic("not shown")
-        board.cancel(user, edit db, edit tx, circle, Seen.of(shown))
-      })
-
-      expect is_taken == (need.stage is not :promised(_, _) or now < model.due(need.request))
-      if not is_taken { return false }
-      model.press_cancel(need.number, now)
-    }
-    :undo(which) => {
-      need = pick(model, which, it => it.stage is :canceled | :canceled_on_the_day(_, _))
-        else return false
-      is_taken = @change(
-        "parent",
-        (user, db, tx) => board.undo_cancel(user, edit db, edit tx, circle, need.number),
-      )
-      expect is_taken == model.press_undo(need.number, now)
-      if not is_taken { return false }
-    }
-    :look_again(which) => {
-      need = pick(model, which, it => it.stage is :nobody_left) else return false
-      is_taken = @change(
-        "parent",
-        (user, db, tx) => _ = board.look_again(user, edit db, edit tx, circle, need.number),
-      )
-      expect is_taken == (now < model.due(need.request) and model.has_room())
-      if not is_taken { return false }
-      model.needs[need.number - 1].look_again()
-    }
-    :resume(person) => {
-      is_taken =
-        @change(person.name, (user, db, tx) => helping.resume(user, edit db, edit tx, circle))
-      expect is_taken == model.friends.any(it => it.id == person.name)
-      if not is_taken { return false }
-      model.note_answer(person.name, now)
-    }
-    :repeating(repeat_deed) => return @act_on_repeat(edit model, repeat_deed)
-    :remove(person, is_own_choice) => {
-      id = person.name
-      if not model.friends.any(it => it.id == id) { return false }
-      expect @change(if is_own_choice { id } else { "parent" }, (user, db, tx) => {
-        if is_own_choice { return roster.leave(user, edit db, edit tx, circle) }
-        shown = roster.list(user, db, circle).first_where(it => it.id == id) else panic("not shown")
-        roster.remove(user, edit db, edit tx, circle, Seen.of(shown))
-      })
-
-      model.note_leaving(id)
-      for need in copy model.needs {
-        if need.is_promised_by(id) and now < model.due(need.request) {
-          model.needs[need.number - 1].pass(id)
-        }
-      }
-    }
+    :offer(person, also_cooks, limit, free) =>
+      @offer(edit model, person.name, offer_of(today, also_cooks, limit, free))
+    :post(is_meal, in_days, when) => @post(edit model, request_of(today, is_meal, in_days, when))
+    :accept(which) | :pass(which) => @answer(edit model, which, is_pass: deed is :pass(_))
+    :back_out(which) => @back_out(edit model, which)
+    :cancel(which) => @cancel(edit model, which)
+    :undo(which) => @undo(edit model, which)
+    :look_again(which) => @look_again(edit model, which)
+    :resume(person) => @resume(edit model, person.name)
+    :remove(person, is_own_choice) => @remove(edit model, person.name, is_own_choice)
+    :repeating(repeat_deed) => @act_on_repeat(edit model, repeat_deed)
   }
-
-  true
 }
 
-fn Street.act_on_repeat(edit self, edit model: Model, deed: RepeatDeed) -> Bool {
-  (circle, now, today) = (copy model.id, @now, model.today(@now))
-  going = model.going(now)
-  match deed {
-    :post(first_in, more, is_every_other_week, often, when) => {
-      request = Request { ..request_of(today, false, 0, when), day: days_after(today, first_in) }
-      weekdays: List<Weekday> = match often {
-        :daily => Weekday.all
-        :three_days => [:friday, :monday, :tuesday]
-        :sundays => [:sunday]
-      }
+fn Street.offer(edit self, edit model: Model, id: Str, offer: Offer) -> Bool {
+  if not model.friends.any(it => it.id == id) { @admit(edit model, id) }
+  expect @change(id, (user, db, tx) => {
+    change = Edit.of(offers.mine(user, db, model.id), offer)
+    _ = offers.change(user, edit db, edit tx, model.id, change)
+  })
 
-      (number, last_day) = (model.repeats.size + 1, days_after(request.day, more))
-      repeat = ModelRepeat {
-        number,
-        request,
-        is_every_other_week,
-        weekdays,
-        last_day,
-        made_at: now,
-      }
-
-      pace: repeats.Pace = if is_every_other_week { :every_other_week } else { :every_week }
-      is_taken = @change("parent", (user, db, tx) => {
-        _ = repeats.post(user, edit db, edit tx, circle, request, pace, weekdays, last_day)
-      })
-
-      expect is_taken
-        == (not model.days(repeat).is_empty() and going.size < 10 and model.has_room())
-      if not is_taken { return false }
-      model.repeats.push(repeat)
-      _ = model.start_days(now, (of, _) => of == number)
-    }
-    :skip(which, days_before_end) => {
-      repeat = one_of(going, which) else return false
-      day = model.days(repeat).last_where(it => it <= days_after(repeat.last_day, -days_before_end))
-        else return false
-      is_taken = @change(
-        "parent",
-        (user, db, tx) => repeats.skip(user, edit db, edit tx, circle, repeat.number, day),
-      )
-      expect is_taken == (model.need_on(repeat, day) is none)
-      if is_taken and not repeat.skipped.has(day) {
-        model.repeats[repeat.number - 1].skipped.push(day)
-      }
-
-      // No search is affected, so none is moved on.
-      return false
-    }
-    :put_back(which, nth) => {
-      repeat = one_of(going, which) else return false
-      day = one_of(repeat.skipped, nth) else return false
-      is_taken = @change(
-        "parent",
-        (user, db, tx) => repeats.put_back(user, edit db, edit tx, circle, repeat.number, day),
-      )
-      expect is_taken
-        == (day <= repeat.last_day and now < model.due(Request { ..repeat.request, day }))
-      if not is_taken { return false }
-      model.repeats[repeat.number - 1].skipped.retain(it => it != day)
-      _ = model.start_days(now, (of, date) => of == repeat.number and date == day)
-    }
-    :move_last_day(which, in_days) => {
-      repeat = one_of(going, which) else return false
-      last_day = days_after(today, in_days)
-      lost = model.needs
-        .filter(it => it.repeat == repeat.number and is_wanted(model, it, now))
-        .map(it => it.request.day)
-        .filter(day => last_day < day)
-      is_taken = @change("parent", (user, db, tx) => {
-        seen = Seen.of(repeats.calendar(user, db, now, circle, repeat.number).stakes)
-        repeats.move_last_day(user, edit db, edit tx, circle, seen, last_day, lost)
-      })
-
-      expect is_taken == (today <= last_day and repeat.request.day <= last_day)
-      if not is_taken { return false }
-      model.end_on(repeat.number, last_day, now)
-      _ = model.start_days(now, (of, date) => of == repeat.number and repeat.last_day < date)
-    }
-    :stop(which) => {
-      repeat = one_of(going, which) else return false
-      expect @change("parent", (user, db, tx) => {
-        seen = Seen.of(repeats.calendar(user, db, now, circle, repeat.number).stakes)
-        repeats.stop(user, edit db, edit tx, circle, seen)
-      })
-
-      model.end_on(repeat.number, today, now)
-      model.repeats[repeat.number - 1].is_stopped = true
-    }
-    :pass_on_all(which) => {
-      need = pick(model, which, it => it.stage is :asking(_, _)) else return false
-      :asking(id, some(until)) = need.stage else panic("its deadline was noted")
-      is_taken = @change(
-        id,
-        (user, db, tx) => helping.pass_on_all(user, edit db, edit tx, circle, need.number),
-      )
-      expect is_taken == (now < until and need.repeat is not none)
-      if not is_taken { return false }
-      model.note_answer(id, now)
-      model.pass_on_all(need.repeat else panic("it was taken"), id, now)
-    }
+  for edit friend in model.friends {
+    if friend.id == id { friend.offer = offer }
   }
 
+  model.note_answer(id, @now)
   true
 }
 
@@ -411,6 +224,234 @@ fn Street.admit(edit self, edit model: Model, id: Str) {
   )
   model.friends.push(ModelFriend { id })
 }
+
+fn Street.post(edit self, edit model: Model, request: Request) -> Bool {
+  is_taken =
+    @change("parent", (user, db, tx) => _ = board.post(user, edit db, edit tx, model.id, request))
+  expect is_taken == (@now < model.due(request) and model.has_room())
+  if is_taken {
+    model.needs.push(ModelNeed { number: model.needs.size + 1, request, stage: :waiting })
+  }
+
+  is_taken
+}
+
+// Each friend tries in turn, so those whose turn it isn't have to be refused.
+fn Street.answer(edit self, edit model: Model, which: Few, is_pass: Bool) -> Bool {
+  need = pick(model, which, it => it.stage is :asking(_, _)) else return false
+  :asking(id, some(until)) = need.stage else panic("its deadline was noted")
+  for person in Person.all {
+    is_taken = @change(person.name, (user, db, tx) => {
+      if is_pass {
+        return helping.pass(user, edit db, edit tx, model.id, need.number)
+      }
+
+      helping.accept(user, edit db, edit tx, model.id, need.number, "")
+    })
+
+    expect is_taken == (person.name == id and @now < until)
+    if is_taken { break }
+  }
+
+  if until <= @now { return false }
+  model.note_answer(id, @now)
+  edit answered = model.needs[need.number - 1]
+  if is_pass { answered.pass(id) } else { answered.stage = :promised(id, @now) }
+  true
+}
+
+fn Street.back_out(edit self, edit model: Model, which: Few) -> Bool {
+  need = pick(model, which, it => it.stage is :promised(_, _)) else return false
+  :promised(id, _) = need.stage else return false
+  is_taken =
+    @change(id, (user, db, tx) => helping.back_out(user, edit db, edit tx, model.id, need.number))
+  expect is_taken == (@now < model.due(need.request))
+  if is_taken { model.needs[need.number - 1].pass(id) }
+  is_taken
+}
+
+fn Street.cancel(edit self, edit model: Model, which: Few) -> Bool {
+  need = pick(model, which, it => is_wanted(model, it, @now)) else return false
+  is_taken = @change("parent", (user, db, tx) => {
+    postings = board.upcoming(user, db, tx.now, model.id).postings
+    shown = postings.first_where(it => it.number == need.number) else panic("not shown")
+    board.cancel(user, edit db, edit tx, model.id, Seen.of(shown))
+  })
+
+  expect is_taken == (need.stage is not :promised(_, _) or @now < model.due(need.request))
+  if is_taken { model.press_cancel(need.number, @now) }
+  is_taken
+}
+
+fn Street.undo(edit self, edit model: Model, which: Few) -> Bool {
+  need =
+    pick(model, which, it => it.stage is :canceled | :canceled_on_the_day(_, _)) else return false
+  is_taken = @change(
+    "parent",
+    (user, db, tx) => board.undo_cancel(user, edit db, edit tx, model.id, need.number),
+  )
+  expect is_taken == model.press_undo(need.number, @now)
+  is_taken
+}
+
+fn Street.look_again(edit self, edit model: Model, which: Few) -> Bool {
+  need = pick(model, which, it => it.stage is :nobody_left) else return false
+  is_taken = @change(
+    "parent",
+    (user, db, tx) => _ = board.look_again(user, edit db, edit tx, model.id, need.number),
+  )
+  expect is_taken == (@now < model.due(need.request) and model.has_room())
+  if is_taken { model.needs[need.number - 1].look_again() }
+  is_taken
+}
+
+fn Street.resume(edit self, edit model: Model, id: Str) -> Bool {
+  is_taken = @change(id, (user, db, tx) => helping.resume(user, edit db, edit tx, model.id))
+  expect is_taken == model.friends.any(it => it.id == id)
+  if is_taken { model.note_answer(id, @now) }
+  is_taken
+}
+
+fn Street.remove(edit self, edit model: Model, id: Str, is_own_choice: Bool) -> Bool {
+  if not model.friends.any(it => it.id == id) { return false }
+  expect @change(if is_own_choice { id } else { "parent" }, (user, db, tx) => {
+    if is_own_choice { return roster.leave(user, edit db, edit tx, model.id) }
+    shown = roster.list(user, db, model.id).first_where(it => it.id == id) else panic("not shown")
+    roster.remove(user, edit db, edit tx, model.id, Seen.of(shown))
+  })
+
+  model.note_leaving(id)
+  for need in copy model.needs {
+    if need.is_promised_by(id) and @now < model.due(need.request) {
+      model.needs[need.number - 1].pass(id)
+    }
+  }
+
+  true
+}
+
+// ## Deeds about repeats
+
+fn Street.act_on_repeat(edit self, edit model: Model, deed: RepeatDeed) -> Bool {
+  today = model.today(@now)
+  match deed {
+    :post(first_in, more, is_every_other_week, often, when) => {
+      request = Request { ..request_of(today, false, 0, when), day: days_after(today, first_in) }
+      @post_repeat(edit model, ModelRepeat {
+        number: model.repeats.size + 1,
+        request,
+        is_every_other_week,
+        weekdays: weekdays_of(often),
+        last_day: days_after(request.day, more),
+        made_at: @now,
+      })
+    }
+    :skip(which, days_before_end) => {
+      @skip(edit model, which, days_before_end)
+      false  // No search is affected, so none is moved on.
+    }
+    :put_back(which, nth) => @put_back(edit model, which, nth)
+    :move_last_day(which, in_days) => @move_last_day(edit model, which, days_after(today, in_days))
+    :stop(which) => @stop(edit model, which)
+    :pass_on_all(which) => @pass_on_all(edit model, which)
+  }
+}
+
+fn weekdays_of(often: Often) -> List<Weekday> {
+  match often {
+    :daily => Weekday.all
+    :three_days => [:friday, :monday, :tuesday]
+    :sundays => [:sunday]
+  }
+}
+
+fn Street.post_repeat(edit self, edit model: Model, repeat: ModelRepeat) -> Bool {
+  ModelRepeat { number, request, is_every_other_week, weekdays, last_day, .. } = repeat
+  pace: repeats.Pace = if is_every_other_week { :every_other_week } else { :every_week }
+  is_taken = @change("parent", (user, db, tx) => {
+    _ = repeats.post(user, edit db, edit tx, model.id, request, pace, weekdays, last_day)
+  })
+
+  expect is_taken
+    == (not model.days(repeat).is_empty() and model.going(@now).size < 10 and model.has_room())
+  if not is_taken { return false }
+  model.repeats.push(repeat)
+  _ = model.start_days(@now, (of, _) => of == number)
+  true
+}
+
+fn Street.skip(edit self, edit model: Model, which: Few, days_before_end: Days) {
+  repeat = one_of(model.going(@now), which) else return
+  day = model.days(repeat).last_where(it => it <= days_after(repeat.last_day, -days_before_end))
+    else return
+  is_taken = @change(
+    "parent",
+    (user, db, tx) => repeats.skip(user, edit db, edit tx, model.id, repeat.number, day),
+  )
+  expect is_taken == (model.need_on(repeat, day) is none)
+  if is_taken and not repeat.skipped.has(day) { model.repeats[repeat.number - 1].skipped.push(day) }
+}
+
+fn Street.put_back(edit self, edit model: Model, which: Few, nth: Few) -> Bool {
+  repeat = one_of(model.going(@now), which) else return false
+  day = one_of(repeat.skipped, nth) else return false
+  is_taken = @change(
+    "parent",
+    (user, db, tx) => repeats.put_back(user, edit db, edit tx, model.id, repeat.number, day),
+  )
+  expect is_taken
+    == (day <= repeat.last_day and @now < model.due(Request { ..repeat.request, day }))
+  if not is_taken { return false }
+  model.repeats[repeat.number - 1].skipped.retain(it => it != day)
+  _ = model.start_days(@now, (of, date) => of == repeat.number and date == day)
+  true
+}
+
+fn Street.move_last_day(edit self, edit model: Model, which: Few, last_day: time.Date) -> Bool {
+  repeat = one_of(model.going(@now), which) else return false
+  lost = model.needs
+    .filter(it => it.repeat == repeat.number and is_wanted(model, it, @now))
+    .map(it => it.request.day)
+    .filter(day => last_day < day)
+  is_taken = @change("parent", (user, db, tx) => {
+    seen = Seen.of(repeats.calendar(user, db, tx.now, model.id, repeat.number).stakes)
+    repeats.move_last_day(user, edit db, edit tx, model.id, seen, last_day, lost)
+  })
+
+  expect is_taken == (model.today(@now) <= last_day and repeat.request.day <= last_day)
+  if not is_taken { return false }
+  model.end_on(repeat.number, last_day, @now)
+  _ = model.start_days(@now, (of, date) => of == repeat.number and repeat.last_day < date)
+  true
+}
+
+fn Street.stop(edit self, edit model: Model, which: Few) -> Bool {
+  repeat = one_of(model.going(@now), which) else return false
+  expect @change("parent", (user, db, tx) => {
+    seen = Seen.of(repeats.calendar(user, db, tx.now, model.id, repeat.number).stakes)
+    repeats.stop(user, edit db, edit tx, model.id, seen)
+  })
+
+  model.end_on(repeat.number, model.today(@now), @now)
+  model.repeats[repeat.number - 1].is_stopped = true
+  true
+}
+
+fn Street.pass_on_all(edit self, edit model: Model, which: Few) -> Bool {
+  need = pick(model, which, it => it.stage is :asking(_, _)) else return false
+  :asking(id, some(until)) = need.stage else panic("its deadline was noted")
+  is_taken = @change(
+    id,
+    (user, db, tx) => helping.pass_on_all(user, edit db, edit tx, model.id, need.number),
+  )
+  expect is_taken == (@now < until and need.repeat is not none)
+  if not is_taken { return false }
+  model.note_answer(id, @now)
+  model.pass_on_all(need.repeat else panic("it was taken"), id, @now)
+  true
+}
+
+// ## After each deed
 
 // How long a turn lasts is tested in schedule.tests, so the model takes that from the server.
 fn Street.settle(self, edit model: Model) {
