@@ -547,11 +547,35 @@ fn Street.play(edit self, event: Event) {
   @models = models
 }
 
-// Gives both circles friends, some past help and some open turns.
-const opening_deeds: List<Deed> = [
+// Plays each deed after the same pause.
+fn Street.play_after(
+  edit self,
+  after: Pause,
+  deeds: [Deed],
+  is_job_late: Bool = false,
+  is_next_door: Bool = false,
+) {
+  for deed in deeds { @play(Event { after, is_job_late, is_next_door, deed }) }
+}
+
+// Plays each deed after its own pause.
+fn Street.play_timed(
+  edit self,
+  deeds: [(Pause, Deed)],
+  is_job_late: Bool = false,
+  is_next_door: Bool = false,
+) {
+  for (after, deed) in deeds { @play_after(after, [deed], is_job_late, is_next_door) }
+}
+
+const opening_offers: List<Deed> = [
   :offer(:di, true, 0, :any_day),
   :offer(:bo, false, 1, :any_day),
   :offer(:cy, true, 1, :unless_away(2, 0)),
+]
+
+// These leave some past help and some open turns.
+const opening_requests: List<Deed> = [
   :post(false, 1, :noon),
   :accept(0),
   :post(false, 0, :any_time),
@@ -563,9 +587,9 @@ const opening_deeds: List<Deed> = [
 test "two circles do just what a plain model of the notes does" (events: [Event; 50]) {
   set_time_limit(5m)
   var street = Street()
-  for deed in opening_deeds {
+  for deed in opening_offers + opening_requests {
     for is_next_door in [false, true] {
-      street.play(Event { after: :moment, is_job_late: false, is_next_door, deed })
+      street.play_after(:moment, [deed], is_next_door: is_next_door)
     }
   }
 
@@ -576,10 +600,8 @@ test "two circles do just what a plain model of the notes does" (events: [Event;
 test "repeats do just what the model says" (events: [(Event, RepeatDeed, Pause); 20]) {
   set_time_limit(5m)
   var street = Street()
-  for deed in opening_deeds[..3] + [:repeating(:post(0, 20, false, :three_days, :noon))] {
-    street.play(Event { after: :moment, is_job_late: false, is_next_door: false, deed })
-  }
-
+  street.play_after(:moment, opening_offers)
+  street.play_after(:moment, [:repeating(:post(0, 20, false, :three_days, :noon))])
   for (event, deed, after) in events {
     street.play(Event { ..event, after, is_next_door: false, deed: :repeating(deed) })
     street.play(Event { ..event, is_next_door: false })
@@ -594,17 +616,13 @@ test "Undo does just what the model says" (
 ) {
   set_time_limit(5m)
   var street = Street()
-  deeds: List<Deed> = [
+  street.play_after(:moment, [
     :offer(:bo, true, if limits.0 { 0 } else { 1 }, :any_day),
     :offer(:cy, true, if limits.1 { 0 } else { 2 }, :any_day),
     :repeating(:post(0, 20, false, :three_days, :any_time)),
     :accept(0),
     :accept(0),
-  ]
-
-  for deed in deeds {
-    street.play(Event { after: :moment, is_job_late: false, is_next_door: false, deed })
-  }
+  ])
 
   for (first, canceled, meanwhile, asks_again, undone, pauses) in rounds {
     var round: List<Deed> = [first, :cancel(canceled), meanwhile]
@@ -612,14 +630,8 @@ test "Undo does just what the model says" (
     round += [:undo(undone), :undo(0)]
     for at, deed in round {
       after: Pause = if pauses[at % 3] { :minutes } else { :moment }
-      street.play(Event { after, is_job_late: asks_again, is_next_door: false, deed })
+      street.play_after(after, [deed], is_job_late: asks_again)
     }
-  }
-}
-
-fn Street.play_after(edit self, after: Pause, deeds: [Deed]) {
-  for deed in deeds {
-    @play(Event { after, is_job_late: false, is_next_door: false, deed })
   }
 }
 
@@ -692,20 +704,14 @@ const silent_deeds: List<(Pause, Deed)> = [
 test "a friend rests and starts again just when the model says" (events: [Event; 8]) {
   set_time_limit(5m)
   var street = Street()
-  for (after, deed) in silent_deeds {
-    street.play(Event { after, is_job_late: false, is_next_door: false, deed })
-  }
-
+  street.play_timed(silent_deeds)
   for event in events { street.play(Event { ..event, is_next_door: false }) }
 }
 
 // Bo's third turn runs out just before each of these, and the job hasn't noticed yet.
 test "a late job makes no difference to who rests" {
   var street = Street()
-  for (after, deed) in silent_deeds {
-    street.play(Event { after, is_job_late: false, is_next_door: false, deed })
-  }
-
+  street.play_timed(silent_deeds)
   deed = each<Deed>(
     :cancel(0),
     :cancel(1),
@@ -713,7 +719,7 @@ test "a late job makes no difference to who rests" {
     :offer(:bo, true, 2, :any_day),
     :remove(:bo, true),
   )
-  street.play(Event { after: :day, is_job_late: true, is_next_door: false, deed })
+  street.play_after(:day, [deed], is_job_late: true)
   expect street.db.is_resting("a", "bo") == (deed is :cancel(_))
   expect street.db.silences.has(("a", "bo")) == (deed is not :remove(_, _))
 }
@@ -727,10 +733,7 @@ test "Undo doesn't ask a friend whose turn ran out just before the cancel, if th
     (:moment, :undo(0)),
   ]
 
-  for (after, deed) in deeds {
-    street.play(Event { after, is_job_late: true, is_next_door: false, deed })
-  }
-
+  street.play_timed(deeds, is_job_late: true)
   expect street.db.needs.get(("a", 1))?.status is some(:nobody_left)
 }
 
@@ -751,7 +754,5 @@ test "a canceled promise counts for just as much as the model says" {
     (:day, :post(false, 1, :noon)),
   ]
 
-  for (after, deed) in deeds {
-    street.play(Event { after, is_job_late: false, is_next_door, deed })
-  }
+  street.play_timed(deeds, is_next_door: is_next_door)
 }
