@@ -1,5 +1,5 @@
 // A plain model of one circle, written from NOTES.md. It shares no logic with the server, and
-// fairness.tests compares the two.
+// the Street in state.tests compares the two.
 import time
 import ../share/weekdays { Weekday }
 import ./rows { Offer, Request }

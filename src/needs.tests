@@ -287,3 +287,25 @@ test "trying another day starts from the earlier request" with test_tabs {
     expect home.postings()[1].request == mowing(march(21))
   })
 }
+
+// ## Generated histories, on the Street in state.tests
+
+// Long histories seldom cancel a promise on its own day, so this tries every way to come near that.
+test "a canceled promise counts for just as much as the model says" {
+  set_time_limit(2m)
+  (is_next_door, limit, when, pause) =
+    (each(false, true), each(Few(0), Few(1)), each(When.all), each(Pause.all))
+  var street = Street()
+  deeds: List<(Pause, Deed)> = [
+    (:moment, :offer(:bo, false, limit, :any_day)),
+    (:moment, :offer(:cy, false, 1, :any_day)),
+    (:moment, :post(false, 1, when)),
+    (:moment, :accept(0)),
+    (pause, :cancel(0)),
+    (:moment, :post(false, 0, :any_time)),
+    (:moment, :pass(0)),
+    (:day, :post(false, 1, :noon)),
+  ]
+
+  street.play_timed(deeds, is_next_door: is_next_door)
+}

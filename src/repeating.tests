@@ -304,3 +304,17 @@ test "nothing brings a repeat back to a friend who passed on all of it" {
     expect pool.say_yes_on(9) == [] and home.days() == ["3/9 nobody left", "3/16 nobody left"]
   })
 }
+
+// ## Generated histories, on the Street in state.tests
+
+// Every other deed here is about a repeat, and one is going from the start.
+test "repeats do just what the model says" (events: [(Event, RepeatDeed, Pause); 20]) {
+  set_time_limit(5m)
+  var street = Street()
+  street.play_after(:moment, opening_offers)
+  street.play_after(:moment, [:repeating(:post(0, 20, false, :three_days, :noon))])
+  for (event, deed, after) in events {
+    street.play(Event { ..event, after, is_next_door: false, deed: :repeating(deed) })
+    street.play(Event { ..event, is_next_door: false })
+  }
+}

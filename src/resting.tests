@@ -218,3 +218,38 @@ test "a rest is erased when its friend is removed" {
     expect stored_rows("silences") == []
   })
 }
+
+// ## Generated histories, on the Street in state.tests
+
+// Bo's turns have run out on two dates, and he holds two more.
+const silent_deeds: List<(Pause, Deed)> = [
+  (:moment, :offer(:bo, true, 2, :any_day)),
+  (:moment, :post(false, 3, :noon)),
+  (:day, :post(false, 3, :noon)),
+  (:day, :post(false, 1, :noon)),
+  (:moment, :post(true, 3, :late)),
+  (:moment, :offer(:cy, false, 1, :any_day)),
+]
+
+test "a friend rests and starts again just when the model says" (events: [Event; 8]) {
+  set_time_limit(5m)
+  var street = Street()
+  street.play_timed(silent_deeds)
+  for event in events { street.play(Event { ..event, is_next_door: false }) }
+}
+
+// Bo's third turn runs out just before each of these, and the job hasn't noticed yet.
+test "a late job makes no difference to who rests" {
+  var street = Street()
+  street.play_timed(silent_deeds)
+  deed = each<Deed>(
+    :cancel(0),
+    :cancel(1),
+    :resume(:bo),
+    :offer(:bo, true, 2, :any_day),
+    :remove(:bo, true),
+  )
+  street.play_after(:day, [deed], is_job_late: true)
+  expect street.db.is_resting("a", "bo") == (deed is :cancel(_))
+  expect street.db.silences.has(("a", "bo")) == (deed is not :remove(_, _))
+}

@@ -1,5 +1,10 @@
 // Plays generated histories, and checks every search after each step against the brief. The
 // answers here come from plain scans, and share no code with the search or its rules.
+//
+// The Street in state.tests covers more features, but it only shows that the server and model.tests
+// agree, and both follow the same steps from NOTES.md. This predicts no answer. It asks whether the
+// server's is allowed, and whether a friend lost a turn that they still had room for, so it can
+// catch a mistake that those two share. Its histories also have no set length.
 import ../share/kinds { Kind }
 
 type Pick = Int where 0 <= it <= 2

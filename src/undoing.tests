@@ -478,3 +478,101 @@ test "an Undo happens once, even if the server crashes or its disk fails" {
     expect home.progress() == ["Al"] and stored_rows("undos").is_empty()
   })
 }
+
+// ## Generated histories, on the Street in state.tests
+
+// Long histories seldom undo within the hour, so here each cancel is followed by two deeds and an
+// Undo, all within minutes. The friends have few openings, and say yes to much of what's posted.
+test "Undo does just what the model says" (
+  limits: (Bool, Bool),
+  rounds: [(Deed, Few, Deed, Bool, Few, [Bool; 3]); 6],
+) {
+  set_time_limit(5m)
+  var street = Street()
+  street.play_after(:moment, [
+    :offer(:bo, true, if limits.0 { 0 } else { 1 }, :any_day),
+    :offer(:cy, true, if limits.1 { 0 } else { 2 }, :any_day),
+    :repeating(:post(0, 20, false, :three_days, :any_time)),
+    :accept(0),
+    :accept(0),
+  ])
+
+  for (first, canceled, meanwhile, asks_again, undone, pauses) in rounds {
+    var round: List<Deed> = [first, :cancel(canceled), meanwhile]
+    if asks_again { round += [:post(false, undone, :any_time), :accept(0)] }
+    round += [:undo(undone), :undo(0)]
+    for at, deed in round {
+      after: Pause = if pauses[at % 3] { :minutes } else { :moment }
+      street.play_after(after, [deed], is_job_late: asks_again)
+    }
+  }
+}
+
+// Bo is the only friend. He has said yes four times this month, and then set that limit.
+fn with_four_promises(limit: Few) -> Street {
+  var street = Street()
+  street.play_after(:moment, [:offer(:bo, false, 3, :any_day)])
+  for _ in 0..4 {
+    street.play_after(:moment, [:post(false, 1, :noon), :accept(0)])
+  }
+
+  street.play_after(:moment, [:offer(:bo, false, limit, :any_day)])
+  street
+}
+
+fn Street.bos_promises(self) -> Int {
+  @db.needs_of("a").count(((_, need)) => need.promise() is not none)
+}
+
+test "while a friend takes on nothing else, every Undo brings their promise back" (
+  limit: Few,
+  presses: [(Bool, Few, Bool); 12],
+) {
+  set_time_limit(5m)
+  var street = with_four_promises(limit)
+  for (is_undo, which, is_late) in presses {
+    deed: Deed = if is_undo { :undo(which) } else { :cancel(which) }
+    street.play_after(if is_late { :minutes } else { :moment }, [deed])
+    expect street.db.needs_of("a").all(((_, need)) => need.status is :covered(_) | :canceled(_))
+  }
+}
+
+type Shuffle = cancel(Few) | undo(Few) | take_on | back_out(Few) | set_limit(Few)
+
+test "Undo takes a friend beyond their limit only back to what they had before a cancel" (
+  first_limit: Few,
+  steps: [(Shuffle, Few, Bool); 12],
+) {
+  set_time_limit(5m)
+  var street = with_four_promises(first_limit), most_before_a_cancel = 0
+  for (step, which, is_undo) in steps {
+    deeds: List<Deed> = match step {
+      :cancel(nth) => [:cancel(nth)]
+      :undo(nth) => [:undo(nth)]
+      :take_on => [:post(false, 1, :noon), :accept(0)]
+      :back_out(nth) => [:back_out(nth)]
+      :set_limit(limit) => [:offer(:bo, false, limit, :any_day)]
+    }
+
+    for deed in deeds + [if is_undo { :undo(which) } else { :cancel(which) }] {
+      had = street.bos_promises()
+      if deed is :cancel(_) { most_before_a_cancel = max(most_before_a_cancel, had) }
+      street.play_after(:moment, [deed])
+      expect street.bos_promises()
+        <= max(had, max(street.db.offer("a", "bo").monthly_limit, most_before_a_cancel))
+    }
+  }
+}
+
+test "Undo doesn't ask a friend whose turn ran out just before the cancel, if the job was late" {
+  var street = Street()
+  deeds: List<(Pause, Deed)> = [
+    (:moment, :offer(:bo, false, 1, :any_day)),
+    (:moment, :post(false, 3, :noon)),
+    (:day, :cancel(0)),
+    (:moment, :undo(0)),
+  ]
+
+  street.play_timed(deeds, is_job_late: true)
+  expect street.db.needs.get(("a", 1))?.status is some(:nobody_left)
+}
