@@ -450,6 +450,33 @@ test "stopping a repeat cancels its days after today, for good" with test_tabs {
   })
 }
 
+test "a stop and a move each name every promise that they cancel" with test_tabs {
+  play(() => {
+    pool = carpool()
+    _ = pool.home.post_repeat(Repeat { ..pickups(), weekdays: [:tuesday, :wednesday, :thursday] })
+    tab = pool.home.parent.open_tab("/family/{pool.home.id}/repeats/1")
+    stopping = "Its days after today will be canceled, and it can't be started again."
+    tab.click("Stop repeating")
+    expect tab.is_visible("Stop this repeat for good?") and tab.is_visible(stopping)
+    tab.click("Keep it")
+
+    expect pool.say_yes() == ["Al 3/2", "Bo 3/3", "Cy 3/4"]
+    tab.reload()
+    tab.click("Stop repeating")
+    expect tab.is_visible(
+      "{stopping} That cancels Al's promise for March 2, Bo's promise for March 3, and Cy's promise for March 4. We'll tell them."
+    )
+    tab.click("Keep it")
+    try_last_day(tab, march(2))
+    expect tab.is_visible("End on March 2?")
+      and tab.is_visible(
+        "That cancels March 3 and March 4, and there's no Undo. It ends Bo's promise for March 3 and Cy's promise for March 4. We'll tell them."
+      )
+    tab.click("Move it")
+    expect tab.is_visible("The last day is now March 2.")
+  })
+}
+
 test "neither change cancels a promise that the family hasn't seen" with test_tabs {
   play(() => {
     pool = carpool()

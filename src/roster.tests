@@ -133,6 +133,30 @@ test "the page has a way out of a circle for every standing" with test_tabs {
   })
 }
 
+test "a friend and a parent are each told what leaving means for them" with test_tabs {
+  play(() => {
+    home = household()
+    (is_family, screen, hint, detail) = each<(Bool, Text, Text, Text)>(
+      (
+        false,
+        "/helping/{home.id}/offer",
+        "Moving away? The family will see that you've left.",
+        "Anything that you've said yes to will go to the next friend.",
+      ),
+      (
+        true,
+        "/family/{home.id}/people",
+        "Stepping back? The circle goes on with the rest of the family.",
+        "You'll stop seeing the board and getting its emails. To come back, you'd have to be let in again.",
+      ),
+    )
+    tab = home.let_in("Bo", is_family: is_family).open_tab(screen)
+    expect tab.is_visible(hint)
+    tab.click("Leave this circle")
+    expect tab.is_visible("Leave this circle?") and tab.is_visible(detail)
+  })
+}
+
 test "a circle always keeps someone from the family" {
   play(() => {
     home = household()
