@@ -1,15 +1,14 @@
 // Where a friend says what they can do, how often and when.
 import editing { Draft }
 import router
-import widgets/dialog
 import widgets/toasts
 import ../../share/kinds { Kind }
 import ../../share/weekdays { Weekday }
 import ../../src/offers { Offer }
-import ../../src/roster
 import ./friend_layout { FriendLayout }
 import ./kind_icon { KindIcon }
 import ./layout { Field }
+import ./leaving { Leaving }
 
 view OfferScreen(circle_id: Text) at "/helping/{circle_id}/offer" in FriendLayout {
   live offer = await Server.offers.mine(circle_id)
@@ -59,7 +58,11 @@ view OfferScreen(circle_id: Text) at "/helping/{circle_id}/offer" in FriendLayou
     <Availability offer={edit @draft}/>
     <footer><button class="primary large">"Save my offer"</button></footer>
   </form>
-  <Leaving circle_id={circle_id}/>
+  <Leaving
+    circle_id={circle_id}
+    hint="Moving away? The family will see that you've left."
+    effect="Anything that you've said yes to will go to the next friend."
+  />
 }
 
 view Availability(edit offer: Draft<Offer>) {
@@ -83,26 +86,4 @@ view Availability(edit offer: Draft<Offer>) {
       <Field label="Last day" type="date" value={edit @offer.away.last_day} required/>
     </div>
   }
-}
-
-view Leaving(circle_id: Text) {
-  fn leave() {
-    detail = "Anything that you've said yes to will go to the next friend."
-    if await dialog.confirm(
-      "Leave this circle?",
-      detail: detail,
-      accept: "Leave",
-      is_destructive: true,
-    ) {
-      await Server.roster.leave(circle_id)
-      router.push("/circles")
-    }
-  }
-
-  <section>
-    <div class="row">
-      <p class="muted">"Moving away? The family will see that you've left."</p>
-      <button class="ghost end" on.click={await leave()}>"Leave this circle"</button>
-    </div>
-  </section>
 }

@@ -3,13 +3,13 @@ import avatar { Avatar }
 import browser
 import calls
 import icons { Icon }
-import router
 import widgets/dialog
 import widgets/menus
 import widgets/toasts
 import ../../src/invitations
 import ../../src/roster { Member }
 import ./family_layout { FamilyLayout }
+import ./leaving { Leaving }
 
 view RosterScreen(circle_id: Text) at "/family/{circle_id}/people" in FamilyLayout {
   live everyone = await Server.roster.list(circle_id)
@@ -41,29 +41,13 @@ view RosterScreen(circle_id: Text) at "/family/{circle_id}/people" in FamilyLayo
   <section id="family">
     <h2>"Family"</h2><MemberList circle_id={circle_id} members={@family}/>
   </section>
-  if @family.size > 1 { <Leaving circle_id={circle_id}/> }
-}
-
-view Leaving(circle_id: Text) {
-  fn leave() {
-    detail = "You'll stop seeing the board and getting its emails. To come back, you'd have to be let in again."
-    if await dialog.confirm(
-      "Leave this circle?",
-      detail: detail,
-      accept: "Leave",
-      is_destructive: true,
-    ) {
-      await Server.roster.leave(circle_id)
-      router.push("/circles")
-    }
+  if @family.size > 1 {
+    <Leaving
+      circle_id={circle_id}
+      hint="Stepping back? The circle goes on with the rest of the family."
+      effect="You'll stop seeing the board and getting its emails. To come back, you'd have to be let in again."
+    />
   }
-
-  <section>
-    <div class="row">
-      <p class="muted">"Stepping back? The circle goes on with the rest of the family."</p>
-      <button class="ghost end" on.click={await leave()}>"Leave this circle"</button>
-    </div>
-  </section>
 }
 
 view InvitationCard(circle_id: Text, code: Text) {
