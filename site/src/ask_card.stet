@@ -5,7 +5,8 @@ import time
 import widgets/dialog
 import widgets/toasts
 import ../../src/helping { Ask }
-import ./request_card { RequestCard, day_words }
+import ./dates { day_words }
+import ./request_card { RequestCard }
 
 pub view AskCard(circle_id: Text, ask: Ask, today: time.Date) {
   live title = ask.request.title
@@ -14,7 +15,7 @@ pub view AskCard(circle_id: Text, ask: Ask, today: time.Date) {
   fn pass() {
     detail = "The family won't be told, and you won't be asked this one again."
     if await dialog.confirm(
-      "Pass on “{@title}” for {day_words(ask.request, today)}?",
+      "Pass on “{@title}” for {day_words(ask.request.day, today)}?",
       detail: detail,
       accept: "Pass",
       decline: "Go back",
@@ -77,7 +78,7 @@ view AcceptDialog(circle_id: Text, ask: Ask, today: time.Date, on.close) {
         toasts.show("Thank you. We'll tell the family.", kind: :success)
       }
     >
-      <h2>"Say yes to “{ask.request.title}” for {day_words(ask.request, today)}?"</h2>
+      <h2>"Say yes to “{ask.request.title}” for {day_words(ask.request.day, today)}?"</h2>
       <div>
         <label>
           "A note for the family, if you like" <textarea name="note" rows="2"></textarea>

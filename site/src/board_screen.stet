@@ -9,10 +9,11 @@ import ../../src/board { Board, Posting, Progress }
 import ../../src/homes
 import ../../src/repeats { PostedRepeat }
 import ../../src/roster { Member }
+import ./dates { date_words, day_words }
 import ./family_layout { FamilyLayout }
 import ./kind_icon { KindIcon }
 import ./repeat_words
-import ./request_card { RequestCard, day_words }
+import ./request_card { RequestCard }
 
 view BoardScreen(circle_id: Text) at "/family/{circle_id}" in FamilyLayout {
   live upcoming = await Server.board.upcoming(circle_id)
@@ -106,7 +107,7 @@ view RepeatCard(circle_id: Text, repeat: PostedRepeat, today: time.Date) {
       <h3>{repeat.request.title}</h3>
       <p class="muted pattern">{repeat_words.describe(repeat, today)}</p>
       if today < repeat.request.day {
-        <small class="muted">"From {repeat_words.date_words(repeat.request.day, today)}"</small>
+        <small class="muted">"From {date_words(repeat.request.day, today)}"</small>
       }
     </div>
     <Icon name={icons.chevron_right}/>
@@ -119,7 +120,7 @@ view PostingCard(circle_id: Text, posting: Posting, today: time.Date) {
 
   fn cancel() {
     if await dialog.confirm(
-      "Cancel “{@title}” for {day_words(posting.request, today)}?",
+      "Cancel “{@title}” for {day_words(posting.request.day, today)}?",
       detail: effect_of_canceling(posting),
       accept: "Cancel request",
       decline: "Keep it",

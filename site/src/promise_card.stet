@@ -3,7 +3,8 @@ import time
 import widgets/dialog
 import ../../src/helping { OwnPromise }
 import ../../src/homes { Directions }
-import ./request_card { RequestCard, day_words }
+import ./dates { day_words }
+import ./request_card { RequestCard }
 
 pub view PromiseCard(circle_id: Text, promise: OwnPromise, today: time.Date) {
   live title = promise.request.title
@@ -11,7 +12,7 @@ pub view PromiseCard(circle_id: Text, promise: OwnPromise, today: time.Date) {
   fn back_out() {
     detail = "The family is counting on you, so we'll tell them, and ask the next friend."
     if await dialog.confirm(
-      "Back out of “{@title}” for {day_words(promise.request, today)}?",
+      "Back out of “{@title}” for {day_words(promise.request.day, today)}?",
       detail: detail,
       accept: "Back out",
       decline: "Keep it",

@@ -6,6 +6,7 @@ import time
 import widgets/dialog
 import widgets/toasts
 import ../../src/repeats { Calendar, ListedDay, PromisedDay, Stage, Stakes }
+import ./dates { date_words }
 import ./family_layout { FamilyLayout }
 import ./layout { Field }
 import ./repeat_words
@@ -56,17 +57,14 @@ view Ending(circle_id: Text, calendar: Calendar) {
     if lost.is_empty()
         or is_refused_anyway
         or await dialog.confirm(
-          "End on {repeat_words.date_words(last_day, @today)}?",
+          "End on {date_words(last_day, @today)}?",
           detail: effect_of_moving(lost, promises, @today),
           accept: "Move it",
           decline: "Go back",
           is_destructive: true,
         ) {
       await Server.repeats.move_last_day(circle_id, @decision.seen, last_day, lost)
-      toasts.show(
-        "The last day is now {repeat_words.date_words(last_day, @today)}.",
-        kind: :success,
-      )
+      toasts.show("The last day is now {date_words(last_day, @today)}.", kind: :success)
     }
   }
 
@@ -103,13 +101,13 @@ fn is_on_board(day: ListedDay) -> Bool {
 }
 
 fn effect_of_moving(days: [time.Date], promises: [PromisedDay], today: time.Date) -> Text {
-  named = locale.list(days.map(day => repeat_words.date_words(day, today)))
+  named = locale.list(days.map(day => date_words(day, today)))
   effect: Text = "That cancels {named}, and there's no Undo."
   if promises.is_empty() { effect } else { "{effect} It ends {losing(promises, today)}" }
 }
 
 fn losing(promises: [PromisedDay], today: time.Date) -> Text {
-  whose = promises.map(it => "{it.helper}'s promise for {repeat_words.date_words(it.date, today)}")
+  whose = promises.map(it => "{it.helper}'s promise for {date_words(it.date, today)}")
   "{locale.list(whose)}. We'll tell them."
 }
 

@@ -3,6 +3,7 @@ import locale
 import time
 import ../../share/weekdays { Weekday }
 import ../../src/repeats { PostedRepeat }
+import ./dates { date_words }
 
 pub fn describe(repeat: PostedRepeat, today: time.Date) -> Text {
   at = repeat.request.time.map(given => " at {locale.time(given).lower_ascii()}")
@@ -19,9 +20,4 @@ fn days_of(repeat: PostedRepeat) -> Text {
   if repeat.pace is :every_week and chosen == Weekday.all { return "day" }
   if repeat.pace is :every_week and chosen == Weekday.all[..5] { return "weekday" }
   locale.list(chosen.map(it => locale.weekday_name(Int(it) + 1)))
-}
-
-pub fn date_words(day: time.Date, today: time.Date) -> Text {
-  if day.year != today.year { return locale.date(day, :long) }
-  "{locale.date(day, :month)} {day.day}"
 }

@@ -4,7 +4,6 @@ import locale
 import time
 import ../../src/board { Request }
 import ./kind_icon { KindIcon }
-import ./repeat_words
 
 pub view RequestCard(
   request: Request,
@@ -27,11 +26,6 @@ pub view RequestCard(
     if not request.details.is_blank() { <p class="written">{request.details}</p> }
     children()
   </article>
-}
-
-// A repeat's cards look alike, so a confirmation names the day, as in "Friday, March 5".
-pub fn day_words(request: Request, today: time.Date) -> Text {
-  "{locale.date(request.day, :weekday)}, {repeat_words.date_words(request.day, today)}"
 }
 
 fn when_text(request: Request, today: time.Date) -> Text {
