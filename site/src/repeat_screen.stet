@@ -46,6 +46,7 @@ view RepeatScreen(
   </section>
 }
 
+// Moving the last day and stopping share a form, and are both decided on the same stakes.
 view Ending(circle_id: Text, calendar: Calendar) {
   live decision = calls.deciding_on(calendar.stakes)
   live today = calendar.today
@@ -56,31 +57,14 @@ view Ending(circle_id: Text, calendar: Calendar) {
     is_refused_anyway = last_day < @today or last_day < calendar.repeat.request.day
     if lost.is_empty()
         or is_refused_anyway
-        or await dialog.confirm(
-          "End on {date_words(last_day, @today)}?",
-          detail: effect_of_moving(lost, promises, @today),
-          accept: "Move it",
-          decline: "Go back",
-          is_destructive: true,
-        ) {
+        or await confirm_move(last_day, lost, promises, @today) {
       await Server.repeats.move_last_day(circle_id, @decision.seen, last_day, lost)
       toasts.show("The last day is now {date_words(last_day, @today)}.", kind: :success)
     }
   }
 
   fn stop() {
-    effect = "Its days after today will be canceled, and it can't be started again."
-    if await dialog.confirm(
-      "Stop this repeat for good?",
-      detail: if calendar.stakes.after_today.is_empty() {
-        effect
-      } else {
-        "{effect} That cancels {losing(calendar.stakes.after_today, @today)}"
-      },
-      accept: "Stop it",
-      decline: "Keep it",
-      is_destructive: true,
-    ) {
+    if await confirm_stop(calendar.stakes.after_today, @today) {
       await Server.repeats.stop(circle_id, @decision.seen)
       router.push("/family/{circle_id}")
     }
@@ -100,15 +84,45 @@ fn is_on_board(day: ListedDay) -> Bool {
   day.stage is :started(progress) and progress is not :canceled
 }
 
-fn effect_of_moving(days: [time.Date], promises: [PromisedDay], today: time.Date) -> Text {
-  named = locale.list(days.map(day => date_words(day, today)))
-  effect: Text = "That cancels {named}, and there's no Undo."
-  if promises.is_empty() { effect } else { "{effect} It ends {losing(promises, today)}" }
+fn confirm_move(
+  last_day: time.Date,
+  lost: [time.Date],
+  promises: [PromisedDay],
+  today: time.Date,
+) -> Bool {
+  days = locale.list(lost.map(day => date_words(day, today)))
+  var effect: Text = "That cancels {days}, and there's no Undo."
+  if not promises.is_empty() {
+    effect += " It ends {whose_promises(promises, today)}. We'll tell them."
+  }
+
+  await dialog.confirm(
+    "End on {date_words(last_day, today)}?",
+    detail: effect,
+    accept: "Move it",
+    decline: "Go back",
+    is_destructive: true,
+  )
 }
 
-fn losing(promises: [PromisedDay], today: time.Date) -> Text {
-  whose = promises.map(it => "{it.helper}'s promise for {date_words(it.date, today)}")
-  "{locale.list(whose)}. We'll tell them."
+fn confirm_stop(promises: [PromisedDay], today: time.Date) -> Bool {
+  var effect: Text = "Its days after today will be canceled, and it can't be started again."
+  if not promises.is_empty() {
+    effect += " That cancels {whose_promises(promises, today)}. We'll tell them."
+  }
+
+  await dialog.confirm(
+    "Stop this repeat for good?",
+    detail: effect,
+    accept: "Stop it",
+    decline: "Keep it",
+    is_destructive: true,
+  )
+}
+
+// As in "Al's promise for March 2 and Bo's promise for March 9".
+fn whose_promises(promises: [PromisedDay], today: time.Date) -> Text {
+  locale.list(promises.map(it => "{it.helper}'s promise for {date_words(it.date, today)}"))
 }
 
 data Month { key first: time.Date, days: List<ListedDay> }
