@@ -10,83 +10,88 @@ A *circle* is one family and its friends. Anyone with an account may start one.
 | Someone with the invitation link | The family's name | Ask to join |
 | The site's staff | Accounts, and nothing in any circle | Invite and disable accounts |
 
-1. The family is never shown who passed, whose turn ran out, who is resting, who is being asked, or what any friend has offered, on any screen or in any email or refusal.
+1. The family is never shown who passed, on one day or on all of a repeat, whose turn ran out, who is resting, who is being asked, or what any friend has offered, on any screen or in any email or refusal.
 2. No friend is asked for a kind of help that they didn't offer, or for a day that they ruled out.
-3. No friend is asked beyond their monthly limit, even when the family cancels help that may already have been given. Help that has come due always counts toward it.
+3. No friend is asked beyond their monthly limit, even when the family cancels help that may already have been given. Help that has come due always counts toward it. Undo takes a friend beyond it only back to what they had before the cancels.
 4. A request is with one friend at a time, and only that friend can say yes to it.
 5. A request goes to the eligible friend who helped longest ago.
-6. A friend who pressed Pass on a request, or whose promise on it fell through, is never asked it again.
-7. Only the family can ask for help, cancel or change a repeat. What was asked never changes afterward, apart from a repeat's last day and which of its days are skipped.
-8. Only a friend can set their own offer.
-9. Nobody gets into a circle unless its family lets them in.
-10. A home's address and instructions are shown only to its family, and to a friend who has said yes, until that day ends.
-11. Each day of a repeat that the family hasn't skipped or called off gets one request, exactly as they wrote it. No day ever gets a second.
-12. A friend who passed on all of a repeat is never asked it again, and the family is never shown that.
-13. A friend never sees a repeat's last day, how many days remain, or a day that hasn't started.
+6. A friend who passed on a request or on all of its repeat, or whose promise on it fell through, is never asked it again.
+7. Only the family can ask for help, cancel, change a repeat or undo a cancel, and they can only undo within the hour.
+8. What was asked never changes, apart from a repeat's last day and which of its days are skipped. A repeat that's stopped, or whose last day has ended, stays ended.
+9. Only a friend can set their own offer.
+10. Nobody gets into a circle unless its family lets them in.
+11. A home's address and instructions are shown only to its family, and to a friend who has said yes, until that day ends.
+12. A friend never sees the homecoming date, a repeat's last day, how many days remain, or a day that hasn't started.
+13. Each day of a repeat that the family hasn't skipped or called off gets one request, exactly as they wrote it. No day ever gets a second.
 14. Undo brings back the same request, never a copy, and never puts down a friend who hadn't said yes to it.
-15. Only the family can undo a cancel, and only within the hour.
-16. A repeat whose last day has ended stays ended.
-17. A new last day cancels nothing on the board that the family wasn't shown first.
-18. Undo never takes a friend beyond their limit, except back to what they had before the cancels.
-19. Once mail has settled, a friend whose promise stands isn't left with word that it's off, nor the reverse. That leaves out a friend who backed out or left, and an email that was given up or whose help was already due.
+15. A new last day cancels nothing on the board that the family wasn't shown first.
+16. Once mail has settled, a friend whose promise stands isn't left with word that it's off, nor the reverse. That leaves out a friend who backed out or left, and an email that was given up or whose help was already due.
 
 ## Other rules
-- The invitation link only lets someone ask to join. The family sees their name and email address, and lets them in as a friend or as family. Replacing the link ends the old one.
+### Circles
+- Every rule goes by the date and time in the family's time zone.
+- The family sees the name and email address of someone who asks to join, and lets them in as a friend or as family. Replacing the invitation link ends the old one.
 - Everyone in the family has the same rights, even to remove each other. The last of them can't leave.
-- An offer has kinds of help, a limit from 1 to 31, weekdays, and at most one stretch of days away. It's erased when its friend leaves.
-- A limit counts a friend's promises and open turns, by the calendar month of the help, and for each family separately. Passing costs nothing.
-- A promise counts as help from the yes, and again from when it's due. A no-show counts.
-- Someone who hasn't helped yet is asked first. A tie goes to whoever has fewer requests waiting on them, and then to whoever was let in first.
-- A request is for a day within the next year, in the family's time zone. With no time, it's due at the end of that day. A family can have 100 searches going at once.
-- If the only friends left have their last opening held by another request, the search waits for those answers. The soonest request gets a freed opening, but an urgent one doesn't take an opening that another turn holds.
-- When a friend narrows their offer or leaves, any turn that no longer fits moves on. That isn't a pass. Under a lower limit they keep their soonest turns, and every promise.
-- The family can cancel a promise until the help is due. It then counts toward neither a limit nor a place in line, with one exception. A promise with no time that's canceled on its own day, in the family's time zone, counts toward both just as if it stood, and on the friend's screen too. The family is told so before they confirm, and that finished help needs no canceling.
-- A promise counts for nothing once its friend backs out, leaves or is removed before it's due, even on its own day when they may already have helped. So a friend who mows, is removed that evening, and is let in again can be asked once more that month.
+- Closing a circle erases it. That's refused while a promise is still ahead, or one of its emails is waiting to go out. An email about a turn or a rest doesn't count, since that would give a secret away, and it's dropped.
+
+### Offers and limits
+- An offer has kinds of help, a limit from 1 to 31, weekdays, and at most one stretch of days away. It's erased when its friend leaves. Its screen warns that a family may guess who was asked, or that a month is full.
+- A limit counts a friend's promises and open turns, by the calendar month of the help, and for each family separately.
+- A promise counts toward its friend's limit and place in line, even if they don't turn up. It stops counting if they back out, leave or are removed before it's due, or the family cancels it. But one with no time that's canceled on its own day goes on counting, on the friend's screen too. The family is told so before they confirm, and that finished help needs no canceling.
+- When a friend narrows their offer or leaves, or Undo brings back their promise, any turn that no longer fits moves on. That isn't a pass. They keep their soonest turns, and a narrower offer costs them no promise.
+
+### Requests and searches
+- A request is for a day within the next year. With no time, it's due at the end of that day. A family can have 100 searches going at once.
+- In the line, a promise counts as help from the yes, and again from when it's due. Someone who hasn't helped yet is first. A tie goes to whoever has fewer requests waiting on them, and then to whoever was let in first.
+- If the only friends left have their last opening held by another request, the search waits for those answers. The soonest request gets a freed opening.
 - A turn lasts a quarter of the time until the help is due, from 15 minutes to a day. One that would end between 9 pm and 9 am lasts until 9 am, if that leaves two hours.
-- A turn that runs out isn't a pass. The search moves on, and doesn't come back to that friend by itself. Each "Look again" makes the friends whose turns ran out on that request askable once more, in the usual order, within their offers and limits. A turn that an earlier release saved as a pass stays one.
-- A friend starts *resting* once their turns have run out on three different dates, in the family's time zone, with no yes, Pass or saved offer from them in between. Each circle counts separately, and turns that were saved as passes don't count. A turn counts even if its email never went out.
-- A resting friend gets no new turn, even from "Look again", and no search waits for them. Their offer, their promises and the turns that they already hold stay. They get one email, and their screen says so, with a button to start again.
-- That button, a yes, a Pass or saving their offer ends a rest and clears the count, and so does leaving the circle. Backing out doesn't. Their place in line is unchanged.
-- "Nobody is left" is never delayed, so a family with very few friends may be able to guess who was asked, from "Look again" whether they answered, and from a repeat's later days whether they passed on all of it. Any family may guess that a friend's month is full if Undo doesn't bring their promise back. The screen where a friend writes their offer warns of both.
-- A search that's still open when the help is due ends as "nobody is left".
-- A search that has ended restarts only when the family presses "Look again", or cancels it and presses Undo. Asking for another day is a new request, which anyone may be asked.
-- A friend can back out until the help is due. The family learns that, since they knew who it was, and the search goes on without that friend. Leaving or being removed does the same to every promise that's still ahead, and a friend who is removed is emailed not to come.
-- The homecoming date is only ever shown to the family.
-- A request moves from the board to the history when its day ends. A canceled one is in neither, once its Undo has gone. Each yes can get one thank-you note.
-- A friend is emailed when they're let in, on their turn, when they start resting, at 6 pm the day before they help, and at a cancellation, a promise that's back on or a thank-you. The family is emailed when someone asks to join or says yes, when a promise falls through, and when nobody is left. A parent who asks, looks again or undoes a cancel, and sees at once that nobody is left, isn't emailed that.
-- A circle's email that the relay refuses is tried again as in an outage, and delays nobody else's.
-- An email that was held up is dropped if it no longer applies, as when its turn has run out, its rest has ended, a reminder's help was already due, or someone who asked to join is no longer waiting.
-- It's also dropped, for good, once that person has a later one with the same news of the same request. "No longer needed" and "It's back on" replace each other in that way. Emails that an earlier release left waiting don't replace each other.
-- A second cancel is news, even to a friend who never got "It's back on", since they may have seen that on their screen. So is a second Undo.
-- "No longer needed" says that the request is canceled only if it still is. Otherwise, as after a removal or an Undo that went on without them, it says that the friend is no longer down for it.
-- Someone's emails about one request go to the relay one at a time, and each is checked again just before the relay has all of it.
-- A disabled account gets no email, and its turns run out unanswered.
-- Closing a circle erases its rows. It's refused while a promise is still ahead, or one of its emails is waiting to go out, even after a refusal. An email about a turn or a rest doesn't count, since that would show when a friend had passed or not answered, and it's dropped.
+- A search ends as soon as nobody is left, or when the help is due. It restarts only when the family presses "Look again", or cancels it and presses Undo.
+- A search doesn't go back by itself to a friend whose turn ran out. Each "Look again" makes those friends askable once more.
+- Until the help is due, the family can cancel a promise and its friend can back out. After a back-out, the search goes on. Leaving or being removed does the same to every promise that's still ahead.
+- When a friend is removed, or Undo doesn't bring them back, the card and the family's email say only that the earlier yes no longer stands. The card says so until there's another yes, except while it's canceled.
+- A request moves from the board to the history when its day ends, unless it's canceled. Each yes can get one thank-you note.
+- "Ask again" and "Try another day" fill in the form with all of a request but its day. That makes a new request, which anyone may be asked.
 - The confirmations for Cancel, a yes, Pass and backing out each name the request's day.
-- There are no quotas on circles, requests or asking to join.
 
-## Undo
-- After Cancel, the card stays on the family's board for an hour, marked as canceled and left out of the count of requests, with an Undo button. Each new cancel starts a new hour.
-- Undo is refused, and the card goes, once the hour is over, the help is due, or a stop or a new last day has ruled that day out, even if the last day is then moved out again. Days that those cancel have no Undo, and nor has anything that an earlier release canceled.
-- If a friend had said yes, their promise stands again, with its note, its place in line and any reminder that's still ahead. They're emailed that it's back on. Like any promise, it outlasts a narrower offer, a lower limit, a rest and "Pass on all of these". Any of their turns that no longer fits their limit moves on.
-- Cancels of one friend's promises for one month make a *run*, so long as each comes while an earlier one can still be undone, and the friend has taken on nothing else that month since the first. A promise that Undo brings back from before the run counts as taken on. While they have nothing else, a run can be undone in any order, whatever their limit.
-- A canceled promise doesn't hold its friend's opening. It doesn't come back if they've taken on something else, and it would put them beyond their limit, with more promises that month than they had just before that cancel. Nor does it if they've left or been removed since, even if they've been let in again. It's then as if they had backed out: the search goes on without them, it counts for nothing, and the family is emailed that it has fallen through.
-- When a yes doesn't come back, or its friend is removed, the card and the family's email say only that the earlier yes no longer stands. The card says so until there's another yes.
-- If nobody had said yes, the search goes on in the usual order, even if it had ended. Friends whose turns ran out aren't asked, but one whose turn the cancel cut short can be.
-- With 100 searches going, an Undo that would start another is refused, and the card stays. So is one that only the friend's limit could allow, whatever that limit is, so that the refusal can't give that away.
-- Undo does nothing to a request that isn't canceled, so a second press is harmless.
+### Resting
+- A friend starts resting once their turns have run out on three different dates, with no yes, Pass or saved offer from them in between. Each circle counts separately.
+- A resting friend gets no new turn, even from "Look again", and no search waits for them. They keep their offer, their promises, their open turns and their place in line. Their screen says that they're resting, with a button to start again.
+- That button, a yes, a Pass, saving their offer or leaving the circle ends a rest and clears the count. Backing out doesn't.
 
-## Repeats
-- A request can *repeat* every week or every other week, on one or more weekdays, from a first day through a last. Every other week takes the seven days beginning on the first day, leaves out the next seven, and so on. Its days share the kind, words and any time, by the family's clock.
+### Undo
+- After each Cancel, the card stays on the board for an hour with an Undo button, marked as canceled and left out of the count of requests. A second press of Undo does nothing.
+- Undo is refused, and the card goes, once the hour is over, the help is due, or a stop or a new last day has ruled that day out, even if the last day is then moved out again.
+- If nobody had said yes, the search goes on, even if it had ended. Friends whose turns ran out aren't asked, but one whose turn the cancel cut short can be.
+- A promise comes back if its friend has been in the circle ever since and has room, even after a narrower offer, a rest or "Pass on all of these". It keeps its note, its place in line and any reminder that's still ahead. Otherwise it falls through and counts for nothing, and the search goes on without them.
+- A canceled promise doesn't hold its friend's opening. They have *room* for it if it's within their limit, or is no more than they had. It's *no more than they had* if it never stopped counting, or leaves them no more promises that month than just before its cancel, or they've taken on nothing else that month since its run began.
+- Cancels of one friend's promises for one month make a *run*, so long as each comes while an earlier one can still be undone, and the friend has taken on nothing else since the first. A promise that Undo brings back from before the run counts as taken on.
+- With 100 searches going, Undo is refused and the card stays, unless its friend has stayed and the promise is no more than they had. Their limit plays no part, so that a refusal can't give it away.
+
+### Repeats
+- A request can repeat every week or every other week, on one or more weekdays, from a first day through a last. Every other week takes the seven days beginning on the first day, leaves out the next seven, and so on. Its days share the kind, words and any time.
 - Days that are already due are left out. A repeat is refused if it has no days left, if its last day is too far off for a single request, if ten are going, or if 100 searches are. A refusal keeps what was typed.
-- A repeat is *going*, and on the board, until its last day ends or it's stopped. After that it can't be changed. It outlasts the parent who made it, and closing the circle erases it.
-- A day *starts* at 9 am seven days before it, in the family's time zone, or at once if that has passed, however many searches are going. Days that start together go soonest first, whichever repeats they belong to. Until then a day holds nobody's opening, and from then on it's an ordinary request. Canceling it leaves the rest alone.
+- A repeat is *going*, and on the board, until its last day ends or it's stopped. It outlasts the parent who made it.
+- A day *starts* at 9 am seven days before it, or at once if that has passed, however many searches are going. Days that start together go soonest first, whichever repeats they belong to. Until then a day holds nobody's opening, and from then on it's an ordinary request.
 - Days that were missed while the server was off start when it's back, and one that's due by then ends as "nobody is left".
-- If the clock starts a day and nobody is left, the whole family is emailed. A parent who starts one, by making a repeat, putting a day back or moving the last day, sees that at once and isn't emailed.
 - The family can skip a day that hasn't started, and put it back until it's due.
-- They can move the last day to today or later, not before the first day, and no further off than a single request. Started days beyond it are canceled, as by Cancel but with no Undo, and stay canceled if it's moved out again. Skipped days stay skipped.
-- Stopping a repeat is for good. It cancels the days after today, and leaves today's as it is.
-- Before a move cancels any day on the board, the family confirms, seeing those days, whose promises they have, and that there's no Undo. If another such day has gone on the board since, they have to press again. A day that's already canceled isn't named, though it loses its Undo.
-- Before a stop, they confirm, seeing whose promises it cancels. For a stop or a move, they have to press again if the last day or the promises after today have changed since they were shown.
+- They can move the last day to today or later, not before the first day, and no further off than a single request. Started days beyond it are canceled with no Undo, and stay canceled if it's moved out again. Skipped days stay skipped.
+- Stopping a repeat cancels the days after today in the same way, and leaves today's as it is.
+- The family confirms a stop, and a move that would cancel a day on the board, seeing whose promises go. A move also names those days, apart from any that's already canceled, and says that there's no Undo.
+- They have to press again if the last day or the promises after today have changed since they were shown, or if a move would now cancel another day.
 - A yes or a Pass is for one day alone, and a friend's card says so.
-- "Pass on all of these" is for a friend whose turn it is on one of a repeat's days. It's a Pass on each of its days that's waiting on them. They're never asked for another, even by "Look again" or after leaving and being let in again, and no search on it waits for them. Their promises stay.
+- "Pass on all of these" is for a friend whose turn it is on one of a repeat's days. It's a Pass on each of its days that's waiting on them, and on all the rest, even if they leave and are let in again. Their promises stay.
+
+### Email
+- A friend is emailed when they're let in, on their turn, once when they start resting, at 6 pm the day before they help, and at a thank-you. They get "No longer needed" when a cancel or their removal ends a promise, and "It's back on" when Undo restores it.
+- "No longer needed" says that the request is canceled only if it still is. Otherwise it says that the friend is no longer down for it.
+- The family is emailed when someone asks to join or says yes, when a promise falls through, and when nobody is left. A parent who sees that at once isn't emailed it, as when they ask, look again, press Undo, make a repeat, put a day back or move a last day out.
+- A disabled account gets no email, and its turns run out unanswered.
+- An email that the relay refuses is tried again as in an outage, and delays nobody else's. Someone's emails about one request go to the relay one at a time.
+- Until the relay has all of it, an email is dropped if it no longer applies, or if that person has a later one with the same news of the same request. "No longer needed" and "It's back on" replace each other in that way.
+- A second cancel is news, even to a friend who never got "It's back on", since they may have seen that on their screen. So is a second Undo.
+
+### Data from earlier releases
+What an earlier release saved still opens. If it was saved before one of the rules above existed, then:
+- A turn that ran out and was saved as a pass stays one, and doesn't count toward a rest.
+- A canceled request has no Undo, and an Undo that's still open belongs to no run.
+- Waiting emails don't replace each other, and "Someone has asked to join" goes even if they've withdrawn.
