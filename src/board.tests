@@ -1,6 +1,6 @@
-import test_tabs { css }
+import test_tabs { css, open_tab }
 import server/scenarios { becomes_true, kill, move_clock, start, wait }
-import ./account { joined, signed_in }
+import ./account { join_by_form, joined, signed_in }
 import ./helpers { carpool, household, march, mowing, pickup, skip_to }
 import ./main { play }
 import ./rows { Offer }
@@ -64,6 +64,33 @@ test "only the family sees the board, asks or cancels" {
 }
 
 // ## Through the page
+
+test "the example in README.md goes from a new server to a friend's yes" with test_tabs {
+  play(() => {
+    maya = open_tab("/")
+    join_by_form(maya, "Maya")
+    maya.click("Start a circle")
+    maya.type("Family name", "The Riveras")
+    for step in ["Start our circle", "Copy link"] { maya.click(step) }
+
+    code = Text((maya.copied() else "").cut_last('/').1 else "")
+    al = open_tab("/join/{code}", browser: "private")
+    join_by_form(al, "Al")
+    al.click("Ask to join")
+    wait(5s)
+    maya.click("Let Al in")
+    wait(5s)
+    for step in ["Make my offer", "School pickup", "Save my offer"] { al.click(step) }
+
+    for step in ["Board", "Ask for help", "School pickup"] { maya.click(step) }
+    maya.type("In a few words", "Pick up Sofia")
+    maya.type("Day", "2027-03-09")
+    maya.click("Find a friend")
+    wait(5s)
+    for step in ["Yes, I can: Pick up Sofia", "Count me in"] { al.click(step) }
+    expect becomes_true(5s, () => maya.is_visible("Al said yes"))
+  })
+}
 
 test "a parent asks for help, and sees who said yes" with test_tabs {
   play(() => {
