@@ -470,7 +470,10 @@ test "canceling again starts a new hour, and the friend can still back out" with
 test "an Undo happens once, even if the server crashes or its disk fails" {
   set_time_limit(2m)
   play(() => {
-    home = with_als_yes().home
+    // With just Al, a run is short enough that every single fault is tried.
+    pool = carpool(["Al"])
+    home = pool.home
+    pool.get_als_yes()
     home.cancel(1)
     wait(5s)
     _ = simulate(() => home.parent.post_call(Server.board.undo_cancel(home.id, 1)))
